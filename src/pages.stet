@@ -1,0 +1,81 @@
+// Printed pages, and how they're read from text.
+import ./geometry { Point, Rect }
+
+pub const blank: Char = ' '
+const form_feed = '\u{c}'
+const tab_width = 8
+
+// Stripping margins only shrinks `body`, the part that shows the map. The rows stay as they were
+// printed, so a position on a page is always the one that a person finds in its file.
+pub data Page { name: Text, rows: List<List<Char>>, body: Rect }
+
+pub data ControlCharacter { page: Text, line: Int }
+
+// The paper is blank wherever nothing was printed, as it is past the end of a short line.
+pub fn Page.at(self, point: Point) -> Char {
+  if 0 <= point.y < @rows.size and 0 <= point.x < @rows[point.y].size {
+    @rows[point.y][point.x]
+  } else {
+    blank
+  }
+}
+
+// Returns the characters of an area in reading order.
+pub fn Page.chars_in(self, area: Rect) -> List<Char> {
+  var chars = List<Char>()
+  for y in area.top..area.bottom {
+    for x in area.left..area.right { chars.push(@at(Point { x, y })) }
+  }
+
+  chars
+}
+
+pub fn text_of(chars: [Char]) -> Text {
+  var text = ""
+  for char in chars { text.push_char(char) }
+  text
+}
+
+// Returns none if the line has a control character, since the columns after it would be a guess.
+fn parse_row(line: Str) -> List<Char>? {
+  var row = List<Char>()
+  for char in line.chars {
+    if char == '\t' {
+      row.grow_by(tab_width - row.size % tab_width, blank)
+    } else if char.is_unsafe_to_print() {
+      return none
+    } else {
+      row.push(char)
+    }
+  }
+
+  row
+}
+
+pub fn Page.parse(name: Str, text: Str) -> Page {
+  var rows = List<List<Char>>(), width = 0
+  for index, line in text.lines() {
+    row = parse_row(line) else fail ControlCharacter { page: name, line: index + 1 }
+    width = max(width, row.size)
+    rows.push(row)
+  }
+
+  body = Rect { left: 0, top: 0, right: width, bottom: rows.size }
+  Page { name, rows, body }
+}
+
+// Reads a file, in which form feeds separate the pages. Several are named NAME#1, NAME#2 and so on.
+pub fn parse_file(name: Str, text: Str) -> List<Page> {
+  var parts = text.trim_prefix("\u{feff}").split(form_feed).list()
+
+  // Printers send a form feed after the last page too.
+  if parts.size > 1 and parts[parts.size - 1].is_blank() { parts.truncate(parts.size - 1) }
+
+  var pages = List<Page>()
+  for index, printed in parts {
+    page_name: Text = if parts.size == 1 { name } else { "{name}#{index + 1}" }
+    pages.push(Page.parse(page_name, printed))
+  }
+
+  pages
+}

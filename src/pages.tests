@@ -1,0 +1,25 @@
+fn lines_of(text: Str) -> List<Text> { parse_file("p", text)[0].rows.map(row => text_of(row)) }
+
+test "a page is as wide as its longest line, and short lines end in blanks" {
+  page = Page.parse("p", "┌─┐\n│\n")
+  expect page.body == Rect { left: 0, top: 0, right: 3, bottom: 2 }
+  expect text_of(page.chars_in(page.body)) == "┌─┐│  "
+}
+
+test "tabs, CR LF and a byte-order mark don't shift any column" {
+  expect lines_of("\u{feff}a\tb\r\n\tc\r\n") == ["a       b", "        c"]
+}
+
+test "form feeds separate pages" {
+  expect parse_file("p", "a\n\u{c}b\n\u{c}\n").map(page => page.name) == ["p#1", "p#2"]
+  expect parse_file("p", "a\n\u{c}").map(page => page.name) == ["p"]
+}
+
+test "an empty file is one empty page" {
+  expect parse_file("p", "").map(page => page.body.is_empty()) == [true]
+}
+
+test "control characters are refused" {
+  control = each("\u{8}", "\u{1b}", "\r", "\u{0}")
+  expect parse_file("p", "a\nb{control}c") fails ControlCharacter { page: "p", line: 2 }
+}

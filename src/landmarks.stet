@@ -1,0 +1,186 @@
+// Finds the distinctive patches on a page: parcel numbers, words and boundary corners.
+import splitmix
+import unicode
+import ./geometry { Point }
+import ./pages { Page, blank }
+
+// `evidence` is what a landmark adds to a match between two pages that share it.
+pub table Kind | evidence: Int {
+  number       | 4
+  short_number | 2
+  word         | 1
+  corner       | 1
+}
+
+// Landmarks that look alike have the same key. `at` is the leftmost character, on its own page.
+pub data Landmark { key: u64, kind: Kind, at: Point, width: Int }
+
+pub fn Landmark.is_number(self) -> Bool { @kind is :number | :short_number }
+
+const max_short_number = 2
+const max_repeated_digits = 4
+const max_label = 24  // A longer run of letters is a drawing that's made of them.
+const max_chain = 3
+
+pub fn is_alphanumeric(char: Char) -> Bool { unicode.is_letter(char) or unicode.is_digit(char) }
+
+fn mix(key: u64, value: u64) -> u64 { splitmix.mix((key +% splitmix.increment) ^ value) }
+
+fn key_of(chars: [Char]) -> u64 {
+  var key: u64 = 0
+  for char in chars { key = mix(key, u64(Int(char))) }
+  key
+}
+
+// Returns the letters and digits from `start` on, with any punctuation that links them, as in 12/3.
+fn run_at(page: Page, start: Point) -> List<Char> {
+  var run = List<Char>()
+  for x in start.x..page.body.right {
+    char = page.at(Point { x, y: start.y })
+    is_link = char is '/' | '-' | '.' | ',' | ':'
+      and x + 1 < page.body.right
+      and is_alphanumeric(page.at(Point { x: x + 1, y: start.y }))
+    if not is_link and not is_alphanumeric(char) { break }
+    run.push(char)
+  }
+
+  run
+}
+
+// Tells writing from a line that's drawn with letters or digits, such as xxxxx or a column of 1s.
+fn is_label(page: Page, start: Point, run: [Char]) -> Bool {
+  first = run[0]
+  if run.any(char => char != first and is_alphanumeric(char)) { return run.size <= max_label }
+  if not unicode.is_digit(first) or run.size > max_repeated_digits { return false }
+  for x in start.x - 1..=start.x + run.size {
+    for y in [start.y - 1, start.y + 1] {
+      if page.at(Point { x, y }) == first { return false }
+    }
+  }
+
+  true
+}
+
+fn label_kind(label: [Char]) -> Kind {
+  if not label.any(char => unicode.is_digit(char)) { return :word }
+  if label.size <= max_short_number { :short_number } else { :number }
+}
+
+// Returns the page's labels, and the drawing that's left without them.
+fn lift_labels(page: Page) -> (List<Landmark>, Page) {
+  var labels = List<Landmark>(), drawing = page
+  for y in page.body.top..page.body.bottom {
+    var x = page.body.left
+    while x < page.body.right {
+      at = Point { x, y }
+      if not is_alphanumeric(page.at(at)) {
+        x += 1
+        continue
+      }
+
+      run = run_at(page, at)
+      x += run.size
+      if not is_label(page, at, run) { continue }
+      for column in at.x..x { drawing.rows[y][column] = blank }
+
+      // At the edge of the page, 102 may be what's left of 1024.
+      is_whole = page.body.left < at.x and x < page.body.right
+      if is_whole {
+        labels.push(Landmark { key: key_of(run), kind: label_kind(run), at, width: run.size })
+      }
+    }
+  }
+
+  (labels, drawing)
+}
+
+// A character and its eight neighbors, in reading order:
+//
+//     0 1 2
+//     3 4 5
+//     6 7 8
+type Patch = [Char; 9]
+
+// The patch looks the same one step further across, down or along a diagonal. That's so of blank
+// space, and of straight lines of any thickness, alone or side by side.
+spec fn is_plain(patch: Patch) -> Bool {
+  (patch[0] == patch[1] == patch[2]
+      and patch[3] == patch[4] == patch[5]
+      and patch[6] == patch[7] == patch[8])
+    or (patch[0] == patch[3] == patch[6]
+      and patch[1] == patch[4] == patch[7]
+      and patch[2] == patch[5] == patch[8])
+    or (patch[0] == patch[4] == patch[8] and patch[1] == patch[5] and patch[3] == patch[7])
+    or (patch[2] == patch[4] == patch[6] and patch[1] == patch[3] and patch[5] == patch[7])
+}
+
+fn is_striped(patch: Patch) -> Bool {
+  [0, 1, 3, 4, 6, 7].all(i => patch[i] == patch[i + 1])
+    or [0, 1, 2, 3, 4, 5].all(i => patch[i] == patch[i + 3])
+    or [0, 1, 3, 4].all(i => patch[i] == patch[i + 4])
+    or [1, 2, 4, 5].all(i => patch[i] == patch[i + 2])
+}
+
+// A corner is where a level stroke meets an upright one, or where a single line bends.
+fn is_corner(patch: Patch) -> Bool {
+  claim if patch[4] == blank or is_plain(patch) { not result }
+
+  if patch[4] == blank or is_striped(patch) { return false }
+  is_level = patch[3] != blank or patch[5] != blank
+  is_upright = patch[1] != blank or patch[7] != blank
+  goes_straight = [0, 1, 2, 3].any(i => patch[i] != blank and patch[8 - i] != blank)
+  (is_level and is_upright) or (patch.count(char => char != blank) == 3 and not goes_straight)
+}
+
+// Returns the corners in reading order. One on the page's edge is left out, as its shape is
+// unknown.
+fn find_corners(drawing: Page) -> List<Landmark> {
+  var corners = List<Landmark>()
+  for y in drawing.body.top + 1..drawing.body.bottom - 1 {
+    for x in drawing.body.left + 1..drawing.body.right - 1 {
+      at = Point { x, y }
+      if drawing.at(at) == blank { continue }
+      var patch = [blank; 9]
+      for i in 0..9 {
+        patch[i] = drawing.at(Point { x: x + i % 3 - 1, y: y + i / 3 - 1 })
+      }
+
+      if is_corner(patch) {
+        corners.push(Landmark { key: key_of(patch), kind: :corner, at, width: 1 })
+      }
+    }
+  }
+
+  corners
+}
+
+// Most corners look alike, so a corner is also known by the shapes of the next ones on its row or
+// its column, and by how far away they are.
+fn add_chains(edit found: List<Landmark>, line: [Landmark]) {
+  for index, corner in line {
+    var key = corner.key
+    for next in line[index + 1..].first_items(max_chain - 1) {
+      gap = next.at.minus(corner.at)
+      key = mix(mix(mix(key, u64(gap.x)), u64(gap.y)), next.key)
+      found.push(Landmark { ..corner, key })
+    }
+  }
+}
+
+// Returns the landmarks in reading order. One that a page shows twice can't tell where the page
+// belongs, so it's left out. That rules out hatching, regular grids and the steps of a slanted
+// line.
+pub fn find(page: Page) -> List<Landmark> {
+  (labels, drawing) = lift_labels(page)
+  var found = labels, corners = find_corners(drawing)
+  found.extend(corners)
+  for row in corners.chunks_by(corner => corner.at.y) { add_chains(edit found, row) }
+  corners.sort_by_int(corner => corner.at.x)
+  for column in corners.chunks_by(corner => corner.at.x) { add_chains(edit found, column) }
+
+  var counts = Map<u64, Int>()
+  for landmark in found { counts.increment(landmark.key) }
+  found.retain(landmark => counts.get(landmark.key) == 1)
+  found.sort_by(landmark => (landmark.at.y, landmark.at.x))
+  found
+}

@@ -2,7 +2,7 @@
 import splitmix
 import unicode
 import ./geometry { Point }
-import ./pages { Page, blank }
+import ./printout { Page, blank }
 
 // `evidence` is what a landmark adds to a match between two pages that share it.
 pub table Kind | evidence: Int {

@@ -1,0 +1,145 @@
+// Decides which pairs of pages overlap, and at what offset.
+import ./geometry { Point, Rect }
+import ./landmarks { Landmark }
+import ./printout { Page, blank }
+
+// Two parcel numbers are enough, or one and two corners, or six corners.
+pub const default_min_evidence = 6
+
+// A landmark that's on more pages than this is commonplace.
+const max_pages_per_landmark = 32
+
+// Corners that are closer together than this count once, so a small symbol can't join pages.
+const min_corner_gap = 3
+
+// `offset` is where the second page's top left character would be on the first page.
+pub data Match { first: Int, second: Int, offset: Point, evidence: Int }
+
+// Counts the places where two pages have the same ink, and those where they differ.
+pub data Agreement { same: Int = 0, different: Int = 0 }
+
+pub fn Agreement.add(edit self, other: Agreement) {
+  @same += other.same
+  @different += other.different
+}
+
+pub fn Agreement.count(edit self, one: Char, other: Char) {
+  if one != other { @different += 1 } else if one != blank { @same += 1 }
+}
+
+// At least four characters in five agree, which leaves room for smudges and corrections.
+pub fn Agreement.is_close(self) -> Bool { @same >= 4 * @different }
+
+pub fn Agreement.is_mostly_different(self) -> Bool { @different > @same }
+
+// Returns the part of the first page that the second one covers too.
+pub fn overlap(first: Page, second: Page, offset: Point) -> Rect {
+  first.body.intersection(second.body.moved(offset))
+}
+
+pub fn compare(first: Page, second: Page, offset: Point, area: Rect) -> Agreement {
+  var agreement = Agreement {}
+  for y in area.top..area.bottom {
+    for x in area.left..area.right {
+      point = Point { x, y }
+      agreement.count(first.at(point), second.at(point.minus(offset)))
+    }
+  }
+
+  agreement
+}
+
+data Sighting { key: u64, page: Int, at: Point }
+
+// One of a page's landmarks, which another page shows too.
+data Vote { page: Int, offset: Point, landmark: Landmark }
+
+// Adds up the votes for one offset, which are in reading order.
+fn evidence_of(votes: [Vote]) -> Int {
+  var evidence = 0, corners = List<Point>()
+  for vote in votes {
+    at = vote.landmark.at
+    if vote.landmark.kind is :corner {
+      corners.retain(earlier => at.y - earlier.y < min_corner_gap)
+      if corners.any(earlier => (at.x - earlier.x).abs() < min_corner_gap) { continue }
+      corners.push(at)
+    }
+
+    evidence += vote.landmark.kind.evidence
+  }
+
+  evidence
+}
+
+// Returns each offset at which two pages share enough landmarks, whatever lies between those.
+pub fn candidates(landmarks_by_page: [List<Landmark>], min_evidence: Int) -> List<Match> {
+  claim every found in result { found.evidence >= min_evidence }
+
+  var sightings = List<Sighting>()
+  for page, found in landmarks_by_page {
+    for landmark in found {
+      sightings.push(Sighting { key: landmark.key, page, at: landmark.at })
+    }
+  }
+
+  sightings.sort_by(sighting => sighting.key)
+
+  var matches = List<Match>()
+  for first, found in landmarks_by_page {
+    var votes = List<Vote>()
+    for landmark in found {
+      for other in rare_sightings(sightings, landmark.key) {
+        if other.page > first {
+          votes.push(Vote { page: other.page, offset: landmark.at.minus(other.at), landmark })
+        }
+      }
+    }
+
+    votes.sort_by(vote => (vote.page, vote.offset.y, vote.offset.x))
+    for group in votes.chunks_by(vote => (vote.page, vote.offset)) {
+      evidence = evidence_of(group)
+      if evidence >= min_evidence {
+        matches.push(Match { first, second: group[0].page, offset: group[0].offset, evidence })
+      }
+    }
+  }
+
+  matches
+}
+
+// Looks a landmark up in sightings that are sorted by key. A commonplace one gives nothing.
+fn rare_sightings(sightings: [Sighting], key: u64) -> [Sighting] {
+  start = sightings.partition_point(sighting => sighting.key < key)
+  nearest = sightings[start..].first_items(max_pages_per_landmark + 1)
+  count = nearest.partition_point(sighting => sighting.key == key)
+  nearest[..if count <= max_pages_per_landmark { count } else { 0 }]
+}
+
+// The overlap has to agree as a whole. So do most of its numbers, because in a regular grid the
+// lines agree anywhere.
+fn overlap_agrees(first: Page, second: Page, offset: Point, first_landmarks: [Landmark]) -> Bool {
+  area = overlap(first, second, offset)
+  var numbers = Agreement {}
+  for landmark in first_landmarks {
+    at = landmark.at
+    label = Rect { left: at.x, top: at.y, right: at.x + landmark.width, bottom: at.y + 1 }
+    if not landmark.is_number() or label.intersection(area) != label { continue }
+    if compare(first, second, offset, label).different == 0 {
+      numbers.same += 1
+    } else {
+      numbers.different += 1
+    }
+  }
+
+  not numbers.is_mostly_different() and compare(first, second, offset, area).is_close()
+}
+
+// Returns the convincing matches.
+pub fn find(pages: [Page], min_evidence: Int = default_min_evidence) -> List<Match> {
+  claim every found in result { found.evidence >= min_evidence }
+
+  by_page = pages.map(page => landmarks.find(page))
+  candidates(by_page, min_evidence).filter(pair => {
+    overlap_agrees(pages[pair.first], pages[pair.second], pair.offset, by_page[pair.first])
+  })
+}

@@ -1,0 +1,86 @@
+import ./survey { cut, overprint, page_of, parcel_map }
+
+fn offsets(pages: [Page]) -> List<Point> { find(pages).map(found => found.offset) }
+
+test "overlapping pages match at their true offset, and at no other" (seed: u16) {
+  map = parcel_map(seed, 100, 40)
+  (x, y) = each((30, 0), (0, 12), (20, 8))
+  one = cut(map, 0, 0, 60, 24)
+  other = cut(map, x, y, 60, 24)
+  expect offsets([one, other]) == [Point { x, y }]
+  expect offsets([other, one]) == [Point { x: -x, y: -y }]
+}
+
+test "pages that only touch don't match" (seed: u16) {
+  map = parcel_map(seed, 120, 24)
+  expect offsets([cut(map, 0, 0, 60, 24), cut(map, 60, 0, 60, 24)]).is_empty()
+}
+
+test "boundary corners join pages that have no numbers" {
+  var map = parcel_map(each(0..10), 90, 30)
+  for edit row in map.rows {
+    for edit char in row {
+      if char.is_digit() { char = blank }
+    }
+  }
+
+  expect offsets([cut(map, 0, 0, 60, 30), cut(map, 30, 0, 60, 30)]) == [Point { x: 30, y: 0 }]
+}
+
+type Slope = Int where -12 <= it <= 12
+type Thickness = Int where 0 <= it <= 4
+type Shift = Int where 0 <= it <= 12
+
+test "blank space or a straight line never joins pages" (
+  across: Slope,
+  down: Slope,
+  thickness: Thickness,
+  x: Shift,
+  y: Shift,
+) {
+  ink = each("#", "x", "1")
+  var map = page_of("map", List.filled(30, " ".repeat(50)))
+  for row in 0..30 {
+    for column in 0..50 {
+      distance = (column - 25) * down - (row - 15) * across
+      if 0 <= distance < thickness * max(across.abs(), down.abs()) {
+        overprint(edit map, Point { x: column, y: row }, ink)
+      }
+    }
+  }
+
+  expect offsets([cut(map, 0, 0, 38, 18), cut(map, x, y, 38, 18)]).is_empty()
+}
+
+test "a regular grid without numbers doesn't join pages" {
+  map = page_of("map", List.filled_by(30, y => if y % 3 == 0 {
+    "+----".repeat(12)
+  } else {
+    "|    ".repeat(12)
+  }))
+
+  expect offsets([cut(map, 0, 0, 40, 20), cut(map, 12, 7, 40, 20)]).is_empty()
+}
+
+test "one number, a street's name or a small symbol isn't convincing" {
+  lines: List<Text> = match each(0..3) {
+    0 => ["   104/2  ", "----------"]
+    1 => ["  OLD MILL LANE  ", "-----------------"]
+    else => ["      ", ` +--+ `, ` |  | `, ` +--+ `, "      "]
+  }
+
+  expect offsets([page_of("a", lines), page_of("b", lines.map(line => "   {line}"))]).is_empty()
+}
+
+test "a few misprints don't prevent a match, but a different drawing does" {
+  one = page_of("a", [" 101 | 102 | 103 ", "-----+-----+-----"])
+  expect offsets([one, page_of("b", [" 101 | 102 | 108 ", "--#--+-----+-----"])]).size == 1
+  expect offsets([one, page_of("b", [" 101 | 102 | 103 ", "     |     |     "])]).is_empty()
+}
+
+test "two reused numbers don't join grids whose other numbers differ" {
+  rule = "+-----".repeat(5)
+  one = page_of("a", [rule, "| 101 | 102 | 103 | 104 | 105 ", rule])
+  other = page_of("b", [rule, "| 101 | 102 | 113 | 114 | 115 ", rule])
+  expect offsets([one, other]).is_empty()
+}

@@ -1,0 +1,70 @@
+// Makes up parcel maps for the tests, and cuts pages from them.
+import random
+import ./geometry { Point, Rect }
+import ./printout { Page, blank, text_of }
+
+// Divides the land inside four boundary lines, which are at the given rows and columns.
+fn subdivide(edit rows: List<List<Char>>, edit rng: random.Rng, edit number: Int, lines: Rect) {
+  if lines.width() >= 16 and (lines.width() > 3 * lines.height() or lines.height() < 5) {
+    x = lines.left + 7 + rng.below(lines.width() - 13)
+    for y in lines.top..=lines.bottom {
+      rows[y][x] = if y == lines.top or y == lines.bottom { '+' } else { '|' }
+    }
+
+    subdivide(edit rows, edit rng, edit number, Rect { ..lines, right: x })
+    subdivide(edit rows, edit rng, edit number, Rect { ..lines, left: x })
+  } else if lines.height() >= 5 {
+    y = lines.top + 2 + rng.below(lines.height() - 3)
+    for x in lines.left..=lines.right {
+      rows[y][x] = if x == lines.left or x == lines.right { '+' } else { '-' }
+    }
+
+    subdivide(edit rows, edit rng, edit number, Rect { ..lines, bottom: y })
+    subdivide(edit rows, edit rng, edit number, Rect { ..lines, top: y })
+  } else {
+    number += 1 + rng.below(9)
+    for i, digit in "{number}".char_list() {
+      rows[(lines.top + lines.bottom) / 2][(lines.left + lines.right) / 2 - 1 + i] = digit
+    }
+  }
+}
+
+// Returns a map of uneven parcels, each with its own number, that runs off all four edges.
+pub fn parcel_map(seed: Int, width: Int, height: Int, first_number: Int = 100) -> Page {
+  var rows = List.filled(height + 2, List.filled(width + 2, blank))
+  var rng = random.new(seed), number = first_number
+  subdivide(edit rows, edit rng, edit number, Rect {
+    left: 0,
+    top: 0,
+    right: width + 1,
+    bottom: height + 1,
+  })
+
+  cut(page_of("map", rows.map(row => text_of(row))), 1, 1, width, height)
+}
+
+pub fn page_of(name: Str, lines: [Text]) -> Page {
+  Page.parse(name, lines.map(line => "{line}\n").join("")) catch _ {
+    panic("a test's page is printable")
+  }
+}
+
+pub fn body_lines(page: Page) -> List<Text> {
+  List.filled_by(page.body.height(), i => {
+    text_of(page.chars_in(Rect {
+      ..page.body,
+      top: page.body.top + i,
+      bottom: page.body.top + i + 1,
+    }))
+  })
+}
+
+// The page is named after where it was cut from.
+pub fn cut(map: Page, x: Int, y: Int, width: Int, height: Int) -> Page {
+  body = Rect { left: x, top: y, right: x + width, bottom: y + height }
+  page_of("{x},{y}", body_lines(Page { ..map, body }))
+}
+
+pub fn overprint(edit page: Page, at: Point, text: Str) {
+  for i, char in text.char_list() { page.rows[at.y][at.x + i] = char }
+}

@@ -1,0 +1,150 @@
+// Places the pages by their matches, and checks that the offsets agree around every loop.
+import graph
+import ./geometry { Point, origin }
+import ./matching { Agreement, Match }
+import ./printout { Page }
+
+// Pages that are joined to each other share a piece. `at` is the page's top left character there.
+pub data Place { piece: Int, at: Point }
+
+pub type Reason =
+  // Going through these pages and back to the first ends `gap` away from where it began.
+  | open_loop(pages: List<Int>, gap: Point)
+  // It would lay pages on top of others that show something else.
+  | clash
+
+pub data Rejection { pair: Match, reason: Reason }
+
+pub type Layout {
+  pub readonly places: List<Place>,
+  pub readonly joins: List<Match>,
+  pub readonly rejections: List<Rejection>,
+}
+  claim every join in @joins { is_kept(@places, join) }
+
+// The two pages lie exactly as far apart as their match says.
+spec fn is_kept(places: [Place], pair: Match) -> Bool {
+  0 <= pair.first < places.size
+    and 0 <= pair.second < places.size
+    and places[pair.first].piece == places[pair.second].piece
+    and places[pair.second].at.x - places[pair.first].at.x == pair.offset.x
+    and places[pair.second].at.y - places[pair.first].at.y == pair.offset.y
+}
+
+// Returns how far the second page would have to move to be where the match puts it.
+fn gap_of(places: [Place], pair: Match) -> Point {
+  places[pair.first].at.plus(pair.offset).minus(places[pair.second].at)
+}
+
+fn fits(places: [Place], pair: Match) -> Bool {
+  claim result == is_kept(places, pair)
+
+  places[pair.first].piece == places[pair.second].piece and gap_of(places, pair) == origin
+}
+
+// Compares two pieces wherever they would overlap after one of them has moved.
+fn would_clash(
+  pages: [Page],
+  places: [Place],
+  staying: [Int],
+  moving: [Int],
+  shift: Point,
+) -> Bool {
+  var agreement = Agreement {}
+  for one in staying {
+    for other in moving {
+      offset = places[other].at.plus(shift).minus(places[one].at)
+      area = matching.overlap(pages[one], pages[other], offset)
+      if not area.is_empty() {
+        agreement.add(matching.compare(pages[one], pages[other], offset, area))
+      }
+    }
+  }
+
+  agreement.is_mostly_different()
+}
+
+// Every page starts as a piece of its own, and each match in turn may join two pieces.
+fn place(pages: [Page], matches: [Match]) -> List<Place> {
+  var places = List.filled_by(pages.size, page => Place { piece: page, at: origin })
+  var members: List<List<Int>> = List.filled_by(pages.size, page => [page])
+  for pair in matches {
+    var staying = places[pair.first].piece, moving = places[pair.second].piece
+    if staying == moving { continue }
+    var shift = gap_of(places, pair)
+    if members[moving].size > members[staying].size {
+      swap(edit staying, edit moving)
+      shift = origin.minus(shift)
+    }
+
+    if would_clash(pages, places, members[staying], members[moving], shift) { continue }
+    for page in replace(edit members[moving], []) {
+      places[page] = Place { piece: staying, at: places[page].at.plus(shift) }
+      members[staying].push(page)
+    }
+  }
+
+  places
+}
+
+// Says why each match that doesn't fit was left out. If its pages are in one piece, then it's
+// part of a loop that doesn't close, and the shortest such loop is given.
+fn explain_misfits(places: [Place], matches: [Match]) -> List<Rejection> {
+  edges = matches.filter(pair => fits(places, pair)).map(pair => (pair.first, pair.second))
+  neighbors = graph.Network.undirected(places.size, edges) else panic("matches are between pages")
+  lengths = List.filled(edges.size, u32(1))
+  matches.filter(pair => not fits(places, pair)).map(pair => {
+    if places[pair.first].piece != places[pair.second].piece {
+      return Rejection { pair, reason: :clash }
+    }
+
+    path =
+      neighbors.shortest_path(pair.second, pair.first, lengths) else panic("a piece is connected")
+    Rejection { pair, reason: :open_loop(path.nodes.map(page => Int(page)), gap_of(places, pair)) }
+  })
+}
+
+// Places the pages, trusting the strongest matches first.
+pub fn Layout.new(pages: [Page], matches: [Match]) -> Layout {
+  claim every join in result.joins { matches.has(join) }
+
+  places = place(pages, matches.sorted_by(pair => -pair.evidence))
+  joins = matches.filter(pair => fits(places, pair))
+  Layout { places, joins, rejections: explain_misfits(places, matches) }
+}
+
+// One step of a walk from page to page, along a join in either direction.
+spec fn Layout.has_step(self, step: Match) -> Bool {
+  any join in @joins {
+    (join.first == step.first and join.second == step.second and join.offset == step.offset)
+      or (join.first == step.second
+        and join.second == step.first
+        and join.offset.x == -step.offset.x
+        and join.offset.y == -step.offset.y)
+  }
+}
+
+spec fn Layout.has_walk(self, steps: [Match]) -> Bool {
+  steps.size > 0
+    and (every step in steps { @has_step(step) })
+    and every i in 1..steps.size { steps[i - 1].second == steps[i].first }
+}
+
+proof fn walk_adds_up(layout: Layout, steps: [Match]) {
+  require layout.has_walk(steps)
+
+  spec start = layout.places[steps[0].first].at
+  spec end = layout.places[steps[steps.size - 1].second].at
+  claim steps.sum(step => step.offset.x) == end.x - start.x
+  claim steps.sum(step => step.offset.y) == end.y - start.y
+
+  if steps.size > 1 { walk_adds_up(layout, steps[..steps.size - 1]) }
+}
+
+// Around any loop of joined pages, however long, the offsets add up to nothing.
+pub proof fn every_loop_closes(layout: Layout, steps: [Match]) {
+  require layout.has_walk(steps), steps[0].first == steps[steps.size - 1].second
+  claim steps.sum(step => step.offset.x) == 0 and steps.sum(step => step.offset.y) == 0
+
+  walk_adds_up(layout, steps)
+}

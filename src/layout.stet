@@ -12,6 +12,8 @@ pub type Reason =
   | open_loop(pages: List<Int>, gap: Point)
   // It would lay pages on top of others that show something else.
   | clash
+  // An equally strong match contradicts it, so using either would be a guess.
+  | tie
 
 pub data Rejection { pair: Match, reason: Reason }
 
@@ -65,9 +67,13 @@ fn would_clash(
 }
 
 // Every page starts as a piece of its own, and each match in turn may join two pieces.
-fn place(pages: [Page], matches: [Match]) -> List<Place> {
-  var places = List.filled_by(pages.size, page => Place { piece: page, at: origin })
-  var members: List<List<Int>> = List.filled_by(pages.size, page => [page])
+fn assemble(
+  page_count: Int,
+  matches: [Match],
+  is_refused: fn([Place], [Int], [Int], Point) -> Bool,
+) -> List<Place> {
+  var places = List.filled_by(page_count, page => Place { piece: page, at: origin })
+  var members: List<List<Int>> = List.filled_by(page_count, page => [page])
   for pair in matches {
     var staying = places[pair.first].piece, moving = places[pair.second].piece
     if staying == moving { continue }
@@ -77,7 +83,7 @@ fn place(pages: [Page], matches: [Match]) -> List<Place> {
       shift = origin.minus(shift)
     }
 
-    if would_clash(pages, places, members[staying], members[moving], shift) { continue }
+    if is_refused(places, members[staying], members[moving], shift) { continue }
     for page in replace(edit members[moving], []) {
       places[page] = Place { piece: staying, at: places[page].at.plus(shift) }
       members[staying].push(page)
@@ -87,30 +93,94 @@ fn place(pages: [Page], matches: [Match]) -> List<Place> {
   places
 }
 
-// Says why each match that doesn't fit was left out. If its pages are in one piece, then it's
-// part of a loop that doesn't close, and the shortest such loop is given.
-fn explain_misfits(places: [Place], matches: [Match]) -> List<Rejection> {
-  edges = matches.filter(pair => fits(places, pair)).map(pair => (pair.first, pair.second))
-  neighbors = graph.Network.undirected(places.size, edges) else panic("matches are between pages")
-  lengths = List.filled(edges.size, u32(1))
-  matches.filter(pair => not fits(places, pair)).map(pair => {
-    if places[pair.first].piece != places[pair.second].piece {
-      return Rejection { pair, reason: :clash }
-    }
-
-    path =
-      neighbors.shortest_path(pair.second, pair.first, lengths) else panic("a piece is connected")
-    Rejection { pair, reason: :open_loop(path.nodes.map(page => Int(page)), gap_of(places, pair)) }
+fn place(pages: [Page], matches: [Match]) -> List<Place> {
+  assemble(pages.size, matches, (places, staying, moving, shift) => {
+    would_clash(pages, places, staying, moving, shift)
   })
 }
 
-// Places the pages, trusting the strongest matches first.
+fn place_by_offsets_alone(page_count: Int, matches: [Match]) -> List<Place> {
+  assemble(page_count, matches, (_, _, _, _) => false)
+}
+
+// A match that doesn't fit, though its pages are in one piece, is part of a loop that doesn't
+// close. Returns the pages of the shortest such loop for each.
+fn open_loops(places: [Place], matches: [Match]) -> Map<Match, List<Int>> {
+  edges = matches.filter(pair => fits(places, pair)).map(pair => (pair.first, pair.second))
+  neighbors = graph.Network.undirected(places.size, edges) else panic("matches are between pages")
+  lengths = List.filled(edges.size, u32(1))
+  var loops = Map<Match, List<Int>>()
+  for pair in matches {
+    if fits(places, pair) or places[pair.first].piece != places[pair.second].piece { continue }
+    path =
+      neighbors.shortest_path(pair.second, pair.first, lengths) else panic("a piece is connected")
+    loops[pair] = path.nodes.map(page => Int(page))
+  }
+
+  loops
+}
+
+fn involves(pair: Match, page: Int) -> Bool { pair.first == page or pair.second == page }
+
+fn lost_evidence(page_count: Int, matches: [Match]) -> Int {
+  places = place_by_offsets_alone(page_count, matches)
+  matches.sum(pair => if fits(places, pair) { 0 } else { pair.evidence })
+}
+
+// A page that lost a line in the printer matches well both above and below, and would shift all the
+// pages that are placed through it. Returns a few pages without which every loop closes.
+fn find_suspects(page_count: Int, matches: [Match]) -> Set<Int> {
+  var suspects = Set<Int>(), rest = matches.sorted_by(pair => -pair.evidence)
+  loop {
+    loops = open_loops(place_by_offsets_alone(page_count, rest), rest).values()
+    shortest = loops.min_by(around => around.size) else return suspects
+
+    // Choose the page whose removal helps most, or else the one that costs least to place last.
+    costs = shortest.map(page => {
+      others = rest.filter(pair => not involves(pair, page))
+      own = rest.filter(pair => involves(pair, page))
+      (lost_evidence(page_count, others), lost_evidence(page_count, others + own), page)
+    })
+
+    (_, _, suspect) = costs.min() else panic("a loop has pages")
+    suspects.add(suspect)
+    rest.retain(pair => not involves(pair, suspect))
+  }
+}
+
+// Sorts the strongest matches first, and those of suspect pages last.
+fn by_trust(matches: [Match], suspects: Set<Int>) -> List<Match> {
+  matches.sorted_by(pair => (suspects.has(pair.first) or suspects.has(pair.second), -pair.evidence))
+}
+
 pub fn Layout.new(pages: [Page], matches: [Match]) -> Layout {
   claim every join in result.joins { matches.has(join) }
+  claim result.joins.size + result.rejections.size == matches.size
 
-  places = place(pages, matches.sorted_by(pair => -pair.evidence))
-  joins = matches.filter(pair => fits(places, pair))
-  Layout { places, joins, rejections: explain_misfits(places, matches) }
+  // The sort is stable, so these two drafts break every tie in opposite ways. A match is used only
+  // if it fits both.
+  suspects = find_suspects(pages.size, matches)
+  draft = place(pages, by_trust(matches, suspects))
+  other_draft = place(pages, by_trust(matches.reversed(), suspects))
+  undisputed = matches.filter(pair => fits(draft, pair) and fits(other_draft, pair))
+  places = place(pages, by_trust(undisputed, suspects))
+
+  // A loop is reported even if one of its pages ended up separate.
+  by_offsets = place_by_offsets_alone(pages.size, by_trust(matches, suspects))
+  loops = open_loops(by_offsets, matches)
+  rejections = matches.filter(pair => not fits(places, pair)).map(pair => {
+    reason: Reason = if loops.get(pair) is some(around) {
+      :open_loop(around, gap_of(by_offsets, pair))
+    } else if fits(draft, pair) != fits(other_draft, pair) {
+      :tie
+    } else {
+      :clash
+    }
+
+    Rejection { pair, reason }
+  })
+
+  Layout { places, joins: matches.filter(pair => fits(places, pair)), rejections }
 }
 
 // One step of a walk from page to page, along a join in either direction.

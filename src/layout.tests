@@ -41,6 +41,36 @@ test "a page isn't laid on top of one that shows something else" {
   expect layout.rejections == [Rejection { pair: beside(0, 2, 40, 6), reason: :clash }]
 }
 
+test "two pages that fit one spot equally well both stay separate" {
+  layout = Layout(pages_with_stranger(), [beside(0, 1, 30, 9), beside(0, 2, 40, 9)])
+  expect layout.offset(0, 1) is none and layout.offset(0, 2) is none
+  expect layout.rejections.map(rejection => rejection.reason) == [:tie, :tie]
+}
+
+test "a page that fits two spots equally well stays separate" {
+  layout = Layout(empty_pages(2), [beside(0, 1, 30, 9), beside(0, 1, -30, 9)])
+  expect layout.offset(0, 1) is none and layout.rejections.size == 2
+}
+
+test "a page that lost a line doesn't shift the other pages" (seed: u16) {
+  map = parcel_map(seed, 176, 56)
+  corners = List.filled_by(16, i => Point { x: i % 4 * 40, y: i / 4 * 12 })
+  var pages = corners.map(at => cut(map, at.x, at.y, 56, 20))
+  damaged = 5
+  _ = pages[damaged].rows.remove(10)
+  pages[damaged].body.bottom -= 1
+
+  layout = Layout(pages, matching.find(pages))
+  for page, corner in corners {
+    if page != damaged { expect layout.offset(0, page) == corner }
+  }
+
+  expect layout.rejections.any(rejection => rejection.reason is :open_loop(_, _))
+  expect layout.rejections.all(
+    rejection => [rejection.pair.first, rejection.pair.second].has(damaged)
+  )
+}
+
 type Small = Int where 0 <= it < 5
 
 test "each match is used or reported, and only joins put pages in one piece" (

@@ -1,0 +1,84 @@
+// Lays placed pages over each other, a row at a time.
+import ./geometry { Point }
+import ./printout { Page }
+
+// A page on the joined map. `at` is where its top left character falls, counting any margins.
+pub data Sheet { page: Page, at: Point }
+
+pub type Cell = hole | agreed(Char) | disputed
+
+// Returns what the sheet has at a point of the joined map, or none if it doesn't reach there.
+pub fn Sheet.char_at(self, point: Point) -> Char? {
+  claim (result is not none) == @covers(point.x, point.y)
+  claim if result is some(char) { char == @printed(point.x, point.y) }
+
+  on_page = point.minus(@at)
+  if @page.body.has(on_page) { @page.at(on_page) } else { none }
+}
+
+pub spec fn Sheet.covers(self, x: Int, y: Int) -> Bool {
+  @page.body.left <= x - @at.x < @page.body.right
+    and @page.body.top <= y - @at.y < @page.body.bottom
+}
+
+pub spec fn Sheet.printed(self, x: Int, y: Int) -> Char {
+  line = y - @at.y
+  column = x - @at.x
+  if 0 <= line < @page.rows.size and 0 <= column < @page.rows[line].size {
+    @page.rows[line][column]
+  } else {
+    ' '
+  }
+}
+
+// What each kind of cell tells the map's reader.
+pub spec fn Cell.is_true_of(self, sheets: [Sheet], x: Int, y: Int) -> Bool {
+  match self {
+    :hole => every sheet in sheets { not sheet.covers(x, y) }
+    :agreed(char) => (any sheet in sheets { sheet.covers(x, y) }) and every sheet in sheets {
+      if sheet.covers(x, y) { sheet.printed(x, y) == char }
+    }
+    :disputed => any one in sheets {
+      any other in sheets {
+        one.covers(x, y) and other.covers(x, y) and one.printed(x, y) != other.printed(x, y)
+      }
+    }
+  }
+}
+
+fn Cell.overlaid(self, char: Char) -> Cell {
+  match self {
+    :hole => :agreed(char)
+    :agreed(earlier) if earlier == char => self
+    :agreed(_) | :disputed => :disputed
+  }
+}
+
+fn overlay(edit row: [Cell], y: Int, sheet: Sheet) {
+  claim every x in 0..row.size {
+    row[x]
+      == if sheet.covers(x, y) { (old row)[x].overlaid(sheet.printed(x, y)) } else { (old row)[x] }
+  }
+
+  area = sheet.page.body.moved(sheet.at)
+  if not (area.top <= y < area.bottom) { return }
+  for x in area.left..area.right {
+    row[x] = row[x].overlaid(sheet.page.at(Point { x, y }.minus(sheet.at)))
+  }
+}
+
+// Returns row y of the joined map. Every sheet's body has to lie within its width.
+pub fn paint_row(sheets: [Sheet], y: Int, width: Size) -> List<Cell> {
+  claim result.size == width
+  claim every x in 0..width { result[x].is_true_of(sheets, x, y) }
+
+  var row = List.filled(width, Cell.hole)
+  for index, sheet in sheets {
+    invariant row.size == width
+    invariant every x in 0..width { row[x].is_true_of(sheets[..index], x, y) }
+
+    overlay(edit row, y, sheet)
+  }
+
+  row
+}

@@ -1,11 +1,13 @@
 // Lays placed pages over each other, a row at a time.
-import ./geometry { Point }
+import ./geometry { Point, Rect }
 import ./printout { Page }
 
 // A page on the joined map. `at` is where its top left character falls, counting any margins.
 pub data Sheet { page: Page, at: Point }
 
 pub type Cell = hole | agreed(Char) | disputed
+
+pub fn Sheet.area(self) -> Rect { @page.body.moved(@at) }
 
 // Returns what the sheet has at a point of the joined map, or none if it doesn't reach there.
 pub fn Sheet.char_at(self, point: Point) -> Char? {
@@ -60,7 +62,7 @@ fn overlay(edit row: [Cell], y: Int, sheet: Sheet) {
       == if sheet.covers(x, y) { (old row)[x].overlaid(sheet.printed(x, y)) } else { (old row)[x] }
   }
 
-  area = sheet.page.body.moved(sheet.at)
+  area = sheet.area()
   if not (area.top <= y < area.bottom) { return }
   for x in area.left..area.right {
     row[x] = row[x].overlaid(sheet.page.at(Point { x, y }.minus(sheet.at)))

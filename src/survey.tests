@@ -68,3 +68,15 @@ pub fn cut(map: Page, x: Int, y: Int, width: Int, height: Int) -> Page {
 pub fn overprint(edit page: Page, at: Point, text: Str) {
   for i, char in text.char_list() { page.rows[at.y][at.x + i] = char }
 }
+
+// Returns a map, and pages of 56 by 20 that cover it and overlap by 16 columns and 8 rows.
+pub fn printed_map(
+  seed: Int,
+  across: Int,
+  down: Int,
+  first_number: Int = 100,
+) -> (Page, List<Page>) {
+  map = parcel_map(seed, across * 40 + 16, down * 12 + 8, first_number)
+  pages = List.filled_by(across * down, i => cut(map, i % across * 40, i / across * 12, 56, 20))
+  (map, pages)
+}

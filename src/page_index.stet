@@ -1,0 +1,49 @@
+// The page index, which says where each page went and why. Lines and columns count from 1.
+import unicode
+import ./atlas { Atlas }
+
+// Returns the name of the file that a piece is drawn in.
+pub fn file_of(piece: Int) -> Text {
+  if piece == 0 { "map.txt" } else { "separate-{piece}.txt" }
+}
+
+// Lays out a table whose first two columns are words, and whose others are numbers.
+fn section(title: Str, headings: List<Text>, rows: List<List<Text>>) -> Text {
+  if rows.is_empty() { return "{title}: none\n" }
+  alignments: List<unicode.Align> =
+    List.filled_by(headings.size, i => if i < 2 { :left } else { :right })
+  "{title}\n" + unicode.format_table([headings] + rows, alignments)
+}
+
+fn pages_section(joined: Atlas) -> Text {
+  var rows = List<List<Text>>()
+  for number, piece in joined.pieces {
+    for sheet in piece.sheets.sorted_by(each => (each.area().top, each.area().left)) {
+      area = sheet.area()
+      numbers = [area.top + 1, area.left + 1, area.height(), area.width()]
+      rows.push([sheet.page.name, file_of(number)] + numbers.map(value => "{value}"))
+    }
+  }
+
+  section("Pages", ["page", "file", "line", "column", "height", "width"], rows)
+}
+
+fn joins_section(joined: Atlas) -> Text {
+  var rows = List<List<Text>>()
+  for join in joined.layout.joins {
+    first = joined.pages[join.first]
+    second = joined.pages[join.second]
+    offset = second.body.top_left().plus(join.offset).minus(first.body.top_left())
+    rows.push(
+      if (offset.y, offset.x) >= (0, 0) {
+        [first.name, second.name, "{offset.y}", "{offset.x}", "{join.evidence}"]
+      } else {
+        [second.name, first.name, "{-offset.y}", "{-offset.x}", "{join.evidence}"]
+      }
+    )
+  }
+
+  section("Joins", ["from", "to", "down", "right", "evidence"], rows.sorted())
+}
+
+pub fn text(joined: Atlas) -> Text { [pages_section(joined), joins_section(joined)].join("\n") }

@@ -9,15 +9,6 @@ pub type Cell = hole | agreed(Char) | disputed
 
 pub fn Sheet.area(self) -> Rect { @page.body.moved(@at) }
 
-// Returns what the sheet has at a point of the joined map, or none if it doesn't reach there.
-pub fn Sheet.char_at(self, point: Point) -> Char? {
-  claim (result is not none) == @covers(point.x, point.y)
-  claim if result is some(char) { char == @printed(point.x, point.y) }
-
-  on_page = point.minus(@at)
-  if @page.body.has(on_page) { @page.at(on_page) } else { none }
-}
-
 pub spec fn Sheet.covers(self, x: Int, y: Int) -> Bool {
   @page.body.left <= x - @at.x < @page.body.right
     and @page.body.top <= y - @at.y < @page.body.bottom

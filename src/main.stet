@@ -95,5 +95,5 @@ fn main() -> u8 {
   }
 
   Console.print(results.summary)
-  0
+  if results.has_problems { 1 } else { 0 }
 }

@@ -36,8 +36,10 @@ test "two pages become a map and an index" with scenarios {
   with_tool(() => {
     write_file("in/.hidden", "\u{0}")
     write_file("in/old/page", "\u{0}")
-    expect run_command("{each("in", "in/", "in/west in/east")} --out o")
-      == CommandResult { stdout: "2 pages in 1 piece\n" }
+    expect run_command("{each("in", "in/", "in/west in/east")} --out o") == CommandResult {
+      stdout: "2 pages in 1 piece: 0 disagreements, 0 holes, 0 unused matches\n",
+    }
+
     expect scenarios.read_file("o/map.txt") == whole
     expect scenarios.read_file("o/index.txt") == """
       Pages
@@ -48,6 +50,36 @@ test "two pages become a map and an index" with scenarios {
       Joins
       from     to       down  right  evidence
       in/west  in/east     0      6         9
+
+      """
+  })
+}
+
+test "a disagreement, a hole and a stray page are marked and listed" with scenarios {
+  with_tool(() => {
+    write_file("in/east", east.replace("206", "806").lines()[..4].join("\n"))
+    write_file("in/stray", "\n---------\n")
+    expect run_command("in -o o") == CommandResult {
+      exit_code: 1,
+      stdout: "3 pages in 2 pieces: 1 disagreement, 1 hole, 0 unused matches\n",
+    }
+
+    expect scenarios.read_file("o/map.txt")
+      == whole.replace("206", "!06").replace("+----------+", "+-----??????")
+    expect scenarios.read_file("o/separate-1.txt") == "         \n---------\n"
+    expect scenarios.read_file("o/problems.txt") == """
+      Disagreements (marked !)
+        map.txt line 4, column 21
+          "2" in in/west line 4, column 21
+          "8" in in/east line 4, column 15
+
+      Holes (marked ?)
+        map.txt within line 5, columns 22-27: 6 cells, at the edge
+
+      Unused matches: none
+
+      Pages that stay separate
+        separate-1.txt: in/stray
 
       """
   })

@@ -2,14 +2,16 @@
 import ./atlas { Atlas }
 import ./drawing { Marks }
 import ./page_index
+import ./problems { Problems }
 
 pub data File { name: Text, text: Text }
 
-pub data Report { files: List<File>, summary: Text }
+pub data Report { files: List<File>, summary: Text, has_problems: Bool }
 
 pub fn Report.of(joined: Atlas) -> Report {
   marks = Marks.not_on(joined.pages)
   drawings = joined.pieces.map(piece => drawing.draw(piece, marks))
+  found = Problems.of(joined, drawings)
 
   var files = List<File>()
   for piece, drawn in drawings {
@@ -17,8 +19,13 @@ pub fn Report.of(joined: Atlas) -> Report {
   }
 
   files.push(File { name: "index.txt", text: page_index.text(joined) })
+  files.push(File { name: "problems.txt", text: found.listing(marks) })
 
   pages = joined.pages.size.with_noun("page", "pages")
   pieces = joined.pieces.size.with_noun("piece", "pieces")
-  Report { files, summary: "{pages} in {pieces}" }
+  Report {
+    files,
+    summary: "{pages} in {pieces}: {found.summary()}",
+    has_problems: not found.is_empty(),
+  }
 }

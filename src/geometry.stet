@@ -56,3 +56,27 @@ pub fn Rect.hull(self, other: Rect) -> Rect {
     bottom: max(@bottom, other.bottom),
   }
 }
+
+pub type Side = top | bottom | left | right
+
+// The top and the bottom are made of rows, and the other sides of columns. A line is either.
+pub fn Side.has_rows(self) -> Bool { self is :top | :bottom }
+
+pub fn Rect.edge(self, side: Side) -> Int {
+  match side {
+    :top => @top
+    :bottom => @bottom
+    :left => @left
+    :right => @right
+  }
+}
+
+// Removes `count` lines from a side, or all of them if there are fewer.
+pub fn Rect.without(self, side: Side, count: Int) -> Rect {
+  match side {
+    :top => Rect { ..self, top: min(@top + count, @bottom) }
+    :bottom => Rect { ..self, bottom: max(@bottom - count, @top) }
+    :left => Rect { ..self, left: min(@left + count, @right) }
+    :right => Rect { ..self, right: max(@right - count, @left) }
+  }
+}

@@ -8,6 +8,7 @@ import printf
 import system
 import ./atlas
 import ./landmarks
+import ./margins { Margins }
 import ./matching
 import ./printout { Page }
 import ./report { Report }
@@ -16,15 +17,25 @@ type Sources = List<cli.File> where it.size > 0
 
 type Evidence = Int where it >= landmarks.Kind.number.evidence, "must be at least 4"
 
+type MarginsText = Text
+  where Margins.parse(it) is not none, "must be one number or four, as in 2,1,1,1"
+
 // Joins overlapping pages of a character map, and lists its holes and disagreements.
 data Options {
   sources: Sources,  // text files, or folders of them
   out: cli.File,     // a new or empty folder for the results
   // what a join needs: a parcel number counts 4, and a corner 1
+
+  // strip these lines from the top, right, bottom and left
+  margins: MarginsText?,
+
+  // what a join needs: a parcel number counts 4, and a corner 1
   min_evidence: Evidence = matching.default_min_evidence,
 }
 
-Options is cli.Cli { sources as "PAGES", out as "-o --out FOLDER" }
+Options is cli.Cli {
+  sources as "PAGES", out as "-o --out FOLDER", margins as "--margins T,R,B,L"
+}
 
 // The ways that a run can fail. Each one holds the message for the user.
 type Failure = bad_input(Text) | not_saved(Text)
@@ -72,7 +83,12 @@ fn save(folder: Path, files: [report.File]) {
 }
 
 fn run(options: Options) -> Report {
-  pages = read_pages(options.sources)
+  var pages = read_pages(options.sources)
+  if options.margins is some(text) {
+    sizes = Margins.parse(text) else panic("the option's type has checked it")
+    for edit page in pages { margins.strip(edit page, sizes) }
+  }
+
   results = Report.of(atlas.join(pages, options.min_evidence))
   save(options.out.path(), results.files) catch e {
     fail Failure.not_saved("can't save the results: {e.operator_message()}")

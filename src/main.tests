@@ -43,13 +43,15 @@ test "two pages become a map and an index" with scenarios {
     expect scenarios.read_file("o/map.txt") == whole
     expect scenarios.read_file("o/index.txt") == """
       Pages
-      page     file     line  column  height  width
-      in/west  map.txt     1       1       5     21
-      in/east  map.txt     1       7       5     21
+      page     file     line  column  height  width  from line  from column
+      in/west  map.txt     1       1       5     21          1            1
+      in/east  map.txt     1       7       5     21          1            1
 
       Joins
       from     to       down  right  evidence
       in/west  in/east     0      6         9
+
+      Stripped margins: none
 
       """
   })
@@ -82,6 +84,19 @@ test "a disagreement, a hole and a stray page are marked and listed" with scenar
         separate-1.txt: in/stray
 
       """
+  })
+}
+
+test "--margins strips every page, and the index says what went" with scenarios {
+  with_tool(() => {
+    write_file("in/west", "Monday\n{west}")
+    write_file("in/east", "in ink\n{east}")
+    expect run_command("in -o o --margins 1,0,0,0").exit_code == 0
+    expect scenarios.read_file("o/map.txt") == whole
+    index = scenarios.read_file("o/index.txt") else ""
+    expect index.contains("in/east  map.txt     1       7       5     21          2            1\n")
+    expect index.ends_with("Stripped margins\ntop  in/west  Monday\ntop  in/east  in ink\n")
+    expect run_command("in -o p --margins 1,0").exit_code == 2
   })
 }
 

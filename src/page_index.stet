@@ -1,6 +1,8 @@
 // The page index, which says where each page went and why. Lines and columns count from 1.
 import unicode
 import ./atlas { Atlas }
+import ./geometry { Side }
+import ./margins
 
 // Returns the name of the file that a piece is drawn in.
 pub fn file_of(piece: Int) -> Text {
@@ -20,12 +22,24 @@ fn pages_section(joined: Atlas) -> Text {
   for number, piece in joined.pieces {
     for sheet in piece.sheets.sorted_by(each => (each.area().top, each.area().left)) {
       area = sheet.area()
-      numbers = [area.top + 1, area.left + 1, area.height(), area.width()]
+      body = sheet.page.body
+      numbers = [
+        area.top + 1,
+        area.left + 1,
+        area.height(),
+        area.width(),
+        body.top + 1,
+        body.left + 1,
+      ]
       rows.push([sheet.page.name, file_of(number)] + numbers.map(value => "{value}"))
     }
   }
 
-  section("Pages", ["page", "file", "line", "column", "height", "width"], rows)
+  section(
+    "Pages",
+    ["page", "file", "line", "column", "height", "width", "from line", "from column"],
+    rows,
+  )
 }
 
 fn joins_section(joined: Atlas) -> Text {
@@ -46,4 +60,29 @@ fn joins_section(joined: Atlas) -> Text {
   section("Joins", ["from", "to", "down", "right", "evidence"], rows.sorted())
 }
 
-pub fn text(joined: Atlas) -> Text { [pages_section(joined), joins_section(joined)].join("\n") }
+// Nothing is stripped silently, in case it was part of the map after all.
+fn margins_section(joined: Atlas) -> Text {
+  var pages_by_line = Map<(Side, Text), Set<Text>>()
+  for page in joined.pages {
+    for line in margins.printed_in(page) { pages_by_line.get_or_insert(line, Set()).add(page.name) }
+  }
+
+  if pages_by_line.is_empty() { return "Stripped margins: none\n" }
+  var rows = List<List<Text>>()
+  for side in Side.all {
+    for (line_side, line), names in pages_by_line {
+      if line_side != side { continue }
+      rows.push([
+        side.name,
+        if names.size == 1 { names.keys()[0] } else { "{names.size} pages" },
+        line,
+      ])
+    }
+  }
+
+  "Stripped margins\n" + unicode.format_table(rows, [:left, :left, :left])
+}
+
+pub fn text(joined: Atlas) -> Text {
+  [pages_section(joined), joins_section(joined), margins_section(joined)].join("\n")
+}

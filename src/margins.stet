@@ -1,0 +1,58 @@
+// Strips margins of a known size, and lists what was printed in them.
+import ./geometry { Rect, Side }
+import ./printout { Page, blank, text_of }
+
+pub data Margins { top: Size, right: Size, bottom: Size, left: Size }
+
+// Reads TOP,RIGHT,BOTTOM,LEFT, or one number for all four.
+pub fn Margins.parse(text: Str) -> Margins? {
+  var sizes = List<Size>()
+  for digits in text.split(',') { sizes.push(try Size.of(try digits.to_int())) }
+  match sizes {
+    [size] => Margins { top: size, right: size, bottom: size, left: size }
+    [top, right, bottom, left] => Margins { top, right, bottom, left }
+    else => none
+  }
+}
+
+// All stripping goes through here. It never moves a character, or adds to the body.
+pub fn strip_side(edit page: Page, side: Side, count: Size) {
+  claim page.rows == old page.rows
+  claim every point: geometry.Point {
+    if page.body.has(point) { (old page.body).has(point) }
+  }
+
+  page.body = page.body.without(side, count)
+
+  // A header may have been wider than the map.
+  widest = page.rows[page.body.top..page.body.bottom].map(row => row.size).max() else 0
+  page.body = page.body.without(:right, max(page.body.right - widest, 0))
+}
+
+pub fn strip(edit page: Page, sizes: Margins) {
+  strip_side(edit page, :top, sizes.top)
+  strip_side(edit page, :bottom, sizes.bottom)
+  strip_side(edit page, :left, sizes.left)
+  strip_side(edit page, :right, sizes.right)
+}
+
+// Returns each line outside the body that has any ink. Columns are read downward.
+pub fn printed_in(page: Page) -> List<(Side, Text)> {
+  body = page.body
+  var lines = List<(Side, Text)>(), widest = 0
+  for y, row in page.rows {
+    if body.top <= y < body.bottom {
+      widest = max(widest, row.size)
+    } else {
+      lines.push((if y < body.top { :top } else { :bottom }, text_of(row).trim()))
+    }
+  }
+
+  for x in 0..widest {
+    if body.left <= x < body.right { continue }
+    column = page.chars_in(Rect { ..body, left: x, right: x + 1 })
+    lines.push((if x < body.left { :left } else { :right }, text_of(column).trim()))
+  }
+
+  lines.filter(((_, text)) => not text.is_empty())
+}

@@ -80,3 +80,14 @@ pub fn Rect.without(self, side: Side, count: Int) -> Rect {
     :right => Rect { ..self, right: max(@right - count, @left) }
   }
 }
+
+// Returns the line that's `depth` lines in from a side. It's empty if there's no such line.
+pub fn Rect.line(self, side: Side, depth: Int) -> Rect {
+  rest = @without(side, depth)
+  rest.intersection(match side {
+    :top => Rect { ..rest, bottom: rest.top + 1 }
+    :bottom => Rect { ..rest, top: rest.bottom - 1 }
+    :left => Rect { ..rest, right: rest.left + 1 }
+    :right => Rect { ..rest, left: rest.right - 1 }
+  })
+}

@@ -8,6 +8,7 @@ import printf
 import system
 import ./atlas
 import ./landmarks
+import ./margin_search
 import ./margins { Margins }
 import ./matching
 import ./printout { Page }
@@ -24,9 +25,8 @@ type MarginsText = Text
 data Options {
   sources: Sources,  // text files, or folders of them
   out: cli.File,     // a new or empty folder for the results
-  // what a join needs: a parcel number counts 4, and a corner 1
 
-  // strip these lines from the top, right, bottom and left
+  // the top, right, bottom and left margins, if they shouldn't be detected
   margins: MarginsText?,
 
   // what a join needs: a parcel number counts 4, and a corner 1
@@ -87,6 +87,8 @@ fn run(options: Options) -> Report {
   if options.margins is some(text) {
     sizes = Margins.parse(text) else panic("the option's type has checked it")
     for edit page in pages { margins.strip(edit page, sizes) }
+  } else {
+    margin_search.strip_repeated(edit pages, options.min_evidence)
   }
 
   results = Report.of(atlas.join(pages, options.min_evidence))

@@ -1,0 +1,237 @@
+// Finds the headers, footers, frames and rulers that pages repeat.
+//
+// Repetition isn't enough to go by, since a regular grid repeats too. But a line of the map shows
+// up again on the page that overlaps it, and a line of the margin doesn't.
+import unicode
+import ./geometry { Point, Rect, Side, origin }
+import ./landmarks
+import ./margins
+import ./matching { Agreement, Match }
+import ./printout { Page, blank }
+
+const min_word = 3
+const min_rule = 3
+
+type Look =
+  | empty  // It has nothing, apart from perhaps the two sides of a frame.
+  | words
+  | rule   // It's a row such as =====.
+  | frame  // It's a row such as +---+, or a straight column.
+  | drawing
+
+// A line that most pages have at the same depth from one side.
+data Repeat { chars: List<Char>, look: Look }
+
+fn is_most(count: Int, total: Int) -> Bool { count >= 2 and 2 * count > total }
+
+fn is_blank(page: Page, area: Rect) -> Bool { page.chars_in(area).all(char => char == blank) }
+
+// Depths are counted from the first ink, because the paper may have been fed in further.
+fn blank_depth(page: Page, side: Side) -> Size {
+  var depth = 0
+  while not page.body.line(side, depth).is_empty() and is_blank(page, page.body.line(side, depth)) {
+    depth += 1
+  }
+
+  depth
+}
+
+fn line_at(page: Page, side: Side, depth: Int) -> Rect {
+  page.body.line(side, blank_depth(page, side) + depth)
+}
+
+fn share_a_word(one: [Char], other: [Char]) -> Bool {
+  var letters = 0
+  for i in 0..min(one.size, other.size) {
+    letters = if one[i] == other[i] and unicode.is_letter(one[i]) { letters + 1 } else { 0 }
+    if letters == min_word { return true }
+  }
+
+  false
+}
+
+// Headers may differ in their dates, and the last page of a row may be narrower than the others.
+fn are_alike(one: [Char], other: [Char]) -> Bool {
+  if one.is_empty() or other.is_empty() { return false }
+  var agreement = Agreement {}
+  for i in 0..min(one.size, other.size) { agreement.count(one[i], other[i]) }
+  agreement.is_close() or share_a_word(one, other)
+}
+
+fn look_of(line: [Char], side: Side) -> Look {
+  if share_a_word(line, line) { return :words }
+  ink = line.filter(char => char != blank)
+  if ink.size < min_rule { return :empty }
+
+  runs = ink.chunks_by(char => char)
+  stroke = runs.find_max_by(run => run.size) else panic("the line has ink")
+  is_unbroken = ink.size == printout.text_of(line).trim().char_count()
+  is_straight = 2 * runs[stroke].size >= if is_unbroken { ink.size } else { line.size }
+  has_junction = runs.count(run => run[0] == runs[stroke][0]) > 1
+  if not is_straight or has_junction { return :drawing }
+  if runs.size == 1 {
+    return if side.has_rows() { :rule } else { :frame }
+  }
+
+  if 0 < stroke < runs.size - 1 { :frame } else { :drawing }
+}
+
+// Returns the commonest character at each position.
+fn consensus(lines: [List<Char>]) -> List<Char> {
+  List.filled_by(lines.map(line => line.size).max() else 0, i => {
+    var counts = Map<Char, Int>()
+    for line in lines {
+      if line.get(i) is some(char) { counts.increment(char) }
+    }
+
+    (counts.entry_list().max_by(entry => entry.value)
+      else panic("the longest line reaches here")).key
+  })
+}
+
+// Returns the repeated lines of one side, from the outside in.
+fn repeats_on(pages: [Page], side: Side) -> List<Repeat> {
+  var repeats = List<Repeat>()
+  loop {
+    lines = pages.map(page => page.chars_in(line_at(page, side, repeats.size)))
+    chars = consensus(lines)
+    if not is_most(lines.count(line => are_alike(line, chars)), pages.size) { return repeats }
+    repeats.push(Repeat { chars, look: look_of(chars, side) })
+  }
+}
+
+// Strips the pages that have at least half of the margin's lines, which leaves a stray page whole.
+fn strip_margin(edit pages: [Page], side: Side, margin: [Repeat]) {
+  last = margin.find_last_where(line => line.look != :empty) else return
+  for edit page in pages {
+    var lines = Agreement {}
+    for depth, line in margin {
+      if line.look == :empty { continue }
+      if are_alike(page.chars_in(line_at(page, side, depth)), line.chars) {
+        lines.same += 1
+      } else {
+        lines.different += 1
+      }
+    }
+
+    if not lines.is_mostly_different() {
+      margins.strip_side(edit page, side, blank_depth(page, side) + last + 1)
+    }
+  }
+}
+
+fn ink_bounds(page: Page) -> Rect {
+  var bounds = page.body
+  for side in Side.all { bounds = bounds.without(side, blank_depth(page, side)) }
+  bounds
+}
+
+// Returns the pairs of pages that seem to overlap, each in both directions. Two headers also share
+// landmarks, but at an offset that puts a corner of one page on the same corner of the other.
+fn likely_neighbors(pages: [Page], min_evidence: Int) -> List<Match> {
+  bounds = pages.map(page => ink_bounds(page))
+  var neighbors = List<Match>()
+  for pair in matching.candidates(pages.map(page => landmarks.find(page)), min_evidence) {
+    one = bounds[pair.first]
+    other = bounds[pair.second].moved(pair.offset)
+    is_level = one.top == other.top or one.bottom == other.bottom
+    if is_level and (one.left == other.left or one.right == other.right) { continue }
+    neighbors.push(pair)
+    neighbors.push(Match {
+      ..pair,
+      first: pair.second,
+      second: pair.first,
+      offset: origin.minus(pair.offset),
+    })
+  }
+
+  neighbors
+}
+
+type Verdict = map | margin | unknown
+
+// `cores` are the pages' bodies without any repeated line. Rows are compared only within their
+// columns, or the sides of a frame would count against every row.
+fn ask_neighbors(
+  pages: [Page],
+  cores: [Rect],
+  neighbors: [Match],
+  side: Side,
+  depth: Int,
+  look: Look,
+) -> Verdict {
+  lines = pages.map(page => line_at(page, side, depth))
+  spans = List.filled_by(pages.size, i => {
+    if side.has_rows() {
+      Rect { ..pages[i].body, left: cores[i].left, right: cores[i].right }
+    } else {
+      pages[i].body
+    }
+  })
+
+  var agreement = Agreement {}, is_confirmed = false
+  for pair in neighbors {
+    line = lines[pair.first]
+    area = line.intersection(spans[pair.first]).intersection(spans[pair.second].moved(pair.offset))
+    here = matching.compare(pages[pair.first], pages[pair.second], pair.offset, area)
+    agreement.add(here)
+
+    // The frames of two pages that lie side by side agree too, so then only writing counts.
+    is_side_by_side = line.edge(side) == lines[pair.second].moved(pair.offset).edge(side)
+    has_writing = pages[pair.first].chars_in(area).any(char => landmarks.is_alphanumeric(char))
+    if here.same > 0 and (has_writing or not is_side_by_side) { is_confirmed = true }
+  }
+
+  // A frame that falls on a boundary differs from it only at the junctions.
+  is_contradicted = if look is :rule | :frame {
+    20 * agreement.different > agreement.same
+  } else {
+    not agreement.is_close()
+  }
+
+  if is_contradicted { :margin } else if is_confirmed { :map } else { :unknown }
+}
+
+// What a line is taken for if the neighbors can't tell. A frame may hold a title, but a straight
+// line inside it is probably a road.
+table looks_like_margin(look: Look, previous: Look) -> Bool {
+  :drawing or :empty | _      => false
+  :words             | _      => true
+  :rule or :frame    | :frame => false
+  :rule or :frame    | _      => true
+}
+
+// Says how many of a side's repeated lines are margin. Past a line that may be map, only the
+// neighbors can add to it.
+fn margin_depth(repeats: [Repeat], verdict_on: fn(Int) -> Verdict) -> Int {
+  var found = 0, is_margin = true, previous = Look.empty
+  for depth, line in repeats {
+    if line.look == :empty { continue }
+    is_margin = match verdict_on(depth) {
+      :margin => true
+      :map => false
+      :unknown => is_margin and looks_like_margin(line.look, previous)
+    }
+
+    if is_margin { found = depth + 1 }
+    previous = line.look
+  }
+
+  found
+}
+
+pub fn strip_repeated(edit pages: List<Page>, min_evidence: Int = matching.default_min_evidence) {
+  neighbors = likely_neighbors(pages, min_evidence)
+  var bare = copy pages
+  for side in Side.all { strip_margin(edit bare, side, repeats_on(bare, side)) }
+  cores = bare.map(page => page.body)
+
+  for side in Side.all {
+    repeats = repeats_on(pages, side)
+    depth = margin_depth(
+      repeats,
+      at => ask_neighbors(pages, cores, neighbors, side, at, repeats[at].look),
+    )
+    strip_margin(edit pages, side, repeats[..depth])
+  }
+}

@@ -1,0 +1,91 @@
+import ./atlas
+import ./survey { body_lines, cut, overprint, page_of, parcel_map, printed_map }
+
+fn stripped(take pages: List<Page>) -> List<Page> {
+  strip_repeated(edit pages)
+  pages
+}
+
+fn bodies(pages: [Page]) -> List<List<Text>> { pages.map(page => body_lines(page)) }
+
+data Style {
+  has_header: Bool = true,
+  has_frame: Bool = true,
+  has_ruler: Bool = false,
+  has_footer: Bool = false,
+}
+
+fn with_margins(page: Page, style: Style = Style {}) -> Page {
+  var lines = body_lines(page)
+  if style.has_frame {
+    rule = "+{"-".repeat(page.body.width())}+"
+    lines = [rule] + lines.map(line => "|{line}|") + [rule]
+  }
+
+  if style.has_ruler {
+    lines = List.filled_by(lines.size, i => "{i.zero_pad(2)}{lines[i]}")
+  }
+
+  if style.has_header {
+    lines = ["LAND REGISTRY  Scale 1:2500  Form 117", "", "Job {page.name}"] + lines
+  }
+
+  if style.has_footer { lines.push("Not a legal document") }
+  page_of(page.name, lines)
+}
+
+type Count = Int where 1 <= it <= 3
+
+test "the margins are stripped, and none of the map" (
+  seed: u16,
+  across: Count,
+  down: Count,
+  style: Style,
+) {
+  pages = printed_map(seed, across, down).1
+  printed = pages.map(page => with_margins(page, style))
+
+  // Nothing repeats on a single page.
+  expect bodies(stripped(printed)) == bodies(if pages.size == 1 { printed } else { pages })
+}
+
+test "a smudge, extra paper feed, a smaller page and a stray page don't hide the margins" {
+  (map, cut_pages) = printed_map(1, 2, 2)
+  pages = cut_pages + [cut(map, 20, 5, 30, 12)]
+  var printed = pages.map(page => with_margins(page))
+  overprint(edit printed[0], Point { x: 9, y: 3 }, "#")
+  printed[1] = page_of("fed", ["", ""] + body_lines(printed[1]) + [""])
+  letter = page_of("letter", ["Dear Sir,", "", "The maps", "are enclosed."])
+  expect bodies(stripped(printed + [letter])) == bodies(pages + [letter])
+}
+
+test "a regular grid repeats on every page, but isn't margin" {
+  rule = "+---------".repeat(3) + "+"
+  map = page_of("map", [
+    rule,
+    "| Lot 101 | Lot 102 | Lot 103 |",
+    rule,
+    "| Lot 201 | Lot 202 | Lot 203 |",
+    rule,
+  ])
+  pages: List<Page> = [cut(map, 0, 0, 21, 5), cut(map, 10, 0, 21, 5)]
+  expect bodies(stripped(pages)) == bodies(pages)
+  expect bodies(stripped(pages.map(page => with_margins(page)))) == bodies(pages)
+}
+
+test "two prints of one page keep their map" {
+  var pages = List.filled(2, parcel_map(each(0..20), 56, 20))
+  overprint(edit pages[1], Point { x: 20, y: 9 }, "#")
+  expect bodies(stripped(pages.map(page => with_margins(page)))) == bodies(pages)
+}
+
+test "a shared header and frame don't join pages that are blank or have one straight line" {
+  var page = page_of("p", List.filled(9, " ".repeat(40)))
+  match each(0..3) {
+    0 => {}
+    1 => overprint(edit page, Point { x: 0, y: 4 }, "-".repeat(40))
+    else => for y in 0..9 { overprint(edit page, Point { x: 20, y }, "|") }
+  }
+
+  expect atlas.join(stripped(List.filled(3, with_margins(page)))).pieces.size == 3
+}

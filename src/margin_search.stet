@@ -220,12 +220,43 @@ fn margin_depth(repeats: [Repeat], verdict_on: fn(Int) -> Verdict) -> Int {
   found
 }
 
+// A blank line at the edge is padding, and not empty land, if the neighbors have ink there. If no
+// neighbor reaches across it, it's padding if it lies along a printed margin on every page.
+fn has_padding(pages: [Page], neighbors: [Match], side: Side, has_margin: Bool) -> Bool {
+  lines = pages.map(page => page.body.line(side, 0))
+  blanks = List.filled_by(pages.size, i => not lines[i].is_empty() and is_blank(pages[i], lines[i]))
+  if not is_most(blanks.count(each => each), pages.size) { return false }
+
+  var agreement = Agreement {}, is_crossed = false
+  for pair in neighbors {
+    line = lines[pair.first]
+    if line.edge(side) == lines[pair.second].moved(pair.offset).edge(side) { continue }
+    is_crossed = true
+    area = line.intersection(pages[pair.second].body.moved(pair.offset))
+    agreement.add(matching.compare(pages[pair.first], pages[pair.second], pair.offset, area))
+  }
+
+  if not is_crossed { return has_margin and not blanks.has(false) }
+
+  // A single difference may be a misprint, which has to be reported.
+  agreement.different > 1 and agreement.is_mostly_different()
+}
+
+fn strip_padding(edit pages: [Page], neighbors: [Match], side: Side, has_margin: Bool) {
+  while has_padding(pages, neighbors, side, has_margin) {
+    for edit page in pages {
+      if is_blank(page, page.body.line(side, 0)) { margins.strip_side(edit page, side, 1) }
+    }
+  }
+}
+
 pub fn strip_repeated(edit pages: List<Page>, min_evidence: Int = matching.default_min_evidence) {
   neighbors = likely_neighbors(pages, min_evidence)
   var bare = copy pages
   for side in Side.all { strip_margin(edit bare, side, repeats_on(bare, side)) }
   cores = bare.map(page => page.body)
 
+  var printed_sides = Set<Side>()
   for side in Side.all {
     repeats = repeats_on(pages, side)
     depth = margin_depth(
@@ -233,5 +264,10 @@ pub fn strip_repeated(edit pages: List<Page>, min_evidence: Int = matching.defau
       at => ask_neighbors(pages, cores, neighbors, side, at, repeats[at].look),
     )
     strip_margin(edit pages, side, repeats[..depth])
+    if depth > 0 { printed_sides.add(side) }
+  }
+
+  for side in Side.all {
+    strip_padding(edit pages, neighbors, side, printed_sides.has(side))
   }
 }

@@ -89,3 +89,20 @@ test "a shared header and frame don't join pages that are blank or have one stra
 
   expect atlas.join(stripped(List.filled(3, with_margins(page)))).pieces.size == 3
 }
+
+test "blank padding is stripped, with or without a frame around it" (seed: u16, style: Style) {
+  pages = printed_map(seed, 2, 2).1
+  padded = pages.map(page => {
+    page_of(page.name, [""] + body_lines(page).map(line => "   {line}  ") + ["", ""])
+  })
+
+  expect bodies(stripped(padded.map(page => with_margins(page, style)))) == bodies(pages)
+}
+
+test "empty land at the edges of the pages isn't padding" {
+  var map = page_of("map", List.filled(14, " ".repeat(50)))
+  overprint(edit map, Point { x: 18, y: 6 }, "101 | 102")
+  overprint(edit map, Point { x: 18, y: 7 }, "----+--")
+  pages: List<Page> = [cut(map, 0, 0, 36, 10), cut(map, 14, 4, 36, 10)]
+  expect bodies(stripped(pages)) == bodies(pages)
+}

@@ -13,6 +13,7 @@ pub table Kind | evidence: Int {
 }
 
 // Landmarks that look alike have the same key. `at` is the leftmost character, on its own page.
+// One spot may be listed several times, under keys that take in more and more of its surroundings.
 pub data Landmark { key: u64, kind: Kind, at: Point, width: Int }
 
 pub fn Landmark.is_number(self) -> Bool { @kind is :number | :short_number }
@@ -20,7 +21,7 @@ pub fn Landmark.is_number(self) -> Bool { @kind is :number | :short_number }
 const max_short_number = 2
 const max_repeated_digits = 4
 const max_label = 24  // A longer run of letters is a drawing that's made of them.
-const max_chain = 3
+const max_chain = 4
 
 pub fn is_alphanumeric(char: Char) -> Bool { unicode.is_letter(char) or unicode.is_digit(char) }
 
@@ -154,17 +155,23 @@ fn find_corners(drawing: Page) -> List<Landmark> {
   corners
 }
 
-// Most corners look alike, so a corner is also known by the shapes of the next ones on its row or
-// its column, and by how far away they are.
+// Most corners look alike, and numbers may start again in each block. So each is also known by the
+// next few on its line, and by how far away they are.
 fn add_chains(edit found: List<Landmark>, line: [Landmark]) {
-  for index, corner in line {
-    var key = corner.key
+  for index, first in line {
+    var key = first.key
     for next in line[index + 1..].first_items(max_chain - 1) {
-      gap = next.at.minus(corner.at)
+      gap = next.at.minus(first.at)
       key = mix(mix(mix(key, u64(gap.x)), u64(gap.y)), next.key)
-      found.push(Landmark { ..corner, key })
+      found.push(Landmark { ..first, key })
     }
   }
+}
+
+fn once_only(found: [Landmark]) -> List<Landmark> {
+  var counts = Map<u64, Int>()
+  for landmark in found { counts.increment(landmark.key) }
+  found.filter(landmark => counts.get(landmark.key) == 1)
 }
 
 // Returns the landmarks in reading order. One that a page shows twice can't tell where the page
@@ -172,15 +179,11 @@ fn add_chains(edit found: List<Landmark>, line: [Landmark]) {
 // line.
 pub fn find(page: Page) -> List<Landmark> {
   (labels, drawing) = lift_labels(page)
-  var found = labels, corners = find_corners(drawing)
-  found.extend(corners)
+  var corners = find_corners(drawing), found = labels + corners
+  for row in once_only(labels).chunks_by(label => label.at.y) { add_chains(edit found, row) }
   for row in corners.chunks_by(corner => corner.at.y) { add_chains(edit found, row) }
   corners.sort_by_int(corner => corner.at.x)
   for column in corners.chunks_by(corner => corner.at.x) { add_chains(edit found, column) }
 
-  var counts = Map<u64, Int>()
-  for landmark in found { counts.increment(landmark.key) }
-  found.retain(landmark => counts.get(landmark.key) == 1)
-  found.sort_by(landmark => (landmark.at.y, landmark.at.x))
-  found
+  once_only(found).sorted_by(landmark => (landmark.at.y, landmark.at.x))
 }

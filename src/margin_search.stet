@@ -11,6 +11,7 @@ import ./printout { Page, blank }
 
 const min_word = 3
 const min_rule = 3
+const max_specks = 2  // A line of padding may have this many stray characters.
 
 type Look =
   | empty  // It has nothing, apart from perhaps the two sides of a frame.
@@ -76,6 +77,12 @@ fn look_of(line: [Char], side: Side) -> Look {
   if 0 < stroke < runs.size - 1 { :frame } else { :drawing }
 }
 
+// Each page's line is judged alone, since the consensus of several boundaries has no junctions.
+fn usual_look(lines: [List<Char>], side: Side) -> Look {
+  looks = lines.map(line => look_of(line, side))
+  Look.all.first_where(look => is_most(looks.count(each => each == look), looks.size)) else :drawing
+}
+
 // Returns the commonest character at each position.
 fn consensus(lines: [List<Char>]) -> List<Char> {
   List.filled_by(lines.map(line => line.size).max() else 0, i => {
@@ -95,8 +102,9 @@ fn repeats_on(pages: [Page], side: Side) -> List<Repeat> {
   loop {
     lines = pages.map(page => page.chars_in(line_at(page, side, repeats.size)))
     chars = consensus(lines)
-    if not is_most(lines.count(line => are_alike(line, chars)), pages.size) { return repeats }
-    repeats.push(Repeat { chars, look: look_of(chars, side) })
+    alike = lines.filter(line => are_alike(line, chars))
+    if not is_most(alike.size, pages.size) { return repeats }
+    repeats.push(Repeat { chars, look: usual_look(alike, side) })
   }
 }
 
@@ -148,6 +156,19 @@ fn likely_neighbors(pages: [Page], min_evidence: Int) -> List<Match> {
   neighbors
 }
 
+// One misprint may be counted twice, once from each of the pages that overlap there.
+fn is_more_than_a_misprint(agreement: Agreement) -> Bool { agreement.different > 2 }
+
+// A frame that falls on a boundary differs from it only at the junctions, so it has to agree
+// closely.
+fn contradicts(agreement: Agreement, look: Look) -> Bool {
+  if look is :rule | :frame {
+    20 * agreement.different > agreement.same
+  } else {
+    not agreement.is_close()
+  }
+}
+
 type Verdict = map | margin | unknown
 
 // `cores` are the pages' bodies without any repeated line. Rows are compared only within their
@@ -158,7 +179,7 @@ fn ask_neighbors(
   neighbors: [Match],
   side: Side,
   depth: Int,
-  look: Look,
+  repeat: Repeat,
 ) -> Verdict {
   lines = pages.map(page => line_at(page, side, depth))
   spans = List.filled_by(pages.size, i => {
@@ -169,9 +190,11 @@ fn ask_neighbors(
     }
   })
 
-  var agreement = Agreement {}, is_confirmed = false
+  // A few of the neighbors may be false ones, so each pair counts as much as its evidence.
+  var for_map = 0, for_margin = 0, agreement = Agreement {}
   for pair in neighbors {
     line = lines[pair.first]
+    if not are_alike(pages[pair.first].chars_in(line), repeat.chars) { continue }
     area = line.intersection(spans[pair.first]).intersection(spans[pair.second].moved(pair.offset))
     here = matching.compare(pages[pair.first], pages[pair.second], pair.offset, area)
     agreement.add(here)
@@ -179,17 +202,15 @@ fn ask_neighbors(
     // The frames of two pages that lie side by side agree too, so then only writing counts.
     is_side_by_side = line.edge(side) == lines[pair.second].moved(pair.offset).edge(side)
     has_writing = pages[pair.first].chars_in(area).any(char => landmarks.is_alphanumeric(char))
-    if here.same > 0 and (has_writing or not is_side_by_side) { is_confirmed = true }
+    if contradicts(here, repeat.look) {
+      for_margin += pair.evidence
+    } else if here.same > 0 and (has_writing or not is_side_by_side) {
+      for_map += pair.evidence
+    }
   }
 
-  // A frame that falls on a boundary differs from it only at the junctions.
-  is_contradicted = if look is :rule | :frame {
-    20 * agreement.different > agreement.same
-  } else {
-    not agreement.is_close()
-  }
-
-  if is_contradicted { :margin } else if is_confirmed { :map } else { :unknown }
+  if for_margin > for_map and is_more_than_a_misprint(agreement) { return :margin }
+  if for_map > 0 { :map } else { :unknown }
 }
 
 // What a line is taken for if the neighbors can't tell. A frame may hold a title, but a straight
@@ -237,15 +258,14 @@ fn has_padding(pages: [Page], neighbors: [Match], side: Side, has_margin: Bool) 
   }
 
   if not is_crossed { return has_margin and not blanks.has(false) }
-
-  // A single difference may be a misprint, which has to be reported.
-  agreement.different > 1 and agreement.is_mostly_different()
+  is_more_than_a_misprint(agreement) and agreement.is_mostly_different()
 }
 
 fn strip_padding(edit pages: [Page], neighbors: [Match], side: Side, has_margin: Bool) {
   while has_padding(pages, neighbors, side, has_margin) {
     for edit page in pages {
-      if is_blank(page, page.body.line(side, 0)) { margins.strip_side(edit page, side, 1) }
+      ink = page.chars_in(page.body.line(side, 0)).count(char => char != blank)
+      if ink <= max_specks { margins.strip_side(edit page, side, 1) }
     }
   }
 }
@@ -259,10 +279,8 @@ pub fn strip_repeated(edit pages: List<Page>, min_evidence: Int = matching.defau
   var printed_sides = Set<Side>()
   for side in Side.all {
     repeats = repeats_on(pages, side)
-    depth = margin_depth(
-      repeats,
-      at => ask_neighbors(pages, cores, neighbors, side, at, repeats[at].look),
-    )
+    depth =
+      margin_depth(repeats, at => ask_neighbors(pages, cores, neighbors, side, at, repeats[at]))
     strip_margin(edit pages, side, repeats[..depth])
     if depth > 0 { printed_sides.add(side) }
   }

@@ -106,3 +106,25 @@ test "empty land at the edges of the pages isn't padding" {
   pages: List<Page> = [cut(map, 0, 0, 36, 10), cut(map, 14, 4, 36, 10)]
   expect bodies(stripped(pages)) == bodies(pages)
 }
+
+test "specks in the padding neither stay on the map nor get a regular grid stripped" {
+  map = page_of("map", List.filled_by(11, y => {
+    if y % 2 == 0 {
+      "+-----".repeat(7)
+    } else {
+      List.filled_by(7, x => "|{x}{y.zero_pad(2)}  ").join("")
+    }
+  }))
+
+  pages = List.filled_by(6, i => cut(map, i % 3 * 12, i / 3 * 4, 18, 7))
+  var padded = pages.map(page => page_of(page.name, body_lines(page).map(line => "   {line}")))
+  overprint(edit padded[1], Point { x: 1, y: 3 }, "*")
+  expect bodies(stripped(padded)) == bodies(pages)
+}
+
+test "boundaries along the edges of several pages aren't taken for a rule" {
+  pages = ["--+-----------------", "------+-------------", "-----------+--------"][..].map(
+    line => page_of("p", [line])
+  )
+  expect bodies(stripped(pages)) == bodies(pages)
+}

@@ -57,15 +57,15 @@ data Vote { page: Int, offset: Point, landmark: Landmark }
 // Adds up the votes for one offset, which are in reading order.
 fn evidence_of(votes: [Vote]) -> Int {
   var evidence = 0, corners = List<Point>()
-  for vote in votes {
-    at = vote.landmark.at
-    if vote.landmark.kind is :corner {
+  for spot in votes.chunks_by(vote => vote.landmark.at) {
+    Landmark { at, kind, .. } = spot[0].landmark
+    if kind is :corner {
       corners.retain(earlier => at.y - earlier.y < min_corner_gap)
       if corners.any(earlier => (at.x - earlier.x).abs() < min_corner_gap) { continue }
       corners.push(at)
     }
 
-    evidence += vote.landmark.kind.evidence
+    evidence += kind.evidence
   }
 
   evidence
@@ -120,7 +120,8 @@ fn rare_sightings(sightings: [Sighting], key: u64) -> [Sighting] {
 fn overlap_agrees(first: Page, second: Page, offset: Point, first_landmarks: [Landmark]) -> Bool {
   area = overlap(first, second, offset)
   var numbers = Agreement {}
-  for landmark in first_landmarks {
+  for spot in first_landmarks.chunks_by(each => each.at) {
+    landmark = spot[0]
     at = landmark.at
     label = Rect { left: at.x, top: at.y, right: at.x + landmark.width, bottom: at.y + 1 }
     if not landmark.is_number() or label.intersection(area) != label { continue }

@@ -84,3 +84,11 @@ test "two reused numbers don't join grids whose other numbers differ" {
   other = page_of("b", [rule, "| 101 | 102 | 113 | 114 | 115 ", rule])
   expect offsets([one, other]).is_empty()
 }
+
+test "numbers that are on every page count only where their spacing is rare" {
+  pages =
+    List.filled_by(40, i => page_of("p", [" 101{" ".repeat(i + 1)}102{" ".repeat(i + 1)}103 "]))
+  expect offsets(pages).is_empty()
+  expect find(pages + [pages[7]]).map(pair => (pair.first, pair.second, pair.evidence))
+    == [(7, 40, 8)]
+}

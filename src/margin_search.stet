@@ -136,7 +136,7 @@ fn ink_bounds(page: Page) -> Rect {
 
 // Returns the pairs of pages that seem to overlap, each in both directions. Two headers also share
 // landmarks, but at an offset that puts a corner of one page on the same corner of the other.
-fn likely_neighbors(pages: [Page], min_evidence: Int) -> List<Match> {
+fn likely_neighbors(pages: [Page], cores: [Rect], min_evidence: Int) -> List<Match> {
   bounds = pages.map(page => ink_bounds(page))
   var neighbors = List<Match>()
   for pair in matching.candidates(pages.map(page => landmarks.find(page)), min_evidence) {
@@ -144,6 +144,10 @@ fn likely_neighbors(pages: [Page], min_evidence: Int) -> List<Match> {
     other = bounds[pair.second].moved(pair.offset)
     is_level = one.top == other.top or one.bottom == other.bottom
     if is_level and (one.left == other.left or one.right == other.right) { continue }
+
+    middle = cores[pair.first].intersection(cores[pair.second].moved(pair.offset))
+    agreement = matching.compare(pages[pair.first], pages[pair.second], pair.offset, middle)
+    if agreement.is_mostly_different() { continue }
     neighbors.push(pair)
     neighbors.push(Match {
       ..pair,
@@ -171,7 +175,7 @@ fn contradicts(agreement: Agreement, look: Look) -> Bool {
 
 type Verdict = map | margin | unknown
 
-// `cores` are the pages' bodies without any repeated line. Rows are compared only within their
+// `cores` are the pages' ink without any repeated line. Rows are compared only within their
 // columns, or the sides of a frame would count against every row.
 fn ask_neighbors(
   pages: [Page],
@@ -183,11 +187,9 @@ fn ask_neighbors(
 ) -> Verdict {
   lines = pages.map(page => line_at(page, side, depth))
   spans = List.filled_by(pages.size, i => {
-    if side.has_rows() {
-      Rect { ..pages[i].body, left: cores[i].left, right: cores[i].right }
-    } else {
-      pages[i].body
-    }
+    ink = ink_bounds(pages[i])
+    if not side.has_rows() { return ink }
+    ink.intersection(Rect { ..ink, left: cores[i].left, right: cores[i].right })
   })
 
   // A few of the neighbors may be false ones, so each pair counts as much as its evidence.
@@ -202,7 +204,7 @@ fn ask_neighbors(
     // The frames of two pages that lie side by side agree too, so then only writing counts.
     is_side_by_side = line.edge(side) == lines[pair.second].moved(pair.offset).edge(side)
     has_writing = pages[pair.first].chars_in(area).any(char => landmarks.is_alphanumeric(char))
-    if contradicts(here, repeat.look) {
+    if contradicts(here, look_of(repeat.chars, side)) {
       for_margin += pair.evidence
     } else if here.same > 0 and (has_writing or not is_side_by_side) {
       for_map += pair.evidence
@@ -222,15 +224,15 @@ table looks_like_margin(look: Look, previous: Look) -> Bool {
   :rule or :frame    | _      => true
 }
 
-// Says how many of a side's repeated lines are margin. Past a line that may be map, only the
-// neighbors can add to it.
+// Says how many of a side's repeated lines are margin. It ends at the first line that's surely map.
+// Past one that may be, only the neighbors can add to it.
 fn margin_depth(repeats: [Repeat], verdict_on: fn(Int) -> Verdict) -> Int {
   var found = 0, is_margin = true, previous = Look.empty
   for depth, line in repeats {
     if line.look == :empty { continue }
     is_margin = match verdict_on(depth) {
       :margin => true
-      :map => false
+      :map => break
       :unknown => is_margin and looks_like_margin(line.look, previous)
     }
 
@@ -271,10 +273,11 @@ fn strip_padding(edit pages: [Page], neighbors: [Match], side: Side, has_margin:
 }
 
 pub fn strip_repeated(edit pages: List<Page>, min_evidence: Int = matching.default_min_evidence) {
-  neighbors = likely_neighbors(pages, min_evidence)
+  // A first guess strips all that repeats, which may be too much.
   var bare = copy pages
   for side in Side.all { strip_margin(edit bare, side, repeats_on(bare, side)) }
-  cores = bare.map(page => page.body)
+  cores = bare.map(page => ink_bounds(page))
+  neighbors = likely_neighbors(pages, cores, min_evidence)
 
   var printed_sides = Set<Side>()
   for side in Side.all {

@@ -128,3 +128,15 @@ test "boundaries along the edges of several pages aren't taken for a rule" {
   )
   expect bodies(stripped(pages)) == bodies(pages)
 }
+
+test "an indented grid keeps its lines, though some fall on a neighbor's indent" {
+  map = page_of("map", List.filled_by(42, y => match y % 3 {
+    0 => "+---------".repeat(10)
+    1 => List.filled_by(10, x => "|  {100 + y / 3 * 10 + x}    ").join("")
+    else => "|         ".repeat(10)
+  }))
+
+  pages = List.filled_by(4, i => cut(map, i % 2 * 40, i / 2 * 18, 60, 24))
+  indented = pages.map(page => page_of(page.name, body_lines(page).map(line => "    {line}")))
+  expect bodies(stripped(indented)) == bodies(pages)
+}

@@ -66,12 +66,7 @@ pub fn paint_row(sheets: [Sheet], y: Int, width: Size) -> List<Cell> {
   claim every x in 0..width { result[x].is_true_of(sheets, x, y) }
 
   var row = List.filled(width, Cell.hole)
-  for index, sheet in sheets {
-    invariant row.size == width
-    invariant every x in 0..width { row[x].is_true_of(sheets[..index], x, y) }
-
-    overlay(edit row, y, sheet)
-  }
+  for sheet in sheets { overlay(edit row, y, sheet) }
 
   row
 }

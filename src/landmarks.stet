@@ -133,6 +133,22 @@ fn is_corner(patch: Patch) -> Bool {
   (is_level and is_upright) or (patch.count(char => char != blank) == 3 and not goes_straight)
 }
 
+// Three or more separate strokes leave a junction. The steps of a slanted line are corners too, but
+// however thick the line is, it only leaves them in two directions.
+fn is_junction(patch: Patch) -> Bool {
+  ring = [(0, 1), (1, 2), (2, 5), (5, 8), (8, 7), (7, 6), (6, 3), (3, 0)]
+  ring.count(((from, to)) => patch[from] == blank and patch[to] != blank) >= 3
+}
+
+fn patch_at(drawing: Page, at: Point) -> Patch {
+  var patch = [blank; 9]
+  for i in 0..9 {
+    patch[i] = drawing.at(Point { x: at.x + i % 3 - 1, y: at.y + i / 3 - 1 })
+  }
+
+  patch
+}
+
 // Returns the corners in reading order. One on the page's edge is left out, as its shape is
 // unknown.
 fn find_corners(drawing: Page) -> List<Landmark> {
@@ -141,11 +157,7 @@ fn find_corners(drawing: Page) -> List<Landmark> {
     for x in drawing.body.left + 1..drawing.body.right - 1 {
       at = Point { x, y }
       if drawing.at(at) == blank { continue }
-      var patch = [blank; 9]
-      for i in 0..9 {
-        patch[i] = drawing.at(Point { x: x + i % 3 - 1, y: y + i / 3 - 1 })
-      }
-
+      patch = patch_at(drawing, at)
       if is_corner(patch) {
         corners.push(Landmark { key: key_of(patch), kind: :corner, at, width: 1 })
       }
@@ -155,8 +167,8 @@ fn find_corners(drawing: Page) -> List<Landmark> {
   corners
 }
 
-// Most corners look alike, and numbers may start again in each block. So each is also known by the
-// next few on its line, and by how far away they are.
+// Most junctions look alike, and numbers may start again in each block. So each is also known by
+// the next few on its line, and by how far away they are.
 fn add_chains(edit found: List<Landmark>, line: [Landmark]) {
   for index, first in line {
     var key = first.key
@@ -179,11 +191,14 @@ fn once_only(found: [Landmark]) -> List<Landmark> {
 // line.
 pub fn find(page: Page) -> List<Landmark> {
   (labels, drawing) = lift_labels(page)
-  var corners = find_corners(drawing), found = labels + corners
+  corners = find_corners(drawing)
+  var found = labels + corners
   for row in once_only(labels).chunks_by(label => label.at.y) { add_chains(edit found, row) }
-  for row in corners.chunks_by(corner => corner.at.y) { add_chains(edit found, row) }
-  corners.sort_by_int(corner => corner.at.x)
-  for column in corners.chunks_by(corner => corner.at.x) { add_chains(edit found, column) }
+
+  var junctions = corners.filter(corner => is_junction(patch_at(drawing, corner.at)))
+  for row in junctions.chunks_by(corner => corner.at.y) { add_chains(edit found, row) }
+  junctions.sort_by_int(corner => corner.at.x)
+  for column in junctions.chunks_by(corner => corner.at.x) { add_chains(edit found, column) }
 
   once_only(found).sorted_by(landmark => (landmark.at.y, landmark.at.x))
 }

@@ -31,6 +31,23 @@ type Slope = Int where -12 <= it <= 12
 type Thickness = Int where 0 <= it <= 4
 type Shift = Int where 0 <= it <= 12
 
+// Cuts two pages, `shift` apart, from a map that has one straight line.
+fn joins_on_a_line(direction: Point, thickness: Int, ink: Str, shift: Point) -> Bool {
+  var map = page_of("map", List.filled(30, " ".repeat(50)))
+  for y in 0..30 {
+    for x in 0..50 {
+      distance = (x - 25) * direction.y - (y - 15) * direction.x
+      if 0 <= distance < thickness * max(direction.x.abs(), direction.y.abs()) {
+        overprint(edit map, Point { x, y }, ink)
+      }
+    }
+  }
+
+  // This is the least evidence that the command accepts.
+  pages = [cut(map, 0, 0, 38, 18), cut(map, shift.x, shift.y, 38, 18)]
+  not find(pages, min_evidence: 4).is_empty()
+}
+
 test "blank space or a straight line never joins pages" (
   across: Slope,
   down: Slope,
@@ -39,17 +56,11 @@ test "blank space or a straight line never joins pages" (
   y: Shift,
 ) {
   ink = each("#", "x", "1")
-  var map = page_of("map", List.filled(30, " ".repeat(50)))
-  for row in 0..30 {
-    for column in 0..50 {
-      distance = (column - 25) * down - (row - 15) * across
-      if 0 <= distance < thickness * max(across.abs(), down.abs()) {
-        overprint(edit map, Point { x: column, y: row }, ink)
-      }
-    }
-  }
+  expect not joins_on_a_line(Point { x: across, y: down }, thickness, ink, Point { x, y })
+}
 
-  expect offsets([cut(map, 0, 0, 38, 18), cut(map, x, y, 38, 18)]).is_empty()
+test "the uneven steps of a thick, slanted line don't join pages" {
+  expect not joins_on_a_line(Point { x: -3, y: -10 }, 4, "#", Point { x: 0, y: 0 })
 }
 
 test "a regular grid without numbers doesn't join pages" {

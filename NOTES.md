@@ -1,8 +1,10 @@
 # Notes
 
 ## Open questions
-- SPEC.md gives no file format. Pages are taken to be UTF-8 text, with one character to a column.
-- SPEC.md doesn't say how much makes a match convincing. A wrong join is taken to be worse than a missed one.
+- SPEC.md gives no file format. Pages are taken to be UTF-8 text, with one code point to a column,
+  so wide and combining characters aren't treated specially.
+- SPEC.md doesn't say how much makes a match convincing. A wrong join is taken to be worse than a
+  missed one, so by default one parcel number alone isn't enough.
 
 ## Rules that must always hold
 1. Blank space or a plain straight line never joins two pages, and a page without a convincing match stays separate.
@@ -12,3 +14,18 @@
 5. Ground that no page covers is shown as a hole, and never as empty land.
 6. The names and the order of the files don't change the map.
 7. My files are never overwritten, and I never get half a result.
+
+## Other rules
+- A folder's hidden files and subfolders are skipped. A file's several pages are named FILE#1, FILE#2 and so on.
+- Tabs stop every 8 columns. Other control characters, apart from line ends and form feeds, are refused.
+- A page is as wide as its longest line, and shorter lines end in blanks. If trailing blanks were trimmed from all its lines, that ground may show as a hole.
+- Lines and columns count from 1. On a page they include its margins.
+- A blank on one page and ink on another is a disagreement.
+- A number, word or corner isn't evidence if it's on its page twice or on more than 32 pages, unless the spacing of the next few sets it apart. A number or word that's on its page twice never counts, and nor does one that touches the page's side.
+- Corners less than 3 cells apart count once.
+- A match also needs four fifths of the ink in the overlap to agree, and half of its numbers.
+- Stronger matches are used first, and those of a page that keeps loops from closing last. If equally strong matches contradict each other, neither is used.
+- Two groups aren't joined if most of the ink where they'd overlap differs.
+- Holes are the uncovered parts of the rectangle around a group, and are listed as enclosed or at the edge.
+- If any page has a `?` or a `!`, that mark becomes a character that no page has, such as `░`. problems.txt names the marks.
+- The folder that holds `--out` has to exist.

@@ -1,0 +1,9 @@
+COUNTY LAND REGISTRY   Sheet __
++--------------------------------+
+|                                |
+|                                |
+|                                |
+|--------------------------------|
+|                                |
+|                                |
++--------------------------------+

@@ -57,5 +57,6 @@ outer border for a frame.
 - Blank space and level, upright or diagonal stripes are never taken for a corner.
 
 The rest is only tested: finding margins and labels, scoring matches, that a straight line of any
-slope joins nothing, that only joins put pages in one group, that names and order don't matter, the
-text of the files, and that saving is all or nothing and overwrites nothing.
+slope joins nothing, that only joins put pages in one group, that names and order don't matter,
+passing the placed pages on to be drawn, the text of the files, and that saving is all or nothing
+and overwrites nothing.

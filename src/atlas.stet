@@ -44,6 +44,8 @@ fn Piece.of(placed: [Sheet]) -> Piece {
 }
 
 pub fn join(take pages: List<Page>, min_evidence: Int = matching.default_min_evidence) -> Atlas {
+  claim every used in result.layout.joins { used.evidence >= min_evidence }
+
   // Sorting by content keeps the files' names and order from deciding anything.
   pages.sort_by(page => (page.rows[..], page.name[..]))
   layout = Layout(pages, matching.find(pages, min_evidence))

@@ -2,6 +2,7 @@
 import server/scenarios {
   CommandResult, check_all_or_nothing, check_concurrent, run_command, write_file,
 }
+import ./survey { body_lines, cut, page_of }
 
 const west = """
   +-------+---------+--
@@ -140,4 +141,110 @@ test "whatever fails, the results are whole or missing" with scenarios {
 
 test "two runs into one folder don't mix their results" with scenarios {
   with_tool(() => check_concurrent("in -o o", "in/west -o o", busy: ["it's busy"]))
+}
+
+const parcels: List<Text> = [
+  "248    +------+-----+ 241 |   196   | 188  | 186  | 184 | 183 +-------+ 166 ",
+  "-------+ 244  | 243 +-----+---------+------+------+-----+-----+  171  +-----",
+  "247    |      |     | 240 |   195   | 187  | 185  | 182 | 181 +-------+ 163 ",
+  "---+---+-+----+---+-+-----+---------+-----++----+-+---+-+-----+  170  +-----",
+  "38 | 235 |  229   |  227  |   194   | 180 | 179 | 176 |  175  +-------+ 162 ",
+  "   |     +--------+-------+---------+-----+-----+     |       |  169  +-----",
+  "---+-----+  228   |  226  |   193   | 178 | 177 +-----+-------+-------+ 159 ",
+  "36 | 234 +--------++------+         |     |     | 174 |  173  |  168  |     ",
+  "---+-----+   225   | 223  +------+--+-----+-----+-----+-+-----++------+-----",
+  "  231    +---------+------+ 157  |  153   | 151 |  149  | 141  | 139  | 138 ",
+  "---------+   224   | 222  +------+--------+-----+-------+------+-----++-----",
+  "  230    +-------+-+------+ 156  |  152   | 150 |  148  | 140  | 137 |  136 ",
+  "         |  221  |  220   |      +-------++-----++------+      |     |      ",
+  "-+------++-------++-------+------+  147  |  145  | 143  +------++----+-+----",
+  " | 217  |   213   |  211  | 155  |       |       |      |  135  | 134  | 133",
+  "-+------+---------+-------+------+-------+-------+------+-----+-+---+--+----",
+  " | 216  |   212   |  210  | 154  |  146  |  144  | 142  | 132 | 131 |  130  ",
+  "-+------+-----+---+-+-----+-----++------++------++----+-+---+-+---+-+---+---",
+  " | 214  | 209 | 208 | 207 | 125 |  124  |  119  | 118 | 113 | 112 | 107 | 10",
+  "-+------+-----+--+--+-----+-----+-+-----+       |     |     |     |     |   ",
+  "  205   |  204   |  203   |  123  | 122 +-----+-+-----+-----+-----+-----+---",
+  "-----+--+----+---+--+-----+-----+-+-----+ 117 |  115  | 111 | 110 |   104   ",
+]
+
+const header: Text = "LAND REGISTRY  printed 1987-01-01"
+const ruler: Text = "+----+----1----+----2----+----3----+----4----+-+"
+
+// Cuts a map of 76 by 22 into its bottom right, top left, bottom left and top right pages.
+fn quarters(map: [Text]) -> List<List<Text>> {
+  [(30, 8), (0, 0), (0, 8), (30, 0)][..].map(((x, y)) => {
+    body_lines(cut(page_of("map", map), x, y, 46, 14))
+  })
+}
+
+fn framed(lines: [Text], rule: Text) -> List<Text> {
+  [header, rule] + lines.map(line => "I{line}I") + [rule]
+}
+
+fn file_text(lines: [Text]) -> Text { lines.map(line => "{line}\n").join("") }
+
+fn result_file(name: Str) -> Text { scenarios.read_file("joined/{name}") else "" }
+
+// Joins pages a, b, c and so on without options. Every file has to be the same as when the margins
+// are given.
+fn expect_joined(pages: [List<Text>], sizes: Str, map: [Text], exit_code: u8, summary: Str) {
+  for i, lines in pages { write_file("pages/{"abcdefg"[i..i + 1]}", file_text(lines)) }
+  expected = CommandResult { exit_code, stdout: "{summary}, 0 holes, 0 unused matches\n" }
+  expect run_command("pages --out joined") == expected
+  expect result_file("map.txt") == file_text(map)
+
+  expect run_command("pages --out counted --margins {sizes}") == expected
+  for name in ["index.txt", "problems.txt"] {
+    expect scenarios.read_file("counted/{name}") == result_file(name)
+  }
+}
+
+test "a frame with sides of I is stripped, even if the boundaries are I too" with scenarios {
+  with_tool(() => {
+    boundary = each("|", "I")
+    map = parcels.map(line => line.replace("|", boundary))
+    pages = quarters(map).map(lines => framed(lines, "-".repeat(48)))
+    expect_joined(pages, "2,1,1,1", map, 0, "4 pages in 1 piece: 0 disagreements")
+    expect result_file("index.txt").contains("left    4 pages  IIIIIIIIIIIIII\n")
+  })
+}
+
+test "a column ruler and line numbers are stripped" with scenarios {
+  with_tool(() => {
+    pages = quarters(parcels).map(lines => {
+      ["    {"0123456789".repeat(5)[..46]}"]
+        + List.filled_by(14, y => "{y + 1} |".pad_start(4) + lines[y])
+    })
+
+    expect_joined(pages, "1,0,0,4", parcels, 0, "4 pages in 1 piece: 0 disagreements")
+  })
+}
+
+test "feed holes are stripped" with scenarios {
+  with_tool(() => {
+    pages =
+      quarters(parcels).map(lines => ([header.pad_end(46)] + lines).map(line => "o  {line}  o"))
+    expect_joined(pages, "1,3,0,3", parcels, 0, "4 pages in 1 piece: 0 disagreements")
+  })
+}
+
+test "a misprint inside a ruler frame is the only disagreement" with scenarios {
+  with_tool(() => {
+    var pages = quarters(parcels).map(lines => framed(lines, ruler))
+    pages[1] = pages[1].map(line => line.replace("187", "137"))
+    map = parcels.map(line => line.replace("187", "1!7"))
+    expect_joined(pages, "2,1,1,1", map, 1, "4 pages in 1 piece: 1 disagreement")
+    expect result_file("problems.txt").contains("map.txt line 3, column 40\n")
+  })
+}
+
+test "a ruler frame doesn't join blank pages, or one with a straight line" with scenarios {
+  with_tool(() => {
+    empty = List.filled(14, " ".repeat(46))
+    var road = empty
+    road[6] = "-".repeat(46)
+    pages = (quarters(parcels) + [empty, empty, road]).map(lines => framed(lines, ruler))
+    expect_joined(pages, "2,1,1,1", parcels, 1, "7 pages in 4 pieces: 0 disagreements")
+  })
 }

@@ -49,6 +49,63 @@ test "the margins are stripped, and none of the map" (
   expect bodies(stripped(printed)) == bodies(if pages.size == 1 { printed } else { pages })
 }
 
+const glyphs: List<Text> = ["I", "o", "X", "ж", "0", "1", "7", "-", "+", "|", "#", ".", " "]
+
+type Glyph = Int where 0 <= it < 13
+type Gap = Int where 0 <= it <= 9
+
+// A line of margin, along which some characters and then some blanks repeat.
+data Stripe { first: Glyph, rest: Glyphs, gap: Gap }
+
+type Glyphs = List<Glyph> where it.size <= 4
+type Stripes = List<Stripe> where it.size <= 3
+
+// With `has_tall_sides`, the sides run past the top and the bottom, as feed holes do.
+data Border { top: Stripes, right: Stripes, bottom: Stripes, left: Stripes, has_tall_sides: Bool }
+
+fn Stripe.at(self, position: Int) -> Text {
+  pattern = [@first] + @rest
+  if pattern.get(position % (pattern.size + @gap)) is some(glyph) { glyphs[glyph] } else { " " }
+}
+
+fn Border.add_rows(self, lines: [Text]) -> List<Text> {
+  width = lines[0].char_count()
+  rows = (@top + @bottom).map(stripe => List.filled_by(width, x => stripe.at(x)).join(""))
+  rows[..@top.size] + lines + rows[@top.size..]
+}
+
+fn Border.add_columns(self, lines: [Text]) -> List<Text> {
+  List.filled_by(lines.size, y => {
+    @left.map(stripe => stripe.at(y)).join("")
+      + lines[y]
+      + @right.map(stripe => stripe.at(y)).join("")
+  })
+}
+
+fn Border.around(self, page: Page) -> Page {
+  lines = body_lines(page)
+  page_of(
+    page.name,
+    if @has_tall_sides { @add_columns(@add_rows(lines)) } else { @add_rows(@add_columns(lines)) },
+  )
+}
+
+type Several = Int where 2 <= it <= 3
+
+test "whatever a margin is printed in, it's stripped if the neighbors show map there" (
+  seed: u16,
+  across: Several,
+  down: Several,
+  boundary: Glyph,
+  border: Border,
+) {
+  pages = printed_map(seed, across, down).1.map(page => {
+    page_of(page.name, body_lines(page).map(line => line.replace("|", glyphs[boundary])))
+  })
+
+  expect bodies(stripped(pages.map(page => border.around(page)))) == bodies(pages)
+}
+
 test "a smudge, extra paper feed, a smaller page and a stray page don't hide the margins" {
   (map, cut_pages) = printed_map(1, 2, 2)
   pages = cut_pages + [cut(map, 20, 5, 30, 12)]

@@ -1,10 +1,7 @@
 # Notes
 
 ## Open questions
-- SPEC.md gives no file format. Pages are taken to be UTF-8 text, with one code point to a column,
-  so wide and combining characters aren't treated specially.
-- SPEC.md doesn't say how much makes a match convincing. A wrong join is taken to be worse than a
-  missed one, so by default one parcel number alone isn't enough.
+None.
 
 ## Rules that must always hold
 1. Blank space or a plain straight line never joins two pages, and a page without a convincing match stays separate.
@@ -14,8 +11,11 @@
 5. Ground that no page covers is shown as a hole, and never as empty land.
 6. The names and the order of the files don't change the map.
 7. My files are never overwritten, and I never get half a result.
+8. A margin that the pages repeat is stripped, whatever characters it's printed in, when the pages that reach across it show map there instead.
 
 ## Other rules
+- Pages are UTF-8 text, with one code point to a column, so wide and combining characters aren't treated specially.
+- A wrong join is worse than a missed one, so by default one parcel number alone doesn't join pages.
 - A folder's hidden files and subfolders are skipped. A file's several pages are named FILE#1, FILE#2 and so on.
 - Tabs stop every 8 columns. Other control characters, apart from line ends and form feeds, are refused.
 - A page is as wide as its longest line, and shorter lines end in blanks. If trailing blanks were trimmed from all its lines, that ground may show as a hole.

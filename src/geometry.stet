@@ -17,6 +17,10 @@ pub fn Rect.height(self) -> Int { @bottom - @top }
 
 pub fn Rect.is_empty(self) -> Bool { @right <= @left or @bottom <= @top }
 
+pub fn Rect.cell_count(self) -> Int {
+  if @is_empty() { 0 } else { @width() * @height() }
+}
+
 pub fn Rect.top_left(self) -> Point { Point { x: @left, y: @top } }
 
 pub fn Rect.has(self, point: Point) -> Bool {
@@ -68,6 +72,15 @@ pub fn Rect.edge(self, side: Side) -> Int {
     :bottom => @bottom
     :left => @left
     :right => @right
+  }
+}
+
+pub fn Rect.with_edge(self, side: Side, edge: Int) -> Rect {
+  match side {
+    :top => Rect { ..self, top: edge }
+    :bottom => Rect { ..self, bottom: edge }
+    :left => Rect { ..self, left: edge }
+    :right => Rect { ..self, right: edge }
   }
 }
 

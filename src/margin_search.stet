@@ -3,6 +3,7 @@
 // Repetition isn't enough to go by, since a regular grid repeats too. But a line of the map shows
 // up again on the page that overlaps it, and a line of the margin doesn't.
 import unicode
+import ./crossing { Band, Verdict, is_more_than_a_misprint }
 import ./geometry { Point, Rect, Side, origin }
 import ./landmarks
 import ./margins
@@ -22,6 +23,8 @@ type Look =
 
 // A line that most pages have at the same depth from one side.
 data Repeat { chars: List<Char>, look: Look }
+
+fn Repeat.has_ink(self) -> Bool { @chars.any(char => char != blank) }
 
 fn is_most(count: Int, total: Int) -> Bool { count >= 2 and 2 * count > total }
 
@@ -110,11 +113,12 @@ fn repeats_on(pages: [Page], side: Side) -> List<Repeat> {
 
 // Strips the pages that have at least half of the margin's lines, which leaves a stray page whole.
 fn strip_margin(edit pages: [Page], side: Side, margin: [Repeat]) {
-  last = margin.find_last_where(line => line.look != :empty) else return
+  last = margin.find_last_where(line => line.has_ink()) else return
+  is_faint = margin.all(line => line.look == :empty)
   for edit page in pages {
     var lines = Agreement {}
     for depth, line in margin {
-      if line.look == :empty { continue }
+      if not line.has_ink() or (line.look == :empty and not is_faint) { continue }
       if are_alike(page.chars_in(line_at(page, side, depth)), line.chars) {
         lines.same += 1
       } else {
@@ -160,8 +164,31 @@ fn likely_neighbors(pages: [Page], cores: [Rect], min_evidence: Int) -> List<Mat
   neighbors
 }
 
-// One misprint may be counted twice, once from each of the pages that overlap there.
-fn is_more_than_a_misprint(agreement: Agreement) -> Bool { agreement.different > 2 }
+// Returns the least and the most that a side's margin may take of its repeated lines, going by the
+// pages that reach across them.
+fn depth_limits(
+  pages: [Page],
+  cores: [Rect],
+  neighbors: [Match],
+  side: Side,
+  repeats: [Repeat],
+) -> (Int, Int) {
+  var least = 0
+  for depth, repeat in repeats {
+    if not repeat.has_ink() { continue }
+    band = Band { side, lines: pages.map(page => line_at(page, side, depth)), usual: repeat.chars }
+    heard = neighbors
+      .filter(pair => are_alike(pages[pair.first].chars_in(band.lines[pair.first]), repeat.chars))
+      .filter_map(pair => crossing.testimony(pages, cores, band, pair))
+    match crossing.verdict(heard) {
+      :margin => least = depth + 1
+      :map => return (least, depth)
+      :unknown => {}
+    }
+  }
+
+  (least, repeats.size)
+}
 
 // A frame that falls on a boundary differs from it only at the junctions, so it has to agree
 // closely.
@@ -172,8 +199,6 @@ fn contradicts(agreement: Agreement, look: Look) -> Bool {
     not agreement.is_close()
   }
 }
-
-type Verdict = map | margin | unknown
 
 // `cores` are the pages' ink without any repeated line. Rows are compared only within their
 // columns, or the sides of a frame would count against every row.
@@ -211,7 +236,7 @@ fn ask_neighbors(
     }
   }
 
-  if for_margin > for_map and is_more_than_a_misprint(agreement) { return :margin }
+  if for_margin > for_map and is_more_than_a_misprint(agreement.different) { return :margin }
   if for_map > 0 { :map } else { :unknown }
 }
 
@@ -260,7 +285,7 @@ fn has_padding(pages: [Page], neighbors: [Match], side: Side, has_margin: Bool) 
   }
 
   if not is_crossed { return has_margin and not blanks.has(false) }
-  is_more_than_a_misprint(agreement) and agreement.is_mostly_different()
+  is_more_than_a_misprint(agreement.different) and agreement.is_mostly_different()
 }
 
 fn strip_padding(edit pages: [Page], neighbors: [Match], side: Side, has_margin: Bool) {
@@ -282,8 +307,16 @@ pub fn strip_repeated(edit pages: List<Page>, min_evidence: Int = matching.defau
   var printed_sides = Set<Side>()
   for side in Side.all {
     repeats = repeats_on(pages, side)
-    depth =
-      margin_depth(repeats, at => ask_neighbors(pages, cores, neighbors, side, at, repeats[at]))
+    (least, most) = depth_limits(pages, cores, neighbors, side, repeats)
+    guess = margin_depth(repeats[..most], at => {
+      if at < least {
+        :margin
+      } else {
+        ask_neighbors(pages, cores, neighbors, side, at, repeats[at])
+      }
+    })
+
+    depth = max(least, guess)
     strip_margin(edit pages, side, repeats[..depth])
     if depth > 0 { printed_sides.add(side) }
   }

@@ -248,3 +248,33 @@ test "a ruler frame doesn't join blank pages, or one with a straight line" with 
     expect_joined(pages, "2,1,1,1", parcels, 1, "7 pages in 4 pieces: 0 disagreements")
   })
 }
+
+// A regular estate, with lots 101 to 107 in its first row and 201 to 207 in its last.
+fn estate() -> List<Text> {
+  List.filled_by(22, y => {
+    lots = List.filled_by(8, x => if y % 2 == 0 {
+      "+---------"
+    } else {
+      "| Lot {101 + y / 2 * 10 + x} "
+    })
+
+    lots.join("").first_bytes(76)
+  })
+}
+
+test "a regular estate keeps its last row of lots" with scenarios {
+  with_tool(() => {
+    expect_joined(quarters(estate()), "0", estate(), 0, "4 pages in 1 piece: 0 disagreements")
+    expect result_file("index.txt").ends_with("Stripped margins: none\n")
+  })
+}
+
+test "a misprint in an estate's last row of lots is a disagreement" with scenarios {
+  with_tool(() => {
+    var pages = quarters(estate())
+    pages[0] = pages[0].map(line => line.replace("204", "284"))
+    map = estate().map(line => line.replace("204", "2!4"))
+    expect_joined(pages, "0", map, 1, "4 pages in 1 piece: 1 disagreement")
+    expect result_file("problems.txt").contains("map.txt line 22, column 38\n")
+  })
+}

@@ -130,6 +130,64 @@ test "a regular grid repeats on every page, but isn't margin" {
   expect bodies(stripped(pages.map(page => with_margins(page)))) == bodies(pages)
 }
 
+type LotWidth = Int where 10 <= it <= 12
+type LotHeight = Int where 2 <= it <= 4
+type Offset = Int where 0 <= it <= 11
+
+// The map begins `left` columns and `top` lines into the estate.
+data Estate { lot_width: LotWidth, lot_height: LotHeight, left: Offset, top: Offset }
+
+// The pages are whole lots apart, so all their lines are alike.
+fn Estate.pages(self, caption: Str, across: Int, down: Int) -> List<Page> {
+  map = page_of(
+    "map",
+    List.filled_by(
+      60,
+      y => List
+        .filled_by(12, x => match y % @lot_height {
+          0 => "+".pad_end(@lot_width, '-')
+          1 => "| {caption}{101 + y / @lot_height * 20 + x}".pad_end(@lot_width)
+          else => "|".pad_end(@lot_width)
+        })
+        .join(""),
+    ),
+  )
+
+  step = Point { x: 3 * @lot_width, y: 3 * @lot_height }
+  List.filled_by(across * down, i => {
+    cut(map, @left + i % across * step.x, @top + i / across * step.y, step.x + 16, step.y + 6)
+  })
+}
+
+fn with_ruler_frame(page: Page) -> Page {
+  ruler: Text =
+    "----+----1----+----2----+----3----+----4----+----5----+".first_bytes(page.body.width())
+  page_of(page.name, ([ruler] + body_lines(page) + [ruler]).map(line => "I{line}I"))
+}
+
+test "a line that the neighbors show is never stripped, however regular the map" (
+  estate: Estate,
+  across: Several,
+  down: Several,
+  style: Style,
+) {
+  pages = estate.pages(each("Lot ", "No.", ""), across, down)
+  expect bodies(stripped(pages)) == bodies(pages)
+  expect bodies(stripped(pages.map(page => with_margins(page, style)))) == bodies(pages)
+  expect bodies(stripped(pages.map(page => with_ruler_frame(page)))) == bodies(pages)
+}
+
+test "a misprint doesn't get a line of the map stripped" (
+  estate: Estate,
+  down: Several,
+  x: Offset,
+  y: Offset,
+) {
+  var pages = estate.pages("Lot ", each(1, 2), down)
+  overprint(edit pages[each(0, 1)], Point { x, y }, "###")
+  expect stripped(pages).all(page => page.body.top == 0 and page.body.bottom == page.rows.size)
+}
+
 test "two prints of one page keep their map" {
   var pages = List.filled(2, parcel_map(each(0..20), 56, 20))
   overprint(edit pages[1], Point { x: 20, y: 9 }, "#")

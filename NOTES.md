@@ -12,6 +12,7 @@ None.
 6. The names and the order of the files don't change the map.
 7. My files are never overwritten, and I never get half a result.
 8. A margin that the pages repeat is stripped, whatever characters it's printed in, when the pages that reach across it show map there instead.
+9. A line is never taken for margin when the pages that reach across it show that same line as part of their map.
 
 ## Other rules
 - Pages are UTF-8 text, with one code point to a column, so wide and combining characters aren't treated specially.
@@ -20,6 +21,7 @@ None.
 - Tabs stop every 8 columns. Other control characters, apart from line ends and form feeds, are refused.
 - A page is as wide as its longest line, and shorter lines end in blanks. If trailing blanks were trimmed from all its lines, that ground may show as a hole.
 - Lines and columns count from 1. On a page they include its margins.
+- The pages that reach across a repeated line decide together whether it's margin, so it's also stripped or kept on the pages at the map's edge.
 - A blank on one page and ink on another is a disagreement.
 - A number, word or corner isn't evidence if it's on its page twice or on more than 32 pages, unless the spacing of the next few sets it apart. A number or word that's on its page twice never counts, and nor does one that touches the page's side.
 - Corners less than 3 cells apart count once.

@@ -1,38 +1,78 @@
 // Tells map from margin by the pages that reach across a line, whatever it's printed in. They show
 // a line of the map again, and they show something else where a page has its margin.
-import ./geometry { Rect, Side, origin }
+import ./geometry { Point, Rect, Side, origin }
+import ./landmarks { Landmark }
 import ./matching { Match }
 import ./printout { Page }
 
 // A few specks are expected where a page has many. This many times as dense isn't chance.
 const above_noise = 4
 
-pub type Verdict = map | margin | unknown
+pub type Verdict = map | probably_map | margin | unknown
 
 // Each page's line at one depth from a side, and the characters that most of them have there.
 pub data Band { side: Side, lines: List<Rect>, usual: List<Char> }
 
 // What a neighbor shows where a page has its line. `weight` is how much that speaks for a margin.
 table Sight    | weight: Int {
-  no_ink       | -2
-  same_line    | -2  // A frame may fall on a road, so this counts for less than another line.
-  similar_line | 1   // It may be a frame on a boundary with junctions, or it may be misprinted.
-  other_line   | 4
+  known_map    | -12  // It's much the same line, and it lies in what both pages know to be map.
+  no_ink       | -3
+  same_line    | -3  // A frame may fall on a road, so this counts for less than another line.
+  similar_line | 2   // It may be a frame on a boundary with junctions, or it may be misprinted.
+  other_line   | 6
 }
 
-// `faults` is how many misprints it would take to explain the sight, if the line were map.
-pub data Testimony { pair: Match, sight: Sight, faults: Int }
+// A few of the neighbors may be false ones, so `trust` grows with their evidence. `faults` is how
+// many misprints it would take to explain the sight, if the line were map.
+pub data Testimony { page: Int, trust: Int, sight: Sight, faults: Int }
 
 // One misprint may be counted twice, once from each of the pages that overlap there.
 pub fn is_more_than_a_misprint(faults: Int) -> Bool { faults > 2 }
 
+// A frame makes corners with the boundaries that touch it, so a corner's area is inside out. A hull
+// of those ends one line short of them. A frame's letters may run into either end of a label.
+fn inner_area(landmark: Landmark) -> Rect {
+  Point { x, y } = landmark.at
+  if landmark.kind is :corner { return Rect { left: x + 1, top: y + 1, right: x, bottom: y } }
+  middle = x + landmark.width / 2
+  Rect { left: middle, top: y, right: middle + 1, bottom: y + 1 }
+}
+
+fn is_among(found: [Landmark], wanted: Landmark) -> Bool {
+  at = wanted.at
+  start = found.partition_point(each => (each.at.y, each.at.x) < (at.y, at.x))
+  rest = found[start..]
+  rest[..rest.partition_point(each => each.at == at)].has(wanted)
+}
+
+// Returns the part of each page that's known to be map. `cores` are the pages without any repeated
+// line, which in a regular estate is nothing. So the landmarks that neighbors share are taken in.
+pub fn known_map(
+  cores: [Rect],
+  landmarks_by_page: [List<Landmark>],
+  neighbors: [Match],
+) -> List<Rect> {
+  var known = cores.map(core => if core.is_empty() { none } else { some(core) })
+  for pair in neighbors {
+    for landmark in landmarks_by_page[pair.first] {
+      if known[pair.first] is some(area) and area.has(landmark.at) { continue }
+      again = Landmark { ..landmark, at: landmark.at.minus(pair.offset) }
+      if not is_among(landmarks_by_page[pair.second], again) { continue }
+      area = inner_area(landmark)
+      known[pair.first] = area.hull(known[pair.first] else area)
+    }
+  }
+
+  List.filled_by(cores.size, i => known[i] else cores[i])
+}
+
 // Returns the part of the first page's line that the second page's map reaches across. It's
-// limited to the cores, or the margins on the other sides would count against every line.
-fn crossed_part(cores: [Rect], band: Band, pair: Match) -> Rect {
+// limited to the known map, or the margins on the other sides would count against every line.
+fn crossed_part(known: [Rect], band: Band, pair: Match) -> Rect {
   line = band.lines[pair.first]
   inside = band.lines[pair.second].without(band.side, 1).edge(band.side)
-  own = cores[pair.first].with_edge(band.side, line.edge(band.side))
-  reach = cores[pair.second].with_edge(band.side, inside).moved(pair.offset)
+  own = known[pair.first].with_edge(band.side, line.edge(band.side))
+  reach = known[pair.second].with_edge(band.side, inside).moved(pair.offset)
   line.intersection(own).intersection(reach)
 }
 
@@ -47,36 +87,56 @@ fn places_that_differ(pages: [Page], band: Band, pair: Match, area: Rect) -> Int
   differences.chunks_by(differs => differs).count(run => run[0])
 }
 
-fn stands_out(pages: [Page], cores: [Rect], pair: Match, area: Rect, places: Int) -> Bool {
-  middle = cores[pair.first].intersection(cores[pair.second].moved(pair.offset))
+fn stands_out(pages: [Page], pair: Match, middle: Rect, area: Rect, places: Int) -> Bool {
   noise = matching.compare(pages[pair.first], pages[pair.second], pair.offset, middle).different
   places * middle.cell_count() >= above_noise * noise * area.cell_count()
 }
 
-// Returns none unless the second page reaches across the first one's line. `cores` are the parts of
-// the pages that are known to be map.
-pub fn testimony(pages: [Page], cores: [Rect], band: Band, pair: Match) -> Testimony? {
-  area = crossed_part(cores, band, pair)
-  if area.is_empty() { return none }
+// Returns what the second page shows in an area of the first one's line, and the faults there.
+fn compare(pages: [Page], known: [Rect], band: Band, pair: Match, area: Rect) -> (Sight, Int) {
   agreement = matching.compare(pages[pair.first], pages[pair.second], pair.offset, area)
-  if agreement.is_mostly_different() {
-    return Testimony { pair, sight: :other_line, faults: agreement.different }
-  }
-
   faults = places_that_differ(pages, band, pair, area)
-  if faults > 0 and stands_out(pages, cores, pair, area, faults) {
-    return Testimony { pair, sight: :similar_line, faults }
-  }
 
-  Testimony { pair, sight: if agreement.same > 0 { :same_line } else { :no_ink }, faults: 0 }
+  // On a line with little ink, a smudge may differ from more of it than agrees.
+  is_smudge = agreement.same > 0
+    and 2 * agreement.different <= area.cell_count()
+    and not is_more_than_a_misprint(faults)
+  if agreement.is_mostly_different() and not is_smudge { return (:other_line, agreement.different) }
+  if agreement.same == 0 { return (:no_ink, 0) }
+
+  middle = known[pair.first].intersection(known[pair.second].moved(pair.offset))
+  if agreement.is_close() and not area.intersection(middle).is_empty() { return (:known_map, 0) }
+  is_similar = faults > 0 and stands_out(pages, pair, middle, area, faults)
+  (if is_similar { :similar_line } else { :same_line }, faults)
 }
 
-// A few of the neighbors may be false ones, so each counts as much as its evidence.
-pub fn verdict(heard: [Testimony]) -> Verdict {
-  if heard.sum(each => each.sight.weight * each.pair.evidence) > 0
-      and is_more_than_a_misprint(heard.sum(each => each.faults)) {
-    return :margin
+// Returns a testimony for each page that a neighbor reaches across. Only its best neighbor is
+// heard, since one smudge may hide all that a diagonal neighbor has of the line.
+pub fn testimonies(
+  pages: [Page],
+  known: [Rect],
+  band: Band,
+  neighbors: [Match],
+) -> List<Testimony> {
+  var by_page = Map<Int, List<Testimony>>()
+  for pair in neighbors {
+    area = crossed_part(known, band, pair)
+    if area.is_empty() { continue }
+    (sight, faults) = compare(pages, known, band, pair, area)
+    trust = pair.evidence * area.cell_count()
+    by_page.get_or_insert(pair.first, []).push(Testimony { page: pair.first, trust, sight, faults })
   }
 
-  if heard.any(each => each.sight is :same_line | :similar_line) { :map } else { :unknown }
+  by_page.map((_, heard) => {
+    heard.max_by(each => (each.trust, -each.sight.weight, -each.faults))
+      else panic("a listed page was heard")
+  })
+}
+
+pub fn verdict(heard: [Testimony]) -> Verdict {
+  weight = heard.sum(each => each.sight.weight * each.trust)
+  faults = heard.sum(each => each.faults)
+  if weight > 0 and is_more_than_a_misprint(faults) { return :margin }
+  if heard.all(each => each.sight is :no_ink | :other_line) { return :unknown }
+  if faults == 0 or heard.any(each => each.sight is :known_map) { :map } else { :probably_map }
 }

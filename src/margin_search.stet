@@ -5,7 +5,7 @@
 import unicode
 import ./crossing { Band, Verdict, is_more_than_a_misprint }
 import ./geometry { Point, Rect, Side, origin }
-import ./landmarks
+import ./landmarks { Landmark }
 import ./margins
 import ./matching { Agreement, Match }
 import ./printout { Page, blank }
@@ -113,7 +113,7 @@ fn repeats_on(pages: [Page], side: Side) -> List<Repeat> {
 
 // Strips the pages that have at least half of the margin's lines, which leaves a stray page whole.
 fn strip_margin(edit pages: [Page], side: Side, margin: [Repeat]) {
-  last = margin.find_last_where(line => line.has_ink()) else return
+  if margin.is_empty() { return }
   is_faint = margin.all(line => line.look == :empty)
   for edit page in pages {
     var lines = Agreement {}
@@ -127,7 +127,7 @@ fn strip_margin(edit pages: [Page], side: Side, margin: [Repeat]) {
     }
 
     if not lines.is_mostly_different() {
-      margins.strip_side(edit page, side, blank_depth(page, side) + last + 1)
+      margins.strip_side(edit page, side, blank_depth(page, side) + margin.size)
     }
   }
 }
@@ -140,10 +140,15 @@ fn ink_bounds(page: Page) -> Rect {
 
 // Returns the pairs of pages that seem to overlap, each in both directions. Two headers also share
 // landmarks, but at an offset that puts a corner of one page on the same corner of the other.
-fn likely_neighbors(pages: [Page], cores: [Rect], min_evidence: Int) -> List<Match> {
+fn likely_neighbors(
+  pages: [Page],
+  cores: [Rect],
+  landmarks_by_page: [List<Landmark>],
+  min_evidence: Int,
+) -> List<Match> {
   bounds = pages.map(page => ink_bounds(page))
   var neighbors = List<Match>()
-  for pair in matching.candidates(pages.map(page => landmarks.find(page)), min_evidence) {
+  for pair in matching.candidates(landmarks_by_page, min_evidence) {
     one = bounds[pair.first]
     other = bounds[pair.second].moved(pair.offset)
     is_level = one.top == other.top or one.bottom == other.bottom
@@ -168,26 +173,31 @@ fn likely_neighbors(pages: [Page], cores: [Rect], min_evidence: Int) -> List<Mat
 // pages that reach across them.
 fn depth_limits(
   pages: [Page],
-  cores: [Rect],
+  known: [Rect],
   neighbors: [Match],
   side: Side,
   repeats: [Repeat],
 ) -> (Int, Int) {
-  var least = 0
+  var least = 0, most = repeats.size
   for depth, repeat in repeats {
     if not repeat.has_ink() { continue }
     band = Band { side, lines: pages.map(page => line_at(page, side, depth)), usual: repeat.chars }
-    heard = neighbors
-      .filter(pair => are_alike(pages[pair.first].chars_in(band.lines[pair.first]), repeat.chars))
-      .filter_map(pair => crossing.testimony(pages, cores, band, pair))
+    heard = crossing.testimonies(pages, known, band, neighbors).filter(each => {
+      are_alike(pages[each.page].chars_in(band.lines[each.page]), repeat.chars)
+    })
+
     match crossing.verdict(heard) {
-      :margin => least = depth + 1
-      :map => return (least, depth)
+      :margin => {
+        least = depth + 1
+        most = repeats.size
+      }
+      :probably_map => most = min(most, depth)
+      :map => return (least, min(most, depth))
       :unknown => {}
     }
   }
 
-  (least, repeats.size)
+  (least, most)
 }
 
 // A frame that falls on a boundary differs from it only at the junctions, so it has to agree
@@ -257,7 +267,7 @@ fn margin_depth(repeats: [Repeat], verdict_on: fn(Int) -> Verdict) -> Int {
     if line.look == :empty { continue }
     is_margin = match verdict_on(depth) {
       :margin => true
-      :map => break
+      :map | :probably_map => break
       :unknown => is_margin and looks_like_margin(line.look, previous)
     }
 
@@ -297,17 +307,32 @@ fn strip_padding(edit pages: [Page], neighbors: [Match], side: Side, has_margin:
   }
 }
 
+// Strips each side as far as the last of its repeated lines that counts, which may be too much.
+// Returns the ink that's left.
+fn strip_to_cores(edit pages: [Page], counts: fn(Repeat) -> Bool) -> List<Rect> {
+  for side in Side.all {
+    repeats = repeats_on(pages, side)
+    last = repeats.find_last_where(counts) else continue
+    strip_margin(edit pages, side, repeats[..last + 1])
+  }
+
+  pages.map(page => ink_bounds(page))
+}
+
 pub fn strip_repeated(edit pages: List<Page>, min_evidence: Int = matching.default_min_evidence) {
-  // A first guess strips all that repeats, which may be too much.
   var bare = copy pages
-  for side in Side.all { strip_margin(edit bare, side, repeats_on(bare, side)) }
-  cores = bare.map(page => ink_bounds(page))
-  neighbors = likely_neighbors(pages, cores, min_evidence)
+  cores = strip_to_cores(edit bare, line => line.look != :empty)
+
+  // A core may still end in a repeated line of one or two marks, and that isn't known to be map.
+  unrepeated = strip_to_cores(edit bare, line => line.has_ink())
+  landmarks_by_page = pages.map(page => landmarks.find(page))
+  neighbors = likely_neighbors(pages, unrepeated, landmarks_by_page, min_evidence)
+  known = crossing.known_map(unrepeated, landmarks_by_page, neighbors)
 
   var printed_sides = Set<Side>()
   for side in Side.all {
     repeats = repeats_on(pages, side)
-    (least, most) = depth_limits(pages, cores, neighbors, side, repeats)
+    (least, most) = depth_limits(pages, known, neighbors, side, repeats)
     guess = margin_depth(repeats[..most], at => {
       if at < least {
         :margin

@@ -52,6 +52,7 @@ test "the margins are stripped, and none of the map" (
 const glyphs: List<Text> = ["I", "o", "X", "ж", "0", "1", "7", "-", "+", "|", "#", ".", " "]
 
 type Glyph = Int where 0 <= it < 13
+type Ink = Glyph where it < 12
 type Gap = Int where 0 <= it <= 9
 
 // A line of margin, along which some characters and then some blanks repeat.
@@ -90,19 +91,37 @@ fn Border.around(self, page: Page) -> Page {
   )
 }
 
+fn pages_drawn_with(boundary: Str, seed: Int, across: Int, down: Int) -> List<Page> {
+  printed_map(seed, across, down).1.map(page => {
+    page_of(page.name, body_lines(page).map(line => line.replace("|", boundary)))
+  })
+}
+
 type Several = Int where 2 <= it <= 3
 
 test "whatever a margin is printed in, it's stripped if the neighbors show map there" (
   seed: u16,
   across: Several,
   down: Several,
-  boundary: Glyph,
+  boundary: Ink,
   border: Border,
 ) {
-  pages = printed_map(seed, across, down).1.map(page => {
-    page_of(page.name, body_lines(page).map(line => line.replace("|", glyphs[boundary])))
-  })
+  pages = pages_drawn_with(glyphs[boundary], seed, across, down)
+  expect bodies(stripped(pages.map(page => border.around(page)))) == bodies(pages)
+}
 
+test "a sparse margin is stripped, though a few of its marks fall on the map's own" {
+  solid = Stripe { first: 0, rest: [], gap: 0 }
+  dotted = Stripe { ..solid, gap: 1 }
+  border = Border {
+    top: [dotted, solid, dotted],
+    right: [],
+    bottom: [Stripe { first: 2, rest: [], gap: 6 }],
+    left: [solid, solid, solid],
+    has_tall_sides: false,
+  }
+
+  pages = pages_drawn_with("X", 46, 3, 2)
   expect bodies(stripped(pages.map(page => border.around(page)))) == bodies(pages)
 }
 
@@ -137,7 +156,8 @@ type Offset = Int where 0 <= it <= 11
 // The map begins `left` columns and `top` lines into the estate.
 data Estate { lot_width: LotWidth, lot_height: LotHeight, left: Offset, top: Offset }
 
-// The pages are whole lots apart, so all their lines are alike.
+// The pages are whole lots apart, so all their lines are alike. Each overlap has whole numbers in
+// it.
 fn Estate.pages(self, caption: Str, across: Int, down: Int) -> List<Page> {
   map = page_of(
     "map",
@@ -155,13 +175,13 @@ fn Estate.pages(self, caption: Str, across: Int, down: Int) -> List<Page> {
 
   step = Point { x: 3 * @lot_width, y: 3 * @lot_height }
   List.filled_by(across * down, i => {
-    cut(map, @left + i % across * step.x, @top + i / across * step.y, step.x + 16, step.y + 6)
+    cut(map, @left + i % across * step.x, @top + i / across * step.y, step.x + 20, step.y + 6)
   })
 }
 
 fn with_ruler_frame(page: Page) -> Page {
   ruler: Text =
-    "----+----1----+----2----+----3----+----4----+----5----+".first_bytes(page.body.width())
+    "----+----1----+----2----+----3----+----4----+----5----+----6".first_bytes(page.body.width())
   page_of(page.name, ([ruler] + body_lines(page) + [ruler]).map(line => "I{line}I"))
 }
 
@@ -186,6 +206,12 @@ test "a misprint doesn't get a line of the map stripped" (
   var pages = estate.pages("Lot ", each(1, 2), down)
   overprint(edit pages[each(0, 1)], Point { x, y }, "###")
   expect stripped(pages).all(page => page.body.top == 0 and page.body.bottom == page.rows.size)
+}
+
+test "a smudge doesn't get a line with little ink stripped" {
+  var pages = Estate { lot_width: 10, lot_height: 3, left: 0, top: 2 }.pages("Lot ", each(1, 2), 2)
+  overprint(edit pages[each(0, 1)], Point { x: 8, y: 9 }, "###")
+  expect bodies(stripped(pages)) == bodies(pages)
 }
 
 test "two prints of one page keep their map" {

@@ -214,6 +214,24 @@ test "a smudge doesn't get a line with little ink stripped" {
   expect bodies(stripped(pages)) == bodies(pages)
 }
 
+test "a page that lacks the others' frame keeps its first line" {
+  pages = printed_map(1, 2, 2).1
+  var printed = pages.map(page => with_margins(page))
+  printed[3] = with_margins(pages[3], Style { has_frame: false })
+  expect bodies(stripped(printed)) == bodies(pages)
+}
+
+test "a page that lacks the others' padding keeps a column with little ink" {
+  map = page_of("map", List.filled_by(2, y => {
+    List.filled_by(12, x => "| {100 * (y + 1) + x} ").join("")
+  }))
+
+  pages = List.filled_by(4, i => cut(map, i * 12 + 3, 0, 32, 2))
+  var padded = pages.map(page => page_of(page.name, body_lines(page).map(line => " {line}")))
+  padded[3] = pages[3]
+  expect bodies(stripped(padded)) == bodies(pages)
+}
+
 test "two prints of one page keep their map" {
   var pages = List.filled(2, parcel_map(each(0..20), 56, 20))
   overprint(edit pages[1], Point { x: 20, y: 9 }, "#")

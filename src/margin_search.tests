@@ -232,6 +232,21 @@ test "a page that lacks the others' padding keeps a column with little ink" {
   expect bodies(stripped(padded)) == bodies(pages)
 }
 
+test "a page that neighbors surround loses none of its map, however the others are printed" (
+  seed: u16,
+  own: Style,
+  others: Style,
+) {
+  pages = printed_map(seed, 3, 3).1
+  var printed = pages.map(page => with_margins(page, others))
+  printed[4] = with_margins(pages[4], own)
+  kept = body_lines(stripped(printed)[4])
+  lines = body_lines(pages[4])
+  expect any top in 0..=kept.size - lines.size {
+    every y in 0..lines.size { kept[top + y].contains(lines[y]) }
+  }
+}
+
 test "two prints of one page keep their map" {
   var pages = List.filled(2, parcel_map(each(0..20), 56, 20))
   overprint(edit pages[1], Point { x: 20, y: 9 }, "#")

@@ -3,7 +3,7 @@
 // Repetition isn't enough to go by, since a regular grid repeats too. But a line of the map shows
 // up again on the page that overlaps it, and a line of the margin doesn't.
 import unicode
-import ./crossing { Band, Verdict, is_more_than_a_misprint }
+import ./crossing { Band, Testimony, Verdict, is_more_than_a_misprint }
 import ./geometry { Point, Rect, Side, origin }
 import ./landmarks { Landmark }
 import ./margins
@@ -112,10 +112,12 @@ fn repeats_on(pages: [Page], side: Side) -> List<Repeat> {
 }
 
 // Strips the pages that have at least half of the margin's lines, which leaves a stray page whole.
-fn strip_margin(edit pages: [Page], side: Side, margin: [Repeat]) {
-  if margin.is_empty() { return }
+// A page that's in `limits` loses no more than that many lines.
+fn strip_margin(edit pages: [Page], side: Side, margin: [Repeat], limits: Map<Int, Int> = Map()) {
   is_faint = margin.all(line => line.look == :empty)
-  for edit page in pages {
+  for index, edit page in pages {
+    count = min(margin.size, limits.get(index) else margin.size)
+    if count == 0 { continue }
     var lines = Agreement {}
     for depth, line in margin {
       if not line.has_ink() or (line.look == :empty and not is_faint) { continue }
@@ -127,7 +129,7 @@ fn strip_margin(edit pages: [Page], side: Side, margin: [Repeat]) {
     }
 
     if not lines.is_mostly_different() {
-      margins.strip_side(edit page, side, blank_depth(page, side) + margin.size)
+      margins.strip_side(edit page, side, blank_depth(page, side) + count)
     }
   }
 }
@@ -169,35 +171,47 @@ fn likely_neighbors(
   neighbors
 }
 
-// Returns the least and the most that a side's margin may take of its repeated lines, going by the
-// pages that reach across them.
+// The least and the most that a side's margin may take of its repeated lines. `by_page` has the
+// depth where the map begins on a page that lacks some of them.
+data Limits { least: Int, most: Int, by_page: Map<Int, Int> }
+
+// Goes inward until the pages that reach across a line show that it's map.
 fn depth_limits(
   pages: [Page],
   known: [Rect],
   neighbors: [Match],
   side: Side,
   repeats: [Repeat],
-) -> (Int, Int) {
-  var least = 0, most = repeats.size
+) -> Limits {
+  var limits = Limits { least: 0, most: repeats.size, by_page: Map() }
   for depth, repeat in repeats {
-    if not repeat.has_ink() { continue }
     band = Band { side, lines: pages.map(page => line_at(page, side, depth)), usual: repeat.chars }
-    heard = crossing.testimonies(pages, known, band, neighbors).filter(each => {
-      are_alike(pages[each.page].chars_in(band.lines[each.page]), repeat.chars)
-    })
+    var heard = List<Testimony>()
+    for testimony in crossing.testimonies(pages, known, band, neighbors) {
+      line = pages[testimony.page].chars_in(band.lines[testimony.page])
+      if are_alike(line, repeat.chars) { heard.push(testimony) }
 
-    match crossing.verdict(heard) {
-      :margin => {
-        least = depth + 1
-        most = repeats.size
+      // The usual line is judged on all pages together, since on one it may fall on a road.
+      if line != repeat.chars.first_items(line.size) and crossing.verdict([testimony]) is :map {
+        _ = limits.by_page.get_or_insert(testimony.page, depth)
       }
-      :probably_map => most = min(most, depth)
-      :map => return (least, min(most, depth))
+    }
+
+    if not repeat.has_ink() { continue }
+    verdict = crossing.verdict(heard)
+    match verdict {
+      :margin => {
+        limits.least = depth + 1
+        limits.most = repeats.size
+      }
+      :map | :probably_map => limits.most = min(limits.most, depth)
       :unknown => {}
     }
+
+    if verdict is :map { break }
   }
 
-  (least, most)
+  limits
 }
 
 // A frame that falls on a boundary differs from it only at the junctions, so it has to agree
@@ -298,11 +312,23 @@ fn has_padding(pages: [Page], neighbors: [Match], side: Side, has_margin: Bool) 
   is_more_than_a_misprint(agreement.different) and agreement.is_mostly_different()
 }
 
+// Returns the pages whose outermost line has ink that a neighbor shows too, so it isn't specks.
+fn with_map_at_edge(pages: [Page], neighbors: [Match], side: Side) -> Set<Int> {
+  Set.of(neighbors.filter_map(pair => {
+    first = pages[pair.first]
+    second = pages[pair.second]
+    area = first.body.line(side, 0).intersection(second.body.moved(pair.offset))
+    agreement = matching.compare(first, second, pair.offset, area)
+    if agreement.same > 0 and agreement.is_close() { pair.first } else { none }
+  }))
+}
+
 fn strip_padding(edit pages: [Page], neighbors: [Match], side: Side, has_margin: Bool) {
   while has_padding(pages, neighbors, side, has_margin) {
-    for edit page in pages {
+    unpadded = with_map_at_edge(pages, neighbors, side)
+    for index, edit page in pages {
       ink = page.chars_in(page.body.line(side, 0)).count(char => char != blank)
-      if ink <= max_specks { margins.strip_side(edit page, side, 1) }
+      if ink <= max_specks and not unpadded.has(index) { margins.strip_side(edit page, side, 1) }
     }
   }
 }
@@ -332,17 +358,17 @@ pub fn strip_repeated(edit pages: List<Page>, min_evidence: Int = matching.defau
   var printed_sides = Set<Side>()
   for side in Side.all {
     repeats = repeats_on(pages, side)
-    (least, most) = depth_limits(pages, known, neighbors, side, repeats)
-    guess = margin_depth(repeats[..most], at => {
-      if at < least {
+    limits = depth_limits(pages, known, neighbors, side, repeats)
+    guess = margin_depth(repeats[..limits.most], at => {
+      if at < limits.least {
         :margin
       } else {
         ask_neighbors(pages, cores, neighbors, side, at, repeats[at])
       }
     })
 
-    depth = max(least, guess)
-    strip_margin(edit pages, side, repeats[..depth])
+    depth = max(limits.least, guess)
+    strip_margin(edit pages, side, repeats[..depth], limits.by_page)
     if depth > 0 { printed_sides.add(side) }
   }
 

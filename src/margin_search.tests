@@ -125,6 +125,20 @@ test "a sparse margin is stripped, though a few of its marks fall on the map's o
   expect bodies(stripped(pages.map(page => border.around(page)))) == bodies(pages)
 }
 
+test "a frame is stripped from under a line that differs on every page" (
+  seed: u16,
+  across: Several,
+  down: Several,
+) {
+  pages = printed_map(seed, across, down).1
+  printed = List.filled_by(pages.size, i => {
+    framed = body_lines(with_margins(pages[i], Style { has_header: false }))
+    page_of(pages[i].name, ["{10 + i}:{59 - 7 * i % 50}"] + framed)
+  })
+
+  expect bodies(stripped(printed)) == bodies(pages)
+}
+
 test "a smudge, extra paper feed, a smaller page and a stray page don't hide the margins" {
   (map, cut_pages) = printed_map(1, 2, 2)
   pages = cut_pages + [cut(map, 20, 5, 30, 12)]

@@ -12,7 +12,8 @@ import ./printout { Page, blank }
 
 const min_word = 3
 const min_rule = 3
-const max_specks = 2  // A line of padding may have this many stray characters.
+const max_specks = 2   // A line of padding may have this many stray characters.
+const max_varying = 3  // A margin may have this many lines in a row that the pages don't repeat.
 
 type Look =
   | empty  // It has nothing, apart from perhaps the two sides of a frame.
@@ -20,11 +21,12 @@ type Look =
   | rule   // It's a row such as =====.
   | frame  // It's a row such as +---+, or a straight column.
   | drawing
+  | varying  // It isn't repeated, as the time of printing isn't, but a line further in is.
 
 // A line that most pages have at the same depth from one side.
 data Repeat { chars: List<Char>, look: Look }
 
-fn Repeat.has_ink(self) -> Bool { @chars.any(char => char != blank) }
+fn Repeat.has_ink(self) -> Bool { @look != :varying and @chars.any(char => char != blank) }
 
 fn is_most(count: Int, total: Int) -> Bool { count >= 2 and 2 * count > total }
 
@@ -99,22 +101,33 @@ fn consensus(lines: [List<Char>]) -> List<Char> {
   })
 }
 
-// Returns the repeated lines of one side, from the outside in.
-fn repeats_on(pages: [Page], side: Side) -> List<Repeat> {
-  var repeats = List<Repeat>()
-  loop {
+// Returns the repeated lines of one side, from the outside in. It goes on past one run of up to
+// `max_gap` lines that vary.
+fn repeats_on(pages: [Page], side: Side, max_gap: Int) -> List<Repeat> {
+  var repeats = List<Repeat>(), end = 0, allowed_gap = max_gap
+  while repeats.size - end <= allowed_gap {
     lines = pages.map(page => page.chars_in(line_at(page, side, repeats.size)))
     chars = consensus(lines)
     alike = lines.filter(line => are_alike(line, chars))
-    if not is_most(alike.size, pages.size) { return repeats }
-    repeats.push(Repeat { chars, look: usual_look(alike, side) })
+    is_repeated = is_most(alike.size, pages.size)
+    repeats.push(Repeat {
+      chars,
+      look: if is_repeated { usual_look(alike, side) } else { :varying },
+    })
+
+    if not is_repeated { continue }
+    if repeats.size - end > 1 { allowed_gap = 0 }
+    end = repeats.size
   }
+
+  repeats.truncate(end)
+  repeats
 }
 
 // Strips the pages that have at least half of the margin's lines, which leaves a stray page whole.
 // A page that's in `limits` loses no more than that many lines.
 fn strip_margin(edit pages: [Page], side: Side, margin: [Repeat], limits: Map<Int, Int> = Map()) {
-  is_faint = margin.all(line => line.look == :empty)
+  is_faint = margin.all(line => line.look is :empty | :varying)
   for index, edit page in pages {
     count = min(margin.size, limits.get(index) else margin.size)
     if count == 0 { continue }
@@ -186,8 +199,9 @@ fn depth_limits(
   var limits = Limits { least: 0, most: repeats.size, by_page: Map() }
   for depth, repeat in repeats {
     band = Band { side, lines: pages.map(page => line_at(page, side, depth)), usual: repeat.chars }
+    testimonies = crossing.testimonies(pages, known, band, neighbors)
     var heard = List<Testimony>()
-    for testimony in crossing.testimonies(pages, known, band, neighbors) {
+    for testimony in testimonies {
       line = pages[testimony.page].chars_in(band.lines[testimony.page])
       if are_alike(line, repeat.chars) { heard.push(testimony) }
 
@@ -195,6 +209,12 @@ fn depth_limits(
       if line != repeat.chars.first_items(line.size) and crossing.verdict([testimony]) is :map {
         _ = limits.by_page.get_or_insert(testimony.page, depth)
       }
+    }
+
+    // A line that varies is only stripped along with a repeated one further in.
+    if repeat.look is :varying {
+      limits.most = min(limits.most, depth)
+      if crossing.verdict(testimonies) is not :margin { break }
     }
 
     if not repeat.has_ink() { continue }
@@ -267,10 +287,10 @@ fn ask_neighbors(
 // What a line is taken for if the neighbors can't tell. A frame may hold a title, but a straight
 // line inside it is probably a road.
 table looks_like_margin(look: Look, previous: Look) -> Bool {
-  :drawing or :empty | _      => false
-  :words             | _      => true
-  :rule or :frame    | :frame => false
-  :rule or :frame    | _      => true
+  :drawing or :empty or :varying | _      => false
+  :words                         | _      => true
+  :rule or :frame                | :frame => false
+  :rule or :frame                | _      => true
 }
 
 // Says how many of a side's repeated lines are margin. It ends at the first line that's surely map.
@@ -335,9 +355,9 @@ fn strip_padding(edit pages: [Page], neighbors: [Match], side: Side, has_margin:
 
 // Strips each side as far as the last of its repeated lines that counts, which may be too much.
 // Returns the ink that's left.
-fn strip_to_cores(edit pages: [Page], counts: fn(Repeat) -> Bool) -> List<Rect> {
+fn strip_to_cores(edit pages: [Page], max_gap: Int, counts: fn(Repeat) -> Bool) -> List<Rect> {
   for side in Side.all {
-    repeats = repeats_on(pages, side)
+    repeats = repeats_on(pages, side, max_gap)
     last = repeats.find_last_where(counts) else continue
     strip_margin(edit pages, side, repeats[..last + 1])
   }
@@ -347,17 +367,17 @@ fn strip_to_cores(edit pages: [Page], counts: fn(Repeat) -> Bool) -> List<Rect> 
 
 pub fn strip_repeated(edit pages: List<Page>, min_evidence: Int = matching.default_min_evidence) {
   var bare = copy pages
-  cores = strip_to_cores(edit bare, line => line.look != :empty)
+  cores = strip_to_cores(edit bare, 0, line => line.look != :empty)
 
-  // A core may still end in a repeated line of one or two marks, and that isn't known to be map.
-  unrepeated = strip_to_cores(edit bare, line => line.has_ink())
+  // A core may still have a repeated line with one or two marks, or one under a line that varies.
+  unrepeated = strip_to_cores(edit bare, max_varying, line => line.has_ink())
   landmarks_by_page = pages.map(page => landmarks.find(page))
   neighbors = likely_neighbors(pages, unrepeated, landmarks_by_page, min_evidence)
   known = crossing.known_map(unrepeated, landmarks_by_page, neighbors)
 
   var printed_sides = Set<Side>()
   for side in Side.all {
-    repeats = repeats_on(pages, side)
+    repeats = repeats_on(pages, side, max_varying)
     limits = depth_limits(pages, known, neighbors, side, repeats)
     guess = margin_depth(repeats[..limits.most], at => {
       if at < limits.least {

@@ -261,6 +261,15 @@ test "a page that neighbors surround loses none of its map, however the others a
   }
 }
 
+test "a tie between the pages' characters isn't settled by their order" {
+  solid = Stripe { first: 0, rest: [], gap: 0 }
+  border = Border { top: [solid], right: [solid], bottom: [], left: [], has_tall_sides: false }
+  estate = Estate { lot_width: 12, lot_height: 2, left: 8, top: 0 }
+  var pages = estate.pages("", 3, 1).map(page => border.around(page))
+  overprint(edit pages[1], Point { x: 0, y: 2 }, "I")
+  expect bodies(stripped(pages.reversed())).reversed() == bodies(stripped(pages))
+}
+
 test "two prints of one page keep their map" {
   var pages = List.filled(2, parcel_map(each(0..20), 56, 20))
   overprint(edit pages[1], Point { x: 20, y: 9 }, "#")

@@ -270,6 +270,27 @@ test "a tie between the pages' characters isn't settled by their order" {
   expect bodies(stripped(pages.reversed())).reversed() == bodies(stripped(pages))
 }
 
+data Speck { page: Offset, x: Offset, y: Offset, glyph: Glyph }
+
+test "the order of the pages doesn't change what's stripped" (
+  estate: Estate,
+  across: Count,
+  down: Count,
+  border: Border,
+  specks: List<Speck>,
+) {
+  var pages = estate.pages("", across, down).map(page => border.around(page))
+  for speck in specks {
+    overprint(
+      edit pages[speck.page % pages.size],
+      Point { x: speck.x, y: speck.y },
+      glyphs[speck.glyph],
+    )
+  }
+
+  expect bodies(stripped(pages.reversed())).reversed() == bodies(stripped(pages))
+}
+
 test "two prints of one page keep their map" {
   var pages = List.filled(2, parcel_map(each(0..20), 56, 20))
   overprint(edit pages[1], Point { x: 20, y: 9 }, "#")

@@ -88,8 +88,10 @@ fn usual_look(lines: [List<Char>], side: Side) -> Look {
   Look.all.first_where(look => is_most(looks.count(each => each == look), looks.size)) else :drawing
 }
 
-// Returns the commonest character at each position.
-fn consensus(lines: [List<Char>]) -> List<Char> {
+// Returns the commonest character at each position. The lines are sorted so that the files' order
+// can't settle a tie.
+fn consensus(unsorted: [List<Char>]) -> List<Char> {
+  lines = unsorted.sorted()
   List.filled_by(lines.map(line => line.size).max() else 0, i => {
     var counts = Map<Char, Int>()
     for line in lines {

@@ -8,7 +8,13 @@ import ./printout { Page }
 // A few specks are expected where a page has many. This many times as dense isn't chance.
 const above_noise = 4
 
-pub type Verdict = map | probably_map | margin | unknown
+const max_misprint = 4  // One misprint may change this many characters in a row.
+
+pub type Verdict =
+  | map
+  | nearly_map  // The neighbors differ, but no more than misprints or a boundary's junctions would.
+  | margin
+  | unknown
 
 // Each page's line at one depth from a side, and the characters that most of them have there.
 pub data Band { side: Side, lines: List<Rect>, usual: List<Char> }
@@ -16,15 +22,17 @@ pub data Band { side: Side, lines: List<Rect>, usual: List<Char> }
 // What a neighbor shows where a page has its line. `weight` is how much that speaks for a margin.
 table Sight    | weight: Int {
   known_map    | -12  // It's much the same line, and it lies in what both pages know to be map.
-  no_ink       | -3
-  same_line    | -3  // A frame may fall on a road, so this counts for less than another line.
-  similar_line | 2   // It may be a frame on a boundary with junctions, or it may be misprinted.
+  too_little   | -3   // The two agree, but on blanks or a few cells.
+  same_line    | -3   // A frame may fall on a road, so this counts for less than another line.
+  similar_line | 2    // It may be a frame on a boundary with junctions, or it may be misprinted.
   other_line   | 6
 }
 
 // A few of the neighbors may be false ones, so `trust` grows with their evidence. `faults` is how
 // many misprints it would take to explain the sight, if the line were map.
 pub data Testimony { page: Int, trust: Int, sight: Sight, faults: Int }
+
+pub fn Testimony.shows_map(self) -> Bool { @sight is :known_map | :same_line and @faults == 0 }
 
 // One misprint may be counted twice, once from each of the pages that overlap there.
 pub fn is_more_than_a_misprint(faults: Int) -> Bool { faults > 2 }
@@ -55,15 +63,25 @@ pub fn known_map(
   var known = cores.map(core => if core.is_empty() { none } else { some(core) })
   for pair in neighbors {
     for landmark in landmarks_by_page[pair.first] {
-      if known[pair.first] is some(area) and area.has(landmark.at) { continue }
+      area = inner_area(landmark)
+      if known[pair.first] is some(so_far) and so_far.has(area.top_left()) { continue }
       again = Landmark { ..landmark, at: landmark.at.minus(pair.offset) }
       if not is_among(landmarks_by_page[pair.second], again) { continue }
-      area = inner_area(landmark)
       known[pair.first] = area.hull(known[pair.first] else area)
     }
   }
 
   List.filled_by(cores.size, i => known[i] else cores[i])
+}
+
+fn common_part(known: [Rect], pair: Match) -> Rect {
+  known[pair.first].intersection(known[pair.second].moved(pair.offset))
+}
+
+// Numbers that a frame cuts short can match at a false offset, where the rest of the map doesn't.
+pub fn can_be_trusted(pages: [Page], known: [Rect], pair: Match) -> Bool {
+  matching.compare(pages[pair.first], pages[pair.second], pair.offset, common_part(known, pair))
+    .is_close()
 }
 
 // Returns the part of the first page's line that the second page's map reaches across. It's
@@ -76,36 +94,44 @@ fn crossed_part(known: [Rect], band: Band, pair: Match) -> Rect {
   line.intersection(own).intersection(reach)
 }
 
-// Counts the places where the first page has the usual characters and the second doesn't. A smudge
-// is one place however long it is, and a page's own misprints aren't among the usual characters.
-fn places_that_differ(pages: [Page], band: Band, pair: Match, area: Rect) -> Int {
+// Counts the misprints that it would take for the second page to lack the usual characters where
+// the first has them. The first page's own misprints aren't among those, so they don't count.
+fn count_faults(pages: [Page], band: Band, pair: Match, area: Rect) -> Int {
   own = pages[pair.first].chars_in(area)
   seen = pages[pair.second].chars_in(area.moved(origin.minus(pair.offset)))
   skipped = area.top_left().minus(band.lines[pair.first].top_left())
   usual = band.usual[skipped.x + skipped.y..]
   differences = List.filled_by(own.size, i => own[i] == usual[i] and own[i] != seen[i])
-  differences.chunks_by(differs => differs).count(run => run[0])
+  differences
+    .chunks_by(differs => differs)
+    .sum(run => if run[0] { run.size.ceil_div(max_misprint) } else { 0 })
 }
 
-fn stands_out(pages: [Page], pair: Match, middle: Rect, area: Rect, places: Int) -> Bool {
+// Says whether a line's faults are too many to be specks, of which the middle of the overlap has
+// its share.
+fn stands_out(pages: [Page], pair: Match, middle: Rect, area: Rect, faults: Int) -> Bool {
   noise = matching.compare(pages[pair.first], pages[pair.second], pair.offset, middle).different
-  places * middle.cell_count() >= above_noise * noise * area.cell_count()
+  (faults > 1 and 20 * faults > area.cell_count())
+    or faults * middle.cell_count() >= above_noise * noise * area.cell_count()
 }
 
 // Returns what the second page shows in an area of the first one's line, and the faults there.
 fn compare(pages: [Page], known: [Rect], band: Band, pair: Match, area: Rect) -> (Sight, Int) {
   agreement = matching.compare(pages[pair.first], pages[pair.second], pair.offset, area)
-  faults = places_that_differ(pages, band, pair, area)
+  faults = count_faults(pages, band, pair, area)
 
   // On a line with little ink, a smudge may differ from more of it than agrees.
   is_smudge = agreement.same > 0
     and 2 * agreement.different <= area.cell_count()
     and not is_more_than_a_misprint(faults)
   if agreement.is_mostly_different() and not is_smudge { return (:other_line, agreement.different) }
-  if agreement.same == 0 { return (:no_ink, 0) }
+  if agreement.same == 0 { return (:too_little, 0) }
 
-  middle = known[pair.first].intersection(known[pair.second].moved(pair.offset))
+  middle = common_part(known, pair)
   if agreement.is_close() and not area.intersection(middle).is_empty() { return (:known_map, 0) }
+
+  // A few cells of a frame may well agree with a boundary.
+  if area.cell_count() <= max_misprint { return (:too_little, 0) }
   is_similar = faults > 0 and stands_out(pages, pair, middle, area, faults)
   (if is_similar { :similar_line } else { :same_line }, faults)
 }
@@ -133,10 +159,11 @@ pub fn testimonies(
   })
 }
 
+// The pages decide together, since a misprint is on one of them and a margin is on all.
 pub fn verdict(heard: [Testimony]) -> Verdict {
   weight = heard.sum(each => each.sight.weight * each.trust)
   faults = heard.sum(each => each.faults)
   if weight > 0 and is_more_than_a_misprint(faults) { return :margin }
-  if heard.all(each => each.sight is :no_ink | :other_line) { return :unknown }
-  if faults == 0 or heard.any(each => each.sight is :known_map) { :map } else { :probably_map }
+  if heard.all(each => each.sight is :too_little | :other_line) { return :unknown }
+  if weight > 0 { :nearly_map } else { :map }
 }

@@ -1,11 +1,12 @@
 // Finds the headers, footers, frames and rulers that pages repeat.
 //
 // Repetition isn't enough to go by, since a regular grid repeats too. But a line of the map shows
-// up again on the page that overlaps it, and a line of the margin doesn't.
+// up again on the page that overlaps it, and a line of the margin doesn't. What the pages that
+// reach across a line don't settle is guessed from its look and from the pages alongside it.
 import unicode
 import ./crossing { Band, Testimony, Verdict, is_more_than_a_misprint }
 import ./geometry { Point, Rect, Side, origin }
-import ./landmarks { Landmark }
+import ./landmarks
 import ./margins
 import ./matching { Agreement, Match }
 import ./printout { Page, blank }
@@ -157,15 +158,10 @@ fn ink_bounds(page: Page) -> Rect {
 
 // Returns the pairs of pages that seem to overlap, each in both directions. Two headers also share
 // landmarks, but at an offset that puts a corner of one page on the same corner of the other.
-fn likely_neighbors(
-  pages: [Page],
-  cores: [Rect],
-  landmarks_by_page: [List<Landmark>],
-  min_evidence: Int,
-) -> List<Match> {
+fn likely_neighbors(pages: [Page], cores: [Rect], candidates: [Match]) -> List<Match> {
   bounds = pages.map(page => ink_bounds(page))
   var neighbors = List<Match>()
-  for pair in matching.candidates(landmarks_by_page, min_evidence) {
+  for pair in candidates {
     one = bounds[pair.first]
     other = bounds[pair.second].moved(pair.offset)
     is_level = one.top == other.top or one.bottom == other.bottom
@@ -208,7 +204,7 @@ fn depth_limits(
       if are_alike(line, repeat.chars) { heard.push(testimony) }
 
       // The usual line is judged on all pages together, since on one it may fall on a road.
-      if line != repeat.chars.first_items(line.size) and crossing.verdict([testimony]) is :map {
+      if line != repeat.chars.first_items(line.size) and testimony.shows_map() {
         _ = limits.by_page.get_or_insert(testimony.page, depth)
       }
     }
@@ -220,17 +216,20 @@ fn depth_limits(
     }
 
     if not repeat.has_ink() { continue }
-    verdict = crossing.verdict(heard)
-    match verdict {
+    match crossing.verdict(heard) {
       :margin => {
         limits.least = depth + 1
         limits.most = repeats.size
       }
-      :map | :probably_map => limits.most = min(limits.most, depth)
-      :unknown => {}
-    }
+      :map => {
+        limits.most = min(limits.most, depth)
+        break
+      }
 
-    if verdict is :map { break }
+      // A straight line may be a frame that falls on a boundary, so that's left to the guess.
+      :nearly_map if repeat.look is not :rule | :frame => limits.most = min(limits.most, depth)
+      :nearly_map | :unknown => {}
+    }
   }
 
   limits
@@ -246,8 +245,8 @@ fn contradicts(agreement: Agreement, look: Look) -> Bool {
   }
 }
 
-// `cores` are the pages' ink without any repeated line. Rows are compared only within their
-// columns, or the sides of a frame would count against every row.
+// This is part of the guess. `cores` are the pages' ink after the first one. Rows are compared only
+// within their columns, or the sides of a frame would count against every row.
 fn ask_neighbors(
   pages: [Page],
   cores: [Rect],
@@ -303,7 +302,7 @@ fn margin_depth(repeats: [Repeat], verdict_on: fn(Int) -> Verdict) -> Int {
     if line.look == :empty { continue }
     is_margin = match verdict_on(depth) {
       :margin => true
-      :map | :probably_map => break
+      :map | :nearly_map => break
       :unknown => is_margin and looks_like_margin(line.look, previous)
     }
 
@@ -355,37 +354,51 @@ fn strip_padding(edit pages: [Page], neighbors: [Match], side: Side, has_margin:
   }
 }
 
-// Strips each side as far as the last of its repeated lines that counts, which may be too much.
-// Returns the ink that's left.
-fn strip_to_cores(edit pages: [Page], max_gap: Int, counts: fn(Repeat) -> Bool) -> List<Rect> {
+// Returns each page's ink after a first guess, which strips all that repeats and may be too much.
+fn first_guess(take pages: List<Page>) -> List<Rect> {
   for side in Side.all {
-    repeats = repeats_on(pages, side, max_gap)
-    last = repeats.find_last_where(counts) else continue
+    repeats = repeats_on(pages, side, max_gap: 0)
+    last = repeats.find_last_where(line => line.look != :empty) else continue
     strip_margin(edit pages, side, repeats[..last + 1])
   }
 
   pages.map(page => ink_bounds(page))
 }
 
-pub fn strip_repeated(edit pages: List<Page>, min_evidence: Int = matching.default_min_evidence) {
-  var bare = copy pages
-  cores = strip_to_cores(edit bare, 0, line => line.look != :empty)
+// Returns each page's ink without any line that could be margin. That's often less than the first
+// guess leaves.
+fn unrepeated_parts(take pages: List<Page>) -> List<Rect> {
+  for side in Side.all {
+    last =
+      repeats_on(pages, side, max_varying).find_last_where(line => line.has_ink()) else continue
+    for edit page in pages {
+      margins.strip_side(edit page, side, blank_depth(page, side) + last + 1)
+    }
+  }
 
-  // A core may still have a repeated line with one or two marks, or one under a line that varies.
-  unrepeated = strip_to_cores(edit bare, max_varying, line => line.has_ink())
+  pages.map(page => ink_bounds(page))
+}
+
+pub fn strip_repeated(edit pages: List<Page>, min_evidence: Int = matching.default_min_evidence) {
+  unrepeated = unrepeated_parts(pages)
   landmarks_by_page = pages.map(page => landmarks.find(page))
-  neighbors = likely_neighbors(pages, unrepeated, landmarks_by_page, min_evidence)
+  candidates = matching.candidates(landmarks_by_page, min_evidence)
+  neighbors = likely_neighbors(pages, unrepeated, candidates)
   known = crossing.known_map(unrepeated, landmarks_by_page, neighbors)
+  trusted = neighbors.filter(pair => crossing.can_be_trusted(pages, known, pair))
+
+  cores = first_guess(pages)
+  guessed_neighbors = likely_neighbors(pages, cores, candidates)
 
   var printed_sides = Set<Side>()
   for side in Side.all {
     repeats = repeats_on(pages, side, max_varying)
-    limits = depth_limits(pages, known, neighbors, side, repeats)
+    limits = depth_limits(pages, known, trusted, side, repeats)
     guess = margin_depth(repeats[..limits.most], at => {
       if at < limits.least {
         :margin
       } else {
-        ask_neighbors(pages, cores, neighbors, side, at, repeats[at])
+        ask_neighbors(pages, cores, guessed_neighbors, side, at, repeats[at])
       }
     })
 

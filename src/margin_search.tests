@@ -139,6 +139,24 @@ test "a frame is stripped from under a line that differs on every page" (
   expect bodies(stripped(printed)) == bodies(pages)
 }
 
+test "a frame is stripped where it falls on a boundary with a long gap" {
+  pages = printed_map(11391, 1, 2).1
+  printed = pages.map(page => with_margins(page, Style { has_header: false }))
+  expect bodies(stripped(printed)) == bodies(pages)
+}
+
+test "a frame is stripped where it falls on a boundary with a single junction" {
+  map = page_of("map", List.filled_by(22, y => if y % 2 == 0 {
+    "{"-".repeat(20)}+{"-".repeat(20)}"
+  } else {
+    "  Lot {100 + y}".pad_end(20) + "|  Lot {200 + y}".pad_end(21)
+  }))
+
+  pages = [cut(map, 0, 1, 41, 13), cut(map, 0, 7, 41, 13)]
+  printed = pages[..].map(page => with_margins(page, Style { has_header: false }))
+  expect bodies(stripped(printed)) == bodies(pages)
+}
+
 test "a smudge, extra paper feed, a smaller page and a stray page don't hide the margins" {
   (map, cut_pages) = printed_map(1, 2, 2)
   pages = cut_pages + [cut(map, 20, 5, 30, 12)]
@@ -220,6 +238,25 @@ test "a misprint doesn't get a line of the map stripped" (
   var pages = estate.pages("Lot ", each(1, 2), down)
   overprint(edit pages[each(0, 1)], Point { x, y }, "###")
   expect stripped(pages).all(page => page.body.top == 0 and page.body.bottom == page.rows.size)
+}
+
+test "numbers that a frame cuts short don't get an estate's lines stripped" {
+  map = page_of(
+    "map",
+    List.filled_by(
+      60,
+      y => List
+        .filled_by(36, x => match y % 3 {
+          0 => "+---------"
+          1 => "| Lot {101 + y / 3 * 100 + x}".pad_end(10)
+          else => "|".pad_end(10)
+        })
+        .join(""),
+    ),
+  )
+
+  pages = List.filled_by(3, i => cut(map, 7 + 110 * i, 0, 132, 60))
+  expect bodies(stripped(pages.map(page => with_margins(page)))) == bodies(pages)
 }
 
 test "a smudge doesn't get a line with little ink stripped" {

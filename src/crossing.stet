@@ -17,7 +17,8 @@ pub type Verdict =
   | unknown
 
 // Each page's line at one depth from a side, and the characters that most of them have there.
-pub data Band { side: Side, lines: List<Rect>, usual: List<Char> }
+// `innermost` are the last lines of the same stroke, which differ if it's several lines thick.
+pub data Band { side: Side, lines: List<Rect>, innermost: List<Rect>, usual: List<Char> }
 
 // What a neighbor shows where a page has its line. `weight` is how much that speaks for a margin.
 table Sight    | weight: Int {
@@ -88,7 +89,7 @@ pub fn can_be_trusted(pages: [Page], known: [Rect], pair: Match) -> Bool {
 // limited to the known map, or the margins on the other sides would count against every line.
 fn crossed_part(known: [Rect], band: Band, pair: Match) -> Rect {
   line = band.lines[pair.first]
-  inside = band.lines[pair.second].without(band.side, 1).edge(band.side)
+  inside = band.innermost[pair.second].without(band.side, 1).edge(band.side)
   own = known[pair.first].with_edge(band.side, line.edge(band.side))
   reach = known[pair.second].with_edge(band.side, inside).moved(pair.offset)
   line.intersection(own).intersection(reach)

@@ -182,6 +182,19 @@ fn likely_neighbors(pages: [Page], cores: [Rect], candidates: [Match]) -> List<M
   neighbors
 }
 
+fn band_at(pages: [Page], side: Side, repeats: [Repeat], depth: Int) -> Band {
+  usual = repeats[depth].chars
+  is_stroke = usual.all(char => char == usual[0])
+  var last = depth
+  while is_stroke and last + 1 < repeats.size and repeats[last + 1].chars == usual { last += 1 }
+  Band {
+    side,
+    lines: pages.map(page => line_at(page, side, depth)),
+    innermost: pages.map(page => line_at(page, side, last)),
+    usual,
+  }
+}
+
 // The least and the most that a side's margin may take of its repeated lines. `by_page` has the
 // depth where the map begins on a page that lacks some of them.
 data Limits { least: Int, most: Int, by_page: Map<Int, Int> }
@@ -196,7 +209,7 @@ fn depth_limits(
 ) -> Limits {
   var limits = Limits { least: 0, most: repeats.size, by_page: Map() }
   for depth, repeat in repeats {
-    band = Band { side, lines: pages.map(page => line_at(page, side, depth)), usual: repeat.chars }
+    band = band_at(pages, side, repeats, depth)
     testimonies = crossing.testimonies(pages, known, band, neighbors)
     var heard = List<Testimony>()
     for testimony in testimonies {

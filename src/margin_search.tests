@@ -157,6 +157,13 @@ test "a frame is stripped where it falls on a boundary with a single junction" {
   expect bodies(stripped(printed)) == bodies(pages)
 }
 
+test "a thick frame is stripped from pages that are slightly out of line" (seed: u16) {
+  map = parcel_map(seed, 100, 32)
+  pages = [(0, 0), (40, 0), (1, 6), (41, 6)][..].map(((x, y)) => cut(map, x, y, 56, 14))
+  printed = pages.map(page => page_of(page.name, body_lines(page).map(line => "III{line}III")))
+  expect bodies(stripped(printed)) == bodies(pages)
+}
+
 test "a smudge, extra paper feed, a smaller page and a stray page don't hide the margins" {
   (map, cut_pages) = printed_map(1, 2, 2)
   pages = cut_pages + [cut(map, 20, 5, 30, 12)]

@@ -157,6 +157,12 @@ test "a frame is stripped where it falls on a boundary with a single junction" {
   expect bodies(stripped(printed)) == bodies(pages)
 }
 
+test "a ruler and sides of I are stripped from nine pages of 132 by 60" {
+  map = parcel_map(1, 352, 160)
+  pages = List.filled_by(9, i => cut(map, i % 3 * 110, i / 3 * 50, 132, 60))
+  expect bodies(stripped(pages.map(page => with_ruler_frame(page)))) == bodies(pages)
+}
+
 test "a thick frame is stripped from pages that are slightly out of line" (seed: u16) {
   map = parcel_map(seed, 100, 32)
   pages = [(0, 0), (40, 0), (1, 6), (41, 6)][..].map(((x, y)) => cut(map, x, y, 56, 14))
@@ -220,7 +226,7 @@ fn Estate.pages(self, caption: Str, across: Int, down: Int) -> List<Page> {
 
 fn with_ruler_frame(page: Page) -> Page {
   ruler: Text =
-    "----+----1----+----2----+----3----+----4----+----5----+----6".first_bytes(page.body.width())
+    List.filled_by(14, i => "----+----{(i + 1) % 10}").join("").first_bytes(page.body.width())
   page_of(page.name, ([ruler] + body_lines(page) + [ruler]).map(line => "I{line}I"))
 }
 

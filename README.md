@@ -39,10 +39,23 @@ parcel number counts 4, or 2 if it has only one or two characters, and a word or
 Try 4 if the overlaps are thin and no number is used twice.
 
 `--margins TOP,RIGHT,BOTTOM,LEFT` strips that many lines and columns from every page, in place of
-detecting them. `--margins 0` strips nothing. Detection is a guess, so look at the end of index.txt.
-It finds the one style of margin that most pages have, so run pages of different styles separately.
-In a single row or column of pages, it may leave an indent or a smudged frame, or take a straight
-outer border for a frame.
+detecting them. `--margins 0` strips nothing.
+
+## How margins are detected
+
+A line that most pages repeat at their edge is stripped if the pages that reach across it show map
+there instead, whatever it's printed in. It's kept if they show that same line. This finds the one
+style of margin that most pages have, so run pages of different styles separately.
+
+Where the pages can't settle it, detection is a guess, so look at the end of index.txt, and give
+`--margins` if it's wrong:
+
+- No neighbor reaches across the top and bottom of a single row of pages, the sides of a single
+  column, or the edges of pages that match nothing. There it may leave an indent, a ruler, feed
+  holes or a lettered or smudged frame. It may also strip a straight outer border, or a row that
+  has the same words on every page, such as a regular estate's last row of lots.
+- A frame that falls on a boundary on every page stays if it differs from it by no more than a few
+  misprints would. On heavily specked pages, a line of a regular grid can be taken for such a frame.
 
 ## What's proved
 

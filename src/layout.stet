@@ -23,6 +23,10 @@ pub type Layout {
   pub readonly rejections: List<Rejection>,
 }
   claim every join in @joins { is_kept(@places, join) }
+  // Only joins put pages in one piece: however a piece is divided, a join crosses the divide.
+  claim every group: Set<Int> {
+    if every join in @joins { not crosses(join, group) } { divides_no_piece(@places, group) }
+  }
 
 // The two pages lie exactly as far apart as their match says.
 spec fn is_kept(places: [Place], pair: Match) -> Bool {
@@ -31,6 +35,27 @@ spec fn is_kept(places: [Place], pair: Match) -> Bool {
     and places[pair.first].piece == places[pair.second].piece
     and places[pair.second].at.x - places[pair.first].at.x == pair.offset.x
     and places[pair.second].at.y - places[pair.first].at.y == pair.offset.y
+}
+
+// One of the match's pages is in the group, and the other isn't.
+pub spec fn crosses(pair: Match, group: Set<Int>) -> Bool {
+  group.has(pair.first) != group.has(pair.second)
+}
+
+pub spec fn divides_no_piece(places: [Place], group: Set<Int>) -> Bool {
+  every one in 0..places.size {
+    every other in 0..places.size {
+      if places[one].piece == places[other].piece { group.has(one) == group.has(other) }
+    }
+  }
+}
+
+spec fn is_held_together(places: [Place], matches: [Match]) -> Bool {
+  every group: Set<Int> {
+    if every pair in matches { not (is_kept(places, pair) and crosses(pair, group)) } {
+      divides_no_piece(places, group)
+    }
+  }
 }
 
 // Returns how far the second page would have to move to be where the match puts it.
@@ -66,15 +91,75 @@ fn would_clash(
   agreement.is_mostly_different()
 }
 
+// `members` has each piece's pages, once each.
+spec fn lists_members(places: [Place], members: [List<Int>]) -> Bool {
+  members.size == places.size
+    and (every page, place in places {
+      0 <= place.piece < members.size and members[place.piece].has(page)
+    })
+    and every piece, pages in members {
+      every i, page in pages {
+        0 <= page < places.size
+          and places[page].piece == piece
+          and every j in 0..i { pages[j] != page }
+      }
+    }
+}
+
+// Moves all the pages of one piece into another.
+fn merge(
+  edit places: List<Place>,
+  edit members: List<List<Int>>,
+  staying: Int,
+  moving: Int,
+  shift: Point,
+) {
+  proved require lists_members(places, members) and staying != moving
+  proved require 0 <= staying < members.size and 0 <= moving < members.size
+  claim lists_members(places, members) and places.size == old places.size
+  claim every page, was in old places {
+    if was.piece == moving {
+      is_moved(was, places[page], staying, shift)
+    } else {
+      places[page] == was
+    }
+  }
+
+  moved = replace(edit members[moving], [])
+  for index, page in moved {
+    invariant places.size == old places.size
+    invariant every each, was in old places {
+      if moved[..index].has(each) {
+        is_moved(was, places[each], staying, shift)
+      } else {
+        places[each] == was
+      }
+    }
+
+    places[page] = Place { piece: staying, at: places[page].at.plus(shift) }
+  }
+
+  members[staying].extend(moved)
+}
+
+spec fn is_moved(was: Place, now: Place, piece: Int, shift: Point) -> Bool {
+  now.piece == piece and now.at.x == was.at.x + shift.x and now.at.y == was.at.y + shift.y
+}
+
 // Every page starts as a piece of its own, and each match in turn may join two pieces.
 fn assemble(
   page_count: Int,
   matches: [Match],
   is_refused: fn([Place], [Int], [Int], Point) -> Bool,
 ) -> List<Place> {
+  claim result.size == page_count and is_held_together(result, matches)
+
   var places = List.filled_by(page_count, page => Place { piece: page, at: origin })
   var members: List<List<Int>> = List.filled_by(page_count, page => [page])
   for pair in matches {
+    invariant places.size == page_count and lists_members(places, members)
+    invariant is_held_together(places, matches)
+
     var staying = places[pair.first].piece, moving = places[pair.second].piece
     if staying == moving { continue }
     var shift = gap_of(places, pair)
@@ -84,9 +169,11 @@ fn assemble(
     }
 
     if is_refused(places, members[staying], members[moving], shift) { continue }
-    for page in replace(edit members[moving], []) {
-      places[page] = Place { piece: staying, at: places[page].at.plus(shift) }
-      members[staying].push(page)
+    spec before = places
+    merge(edit places, edit members, staying, moving, shift)
+    prove is_kept(places, pair)
+    prove every each in matches {
+      if is_kept(before, each) { is_kept(places, each) }
     }
   }
 
@@ -94,6 +181,8 @@ fn assemble(
 }
 
 fn place(pages: [Page], matches: [Match]) -> List<Place> {
+  claim result.size == pages.size and is_held_together(result, matches)
+
   assemble(pages.size, matches, (places, staying, moving, shift) => {
     would_clash(pages, places, staying, moving, shift)
   })
@@ -150,12 +239,20 @@ fn find_suspects(page_count: Int, matches: [Match]) -> Set<Int> {
 
 // Sorts the strongest matches first, and those of suspect pages last.
 fn by_trust(matches: [Match], suspects: Set<Int>) -> List<Match> {
+  claim every pair in result { matches.has(pair) }
+
   matches.sorted_by(pair => (suspects.has(pair.first) or suspects.has(pair.second), -pair.evidence))
 }
 
 pub fn Layout.new(pages: [Page], matches: [Match]) -> Layout {
   claim every join in result.joins { matches.has(join) }
   claim result.joins.size + result.rejections.size == matches.size
+  claim result.places.size == pages.size
+
+  // Each match that the places don't keep is reported, such as one in a loop that doesn't close.
+  claim every pair in matches {
+    result.joins.has(pair) != result.rejections.any(rejection => rejection.pair == pair)
+  }
 
   // The sort is stable, so these two drafts break every tie in opposite ways. A match is used only
   // if it fits both.
@@ -180,7 +277,12 @@ pub fn Layout.new(pages: [Page], matches: [Match]) -> Layout {
     Rejection { pair, reason }
   })
 
-  Layout { places, joins: matches.filter(pair => fits(places, pair)), rejections }
+  joins = matches.filter(pair => fits(places, pair))
+  prove every pair in by_trust(undisputed, suspects) {
+    if is_kept(places, pair) { joins.has(pair) }
+  }
+
+  Layout { places, joins, rejections }
 }
 
 // One step of a walk from page to page, along a join in either direction.

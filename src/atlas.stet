@@ -1,14 +1,47 @@
 // Joins pages into pieces of map.
 import ./canvas { Sheet }
-import ./layout { Layout }
+import ./layout { Layout, Place }
 import ./matching
 import ./printout { Page }
 
 // Pages that are joined to each other, or one that's joined to none. Its top left corner is 0, 0.
-pub data Piece { sheets: List<Sheet>, width: Size, height: Size }
+// `members` has the position of each sheet's page in the atlas.
+pub data Piece { sheets: List<Sheet>, width: Size, height: Size, members: List<Int> = [] }
 
-// The layout refers to pages by their positions in `pages`. The largest piece is first.
-pub data Atlas { pages: List<Page>, layout: Layout, pieces: List<Piece> }
+// The layout refers to pages by their positions in `pages`.
+pub type Atlas {
+  pub readonly pages: List<Page>,
+  pub readonly layout: Layout,
+  pub readonly pieces: List<Piece>,
+}
+  claim @layout.places.size == @pages.size
+  claim every piece in @pieces { piece.follows(@pages, @layout.places) and piece.is_uncut() }
+
+  // Each page is in exactly one piece, and the largest piece is first.
+  claim every page in 0..@pages.size { @pieces.count(piece => piece.members.has(page)) == 1 }
+  claim every piece in @pieces { piece.sheets.size <= @pieces[0].sheets.size }
+
+// The piece has the pages that the layout puts together, once each, and as far apart as it says.
+pub spec fn Piece.follows(self, pages: [Page], places: [Place]) -> Bool {
+  if @sheets.size != @members.size or @members.size == 0 or places.size != pages.size {
+    return false
+  }
+
+  if any page in @members { not (0 <= page < pages.size) } { return false }
+
+  first = places[@members[0]]
+  (every page, place in places { @members.has(page) == (place.piece == first.piece) })
+    and every i, page in @members {
+      (every j in 0..i { @members[j] != page })
+        and @sheets[i].page == pages[page]
+        and @sheets[i].at.x - @sheets[0].at.x == places[page].at.x - first.at.x
+        and @sheets[i].at.y - @sheets[0].at.y == places[page].at.y - first.at.y
+    }
+}
+
+pub spec fn Piece.is_uncut(self) -> Bool {
+  every sheet in @sheets { lies_within(sheet, 0, 0, @width, @height) }
+}
 
 spec fn lies_within(sheet: Sheet, left: Int, top: Int, right: Int, bottom: Int) -> Bool {
   left <= sheet.at.x + sheet.page.body.left
@@ -17,19 +50,47 @@ spec fn lies_within(sheet: Sheet, left: Int, top: Int, right: Int, bottom: Int) 
     and sheet.at.y + sheet.page.body.bottom <= bottom
 }
 
-fn Piece.of(placed: [Sheet]) -> Piece {
-  require placed.size > 0
+// Returns the positions of each piece's pages.
+fn members_by_piece(places: [Place]) -> List<List<Int>> {
+  claim every members in result { is_one_piece(members, places) }
+  claim every page in 0..places.size { result.count(members => members.has(page)) == 1 }
 
-  // The pages move together, and none is cut off.
-  claim result.sheets.size == placed.size
-  claim every i in 0..placed.size {
-    result.sheets[i].page == placed[i].page
-      and result.sheets[i].at.x - result.sheets[0].at.x == placed[i].at.x - placed[0].at.x
-      and result.sheets[i].at.y - result.sheets[0].at.y == placed[i].at.y - placed[0].at.y
+  var groups = Map<Int, List<Int>>()
+  for index, place in places {
+    invariant every piece, members in groups {
+      members.size > 0 and every i, page in members {
+        0 <= page < index and places[page].piece == piece and every j in 0..i { members[j] != page }
+      }
+    }
+
+    invariant every page in 0..index {
+      groups.get(places[page].piece) is some(members) and members.has(page)
+    }
+
+    invariant every page in 0..index { groups.values().count(members => members.has(page)) == 1 }
+
+    groups.get_or_insert(place.piece, []).push(index)
   }
 
-  claim every sheet in result.sheets { lies_within(sheet, 0, 0, result.width, result.height) }
+  groups.values()
+}
 
+spec fn is_one_piece(members: [Int], places: [Place]) -> Bool {
+  members.size > 0
+    and (every i, page in members {
+      0 <= page < places.size and every j in 0..i { members[j] != page }
+    })
+    and every page, place in places {
+      members.has(page) == (place.piece == places[members[0]].piece)
+    }
+}
+
+// Moves the pages to the map's corner together.
+fn Piece.of(members: [Int], pages: [Page], places: [Place]) -> Piece {
+  proved require places.size == pages.size and is_one_piece(members, places)
+  claim result.members == members and result.follows(pages, places) and result.is_uncut()
+
+  placed = members.map(page => Sheet { page: pages[page], at: places[page].at })
   var bounds = placed[0].area()
   for index, sheet in placed {
     invariant every earlier in placed[..index] {
@@ -40,22 +101,23 @@ fn Piece.of(placed: [Sheet]) -> Piece {
   }
 
   sheets = placed.map(sheet => Sheet { ..sheet, at: sheet.at.minus(bounds.top_left()) })
-  Piece { sheets, width: bounds.width(), height: bounds.height() }
+  Piece { sheets, width: bounds.width(), height: bounds.height(), members }
 }
 
 pub fn join(take pages: List<Page>, min_evidence: Int = matching.default_min_evidence) -> Atlas {
   claim every used in result.layout.joins { used.evidence >= min_evidence }
+  claim is_permutation(result.pages, old pages)
 
   // Sorting by content keeps the files' names and order from deciding anything.
   pages.sort_by(page => (page.rows[..], page.name[..]))
   layout = Layout(pages, matching.find(pages, min_evidence))
 
-  var placed = Map<Int, List<Sheet>>()
-  for index, place in layout.places {
-    placed.get_or_insert(place.piece, []).push(Sheet { page: pages[index], at: place.at })
-  }
-
-  var pieces = placed.map((_, sheets) => Piece.of(sheets))
+  groups = members_by_piece(layout.places)
+  var pieces = groups.map(members => Piece.of(members, pages, layout.places))
+  spec unsorted = pieces
+  prove unsorted.map(piece => piece.members) == groups
+  prove every page in 0..pages.size { unsorted.count(piece => piece.members.has(page)) == 1 }
   pieces.sort_by(piece => (-piece.sheets.size, -piece.width * piece.height))
+  prove is_permutation(pieces, unsorted)
   Atlas { pages, layout, pieces }
 }

@@ -24,18 +24,26 @@ pub spec fn Sheet.printed(self, x: Int, y: Int) -> Char {
   }
 }
 
+pub spec fn is_uncovered(sheets: [Sheet], x: Int, y: Int) -> Bool {
+  every sheet in sheets { not sheet.covers(x, y) }
+}
+
+pub spec fn is_disputed(sheets: [Sheet], x: Int, y: Int) -> Bool {
+  any one in sheets {
+    any other in sheets {
+      one.covers(x, y) and other.covers(x, y) and one.printed(x, y) != other.printed(x, y)
+    }
+  }
+}
+
 // What each kind of cell tells the map's reader.
 pub spec fn Cell.is_true_of(self, sheets: [Sheet], x: Int, y: Int) -> Bool {
   match self {
-    :hole => every sheet in sheets { not sheet.covers(x, y) }
+    :hole => is_uncovered(sheets, x, y)
     :agreed(char) => (any sheet in sheets { sheet.covers(x, y) }) and every sheet in sheets {
       if sheet.covers(x, y) { sheet.printed(x, y) == char }
     }
-    :disputed => any one in sheets {
-      any other in sheets {
-        one.covers(x, y) and other.covers(x, y) and one.printed(x, y) != other.printed(x, y)
-      }
-    }
+    :disputed => is_disputed(sheets, x, y)
   }
 }
 

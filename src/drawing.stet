@@ -1,9 +1,9 @@
 // Draws a piece as text, and finds its holes and disagreements.
 import graph
 import ./atlas { Piece }
-import ./canvas { Cell }
+import ./canvas { Cell, Sheet, is_disputed, is_uncovered }
 import ./geometry { Point, Rect }
-import ./printout { Page, text_of }
+import ./printout { Page, blank, spelled, text_of }
 
 pub data Marks { hole: Char, dispute: Char }
 
@@ -20,6 +20,7 @@ const first_spare_mark: u32 = 0x2591  // This is ░, which ▒ and ▓ follow.
 
 fn unused_char(preferred: Char, used: Set<Char>) -> Char {
   claim not used.has(result)
+  claim result == preferred or Int(result) >= first_spare_mark
 
   if not used.has(preferred) { return preferred }
   for code in first_spare_mark..=0x10ffff {
@@ -29,18 +30,67 @@ fn unused_char(preferred: Char, used: Set<Char>) -> Char {
   panic("no map uses a million different characters")
 }
 
-// Chooses marks that no page has, so that they can't be mistaken for the map.
+// A mark can't be mistaken for the other one, for empty land or for anything on the page.
+pub spec fn Marks.stand_out_on(self, page: Page) -> Bool {
+  @hole != @dispute
+    and @hole != blank
+    and @dispute != blank
+    and every row in page.rows { not row.has(@hole) and not row.has(@dispute) }
+}
+
+spec fn are_all_in(rows: [List<Char>], used: Set<Char>) -> Bool {
+  every row in rows {
+    every char in row { used.has(char) }
+  }
+}
+
 pub fn Marks.not_on(pages: [Page]) -> Marks {
   claim result.hole != result.dispute
+  claim every page in pages { result.stand_out_on(page) }
 
   var used = Set<Char>()
-  for page in pages {
-    for row in page.rows { used.extend(row) }
+  for index, page in pages {
+    invariant every earlier in pages[..index] { are_all_in(earlier.rows, used) }
+
+    for y, row in page.rows {
+      invariant every earlier in pages[..index] { are_all_in(earlier.rows, used) }
+      invariant are_all_in(page.rows[..y], used)
+
+      used.extend(row)
+    }
   }
 
   hole = unused_char('?', used)
   used.add(hole)
   Marks { hole, dispute: unused_char('!', used) }
+}
+
+// What the map has to show at a spot.
+pub spec fn shown_at(sheets: [Sheet], x: Int, y: Int, marks: Marks) -> Char {
+  if is_disputed(sheets, x, y) { return marks.dispute }
+  first = sheets.find_where(sheet => sheet.covers(x, y)) else return marks.hole
+  sheets[first].printed(x, y)
+}
+
+// A reader who finds a mark, or a character, can believe it.
+pub proof fn nothing_misleads(sheets: [Sheet], x: Int, y: Int, marks: Marks) {
+  require sheets.size > 0, every sheet in sheets { marks.stand_out_on(sheet.page) }
+
+  spec shown = shown_at(sheets, x, y, marks)
+  claim (shown == marks.hole) == is_uncovered(sheets, x, y)
+  claim (shown == marks.dispute) == is_disputed(sheets, x, y)
+  claim every sheet in sheets {
+    if sheet.covers(x, y) and shown != marks.dispute { shown == sheet.printed(x, y) }
+  }
+}
+
+pub spec fn shown_row(piece: Piece, y: Int, marks: Marks) -> [Char] {
+  range_list(0, piece.width).map(x => shown_at(piece.sheets, x, y, marks))
+}
+
+// The text that a piece's file has to have.
+pub spec fn picture(piece: Piece, marks: Marks) -> [u8] {
+  range_list(0, piece.height).flat_map(y => spelled(shown_row(piece, y, marks)) + "\n")
 }
 
 // Returns row y of the piece, as cells and as the characters that stand for them.
@@ -60,6 +110,8 @@ fn draw_row(piece: Piece, y: Int, marks: Marks) -> (List<Cell>, List<Char>) {
     }
   }
 
+  claim result.1 == shown_row(piece, y, marks)
+
   cells = canvas.paint_row(piece.sheets, y, piece.width)
   chars = cells.map(cell => match cell {
     :agreed(char) => char
@@ -67,6 +119,7 @@ fn draw_row(piece: Piece, y: Int, marks: Marks) -> (List<Cell>, List<Char>) {
     :disputed => marks.dispute
   })
 
+  prove every x in 0..piece.width { chars[x] == shown_at(piece.sheets, x, y, marks) }
   (cells, chars)
 }
 
@@ -112,8 +165,13 @@ fn split_by_sources(piece: Piece, run: Rect) -> List<Dispute> {
 }
 
 pub fn draw(piece: Piece, marks: Marks) -> Drawing {
+  claim result.text.bytes == picture(piece, marks)
+
   var text = "", uncovered = List<Rect>(), disputes = List<Dispute>()
   for y in 0..piece.height {
+    invariant text.bytes
+      == range_list(0, y).flat_map(done => spelled(shown_row(piece, done, marks)) + "\n")
+
     (cells, chars) = draw_row(piece, y, marks)
     text.add("{text_of(chars)}\n")
 

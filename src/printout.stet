@@ -30,7 +30,12 @@ pub fn Page.chars_in(self, area: Rect) -> List<Char> {
   chars
 }
 
+// The characters in UTF-8.
+pub spec fn spelled(chars: [Char]) -> [u8] { chars.flat_map(char => "{char}".bytes) }
+
 pub fn text_of(chars: [Char]) -> Text {
+  claim result.bytes == spelled(chars)
+
   var text = ""
   for char in chars { text.push_char(char) }
   text

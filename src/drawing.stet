@@ -125,6 +125,9 @@ fn draw_row(piece: Piece, y: Int, marks: Marks) -> (List<Cell>, List<Char>) {
 
 // Groups runs of uncovered cells, which are in reading order, into holes.
 fn connect(runs: [Rect]) -> List<Hole> {
+  claim result.is_empty() == runs.is_empty()
+  claim every run in runs { result.any(hole => hole.bounds.encloses(run)) }
+
   var connected = graph.UnionFind.new(), above = 0
   for index, run in runs {
     // Skip the runs that end before the cell above this one's start.
@@ -136,8 +139,17 @@ fn connect(runs: [Rect]) -> List<Hole> {
   }
 
   var holes = Map<Int, Hole>()
+  spec var keys = List<Int>()
   for index, run in runs {
-    edit hole = holes.get_or_insert(connected.find(index), Hole { bounds: run, cells: 0 })
+    invariant holes.is_empty() == (index == 0)
+    invariant keys.size == index
+    invariant every i in 0..index {
+      holes.get(keys[i]) is some(hole) and hole.bounds.encloses(runs[i])
+    }
+
+    key = connected.find(index)
+    spec keys = keys + [key]
+    edit hole = holes.get_or_insert(key, Hole { bounds: run, cells: 0 })
     hole.bounds = hole.bounds.hull(run)
     hole.cells += run.width()
   }
@@ -145,46 +157,131 @@ fn connect(runs: [Rect]) -> List<Hole> {
   holes.values()
 }
 
-// Splits a run of disputed cells wherever a page begins or ends.
-fn split_by_sources(piece: Piece, run: Rect) -> List<Dispute> {
+// The positions of all the sheets that cover a spot.
+pub spec fn covering(sheets: [Sheet], x: Int, y: Int) -> [Int] {
+  range_list(0, sheets.size).filter(i => sheets[i].covers(x, y))
+}
+
+// The pages differ all along the run, and its sources are all the pages that are there.
+pub spec fn Dispute.is_true_of(self, sheets: [Sheet]) -> Bool {
+  @run.left < @run.right and @run.bottom == @run.top + 1 and every x in @run.left..@run.right {
+    is_disputed(sheets, x, @run.top) and @sources == covering(sheets, x, @run.top)
+  }
+}
+
+fn sources_at(sheets: [Sheet], x: Int, y: Int) -> List<Int> {
+  claim result == covering(sheets, x, y)
+
+  var sources = List<Int>()
+  for index, sheet in sheets {
+    invariant sources == range_list(0, index).filter(i => sheets[i].covers(x, y))
+
+    if sheet.area().has(Point { x, y }) { sources.push(index) }
+  }
+
+  sources
+}
+
+// Returns the runs of disputed cells on row y, split wherever a page begins or ends.
+fn disputes_in(cells: [Cell], y: Int, sheets: [Sheet]) -> List<Dispute> {
+  proved require every x, cell in cells { cell.is_true_of(sheets, x, y) }
+  claim every dispute in result { dispute.is_true_of(sheets) }
+  claim every x in 0..cells.size {
+    if is_disputed(sheets, x, y) { result.any(dispute => dispute.run.has_cell(x, y)) }
+  }
+
   var disputes = List<Dispute>()
-  for x in run.left..run.right {
-    var sources = List<Int>()
-    for index, sheet in piece.sheets {
-      if sheet.area().has(Point { x, y: run.top }) { sources.push(index) }
+  for x, cell in cells {
+    invariant every dispute in disputes { dispute.is_true_of(sheets) and dispute.run.top == y }
+    invariant every done in 0..x {
+      if cells[done] is :disputed { disputes.any(dispute => dispute.run.has_cell(done, y)) }
     }
 
-    if edit disputes.last() is some(previous) and previous.sources == sources {
+    if cell is not :disputed { continue }
+    sources = sources_at(sheets, x, y)
+    if edit disputes.last() is some(previous)
+        and previous.run.right == x
+        and previous.sources == sources {
       previous.run.right += 1
     } else {
-      disputes.push(Dispute { run: Rect { ..run, left: x, right: x + 1 }, sources })
+      disputes.push(Dispute { run: Rect { left: x, top: y, right: x + 1, bottom: y + 1 }, sources })
     }
   }
 
   disputes
 }
 
+// Returns the runs of uncovered cells on row y.
+fn uncovered_in(cells: [Cell], y: Int) -> List<Rect> {
+  claim result.is_empty() == not cells.has(:hole)
+  claim every x, cell in cells {
+    if cell is :hole { result.any(run => run.has_cell(x, y)) }
+  }
+
+  var runs = List<Rect>()
+  for x, cell in cells {
+    invariant runs.is_empty() == not cells[..x].has(:hole)
+    invariant every run in runs {
+      run.left < run.right and run.top == y and run.bottom == y + 1
+    }
+
+    invariant every done in 0..x {
+      if cells[done] is :hole { runs.any(run => run.has_cell(done, y)) }
+    }
+
+    if cell is not :hole { continue }
+    if edit runs.last() is some(previous) and previous.right == x {
+      previous.right += 1
+    } else {
+      runs.push(Rect { left: x, top: y, right: x + 1, bottom: y + 1 })
+    }
+  }
+
+  runs
+}
+
+// Each disagreement on the piece's first `height` rows is listed, and nothing else is.
+pub spec fn lists_disputes(disputes: [Dispute], piece: Piece, height: Int) -> Bool {
+  (every dispute in disputes { dispute.is_true_of(piece.sheets) }) and every y in 0..height {
+    every x in 0..piece.width {
+      if is_disputed(piece.sheets, x, y) { disputes.any(dispute => dispute.run.has_cell(x, y)) }
+    }
+  }
+}
+
+// Each uncovered spot on the piece's first `height` rows is in one of the areas. If there's no such
+// spot, there's no area.
+pub spec fn lists_holes(areas: [Rect], piece: Piece, height: Int) -> Bool {
+  (every y in 0..height {
+    every x in 0..piece.width {
+      if is_uncovered(piece.sheets, x, y) { areas.any(area => area.has_cell(x, y)) }
+    }
+  })
+    and (areas.size == 0 or any y in 0..height {
+      any x in 0..piece.width { is_uncovered(piece.sheets, x, y) }
+    })
+}
+
+pub spec fn Drawing.is_true_of(self, piece: Piece, marks: Marks) -> Bool {
+  @text.bytes == picture(piece, marks)
+    and lists_disputes(@disputes, piece, piece.height)
+    and lists_holes(@holes.map(hole => hole.bounds), piece, piece.height)
+}
+
 pub fn draw(piece: Piece, marks: Marks) -> Drawing {
-  claim result.text.bytes == picture(piece, marks)
+  claim result.is_true_of(piece, marks)
 
   var text = "", uncovered = List<Rect>(), disputes = List<Dispute>()
   for y in 0..piece.height {
     invariant text.bytes
       == range_list(0, y).flat_map(done => spelled(shown_row(piece, done, marks)) + "\n")
+    invariant lists_disputes(disputes, piece, y)
+    invariant lists_holes(uncovered, piece, y)
 
     (cells, chars) = draw_row(piece, y, marks)
     text.add("{text_of(chars)}\n")
-
-    var left = 0
-    for alike in cells.chunks_by(cell => (cell is :hole, cell is :disputed)) {
-      run = Rect { left, top: y, right: left + alike.size, bottom: y + 1 }
-      left = run.right
-      match alike[0] {
-        :hole => uncovered.push(run)
-        :disputed => disputes.append(split_by_sources(piece, run))
-        :agreed(_) => {}
-      }
-    }
+    uncovered.append(uncovered_in(cells, y))
+    disputes.append(disputes_in(cells, y, piece.sheets))
   }
 
   Drawing { text, holes: connect(uncovered), disputes }

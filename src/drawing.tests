@@ -61,3 +61,31 @@ test "the map and its lists match a plain model" (stamps: List<(Small, Small, Sm
   expect drawn.text == text
   expect drawn.holes.sum(hole => hole.cells) == 25 - printed.size
 }
+
+// Floods the uncovered cells that can be reached from `start`, and marks them as covered.
+fn flood(edit is_covered: Set<Point>, start: Point, within: Rect) -> Hole {
+  var bounds = Rect { left: start.x, top: start.y, right: start.x, bottom: start.y }
+  var cells = 0, waiting: List<Point> = [start]
+  while waiting.pop() is some(at) {
+    if not within.has(at) or is_covered.has(at) { continue }
+    is_covered.add(at)
+    cells += 1
+    bounds = bounds.hull(Rect { left: at.x, top: at.y, right: at.x + 1, bottom: at.y + 1 })
+    for (x, y) in [(1, 0), (-1, 0), (0, 1), (0, -1)] { waiting.push(at.plus(Point { x, y })) }
+  }
+
+  Hole { bounds, cells }
+}
+
+test "the holes are those that flooding finds" (is_printed: [[Bool; 6]; 6]) {
+  spots = List.filled_by(36, i => Point { x: i % 6, y: i / 6 })
+  printed = spots.filter(spot => is_printed[spot.y][spot.x])
+  var is_covered = Set.of(printed), holes = List<Hole>()
+  for spot in spots {
+    if is_covered.has(spot) { continue }
+    holes.push(flood(edit is_covered, spot, Rect { left: 0, top: 0, right: 6, bottom: 6 }))
+  }
+
+  sheets = printed.map(spot => sheet_at(spot.x, spot.y, [" "]))
+  expect draw(Piece { sheets, width: 6, height: 6 }, marks_in_tests).holes == holes
+}

@@ -27,6 +27,15 @@ pub fn Rect.has(self, point: Point) -> Bool {
   @left <= point.x < @right and @top <= point.y < @bottom
 }
 
+// The same as `has`, for claims, whose numbers may be too large for a Point.
+pub spec fn Rect.has_cell(self, x: Int, y: Int) -> Bool {
+  @left <= x < @right and @top <= y < @bottom
+}
+
+pub spec fn Rect.encloses(self, other: Rect) -> Bool {
+  @left <= other.left and @top <= other.top and other.right <= @right and other.bottom <= @bottom
+}
+
 pub fn Rect.moved(self, offset: Point) -> Rect {
   Rect {
     left: @left + offset.x,

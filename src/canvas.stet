@@ -14,15 +14,7 @@ pub spec fn Sheet.covers(self, x: Int, y: Int) -> Bool {
     and @page.body.top <= y - @at.y < @page.body.bottom
 }
 
-pub spec fn Sheet.printed(self, x: Int, y: Int) -> Char {
-  line = y - @at.y
-  column = x - @at.x
-  if 0 <= line < @page.rows.size and 0 <= column < @page.rows[line].size {
-    @page.rows[line][column]
-  } else {
-    ' '
-  }
-}
+pub spec fn Sheet.printed(self, x: Int, y: Int) -> Char { @page.printed(x - @at.x, y - @at.y) }
 
 pub spec fn is_uncovered(sheets: [Sheet], x: Int, y: Int) -> Bool {
   every sheet in sheets { not sheet.covers(x, y) }

@@ -4,8 +4,14 @@ import ./atlas { Atlas }
 import ./geometry { Side }
 import ./margins
 
+pub spec fn file_name(piece: Int) -> [u8] {
+  if piece == 0 { "map.txt" } else { "separate-" + signed_decimal(piece) + ".txt" }
+}
+
 // Returns the name of the file that a piece is drawn in.
 pub fn file_of(piece: Int) -> Text {
+  claim result.bytes == file_name(piece)
+
   if piece == 0 { "map.txt" } else { "separate-{piece}.txt" }
 }
 

@@ -20,11 +20,28 @@ pub fn Page.at(self, point: Point) -> Char {
   }
 }
 
+pub spec fn Page.printed(self, x: Int, y: Int) -> Char {
+  if 0 <= y < @rows.size and 0 <= x < @rows[y].size { @rows[y][x] } else { ' ' }
+}
+
+pub spec fn Page.row_in(self, area: Rect, y: Int) -> [Char] {
+  range_list(area.left, area.right).map(x => @printed(x, y))
+}
+
 // Returns the characters of an area in reading order.
 pub fn Page.chars_in(self, area: Rect) -> List<Char> {
+  claim result == range_list(area.top, area.bottom).flat_map(y => @row_in(area, y))
+
   var chars = List<Char>()
   for y in area.top..area.bottom {
-    for x in area.left..area.right { chars.push(@at(Point { x, y })) }
+    invariant chars == range_list(area.top, y).flat_map(done => @row_in(area, done))
+
+    spec above = chars
+    for x in area.left..area.right {
+      invariant chars == above + range_list(area.left, x).map(done => @printed(done, y))
+
+      chars.push(@at(Point { x, y }))
+    }
   }
 
   chars

@@ -14,6 +14,20 @@ import ./matching
 import ./printout { Page }
 import ./report { Report }
 
+// Nothing is written but one folder, which never replaces a file or a folder that has anything in
+// it.
+claim never uses files except [
+  files.read,
+  file_trees.save_tree_with,
+  file_trees.TreeWriter.add_file,
+]
+
+claim before file_trees.save_tree_with(_, options, _) { not options.replace_target }
+
+// What's saved is the report on the joined pages.
+claim before save(_, saved) { last Report.of(_) returned made and saved == made.files }
+claim before Report.of(joined) { last atlas.join(_, _) returned made and joined == made }
+
 type Sources = List<cli.File> where it.size > 0
 
 type Evidence = Int where it >= landmarks.Kind.number.evidence, "must be at least 4"
@@ -83,6 +97,8 @@ fn save(folder: Path, files: [report.File]) {
 }
 
 fn run(options: Options) -> Report {
+  claim before atlas.join(_, min_evidence) { min_evidence == options.min_evidence }
+
   var pages = read_pages(options.sources)
   if options.margins is some(text) {
     sizes = Margins.parse(text) else panic("the option's type has checked it")
@@ -104,6 +120,20 @@ fn report_error(exit_code: u8, message: Str) -> u8 {
 }
 
 fn main() -> u8 {
+  claim file_trees.save_tree_with.calls.size <= 1
+
+  // Once there's a report, the exit code says whether it was saved and whether it has problems.
+  claim every Report.of(_) returned made {
+    result
+      == if not file_trees.save_tree_with returned _ {
+        3
+      } else if made.has_problems {
+        1
+      } else {
+        0
+      }
+  }
+
   options = cli.read<Options>("mapjoin") catch e { return cli.report(e) }
   results = run(options) catch failure {
     return match failure {

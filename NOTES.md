@@ -22,6 +22,7 @@ None.
 - A page is as wide as its longest line, and shorter lines end in blanks. If trailing blanks were trimmed from all its lines, that ground may show as a hole.
 - Lines and columns count from 1. On a page they include its margins.
 - The pages that reach across a repeated line decide together whether it's margin, so it's also stripped or kept on the pages at the map's edge. A page that has something else there, which its neighbor shows as map, keeps it.
+- A neighbor that has only blanks where it reaches across a line doesn't outvote another that shows the line's ink.
 - One or two misprints of up to four characters, on a line that the neighbors otherwise show, don't make it margin. A straight rule is the exception, and is left to the guess.
 - Up to three lines in a row that differ from page to page, such as the time of printing, are stripped along with a repeated margin further in.
 - A blank on one page and ink on another is a disagreement.

@@ -137,8 +137,16 @@ fn compare(pages: [Page], known: [Rect], band: Band, pair: Match, area: Rect) ->
   (if is_similar { :similar_line } else { :same_line }, faults)
 }
 
-// Returns a testimony for each page that a neighbor reaches across. Only its best neighbor is
-// heard, since one smudge may hide all that a diagonal neighbor has of the line.
+// Only a page's best neighbor is heard, since one smudge may hide all that a diagonal neighbor has
+// of the line. But blanks say nothing against another neighbor that shows the rest of it.
+fn best_of(heard: [Testimony]) -> Testimony {
+  best = heard.max_by(each => (each.trust, -each.sight.weight, -each.faults))
+    else panic("a listed page was heard")
+  is_shown = best.sight is :too_little and heard.any(each => each.shows_map())
+  if is_shown { Testimony { ..best, sight: :same_line } } else { best }
+}
+
+// Returns a testimony for each page that a neighbor reaches across.
 pub fn testimonies(
   pages: [Page],
   known: [Rect],
@@ -154,10 +162,7 @@ pub fn testimonies(
     by_page.get_or_insert(pair.first, []).push(Testimony { page: pair.first, trust, sight, faults })
   }
 
-  by_page.map((_, heard) => {
-    heard.max_by(each => (each.trust, -each.sight.weight, -each.faults))
-      else panic("a listed page was heard")
-  })
+  by_page.map((_, heard) => best_of(heard))
 }
 
 // The pages decide together, since a misprint is on one of them and a margin is on all.

@@ -408,3 +408,23 @@ test "an indented grid keeps its lines, though some fall on a neighbor's indent"
   indented = pages.map(page => page_of(page.name, body_lines(page).map(line => "    {line}")))
   expect bodies(stripped(indented)) == bodies(pages)
 }
+
+// The last page lacks the others' rule. Its first line is blank where the first page reaches across
+// it, and has a road where the second does. At 40 columns, they reach across as much as each other.
+test "a neighbor with only blanks on a line doesn't outvote one that shows it" {
+  var map = page_of("map", List.filled(12, " ".repeat(80)))
+  hedge = "abcdefghijklmnopqrstuvwxyz".repeat(3) + "ab"
+  for y in [0, 8, 11] { overprint(edit map, Point { x: 0, y }, hedge) }
+  overprint(edit map, Point { x: 44, y: 4 }, "------------")
+  overprint(edit map, Point { x: 22, y: 6 }, "101  102                  103  104")
+
+  west = cut(map, 0, 0, each(39, 40, 41), 9)
+  pages: List<Page> = [west, cut(map, 40, 0, 40, 9), cut(map, 20, 4, 40, 8)]
+  printed = List.filled_by(3, i => {
+    rule: List<Text> = if i < 2 { ["=".repeat(40)] } else { [] }
+    page_of(pages[i].name, ["LAND REGISTRY"] + rule + body_lines(pages[i]))
+  })
+
+  expect bodies(stripped(printed)) == bodies(pages)
+  expect bodies(stripped(printed.reversed())).reversed() == bodies(pages)
+}

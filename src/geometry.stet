@@ -17,7 +17,11 @@ pub fn Rect.height(self) -> Int { @bottom - @top }
 
 pub fn Rect.is_empty(self) -> Bool { @right <= @left or @bottom <= @top }
 
+pub spec fn Rect.size(self) -> Int { max(@bottom - @top, 0) * max(@right - @left, 0) }
+
 pub fn Rect.cell_count(self) -> Int {
+  claim result == @size()
+
   if @is_empty() { 0 } else { @width() * @height() }
 }
 
@@ -93,6 +97,16 @@ pub fn Rect.with_edge(self, side: Side, edge: Int) -> Rect {
   }
 }
 
+// How many lines lie between a cell and a side.
+pub spec fn Rect.depth_of(self, side: Side, x: Int, y: Int) -> Int {
+  match side {
+    :top => y - @top
+    :bottom => @bottom - 1 - y
+    :left => x - @left
+    :right => @right - 1 - x
+  }
+}
+
 // Removes `count` lines from a side, or all of them if there are fewer.
 pub fn Rect.without(self, side: Side, count: Int) -> Rect {
   match side {
@@ -105,6 +119,14 @@ pub fn Rect.without(self, side: Side, count: Int) -> Rect {
 
 // Returns the line that's `depth` lines in from a side. It's empty if there's no such line.
 pub fn Rect.line(self, side: Side, depth: Int) -> Rect {
+  claim every x: Int {
+    every y: Int {
+      if depth >= 0 {
+        result.has_cell(x, y) == (@has_cell(x, y) and @depth_of(side, x, y) == depth)
+      }
+    }
+  }
+
   rest = @without(side, depth)
   rest.intersection(match side {
     :top => Rect { ..rest, bottom: rest.top + 1 }

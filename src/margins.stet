@@ -15,6 +15,19 @@ pub fn Margins.parse(text: Str) -> Margins? {
   }
 }
 
+// The page has lost the first `count` lines of a side, and no ink but theirs.
+pub spec fn has_lost(page: Page, was: Page, side: Side, count: Int) -> Bool {
+  page.is_cut_from(was) and every y in was.body.top..was.body.bottom {
+    every x in was.body.left..was.body.right {
+      if was.body.depth_of(side, x, y) < count {
+        not page.body.has_cell(x, y)
+      } else {
+        page.body.has_cell(x, y) or was.printed(x, y) == ' '
+      }
+    }
+  }
+}
+
 // All stripping goes through here. It never moves a character, or adds to the body.
 pub fn strip_side(edit page: Page, side: Side, count: Size) {
   claim page.rows == old page.rows
@@ -22,14 +35,19 @@ pub fn strip_side(edit page: Page, side: Side, count: Size) {
     if page.body.has(point) { (old page.body).has(point) }
   }
 
+  claim has_lost(page, old page, side, count)
+
   page.body = page.body.without(side, count)
 
   // A header may have been wider than the map.
   widest = page.rows[page.body.top..page.body.bottom].map(row => row.size).max() else 0
+  prove every y in page.body.top..page.body.bottom { page.rows[y].size <= widest }
   page.body = page.body.without(:right, max(page.body.right - widest, 0))
 }
 
 pub fn strip(edit page: Page, sizes: Margins) {
+  claim page.is_cut_from(old page)
+
   strip_side(edit page, :top, sizes.top)
   strip_side(edit page, :bottom, sizes.bottom)
   strip_side(edit page, :left, sizes.left)

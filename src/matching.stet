@@ -37,10 +37,58 @@ pub fn overlap(first: Page, second: Page, offset: Point) -> Rect {
   first.body.intersection(second.body.moved(offset))
 }
 
+// The second page has another character where the first has its column x and line y.
+pub spec fn differs_at(first: Page, second: Page, offset: Point, x: Int, y: Int) -> Bool {
+  first.printed(x, y) != second.printed(x - offset.x, y - offset.y)
+}
+
+pub spec fn shares_ink_at(first: Page, second: Page, offset: Point, x: Int, y: Int) -> Bool {
+  first.printed(x, y) != ' ' and not differs_at(first, second, offset, x, y)
+}
+
+pub spec fn differences(first: Page, second: Page, offset: Point, area: Rect) -> Int {
+  range_list(area.top, area.bottom).sum(y => {
+    range_list(area.left, area.right).count(x => differs_at(first, second, offset, x, y))
+  })
+}
+
+pub spec fn shared_ink(first: Page, second: Page, offset: Point, area: Rect) -> Int {
+  range_list(area.top, area.bottom).sum(y => {
+    range_list(area.left, area.right).count(x => shares_ink_at(first, second, offset, x, y))
+  })
+}
+
 pub fn compare(first: Page, second: Page, offset: Point, area: Rect) -> Agreement {
+  claim result.different == differences(first, second, offset, area)
+  claim result.same == shared_ink(first, second, offset, area)
+  claim result.same >= 0 and result.different >= 0
+  claim result.same + result.different <= area.size()
+
   var agreement = Agreement {}
   for y in area.top..area.bottom {
+    invariant agreement.different == range_list(area.top, y).sum(done => {
+      range_list(area.left, area.right).count(x => differs_at(first, second, offset, x, done))
+    })
+
+    invariant agreement.same == range_list(area.top, y).sum(done => {
+      range_list(area.left, area.right).count(x => shares_ink_at(first, second, offset, x, done))
+    })
+
+    invariant agreement.same >= 0 and agreement.different >= 0
+    invariant agreement.same + agreement.different
+      <= max(y - area.top, 0) * max(area.right - area.left, 0)
+
+    spec above = agreement
     for x in area.left..area.right {
+      invariant agreement.different
+        == above.different
+          + range_list(area.left, x).count(done => differs_at(first, second, offset, done, y))
+      invariant agreement.same
+        == above.same
+          + range_list(area.left, x).count(done => shares_ink_at(first, second, offset, done, y))
+      invariant agreement.same + agreement.different
+        <= above.same + above.different + max(x - area.left, 0)
+
       point = Point { x, y }
       agreement.count(first.at(point), second.at(point.minus(offset)))
     }

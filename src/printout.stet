@@ -28,6 +28,27 @@ pub spec fn Page.row_in(self, area: Rect, y: Int) -> [Char] {
   range_list(area.left, area.right).map(x => @printed(x, y))
 }
 
+// This is the page `was`, with perhaps less of it left as map.
+pub spec fn Page.is_cut_from(self, was: Page) -> Bool {
+  @name == was.name and @rows == was.rows and every y in @body.top..@body.bottom {
+    every x in @body.left..@body.right { was.body.has_cell(x, y) }
+  }
+}
+
+// All the ink in the area is still part of the map.
+pub spec fn Page.keeps(self, area: Rect) -> Bool {
+  every y in area.top..area.bottom {
+    every x in area.left..area.right { @printed(x, y) == ' ' or @body.has_cell(x, y) }
+  }
+}
+
+// No cell of the area is part of the map.
+pub spec fn Page.is_rid_of(self, area: Rect) -> Bool {
+  every y in area.top..area.bottom {
+    every x in area.left..area.right { not @body.has_cell(x, y) }
+  }
+}
+
 // Returns the characters of an area in reading order.
 pub fn Page.chars_in(self, area: Rect) -> List<Char> {
   claim result == range_list(area.top, area.bottom).flat_map(y => @row_in(area, y))

@@ -16,9 +16,56 @@ pub type Verdict =
   | margin
   | unknown
 
+// The second page of the pair reaches across this area of the first one's line.
+pub data Crossing { pair: Match, area: Rect }
+
 // Each page's line at one depth from a side, and the characters that most of them have there.
-// `innermost` are the last lines of the same stroke, which differ if it's several lines thick.
-pub data Band { side: Side, lines: List<Rect>, innermost: List<Rect>, usual: List<Char> }
+pub type Band {
+  pub readonly lines: List<Rect>,
+  pub readonly usual: List<Char>,
+  pub readonly crossings: List<Crossing>,
+}
+  claim every each in @crossings {
+    each.pair.evidence > 0
+      and each.area.size() > 0
+      and 0 <= each.pair.first < @lines.size
+      and @lines[each.pair.first].encloses(each.area)
+  }
+
+pub spec fn Crossing.differences(self, pages: [Page]) -> Int {
+  first = pages.get(@pair.first) else return 0
+  second = pages.get(@pair.second) else return 0
+  matching.differences(first, second, @pair.offset, @area)
+}
+
+pub spec fn Crossing.shared_ink(self, pages: [Page]) -> Int {
+  first = pages.get(@pair.first) else return 0
+  second = pages.get(@pair.second) else return 0
+  matching.shared_ink(first, second, @pair.offset, @area)
+}
+
+// The neighbor has the very same characters, on more than four cells that aren't all blank.
+pub spec fn Crossing.shows_the_line(self, pages: [Page]) -> Bool {
+  @differences(pages) == 0 and @shared_ink(pages) > 0 and @area.size() > 4
+}
+
+// The neighbor differs on more than two cells, and either on most of them or on all the ink.
+pub spec fn Crossing.shows_other_map(self, pages: [Page]) -> Bool {
+  @differences(pages) > 2 and (2 * @differences(pages) > @area.size() or @shared_ink(pages) == 0)
+}
+
+// No neighbor differs from the page's line.
+pub spec fn Band.is_undisputed_on(self, pages: [Page], page: Int) -> Bool {
+  every each in @crossings {
+    if each.pair.first == page { each.differences(pages) == 0 }
+  }
+}
+
+// A neighbor shows the page's line, and none differs from it.
+pub spec fn Band.is_shown_on(self, pages: [Page], page: Int) -> Bool {
+  @is_undisputed_on(pages, page)
+    and any each in @crossings { each.pair.first == page and each.shows_the_line(pages) }
+}
 
 // What a neighbor shows where a page has its line. `weight` is how much that speaks for a margin.
 table Sight    | weight: Int {
@@ -34,6 +81,34 @@ table Sight    | weight: Int {
 pub data Testimony { page: Int, trust: Int, sight: Sight, faults: Int }
 
 pub fn Testimony.shows_map(self) -> Bool { @sight is :known_map | :same_line and @faults == 0 }
+
+pub spec fn Testimony.agrees(self) -> Bool {
+  @sight is :known_map | :too_little | :same_line and @faults == 0
+}
+
+// What a testimony has to say if all the page's neighbors see the same thing.
+pub spec fn Testimony.is_true_of(self, pages: [Page], band: Band) -> Bool {
+  own = band.crossings.filter(each => each.pair.first == @page)
+  own.size > 0
+    and @trust > 0
+    and @faults >= 0
+    and (not band.is_undisputed_on(pages, @page) or @agrees())
+    and (not band.is_shown_on(pages, @page) or @shows_map())
+    and (not own.all(each => each.shows_other_map(pages))
+      or (@sight is :other_line and @faults > 2))
+    and (not own.all(each => each.shared_ink(pages) == 0) or not @shows_map())
+}
+
+spec fn Testimony.reports(self, pages: [Page], crossing: Crossing) -> Bool {
+  @page == crossing.pair.first
+    and @trust > 0
+    and @faults >= 0
+    and (@sight is not :too_little or @faults == 0)
+    and (crossing.differences(pages) != 0 or @agrees())
+    and (not crossing.shows_the_line(pages) or @shows_map())
+    and (not crossing.shows_other_map(pages) or (@sight is :other_line and @faults > 2))
+    and (crossing.shared_ink(pages) != 0 or not @shows_map())
+}
 
 // One misprint may be counted twice, once from each of the pages that overlap there.
 pub fn is_more_than_a_misprint(faults: Int) -> Bool { faults > 2 }
@@ -87,25 +162,56 @@ pub fn can_be_trusted(pages: [Page], known: [Rect], pair: Match) -> Bool {
 
 // Returns the part of the first page's line that the second page's map reaches across. It's
 // limited to the known map, or the margins on the other sides would count against every line.
-fn crossed_part(known: [Rect], band: Band, pair: Match) -> Rect {
-  line = band.lines[pair.first]
-  inside = band.innermost[pair.second].without(band.side, 1).edge(band.side)
-  own = known[pair.first].with_edge(band.side, line.edge(band.side))
-  reach = known[pair.second].with_edge(band.side, inside).moved(pair.offset)
+fn crossed_part(known: [Rect], side: Side, line: Rect, innermost: [Rect], pair: Match) -> Rect {
+  claim line.encloses(result)
+
+  inside = innermost[pair.second].without(side, 1).edge(side)
+  own = known[pair.first].with_edge(side, line.edge(side))
+  reach = known[pair.second].with_edge(side, inside).moved(pair.offset)
   line.intersection(own).intersection(reach)
+}
+
+pub spec fn have_evidence(neighbors: [Match]) -> Bool {
+  every pair in neighbors { pair.evidence > 0 }
+}
+
+// `innermost` are the last lines of the same stroke, which differ if it's several lines thick.
+pub fn Band.new(
+  side: Side,
+  take lines: List<Rect>,
+  innermost: [Rect],
+  usual: [Char],
+  known: [Rect],
+  neighbors: [Match],
+) -> Band {
+  proved require have_evidence(neighbors)
+  claim result.lines == old lines and result.usual == usual
+
+  var crossings = List<Crossing>()
+  for pair in neighbors {
+    area = crossed_part(known, side, lines[pair.first], innermost, pair)
+    if not area.is_empty() { crossings.push(Crossing { pair, area }) }
+  }
+
+  Band { lines, usual, crossings }
 }
 
 // Counts the misprints that it would take for the second page to lack the usual characters where
 // the first has them. The first page's own misprints aren't among those, so they don't count.
 fn count_faults(pages: [Page], band: Band, pair: Match, area: Rect) -> Int {
+  claim result >= 0
+  claim if (Crossing { pair, area }).differences(pages) == 0 { result == 0 }
+
   own = pages[pair.first].chars_in(area)
-  seen = pages[pair.second].chars_in(area.moved(origin.minus(pair.offset)))
+  there = area.moved(origin.minus(pair.offset))
+  seen = pages[pair.second].chars_in(there)
+  proof matching.reads_the_same(pages[pair.first], pages[pair.second], pair.offset, area, there)
   skipped = area.top_left().minus(band.lines[pair.first].top_left())
   usual = band.usual[skipped.x + skipped.y..]
   differences = List.filled_by(own.size, i => own[i] == usual[i] and own[i] != seen[i])
-  differences
-    .chunks_by(differs => differs)
-    .sum(run => if run[0] { run.size.ceil_div(max_misprint) } else { 0 })
+  runs = differences.chunks_by(differs => differs)
+  prove every run in runs { differences.has(run[0]) }
+  runs.sum(run => if run[0] { run.size.ceil_div(max_misprint) } else { 0 })
 }
 
 // Says whether a line's faults are too many to be specks, of which the middle of the overlap has
@@ -137,9 +243,27 @@ fn compare(pages: [Page], known: [Rect], band: Band, pair: Match, area: Rect) ->
   (if is_similar { :similar_line } else { :same_line }, faults)
 }
 
+fn testimony_on(pages: [Page], known: [Rect], band: Band, crossing: Crossing) -> Testimony {
+  proved require crossing.pair.evidence > 0 and crossing.area.size() > 0
+  claim result.reports(pages, crossing)
+
+  Crossing { pair, area } = crossing
+  (sight, faults) = compare(pages, known, band, pair, area)
+  Testimony { page: pair.first, trust: pair.evidence * area.cell_count(), sight, faults }
+}
+
 // Only a page's best neighbor is heard, since one smudge may hide all that a diagonal neighbor has
 // of the line. But blanks say nothing against another neighbor that shows the rest of it.
 fn best_of(heard: [Testimony]) -> Testimony {
+  claim any each in heard {
+    result == each
+      or (each.sight is :too_little
+        and heard.any(other => other.shows_map())
+        and result == Testimony { ..each, sight: :same_line })
+  }
+
+  claim if heard.any(each => each.shows_map()) { result.sight is not :too_little }
+
   best = heard.max_by(each => (each.trust, -each.sight.weight, -each.faults))
     else panic("a listed page was heard")
   is_shown = best.sight is :too_little and heard.any(each => each.shows_map())
@@ -147,26 +271,43 @@ fn best_of(heard: [Testimony]) -> Testimony {
 }
 
 // Returns a testimony for each page that a neighbor reaches across.
-pub fn testimonies(
-  pages: [Page],
-  known: [Rect],
-  band: Band,
-  neighbors: [Match],
-) -> List<Testimony> {
-  var by_page = Map<Int, List<Testimony>>()
-  for pair in neighbors {
-    area = crossed_part(known, band, pair)
-    if area.is_empty() { continue }
-    (sight, faults) = compare(pages, known, band, pair, area)
-    trust = pair.evidence * area.cell_count()
-    by_page.get_or_insert(pair.first, []).push(Testimony { page: pair.first, trust, sight, faults })
-  }
+pub fn testimonies(pages: [Page], known: [Rect], band: Band) -> List<Testimony> {
+  claim every testimony in result { testimony.is_true_of(pages, band) }
+  claim every each in band.crossings { result.any(testimony => testimony.page == each.pair.first) }
 
-  by_page.map((_, heard) => best_of(heard))
+  all = band.crossings.map(each => testimony_on(pages, known, band, each))
+  groups = all.group_by(testimony => testimony.page)
+  prove every page, heard in groups { is_all_on(page, heard, pages, band) }
+  groups.map((page, heard) => {
+    best = best_of(heard)
+    prove best.page == page and best.is_true_of(pages, band)
+    best
+  })
+}
+
+spec fn is_all_on(page: Int, heard: [Testimony], pages: [Page], band: Band) -> Bool {
+  heard.size > 0
+    and (every testimony in heard {
+      testimony.page == page and any each in band.crossings { testimony.reports(pages, each) }
+    })
+    and every each in band.crossings {
+      if each.pair.first == page {
+        any testimony in heard { testimony.reports(pages, each) }
+      }
+    }
 }
 
 // The pages decide together, since a misprint is on one of them and a margin is on all.
 pub fn verdict(heard: [Testimony]) -> Verdict {
+  proved require every each in heard { each.trust > 0 and each.faults >= 0 }
+  claim if heard.all(each => each.agrees()) {
+    result is :map | :unknown and (result is :map or not heard.any(each => each.shows_map()))
+  }
+
+  claim if heard.all(each => each.sight is :other_line and each.faults > 2) {
+    result == if heard.is_empty() { Verdict.unknown } else { Verdict.margin }
+  }
+
   weight = heard.sum(each => each.sight.weight * each.trust)
   faults = heard.sum(each => each.faults)
   if weight > 0 and is_more_than_a_misprint(faults) { return :margin }

@@ -4,7 +4,7 @@
 // up again on the page that overlaps it, and a line of the margin doesn't. What the pages that
 // reach across a line don't settle is guessed from its look and from the pages alongside it.
 import unicode
-import ./crossing { Band, Testimony, Verdict, is_more_than_a_misprint }
+import ./crossing { Band, Testimony, Verdict, have_evidence, is_more_than_a_misprint }
 import ./geometry { Point, Rect, Side, origin }
 import ./landmarks
 import ./margins
@@ -159,6 +159,8 @@ fn ink_bounds(page: Page) -> Rect {
 // Returns the pairs of pages that seem to overlap, each in both directions. Two headers also share
 // landmarks, but at an offset that puts a corner of one page on the same corner of the other.
 fn likely_neighbors(pages: [Page], cores: [Rect], candidates: [Match]) -> List<Match> {
+  claim if have_evidence(candidates) { have_evidence(result) }
+
   bounds = pages.map(page => ink_bounds(page))
   var neighbors = List<Match>()
   for pair in candidates {
@@ -182,17 +184,22 @@ fn likely_neighbors(pages: [Page], cores: [Rect], candidates: [Match]) -> List<M
   neighbors
 }
 
-fn band_at(pages: [Page], side: Side, repeats: [Repeat], depth: Int) -> Band {
+fn band_at(
+  pages: [Page],
+  known: [Rect],
+  neighbors: [Match],
+  side: Side,
+  repeats: [Repeat],
+  depth: Int,
+) -> Band {
+  proved require have_evidence(neighbors)
+
   usual = repeats[depth].chars
   is_stroke = usual.all(char => char == usual[0])
   var last = depth
   while is_stroke and last + 1 < repeats.size and repeats[last + 1].chars == usual { last += 1 }
-  Band {
-    side,
-    lines: pages.map(page => line_at(page, side, depth)),
-    innermost: pages.map(page => line_at(page, side, last)),
-    usual,
-  }
+  lines = pages.map(page => line_at(page, side, depth))
+  Band(side, lines, pages.map(page => line_at(page, side, last)), usual, known, neighbors)
 }
 
 // The least and the most that a side's margin may take of its repeated lines. `by_page` has the
@@ -207,10 +214,12 @@ fn depth_limits(
   side: Side,
   repeats: [Repeat],
 ) -> Limits {
+  proved require have_evidence(neighbors)
+
   var limits = Limits { least: 0, most: repeats.size, by_page: Map() }
   for depth, repeat in repeats {
-    band = band_at(pages, side, repeats, depth)
-    testimonies = crossing.testimonies(pages, known, band, neighbors)
+    band = band_at(pages, known, neighbors, side, repeats, depth)
+    testimonies = crossing.testimonies(pages, known, band)
     var heard = List<Testimony>()
     for testimony in testimonies {
       line = pages[testimony.page].chars_in(band.lines[testimony.page])
@@ -393,6 +402,8 @@ fn unrepeated_parts(take pages: List<Page>) -> List<Rect> {
 }
 
 pub fn strip_repeated(edit pages: List<Page>, min_evidence: Int = matching.default_min_evidence) {
+  require min_evidence > 0
+
   unrepeated = unrepeated_parts(pages)
   landmarks_by_page = pages.map(page => landmarks.find(page))
   candidates = matching.candidates(landmarks_by_page, min_evidence)

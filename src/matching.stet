@@ -58,6 +58,20 @@ pub spec fn shared_ink(first: Page, second: Page, offset: Point, area: Rect) -> 
   })
 }
 
+// `there` is the same area on the second page.
+pub proof fn reads_the_same(first: Page, second: Page, offset: Point, area: Rect, there: Rect) {
+  require there.left == area.left - offset.x and there.right == area.right - offset.x
+  require there.top == area.top - offset.y and there.bottom == area.bottom - offset.y
+  claim if differences(first, second, offset, area) == 0 {
+    first.reading_of(area) == second.reading_of(there)
+  }
+
+  if differences(first, second, offset, area) == 0 {
+    prove range_list(area.top, area.bottom).map(y => first.row_in(area, y))
+      == range_list(there.top, there.bottom).map(y => second.row_in(there, y))
+  }
+}
+
 pub fn compare(first: Page, second: Page, offset: Point, area: Rect) -> Agreement {
   claim result.different == differences(first, second, offset, area)
   claim result.same == shared_ink(first, second, offset, area)

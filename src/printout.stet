@@ -28,6 +28,10 @@ pub spec fn Page.row_in(self, area: Rect, y: Int) -> [Char] {
   range_list(area.left, area.right).map(x => @printed(x, y))
 }
 
+pub spec fn Page.reading_of(self, area: Rect) -> [Char] {
+  range_list(area.top, area.bottom).flat_map(y => @row_in(area, y))
+}
+
 // This is the page `was`, with perhaps less of it left as map.
 pub spec fn Page.is_cut_from(self, was: Page) -> Bool {
   @name == was.name and @rows == was.rows and every y in @body.top..@body.bottom {
@@ -51,7 +55,7 @@ pub spec fn Page.is_rid_of(self, area: Rect) -> Bool {
 
 // Returns the characters of an area in reading order.
 pub fn Page.chars_in(self, area: Rect) -> List<Char> {
-  claim result == range_list(area.top, area.bottom).flat_map(y => @row_in(area, y))
+  claim result == @reading_of(area)
 
   var chars = List<Char>()
   for y in area.top..area.bottom {

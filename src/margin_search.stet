@@ -59,6 +59,8 @@ fn share_a_word(one: [Char], other: [Char]) -> Bool {
 
 // Headers may differ in their dates, and the last page of a row may be narrower than the others.
 fn are_alike(one: [Char], other: [Char]) -> Bool {
+  claim if one.size > 0 and one.is_prefix_of(other) { result }
+
   if one.is_empty() or other.is_empty() { return false }
   var agreement = Agreement {}
   for i in 0..min(one.size, other.size) { agreement.count(one[i], other[i]) }
@@ -127,26 +129,78 @@ fn repeats_on(pages: [Page], side: Side, max_gap: Int) -> List<Repeat> {
   repeats
 }
 
-// Strips the pages that have at least half of the margin's lines, which leaves a stray page whole.
-// A page that's in `limits` loses no more than that many lines.
-fn strip_margin(edit pages: [Page], side: Side, margin: [Repeat], limits: Map<Int, Int> = Map()) {
-  is_faint = margin.all(line => line.look is :empty | :varying)
-  for index, edit page in pages {
-    count = min(margin.size, limits.get(index) else margin.size)
-    if count == 0 { continue }
-    var lines = Agreement {}
-    for depth, line in margin {
-      if not line.has_ink() or (line.look == :empty and not is_faint) { continue }
-      if are_alike(page.chars_in(line_at(page, side, depth)), line.chars) {
-        lines.same += 1
-      } else {
-        lines.different += 1
-      }
-    }
+fn has_line(page: Page, side: Side, depth: Int, line: Repeat) -> Bool {
+  are_alike(page.chars_in(line_at(page, side, depth)), line.chars)
+}
 
-    if not lines.is_mostly_different() {
-      margins.strip_side(edit page, side, blank_depth(page, side) + count)
+spec fn has_all_lines(page: Page, side: Side, margin: [Repeat]) -> Bool {
+  every depth, line in margin {
+    if line.has_ink() {
+      if has_line(page, side, depth, line) returns found { found }
     }
+  }
+}
+
+// Says whether the page has at least half of the margin's lines.
+fn has_margin(page: Page, side: Side, margin: [Repeat]) -> Bool {
+  claim if has_all_lines(page, side, margin) { result }
+
+  is_faint = margin.all(line => line.look is :empty | :varying)
+  var lines = Agreement {}
+  for depth, line in margin {
+    invariant lines.same >= 0
+    invariant if has_all_lines(page, side, margin) { lines.different == 0 }
+
+    if not line.has_ink() or (line.look == :empty and not is_faint) { continue }
+    if has_line(page, side, depth, line) { lines.same += 1 } else { lines.different += 1 }
+  }
+
+  not lines.is_mostly_different()
+}
+
+// The page still has all the ink of the line that `was` had at this depth.
+spec fn keeps_line(page: Page, was: Page, side: Side, depth: Int) -> Bool {
+  if line_at(was, side, depth) returns line { page.keeps(line) }
+}
+
+spec fn is_rid_of_line(page: Page, was: Page, side: Side, depth: Int) -> Bool {
+  if line_at(was, side, depth) returns line { page.is_rid_of(line) }
+}
+
+// The page has lost no more than `count` lines, and all of those if it has the margin.
+spec fn is_stripped(page: Page, was: Page, side: Side, margin: [Repeat], count: Int) -> Bool {
+  page.is_cut_from(was)
+    and (every depth: Size {
+      if depth >= count { keeps_line(page, was, side, depth) }
+    })
+    and every depth in 0..count {
+      if has_all_lines(was, side, margin) { is_rid_of_line(page, was, side, depth) }
+    }
+}
+
+fn strip_page(edit page: Page, side: Side, margin: [Repeat], count: Size) {
+  claim is_stripped(page, old page, side, margin, count)
+
+  if count > 0 and has_margin(page, side, margin) {
+    margins.strip_side(edit page, side, blank_depth(page, side) + count)
+  }
+}
+
+// Strips the pages that have the margin, which leaves a stray page whole. A page that's in `limits`
+// loses no more than that many lines.
+fn strip_margin(edit pages: [Page], side: Side, margin: [Repeat], limits: Map<Int, Size> = Map()) {
+  claim every index, was in old pages {
+    is_stripped(
+      pages[index],
+      was,
+      side,
+      margin,
+      min(margin.size, limits.get(index) else margin.size),
+    )
+  }
+
+  for index, edit page in pages {
+    strip_page(edit page, side, margin, min(margin.size, limits.get(index) else margin.size))
   }
 }
 
@@ -204,7 +258,7 @@ fn band_at(
 
 // The least and the most that a side's margin may take of its repeated lines. `by_page` has the
 // depth where the map begins on a page that lacks some of them.
-data Limits { least: Int, most: Int, by_page: Map<Int, Int> }
+data Limits { least: Int, most: Int, by_page: Map<Int, Size> }
 
 // Goes inward until the pages that reach across a line show that it's map.
 fn depth_limits(
@@ -337,7 +391,7 @@ fn margin_depth(repeats: [Repeat], verdict_on: fn(Int) -> Verdict) -> Int {
 
 // A blank line at the edge is padding, and not empty land, if the neighbors have ink there. If no
 // neighbor reaches across it, it's padding if it lies along a printed margin on every page.
-fn has_padding(pages: [Page], neighbors: [Match], side: Side, has_margin: Bool) -> Bool {
+fn has_padding(pages: [Page], neighbors: [Match], side: Side, is_printed: Bool) -> Bool {
   lines = pages.map(page => page.body.line(side, 0))
   blanks = List.filled_by(pages.size, i => not lines[i].is_empty() and is_blank(pages[i], lines[i]))
   if not is_most(blanks.count(each => each), pages.size) { return false }
@@ -351,7 +405,7 @@ fn has_padding(pages: [Page], neighbors: [Match], side: Side, has_margin: Bool) 
     agreement.add(matching.compare(pages[pair.first], pages[pair.second], pair.offset, area))
   }
 
-  if not is_crossed { return has_margin and not blanks.has(false) }
+  if not is_crossed { return is_printed and not blanks.has(false) }
   is_more_than_a_misprint(agreement.different) and agreement.is_mostly_different()
 }
 
@@ -366,8 +420,8 @@ fn with_map_at_edge(pages: [Page], neighbors: [Match], side: Side) -> Set<Int> {
   }))
 }
 
-fn strip_padding(edit pages: [Page], neighbors: [Match], side: Side, has_margin: Bool) {
-  while has_padding(pages, neighbors, side, has_margin) {
+fn strip_padding(edit pages: [Page], neighbors: [Match], side: Side, is_printed: Bool) {
+  while has_padding(pages, neighbors, side, is_printed) {
     unpadded = with_map_at_edge(pages, neighbors, side)
     for index, edit page in pages {
       ink = page.chars_in(page.body.line(side, 0)).count(char => char != blank)

@@ -86,6 +86,8 @@ pub spec fn Testimony.agrees(self) -> Bool {
   @sight is :known_map | :too_little | :same_line and @faults == 0
 }
 
+pub spec fn Testimony.contradicts(self) -> Bool { @sight is :other_line and @faults > 2 }
+
 // What a testimony has to say if all the page's neighbors see the same thing.
 pub spec fn Testimony.is_true_of(self, pages: [Page], band: Band) -> Bool {
   own = band.crossings.filter(each => each.pair.first == @page)
@@ -94,9 +96,9 @@ pub spec fn Testimony.is_true_of(self, pages: [Page], band: Band) -> Bool {
     and @faults >= 0
     and (not band.is_undisputed_on(pages, @page) or @agrees())
     and (not band.is_shown_on(pages, @page) or @shows_map())
-    and (not own.all(each => each.shows_other_map(pages))
-      or (@sight is :other_line and @faults > 2))
-    and (not own.all(each => each.shared_ink(pages) == 0) or not @shows_map())
+    and (not own.all(each => each.shows_other_map(pages)) or @contradicts())
+    and (not own.all(each => each.shared_ink(pages) == 0 or each.shows_other_map(pages))
+      or not @shows_map())
 }
 
 spec fn Testimony.reports(self, pages: [Page], crossing: Crossing) -> Bool {
@@ -106,7 +108,7 @@ spec fn Testimony.reports(self, pages: [Page], crossing: Crossing) -> Bool {
     and (@sight is not :too_little or @faults == 0)
     and (crossing.differences(pages) != 0 or @agrees())
     and (not crossing.shows_the_line(pages) or @shows_map())
-    and (not crossing.shows_other_map(pages) or (@sight is :other_line and @faults > 2))
+    and (not crossing.shows_other_map(pages) or @contradicts())
     and (crossing.shared_ink(pages) != 0 or not @shows_map())
 }
 
@@ -270,10 +272,18 @@ fn best_of(heard: [Testimony]) -> Testimony {
   if is_shown { Testimony { ..best, sight: :same_line } } else { best }
 }
 
+pub spec fn are_true_of(heard: [Testimony], pages: [Page], band: Band) -> Bool {
+  (every testimony in heard { testimony.is_true_of(pages, band) })
+    and every each in band.crossings { heard.any(testimony => testimony.page == each.pair.first) }
+}
+
 // Returns a testimony for each page that a neighbor reaches across.
 pub fn testimonies(pages: [Page], known: [Rect], band: Band) -> List<Testimony> {
-  claim every testimony in result { testimony.is_true_of(pages, band) }
-  claim every each in band.crossings { result.any(testimony => testimony.page == each.pair.first) }
+  claim are_true_of(result, pages, band)
+  claim result.is_empty() == band.crossings.is_empty()
+  claim if band.crossings.all(each => each.shows_other_map(pages)) {
+    result.all(each => each.contradicts())
+  }
 
   all = band.crossings.map(each => testimony_on(pages, known, band, each))
   groups = all.group_by(testimony => testimony.page)
@@ -304,7 +314,7 @@ pub fn verdict(heard: [Testimony]) -> Verdict {
     result is :map | :unknown and (result is :map or not heard.any(each => each.shows_map()))
   }
 
-  claim if heard.all(each => each.sight is :other_line and each.faults > 2) {
+  claim if heard.all(each => each.contradicts()) {
     result == if heard.is_empty() { Verdict.unknown } else { Verdict.margin }
   }
 

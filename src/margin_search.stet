@@ -31,12 +31,33 @@ fn Repeat.has_ink(self) -> Bool { @look != :varying and @chars.any(char => char 
 
 fn is_most(count: Int, total: Int) -> Bool { count >= 2 and 2 * count > total }
 
-fn is_blank(page: Page, area: Rect) -> Bool { page.chars_in(area).all(char => char == blank) }
+fn is_blank(page: Page, area: Rect) -> Bool {
+  claim every y in area.top..area.bottom {
+    every x in area.left..area.right {
+      if result { page.printed(x, y) == ' ' }
+    }
+  }
+
+  proof printout.reading_has_each_cell(page, area, area.bottom)
+  page.chars_in(area).all(char => char == blank)
+}
+
+spec fn is_blank_to(page: Page, side: Side, depth: Int) -> Bool {
+  every y in page.body.top..page.body.bottom {
+    every x in page.body.left..page.body.right {
+      if page.body.depth_of(side, x, y) < depth { page.printed(x, y) == ' ' }
+    }
+  }
+}
 
 // Depths are counted from the first ink, because the paper may have been fed in further.
 fn blank_depth(page: Page, side: Side) -> Size {
+  claim is_blank_to(page, side, result)
+
   var depth = 0
   while not page.body.line(side, depth).is_empty() and is_blank(page, page.body.line(side, depth)) {
+    invariant depth >= 0 and is_blank_to(page, side, depth)
+
     depth += 1
   }
 
@@ -238,51 +259,209 @@ fn likely_neighbors(pages: [Page], cores: [Rect], candidates: [Match]) -> List<M
   neighbors
 }
 
-fn band_at(
-  pages: [Page],
-  known: [Rect],
-  neighbors: [Match],
-  side: Side,
-  repeats: [Repeat],
-  depth: Int,
-) -> Band {
-  proved require have_evidence(neighbors)
+// What's found out about the pages before any is stripped. `trusted` neighbors agree on the parts
+// that are `known` to be map. `cores` and `guessed_neighbors` are only for the guess.
+type Findings {
+  known: List<Rect>,
+  trusted: List<Match>,
+  cores: List<Rect>,
+  guessed_neighbors: List<Match>,
+}
+  claim have_evidence(@trusted)
+
+fn band_at(pages: [Page], found: Findings, side: Side, repeats: [Repeat], depth: Int) -> Band {
+  claim result.lines.size == pages.size and result.usual == repeats[depth].chars
+  claim every index, page in pages {
+    if line_at(page, side, depth) returns line { result.lines[index] == line }
+  }
 
   usual = repeats[depth].chars
   is_stroke = usual.all(char => char == usual[0])
   var last = depth
   while is_stroke and last + 1 < repeats.size and repeats[last + 1].chars == usual { last += 1 }
   lines = pages.map(page => line_at(page, side, depth))
-  Band(side, lines, pages.map(page => line_at(page, side, last)), usual, known, neighbors)
+  Band(side, lines, pages.map(page => line_at(page, side, last)), usual, found.known, found.trusted)
 }
 
 // The least and the most that a side's margin may take of its repeated lines. `by_page` has the
 // depth where the map begins on a page that lacks some of them.
 data Limits { least: Int, most: Int, by_page: Map<Int, Size> }
 
-// Goes inward until the pages that reach across a line show that it's map.
-fn depth_limits(
+// A neighbor reaches across the page's line, and the line is like the one that most pages have.
+spec fn is_heard(pages: [Page], side: Side, depth: Int, repeat: Repeat, page: Int) -> Bool {
+  repeat.has_ink()
+    and 0 <= page < pages.size
+    and if has_line(pages[page], side, depth, repeat) returns is_alike { is_alike }
+}
+
+// No neighbor differs from any page's line, and one shows it on a page that has the repeated line.
+spec fn is_shown_as_map(pages: [Page], band: Band, side: Side, depth: Int, repeat: Repeat) -> Bool {
+  (every each in band.crossings { each.differences(pages) == 0 }) and any each in band.crossings {
+    each.shows_the_line(pages) and is_heard(pages, side, depth, repeat, each.pair.first)
+  }
+}
+
+// The page has a line of its own there, which its neighbors show.
+spec fn is_own_map(pages: [Page], band: Band, page: Int) -> Bool {
+  0 <= page < min(pages.size, band.lines.size)
+    and band.is_shown_on(pages, page)
+    and not pages[page].reading_of(band.lines[page]).is_prefix_of(band.usual)
+}
+
+// Every neighbor that reaches across the line shows other map there. If the line is blank on most
+// pages, it's enough that none shows any of its ink. If it varies, one has to reach across it.
+spec fn is_unconfirmed(pages: [Page], band: Band, repeat: Repeat) -> Bool {
+  is_padding = repeat.look is not :varying and not repeat.has_ink()
+  (repeat.look is not :varying or band.crossings.size > 0) and every each in band.crossings {
+    each.shows_other_map(pages) or (is_padding and each.shared_ink(pages) == 0)
+  }
+}
+
+// Neighbors reach across the repeated line, and show other map there and on the lines outside it.
+spec fn is_shown_as_margin(
   pages: [Page],
-  known: [Rect],
-  neighbors: [Match],
+  found: Findings,
   side: Side,
   repeats: [Repeat],
-) -> Limits {
-  proved require have_evidence(neighbors)
+  depth: Int,
+) -> Bool {
+  0 <= depth < repeats.size
+    and (every outer in 0..depth + 1 {
+      if band_at(pages, found, side, repeats, outer) returns band {
+        is_unconfirmed(pages, band, repeats[outer])
+      }
+    })
+    and if band_at(pages, found, side, repeats, depth) returns band {
+      any each in band.crossings {
+        is_heard(pages, side, depth, repeats[depth], each.pair.first)
+      }
+    }
+}
+
+spec fn Limits.spare(
+  self,
+  pages: [Page],
+  found: Findings,
+  side: Side,
+  repeats: [Repeat],
+  depth: Int,
+) -> Bool {
+  if not (0 <= depth < repeats.size) { return true }
+  if band_at(pages, found, side, repeats, depth) returns band {
+    (not is_shown_as_map(pages, band, side, depth, repeats[depth]) or @most <= depth)
+      and every page in 0..pages.size {
+        if is_own_map(pages, band, page) { @by_page.get(page) is some(limit) and limit <= depth }
+      }
+  }
+}
+
+// Returns the verdict of the pages that have the repeated line.
+fn verdict_on(
+  pages: [Page],
+  band: Band,
+  testimonies: [Testimony],
+  side: Side,
+  depth: Int,
+  repeat: Repeat,
+) -> Verdict {
+  proved require crossing.are_true_of(testimonies, pages, band)
+  claim if is_shown_as_map(pages, band, side, depth, repeat) { result is :map }
+  claim if every each in band.crossings { each.shows_other_map(pages) } {
+    result is :margin | :unknown
+      and (result is :margin
+        or not any each in band.crossings { is_heard(pages, side, depth, repeat, each.pair.first) })
+  }
+
+  heard = testimonies.filter(testimony => has_line(pages[testimony.page], side, depth, repeat))
+  prove every each in band.crossings {
+    if is_heard(pages, side, depth, repeat, each.pair.first) {
+      heard.any(testimony => testimony.page == each.pair.first)
+    }
+  }
+
+  crossing.verdict(heard)
+}
+
+// Notes the depth for each page that has something else than the usual line, which is map. The
+// usual line is judged on all pages together, since on one it may fall on a road.
+fn note_own_map(
+  edit by_page: Map<Int, Size>,
+  pages: [Page],
+  band: Band,
+  testimonies: [Testimony],
+  depth: Size,
+) {
+  proved require crossing.are_true_of(testimonies, pages, band)
+  claim every page, limit in old by_page { by_page.get(page) == limit }
+  claim every page, limit in by_page {
+    (old by_page).get(page) == limit
+      or (limit == depth and testimonies.any(each => each.shows_map()))
+  }
+
+  claim every page in 0..pages.size {
+    if is_own_map(pages, band, page) { by_page.has(page) }
+  }
+
+  for index, testimony in testimonies {
+    invariant every page, limit in old by_page { by_page.get(page) == limit }
+    invariant every page, limit in by_page {
+      (old by_page).get(page) == limit
+        or (limit == depth and testimonies.any(each => each.shows_map()))
+    }
+
+    invariant every earlier in testimonies[..index] {
+      if is_own_map(pages, band, earlier.page) { by_page.has(earlier.page) }
+    }
+
+    line = pages[testimony.page].chars_in(band.lines[testimony.page])
+    if line != band.usual.first_items(line.size) and testimony.shows_map() {
+      _ = by_page.get_or_insert(testimony.page, depth)
+    }
+  }
+}
+
+// Goes inward until the pages that reach across a line show that it's map.
+fn depth_limits(pages: [Page], found: Findings, side: Side, repeats: [Repeat]) -> Limits {
+  claim 0 <= result.least <= result.most <= repeats.size
+  claim every depth in 0..result.most { result.spare(pages, found, side, repeats, depth) }
+  claim every depth in 0..repeats.size {
+    if is_shown_as_margin(pages, found, side, repeats, depth) {
+      result.least > depth and every _, limit in result.by_page { limit > depth }
+    }
+  }
 
   var limits = Limits { least: 0, most: repeats.size, by_page: Map() }
   for depth, repeat in repeats {
-    band = band_at(pages, known, neighbors, side, repeats, depth)
-    testimonies = crossing.testimonies(pages, known, band)
-    var heard = List<Testimony>()
-    for testimony in testimonies {
-      line = pages[testimony.page].chars_in(band.lines[testimony.page])
-      if are_alike(line, repeat.chars) { heard.push(testimony) }
-
-      // The usual line is judged on all pages together, since on one it may fall on a road.
-      if line != repeat.chars.first_items(line.size) and testimony.shows_map() {
-        _ = limits.by_page.get_or_insert(testimony.page, depth)
+    invariant 0 <= limits.least <= limits.most <= repeats.size and limits.least <= depth
+    invariant every _, limit in limits.by_page { limit < depth }
+    invariant every done in 0..depth {
+      if band_at(pages, found, side, repeats, done) returns band {
+        not is_shown_as_map(pages, band, side, done, repeats[done])
+          and every page in 0..pages.size {
+            if is_own_map(pages, band, page) {
+              limits.by_page.get(page) is some(limit) and limit <= done
+            }
+          }
       }
+    }
+
+    invariant every inner in 0..repeats.size {
+      if is_shown_as_margin(pages, found, side, repeats, inner) {
+        (inner >= depth or limits.least > inner)
+          and every _, limit in limits.by_page { limit > inner }
+      }
+    }
+
+    band = band_at(pages, found, side, repeats, depth)
+    testimonies = crossing.testimonies(pages, found.known, band)
+    note_own_map(edit limits.by_page, pages, band, testimonies, depth)
+    prove if is_unconfirmed(pages, band, repeat) { not testimonies.any(each => each.shows_map()) }
+    prove if is_unconfirmed(pages, band, repeat) and repeat.look is :varying {
+      band.crossings.all(each => each.shows_other_map(pages))
+    }
+
+    prove if is_unconfirmed(pages, band, repeat) and repeat.look is :varying {
+      testimonies.size > 0 and testimonies.all(each => each.contradicts())
     }
 
     // A line that varies is only stripped along with a repeated one further in.
@@ -292,7 +471,7 @@ fn depth_limits(
     }
 
     if not repeat.has_ink() { continue }
-    match crossing.verdict(heard) {
+    match verdict_on(pages, band, testimonies, side, depth, repeat) {
       :margin => {
         limits.least = depth + 1
         limits.most = repeats.size
@@ -372,11 +551,11 @@ table looks_like_margin(look: Look, previous: Look) -> Bool {
 
 // Says how many of a side's repeated lines are margin. It ends at the first line that's surely map.
 // Past one that may be, only the neighbors can add to it.
-fn margin_depth(repeats: [Repeat], verdict_on: fn(Int) -> Verdict) -> Int {
+fn margin_depth(repeats: [Repeat], verdict_at: fn(Int) -> Verdict) -> Int {
   var found = 0, is_margin = true, previous = Look.empty
   for depth, line in repeats {
     if line.look == :empty { continue }
-    is_margin = match verdict_on(depth) {
+    is_margin = match verdict_at(depth) {
       :margin => true
       :map | :nearly_map => break
       :unknown => is_margin and looks_like_margin(line.look, previous)
@@ -455,6 +634,56 @@ fn unrepeated_parts(take pages: List<Page>) -> List<Rect> {
   pages.map(page => ink_bounds(page))
 }
 
+// Strips the lines that are printed in one side's margin, and returns how many that margin has.
+fn strip_printed(edit pages: [Page], found: Findings, side: Side, repeats: [Repeat]) -> Int {
+  claim 0 <= result <= repeats.size
+  claim every index, was in old pages { pages[index].is_cut_from(was) }
+
+  // A line that the pages don't repeat stays, unless one further in is repeated.
+  claim every index, was in old pages {
+    every depth: Size {
+      if depth >= repeats.size { keeps_line(pages[index], was, side, depth) }
+    }
+  }
+
+  // A line that the neighbors show as map stays.
+  claim every depth, repeat in repeats {
+    if band_at(old pages, found, side, repeats, depth) returns band {
+      every index, was in old pages {
+        if is_shown_as_map(old pages, band, side, depth, repeat)
+            or is_own_map(old pages, band, index) {
+          keeps_line(pages[index], was, side, depth)
+        }
+      }
+    }
+  }
+
+  // A line goes if the neighbors show map there instead, and so do the lines outside it.
+  claim every depth in 0..repeats.size {
+    if is_shown_as_margin(old pages, found, side, repeats, depth) {
+      depth < result and every index, was in old pages {
+        if has_all_lines(was, side, repeats[..result]) {
+          every outer in 0..depth + 1 { is_rid_of_line(pages[index], was, side, outer) }
+        }
+      }
+    }
+  }
+
+  limits = depth_limits(pages, found, side, repeats)
+  guess = margin_depth(repeats[..limits.most], at => {
+    if at < limits.least {
+      :margin
+    } else {
+      ask_neighbors(pages, found.cores, found.guessed_neighbors, side, at, repeats[at])
+    }
+  })
+
+  depth = max(limits.least, guess)
+  prove depth <= limits.most
+  strip_margin(edit pages, side, repeats[..depth], limits.by_page)
+  depth
+}
+
 pub fn strip_repeated(edit pages: List<Page>, min_evidence: Int = matching.default_min_evidence) {
   require min_evidence > 0
 
@@ -467,21 +696,11 @@ pub fn strip_repeated(edit pages: List<Page>, min_evidence: Int = matching.defau
 
   cores = first_guess(pages)
   guessed_neighbors = likely_neighbors(pages, cores, candidates)
+  found = Findings { known, trusted, cores, guessed_neighbors }
 
   var printed_sides = Set<Side>()
   for side in Side.all {
-    repeats = repeats_on(pages, side, max_varying)
-    limits = depth_limits(pages, known, trusted, side, repeats)
-    guess = margin_depth(repeats[..limits.most], at => {
-      if at < limits.least {
-        :margin
-      } else {
-        ask_neighbors(pages, cores, guessed_neighbors, side, at, repeats[at])
-      }
-    })
-
-    depth = max(limits.least, guess)
-    strip_margin(edit pages, side, repeats[..depth], limits.by_page)
+    depth = strip_printed(edit pages, found, side, repeats_on(pages, side, max_varying))
     if depth > 0 { printed_sides.add(side) }
   }
 

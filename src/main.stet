@@ -99,6 +99,11 @@ fn save(folder: Path, files: [report.File]) {
 fn run(options: Options) -> Report {
   claim before atlas.join(_, min_evidence) { min_evidence == options.min_evidence }
 
+  // Each page that was read is joined, and stripping has moved none of its characters.
+  claim before atlas.join(stripped, _) {
+    last read_pages(_) returned read and printout.are_cut_from(stripped, read)
+  }
+
   var pages = read_pages(options.sources)
   if options.margins is some(text) {
     sizes = Margins.parse(text) else panic("the option's type has checked it")

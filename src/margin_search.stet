@@ -4,12 +4,12 @@
 // up again on the page that overlaps it, and a line of the margin doesn't. What the pages that
 // reach across a line don't settle is guessed from its look and from the pages alongside it.
 import unicode
-import ./crossing { Band, Testimony, Verdict, have_evidence, is_more_than_a_misprint }
+import ./crossing { Band, Crossing, Testimony, Verdict, have_evidence, is_more_than_a_misprint }
 import ./geometry { Point, Rect, Side, origin }
 import ./landmarks
 import ./margins
 import ./matching { Agreement, Match }
-import ./printout { Page, blank }
+import ./printout { Page, are_cut_from, blank }
 
 const min_word = 3
 const min_rule = 3
@@ -568,19 +568,61 @@ fn margin_depth(repeats: [Repeat], verdict_at: fn(Int) -> Verdict) -> Int {
   found
 }
 
+// Returns the part of the first page's outermost line that the second page covers too.
+fn edge_crossing(pages: [Page], side: Side, pair: Match) -> Crossing {
+  line = pages[pair.first].body.line(side, 0)
+  Crossing { pair, area: line.intersection(pages[pair.second].body.moved(pair.offset)) }
+}
+
+// The two pages' outermost lines fall on the same line of the map.
+fn are_level(pages: [Page], side: Side, pair: Match) -> Bool {
+  one = pages[pair.first].body.line(side, 0)
+  one.edge(side) == pages[pair.second].body.line(side, 0).moved(pair.offset).edge(side)
+}
+
+// Some neighbors lie further out or in, and none of those differs from a page's outermost line.
+spec fn agree_at_edge(pages: [Page], neighbors: [Match], side: Side) -> Bool {
+  (any pair in neighbors {
+    if are_level(pages, side, pair) returns is_level { not is_level }
+  })
+    and every pair in neighbors {
+      if are_level(pages, side, pair) returns is_level {
+        if edge_crossing(pages, side, pair) returns shared {
+          is_level or shared.differences(pages) == 0
+        }
+      }
+    }
+}
+
+// A neighbor has the very same characters as the page's outermost line, and they aren't all blank.
+spec fn has_map_at_edge(pages: [Page], neighbors: [Match], side: Side, page: Int) -> Bool {
+  any pair in neighbors {
+    pair.first == page
+      and if edge_crossing(pages, side, pair) returns shared {
+        shared.differences(pages) == 0 and shared.shared_ink(pages) > 0
+      }
+  }
+}
+
 // A blank line at the edge is padding, and not empty land, if the neighbors have ink there. If no
 // neighbor reaches across it, it's padding if it lies along a printed margin on every page.
 fn has_padding(pages: [Page], neighbors: [Match], side: Side, is_printed: Bool) -> Bool {
+  claim if agree_at_edge(pages, neighbors, side) { not result }
+
   lines = pages.map(page => page.body.line(side, 0))
   blanks = List.filled_by(pages.size, i => not lines[i].is_empty() and is_blank(pages[i], lines[i]))
   if not is_most(blanks.count(each => each), pages.size) { return false }
 
   var agreement = Agreement {}, is_crossed = false
-  for pair in neighbors {
-    line = lines[pair.first]
-    if line.edge(side) == lines[pair.second].moved(pair.offset).edge(side) { continue }
+  for index, pair in neighbors {
+    invariant if agree_at_edge(pages, neighbors, side) { agreement.different == 0 }
+    invariant every earlier in neighbors[..index] {
+      is_crossed or (are_level(pages, side, earlier) returns _ and are_level(pages, side, earlier))
+    }
+
+    if are_level(pages, side, pair) { continue }
     is_crossed = true
-    area = line.intersection(pages[pair.second].body.moved(pair.offset))
+    area = edge_crossing(pages, side, pair).area
     agreement.add(matching.compare(pages[pair.first], pages[pair.second], pair.offset, area))
   }
 
@@ -590,22 +632,53 @@ fn has_padding(pages: [Page], neighbors: [Match], side: Side, is_printed: Bool) 
 
 // Returns the pages whose outermost line has ink that a neighbor shows too, so it isn't specks.
 fn with_map_at_edge(pages: [Page], neighbors: [Match], side: Side) -> Set<Int> {
-  Set.of(neighbors.filter_map(pair => {
-    first = pages[pair.first]
-    second = pages[pair.second]
-    area = first.body.line(side, 0).intersection(second.body.moved(pair.offset))
-    agreement = matching.compare(first, second, pair.offset, area)
-    if agreement.same > 0 and agreement.is_close() { pair.first } else { none }
-  }))
+  claim every page in 0..pages.size {
+    if has_map_at_edge(pages, neighbors, side, page) { result.has(page) }
+  }
+
+  var shown = Set<Int>()
+  for index, pair in neighbors {
+    invariant every page in 0..pages.size {
+      if has_map_at_edge(pages, neighbors[..index], side, page) { shown.has(page) }
+    }
+
+    area = edge_crossing(pages, side, pair).area
+    agreement = matching.compare(pages[pair.first], pages[pair.second], pair.offset, area)
+    if agreement.same > 0 and agreement.is_close() { shown.add(pair.first) }
+  }
+
+  shown
+}
+
+// Strips the outermost line of each page that has no more than specks there.
+fn strip_specks(edit pages: [Page], neighbors: [Match], side: Side) {
+  claim every index, was in old pages { pages[index].is_cut_from(was) }
+  claim every index, was in old pages {
+    pages[index] == was or margins.has_lost(pages[index], was, side, 1)
+  }
+
+  claim every index, was in old pages {
+    if has_map_at_edge(old pages, neighbors, side, index) { pages[index] == was }
+  }
+
+  unpadded = with_map_at_edge(pages, neighbors, side)
+  for index, edit page in pages {
+    ink = page.chars_in(page.body.line(side, 0)).count(char => char != blank)
+    if ink <= max_specks and not unpadded.has(index) { margins.strip_side(edit page, side, 1) }
+  }
 }
 
 fn strip_padding(edit pages: [Page], neighbors: [Match], side: Side, is_printed: Bool) {
+  claim are_cut_from(pages, old pages)
+
+  // Empty land that the neighbors show isn't padding.
+  claim if agree_at_edge(old pages, neighbors, side) { identical(pages, old pages) }
+
   while has_padding(pages, neighbors, side, is_printed) {
-    unpadded = with_map_at_edge(pages, neighbors, side)
-    for index, edit page in pages {
-      ink = page.chars_in(page.body.line(side, 0)).count(char => char != blank)
-      if ink <= max_specks and not unpadded.has(index) { margins.strip_side(edit page, side, 1) }
-    }
+    invariant are_cut_from(pages, old pages)
+    invariant if agree_at_edge(old pages, neighbors, side) { identical(pages, old pages) }
+
+    strip_specks(edit pages, neighbors, side)
   }
 }
 
@@ -686,6 +759,17 @@ fn strip_printed(edit pages: [Page], found: Findings, side: Side, repeats: [Repe
 
 pub fn strip_repeated(edit pages: List<Page>, min_evidence: Int = matching.default_min_evidence) {
   require min_evidence > 0
+  claim are_cut_from(pages, old pages)
+
+  // The claims on strip_printed apply to each side, once. The two guesses only strip copies.
+  claim strip_printed.calls.size == 4
+  claim every side: Side { strip_printed(side: side) called }
+  claim never uses margins.strip_side except [
+    strip_printed,
+    strip_padding,
+    first_guess,
+    unrepeated_parts,
+  ]
 
   unrepeated = unrepeated_parts(pages)
   landmarks_by_page = pages.map(page => landmarks.find(page))
@@ -700,11 +784,15 @@ pub fn strip_repeated(edit pages: List<Page>, min_evidence: Int = matching.defau
 
   var printed_sides = Set<Side>()
   for side in Side.all {
+    invariant are_cut_from(pages, old pages)
+
     depth = strip_printed(edit pages, found, side, repeats_on(pages, side, max_varying))
     if depth > 0 { printed_sides.add(side) }
   }
 
   for side in Side.all {
+    invariant are_cut_from(pages, old pages)
+
     strip_padding(edit pages, neighbors, side, printed_sides.has(side))
   }
 }

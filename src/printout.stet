@@ -55,6 +55,10 @@ pub spec fn Page.is_cut_from(self, was: Page) -> Bool {
   }
 }
 
+pub spec fn are_cut_from(pages: [Page], originals: [Page]) -> Bool {
+  pages.size == originals.size and every index, was in originals { pages[index].is_cut_from(was) }
+}
+
 // All the ink in the area is still part of the map.
 pub spec fn Page.keeps(self, area: Rect) -> Bool {
   every y in area.top..area.bottom {

@@ -1,5 +1,6 @@
 // Joins pages into pieces of map.
 import ./canvas { Sheet }
+import ./landmarks
 import ./layout { Layout, Place }
 import ./matching
 import ./printout { Page }
@@ -104,9 +105,30 @@ fn Piece.of(members: [Int], pages: [Page], places: [Place]) -> Piece {
   Piece { sheets, width: bounds.width(), height: bounds.height(), members }
 }
 
+spec fn is_alone_if_featureless(piece: Piece) -> Bool {
+  every sheet in piece.sheets {
+    if landmarks.is_featureless(sheet.page) { piece.sheets.size == 1 }
+  }
+}
+
+proof fn featureless_is_alone(piece: Piece, pages: [Page], placed: Layout) {
+  require piece.follows(pages, placed.places),
+    every used in placed.joins { used.is_convincing(pages) }
+  claim is_alone_if_featureless(piece)
+
+  if piece.sheets.find_where(sheet => landmarks.is_featureless(sheet.page)) is some(i) {
+    layout.unjoined_page_is_alone(placed, piece.members[i])
+    prove piece.members.size == 1 or piece.members[if i == 0 { 1 } else { 0 }] == piece.members[i]
+  }
+}
+
 pub fn join(take pages: List<Page>, min_evidence: Int = matching.default_min_evidence) -> Atlas {
   claim every used in result.layout.joins { used.evidence >= min_evidence }
+  claim every used in result.layout.joins { used.is_convincing(result.pages) }
   claim is_permutation(result.pages, old pages)
+
+  // A page with only blanks and straight lines stays separate.
+  claim every piece in result.pieces { is_alone_if_featureless(piece) }
 
   // Sorting by content keeps the files' names and order from deciding anything.
   pages.sort_by(page => (page.rows[..], page.name[..]))
@@ -119,5 +141,9 @@ pub fn join(take pages: List<Page>, min_evidence: Int = matching.default_min_evi
   prove every page in 0..pages.size { unsorted.count(piece => piece.members.has(page)) == 1 }
   pieces.sort_by(piece => (-piece.sheets.size, -piece.width * piece.height))
   prove is_permutation(pieces, unsorted)
+  prove every piece in pieces { is_alone_if_featureless(piece) } by {
+    featureless_is_alone(piece, pages, layout)
+  }
+
   Atlas { pages, layout, pieces }
 }

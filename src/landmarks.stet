@@ -67,12 +67,27 @@ fn label_kind(label: [Char]) -> Kind {
   if label.size <= max_short_number { :short_number } else { :number }
 }
 
+spec fn has_no_writing(page: Page) -> Bool {
+  every y in page.body.top..page.body.bottom {
+    every x in page.body.left..page.body.right {
+      if is_alphanumeric(page.printed(x, y)) returns is_writing { not is_writing }
+    }
+  }
+}
+
 // Returns the page's labels, and the drawing that's left without them.
 fn lift_labels(page: Page) -> (List<Landmark>, Page) {
+  claim if has_no_writing(page) { result.0.is_empty() and result.1 == page }
+
   var labels = List<Landmark>(), drawing = page
   for y in page.body.top..page.body.bottom {
+    invariant if has_no_writing(page) { labels.is_empty() and drawing == page }
+
     var x = page.body.left
     while x < page.body.right {
+      invariant x >= page.body.left
+      invariant if has_no_writing(page) { labels.is_empty() and drawing == page }
+
       at = Point { x, y }
       if not is_alphanumeric(page.at(at)) {
         x += 1
@@ -115,6 +130,32 @@ spec fn is_plain(patch: Patch) -> Bool {
     or (patch[2] == patch[4] == patch[6] and patch[1] == patch[3] and patch[5] == patch[7])
 }
 
+spec fn patch_around(page: Page, x: Int, y: Int) -> Patch {
+  [
+    page.printed(x - 1, y - 1),
+    page.printed(x, y - 1),
+    page.printed(x + 1, y - 1),
+    page.printed(x - 1, y),
+    page.printed(x, y),
+    page.printed(x + 1, y),
+    page.printed(x - 1, y + 1),
+    page.printed(x, y + 1),
+    page.printed(x + 1, y + 1),
+  ]
+}
+
+spec fn has_only_stripes(page: Page) -> Bool {
+  every y in page.body.top + 1..page.body.bottom - 1 {
+    every x in page.body.left + 1..page.body.right - 1 {
+      page.printed(x, y) == ' ' or is_plain(patch_around(page, x, y))
+    }
+  }
+}
+
+// The page is blank, apart from any level, upright or diagonal lines that run right across it and
+// aren't drawn in letters or digits.
+pub spec fn is_featureless(page: Page) -> Bool { has_no_writing(page) and has_only_stripes(page) }
+
 fn is_striped(patch: Patch) -> Bool {
   [0, 1, 3, 4, 6, 7].all(i => patch[i] == patch[i + 1])
     or [0, 1, 2, 3, 4, 5].all(i => patch[i] == patch[i + 3])
@@ -141,6 +182,8 @@ fn is_junction(patch: Patch) -> Bool {
 }
 
 fn patch_at(drawing: Page, at: Point) -> Patch {
+  claim result == patch_around(drawing, at.x, at.y)
+
   var patch = [blank; 9]
   for i in 0..9 {
     patch[i] = drawing.at(Point { x: at.x + i % 3 - 1, y: at.y + i / 3 - 1 })
@@ -152,6 +195,8 @@ fn patch_at(drawing: Page, at: Point) -> Patch {
 // Returns the corners in reading order. One on the page's edge is left out, as its shape is
 // unknown.
 fn find_corners(drawing: Page) -> List<Landmark> {
+  claim if has_only_stripes(drawing) { result.is_empty() }
+
   var corners = List<Landmark>()
   for y in drawing.body.top + 1..drawing.body.bottom - 1 {
     for x in drawing.body.left + 1..drawing.body.right - 1 {
@@ -190,6 +235,8 @@ fn once_only(found: [Landmark]) -> List<Landmark> {
 // belongs, so it's left out. That rules out hatching, regular grids and the steps of a slanted
 // line.
 pub fn find(page: Page) -> List<Landmark> {
+  claim if is_featureless(page) { result.is_empty() }
+
   (labels, drawing) = lift_labels(page)
   corners = find_corners(drawing)
   var found = labels + corners
@@ -198,7 +245,12 @@ pub fn find(page: Page) -> List<Landmark> {
   var junctions = corners.filter(corner => is_junction(patch_at(drawing, corner.at)))
   for row in junctions.chunks_by(corner => corner.at.y) { add_chains(edit found, row) }
   junctions.sort_by_int(corner => corner.at.x)
-  for column in junctions.chunks_by(corner => corner.at.x) { add_chains(edit found, column) }
+  prove if is_featureless(page) { found.is_empty() and junctions.is_empty() }
+  for column in junctions.chunks_by(corner => corner.at.x) {
+    invariant if is_featureless(page) { found.is_empty() }
+
+    add_chains(edit found, column)
+  }
 
   once_only(found).sorted_by(landmark => (landmark.at.y, landmark.at.x))
 }

@@ -24,7 +24,7 @@ pub type Layout {
 }
   claim every join in @joins { is_kept(@places, join) }
   // Only joins put pages in one piece: however a piece is divided, a join crosses the divide.
-  claim every group: Set<Int> {
+  claim every group: List<Int> {
     if every join in @joins { not crosses(join, group) } { divides_no_piece(@places, group) }
   }
 
@@ -38,11 +38,11 @@ spec fn is_kept(places: [Place], pair: Match) -> Bool {
 }
 
 // One of the match's pages is in the group, and the other isn't.
-pub spec fn crosses(pair: Match, group: Set<Int>) -> Bool {
+pub spec fn crosses(pair: Match, group: [Int]) -> Bool {
   group.has(pair.first) != group.has(pair.second)
 }
 
-pub spec fn divides_no_piece(places: [Place], group: Set<Int>) -> Bool {
+pub spec fn divides_no_piece(places: [Place], group: [Int]) -> Bool {
   every one in 0..places.size {
     every other in 0..places.size {
       if places[one].piece == places[other].piece { group.has(one) == group.has(other) }
@@ -51,7 +51,7 @@ pub spec fn divides_no_piece(places: [Place], group: Set<Int>) -> Bool {
 }
 
 spec fn is_held_together(places: [Place], matches: [Match]) -> Bool {
-  every group: Set<Int> {
+  every group: List<Int> {
     if every pair in matches { not (is_kept(places, pair) and crosses(pair, group)) } {
       divides_no_piece(places, group)
     }
@@ -283,6 +283,19 @@ pub fn Layout.new(pages: [Page], matches: [Match]) -> Layout {
   }
 
   Layout { places, joins, rejections }
+}
+
+// A page that has no join shares its piece with no other.
+pub proof fn unjoined_page_is_alone(layout: Layout, page: Int) {
+  require 0 <= page < layout.places.size
+  require every join in layout.joins { join.first != page and join.second != page }
+  claim every other, place in layout.places {
+    other == page or place.piece != layout.places[page].piece
+  }
+
+  spec group: List<Int> = [page]
+  prove every other: Int { group.has(other) == (other == page) }
+  prove divides_no_piece(layout.places, group)
 }
 
 // One step of a walk from page to page, along a join in either direction.

@@ -34,6 +34,13 @@ pub fn Agreement.is_mostly_different(self) -> Bool { @different > @same }
 
 // Returns the part of the first page that the second one covers too.
 pub fn overlap(first: Page, second: Page, offset: Point) -> Rect {
+  claim every x: Int {
+    every y: Int {
+      result.has_cell(x, y)
+        == (first.body.has_cell(x, y) and second.body.has_cell(x - offset.x, y - offset.y))
+    }
+  }
+
   first.body.intersection(second.body.moved(offset))
 }
 
@@ -133,9 +140,16 @@ fn evidence_of(votes: [Vote]) -> Int {
   evidence
 }
 
+spec fn has_landmarks(landmarks_by_page: [List<Landmark>], page: Int) -> Bool {
+  0 <= page < landmarks_by_page.size and landmarks_by_page[page].size > 0
+}
+
 // Returns each offset at which two pages share enough landmarks, whatever lies between those.
 pub fn candidates(landmarks_by_page: [List<Landmark>], min_evidence: Int) -> List<Match> {
   claim every found in result { found.evidence >= min_evidence }
+  claim every found in result {
+    has_landmarks(landmarks_by_page, found.first) and has_landmarks(landmarks_by_page, found.second)
+  }
 
   var sightings = List<Sighting>()
   for page, found in landmarks_by_page {
@@ -145,12 +159,19 @@ pub fn candidates(landmarks_by_page: [List<Landmark>], min_evidence: Int) -> Lis
   }
 
   sightings.sort_by(sighting => sighting.key)
+  prove every sighting in sightings { has_landmarks(landmarks_by_page, sighting.page) }
 
   var matches = List<Match>()
   for first, found in landmarks_by_page {
     var votes = List<Vote>()
     for landmark in found {
+      invariant every vote in votes {
+        has_landmarks(landmarks_by_page, vote.page) and found.size > 0
+      }
+
       for other in rare_sightings(sightings, landmark.key) {
+        invariant every vote in votes { has_landmarks(landmarks_by_page, vote.page) }
+
         if other.page > first {
           votes.push(Vote { page: other.page, offset: landmark.at.minus(other.at), landmark })
         }
@@ -171,6 +192,8 @@ pub fn candidates(landmarks_by_page: [List<Landmark>], min_evidence: Int) -> Lis
 
 // Looks a landmark up in sightings that are sorted by key. A commonplace one gives nothing.
 fn rare_sightings(sightings: [Sighting], key: u64) -> [Sighting] {
+  claim every sighting in result { sightings.has(sighting) }
+
   start = sightings.partition_point(sighting => sighting.key < key)
   nearest = sightings[start..].first_items(max_pages_per_landmark + 1)
   count = nearest.partition_point(sighting => sighting.key == key)
@@ -197,9 +220,21 @@ fn overlap_agrees(first: Page, second: Page, offset: Point, first_landmarks: [La
   not numbers.is_mostly_different() and compare(first, second, offset, area).is_close()
 }
 
+// Neither page is featureless, and four fifths of the ink agrees where they overlap.
+pub spec fn Match.is_convincing(self, pages: [Page]) -> Bool {
+  first = pages.get(@first) else return false
+  second = pages.get(@second) else return false
+  not landmarks.is_featureless(first)
+    and not landmarks.is_featureless(second)
+    and if overlap(first, second, @offset) returns area {
+      shared_ink(first, second, @offset, area) >= 4 * differences(first, second, @offset, area)
+    }
+}
+
 // Returns the convincing matches.
 pub fn find(pages: [Page], min_evidence: Int = default_min_evidence) -> List<Match> {
   claim every found in result { found.evidence >= min_evidence }
+  claim every found in result { found.is_convincing(pages) }
 
   by_page = pages.map(page => landmarks.find(page))
   candidates(by_page, min_evidence).filter(pair => {

@@ -14,7 +14,8 @@ pub table Kind | evidence: Int {
 
 // Landmarks that look alike have the same key. `at` is the leftmost character, on its own page.
 // One spot may be listed several times, under keys that take in more and more of its surroundings.
-pub data Landmark { key: u64, kind: Kind, at: Point, width: Int }
+// A bend is a corner that isn't a junction.
+pub data Landmark { key: u64, kind: Kind, at: Point, width: Int, is_bend: Bool = false }
 
 pub fn Landmark.is_number(self) -> Bool { @kind is :number | :short_number }
 
@@ -204,7 +205,13 @@ fn find_corners(drawing: Page) -> List<Landmark> {
       if drawing.at(at) == blank { continue }
       patch = patch_at(drawing, at)
       if is_corner(patch) {
-        corners.push(Landmark { key: key_of(patch), kind: :corner, at, width: 1 })
+        corners.push(Landmark {
+          key: key_of(patch),
+          kind: :corner,
+          at,
+          width: 1,
+          is_bend: not is_junction(patch),
+        })
       }
     }
   }
@@ -242,7 +249,7 @@ pub fn find(page: Page) -> List<Landmark> {
   var found = labels + corners
   for row in once_only(labels).chunks_by(label => label.at.y) { add_chains(edit found, row) }
 
-  var junctions = corners.filter(corner => is_junction(patch_at(drawing, corner.at)))
+  var junctions = corners.filter(corner => not corner.is_bend)
   for row in junctions.chunks_by(corner => corner.at.y) { add_chains(edit found, row) }
   junctions.sort_by_int(corner => corner.at.x)
   prove if is_featureless(page) { found.is_empty() and junctions.is_empty() }

@@ -12,6 +12,9 @@ const max_pages_per_landmark = 32
 // Corners that are closer together than this count once, so a small symbol can't join pages.
 const min_corner_gap = 3
 
+// The steps and dashes of a slanted line stray up to this many cells from a true straight one.
+const max_stray = 2
+
 // `offset` is where the second page's top left character would be on the first page.
 pub data Match { first: Int, second: Int, offset: Point, evidence: Int }
 
@@ -140,6 +143,23 @@ fn evidence_of(votes: [Vote]) -> Int {
   evidence
 }
 
+fn farthest_from(start: Point, spots: [Point]) -> Point {
+  spots.max_by(spot => (spot.x - start.x).abs() + (spot.y - start.y).abs())
+    else panic("there's a spot")
+}
+
+// Where the dashes of a slanted line meet its steps, they make bends of many shapes.
+fn is_one_straight_line(votes: [Vote]) -> Bool {
+  if not votes.all(vote => vote.landmark.is_bend) { return false }
+  spots = votes.map(vote => vote.landmark.at)
+  start = farthest_from(spots[0], spots)
+  along = farthest_from(start, spots).minus(start)
+  spots.all(spot => {
+    step = spot.minus(start)
+    (step.x * along.y - step.y * along.x).abs() <= max_stray * max(along.x.abs(), along.y.abs())
+  })
+}
+
 spec fn has_landmarks(landmarks_by_page: [List<Landmark>], page: Int) -> Bool {
   0 <= page < landmarks_by_page.size and landmarks_by_page[page].size > 0
 }
@@ -181,7 +201,7 @@ pub fn candidates(landmarks_by_page: [List<Landmark>], min_evidence: Int) -> Lis
     votes.sort_by(vote => (vote.page, vote.offset.y, vote.offset.x))
     for group in votes.chunks_by(vote => (vote.page, vote.offset)) {
       evidence = evidence_of(group)
-      if evidence >= min_evidence {
+      if evidence >= min_evidence and not is_one_straight_line(group) {
         matches.push(Match { first, second: group[0].page, offset: group[0].offset, evidence })
       }
     }

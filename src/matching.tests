@@ -59,6 +59,51 @@ test "blank space or a straight line never joins pages" (
   expect not joins_on_a_line(Point { x: across, y: down }, thickness, ink, Point { x, y })
 }
 
+// Draws a thin line along which a pattern repeats.
+fn patterned_line(direction: Point, pattern: [Char]) -> Page {
+  var map = page_of("map", List.filled(30, " ".repeat(50)))
+  steps = max(max(direction.x.abs(), direction.y.abs()), 1)
+  for i in -25..25 {
+    at = Point {
+      x: 25 + (i * direction.x).floor_div(steps),
+      y: 15 + (i * direction.y).floor_div(steps),
+    }
+
+    if map.body.has(at) { map.rows[at.y][at.x] = pattern[i.floor_mod(pattern.size)] }
+  }
+
+  map
+}
+
+test "a dashed or dotted straight line never joins pages" (
+  across: Slope,
+  down: Slope,
+  x: Shift,
+  y: Shift,
+) {
+  map = patterned_line(
+    Point { x: across, y: down },
+    each("-- ", "--- ", "-.", "-.-. ", "==+", "--.--  ").char_list(),
+  )
+  expect find([cut(map, 0, 0, 38, 18), cut(map, x, y, 38, 18)], min_evidence: 4).is_empty()
+}
+
+test "the bends in a slanted, patterned line don't join pages" {
+  page = cut(patterned_line(Point { x: -11, y: 1 }, "==+".char_list()), 0, 0, 38, 18)
+  expect find([page, page], min_evidence: 4).is_empty()
+}
+
+test "bends that aren't in line join pages, and so do junctions that are" {
+  lines: List<Text> = if each(true, false) {
+    ["", " +--------+ ", " |        | ", " |        | ", " |        | ", " +--------+ ", ""]
+  } else {
+    ["   |       |        ", "---+---+---+---*----", "       |   |   |    "]
+  }
+
+  pages = [page_of("a", lines), page_of("b", lines.map(line => "   {line}"))]
+  expect find(pages, min_evidence: 4).map(found => found.offset) == [Point { x: -3, y: 0 }]
+}
+
 test "the uneven steps of a thick, slanted line don't join pages" {
   expect not joins_on_a_line(Point { x: -3, y: -10 }, 4, "#", Point { x: 0, y: 0 })
 }

@@ -88,6 +88,23 @@ test "a disagreement, a hole and a stray page are marked and listed" with scenar
   })
 }
 
+test "a loop that doesn't close is listed, and the exit code says so" with scenarios {
+  with_tool(() => {
+    // The last page has lost a line, between the parts that it shares with its two neighbors.
+    map = survey.parcel_map(1, 96, 32)
+    var torn = body_lines(cut(map, 40, 0, 56, 32))
+    _ = torn.remove(16)
+    write_file("loop/a", file_text(body_lines(cut(map, 0, 0, 56, 16))))
+    write_file("loop/b", file_text(body_lines(cut(map, 0, 10, 36, 12))))
+    write_file("loop/c", file_text(body_lines(cut(map, 0, 17, 56, 15))))
+    write_file("loop/d", file_text(torn))
+    expect run_command("loop -o o").exit_code == 1
+    expect (scenarios.read_file("o/problems.txt") else "").contains(
+      "the loop loop/b -> loop/a -> loop/d -> loop/c -> loop/b is off by 1 line and 0 columns\n"
+    )
+  })
+}
+
 test "--margins strips every page, and the index says what went" with scenarios {
   with_tool(() => {
     write_file("in/west", "Monday\n{west}")

@@ -23,3 +23,31 @@ test "control characters are refused" {
   control = each("\u{8}", "\u{1b}", "\r", "\u{0}")
   expect parse_file("p", "a\nb{control}c") fails ControlCharacter { page: "p", line: 2 }
 }
+
+table Key | text: Str {
+  letter  | "a"
+  corner  | "┌"
+  wide    | "地"
+  space   | " "
+  tab     | "\t"
+}
+
+test "each character is read into the line and column that it's printed at" (
+  lines: List<List<Key>>,
+) {
+  ending = each("\n", "\r\n")
+  text = lines.map(line => line.map(key => "{key.text}").join("") + ending).join("")
+  [page] = parse_file("p", text) else panic("there's no form feed")
+  var widest = 0
+  for y, line in lines {
+    var x = 0
+    for key in line {
+      expect "{page.at(Point { x, y })}" == if key is :tab { " " } else { key.text }
+      x = if key is :tab { x / 8 * 8 + 8 } else { x + 1 }
+    }
+
+    widest = max(widest, x)
+  }
+
+  expect page.body == Rect { left: 0, top: 0, right: widest, bottom: lines.size }
+}

@@ -1,5 +1,8 @@
+import random
+import ./geometry { Point }
 import ./margin_search
-import ./survey { page_of }
+import ./printout { Page }
+import ./survey { body_lines, overprint, page_of, printed_map }
 
 // There are few kinds of line, so that generated pages often repeat and overlap each other.
 table Line | text: Str {
@@ -20,4 +23,49 @@ test "any pages give a report that has each page once" (drawn: List<List<Line>>)
   names = joined.pieces.flat_map(piece => piece.sheets.map(sheet => sheet.page.name))
   expect names.sorted() == pages.map(page => page.name).sorted()
   expect Report.of(joined).files.size == joined.pieces.size + 2
+}
+
+type Small = Int where 0 <= it <= 5
+type Column = Int where 0 <= it < 52
+type Row = Int where 0 <= it < 12
+type Damage = smudge(Small, Column, Row) | lost_line(Small, Row) | reprint(Small) | missing(Small)
+type Damages = List<Damage> where it.size <= 4
+
+fn damaged(take pages: List<Page>, damages: [Damage]) -> List<Page> {
+  for damage in damages {
+    match damage {
+      :smudge(page, x, y) => overprint(edit pages[page % pages.size], Point { x, y }, "####")
+      :lost_line(page, y) => {
+        edit printed = pages[page % pages.size]
+        _ = printed.rows.remove(y)
+        printed.body.bottom -= 1
+      }
+      :reprint(page) => pages.push(pages[page % pages.size])
+      :missing(page) => _ = pages.remove(page % pages.size)
+    }
+  }
+
+  pages
+}
+
+// Returns the texts of map.txt and the separate pieces, and the summary.
+fn maps_of(take pages: List<Page>) -> (List<Text>, Text) {
+  margin_search.strip_repeated(edit pages)
+  made = Report.of(atlas.join(pages))
+  (made.files[..made.files.size - 2].map(file => file.text), made.summary)
+}
+
+test "names and order change no map, from detecting the margins to drawing it" (
+  seed: u16,
+  damages: Damages,
+) {
+  framed = printed_map(seed, 3, 2).1.map(page => {
+    page_of(page.name, ["LAND REGISTRY".pad_end(58)] + body_lines(page).map(line => "I{line}I"))
+  })
+
+  pages = damaged(framed, damages)
+  var shuffled = pages, rng = random.new(seed)
+  rng.shuffle(edit shuffled)
+  for index, edit page in shuffled { page.name = "{index}" }
+  expect maps_of(shuffled) == maps_of(pages)
 }

@@ -1,12 +1,15 @@
 #!/usr/bin/env python3
 # Joins 2,500 shuffled, framed pages with the built program, $PROGRAM. One page is missing, and some
 # have a misprint. The whole map and every listed disagreement are compared with what was printed.
+# The pages are 80 by 40, unless the arguments give WIDTH HEIGHT STEP_X STEP_Y.
 import os
 import random
 import re
 import subprocess
+import sys
 
-PAGES_EACH_WAY, WIDTH, HEIGHT, STEP_X, STEP_Y = 50, 80, 40, 60, 32
+PAGES_EACH_WAY = 50
+WIDTH, HEIGHT, STEP_X, STEP_Y = map(int, sys.argv[1:] or (80, 40, 60, 32))
 MISSING = (7 * STEP_X, 9 * STEP_Y)
 rng = random.Random(1)
 

@@ -183,6 +183,10 @@ pub fn candidates(landmarks_by_page: [List<Landmark>], min_evidence: Int) -> Lis
 
   var matches = List<Match>()
   for first, found in landmarks_by_page {
+    invariant every pair in matches {
+      has_landmarks(landmarks_by_page, pair.first) and has_landmarks(landmarks_by_page, pair.second)
+    }
+
     var votes = List<Vote>()
     for landmark in found {
       invariant every vote in votes {
@@ -199,7 +203,17 @@ pub fn candidates(landmarks_by_page: [List<Landmark>], min_evidence: Int) -> Lis
     }
 
     votes.sort_by(vote => (vote.page, vote.offset.y, vote.offset.x))
+    prove every vote in votes {
+      has_landmarks(landmarks_by_page, vote.page) and found.size > 0
+    }
+
     for group in votes.chunks_by(vote => (vote.page, vote.offset)) {
+      invariant every pair in matches {
+        has_landmarks(landmarks_by_page, pair.first)
+          and has_landmarks(landmarks_by_page, pair.second)
+      }
+
+      prove votes.has(group[0])
       evidence = evidence_of(group)
       if evidence >= min_evidence and not is_one_straight_line(group) {
         matches.push(Match { first, second: group[0].page, offset: group[0].offset, evidence })

@@ -138,7 +138,6 @@ pub fn join(take pages: List<Page>, min_evidence: Int = matching.default_min_evi
   var pieces = groups.map(members => Piece.of(members, pages, layout.places))
   spec unsorted = pieces
   prove unsorted.map(piece => piece.members) == groups
-  prove every page in 0..pages.size { unsorted.count(piece => piece.members.has(page)) == 1 }
   pieces.sort_by(piece => (-piece.sheets.size, -piece.width * piece.height))
   prove is_permutation(pieces, unsorted)
   prove every piece in pieces { is_alone_if_featureless(piece) } by {

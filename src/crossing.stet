@@ -212,7 +212,6 @@ fn count_faults(pages: [Page], band: Band, pair: Match, area: Rect) -> Int {
   usual = band.usual[skipped.x + skipped.y..]
   differences = List.filled_by(own.size, i => own[i] == usual[i] and own[i] != seen[i])
   runs = differences.chunks_by(differs => differs)
-  prove every run in runs { differences.has(run[0]) }
   runs.sum(run => if run[0] { run.size.ceil_div(max_misprint) } else { 0 })
 }
 

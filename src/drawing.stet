@@ -50,8 +50,6 @@ pub fn Marks.not_on(pages: [Page]) -> Marks {
 
   var used = Set<Char>()
   for index, page in pages {
-    invariant every earlier in pages[..index] { are_all_in(earlier.rows, used) }
-
     for y, row in page.rows {
       invariant every earlier in pages[..index] { are_all_in(earlier.rows, used) }
       invariant are_all_in(page.rows[..y], used)
@@ -119,7 +117,6 @@ fn draw_row(piece: Piece, y: Int, marks: Marks) -> (List<Cell>, List<Char>) {
     :disputed => marks.dispute
   })
 
-  prove every x in 0..piece.width { chars[x] == shown_at(piece.sheets, x, y, marks) }
   (cells, chars)
 }
 
@@ -193,9 +190,6 @@ fn disputes_in(cells: [Cell], y: Int, sheets: [Sheet]) -> List<Dispute> {
   var disputes = List<Dispute>()
   for x, cell in cells {
     invariant every dispute in disputes { dispute.is_true_of(sheets) and dispute.run.top == y }
-    invariant every done in 0..x {
-      if cells[done] is :disputed { disputes.any(dispute => dispute.run.has_cell(done, y)) }
-    }
 
     if cell is not :disputed { continue }
     sources = sources_at(sheets, x, y)
@@ -220,13 +214,8 @@ fn uncovered_in(cells: [Cell], y: Int) -> List<Rect> {
 
   var runs = List<Rect>()
   for x, cell in cells {
-    invariant runs.is_empty() == not cells[..x].has(:hole)
     invariant every run in runs {
       run.left < run.right and run.top == y and run.bottom == y + 1
-    }
-
-    invariant every done in 0..x {
-      if cells[done] is :hole { runs.any(run => run.has_cell(done, y)) }
     }
 
     if cell is not :hole { continue }

@@ -82,13 +82,8 @@ fn lift_labels(page: Page) -> (List<Landmark>, Page) {
 
   var labels = List<Landmark>(), drawing = page
   for y in page.body.top..page.body.bottom {
-    invariant if has_no_writing(page) { labels.is_empty() and drawing == page }
-
     var x = page.body.left
     while x < page.body.right {
-      invariant x >= page.body.left
-      invariant if has_no_writing(page) { labels.is_empty() and drawing == page }
-
       at = Point { x, y }
       if not is_alphanumeric(page.at(at)) {
         x += 1

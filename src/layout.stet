@@ -127,7 +127,6 @@ fn merge(
 
   moved = replace(edit members[moving], [])
   for index, page in moved {
-    invariant places.size == old places.size
     invariant every each, was in old places {
       if moved[..index].has(each) {
         is_moved(was, places[each], staying, shift)
@@ -157,7 +156,7 @@ fn assemble(
   var places = List.filled_by(page_count, page => Place { piece: page, at: origin })
   var members: List<List<Int>> = List.filled_by(page_count, page => [page])
   for pair in matches {
-    invariant places.size == page_count and lists_members(places, members)
+    // Pieces only merge across a match, and a match that's kept stays so, as a piece moves whole.
     invariant is_held_together(places, matches)
 
     var staying = places[pair.first].piece, moving = places[pair.second].piece
@@ -171,7 +170,6 @@ fn assemble(
     if is_refused(places, members[staying], members[moving], shift) { continue }
     spec before = places
     merge(edit places, edit members, staying, moving, shift)
-    prove is_kept(places, pair)
     prove every each in matches {
       if is_kept(before, each) { is_kept(places, each) }
     }
@@ -295,7 +293,6 @@ pub proof fn unjoined_page_is_alone(layout: Layout, page: Int) {
 
   spec group: List<Int> = [page]
   prove every other: Int { group.has(other) == (other == page) }
-  prove divides_no_piece(layout.places, group)
 }
 
 // One step of a walk from page to page, along a join in either direction.

@@ -56,8 +56,6 @@ fn blank_depth(page: Page, side: Side) -> Size {
 
   var depth = 0
   while not page.body.line(side, depth).is_empty() and is_blank(page, page.body.line(side, depth)) {
-    invariant depth >= 0 and is_blank_to(page, side, depth)
-
     depth += 1
   }
 
@@ -169,9 +167,6 @@ fn has_margin(page: Page, side: Side, margin: [Repeat]) -> Bool {
   is_faint = margin.all(line => line.look is :empty | :varying)
   var lines = Agreement {}
   for depth, line in margin {
-    invariant lines.same >= 0
-    invariant if has_all_lines(page, side, margin) { lines.different == 0 }
-
     if not line.has_ink() or (line.look == :empty and not is_faint) { continue }
     if has_line(page, side, depth, line) { lines.same += 1 } else { lines.different += 1 }
   }
@@ -287,8 +282,8 @@ fn band_at(pages: [Page], found: Findings, side: Side, repeats: [Repeat], depth:
 // depth where the map begins on a page that lacks some of them.
 data Limits { least: Int, most: Int, by_page: Map<Int, Size> }
 
-// A neighbor reaches across the page's line, and the line is like the one that most pages have.
-spec fn is_heard(pages: [Page], side: Side, depth: Int, repeat: Repeat, page: Int) -> Bool {
+// Most pages repeat a line with ink at this depth, and this page's line is like it.
+spec fn has_repeat(pages: [Page], side: Side, depth: Int, repeat: Repeat, page: Int) -> Bool {
   repeat.has_ink()
     and 0 <= page < pages.size
     and if has_line(pages[page], side, depth, repeat) returns is_alike { is_alike }
@@ -297,7 +292,7 @@ spec fn is_heard(pages: [Page], side: Side, depth: Int, repeat: Repeat, page: In
 // No neighbor differs from any page's line, and one shows it on a page that has the repeated line.
 spec fn is_shown_as_map(pages: [Page], band: Band, side: Side, depth: Int, repeat: Repeat) -> Bool {
   (every each in band.crossings { each.differences(pages) == 0 }) and any each in band.crossings {
-    each.shows_the_line(pages) and is_heard(pages, side, depth, repeat, each.pair.first)
+    each.shows_the_line(pages) and has_repeat(pages, side, depth, repeat, each.pair.first)
   }
 }
 
@@ -333,7 +328,7 @@ spec fn is_shown_as_margin(
     })
     and if band_at(pages, found, side, repeats, depth) returns band {
       any each in band.crossings {
-        is_heard(pages, side, depth, repeats[depth], each.pair.first)
+        has_repeat(pages, side, depth, repeats[depth], each.pair.first)
       }
     }
 }
@@ -368,13 +363,14 @@ fn verdict_on(
   claim if is_shown_as_map(pages, band, side, depth, repeat) { result is :map }
   claim if every each in band.crossings { each.shows_other_map(pages) } {
     result is :margin | :unknown
-      and (result is :margin
-        or not any each in band.crossings { is_heard(pages, side, depth, repeat, each.pair.first) })
+      and (result is :margin or not any each in band.crossings {
+        has_repeat(pages, side, depth, repeat, each.pair.first)
+      })
   }
 
   heard = testimonies.filter(testimony => has_line(pages[testimony.page], side, depth, repeat))
   prove every each in band.crossings {
-    if is_heard(pages, side, depth, repeat, each.pair.first) {
+    if has_repeat(pages, side, depth, repeat, each.pair.first) {
       heard.any(testimony => testimony.page == each.pair.first)
     }
   }
@@ -403,12 +399,6 @@ fn note_own_map(
   }
 
   for index, testimony in testimonies {
-    invariant every page, limit in old by_page { by_page.get(page) == limit }
-    invariant every page, limit in by_page {
-      (old by_page).get(page) == limit
-        or (limit == depth and testimonies.any(each => each.shows_map()))
-    }
-
     invariant every earlier in testimonies[..index] {
       if is_own_map(pages, band, earlier.page) { by_page.has(earlier.page) }
     }
@@ -432,7 +422,6 @@ fn depth_limits(pages: [Page], found: Findings, side: Side, repeats: [Repeat]) -
 
   var limits = Limits { least: 0, most: repeats.size, by_page: Map() }
   for depth, repeat in repeats {
-    invariant 0 <= limits.least <= limits.most <= repeats.size and limits.least <= depth
     invariant every _, limit in limits.by_page { limit < depth }
     invariant every done in 0..depth {
       if band_at(pages, found, side, repeats, done) returns band {
@@ -456,13 +445,6 @@ fn depth_limits(pages: [Page], found: Findings, side: Side, repeats: [Repeat]) -
     testimonies = crossing.testimonies(pages, found.known, band)
     note_own_map(edit limits.by_page, pages, band, testimonies, depth)
     prove if is_unconfirmed(pages, band, repeat) { not testimonies.any(each => each.shows_map()) }
-    prove if is_unconfirmed(pages, band, repeat) and repeat.look is :varying {
-      band.crossings.all(each => each.shows_other_map(pages))
-    }
-
-    prove if is_unconfirmed(pages, band, repeat) and repeat.look is :varying {
-      testimonies.size > 0 and testimonies.all(each => each.contradicts())
-    }
 
     // A line that varies is only stripped along with a repeated one further in.
     if repeat.look is :varying {
@@ -614,12 +596,7 @@ fn has_padding(pages: [Page], neighbors: [Match], side: Side, is_printed: Bool) 
   if not is_most(blanks.count(each => each), pages.size) { return false }
 
   var agreement = Agreement {}, is_crossed = false
-  for index, pair in neighbors {
-    invariant if agree_at_edge(pages, neighbors, side) { agreement.different == 0 }
-    invariant every earlier in neighbors[..index] {
-      is_crossed or (are_level(pages, side, earlier) returns _ and are_level(pages, side, earlier))
-    }
-
+  for pair in neighbors {
     if are_level(pages, side, pair) { continue }
     is_crossed = true
     area = edge_crossing(pages, side, pair).area
@@ -675,9 +652,6 @@ fn strip_padding(edit pages: [Page], neighbors: [Match], side: Side, is_printed:
   claim if agree_at_edge(old pages, neighbors, side) { identical(pages, old pages) }
 
   while has_padding(pages, neighbors, side, is_printed) {
-    invariant are_cut_from(pages, old pages)
-    invariant if agree_at_edge(old pages, neighbors, side) { identical(pages, old pages) }
-
     strip_specks(edit pages, neighbors, side)
   }
 }
@@ -784,15 +758,11 @@ pub fn strip_repeated(edit pages: List<Page>, min_evidence: Int = matching.defau
 
   var printed_sides = Set<Side>()
   for side in Side.all {
-    invariant are_cut_from(pages, old pages)
-
     depth = strip_printed(edit pages, found, side, repeats_on(pages, side, max_varying))
     if depth > 0 { printed_sides.add(side) }
   }
 
   for side in Side.all {
-    invariant are_cut_from(pages, old pages)
-
     strip_padding(edit pages, neighbors, side, printed_sides.has(side))
   }
 }

@@ -41,7 +41,6 @@ pub fn strip_side(edit page: Page, side: Side, count: Size) {
 
   // A header may have been wider than the map.
   widest = page.rows[page.body.top..page.body.bottom].map(row => row.size).max() else 0
-  prove every y in page.body.top..page.body.bottom { page.rows[y].size <= widest }
   page.body = page.body.without(:right, max(page.body.right - widest, 0))
 }
 

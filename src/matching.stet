@@ -94,11 +94,6 @@ pub fn compare(first: Page, second: Page, offset: Point, area: Rect) -> Agreemen
       range_list(area.left, area.right).count(x => differs_at(first, second, offset, x, done))
     })
 
-    invariant agreement.same == range_list(area.top, y).sum(done => {
-      range_list(area.left, area.right).count(x => shares_ink_at(first, second, offset, x, done))
-    })
-
-    invariant agreement.same >= 0 and agreement.different >= 0
     invariant agreement.same + agreement.different
       <= max(y - area.top, 0) * max(area.right - area.left, 0)
 
@@ -194,8 +189,6 @@ pub fn candidates(landmarks_by_page: [List<Landmark>], min_evidence: Int) -> Lis
       }
 
       for other in rare_sightings(sightings, landmark.key) {
-        invariant every vote in votes { has_landmarks(landmarks_by_page, vote.page) }
-
         if other.page > first {
           votes.push(Vote { page: other.page, offset: landmark.at.minus(other.at), landmark })
         }
@@ -208,12 +201,6 @@ pub fn candidates(landmarks_by_page: [List<Landmark>], min_evidence: Int) -> Lis
     }
 
     for group in votes.chunks_by(vote => (vote.page, vote.offset)) {
-      invariant every pair in matches {
-        has_landmarks(landmarks_by_page, pair.first)
-          and has_landmarks(landmarks_by_page, pair.second)
-      }
-
-      prove votes.has(group[0])
       evidence = evidence_of(group)
       if evidence >= min_evidence and not is_one_straight_line(group) {
         matches.push(Match { first, second: group[0].page, offset: group[0].offset, evidence })

@@ -79,8 +79,6 @@ pub fn Page.chars_in(self, area: Rect) -> List<Char> {
 
   var chars = List<Char>()
   for y in area.top..area.bottom {
-    invariant chars == range_list(area.top, y).flat_map(done => @row_in(area, done))
-
     spec above = chars
     for x in area.left..area.right {
       invariant chars == above + range_list(area.left, x).map(done => @printed(done, y))

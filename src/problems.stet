@@ -69,7 +69,6 @@ fn describe_source(sheet: Sheet, run: Rect) -> Text {
 
   on_page = run.moved(origin.minus(sheet.at))
   chars = sheet.page.chars_in(on_page)
-  prove chars == sheet.page.row_in(on_page, on_page.top)
   prove chars == range_list(run.left, run.right).map(x => sheet.printed(x, run.top))
   "\n    \"{text_of(chars)}\" in {sheet.page.name} {position(on_page)}"
 }
@@ -79,11 +78,8 @@ fn describe_dispute(file: Str, piece: Piece, dispute: Dispute) -> Text {
   claim result.bytes == dispute_entry(file, piece.sheets, dispute.run)
 
   run = dispute.run
-  prove dispute.sources == drawing.covering(piece.sheets, run.left, run.top)
-  prove every source in dispute.sources { 0 <= source < piece.sheets.size }
   spec sources = dispute.sources.map(source => piece.sheets[source])
   proof picks_the_covering(piece.sheets, run.left, run.top, piece.sheets.size)
-  prove sources == piece.sheets.filter(sheet => sheet.covers(run.left, run.top))
 
   var text = "{file} {position(run)}"
   spec heading = text.bytes
@@ -142,10 +138,6 @@ fn Problems.add_piece(edit self, number: Int, piece: Piece, drawn: Drawing) {
   file = file_of(number)
   entries = drawn.disputes.map(dispute => describe_dispute(file, piece, dispute))
   @disagreements.append(entries)
-  prove every i, dispute in drawn.disputes {
-    @disagreements[old @disagreements.size + i].bytes
-      == dispute_entry(file_name(number), piece.sheets, dispute.run)
-  }
 
   @holes.append(drawn.holes.map(hole => describe_hole(file, piece, hole)))
   if number > 0 {
@@ -197,15 +189,6 @@ pub fn Problems.of(joined: Atlas, drawings: [Drawing]) -> Problems {
 
   spec unused = found.unused_matches
   for number, piece in joined.pieces {
-    invariant found.unused_matches == unused
-    invariant every done in 0..number {
-      every dispute in drawings[done].disputes {
-        found.has_disagreement(
-          dispute_entry(file_name(done), joined.pieces[done].sheets, dispute.run)
-        )
-      }
-    }
-
     invariant (found.count() == 0)
       == (unused.size == 0 and number <= 1 and drawings[..number].all(drawn => is_flawless(drawn)))
 
@@ -234,11 +217,7 @@ fn section(title: Str, entries: [Text]) -> Text {
 
   if entries.is_empty() { return "{title}: none\n" }
   var text = "{title}\n"
-  for index, entry in entries {
-    invariant every earlier in entries[..index] { quotes(text, earlier) }
-
-    text.add("  {entry}\n")
-  }
+  for entry in entries { text.add("  {entry}\n") }
 
   text
 }
@@ -246,35 +225,19 @@ fn section(title: Str, entries: [Text]) -> Text {
 proof fn quotes_itself(text: [u8]) {
   about quotes(text, text)
   claim quotes(text, text)
-  prove appears_at(text, text, 0)
 }
 
 proof fn quotes_in_either(one: [u8], other: [u8], part: [u8]) {
   about quotes(one + other, part)
   claim if quotes(one, part) or quotes(other, part) { quotes(one + other, part) }
-
-  prove every at in 0..one.size + 1 {
-    if appears_at(one, part, at) { appears_at(one + other, part, at) }
-  }
-
-  prove every at in 0..other.size + 1 {
-    if appears_at(other, part, at) { appears_at(one + other, part, one.size + at) }
-  }
 }
 
 proof fn quotes_in_turn(text: [u8], entry: [u8], part: [u8]) {
   about quotes(text, entry), quotes(entry, part)
   claim if quotes(text, entry) and quotes(entry, part) { quotes(text, part) }
-
-  prove every outer in 0..text.size + 1 {
-    every inner in 0..entry.size + 1 {
-      if appears_at(text, entry, outer) and appears_at(entry, part, inner) {
-        appears_at(text, part, outer + inner)
-      }
-    }
-  }
 }
 
+// The text has `part` somewhere in it. Proofs only need the three lemmas above, so it's opaque.
 pub spec fn quotes(text: [u8], part: [u8]) -> Bool {
   opaque
   text.contains(part)

@@ -48,7 +48,6 @@ proof fn flawless_if_sound(drawn: Drawing, piece: Piece, marks: Marks) {
 
   if drawn.disputes.first() is some(dispute) {
     prove is_disputed(piece.sheets, dispute.run.left, dispute.run.top)
-    prove 0 <= dispute.run.left < piece.width and 0 <= dispute.run.top < piece.height
   }
 }
 

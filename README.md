@@ -30,13 +30,18 @@ them. `--out` names a new or empty folder, which gets these files:
 | problems.txt | Each disagreement, with what every page has there. Then the holes, the matches that weren't used (as in a loop that doesn't close) and the pages that stay separate. |
 
 It exits with 0 if there's nothing in problems.txt to look at, 1 if there is, 2 for bad options or
-input, and 3 if it can't save. 2,500 pages take a few seconds.
+input, and 3 if it can't save.
+
+The time grows with the size of the pages. On one core, 2,500 framed pages of 80 by 40 took about 5
+seconds and 220 MB, and as many of 132 by 60 took about 12 seconds and 600 MB. They took up to twice
+as long on a busy machine, and about half as long with `--margins`.
 
 ## Options
 
 `--min-evidence N` sets what two pages must share to be joined. It's 6 by default, and at least 4. A
 parcel number counts 4, or 2 if it has only one or two characters, and a word or a corner counts 1.
-Try 4 if the overlaps are thin and no number is used twice.
+Try 4 if the overlaps are thin and no number is used twice. Below 6, a slanted line that's drawn in
+digits and dashes can join pages, since a step such as `1-1` reads as a parcel number.
 
 `--margins TOP,RIGHT,BOTTOM,LEFT` strips that many lines and columns from every page, in place of
 detecting them. `--margins 0` strips nothing.
@@ -59,17 +64,51 @@ Where the pages can't settle it, detection is a guess, so look at the end of ind
 
 ## What's proved
 
-- Each row of a map is drawn with every page's characters at their positions relative to that page.
-  A cell is marked as a disagreement exactly when two pages differ there, and as a hole exactly when
-  none covers it.
-- Stripping a side of a page moves no character. A group's pages move to the map's corner together,
-  and none is cut off.
-- Joined pages are placed exactly as far apart as their match says, so the offsets of the joins add
-  up to nothing around every loop.
-- Every join is a match that scored at least the minimum evidence.
-- Blank space and level, upright or diagonal stripes are never taken for a corner.
+The numbers are those of the rules in NOTES.md. The proofs are about runs that finish, and they start
+from the pages as they were read. Reading the files into lines and columns is only tested.
 
-The rest is only tested: finding margins and labels, scoring matches, that a straight line of any
-slope joins nothing, that only joins put pages in one group, that names and order don't matter,
-passing the placed pages on to be drawn, the text of the files, and that saving is all or nothing
-and overwrites nothing.
+**Joins (1).** Only joins put pages in one group. Every join scored at least the minimum evidence,
+and four fifths of the ink agrees where its pages overlap. A page stays separate if its map has
+nothing but blanks and level, upright or diagonal lines that run right across it, and no letters or
+digits. Only tested: finding labels and corners, adding up the score, that pages which overlap do
+get joined, and that lines which are dashed, lettered or of another slope join nothing.
+
+**Positions (2).** Stripping moves no character. Each page is in exactly one group, and joined pages
+lie exactly as far apart as their match says. The text for map.txt and each separate-N.txt has every
+character of the group's stripped pages at that position, unless a disagreement is marked there.
+map.txt has the group with the most pages. All of index.txt is only tested.
+
+**Disagreements (3).** A spot is marked exactly when two pages differ there. problems.txt has an
+entry for it, with its place on the map and a line for every page that covers it: what the page has,
+its name, and the line and column on that page.
+
+**Loops (4).** The offsets of the joins add up to nothing around every loop. Each match that the
+layout is given is either a join or named in problems.txt. The reason that's given there, with the
+loop's pages and how far it's off, is only tested.
+
+**Holes (5).** A spot is marked as a hole exactly when no page covers it. Neither mark is a blank, or
+a character that's on any of the pages. Each such spot lies within a hole that's reported. How the
+spots are grouped into holes, and the text of their entries, are only tested.
+
+**Saving (7).** The program writes only by one call that saves a new folder, and never asks it to
+replace one. That a folder with anything in it is then refused, that saving is all or nothing, and
+that each text reaches its file are only tested. After a save, the exit code is 1 if there's a
+disagreement, a hole, an unused match or a second group, and otherwise 0.
+
+**Margins (8 and 9).** These are proved for each side, of the pages as they are at that side's turn:
+
+- A repeated line keeps its ink on every page if no neighbor differs from it where it reaches across,
+  and one shows more than four cells of it that aren't all blank. A page that has another line there
+  keeps it if its own neighbors show it in that way.
+- A repeated line is stripped, with the lines outside it, if neighbors reach across it and they all
+  show other map there and on those lines. Each has to differ in at least three cells, and either in
+  most of the cells or in all the ink. It's stripped from every page that has the margin's lines.
+- Padding is stripped last. None goes if the neighbors all agree with the pages' outermost lines, and
+  a line of it isn't taken from a page while a neighbor shows the same line with ink in it.
+
+These proofs take as given which lines are repeated, which pages are neighbors, and which cells they
+reach across. Finding those is only tested. So is all that lies between the two cases, such as
+misprints and neighbors that disagree with each other, as well as the guess, that padding does get
+stripped, and that `--margins` strips what it's told to.
+
+**Names and order (6).** That they don't change the map is only tested.

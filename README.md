@@ -64,8 +64,8 @@ Where the pages can't settle it, detection is a guess, so look at the end of ind
 
 ## What's proved
 
-The numbers are those of the rules in NOTES.md. The proofs are about runs that finish, and they start
-from the pages as they were read. Reading the files into lines and columns is only tested.
+The numbers are those of the rules in NOTES.md. The proofs are about runs that finish, and they
+start from the pages as they were read. Reading the files into lines and columns is only tested.
 
 **Joins (1).** Only joins put pages in one group. Every join scored at least the minimum evidence,
 and four fifths of the ink agrees where its pages overlap. A page stays separate if its map has
@@ -86,9 +86,9 @@ its name, and the line and column on that page.
 layout is given is either a join or named in problems.txt. The reason that's given there, with the
 loop's pages and how far it's off, is only tested.
 
-**Holes (5).** A spot is marked as a hole exactly when no page covers it. Neither mark is a blank, or
-a character that's on any of the pages. Each such spot lies within a hole that's reported. How the
-spots are grouped into holes, and the text of their entries, are only tested.
+**Holes (5).** A spot is marked as a hole exactly when no page covers it. Neither mark is a blank,
+or a character that's on any of the pages. Grouping those spots into holes, and listing the holes in
+problems.txt, are only tested.
 
 **Saving (7).** The program writes only by one call that saves a new folder, and never asks it to
 replace one. That a folder with anything in it is then refused, that saving is all or nothing, and
@@ -97,14 +97,15 @@ disagreement, a hole, an unused match or a second group, and otherwise 0.
 
 **Margins (8 and 9).** These are proved for each side, of the pages as they are at that side's turn:
 
-- A repeated line keeps its ink on every page if no neighbor differs from it where it reaches across,
-  and one shows more than four cells of it that aren't all blank. A page that has another line there
-  keeps it if its own neighbors show it in that way.
+- A repeated line keeps its ink on every page if no neighbor differs from it where it reaches
+  across, and one shows more than four cells of it that aren't all blank. A page that has another
+  line there keeps it if its own neighbors show it in that way.
 - A repeated line is stripped, with the lines outside it, if neighbors reach across it and they all
   show other map there and on those lines. Each has to differ in at least three cells, and either in
   most of the cells or in all the ink. It's stripped from every page that has the margin's lines.
-- Padding is stripped last. None goes if the neighbors all agree with the pages' outermost lines, and
-  a line of it isn't taken from a page while a neighbor shows the same line with ink in it.
+- Padding is stripped last. None goes if neighbors reach across the pages' outermost lines and all
+  agree with them, and a line of it isn't taken from a page while a neighbor shows the same line
+  with ink in it.
 
 These proofs take as given which lines are repeated, which pages are neighbors, and which cells they
 reach across. Finding those is only tested. So is all that lies between the two cases, such as

@@ -295,3 +295,15 @@ test "a misprint in an estate's last row of lots is a disagreement" with scenari
     expect result_file("problems.txt").contains("map.txt line 22, column 38\n")
   })
 }
+
+test "a form feed before each page doesn't keep its margins from being found" with scenarios {
+  with_tool(() => {
+    for i, lines in quarters(parcels) {
+      write_file("pages/{i}", "\u{c}" + file_text(framed(lines, "-".repeat(48))))
+    }
+
+    expect run_command("pages --out joined").stdout
+      == "8 pages in 5 pieces: 0 disagreements, 0 holes, 0 unused matches\n"
+    expect result_file("map.txt") == file_text(parcels)
+  })
+}

@@ -428,3 +428,22 @@ test "a neighbor with only blanks on a line doesn't outvote one that shows it" {
   expect bodies(stripped(printed)) == bodies(pages)
   expect bodies(stripped(printed.reversed())).reversed() == bodies(pages)
 }
+
+type Blanks = List<(Gap, Gap)> where it.size <= 12
+
+test "pages with nothing on them don't change what's stripped from the others" (
+  seed: u16,
+  across: Count,
+  down: Count,
+  style: Style,
+  indent: Gap,
+  blanks: Blanks,
+) {
+  printed = printed_map(seed, across, down).1.map(page => {
+    indented = page_of(page.name, body_lines(page).map(line => " ".repeat(indent) + line))
+    with_margins(indented, style)
+  })
+
+  unprinted = blanks.map(((width, height)) => page_of("b", List.filled(height, " ".repeat(width))))
+  expect bodies(stripped(printed + unprinted)[..printed.size]) == bodies(stripped(printed))
+}

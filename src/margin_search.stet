@@ -31,6 +31,11 @@ fn Repeat.has_ink(self) -> Bool { @look != :varying and @chars.any(char => char 
 
 fn is_most(count: Int, total: Int) -> Bool { count >= 2 and 2 * count > total }
 
+// Only these pages have a say in what most pages have. A stray form feed makes an empty one.
+fn with_ink(pages: [Page]) -> List<Int> {
+  List.filled_by(pages.size, page => page).filter(page => pages[page].has_ink())
+}
+
 fn is_blank(page: Page, area: Rect) -> Bool {
   claim every y in area.top..area.bottom {
     every x in area.left..area.right {
@@ -128,12 +133,13 @@ fn consensus(unsorted: [List<Char>]) -> List<Char> {
 // Returns the repeated lines of one side, from the outside in. It goes on past one run of up to
 // `max_gap` lines that vary.
 fn repeats_on(pages: [Page], side: Side, max_gap: Int) -> List<Repeat> {
+  inked = with_ink(pages)
   var repeats = List<Repeat>(), end = 0, allowed_gap = max_gap
   while repeats.size - end <= allowed_gap {
-    lines = pages.map(page => page.chars_in(line_at(page, side, repeats.size)))
+    lines = inked.map(page => pages[page].chars_in(line_at(pages[page], side, repeats.size)))
     chars = consensus(lines)
     alike = lines.filter(line => are_alike(line, chars))
-    is_repeated = is_most(alike.size, pages.size)
+    is_repeated = is_most(alike.size, inked.size)
     repeats.push(Repeat {
       chars,
       look: if is_repeated { usual_look(alike, side) } else { :varying },
@@ -591,9 +597,12 @@ spec fn has_map_at_edge(pages: [Page], neighbors: [Match], side: Side, page: Int
 fn has_padding(pages: [Page], neighbors: [Match], side: Side, is_printed: Bool) -> Bool {
   claim if agree_at_edge(pages, neighbors, side) { not result }
 
-  lines = pages.map(page => page.body.line(side, 0))
-  blanks = List.filled_by(pages.size, i => not lines[i].is_empty() and is_blank(pages[i], lines[i]))
-  if not is_most(blanks.count(each => each), pages.size) { return false }
+  blanks = with_ink(pages).map(page => {
+    line = pages[page].body.line(side, 0)
+    not line.is_empty() and is_blank(pages[page], line)
+  })
+
+  if not is_most(blanks.count(each => each), blanks.size) { return false }
 
   var agreement = Agreement {}, is_crossed = false
   for pair in neighbors {

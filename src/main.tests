@@ -307,3 +307,39 @@ test "a form feed before each page doesn't keep its margins from being found" wi
     expect result_file("map.txt") == file_text(parcels)
   })
 }
+
+test "a page that was printed twice keeps the part that its neighbor lacks" with scenarios {
+  with_tool(() => {
+    map = body_lines(survey.parcel_map(3, 96, 20))
+    pages = [0, 0, 40][..].map(x => {
+      framed(body_lines(cut(page_of("map", map), x, 0, 56, 20)), "-".repeat(58))
+    })
+
+    expect_joined(pages, "2,1,1,1", map, 0, "3 pages in 1 piece: 0 disagreements")
+  })
+}
+
+test "four prints of one page among seven aren't taken for margin" with scenarios {
+  with_tool(() => {
+    pages = quarters(parcels).map(lines => framed(lines, "-".repeat(48)))
+    reprinted = pages + List.filled(3, pages[1])
+    expect_joined(reprinted, "2,1,1,1", parcels, 0, "7 pages in 1 piece: 0 disagreements")
+  })
+}
+
+test "two prints of a page keep the edges of a parcel in open land" with scenarios {
+  with_tool(() => {
+    map: List<Text> = [
+      "     +-------+                      ",
+      "     |  101  |                      ",
+      "     +-------+                      ",
+      "                                    ",
+      "                                    ",
+      "                      +-------+     ",
+      "                      |  102  |     ",
+      "                      +-------+     ",
+    ]
+
+    expect_joined([map, map], "0", map, 0, "2 pages in 1 piece: 0 disagreements")
+  })
+}

@@ -447,3 +447,45 @@ test "pages with nothing on them don't change what's stripped from the others" (
   unprinted = blanks.map(((width, height)) => page_of("b", List.filled(height, " ".repeat(width))))
   expect bodies(stripped(printed + unprinted)[..printed.size]) == bodies(stripped(printed))
 }
+
+// A page is printed `copies` more times, under another job number and perhaps with a smudge.
+data Reprint { page: Offset, copies: Count, smudge: (Offset, Offset)? }
+
+type Reprints = List<Reprint> where it.size <= 3
+
+test "however often its pages were printed, a map loses its margins and nothing else" (
+  seed: u16,
+  across: Several,
+  down: Count,
+  style: Style,
+  reprints: Reprints,
+) {
+  var pages = printed_map(seed, across, down).1
+  for reprint in reprints {
+    var again = copy pages[reprint.page % (across * down)]
+    again.name = "{pages.size}"
+    if reprint.smudge is some((x, y)) { overprint(edit again, Point { x: 5 + x, y: 5 + y }, "#") }
+    pages.grow_by(reprint.copies, again)
+  }
+
+  expect bodies(stripped(pages.map(page => with_margins(page, style)))) == bodies(pages)
+}
+
+test "a page's only parcel keeps its edges, wherever it lies and however often it's printed" (
+  x: Offset,
+  y: Offset,
+  count: Several,
+  style: Style,
+) {
+  var page = page_of("p", List.filled(20, " ".repeat(56)))
+  parcel: List<Text> = ["+-------+", "|  101  |", "|       |", "+-------+"]
+  for i, line in parcel {
+    overprint(edit page, Point { x: 4 * x + 1, y: y + i + 1 }, line)
+  }
+
+  for kept in bodies(stripped(List.filled(count, with_margins(page, style)))) {
+    expect any top in 0..=kept.size - parcel.size {
+      every i in 0..parcel.size { kept[top + i].contains(parcel[i]) }
+    }
+  }
+}

@@ -21,6 +21,7 @@ None.
 - Tabs stop every 8 columns. Other control characters, apart from line ends and form feeds, are refused.
 - A page is as wide as its longest line, and shorter lines end in blanks. If trailing blanks were trimmed from all its lines, that ground may show as a hole.
 - A page with nothing on it, as before a file's first form feed, stays separate and has no say in what the margins are.
+- A line that's only on several prints of one page isn't a repeated margin if a page that matches them lacks it.
 - Lines and columns count from 1. On a page they include its margins.
 - The pages that reach across a repeated line decide together whether it's margin, so it's also stripped or kept on the pages at the map's edge. A page that has something else there, which its neighbor shows as map, keeps it.
 - A neighbor that has only blanks where it reaches across a line doesn't outvote another that shows the line's ink.

@@ -124,13 +124,6 @@ fn inner_area(landmark: Landmark) -> Rect {
   Rect { left: middle, top: y, right: middle + 1, bottom: y + 1 }
 }
 
-fn is_among(found: [Landmark], wanted: Landmark) -> Bool {
-  at = wanted.at
-  start = found.partition_point(each => (each.at.y, each.at.x) < (at.y, at.x))
-  rest = found[start..]
-  rest[..rest.partition_point(each => each.at == at)].has(wanted)
-}
-
 // Returns the part of each page that's known to be map. `cores` are the pages without any repeated
 // line, which in a regular estate is nothing. So the landmarks that neighbors share are taken in.
 pub fn known_map(
@@ -143,8 +136,7 @@ pub fn known_map(
     for landmark in landmarks_by_page[pair.first] {
       area = inner_area(landmark)
       if known[pair.first] is some(so_far) and so_far.has(area.top_left()) { continue }
-      again = Landmark { ..landmark, at: landmark.at.minus(pair.offset) }
-      if not is_among(landmarks_by_page[pair.second], again) { continue }
+      if not landmark.is_on(landmarks_by_page[pair.second], pair.offset) { continue }
       known[pair.first] = area.hull(known[pair.first] else area)
     }
   }

@@ -60,6 +60,10 @@ pub fn Rect.intersection(self, other: Rect) -> Rect {
   }
 }
 
+pub fn Rect.shares_a_corner(self, other: Rect) -> Bool {
+  (@top == other.top or @bottom == other.bottom) and (@left == other.left or @right == other.right)
+}
+
 // Returns the smallest rectangle around both.
 pub fn Rect.hull(self, other: Rect) -> Rect {
   claim every point: Point {

@@ -19,6 +19,14 @@ pub data Landmark { key: u64, kind: Kind, at: Point, width: Int, is_bend: Bool =
 
 pub fn Landmark.is_number(self) -> Bool { @kind is :number | :short_number }
 
+// Says whether a page that lies `offset` away shows it too. `found` are that page's landmarks.
+pub fn Landmark.is_on(self, found: [Landmark], offset: Point) -> Bool {
+  at = @at.minus(offset)
+  start = found.partition_point(each => (each.at.y, each.at.x) < (at.y, at.x))
+  rest = found[start..]
+  rest[..rest.partition_point(each => each.at == at)].has(Landmark { ..self, at })
+}
+
 const max_short_number = 2
 const max_repeated_digits = 4
 const max_label = 24  // A longer run of letters is a drawing that's made of them.

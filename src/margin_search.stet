@@ -10,6 +10,7 @@ import ./landmarks
 import ./margins
 import ./matching { Agreement, Match }
 import ./printout { Page, are_cut_from, blank }
+import ./reprints { Grounds }
 
 const min_word = 3
 const min_rule = 3
@@ -130,22 +131,30 @@ fn consensus(unsorted: [List<Char>]) -> List<Char> {
   })
 }
 
+fn repeat_at(pages: [Page], inked: [Int], grounds: Grounds, side: Side, depth: Int) -> Repeat {
+  lines = pages.map(page => page.chars_in(line_at(page, side, depth)))
+  chars = consensus(inked.map(page => lines[page]))
+  alike = inked.filter(page => are_alike(lines[page], chars))
+  if not is_most(alike.size, inked.size) or not grounds.are_most(alike) {
+    return Repeat { chars, look: :varying }
+  }
+
+  // If it's only on prints of one page, a short, straight line is more likely a parcel's edge.
+  look = usual_look(alike.map(page => lines[page]), side)
+  is_short = not is_most(chars.count(char => char != blank), chars.size)
+  is_edge = look is :rule | :frame and is_short and grounds.are_one(alike)
+  Repeat { chars, look: if is_edge { :drawing } else { look } }
+}
+
 // Returns the repeated lines of one side, from the outside in. It goes on past one run of up to
 // `max_gap` lines that vary.
-fn repeats_on(pages: [Page], side: Side, max_gap: Int) -> List<Repeat> {
+fn repeats_on(pages: [Page], grounds: Grounds, side: Side, max_gap: Int) -> List<Repeat> {
   inked = with_ink(pages)
   var repeats = List<Repeat>(), end = 0, allowed_gap = max_gap
   while repeats.size - end <= allowed_gap {
-    lines = inked.map(page => pages[page].chars_in(line_at(pages[page], side, repeats.size)))
-    chars = consensus(lines)
-    alike = lines.filter(line => are_alike(line, chars))
-    is_repeated = is_most(alike.size, inked.size)
-    repeats.push(Repeat {
-      chars,
-      look: if is_repeated { usual_look(alike, side) } else { :varying },
-    })
-
-    if not is_repeated { continue }
+    repeat = repeat_at(pages, inked, grounds, side, repeats.size)
+    repeats.push(repeat)
+    if repeat.look is :varying { continue }
     if repeats.size - end > 1 { allowed_gap = 0 }
     end = repeats.size
   }
@@ -240,10 +249,7 @@ fn likely_neighbors(pages: [Page], cores: [Rect], candidates: [Match]) -> List<M
   bounds = pages.map(page => ink_bounds(page))
   var neighbors = List<Match>()
   for pair in candidates {
-    one = bounds[pair.first]
-    other = bounds[pair.second].moved(pair.offset)
-    is_level = one.top == other.top or one.bottom == other.bottom
-    if is_level and (one.left == other.left or one.right == other.right) { continue }
+    if bounds[pair.first].shares_a_corner(bounds[pair.second].moved(pair.offset)) { continue }
 
     middle = cores[pair.first].intersection(cores[pair.second].moved(pair.offset))
     agreement = matching.compare(pages[pair.first], pages[pair.second], pair.offset, middle)
@@ -666,9 +672,9 @@ fn strip_padding(edit pages: [Page], neighbors: [Match], side: Side, is_printed:
 }
 
 // Returns each page's ink after a first guess, which strips all that repeats and may be too much.
-fn first_guess(take pages: List<Page>) -> List<Rect> {
+fn first_guess(take pages: List<Page>, grounds: Grounds) -> List<Rect> {
   for side in Side.all {
-    repeats = repeats_on(pages, side, max_gap: 0)
+    repeats = repeats_on(pages, grounds, side, max_gap: 0)
     last = repeats.find_last_where(line => line.look != :empty) else continue
     strip_margin(edit pages, side, repeats[..last + 1])
   }
@@ -678,10 +684,10 @@ fn first_guess(take pages: List<Page>) -> List<Rect> {
 
 // Returns each page's ink without any line that could be margin. That's often less than the first
 // guess leaves.
-fn unrepeated_parts(take pages: List<Page>) -> List<Rect> {
+fn unrepeated_parts(take pages: List<Page>, grounds: Grounds) -> List<Rect> {
   for side in Side.all {
-    last =
-      repeats_on(pages, side, max_varying).find_last_where(line => line.has_ink()) else continue
+    last = repeats_on(pages, grounds, side, max_varying).find_last_where(line => line.has_ink())
+      else continue
     for edit page in pages {
       margins.strip_side(edit page, side, blank_depth(page, side) + last + 1)
     }
@@ -754,20 +760,21 @@ pub fn strip_repeated(edit pages: List<Page>, min_evidence: Int = matching.defau
     unrepeated_parts,
   ]
 
-  unrepeated = unrepeated_parts(pages)
   landmarks_by_page = pages.map(page => landmarks.find(page))
   candidates = matching.candidates(landmarks_by_page, min_evidence)
+  grounds = Grounds(pages, pages.map(page => ink_bounds(page)), landmarks_by_page, candidates)
+  unrepeated = unrepeated_parts(pages, grounds)
   neighbors = likely_neighbors(pages, unrepeated, candidates)
   known = crossing.known_map(unrepeated, landmarks_by_page, neighbors)
   trusted = neighbors.filter(pair => crossing.can_be_trusted(pages, known, pair))
 
-  cores = first_guess(pages)
+  cores = first_guess(pages, grounds)
   guessed_neighbors = likely_neighbors(pages, cores, candidates)
   found = Findings { known, trusted, cores, guessed_neighbors }
 
   var printed_sides = Set<Side>()
   for side in Side.all {
-    depth = strip_printed(edit pages, found, side, repeats_on(pages, side, max_varying))
+    depth = strip_printed(edit pages, found, side, repeats_on(pages, grounds, side, max_varying))
     if depth > 0 { printed_sides.add(side) }
   }
 

@@ -489,3 +489,12 @@ test "a page's only parcel keeps its edges, wherever it lies and however often i
     }
   }
 }
+
+test "a header over empty land doesn't make all the pages that have it prints of one" {
+  pages = printed_map(1, 2, 2).1
+  header: List<Text> = ["LAND REGISTRY  Scale 1:2500  Form 117"]
+  var printed = pages.map(page => page_of(page.name, header + body_lines(page)))
+  printed[3] = pages[3]
+  empty_land = page_of("empty", header + List.filled(20, " ".repeat(56)))
+  expect bodies(stripped(printed + [empty_land])[..4]) == bodies(pages)
+}

@@ -343,3 +343,22 @@ test "two prints of a page keep the edges of a parcel in open land" with scenari
     expect_joined([map, map], "0", map, 0, "2 pages in 1 piece: 0 disagreements")
   })
 }
+
+test "an indent is stripped, though its first column falls on empty land" with scenarios {
+  with_tool(() => {
+    map: List<Text> = [
+      "+----+        +-----------------------+     ",
+      "| 99 |        |  101  102  103  104   |     ",
+      "+----+        |  105  106  107  108   |     ",
+      "              |  109  110  111  112   |     ",
+      "              +-----------------------+     ",
+      "                                      +----+",
+    ]
+
+    pages = [(0, 39), (15, 29)][..].map(((x, width)) => {
+      body_lines(cut(page_of("map", map), x, 0, width, 6)).map(line => "    {line}")
+    })
+
+    expect_joined(pages, "0,0,0,4", map, 0, "2 pages in 1 piece: 0 disagreements")
+  })
+}

@@ -1,4 +1,5 @@
 import ./atlas
+import ./drawing
 import ./survey { body_lines, cut, overprint, page_of, parcel_map, printed_map }
 
 fn stripped(take pages: List<Page>) -> List<Page> {
@@ -497,4 +498,44 @@ test "a header over empty land doesn't make all the pages that have it prints of
   printed[3] = pages[3]
   empty_land = page_of("empty", header + List.filled(20, " ".repeat(56)))
   expect bodies(stripped(printed + [empty_land])[..4]) == bodies(pages)
+}
+
+type Thickness = Int where 1 <= it <= 5
+
+fn with_padding(page: Page, side: Side, thickness: Int) -> Page {
+  lines = body_lines(page)
+  rows: List<Text> = List.filled(thickness, "")
+  page_of(page.name, match side {
+    :top => rows + lines
+    :bottom => lines + rows
+    :left => lines.map(line => " ".repeat(thickness) + line)
+    :right => lines.map(line => line + " ".repeat(thickness))
+  })
+}
+
+// The inner page's padding falls on the outer page, which has a fence along one line of it and a
+// tree on another.
+test "no padding is left on a neighbor's map, whichever line of it has a boundary" (
+  side: Side,
+  thickness: Thickness,
+  fence: Gap,
+  tree: Gap,
+) {
+  var map = page_of("map", List.filled(30, " ".repeat(40)))
+  inner = Rect { left: 8, top: 8, right: 32, bottom: 22 }
+  around = inner.with_edge(side, map.body.edge(side))
+  overprint(edit map, around.line(side, 7 - tree % thickness).top_left(), "*")
+  line = around.line(side, 7 - fence % thickness)
+  for y in line.top..line.bottom {
+    overprint(edit map, Point { x: line.left, y }, "#".repeat(line.width()))
+  }
+
+  // With a post in two opposite corners, neither page's map has a blank line at its edge.
+  for (x, y) in [(0, 0), (39, 29), (31, 8), (8, 21)] { overprint(edit map, Point { x, y }, "o") }
+  overprint(edit map, Point { x: 15, y: 15 }, "101  102")
+
+  pages: List<Page> = [map, cut(map, inner.left, inner.top, inner.width(), inner.height())]
+  joined = atlas.join(stripped(pages.map(page => with_padding(page, side, thickness))))
+  expect joined.pieces.size == 1
+  expect drawing.draw(joined.pieces[0], drawing.Marks.not_on(pages)).disputes.is_empty()
 }

@@ -27,6 +27,7 @@ None.
 - A neighbor that has only blanks where it reaches across a line doesn't outvote another that shows the line's ink.
 - One or two misprints of up to four characters, on a line that the neighbors otherwise show, don't make it margin. A straight rule is the exception, and is left to the guess.
 - Up to three lines in a row that differ from page to page, such as the time of printing, are stripped along with a repeated margin further in.
+- Lines at an edge that are blank on every page are padding if the neighbors have three or more characters on one of them. They're stripped as far as the last one that meets any ink.
 - A blank on one page and ink on another is a disagreement.
 - A number, word or corner isn't evidence if it's on its page twice or on more than 32 pages, unless the spacing of the next few sets it apart. A number or word that's on its page twice never counts, and nor does one that touches the page's side.
 - Corners less than 3 cells apart count once.

@@ -103,9 +103,9 @@ disagreement, a hole, an unused match or a second group, and otherwise 0.
 - A repeated line is stripped, with the lines outside it, if neighbors reach across it and they all
   show other map there and on those lines. Each has to differ in at least three cells, and either in
   most of the cells or in all the ink. It's stripped from every page that has the margin's lines.
-- Padding is stripped last. None goes if neighbors reach across the pages' outermost lines and all
-  agree with them, and a line of it isn't taken from a page while a neighbor shows the same line
-  with ink in it.
+- Padding is stripped last. None goes if neighbors reach across the pages' outermost lines, and all
+  agree with those and with the lines behind them that are blank on every page. A line of it isn't
+  taken from a page while a neighbor shows the same line with ink in it.
 
 These proofs take as given which lines are repeated, which pages are neighbors, and which cells they
 reach across. Finding those is only tested. So is all that lies between the two cases, such as

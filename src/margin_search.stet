@@ -562,9 +562,10 @@ fn margin_depth(repeats: [Repeat], verdict_at: fn(Int) -> Verdict) -> Int {
   found
 }
 
-// Returns the part of the first page's outermost line that the second page covers too.
-fn edge_crossing(pages: [Page], side: Side, pair: Match) -> Crossing {
-  line = pages[pair.first].body.line(side, 0)
+// Returns the part of the first page's outermost line, or of one further in, that the second page
+// covers too.
+fn edge_crossing(pages: [Page], side: Side, pair: Match, depth: Int = 0) -> Crossing {
+  line = pages[pair.first].body.line(side, depth)
   Crossing { pair, area: line.intersection(pages[pair.second].body.moved(pair.offset)) }
 }
 
@@ -660,12 +661,78 @@ fn strip_specks(edit pages: [Page], neighbors: [Match], side: Side) {
   }
 }
 
+// Returns how many of a side's lines are blank on every page.
+fn shared_blank_depth(pages: [Page], side: Side) -> Size {
+  with_ink(pages).map(page => blank_depth(pages[page], side)).min() else 0
+}
+
+spec fn agree_at(pages: [Page], neighbors: [Match], side: Side, depth: Int) -> Bool {
+  every pair in neighbors {
+    if edge_crossing(pages, side, pair, depth) returns shared { shared.differences(pages) == 0 }
+  }
+}
+
+// No neighbor has ink on a line that's blank on every page.
+spec fn agree_on_blank_lines(pages: [Page], neighbors: [Match], side: Side) -> Bool {
+  if shared_blank_depth(pages, side) returns blank_lines {
+    every depth in 0..blank_lines { agree_at(pages, neighbors, side, depth) }
+  }
+}
+
+fn differences_at(pages: [Page], neighbors: [Match], side: Side, depth: Int) -> Int {
+  claim if agree_at(pages, neighbors, side, depth) { result == 0 }
+
+  var differences = 0
+  for pair in neighbors {
+    area = edge_crossing(pages, side, pair, depth).area
+    differences += matching.compare(
+      pages[pair.first],
+      pages[pair.second],
+      pair.offset,
+      area,
+    ).different
+  }
+
+  differences
+}
+
+// On an open map, most lines of padding fall on a neighbor's empty land. So those that are blank on
+// every page are judged together: if one is padding, they go as far as the last that meets ink.
+fn shared_padding(pages: [Page], neighbors: [Match], side: Side) -> Size {
+  claim if agree_on_blank_lines(pages, neighbors, side) { result == 0 }
+
+  var end = 0, is_padding = false
+  for depth in 0..shared_blank_depth(pages, side) {
+    invariant if agree_on_blank_lines(pages, neighbors, side) { end == 0 }
+
+    differences = differences_at(pages, neighbors, side, depth)
+    if differences > 0 { end = depth + 1 }
+    if is_more_than_a_misprint(differences) { is_padding = true }
+  }
+
+  if is_padding { end } else { 0 }
+}
+
+fn strip_blank_lines(edit pages: [Page], side: Side, count: Size) {
+  claim are_cut_from(pages, old pages)
+  claim every index, was in old pages { pages[index].keeps(was.body) }
+
+  for edit page in pages {
+    margins.strip_side(edit page, side, min(count, blank_depth(page, side)))
+  }
+}
+
 fn strip_padding(edit pages: [Page], neighbors: [Match], side: Side, is_printed: Bool) {
   claim are_cut_from(pages, old pages)
 
   // Empty land that the neighbors show isn't padding.
-  claim if agree_at_edge(old pages, neighbors, side) { identical(pages, old pages) }
+  claim if agree_at_edge(old pages, neighbors, side)
+      and agree_on_blank_lines(old pages, neighbors, side) {
+    identical(pages, old pages)
+  }
 
+  count = shared_padding(pages, neighbors, side)
+  if count > 0 { strip_blank_lines(edit pages, side, count) }
   while has_padding(pages, neighbors, side, is_printed) {
     strip_specks(edit pages, neighbors, side)
   }

@@ -148,3 +148,8 @@ test "numbers that are on every page count only where their spacing is rare" {
   expect find(pages + [pages[7]]).map(pair => (pair.first, pair.second, pair.evidence))
     == [(7, 40, 8)]
 }
+
+test "the steps of a slanted line of digits and dashes don't join pages" {
+  page = page_of("p", [" 1-1", "    -1-", "       1-", "         1-"])
+  expect find([page, page], min_evidence: 4).is_empty()
+}

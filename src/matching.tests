@@ -88,6 +88,31 @@ test "a dashed or dotted straight line never joins pages" (
   expect find([cut(map, 0, 0, 38, 18), cut(map, x, y, 38, 18)], min_evidence: 4).is_empty()
 }
 
+table Mark | char: Char {
+  digit    | '1'
+  dash     | '-'
+  dot      | '.'
+  colon    | ':'
+  gap      | ' '
+}
+
+type Marks = List<Mark> where it.size <= 6
+
+test "a straight line that's drawn with a digit, in any pattern, never joins pages" (
+  across: Slope,
+  down: Slope,
+  marks: Marks,
+  x: Shift,
+  y: Shift,
+) {
+  map = patterned_line(
+    Point { x: across, y: down },
+    marks.map(mark => mark.char) + [Mark.digit.char],
+  )
+  page = cut(map, 0, 0, 38, 18)
+  expect find([page, each(page, cut(map, x, y, 38, 18))], min_evidence: 4).is_empty()
+}
+
 test "the bends in a slanted, patterned line don't join pages" {
   page = cut(patterned_line(Point { x: -11, y: 1 }, "==+".char_list()), 0, 0, 38, 18)
   expect find([page, page], min_evidence: 4).is_empty()
@@ -152,4 +177,9 @@ test "numbers that are on every page count only where their spacing is rare" {
 test "the steps of a slanted line of digits and dashes don't join pages" {
   page = page_of("p", [" 1-1", "    -1-", "       1-", "         1-"])
   expect find([page, page], min_evidence: 4).is_empty()
+}
+
+test "numbers in a row join pages, even if each repeats one digit" {
+  line = each(" 111 222 ", " 111 112 ", " 1-1 2-2 ")
+  expect offsets([page_of("a", [line]), page_of("b", ["   {line}"])]) == [Point { x: -3, y: 0 }]
 }

@@ -40,8 +40,8 @@ as long on a busy machine, and about half as long with `--margins`.
 
 `--min-evidence N` sets what two pages must share to be joined. It's 6 by default, and at least 4. A
 parcel number counts 4, or 2 if it has only one or two characters, and a word or a corner counts 1.
-Try 4 if the overlaps are thin and no number is used twice. Below 6, a slanted line that's drawn in
-digits and dashes can join pages, since a step such as `1-1` reads as a parcel number.
+Try 4 if the overlaps are thin and no number is used twice. A slanted line that mixes different
+letters or digits, as a ruler does, reads as words or parcel numbers and can join pages.
 
 `--margins TOP,RIGHT,BOTTOM,LEFT` strips that many lines and columns from every page, in place of
 detecting them. `--margins 0` strips nothing.

@@ -14,8 +14,15 @@ pub table Kind | evidence: Int {
 
 // Landmarks that look alike have the same key. `at` is the leftmost character, on its own page.
 // One spot may be listed several times, under keys that take in more and more of its surroundings.
-// A bend is a corner that isn't a junction.
-pub data Landmark { key: u64, kind: Kind, at: Point, width: Int, is_bend: Bool = false }
+// A bend is a corner that isn't a junction. `sole_digit` is the 1 of a number such as 11 or 1-1.
+pub data Landmark {
+  key: u64,
+  kind: Kind,
+  at: Point,
+  width: Int,
+  is_bend: Bool = false,
+  sole_digit: Char? = none,
+}
 
 pub fn Landmark.is_number(self) -> Bool { @kind is :number | :short_number }
 
@@ -57,10 +64,14 @@ fn run_at(page: Page, start: Point) -> List<Char> {
   run
 }
 
+// Returns the run's letter or digit, if it has no other.
+fn sole_char(run: [Char]) -> Char? {
+  if run.any(char => char != run[0] and is_alphanumeric(char)) { none } else { run[0] }
+}
+
 // Tells writing from a line that's drawn with letters or digits, such as xxxxx or a column of 1s.
 fn is_label(page: Page, start: Point, run: [Char]) -> Bool {
-  first = run[0]
-  if run.any(char => char != first and is_alphanumeric(char)) { return run.size <= max_label }
+  first = sole_char(run) else return run.size <= max_label
   if not unicode.is_digit(first) or run.size > max_repeated_digits { return false }
   for x in start.x - 1..=start.x + run.size {
     for y in [start.y - 1, start.y + 1] {
@@ -106,7 +117,13 @@ fn lift_labels(page: Page) -> (List<Landmark>, Page) {
       // At the edge of the page, 102 may be what's left of 1024.
       is_whole = page.body.left < at.x and x < page.body.right
       if is_whole {
-        labels.push(Landmark { key: key_of(run), kind: label_kind(run), at, width: run.size })
+        labels.push(Landmark {
+          key: key_of(run),
+          kind: label_kind(run),
+          at,
+          width: run.size,
+          sole_digit: sole_char(run),
+        })
       }
     }
   }

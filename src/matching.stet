@@ -143,9 +143,12 @@ fn farthest_from(start: Point, spots: [Point]) -> Point {
     else panic("there's a spot")
 }
 
-// Where the dashes of a slanted line meet its steps, they make bends of many shapes.
+// Where the dashes of a slanted line meet its steps, they make bends of many shapes. If it's
+// drawn with a digit, they make numbers such as 1-1 too.
 fn is_one_straight_line(votes: [Vote]) -> Bool {
-  if not votes.all(vote => vote.landmark.is_bend) { return false }
+  digits = votes.filter_map(vote => vote.landmark.sole_digit)
+  if digits.any(digit => digit != digits[0]) { return false }
+  if digits.size + votes.count(vote => vote.landmark.is_bend) < votes.size { return false }
   spots = votes.map(vote => vote.landmark.at)
   start = farthest_from(spots[0], spots)
   along = farthest_from(start, spots).minus(start)

@@ -362,3 +362,15 @@ test "an indent is stripped, though its first column falls on empty land" with s
     expect_joined(pages, "0,0,0,4", map, 0, "2 pages in 1 piece: 0 disagreements")
   })
 }
+
+test "a page that lost a line doesn't get a line of the map stripped" with scenarios {
+  with_tool(() => {
+    map = page_of("map", estate().map(line => line.replace("Lot", "   ")))
+    var torn = body_lines(cut(map, 30, 0, 46, 22))
+    _ = torn.remove(6)
+    write_file("pages/a", file_text(body_lines(cut(map, 0, 0, 60, 22))))
+    write_file("pages/b", file_text(torn))
+    expect run_command("pages --out joined").exit_code == 1
+    expect result_file("index.txt").ends_with("Stripped margins: none\n")
+  })
+}

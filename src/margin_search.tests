@@ -202,10 +202,8 @@ type Offset = Int where 0 <= it <= 11
 // The map begins `left` columns and `top` lines into the estate.
 data Estate { lot_width: LotWidth, lot_height: LotHeight, left: Offset, top: Offset }
 
-// The pages are whole lots apart, so all their lines are alike. Each overlap has whole numbers in
-// it.
-fn Estate.pages(self, caption: Str, across: Int, down: Int) -> List<Page> {
-  map = page_of(
+fn Estate.map(self, caption: Str) -> Page {
+  page_of(
     "map",
     List.filled_by(
       60,
@@ -218,7 +216,12 @@ fn Estate.pages(self, caption: Str, across: Int, down: Int) -> List<Page> {
         .join(""),
     ),
   )
+}
 
+// The pages are whole lots apart, so all their lines are alike. Each overlap has whole numbers in
+// it.
+fn Estate.pages(self, caption: Str, across: Int, down: Int) -> List<Page> {
+  map = @map(caption)
   step = Point { x: 3 * @lot_width, y: 3 * @lot_height }
   List.filled_by(across * down, i => {
     cut(map, @left + i % across * step.x, @top + i / across * step.y, step.x + 20, step.y + 6)
@@ -538,4 +541,24 @@ test "no padding is left on a neighbor's map, whichever line of it has a boundar
   joined = atlas.join(stripped(pages.map(page => with_padding(page, side, thickness))))
   expect joined.pieces.size == 1
   expect drawing.draw(joined.pieces[0], drawing.Marks.not_on(pages)).disputes.is_empty()
+}
+
+// With this many lines on either side, both parts of the page match its neighbors.
+type TornLine = Int where 7 <= it <= 16
+
+test "a row of pages loses none of its map because one of them lost or doubled a line" (
+  estate: Estate,
+  across: Several,
+  damaged: Offset,
+  line: TornLine,
+) {
+  map = estate.map("")
+  var pages = List.filled_by(across, i => {
+    cut(map, estate.left + 3 * estate.lot_width * i, estate.top, 6 * estate.lot_width + 4, 24)
+  })
+
+  var lines = body_lines(pages[damaged % across])
+  if each(true, false) { _ = lines.remove(line) } else { lines.insert(line, lines[line]) }
+  pages[damaged % across] = page_of("damaged", lines)
+  expect bodies(stripped(pages)) == bodies(pages)
 }

@@ -24,6 +24,7 @@ None.
 - A line that's only on several prints of one page isn't a repeated margin if a page that matches them lacks it.
 - Lines and columns count from 1. On a page they include its margins.
 - The pages that reach across a repeated line decide together whether it's margin, so it's also stripped or kept on the pages at the map's edge. A page that has something else there, which its neighbor shows as map, keeps it.
+- Two pages that match at two offsets a line apart, as when one has lost a line, have no say on each other's margins.
 - A neighbor that has only blanks where it reaches across a line doesn't outvote another that shows the line's ink.
 - One or two misprints of up to four characters, on a line that the neighbors otherwise show, don't make it margin. A straight rule is the exception, and is left to the guess.
 - Up to three lines in a row that differ from page to page, such as the time of printing, are stripped along with a repeated margin further in.

@@ -247,9 +247,17 @@ fn likely_neighbors(pages: [Page], cores: [Rect], candidates: [Match]) -> List<M
   claim if have_evidence(candidates) { have_evidence(result) }
 
   bounds = pages.map(page => ink_bounds(page))
+  apart = candidates.filter(pair => {
+    not bounds[pair.first].shares_a_corner(bounds[pair.second].moved(pair.offset))
+  })
+
+  offsets = Set.of(apart.map(pair => (pair.first, pair.second, pair.offset)))
   var neighbors = List<Match>()
-  for pair in candidates {
-    if bounds[pair.first].shares_a_corner(bounds[pair.second].moved(pair.offset)) { continue }
+  for pair in apart {
+    // If they also match a line higher or lower, one has lost or doubled a line, and neither offset
+    // holds for the whole page.
+    nearby = [Point { x: 0, y: -1 }, Point { x: 0, y: 1 }].map(step => pair.offset.plus(step))
+    if nearby.any(offset => offsets.has((pair.first, pair.second, offset))) { continue }
 
     middle = cores[pair.first].intersection(cores[pair.second].moved(pair.offset))
     agreement = matching.compare(pages[pair.first], pages[pair.second], pair.offset, middle)

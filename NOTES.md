@@ -1,7 +1,12 @@
 # Notes
 
 ## Open questions
-None.
+1. Should a guessed margin count as a problem? Where no neighbor reaches across a line, the guess can strip a line of the map, such as an estate's last row of lots. Today index.txt lists it, and the exit code can still be 0. It could be listed in problems.txt, but then most single rows of pages with a header would exit with 1.
+2. Should a single row of pages keep its first and last lines when one page seems to lie a line out? A page that lost a line near its edge looks just like that, and then a few lines of map can be stripped from the whole row. Today they're taken for margin, as rule 8 says. Keeping them would leave rulers on pages that really are a line out.
+3. Should a stray blank line at a page's edge be ignored? Today it's empty land unless most pages have it or it's outside a detected margin, so it disagrees with the neighbor's ink. A form feed on a line of its own makes one, and trailing blanks on one line do the same to a column. Ignoring it could hide a boundary that one page lacks.
+4. Should one or two characters be enough to show that blank lines are padding? Today it takes three on one line, so an indent on a very open map can stay and give a few false disagreements. With fewer, a real difference at a page's edge could go unmarked.
+5. Is a slanted line that mixes different letters or digits, such as xoxo or 0110, a plain straight line under rule 1? Today its steps read as words or numbers, and can join pages. Refusing them would also refuse parcel numbers that lie along a slanted road.
+6. Should a form feed at the start of a file make a page? Today it makes an empty one, which stays separate, so the exit code is 1. It could be dropped, as one at the end is.
 
 ## Rules that must always hold
 1. Blank space or a plain straight line never joins two pages, and a page without a convincing match stays separate.
@@ -18,6 +23,7 @@ None.
 - Pages are UTF-8 text, with one code point to a column, so wide and combining characters aren't treated specially.
 - A wrong join is worse than a missed one, so by default one parcel number alone doesn't join pages.
 - A folder's hidden files and subfolders are skipped. A file's several pages are named FILE#1, FILE#2 and so on.
+- A link in a folder is refused if it leads out of that folder. One that's named on the command line is followed.
 - Tabs stop every 8 columns. Other control characters, apart from line ends and form feeds, are refused.
 - A page is as wide as its longest line, and shorter lines end in blanks. If trailing blanks were trimmed from all its lines, that ground may show as a hole.
 - A page with nothing on it, as before a file's first form feed, stays separate and has no say in what the margins are.

@@ -49,16 +49,22 @@ detecting them. `--margins 0` strips nothing.
 ## How margins are detected
 
 A line that most pages repeat at their edge is stripped if the pages that reach across it show map
-there instead, whatever it's printed in. It's kept if they show that same line. This finds the one
-style of margin that most pages have, so run pages of different styles separately.
+there instead, whatever it's printed in. It's kept if they show that same line. Empty pages don't
+count, and printing a page again doesn't make its map a margin. This finds the one style of margin
+that most pages have, so run pages of different styles separately.
 
 Where the pages can't settle it, detection is a guess, so look at the end of index.txt, and give
 `--margins` if it's wrong:
 
 - No neighbor reaches across the top and bottom of a single row of pages, the sides of a single
   column, or the edges of pages that match nothing. There it may leave an indent, a ruler, feed
-  holes or a lettered or smudged frame. It may also strip a straight outer border, or a row that
-  has the same words on every page, such as a regular estate's last row of lots.
+  holes or a lettered or smudged frame. It may also strip a straight line that's the first ink on
+  most pages, such as an outer border, or a row that has the same words on every page, such as a
+  regular estate's last row of lots.
+- In a single row of pages, one that lost a line near its top or bottom can get a few lines of map
+  stripped from them all.
+- On a very open map, blank padding stays if the neighbors have almost no ink where it falls. What
+  they do have there is marked as a disagreement.
 - A frame that falls on a boundary on every page stays if it differs from it by no more than a few
   misprints would. On heavily specked pages, a line of a regular grid can be taken for such a frame.
 
@@ -71,7 +77,8 @@ start from the pages as they were read. Reading the files into lines and columns
 and four fifths of the ink agrees where its pages overlap. A page stays separate if its map has
 nothing but blanks and level, upright or diagonal lines that run right across it, and no letters or
 digits. Only tested: finding labels and corners, adding up the score, that pages which overlap do
-get joined, and that lines which are dashed, lettered or of another slope join nothing.
+get joined, and that a line joins nothing if it's dashed, of another slope or drawn in one letter or
+digit.
 
 **Positions (2).** Stripping moves no character. Each page is in exactly one group, and joined pages
 lie exactly as far apart as their match says. The text for map.txt and each separate-N.txt has every
@@ -103,13 +110,14 @@ disagreement, a hole, an unused match or a second group, and otherwise 0.
 - A repeated line is stripped, with the lines outside it, if neighbors reach across it and they all
   show other map there and on those lines. Each has to differ in at least three cells, and either in
   most of the cells or in all the ink. It's stripped from every page that has the margin's lines.
-- Padding is stripped last. None goes if neighbors reach across the pages' outermost lines, and all
-  agree with those and with the lines behind them that are blank on every page. A line of it isn't
-  taken from a page while a neighbor shows the same line with ink in it.
+- No padding is stripped if neighbors reach across the pages' outermost lines, and all agree with
+  those and with the lines behind them that are blank on every page. A line of it isn't taken from a
+  page while a neighbor shows the same line with ink in it.
 
 These proofs take as given which lines are repeated, which pages are neighbors, and which cells they
-reach across. Finding those is only tested. So is all that lies between the two cases, such as
-misprints and neighbors that disagree with each other, as well as the guess, that padding does get
-stripped, and that `--margins` strips what it's told to.
+reach across. Finding those is only tested, and a mistake there can strip a line of the map. Also
+only tested: all that lies between the two cases, such as misprints and neighbors that disagree with
+each other, as well as the guess, that padding does get stripped, and that `--margins` strips what
+it's told to.
 
 **Names and order (6).** That they don't change the map is only tested.

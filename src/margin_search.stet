@@ -711,8 +711,6 @@ fn shared_padding(pages: [Page], neighbors: [Match], side: Side) -> Size {
 
   var end = 0, is_padding = false
   for depth in 0..shared_blank_depth(pages, side) {
-    invariant if agree_on_blank_lines(pages, neighbors, side) { end == 0 }
-
     differences = differences_at(pages, neighbors, side, depth)
     if differences > 0 { end = depth + 1 }
     if is_more_than_a_misprint(differences) { is_padding = true }

@@ -374,3 +374,16 @@ test "a page that lost a line doesn't get a line of the map stripped" with scena
     expect result_file("index.txt").ends_with("Stripped margins: none\n")
   })
 }
+
+test "a single column of an estate keeps the ends of its boundaries" with scenarios {
+  with_tool(() => {
+    map = body_lines(cut(page_of("map", estate()), 0, 0, 40, 22))
+    expect_joined(
+      [copy map[..14], copy map[8..]],
+      "0",
+      map,
+      0,
+      "2 pages in 1 piece: 0 disagreements",
+    )
+  })
+}

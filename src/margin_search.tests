@@ -562,3 +562,15 @@ test "a row of pages loses none of its map because one of them lost or doubled a
   pages[damaged % across] = page_of("damaged", lines)
   expect bodies(stripped(pages)) == bodies(pages)
 }
+
+test "a single column of an estate keeps both its sides, wherever they cut it" (
+  estate: Estate,
+  down: Several,
+) {
+  stroke = each("-", "─", "=", "═", "_")
+  pages = estate.pages("", 1, down).map(page => {
+    page_of(page.name, body_lines(page).map(line => line.replace("-", stroke)))
+  })
+
+  expect bodies(stripped(pages)) == bodies(pages)
+}

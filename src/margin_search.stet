@@ -103,6 +103,10 @@ fn look_of(line: [Char], side: Side) -> Look {
   is_straight = 2 * runs[stroke].size >= if is_unbroken { ink.size } else { line.size }
   has_junction = runs.count(run => run[0] == runs[stroke][0]) > 1
   if not is_straight or has_junction { return :drawing }
+
+  // Level strokes with gaps between them are boundaries that run off the side of the page.
+  is_level = runs[stroke][0] is '-' | '─' | '=' | '═' | '_'
+  if is_level and not is_unbroken and not side.has_rows() { return :drawing }
   if runs.size == 1 {
     return if side.has_rows() { :rule } else { :frame }
   }

@@ -2,14 +2,11 @@
 
 ## Open questions
 1. Should a guessed margin count as a problem? Where no neighbor reaches across a line, the guess can strip a line of the map, such as an estate's last row of lots. Today index.txt lists it, and the exit code can still be 0. It could be listed in problems.txt, but then most single rows of pages with a header would exit with 1.
-2. Should a single row of pages keep its first and last lines when one page seems to lie a line out? A page that lost a line near its edge looks just like that, and then a few lines of map can be stripped from the whole row. Today they're taken for margin, as rule 8 says. Keeping them would leave rulers on pages that really are a line out.
-3. Should a stray blank line at a page's edge be ignored? Today it's empty land unless most pages have it or it's outside a detected margin, so it disagrees with the neighbor's ink. A form feed on a line of its own makes one, and trailing blanks on one line do the same to a column. Ignoring it could hide a boundary that one page lacks.
-4. Should one or two characters be enough to show that blank lines are padding? Today it takes three on one line, so an indent on a very open map can stay and give a few false disagreements. With fewer, a real difference at a page's edge could go unmarked.
-5. Is a slanted line that mixes different letters or digits, such as xoxo or 0110, a plain straight line under rule 1? Today its steps read as words or numbers, and can join pages. Refusing them would also refuse parcel numbers that lie along a slanted road.
-6. Should a form feed at the start of a file make a page? Today it makes an empty one, which stays separate, so the exit code is 1. It could be dropped, as one at the end is.
+2. Should a stray blank line at a page's edge be ignored? Today it's empty land unless most pages have it or it's outside a detected margin, so it disagrees with the neighbor's ink. A form feed on a line of its own makes one, and trailing blanks on one line do the same to a column. Ignoring it could hide a boundary that one page lacks.
+3. Should a form feed at the start of a file make a page? Today it makes an empty one, which stays separate, so the exit code is 1. It could be dropped, as one at the end is.
 
 ## Rules that must always hold
-1. Blank space or a plain straight line never joins two pages, and a page without a convincing match stays separate.
+1. Blank space or a plain straight line never joins two pages, and a page without a convincing match stays separate. A line that mixes different letters or digits isn't a plain straight line.
 2. Every character on the joined map is exactly where its own page has it.
 3. Where pages disagree, nobody picks a winner for me: the spot is marked, and listed with every source.
 4. The offsets that were used add up around every loop of neighbors, and I'm told of a loop that doesn't close.

@@ -41,7 +41,8 @@ as long on a busy machine, and about half as long with `--margins`.
 `--min-evidence N` sets what two pages must share to be joined. It's 6 by default, and at least 4. A
 parcel number counts 4, or 2 if it has only one or two characters, and a word or a corner counts 1.
 Try 4 if the overlaps are thin and no number is used twice. A slanted line that mixes different
-letters or digits, as a ruler does, reads as words or parcel numbers and can join pages.
+letters or digits, as a ruler does, isn't a plain straight line. It reads as words or parcel
+numbers, and can join pages.
 
 `--margins TOP,RIGHT,BOTTOM,LEFT` strips that many lines and columns from every page, in place of
 detecting them. `--margins 0` strips nothing.
@@ -63,8 +64,8 @@ Where the pages can't settle it, detection is a guess, so look at the end of ind
   regular estate's last row of lots.
 - In a single row of pages, one that lost a line near its top or bottom can get a few lines of map
   stripped from them all.
-- On a very open map, blank padding stays if the neighbors have almost no ink where it falls. What
-  they do have there is marked as a disagreement.
+- On a very open map, blank padding stays unless the neighbors have three or more characters on one
+  line of it. What they do have there is marked as a disagreement.
 - A frame that falls on a boundary on every page stays if it differs from it by no more than a few
   misprints would. On heavily specked pages, a line of a regular grid can be taken for such a frame.
 

@@ -387,3 +387,35 @@ test "a single column of an estate keeps the ends of its boundaries" with scenar
     )
   })
 }
+
+// Lots 101 to 135, whose numbers are on the last of their three lines.
+fn long_estate() -> List<Text> {
+  List.filled_by(12, y => {
+    lots = List.filled_by(8, x => match y % 3 {
+      0 => "+".pad_end(12, '-')
+      1 => "|".pad_end(12)
+      else => "| Lot {101 + y / 3 * 9 + x}".pad_end(12)
+    })
+
+    lots.join("")
+  })
+}
+
+test "a single row of pages keeps its last row of lots, and loses a footer" with scenarios {
+  with_tool(() => {
+    var pages =
+      [24, 48, 0][..].map(x => body_lines(cut(page_of("map", long_estate()), x, 0, 48, 12)))
+    pages[0] = pages[0].map(line => line.replace("130", "1*0"))
+    has_margins = each(false, true)
+    if has_margins {
+      for edit lines in pages {
+        lines.insert(0, "LAND REGISTRY  plan 4471")
+        lines.push("Crown copyright 1987")
+      }
+    }
+
+    map = long_estate().map(line => line.replace("130", "1!0"))
+    sizes = if has_margins { "1,0,1,0" } else { "0" }
+    expect_joined(pages, sizes, map, 1, "3 pages in 1 piece: 1 disagreement")
+  })
+}

@@ -208,7 +208,7 @@ fn Estate.map(self, caption: Str) -> Page {
     List.filled_by(
       60,
       y => List
-        .filled_by(12, x => match y % @lot_height {
+        .filled_by(20, x => match y % @lot_height {
           0 => "+".pad_end(@lot_width, '-')
           1 => "| {caption}{101 + y / @lot_height * 20 + x}".pad_end(@lot_width)
           else => "|".pad_end(@lot_width)
@@ -573,4 +573,36 @@ test "a single column of an estate keeps both its sides, wherever they cut it" (
   })
 
   expect bodies(stripped(pages)) == bodies(pages)
+}
+
+type RowLength = Int where 2 <= it <= 5
+type Step = Int where 20 <= it <= 30
+type RowHeight = Int where 8 <= it <= 12
+
+// Pages of 60 columns that lie side by side. The last is `shortfall` columns narrower.
+data Row { length: RowLength, step: Step, height: RowHeight, shortfall: Gap }
+
+fn Row.pages(self, map: Page, left: Int, top: Int) -> List<Page> {
+  List.filled_by(@length, i => {
+    cut(map, left + i * @step, top, if i == @length - 1 { 60 - @shortfall } else { 60 }, @height)
+  })
+}
+
+fn with_lines(page: Page, above: [Text], below: [Text]) -> Page {
+  page_of(page.name, above + body_lines(page) + below)
+}
+
+const title: Text = "LAND REGISTRY  plan 4471"
+const copyright: Text = "Crown copyright 1987"
+
+test "a row of pages keeps every row of lots, and loses margins that have numbers too" (
+  estate: Estate,
+  row: Row,
+  reprinted: Offset?,
+) {
+  var pages = row.pages(estate.map(each("Lot ", "No.", "")), estate.left, estate.top)
+  if reprinted is some(page) { pages.push(pages[page % row.length]) }
+  expect bodies(stripped(pages)) == bodies(pages)
+  expect bodies(stripped(pages.map(page => with_lines(page, [title], [copyright]))))
+    == bodies(pages)
 }

@@ -1,9 +1,8 @@
 # Notes
 
 ## Open questions
-1. Should a guessed margin count as a problem? Where no neighbor reaches across a line, the guess can strip a line of the map, such as an estate's last row of lots. Today index.txt lists it, and the exit code can still be 0. It could be listed in problems.txt, but then most single rows of pages with a header would exit with 1.
-2. Should a stray blank line at a page's edge be ignored? Today it's empty land unless most pages have it or it's outside a detected margin, so it disagrees with the neighbor's ink. A form feed on a line of its own makes one, and trailing blanks on one line do the same to a column. Ignoring it could hide a boundary that one page lacks.
-3. Should a form feed at the start of a file make a page? Today it makes an empty one, which stays separate, so the exit code is 1. It could be dropped, as one at the end is.
+1. Should a stray blank line at a page's edge be ignored? Today it's empty land unless most pages have it or it's outside a detected margin, so it disagrees with the neighbor's ink. A form feed on a line of its own makes one, and trailing blanks on one line do the same to a column. Ignoring it could hide a boundary that one page lacks.
+2. Should a form feed at the start of a file make a page? Today it makes an empty one, which stays separate, so the exit code is 1. It could be dropped, as one at the end is.
 
 ## Rules that must always hold
 1. Blank space or a plain straight line never joins two pages, and a page without a convincing match stays separate. A line that mixes different letters or digits isn't a plain straight line.
@@ -15,6 +14,7 @@
 7. My files are never overwritten, and I never get half a result.
 8. A margin that the pages repeat is stripped, whatever characters it's printed in, when the pages that reach across it show map there instead.
 9. A line is never taken for margin when the pages that reach across it show that same line as part of their map.
+10. A line is never taken for margin when a page alongside shows one of its parcel numbers at the same spot, and no neighbor reaches across it.
 
 ## Other rules
 - Pages are UTF-8 text, with one code point to a column, so wide and combining characters aren't treated specially.
@@ -27,7 +27,9 @@
 - A line that's only on several prints of one page isn't a repeated margin if a page that matches them lacks it.
 - Lines and columns count from 1. On a page they include its margins.
 - The pages that reach across a repeated line decide together whether it's margin, so it's also stripped or kept on the pages at the map's edge. A page that has something else there, which its neighbor shows as map, keeps it.
-- Two pages that match at two offsets a line apart, as when one has lost a line, have no say on each other's margins.
+- Two pages that match at two offsets a line apart, as when one has lost a line, have no say on each other's margins, except under rule 10.
+- Rule 10 keeps a repeated line on every page, and any other line on the pages that it runs through. It also applies if neighbors reach across too little of the line to settle it. Rule 8 comes first if they show that the line, or one further in, is margin.
+- Under rule 10, a page is alongside if it matches and begins further along the line, so another print of the same page isn't. A number doesn't count if a page has it twice on the line, just as far apart as the pages are.
 - A neighbor that has only blanks where it reaches across a line doesn't outvote another that shows the line's ink.
 - One or two misprints of up to four characters, on a line that the neighbors otherwise show, don't make it margin. A straight rule is the exception, and is left to the guess.
 - Up to three lines in a row that differ from page to page, such as the time of printing, are stripped along with a repeated margin further in.

@@ -54,14 +54,18 @@ there instead, whatever it's printed in. It's kept if they show that same line. 
 count, and printing a page again doesn't make its map a margin. This finds the one style of margin
 that most pages have, so run pages of different styles separately.
 
-Where the pages can't settle it, detection is a guess, so look at the end of index.txt, and give
-`--margins` if it's wrong:
+A line that no neighbor reaches across is map, and stays on every page, if a page alongside shows one
+of its parcel numbers at the same spot of the map. Another print of the same page isn't alongside,
+and a footer with a year in it is still stripped.
+
+Where the pages can't settle it, detection is a guess. That isn't listed as a problem, so look at the
+end of index.txt, and give `--margins` if it's wrong:
 
 - No neighbor reaches across the top and bottom of a single row of pages, the sides of a single
   column, or the edges of pages that match nothing. There it may leave an indent, a ruler, feed
   holes or a lettered or smudged frame. It may also strip a straight line that's the first ink on
   most pages, such as an outer border, or a row that has the same words on every page, such as a
-  regular estate's last row of lots.
+  row of lots with no number that two pages share.
 - In a single row of pages, one that lost a line near its top or bottom can get a few lines of map
   stripped from them all.
 - On a very open map, blank padding stays unless the neighbors have three or more characters on one

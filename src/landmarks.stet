@@ -1,7 +1,7 @@
 // Finds the distinctive patches on a page: parcel numbers, words and boundary corners.
 import splitmix
 import unicode
-import ./geometry { Point }
+import ./geometry { Point, Rect }
 import ./printout { Page, blank }
 
 // `evidence` is what a landmark adds to a match between two pages that share it.
@@ -25,6 +25,10 @@ pub data Landmark {
 }
 
 pub fn Landmark.is_number(self) -> Bool { @kind is :number | :short_number }
+
+pub fn Landmark.area(self) -> Rect {
+  Rect { left: @at.x, top: @at.y, right: @at.x + @width, bottom: @at.y + 1 }
+}
 
 // Says whether a page that lies `offset` away shows it too. `found` are that page's landmarks.
 pub fn Landmark.is_on(self, found: [Landmark], offset: Point) -> Bool {
@@ -129,6 +133,31 @@ fn lift_labels(page: Page) -> (List<Landmark>, Page) {
   }
 
   (labels, drawing)
+}
+
+// Returns the numbers that are at least partly in the area, in reading order. Unlike `find`, it
+// takes them all, and without the letters at their ends, which may be a frame's.
+pub fn numbers_in(page: Page, area: Rect) -> List<Landmark> {
+  var numbers = List<Landmark>()
+  for y in area.top..area.bottom {
+    var x = page.body.left
+    while x < min(area.right, page.body.right) {
+      at = Point { x, y }
+      if not unicode.is_digit(page.at(at)) {
+        x += 1
+        continue
+      }
+
+      var run = run_at(page, at)
+      while not unicode.is_digit(run[run.size - 1]) { _ = run.pop() }
+      x += run.size
+      if x > area.left {
+        numbers.push(Landmark { key: key_of(run), kind: label_kind(run), at, width: run.size })
+      }
+    }
+  }
+
+  numbers
 }
 
 // A character and its eight neighbors, in reading order:

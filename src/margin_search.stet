@@ -1,11 +1,14 @@
 // Finds the headers, footers, frames and rulers that pages repeat.
 //
 // Repetition isn't enough to go by, since a regular grid repeats too. But a line of the map shows
-// up again on the page that overlaps it, and a line of the margin doesn't. What the pages that
-// reach across a line don't settle is guessed from its look and from the pages alongside it.
+// up again on the page that overlaps it, and a line of the margin doesn't. If the pages that
+// reach across a line don't settle it, a parcel number that a page alongside shows makes it map.
+// The rest is guessed, from the line's look and from the pages alongside it.
+import graph
 import unicode
+import ./alongside { Alongside }
 import ./crossing { Band, Crossing, Testimony, Verdict, have_evidence, is_more_than_a_misprint }
-import ./geometry { Point, Rect, Side, origin }
+import ./geometry { Point, Rect, Side }
 import ./landmarks
 import ./margins
 import ./matching { Agreement, Match }
@@ -267,12 +270,7 @@ fn likely_neighbors(pages: [Page], cores: [Rect], candidates: [Match]) -> List<M
     agreement = matching.compare(pages[pair.first], pages[pair.second], pair.offset, middle)
     if agreement.is_mostly_different() { continue }
     neighbors.push(pair)
-    neighbors.push(Match {
-      ..pair,
-      first: pair.second,
-      second: pair.first,
-      offset: origin.minus(pair.offset),
-    })
+    neighbors.push(pair.reversed())
   }
 
   neighbors
@@ -283,6 +281,7 @@ fn likely_neighbors(pages: [Page], cores: [Rect], candidates: [Match]) -> List<M
 type Findings {
   known: List<Rect>,
   trusted: List<Match>,
+  alongside: Alongside,
   cores: List<Rect>,
   guessed_neighbors: List<Match>,
 }
@@ -494,6 +493,51 @@ fn depth_limits(pages: [Page], found: Findings, side: Side, repeats: [Repeat]) -
   }
 
   limits
+}
+
+// Gives pages the same number if their lines are parts of one line of the map.
+fn lined_up(lines: [Rect], neighbors: [Match], side: Side) -> List<Size> {
+  var same = graph.UnionFind.new()
+  for pair in neighbors {
+    if lines[pair.first].edge(side) == lines[pair.second].moved(pair.offset).edge(side) {
+      _ = same.union(pair.first, pair.second)
+    }
+  }
+
+  same.labels(lines.size)
+}
+
+// Keeps each line that has a parcel number which a page alongside shows. If it's the repeated line,
+// every page keeps it, and otherwise the pages that it runs through.
+fn keep_numbered_lines(
+  edit limits: Limits,
+  pages: [Page],
+  found: Findings,
+  side: Side,
+  repeats: [Repeat],
+) {
+  for depth, repeat in repeats {
+    if depth >= limits.most { break }
+    lines = pages.map(page => line_at(page, side, depth))
+    runs = lined_up(lines, found.trusted, side)
+    var repeated = Set<Size>(), numbered = Set<Size>()
+    for page, run in runs {
+      if has_line(pages[page], side, depth, repeat) { repeated.add(run) }
+    }
+
+    for page, run in runs {
+      // The neighbors that reach across have shown this much to be margin.
+      if depth < limits.least and (repeated.has(run) or not repeat.has_ink()) { continue }
+      if found.alongside.shows_a_number(pages, side, page, lines[page]) { numbered.add(run) }
+    }
+
+    if numbered.has_any(repeated) { limits.most = depth }
+    for page, run in runs {
+      if numbered.has(run) {
+        limits.by_page[page] = min(depth, limits.by_page.get(page) else depth)
+      }
+    }
+  }
 }
 
 // A frame that falls on a boundary differs from it only at the junctions, so it has to agree
@@ -808,7 +852,8 @@ fn strip_printed(edit pages: [Page], found: Findings, side: Side, repeats: [Repe
     }
   }
 
-  limits = depth_limits(pages, found, side, repeats)
+  var limits = depth_limits(pages, found, side, repeats)
+  keep_numbered_lines(edit limits, pages, found, side, repeats)
   guess = margin_depth(repeats[..limits.most], at => {
     if at < limits.least {
       :margin
@@ -839,7 +884,8 @@ pub fn strip_repeated(edit pages: List<Page>, min_evidence: Int = matching.defau
 
   landmarks_by_page = pages.map(page => landmarks.find(page))
   candidates = matching.candidates(landmarks_by_page, min_evidence)
-  grounds = Grounds(pages, pages.map(page => ink_bounds(page)), landmarks_by_page, candidates)
+  inks = pages.map(page => ink_bounds(page))
+  grounds = Grounds(pages, inks, landmarks_by_page, candidates)
   unrepeated = unrepeated_parts(pages, grounds)
   neighbors = likely_neighbors(pages, unrepeated, candidates)
   known = crossing.known_map(unrepeated, landmarks_by_page, neighbors)
@@ -847,7 +893,13 @@ pub fn strip_repeated(edit pages: List<Page>, min_evidence: Int = matching.defau
 
   cores = first_guess(pages, grounds)
   guessed_neighbors = likely_neighbors(pages, cores, candidates)
-  found = Findings { known, trusted, cores, guessed_neighbors }
+  found = Findings {
+    known,
+    trusted,
+    alongside: Alongside(inks, candidates),
+    cores,
+    guessed_neighbors,
+  }
 
   var printed_sides = Set<Side>()
   for side in Side.all {

@@ -1,5 +1,5 @@
 // Decides which pairs of pages overlap, and at what offset.
-import ./geometry { Point, Rect }
+import ./geometry { Point, Rect, origin }
 import ./landmarks { Landmark }
 import ./printout { Page, blank }
 
@@ -17,6 +17,10 @@ const max_stray = 2
 
 // `offset` is where the second page's top left character would be on the first page.
 pub data Match { first: Int, second: Int, offset: Point, evidence: Int }
+
+pub fn Match.reversed(self) -> Match {
+  Match { ..self, first: @second, second: @first, offset: origin.minus(@offset) }
+}
 
 // Counts the places where two pages have the same ink, and those where they differ.
 pub data Agreement { same: Int = 0, different: Int = 0 }
@@ -224,16 +228,18 @@ fn rare_sightings(sightings: [Sighting], key: u64) -> [Sighting] {
   nearest[..if count <= max_pages_per_landmark { count } else { 0 }]
 }
 
-// The overlap has to agree as a whole. So do most of its numbers, because in a regular grid the
-// lines agree anywhere.
-fn overlap_agrees(first: Page, second: Page, offset: Point, first_landmarks: [Landmark]) -> Bool {
-  area = overlap(first, second, offset)
+// Counts the first page's numbers in an area that the second page has too, and those that it lacks.
+pub fn compare_numbers(
+  first: Page,
+  second: Page,
+  offset: Point,
+  area: Rect,
+  first_landmarks: [Landmark],
+) -> Agreement {
   var numbers = Agreement {}
   for spot in first_landmarks.chunks_by(each => each.at) {
-    landmark = spot[0]
-    at = landmark.at
-    label = Rect { left: at.x, top: at.y, right: at.x + landmark.width, bottom: at.y + 1 }
-    if not landmark.is_number() or label.intersection(area) != label { continue }
+    label = spot[0].area()
+    if not spot[0].is_number() or label.intersection(area) != label { continue }
     if compare(first, second, offset, label).different == 0 {
       numbers.same += 1
     } else {
@@ -241,7 +247,15 @@ fn overlap_agrees(first: Page, second: Page, offset: Point, first_landmarks: [La
     }
   }
 
-  not numbers.is_mostly_different() and compare(first, second, offset, area).is_close()
+  numbers
+}
+
+// The overlap has to agree as a whole. So do most of its numbers, because in a regular grid the
+// lines agree anywhere.
+fn overlap_agrees(first: Page, second: Page, offset: Point, first_landmarks: [Landmark]) -> Bool {
+  area = overlap(first, second, offset)
+  not compare_numbers(first, second, offset, area, first_landmarks).is_mostly_different()
+    and compare(first, second, offset, area).is_close()
 }
 
 // Neither page is featureless, and four fifths of the ink agrees where they overlap.

@@ -11,7 +11,7 @@ import ./printout { Page }
 pub type Grounds { by_page: List<Size>, related: Set<Size> }
 
 // No margin reaches this far in.
-fn middle_of(area: Rect) -> Rect {
+pub fn middle_of(area: Rect) -> Rect {
   across = area.width() / 4
   down = area.height() / 4
   area.without(:top, down).without(:bottom, down).without(:left, across).without(:right, across)

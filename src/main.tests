@@ -296,15 +296,39 @@ test "a misprint in an estate's last row of lots is a disagreement" with scenari
   })
 }
 
-test "a form feed before each page doesn't keep its margins from being found" with scenarios {
+const joined_whole = CommandResult {
+  stdout: "4 pages in 1 piece: 0 disagreements, 0 holes, 0 unused matches\n",
+}
+
+fn titled_quarters() -> List<Text> {
+  quarters(parcels).map(lines => "LAND REGISTRY\n" + file_text(lines))
+}
+
+test "a form feed before each page makes no page, and hides no margin" with scenarios {
   with_tool(() => {
     for i, lines in quarters(parcels) {
       write_file("pages/{i}", "\u{c}" + file_text(framed(lines, "-".repeat(48))))
     }
 
-    expect run_command("pages --out joined").stdout
-      == "8 pages in 5 pieces: 0 disagreements, 0 holes, 0 unused matches\n"
+    expect run_command("pages --out joined") == joined_whole
     expect result_file("map.txt") == file_text(parcels)
+  })
+}
+
+test "a spool's pages are numbered without gaps, and a file without ink is one page"
+    with scenarios {
+  with_tool(() => {
+    [a, b, c, d] = titled_quarters() else panic("there are four")
+    write_file("pages/spool", "\u{c}{a}\u{c}\u{c}{b}\u{c}  \n\u{c}{c}\u{c}{d}\u{c}\u{c}")
+    write_file("pages/void", "\u{c}\n\u{c}\u{c}")
+    expect run_command("pages --out joined") == CommandResult {
+      exit_code: 1,
+      stdout: "5 pages in 2 pieces: 0 disagreements, 0 holes, 0 unused matches\n",
+    }
+
+    expect result_file("map.txt") == file_text(parcels)
+    expect result_file("index.txt").lines()[2..7].map(line => "{line.cut(' ').0}")
+      == ["pages/spool#2", "pages/spool#4", "pages/spool#3", "pages/spool#1", "pages/void"]
   })
 }
 

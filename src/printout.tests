@@ -51,3 +51,26 @@ test "each character is read into the line and column that it's printed at" (
 
   expect page.body == Rect { left: 0, top: 0, right: widest, bottom: lines.size }
 }
+
+type Space = Key where it is :space | :tab
+
+// What lies between two form feeds. A spare part has lines of blanks, and the last may have no end.
+type Part = printed(u8) | spare(List<List<Space>>)
+
+test "a file's pages are its parts with ink, or else one empty page" (parts: List<Part>) {
+  ending = each("\n", "\r\n")
+  texts: List<Text> = parts.map(part => match part {
+    :printed(number) => "{ending} {number}{ending}"
+    :spare(lines) => lines.map(line => line.map(key => "{key.text}").join("")).join(ending)
+  })
+
+  pages = parse_file("p", texts.join("\u{c}"))
+  printed = texts.filter(text => text.chars.any(char => char.is_digit()))
+  if printed.is_empty() {
+    expect pages.map(page => (page.name, page.has_ink())) == [("p", false)]
+  } else if printed.size == 1 {
+    expect pages == [Page.parse("p", printed[0])]
+  } else {
+    expect pages == List.filled_by(printed.size, i => Page.parse("p#{i + 1}", printed[i]))
+  }
+}

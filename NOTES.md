@@ -2,7 +2,6 @@
 
 ## Open questions
 1. Should a stray blank line at a page's edge be ignored? Today it's empty land unless most pages have it or it's outside a detected margin, so it disagrees with the neighbor's ink. A form feed on a line of its own makes one, and trailing blanks on one line do the same to a column. Ignoring it could hide a boundary that one page lacks.
-2. Should a form feed at the start of a file make a page? Today it makes an empty one, which stays separate, so the exit code is 1. It could be dropped, as one at the end is.
 
 ## Rules that must always hold
 1. Blank space or a plain straight line never joins two pages, and a page without a convincing match stays separate. A line that mixes different letters or digits isn't a plain straight line.
@@ -19,11 +18,12 @@
 ## Other rules
 - Pages are UTF-8 text, with one code point to a column, so wide and combining characters aren't treated specially.
 - A wrong join is worse than a missed one, so by default one parcel number alone doesn't join pages.
-- A folder's hidden files and subfolders are skipped. A file's several pages are named FILE#1, FILE#2 and so on.
+- A folder's hidden files and subfolders are skipped.
 - A link in a folder is refused if it leads out of that folder. One that's named on the command line is followed.
 - Tabs stop every 8 columns. Other control characters, apart from line ends and form feeds, are refused.
 - A page is as wide as its longest line, and shorter lines end in blanks. If trailing blanks were trimmed from all its lines, that ground may show as a hole.
-- A page with nothing on it, as before a file's first form feed, stays separate and has no say in what the margins are.
+- Between form feeds, any Unicode white space counts as blanks.
+- A page with nothing on it has no say in what the margins are.
 - A line that's only on several prints of one page isn't a repeated margin if a page that matches them lacks it.
 - Lines and columns count from 1. On a page they include its margins.
 - The pages that reach across a repeated line decide together whether it's margin, so it's also stripped or kept on the pages at the map's edge. A page that has something else there, which its neighbor shows as map, keeps it.

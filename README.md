@@ -20,7 +20,10 @@ That prints `4 pages in 2 pieces: 1 disagreement, 1 hole, 0 unused matches`, and
     +--------+--------+--------+----???????????
 
 Give it text files, or folders of them. Each file is a page, or several with form feeds between
-them. `--out` names a new or empty folder, which gets these files:
+them, which are named FILE#1, FILE#2 and so on. A part with nothing but blanks and line ends isn't a
+page, and gets no number. A file with no ink at all is one empty page, which stays separate.
+
+`--out` names a new or empty folder, which gets these files:
 
 | File | What's in it |
 |-|-|

@@ -35,7 +35,7 @@ fn Repeat.has_ink(self) -> Bool { @look != :varying and @chars.any(char => char 
 
 fn is_most(count: Int, total: Int) -> Bool { count >= 2 and 2 * count > total }
 
-// Only these pages have a say in what most pages have. A stray form feed makes an empty one.
+// Only these pages have a say in what most pages have.
 fn with_ink(pages: [Page]) -> List<Int> {
   List.filled_by(pages.size, page => page).filter(page => pages[page].has_ink())
 }

@@ -134,15 +134,20 @@ pub fn Page.parse(name: Str, text: Str) -> Page {
 
 // Reads a file, in which form feeds separate the pages. Several are named NAME#1, NAME#2 and so on.
 pub fn parse_file(name: Str, text: Str) -> List<Page> {
-  var parts = text.trim_prefix("\u{feff}").split(form_feed).list()
+  parts = text.trim_prefix("\u{feff}").split(form_feed).list()
 
-  // Printers send a form feed after the last page too.
-  if parts.size > 1 and parts[parts.size - 1].is_blank() { parts.truncate(parts.size - 1) }
+  // Printers send spare form feeds before, between and after the pages.
+  var printed = parts.filter(part => not part.is_blank())
+
+  // A file without ink is still one page, which has the file's lines of blanks if there are any.
+  if printed.is_empty() {
+    printed.push(parts.first_where(part => part.has(' ') or part.has('\t')) else parts[0])
+  }
 
   var pages = List<Page>()
-  for index, printed in parts {
-    page_name: Text = if parts.size == 1 { name } else { "{name}#{index + 1}" }
-    pages.push(Page.parse(page_name, printed))
+  for index, part in printed {
+    page_name: Text = if printed.size == 1 { name } else { "{name}#{index + 1}" }
+    pages.push(Page.parse(page_name, part))
   }
 
   pages

@@ -332,6 +332,54 @@ test "a spool's pages are numbered without gaps, and a file without ink is one p
   })
 }
 
+test "empty lines at the end of a file cover no ground" with scenarios {
+  with_tool(() => {
+    endings = ["\n\n", "\n", "", ""]
+    for i, text in titled_quarters() { write_file("pages/{i}", text + endings[i]) }
+    expect run_command("pages --out joined") == joined_whole
+    expect result_file("map.txt") == file_text(parcels)
+  })
+}
+
+test "the empty line after a form feed covers no ground, but is counted" with scenarios {
+  with_tool(() => {
+    [_, upper, lower, _] = quarters(parcels) else panic("there are four")
+    write_file("spool", "{file_text(upper)}\u{c}\n{file_text(lower)}")
+    expect run_command("spool --out joined") == CommandResult {
+      stdout: "2 pages in 1 piece: 0 disagreements, 0 holes, 0 unused matches\n",
+    }
+
+    expect result_file("map.txt") == file_text(parcels.map(line => "{line[..46]}"))
+    expect result_file("index.txt")
+      .contains("spool#2  map.txt     9       1      14     46          2")
+  })
+}
+
+test "a line of blanks at the end of a file is empty land" with scenarios {
+  with_tool(() => {
+    [_, upper, lower, _] = quarters(parcels) else panic("there are four")
+    write_file("pages/upper", file_text(upper) + each(" ".repeat(46), " ", "\t") + "\n")
+    write_file("pages/lower", file_text(lower))
+    expect run_command("pages --out joined").exit_code == 1
+    expect result_file("map.txt").lines()[14] == " ! !!!  !   !!!   !  !!!  ! !!!  !       !    "
+  })
+}
+
+test "--margins counts empty lines, and leaves the others as empty land" with scenarios {
+  with_tool(() => {
+    [_, upper, lower, _] = quarters(parcels) else panic("there are four")
+    write_file("pages/upper", "\nLAND REGISTRY\n{file_text(upper)}")
+    write_file("pages/lower", "\nLAND REGISTRY\n{file_text(lower).replace("157", "1*7")}\n")
+    expect run_command("pages --out joined --margins 2,0,0,0") == CommandResult {
+      exit_code: 1,
+      stdout: "2 pages in 1 piece: 1 disagreement, 0 holes, 0 unused matches\n",
+    }
+
+    expect result_file("problems.txt").contains("\"*\" in pages/lower line 4, column 30\n")
+    expect result_file("map.txt").lines()[22..] == [" ".repeat(46)]
+  })
+}
+
 test "a page that was printed twice keeps the part that its neighbor lacks" with scenarios {
   with_tool(() => {
     map = body_lines(survey.parcel_map(3, 96, 20))

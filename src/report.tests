@@ -69,3 +69,30 @@ test "names and order change no map, from detecting the margins to drawing it" (
   for index, edit page in shuffled { page.name = "{index}" }
   expect maps_of(shuffled) == maps_of(pages)
 }
+
+// What a printer sends before and after a page.
+type Feed = line_end | form_feed
+type Feeds = List<Feed> where it.size <= 3
+
+fn sent(feeds: [Feed]) -> Text {
+  feeds.map(feed => if feed is :line_end { "\n" } else { "\u{c}" }).join("")
+}
+
+test "form feeds and empty lines before or after a page change no map" (
+  seed: u16,
+  damages: Damages,
+  has_title: Bool,
+  feeds: [(Feeds, Feeds); 12],
+) {
+  // Two stray pages are as large as each other, so that something has to settle their order.
+  strays: List<Page> = [page_of("a", ["a"]), page_of("b", ["b"])]
+  title: Text = if has_title { "LAND REGISTRY\n" } else { "" }
+  var plain = List<Page>(), fed = List<Page>()
+  for i, page in damaged(printed_map(seed, 3, 2).1, damages) + strays {
+    text = title + body_lines(page).map(line => "{line}\n").join("")
+    plain.append(printout.parse_file("{i}", text))
+    fed.append(printout.parse_file("{i}", sent(feeds[i].0) + text + sent(feeds[i].1)))
+  }
+
+  expect maps_of(fed) == maps_of(plain)
+}

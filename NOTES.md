@@ -1,7 +1,7 @@
 # Notes
 
 ## Open questions
-1. Should a stray blank line at a page's edge be ignored? Today it's empty land unless most pages have it or it's outside a detected margin, so it disagrees with the neighbor's ink. A form feed on a line of its own makes one, and trailing blanks on one line do the same to a column. Ignoring it could hide a boundary that one page lacks.
+None.
 
 ## Rules that must always hold
 1. Blank space or a plain straight line never joins two pages, and a page without a convincing match stays separate. A line that mixes different letters or digits isn't a plain straight line.
@@ -14,6 +14,7 @@
 8. A margin that the pages repeat is stripped, whatever characters it's printed in, when the pages that reach across it show map there instead.
 9. A line is never taken for margin when the pages that reach across it show that same line as part of their map.
 10. A line is never taken for margin when a page alongside shows one of its parcel numbers at the same spot, and no neighbor reaches across it.
+11. When margins are detected, spare form feeds and empty lines before or after a page don't change the map.
 
 ## Other rules
 - Pages are UTF-8 text, with one code point to a column, so wide and combining characters aren't treated specially.
@@ -34,6 +35,7 @@
 - One or two misprints of up to four characters, on a line that the neighbors otherwise show, don't make it margin. A straight rule is the exception, and is left to the guess.
 - Up to three lines in a row that differ from page to page, such as the time of printing, are stripped along with a repeated margin further in.
 - Lines at an edge that are blank on every page are padding if the neighbors have three or more characters on one of them. They're stripped as far as the last one that meets any ink.
+- Empty lines at a page's top or bottom don't count as blank lines there, so they don't help to show that another page's line of blanks is padding.
 - A blank on one page and ink on another is a disagreement.
 - A number, word or corner isn't evidence if it's on its page twice or on more than 32 pages, unless the spacing of the next few sets it apart. A number or word that's on its page twice never counts, and nor does one that touches the page's side.
 - Corners less than 3 cells apart count once.

@@ -48,9 +48,16 @@ letters or digits, as a ruler does, isn't a plain straight line. It reads as wor
 numbers, and can join pages.
 
 `--margins TOP,RIGHT,BOTTOM,LEFT` strips that many lines and columns from every page, in place of
-detecting them. `--margins 0` strips nothing.
+detecting them. Empty lines count like any others, and those that are left are empty land.
+`--margins 0` strips nothing.
 
 ## How margins are detected
+
+Empty lines at the very top or bottom of a page cover no ground. Where no other page covers that
+ground, it's a hole, or lies outside the map. Line numbers on a page still count them. A line is only
+empty if there's no character before its end. A line of blanks, trailing blanks and an empty line
+further in are empty land, unless they're stripped as padding or with a margin. So stray ones can
+disagree with a neighbor's ink.
 
 A line that most pages repeat at their edge is stripped if the pages that reach across it show map
 there instead, whatever it's printed in. It's kept if they show that same line. Empty pages don't

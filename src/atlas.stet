@@ -130,8 +130,9 @@ pub fn join(take pages: List<Page>, min_evidence: Int = matching.default_min_evi
   // A page with only blanks and straight lines stays separate.
   claim every piece in result.pieces { is_alone_if_featureless(piece) }
 
-  // Sorting by content keeps the files' names and order from deciding anything.
-  pages.sort_by(page => (page.rows[..], page.name[..]))
+  // Sorting by content keeps the files' names and order, and any stray empty lines, from deciding
+  // anything.
+  pages.sort_by(page => (page.rows[page.skipped..], page.name[..]))
   layout = Layout(pages, matching.find(pages, min_evidence))
 
   groups = members_by_piece(layout.places)

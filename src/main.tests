@@ -69,7 +69,7 @@ test "a disagreement, a hole and a stray page are marked and listed" with scenar
 
     expect scenarios.read_file("o/map.txt")
       == whole.replace("206", "!06").replace("+----------+", "+-----??????")
-    expect scenarios.read_file("o/separate-1.txt") == "         \n---------\n"
+    expect scenarios.read_file("o/separate-1.txt") == "---------\n"
     expect scenarios.read_file("o/problems.txt") == """
       Disagreements (marked !)
         map.txt line 4, column 21

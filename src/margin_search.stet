@@ -876,11 +876,14 @@ pub fn strip_repeated(edit pages: List<Page>, min_evidence: Int = matching.defau
   claim strip_printed.calls.size == 4
   claim every side: Side { strip_printed(side: side) called }
   claim never uses margins.strip_side except [
+    margins.strip_empty_lines,
     strip_printed,
     strip_padding,
     first_guess,
     unrepeated_parts,
   ]
+
+  for edit page in pages { margins.strip_empty_lines(edit page) }
 
   landmarks_by_page = pages.map(page => landmarks.find(page))
   candidates = matching.candidates(landmarks_by_page, min_evidence)

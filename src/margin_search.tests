@@ -364,8 +364,9 @@ test "a shared header and frame don't join pages that are blank or have one stra
 
 test "blank padding is stripped, with or without a frame around it" (seed: u16, style: Style) {
   pages = printed_map(seed, 2, 2).1
+  row: Text = each("", " ")
   padded = pages.map(page => {
-    page_of(page.name, [""] + body_lines(page).map(line => "   {line}  ") + ["", ""])
+    page_of(page.name, [row] + body_lines(page).map(line => "   {line}  ") + [row, row])
   })
 
   expect bodies(stripped(padded.map(page => with_margins(page, style)))) == bodies(pages)
@@ -505,9 +506,9 @@ test "a header over empty land doesn't make all the pages that have it prints of
 
 type Thickness = Int where 1 <= it <= 5
 
-fn with_padding(page: Page, side: Side, thickness: Int) -> Page {
+fn with_padding(page: Page, side: Side, thickness: Int, row: Text = "") -> Page {
   lines = body_lines(page)
-  rows: List<Text> = List.filled(thickness, "")
+  rows: List<Text> = List.filled(thickness, row)
   page_of(page.name, match side {
     :top => rows + lines
     :bottom => lines + rows
@@ -538,7 +539,8 @@ test "no padding is left on a neighbor's map, whichever line of it has a boundar
   overprint(edit map, Point { x: 15, y: 15 }, "101  102")
 
   pages: List<Page> = [map, cut(map, inner.left, inner.top, inner.width(), inner.height())]
-  joined = atlas.join(stripped(pages.map(page => with_padding(page, side, thickness))))
+  row: Text = each("", " ")
+  joined = atlas.join(stripped(pages.map(page => with_padding(page, side, thickness, row))))
   expect joined.pieces.size == 1
   expect drawing.draw(joined.pieces[0], drawing.Marks.not_on(pages)).disputes.is_empty()
 }

@@ -53,6 +53,19 @@ pub fn strip(edit page: Page, sizes: Margins) {
   strip_side(edit page, :right, sizes.right)
 }
 
+// A line with no character at all, above or below everything that was printed, covers no ground.
+pub fn strip_empty_lines(edit page: Page) {
+  claim page.is_cut_from(old page)
+  claim page.keeps(old page.body)
+
+  rows = page.rows[page.body.top..page.body.bottom]
+  start = rows.find_where(row => not row.is_empty()) else 0
+  end = rows.find_last_where(row => not row.is_empty()).map(last => last + 1) else 0
+  strip_side(edit page, :bottom, rows.size - end)
+  strip_side(edit page, :top, start)
+  page.skipped = page.body.top
+}
+
 // Returns each line outside the body that has any ink. Columns are read downward.
 pub fn printed_in(page: Page) -> List<(Side, Text)> {
   body = page.body

@@ -14,6 +14,12 @@ test "the right margin is measured from the map, and not from a wider header" {
     == [(:top, "LAND REGISTRY"), (:bottom, "----"), (:left, "||"), (:right, "||")]
 }
 
+test "only the empty lines outside everything else are stripped" {
+  var page = page_of("p", ["", "", " ", "", "ab", "", "\t", ""])
+  strip_empty_lines(edit page)
+  expect page.body == Rect { left: 0, top: 2, right: 8, bottom: 7 }
+}
+
 type Width = Int where 0 <= it <= 6
 
 test "every character is kept or listed, however large the margins" (

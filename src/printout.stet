@@ -6,8 +6,9 @@ const form_feed = '\u{c}'
 const tab_width = 8
 
 // Stripping margins only shrinks `body`, the part that shows the map. The rows stay as they were
-// printed, so a position on a page is always the one that a person finds in its file.
-pub data Page { name: Text, rows: List<List<Char>>, body: Rect }
+// printed, so a position on a page is always the one that a person finds in its file. The first
+// `skipped` of them are empty lines that were found not to belong to the page.
+pub data Page { name: Text, rows: List<List<Char>>, body: Rect, skipped: Size = 0 }
 
 pub data ControlCharacter { page: Text, line: Int }
 

@@ -32,3 +32,34 @@ expect_text err 'no such file or folder'
 
 expect_exit 0 "$PROGRAM" --help
 expect_text out usage
+
+# Only the real runtime adds advice of its own when it refuses a link.
+mkdir -p pages/old
+cp west pages/old/west
+ln -s .. pages/old/top
+ln -s ../../east pages/old/east
+for target in ../east "$PWD/east" .. ../nothing ../pages/old/west old/../../east old/east old/top/../east; do
+  ln -sfn "$target" pages/link
+  expect_exit 2 "$PROGRAM" pages --out refused
+  echo "mapjoin: pages/link: this link leads out of its folder, but you can name it on the command line" | diff - err
+  test ! -e refused
+done
+
+ln -sfn ../east pages/link
+expect_exit 0 "$PROGRAM" pages/link west --out named
+diff expected named/map.txt
+
+for target in old/west ./old//west "$(pwd -P)/pages/old/west" old/top/old/west old/../old/west; do
+  ln -sfn "$target" pages/link
+  expect_exit 0 "$PROGRAM" pages east --out followed
+  diff expected followed/map.txt
+  rm -r followed
+done
+
+ln -sfn nothing pages/link
+expect_exit 2 "$PROGRAM" pages --out refused
+expect_text err 'pages/link: no such file or folder'
+
+ln -sfn link pages/link
+expect_exit 2 "$PROGRAM" pages --out refused
+expect_text err 'pages/link: the path or the operation is invalid'

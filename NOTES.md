@@ -20,7 +20,7 @@ None.
 - Pages are UTF-8 text, with one code point to a column, so wide and combining characters aren't treated specially.
 - A wrong join is worse than a missed one, so by default one parcel number alone doesn't join pages.
 - A folder's hidden files and subfolders are skipped.
-- A link in a folder is refused if it leads out of that folder. One that's named on the command line is followed.
+- A link in a folder is refused if it leads out of that folder. The message says which link it is, and that it can be named on the command line, where it's followed. The runtime's advice about package.stet still comes first if the link has an absolute path to another folder of the same name.
 - Tabs stop every 8 columns. Other control characters, apart from line ends and form feeds, are refused.
 - A page is as wide as its longest line, and shorter lines end in blanks. If trailing blanks were trimmed from all its lines, that ground may show as a hole.
 - Between form feeds, any Unicode white space counts as blanks.

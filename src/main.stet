@@ -2,6 +2,7 @@
 //
 // This is the only module that reads or writes anything.
 import cli
+import file_details
 import file_trees
 import io
 import printf
@@ -54,8 +55,56 @@ Options is cli.Cli {
 // The ways that a run can fail. Each one holds the message for the user.
 type Failure = bad_input(Text) | not_saved(Text)
 
+data OutsideLink { name: Text }
+
 fn read_file(path: Path, name: Str) -> List<Page> {
   printout.parse_file(printf.replace_control_chars(name), io.read_text(path))
+}
+
+const max_links = 40  // The system takes a longer chain for a loop.
+
+fn names_in(path: Str) -> List<Text> {
+  path.split('/').filter(name => name is not "" | ".").map(name => "{name}")
+}
+
+type Destination = inside | outside | unknown
+
+// The runtime refuses a link that leads out of its folder, but it prints advice for programmers as
+// it does. So this only reads where each link on the way points, and follows none. A link that's
+// broken inside the folder is left to the read.
+fn destination_of(source: cli.File, link: Str) -> Destination {
+  folder = source.path()
+  var reached = List<Text>(), ahead = names_in(link), links = 0
+  while not ahead.is_empty() and links <= max_links {
+    name = ahead.remove(0)
+    if name == ".." {
+      if reached.pop() is none { return :outside }
+      continue
+    }
+
+    reached.push(name)
+    path = folder.inside(reached.join("/")) else panic("they're all plain names")
+    stat = (io.stat_no_follow(path) catch _ { none }) else break
+    if stat.kind is not :link { continue }
+
+    _ = reached.pop()
+    links += 1
+    target = system.decode_file_name(file_details.link_target(path))
+    ahead = names_in(target) + ahead
+    if target.starts_with("/") {
+      top = names_in(io.real_path(folder))
+      if ahead.first_items(top.size) != top {
+        // If the folder was named through a link, this may be its other path, which can't be read.
+        may_be_alias = names_in(source.text()).last() is some(last) and ahead.has(last)
+        return if may_be_alias { :unknown } else { :outside }
+      }
+
+      ahead.remove_range(0, top.size)
+      reached.clear()
+    }
+  }
+
+  :inside
 }
 
 fn read_source(source: cli.File) -> List<Page> {
@@ -65,7 +114,20 @@ fn read_source(source: cli.File) -> List<Page> {
   var pages = List<Page>()
   for entry in io.list(path) {
     if entry.name.starts_with(".") or entry.stat.kind is :folder { continue }
-    pages.append(read_file("{path}/{entry.name}", "{source.text().trim_suffix("/")}/{entry.name}"))
+    name = "{source.text().trim_suffix("/")}/{entry.name}"
+    place: Destination = if entry.stat.kind is :link {
+      destination_of(source, entry.name)
+    } else {
+      :inside
+    }
+
+    if place is :outside { fail OutsideLink { name } }
+    found = read_file("{path}/{entry.name}", name) catch io.Error(failure) {
+      if failure.reason is :denied and place is :unknown { fail OutsideLink { name } }
+      fail failure
+    }
+
+    pages.append(found)
   }
 
   pages
@@ -76,6 +138,9 @@ fn read_pages(sources: Sources) -> List<Page> {
     fail Failure.bad_input(match e {
       io.Error(failure) => failure.unquoted()
       printout.ControlCharacter(found) => "{found.page}: line {found.line} has a control character"
+      OutsideLink(link) =>
+        "{printf.replace_control_chars(link.name)}: this link leads out of its folder, "
+          + "but you can name it on the command line"
     })
   }
 

@@ -56,6 +56,15 @@ for target in old/west ./old//west "$(pwd -P)/pages/old/west" old/top/old/west o
   rm -r followed
 done
 
+# A folder that's named through a link has a second path, which only the runtime can check.
+ln -s pages alias
+ln -sfn "$(pwd -P)/alias/old/west" pages/link
+expect_exit 0 "$PROGRAM" alias east --out aliased
+ln -sfn "$(pwd -P)/archive/alias/west" pages/link
+expect_exit 2 "$PROGRAM" alias --out refused
+tail -n 1 err > last
+expect_text last 'alias/link: this link leads out of its folder, but'
+
 ln -sfn nothing pages/link
 expect_exit 2 "$PROGRAM" pages --out refused
 expect_text err 'pages/link: no such file or folder'

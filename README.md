@@ -86,7 +86,8 @@ end of index.txt, and give `--margins` if it's wrong:
 ## What's proved
 
 The numbers are those of the rules in NOTES.md. The proofs are about runs that finish, and they
-start from the pages as they were read. Reading the files into lines and columns is only tested.
+start from the pages as they were read. Reading the files into pages, lines and columns is only
+tested, and so is refusing a link that leads out of its folder.
 
 **Joins (1).** Only joins put pages in one group. Every join scored at least the minimum evidence,
 and four fifths of the ink agrees where its pages overlap. A page stays separate if its map has
@@ -117,7 +118,7 @@ replace one. That a folder with anything in it is then refused, that saving is a
 that each text reaches its file are only tested. After a save, the exit code is 1 if there's a
 disagreement, a hole, an unused match or a second group, and otherwise 0.
 
-**Margins (8 and 9).** These are proved for each side, of the pages as they are at that side's turn:
+**Margins (8, 9 and 10).** These are proved for each side, of the pages as they are at that side's turn:
 
 - A repeated line keeps its ink on every page if no neighbor differs from it where it reaches
   across, and one shows more than four cells of it that aren't all blank. A page that has another
@@ -125,14 +126,21 @@ disagreement, a hole, an unused match or a second group, and otherwise 0.
 - A repeated line is stripped, with the lines outside it, if neighbors reach across it and they all
   show other map there and on those lines. Each has to differ in at least three cells, and either in
   most of the cells or in all the ink. It's stripped from every page that has the margin's lines.
+- A line on which a page alongside was found to show a parcel number isn't stripped as printed
+  margin, if no neighbor reaches across it or a repeated line further in. If it's the repeated line,
+  every page keeps its line at that depth.
 - No padding is stripped if neighbors reach across the pages' outermost lines, and all agree with
   those and with the lines behind them that are blank on every page. A line of it isn't taken from a
   page while a neighbor shows the same line with ink in it.
 
-These proofs take as given which lines are repeated, which pages are neighbors, and which cells they
-reach across. Finding those is only tested, and a mistake there can strip a line of the map. Also
-only tested: all that lies between the two cases, such as misprints and neighbors that disagree with
-each other, as well as the guess, that padding does get stripped, and that `--margins` strips what
-it's told to.
+These proofs take as given which lines are repeated, which pages are neighbors or alongside, which
+cells they reach across and which numbers they share. Finding those is only tested, and a mistake
+there can strip a line of the map. Also only tested: all that lies between these cases, such as
+misprints and neighbors that disagree with each other, as well as the guess, that padding does get
+stripped, and that `--margins` strips what it's told to.
+
+**Form feeds and empty lines (11).** When margins are detected, no page covers any ground with the
+empty lines at its very top or bottom, and taking those off loses no ink. That they and spare form
+feeds don't change the map is only tested.
 
 **Names and order (6).** That they don't change the map is only tested.

@@ -356,6 +356,18 @@ spec fn is_shown_as_margin(
     }
 }
 
+// On some page, a neighbor reaches across the line at this depth.
+spec fn is_crossed(
+  pages: [Page],
+  found: Findings,
+  side: Side,
+  repeats: [Repeat],
+  depth: Int,
+) -> Bool {
+  0 <= depth < repeats.size
+    and if band_at(pages, found, side, repeats, depth) returns band { band.crossings.size > 0 }
+}
+
 spec fn Limits.spare(
   self,
   pages: [Page],
@@ -384,6 +396,7 @@ fn verdict_on(
 ) -> Verdict {
   proved require crossing.are_true_of(testimonies, pages, band)
   claim if is_shown_as_map(pages, band, side, depth, repeat) { result is :map }
+  claim if testimonies.size == 0 { result is :unknown }
   claim if every each in band.crossings { each.shows_other_map(pages) } {
     result is :margin | :unknown
       and (result is :margin or not any each in band.crossings {
@@ -436,6 +449,7 @@ fn note_own_map(
 // Goes inward until the pages that reach across a line show that it's map.
 fn depth_limits(pages: [Page], found: Findings, side: Side, repeats: [Repeat]) -> Limits {
   claim 0 <= result.least <= result.most <= repeats.size
+  claim result.least == 0 or is_crossed(pages, found, side, repeats, result.least - 1)
   claim every depth in 0..result.most { result.spare(pages, found, side, repeats, depth) }
   claim every depth in 0..repeats.size {
     if is_shown_as_margin(pages, found, side, repeats, depth) {
@@ -446,6 +460,7 @@ fn depth_limits(pages: [Page], found: Findings, side: Side, repeats: [Repeat]) -
   var limits = Limits { least: 0, most: repeats.size, by_page: Map() }
   for depth, repeat in repeats {
     invariant every _, limit in limits.by_page { limit < depth }
+    invariant limits.least == 0 or is_crossed(pages, found, side, repeats, limits.least - 1)
     invariant every done in 0..depth {
       if band_at(pages, found, side, repeats, done) returns band {
         not is_shown_as_map(pages, band, side, done, repeats[done])
@@ -497,6 +512,8 @@ fn depth_limits(pages: [Page], found: Findings, side: Side, repeats: [Repeat]) -
 
 // Gives pages the same number if their lines are parts of one line of the map.
 fn lined_up(lines: [Rect], neighbors: [Match], side: Side) -> List<Size> {
+  claim result.size == lines.size
+
   var same = graph.UnionFind.new()
   for pair in neighbors {
     if lines[pair.first].edge(side) == lines[pair.second].moved(pair.offset).edge(side) {
@@ -505,6 +522,106 @@ fn lined_up(lines: [Rect], neighbors: [Match], side: Side) -> List<Size> {
   }
 
   same.labels(lines.size)
+}
+
+// A page alongside shows one of the parcel numbers on this page's line, at the same spot.
+spec fn is_numbered(pages: [Page], found: Findings, side: Side, depth: Int, page: Int) -> Bool {
+  0 <= page < pages.size
+    and if line_at(pages[page], side, depth) returns line {
+      if found.alongside.shows_a_number(pages, side, page, line) returns is_shown { is_shown }
+    }
+}
+
+// The repeated line has ink, and this page's line isn't like it.
+spec fn lacks_repeat(pages: [Page], side: Side, depth: Int, repeat: Repeat, page: Int) -> Bool {
+  repeat.has_ink() and not has_repeat(pages, side, depth, repeat, page)
+}
+
+// The pages that a line with such a number runs through, and whether it's the repeated line.
+data Numbered { pages: List<Int>, is_repeated: Bool }
+
+// If the neighbors have shown that the repeated line `is_margin`, only other lines are looked at.
+fn numbered_at(
+  pages: [Page],
+  found: Findings,
+  side: Side,
+  depth: Int,
+  repeat: Repeat,
+  is_margin: Bool,
+) -> Numbered {
+  claim if is_margin {
+    not result.is_repeated
+      and every page in result.pages { lacks_repeat(pages, side, depth, repeat, page) }
+  }
+
+  claim every page in 0..pages.size {
+    if not is_margin and is_numbered(pages, found, side, depth, page) {
+      result.pages.has(page)
+        and (result.is_repeated or not has_repeat(pages, side, depth, repeat, page))
+    }
+  }
+
+  lines = pages.map(page => line_at(page, side, depth))
+  runs = lined_up(lines, found.trusted, side)
+  var repeated = Set<Size>(), numbered = Set<Size>()
+  for page, run in runs {
+    invariant every done in 0..page {
+      repeated.has(runs[done]) or not has_repeat(pages, side, depth, repeat, done)
+    }
+
+    if has_line(pages[page], side, depth, repeat) { repeated.add(run) }
+  }
+
+  for page, run in runs {
+    invariant every each in numbered {
+      not is_margin or (repeat.has_ink() and not repeated.has(each))
+    }
+
+    invariant every done in 0..page {
+      if not is_margin and is_numbered(pages, found, side, depth, done) { numbered.has(runs[done]) }
+    }
+
+    if is_margin and (repeated.has(run) or not repeat.has_ink()) { continue }
+    if found.alongside.shows_a_number(pages, side, page, lines[page]) { numbered.add(run) }
+  }
+
+  Numbered {
+    pages: List.filled_by(pages.size, page => page).filter(page => numbered.has(runs[page])),
+    is_repeated: numbered.has_any(repeated),
+  }
+}
+
+spec fn Limits.keep(
+  self,
+  pages: [Page],
+  found: Findings,
+  side: Side,
+  repeats: [Repeat],
+  depth: Int,
+) -> Bool {
+  if not (0 <= depth < repeats.size) or @most <= depth { return true }
+  every page in 0..pages.size {
+    if is_numbered(pages, found, side, depth, page) {
+      not has_repeat(pages, side, depth, repeats[depth], page)
+        and @by_page.get(page) is some(limit)
+        and limit <= depth
+    }
+  }
+}
+
+// Each page's limit is as it `was` or lower. Within the margin that the neighbors show, it's only
+// lower on a page that lacks one of that margin's lines.
+spec fn Limits.tighten(self, was: Limits, pages: [Page], side: Side, repeats: [Repeat]) -> Bool {
+  @least == was.least
+    and @least <= @most <= was.most
+    and (every page, earlier in was.by_page {
+      @by_page.get(page) is some(limit) and limit <= earlier
+    })
+    and every page, limit in @by_page {
+      was.by_page.get(page) == limit
+        or limit >= @least
+        or (limit < repeats.size and lacks_repeat(pages, side, limit, repeats[limit], page))
+    }
 }
 
 // Keeps each line that has a parcel number which a page alongside shows. If it's the repeated line,
@@ -516,28 +633,31 @@ fn keep_numbered_lines(
   side: Side,
   repeats: [Repeat],
 ) {
-  for depth, repeat in repeats {
-    if depth >= limits.most { break }
-    lines = pages.map(page => line_at(page, side, depth))
-    runs = lined_up(lines, found.trusted, side)
-    var repeated = Set<Size>(), numbered = Set<Size>()
-    for page, run in runs {
-      if has_line(pages[page], side, depth, repeat) { repeated.add(run) }
-    }
-
-    for page, run in runs {
-      // The neighbors that reach across have shown this much to be margin.
-      if depth < limits.least and (repeated.has(run) or not repeat.has_ink()) { continue }
-      if found.alongside.shows_a_number(pages, side, page, lines[page]) { numbered.add(run) }
-    }
-
-    if numbered.has_any(repeated) { limits.most = depth }
-    for page, run in runs {
-      if numbered.has(run) {
-        limits.by_page[page] = min(depth, limits.by_page.get(page) else depth)
-      }
-    }
+  proved require 0 <= limits.least <= limits.most <= repeats.size
+  claim limits.tighten(old limits, pages, side, repeats)
+  claim every depth in limits.least..repeats.size {
+    limits.keep(pages, found, side, repeats, depth)
   }
+
+  for depth, repeat in repeats {
+    invariant limits.tighten(old limits, pages, side, repeats)
+    invariant every done in limits.least..depth { limits.keep(pages, found, side, repeats, done) }
+
+    if depth >= limits.most { break }
+    numbered = numbered_at(pages, found, side, depth, repeat, is_margin: depth < limits.least)
+    if numbered.is_repeated { limits.most = depth }
+    limit_pages(edit limits.by_page, numbered.pages, depth)
+  }
+}
+
+fn limit_pages(edit by_page: Map<Int, Size>, pages: [Int], depth: Size) {
+  claim every page in pages { by_page.get(page) is some(limit) and limit <= depth }
+  claim every page, was in old by_page { by_page.get(page) is some(limit) and limit <= was }
+  claim every page, limit in by_page {
+    (old by_page).get(page) == limit or (limit == depth and pages.has(page))
+  }
+
+  for page in pages { by_page[page] = min(depth, by_page.get(page) else depth) }
 }
 
 // A frame that falls on a boundary differs from it only at the junctions, so it has to agree
@@ -841,6 +961,24 @@ fn strip_printed(edit pages: [Page], found: Findings, side: Side, repeats: [Repe
     }
   }
 
+  // So does one with a number that a page alongside shows, if no neighbor reaches across it or a
+  // line further in. If it's the repeated line, it stays on every page.
+  claim every depth, repeat in repeats {
+    if every inner in depth..repeats.size {
+      not is_crossed(old pages, found, side, repeats, inner)
+    } {
+      every numbered in 0..pages.size {
+        if is_numbered(old pages, found, side, depth, numbered) {
+          every index, was in old pages {
+            if index == numbered or has_repeat(old pages, side, depth, repeat, numbered) {
+              keeps_line(pages[index], was, side, depth)
+            }
+          }
+        }
+      }
+    }
+  }
+
   // A line goes if the neighbors show map there instead, and so do the lines outside it.
   claim every depth in 0..repeats.size {
     if is_shown_as_margin(old pages, found, side, repeats, depth) {
@@ -864,6 +1002,16 @@ fn strip_printed(edit pages: [Page], found: Findings, side: Side, repeats: [Repe
 
   depth = max(limits.least, guess)
   prove depth <= limits.most
+  prove every inner in 0..repeats.size {
+    if is_shown_as_margin(pages, found, side, repeats, inner) {
+      inner < limits.least and every index, page in pages {
+        if has_all_lines(page, side, repeats[..depth]) {
+          inner < (limits.by_page.get(index) else depth)
+        }
+      }
+    }
+  }
+
   strip_margin(edit pages, side, repeats[..depth], limits.by_page)
   depth
 }
@@ -871,6 +1019,9 @@ fn strip_printed(edit pages: [Page], found: Findings, side: Side, repeats: [Repe
 pub fn strip_repeated(edit pages: List<Page>, min_evidence: Int = matching.default_min_evidence) {
   require min_evidence > 0
   claim are_cut_from(pages, old pages)
+
+  // Empty lines at a page's top and bottom cover no ground.
+  claim every index, was in old pages { margins.covers_no_empty_end(pages[index], was) }
 
   // The claims on strip_printed apply to each side, once. The two guesses only strip copies.
   claim strip_printed.calls.size == 4

@@ -53,10 +53,22 @@ pub fn strip(edit page: Page, sizes: Margins) {
   strip_side(edit page, :right, sizes.right)
 }
 
+// Each line that's left of the page `was` has a character, or lies between two lines that do.
+pub spec fn covers_no_empty_end(page: Page, was: Page) -> Bool {
+  every y in page.body.top..page.body.bottom {
+    page.body.is_empty()
+      or ((any above in was.body.top..y + 1 { is_written(was, above) })
+        and any below in y..was.body.bottom { is_written(was, below) })
+  }
+}
+
+spec fn is_written(page: Page, y: Int) -> Bool { 0 <= y < page.rows.size and page.rows[y].size > 0 }
+
 // A line with no character at all, above or below everything that was printed, covers no ground.
 pub fn strip_empty_lines(edit page: Page) {
   claim page.is_cut_from(old page)
   claim page.keeps(old page.body)
+  claim covers_no_empty_end(page, old page)
 
   rows = page.rows[page.body.top..page.body.bottom]
   start = rows.find_where(row => not row.is_empty()) else 0

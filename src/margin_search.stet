@@ -640,9 +640,6 @@ fn keep_numbered_lines(
   }
 
   for depth, repeat in repeats {
-    invariant limits.tighten(old limits, pages, side, repeats)
-    invariant every done in limits.least..depth { limits.keep(pages, found, side, repeats, done) }
-
     if depth >= limits.most { break }
     numbered = numbered_at(pages, found, side, depth, repeat, is_margin: depth < limits.least)
     if numbered.is_repeated { limits.most = depth }

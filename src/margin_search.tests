@@ -666,3 +666,13 @@ test "a single column of pages keeps a column of digits, though it has misprints
   for y in [9, 12] { overprint(edit pages[0], Point { x: 0, y }, "*") }
   expect stripped(pages).all(page => page.body.left == 0)
 }
+
+test "a short number that a page alongside shows isn't taken for specks in the padding" {
+  var map = printed_map(1, 2, 2).0
+  overprint(edit map, Point { x: 0, y: 0 }, "17".pad_start(47).pad_end(96))
+  var pages = List.filled_by(4, i => cut(map, i % 2 * 40, i / 2 * 12, 56, 20))
+  overprint(edit pages[1], Point { x: 10, y: 0 }, "*")
+  var padded = pages.map(page => with_padding(page, :top, 1, " "))
+  padded[0] = pages[0]
+  expect bodies(stripped(padded)) == bodies(pages)
+}

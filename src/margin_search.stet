@@ -796,7 +796,8 @@ fn has_padding(pages: [Page], neighbors: [Match], side: Side, is_printed: Bool) 
   is_more_than_a_misprint(agreement.different) and agreement.is_mostly_different()
 }
 
-// Returns the pages whose outermost line has ink that a neighbor shows too, so it isn't specks.
+// Returns the pages whose outermost line has ink or a number that a neighbor shows too, so it isn't
+// specks.
 fn with_map_at_edge(pages: [Page], neighbors: [Match], side: Side) -> Set<Int> {
   claim every page in 0..pages.size {
     if has_map_at_edge(pages, neighbors, side, page) { result.has(page) }
@@ -809,8 +810,13 @@ fn with_map_at_edge(pages: [Page], neighbors: [Match], side: Side) -> Set<Int> {
     }
 
     area = edge_crossing(pages, side, pair).area
-    agreement = matching.compare(pages[pair.first], pages[pair.second], pair.offset, area)
-    if agreement.same > 0 and agreement.is_close() { shown.add(pair.first) }
+    first = pages[pair.first]
+    second = pages[pair.second]
+    agreement = matching.compare(first, second, pair.offset, area)
+    if agreement.same == 0 { continue }
+    numbers = landmarks.numbers_in(first, area)
+    has_number = matching.compare_numbers(first, second, pair.offset, area, numbers).same > 0
+    if agreement.is_close() or has_number { shown.add(pair.first) }
   }
 
   shown

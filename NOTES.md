@@ -30,7 +30,7 @@ None.
 - The pages that reach across a repeated line decide together whether it's margin, so it's also stripped or kept on the pages at the map's edge. A page that has something else there, which its neighbor shows as map, keeps it.
 - Two pages that match at two offsets a line apart, as when one has lost a line, have no say on each other's margins, except under rule 10.
 - Rule 10 keeps a repeated line on every page, and any other line on the pages that it runs through. It also applies if neighbors reach across too little of the line to settle it. Rule 8 comes first if they show that the line, or one further in, is margin.
-- Under rule 10, a page is alongside if it matches and begins further along the line, so another print of the same page isn't. A number doesn't count if a page has it twice on the line, just as far apart as the pages are.
+- Under rule 10, a page is alongside if it matches and begins further along the line, so another print of the same page isn't. A narrower page that ends where its neighbor does has no say on a line whose text is as long on both. A number doesn't count if a page has it twice on the line, just as far apart as the pages are.
 - A neighbor that has only blanks where it reaches across a line doesn't outvote another that shows the line's ink.
 - One or two misprints of up to four characters, on a line that the neighbors otherwise show, don't make it margin. A straight rule is the exception, and is left to the guess.
 - Up to three lines in a row that differ from page to page, such as the time of printing, are stripped along with a repeated margin further in.

@@ -54,22 +54,24 @@ detecting them. Empty lines count like any others, and those that are left are e
 ## How margins are detected
 
 Empty lines at the very top or bottom of a page cover no ground. Where no other page covers that
-ground, it's a hole, or lies outside the map. Line numbers on a page still count them. A line is only
-empty if there's no character before its end. A line of blanks, trailing blanks and an empty line
-further in are empty land, unless they're stripped as padding or with a margin. So stray ones can
-disagree with a neighbor's ink.
+ground, it's a hole, or lies outside the map. Line numbers on a page still count them. A line is
+only empty if there's no character before its end. A line of blanks, trailing blanks and an empty
+line further in are empty land, unless they're stripped as padding or with a margin. So stray ones
+can disagree with a neighbor's ink.
 
 A line that most pages repeat at their edge is stripped if the pages that reach across it show map
 there instead, whatever it's printed in. It's kept if they show that same line. Empty pages don't
 count, and printing a page again doesn't make its map a margin. This finds the one style of margin
 that most pages have, so run pages of different styles separately.
 
-A line that no neighbor reaches across is map, and stays on every page, if a page alongside shows one
-of its parcel numbers at the same spot of the map. Another print of the same page isn't alongside,
-and a footer with a year in it is still stripped.
+A line that no neighbor reaches across is map, and stays on every page, if a page alongside shows
+one of its parcel numbers at the same spot of the map. Another print of the same page isn't
+alongside, and nor is a narrower one that begins at the same place. A footer with a year in it is
+still stripped, though one that's centered or flush right can stay if the last page is much
+narrower.
 
-Where the pages can't settle it, detection is a guess. That isn't listed as a problem, so look at the
-end of index.txt, and give `--margins` if it's wrong:
+Where the pages can't settle it, detection is a guess. That isn't listed as a problem, so look at
+the end of index.txt, and give `--margins` if it's wrong:
 
 - No neighbor reaches across the top and bottom of a single row of pages, the sides of a single
   column, or the edges of pages that match nothing. There it may leave an indent, a ruler, feed
@@ -118,7 +120,8 @@ replace one. That a folder with anything in it is then refused, that saving is a
 that each text reaches its file are only tested. After a save, the exit code is 1 if there's a
 disagreement, a hole, an unused match or a second group, and otherwise 0.
 
-**Margins (8, 9 and 10).** These are proved for each side, of the pages as they are at that side's turn:
+**Margins (8, 9 and 10).** These are proved for each side, of the pages as they are at that side's
+turn:
 
 - A repeated line keeps its ink on every page if no neighbor differs from it where it reaches
   across, and one shows more than four cells of it that aren't all blank. A page that has another

@@ -537,7 +537,7 @@ spec fn lacks_repeat(pages: [Page], side: Side, depth: Int, repeat: Repeat, page
   repeat.has_ink() and not has_repeat(pages, side, depth, repeat, page)
 }
 
-// The pages that a line with such a number runs through, and whether it's the repeated line.
+// The pages that a line with a shared number runs through, and whether it's the repeated line.
 data Numbered { pages: List<Int>, is_repeated: Bool }
 
 // If the neighbors have shown that the repeated line `is_margin`, only other lines are looked at.
@@ -591,6 +591,7 @@ fn numbered_at(
   }
 }
 
+// Each line at this depth that has a shared number stays. The repeated line stays on every page.
 spec fn Limits.keep(
   self,
   pages: [Page],

@@ -1,7 +1,7 @@
 # Notes
 
 ## Open questions
-None.
+1. Should rule 10 win over a page that lost a line? Such a page seems to reach across its neighbor's lines and show other map there, so rule 8 can strip a row of lots whose numbers the pages share. Today rule 8 wins, since that case was to stay as it is. The other way would keep a ruler whose numbers run on from page to page.
 
 ## Rules that must always hold
 1. Blank space or a plain straight line never joins two pages, and a page without a convincing match stays separate. A line that mixes different letters or digits isn't a plain straight line.

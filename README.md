@@ -79,7 +79,10 @@ the end of index.txt, and give `--margins` if it's wrong:
   most pages, such as an outer border, or a row that has the same words on every page, such as a
   row of lots with no number that two pages share.
 - In a single row of pages, one that lost a line near its top or bottom can get a few lines of map
-  stripped from them all.
+  stripped from them all. In a regular estate, that can also happen with a line lost further in, or
+  in a single column, and even to a row whose numbers the pages share.
+- A page that lies wholly inside another, and shares a corner with it, doesn't count as reaching
+  across its sides. Columns that the pages repeat there can be stripped, even if they hold digits.
 - On a very open map, blank padding stays unless the neighbors have three or more characters on one
   line of it. What they do have there is marked as a disagreement.
 - A frame that falls on a boundary on every page stays if it differs from it by no more than a few

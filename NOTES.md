@@ -1,10 +1,10 @@
 # Notes
 
 ## Open questions
-1. Should rule 10 win over a page that lost a line? Such a page seems to reach across its neighbor's lines and show other map there, so rule 8 can strip a row of lots whose numbers the pages share. Today rule 8 wins, since that case was to stay as it is. The other way would keep a ruler whose numbers run on from page to page.
+None.
 
 ## Rules that must always hold
-1. Blank space or a plain straight line never joins two pages, and a page without a convincing match stays separate. A line that mixes different letters or digits isn't a plain straight line.
+1. Blank space or a plain straight line never joins two pages, and a page without a convincing match stays separate, unless I join it myself. A line that mixes different letters or digits isn't a plain straight line.
 2. Every character on the joined map is exactly where its own page has it.
 3. Where pages disagree, nobody picks a winner for me: the spot is marked, and listed with every source.
 4. The offsets that were used add up around every loop of neighbors, and I'm told of a loop that doesn't close.
@@ -15,6 +15,9 @@
 9. A line is never taken for margin when the pages that reach across it show that same line as part of their map.
 10. A line is never taken for margin when a page alongside shows one of its parcel numbers at the same spot, and no neighbor reaches across it.
 11. When margins are detected, spare form feeds and empty lines before or after a page don't change the map.
+12. Every decision of mine is kept exactly, or the run is refused.
+13. A suggestion joins nothing until I accept it, and adding them all to my decisions is never refused.
+14. Repeating a decision is fine, and the order of my decisions doesn't change the map.
 
 ## Other rules
 - Pages are UTF-8 text, with one code point to a column, so wide and combining characters aren't treated specially.
@@ -28,8 +31,8 @@
 - A line that's only on several prints of one page isn't a repeated margin if a page that matches them lacks it.
 - Lines and columns count from 1. On a page they include its margins.
 - The pages that reach across a repeated line decide together whether it's margin, so it's also stripped or kept on the pages at the map's edge. A page that has something else there, which its neighbor shows as map, keeps it.
-- Two pages that match at two offsets a line apart, as when one has lost a line, have no say on each other's margins, except under rule 10.
-- Rule 10 keeps a repeated line on every page, and any other line on the pages that it runs through. It also applies if neighbors reach across too little of the line to settle it. Rule 8 comes first if they show that the line, or one further in, is margin.
+- Two pages that match at two offsets a line apart, as when one has lost a line, have no say on each other's margins, except under rule 10 or if I join them.
+- Rule 10 keeps a repeated line on every page, and any other line on the pages that it runs through. It also applies if neighbors reach across too little of the line to settle it. Rule 8 comes first if they show that the line, or one further in, is margin, even if they only seem to because a page lost a line.
 - Under rule 10, a page is alongside if it matches and begins further along the line, so another print of the same page isn't. A narrower page that ends where its neighbor does has no say on a line whose text is as long on both. A number doesn't count if a page has it twice on the line, just as far apart as the pages are.
 - A neighbor that has only blanks where it reaches across a line doesn't outvote another that shows the line's ink.
 - One or two misprints of up to four characters, on a line that the neighbors otherwise show, don't make it margin. A straight rule is the exception, and is left to the guess.
@@ -46,3 +49,11 @@
 - Holes are the uncovered parts of the rectangle around a group, and are listed as enclosed or at the edge.
 - If any page has a `?` or a `!`, that mark becomes a character that no page has, such as `░`. problems.txt names the marks.
 - The folder that holds `--out` has to exist.
+- In the decisions, blanks or tabs separate the words, and a line may be indented. A spot may be past both the last line and the last column. A page's end is its last line, even an empty one, and the end of its longest line.
+- `alone` can't be kept together with a `join` of that page. That page's matches aren't listed as unused.
+- My join makes its pages neighbors for the margins even if their ink differs, and a match that contradicts my joins then has no say. Two pages that I join corner on corner are prints of one page, so a header that both have isn't taken for map.
+- index.txt has one row for two pages that I join, even if they also match or I say it twice.
+- A match is said to be ruled out by my decisions if it contradicts them, or would have fared better without them. Any loop that it leaves open is still named.
+- Matches compete if together they would link pages that are to be apart. However many equally strong ones that takes, none of them is used.
+- A match that would lay its two pieces over each other with most of the ink differing isn't suggested, since more evidence wouldn't join them either. Nor is one with a page whose name another page has too.
+- A suggestion names its pages in alphabetical order, and points at a parcel number if they share one.

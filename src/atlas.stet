@@ -1,8 +1,9 @@
 // Joins pages into pieces of map.
 import ./canvas { Sheet }
 import ./landmarks
-import ./layout { Layout, Place }
+import ./layout { Layout }
 import ./matching
+import ./placement { Place }
 import ./printout { Page }
 
 // Pages that are joined to each other, or one that's joined to none. Its top left corner is 0, 0.

@@ -1,11 +1,9 @@
 // Places the pages by their matches, and checks that the offsets agree around every loop.
 import graph
-import ./geometry { Point, origin }
-import ./matching { Agreement, Match }
+import ./geometry { Point }
+import ./matching { Match }
+import ./placement { Place, Placement, is_held_together, is_kept }
 import ./printout { Page }
-
-// Pages that are joined to each other share a piece. `at` is the page's top left character there.
-pub data Place { piece: Int, at: Point }
 
 pub type Reason =
   // Going through these pages and back to the first ends `gap` away from where it began.
@@ -23,182 +21,46 @@ pub type Layout {
   pub readonly rejections: List<Rejection>,
 }
   claim every join in @joins { is_kept(@places, join) }
-  // Only joins put pages in one piece: however a piece is divided, a join crosses the divide.
-  claim every group: List<Int> {
-    if every join in @joins { not crosses(join, group) } { divides_no_piece(@places, group) }
-  }
+  // Only joins put pages in one piece.
+  claim is_held_together(@places, @joins)
 
-// The two pages lie exactly as far apart as their match says.
-spec fn is_kept(places: [Place], pair: Match) -> Bool {
-  0 <= pair.first < places.size
-    and 0 <= pair.second < places.size
-    and places[pair.first].piece == places[pair.second].piece
-    and places[pair.second].at.x - places[pair.first].at.x == pair.offset.x
-    and places[pair.second].at.y - places[pair.first].at.y == pair.offset.y
-}
-
-// One of the match's pages is in the group, and the other isn't.
-pub spec fn crosses(pair: Match, group: [Int]) -> Bool {
-  group.has(pair.first) != group.has(pair.second)
-}
-
-pub spec fn divides_no_piece(places: [Place], group: [Int]) -> Bool {
-  every one in 0..places.size {
-    every other in 0..places.size {
-      if places[one].piece == places[other].piece { group.has(one) == group.has(other) }
-    }
-  }
-}
-
-spec fn is_held_together(places: [Place], matches: [Match]) -> Bool {
-  every group: List<Int> {
-    if every pair in matches { not (is_kept(places, pair) and crosses(pair, group)) } {
-      divides_no_piece(places, group)
-    }
-  }
-}
-
-// Returns how far the second page would have to move to be where the match puts it.
-fn gap_of(places: [Place], pair: Match) -> Point {
-  places[pair.first].at.plus(pair.offset).minus(places[pair.second].at)
-}
-
-fn fits(places: [Place], pair: Match) -> Bool {
-  claim result == is_kept(places, pair)
-
-  places[pair.first].piece == places[pair.second].piece and gap_of(places, pair) == origin
-}
-
-// Compares two pieces wherever they would overlap after one of them has moved.
-fn would_clash(
-  pages: [Page],
-  places: [Place],
-  staying: [Int],
-  moving: [Int],
-  shift: Point,
-) -> Bool {
-  var agreement = Agreement {}
-  for one in staying {
-    for other in moving {
-      offset = places[other].at.plus(shift).minus(places[one].at)
-      area = matching.overlap(pages[one], pages[other], offset)
-      if not area.is_empty() {
-        agreement.add(matching.compare(pages[one], pages[other], offset, area))
-      }
-    }
-  }
-
-  agreement.is_mostly_different()
-}
-
-// `members` has each piece's pages, once each.
-spec fn lists_members(places: [Place], members: [List<Int>]) -> Bool {
-  members.size == places.size
-    and (every page, place in places {
-      0 <= place.piece < members.size and members[place.piece].has(page)
-    })
-    and every piece, pages in members {
-      every i, page in pages {
-        0 <= page < places.size
-          and places[page].piece == piece
-          and every j in 0..i { pages[j] != page }
-      }
-    }
-}
-
-// Moves all the pages of one piece into another.
-fn merge(
-  edit places: List<Place>,
-  edit members: List<List<Int>>,
-  staying: Int,
-  moving: Int,
-  shift: Point,
-) {
-  proved require lists_members(places, members) and staying != moving
-  proved require 0 <= staying < members.size and 0 <= moving < members.size
-  claim lists_members(places, members) and places.size == old places.size
-  claim every page, was in old places {
-    if was.piece == moving {
-      is_moved(was, places[page], staying, shift)
-    } else {
-      places[page] == was
-    }
-  }
-
-  moved = replace(edit members[moving], [])
-  for index, page in moved {
-    invariant every each, was in old places {
-      if moved[..index].has(each) {
-        is_moved(was, places[each], staying, shift)
-      } else {
-        places[each] == was
-      }
-    }
-
-    places[page] = Place { piece: staying, at: places[page].at.plus(shift) }
-  }
-
-  members[staying].extend(moved)
-}
-
-spec fn is_moved(was: Place, now: Place, piece: Int, shift: Point) -> Bool {
-  now.piece == piece and now.at.x == was.at.x + shift.x and now.at.y == was.at.y + shift.y
-}
-
-// Every page starts as a piece of its own, and each match in turn may join two pieces.
+// Each match in turn may link two pieces.
 fn assemble(
   page_count: Int,
   matches: [Match],
-  is_refused: fn([Place], [Int], [Int], Point) -> Bool,
-) -> List<Place> {
-  claim result.size == page_count and is_held_together(result, matches)
+  is_refused: fn(Placement, Match) -> Bool,
+) -> Placement {
+  claim result.places.size == page_count and every link in result.links { matches.has(link) }
 
-  var places = List.filled_by(page_count, page => Place { piece: page, at: origin })
-  var members: List<List<Int>> = List.filled_by(page_count, page => [page])
+  var placed = Placement(page_count)
   for pair in matches {
-    // Pieces only merge across a match, and a match that's kept stays so, as a piece moves whole.
-    invariant is_held_together(places, matches)
-
-    var staying = places[pair.first].piece, moving = places[pair.second].piece
-    if staying == moving { continue }
-    var shift = gap_of(places, pair)
-    if members[moving].size > members[staying].size {
-      swap(edit staying, edit moving)
-      shift = origin.minus(shift)
-    }
-
-    if is_refused(places, members[staying], members[moving], shift) { continue }
-    spec before = places
-    merge(edit places, edit members, staying, moving, shift)
-    prove every each in matches {
-      if is_kept(before, each) { is_kept(places, each) }
-    }
+    if placed.are_linked(pair.first, pair.second) or is_refused(placed, pair) { continue }
+    placed.link(pair)
   }
 
-  places
+  placed
 }
 
-fn place(pages: [Page], matches: [Match]) -> List<Place> {
-  claim result.size == pages.size and is_held_together(result, matches)
+fn place(pages: [Page], matches: [Match]) -> Placement {
+  claim result.places.size == pages.size and every link in result.links { matches.has(link) }
 
-  assemble(pages.size, matches, (places, staying, moving, shift) => {
-    would_clash(pages, places, staying, moving, shift)
-  })
+  assemble(pages.size, matches, (placed, pair) => placed.would_clash(pages, pair))
 }
 
-fn place_by_offsets_alone(page_count: Int, matches: [Match]) -> List<Place> {
-  assemble(page_count, matches, (_, _, _, _) => false)
+fn place_by_offsets_alone(page_count: Int, matches: [Match]) -> Placement {
+  assemble(page_count, matches, (_, _) => false)
 }
 
 // A match that doesn't fit, though its pages are in one piece, is part of a loop that doesn't
 // close. Returns the pages of the shortest such loop for each.
-fn open_loops(places: [Place], matches: [Match]) -> Map<Match, List<Int>> {
-  edges = matches.filter(pair => fits(places, pair)).map(pair => (pair.first, pair.second))
-  neighbors = graph.Network.undirected(places.size, edges) else panic("matches are between pages")
+fn open_loops(placed: Placement, matches: [Match]) -> Map<Match, List<Int>> {
+  edges = matches.filter(pair => placed.fits(pair)).map(pair => (pair.first, pair.second))
+  neighbors =
+    graph.Network.undirected(placed.places.size, edges) else panic("matches are between pages")
   lengths = List.filled(edges.size, u32(1))
   var loops = Map<Match, List<Int>>()
   for pair in matches {
-    if fits(places, pair) or places[pair.first].piece != places[pair.second].piece { continue }
+    if placed.fits(pair) or not placed.are_linked(pair.first, pair.second) { continue }
     path =
       neighbors.shortest_path(pair.second, pair.first, lengths) else panic("a piece is connected")
     loops[pair] = path.nodes.map(page => Int(page))
@@ -210,8 +72,8 @@ fn open_loops(places: [Place], matches: [Match]) -> Map<Match, List<Int>> {
 fn involves(pair: Match, page: Int) -> Bool { pair.first == page or pair.second == page }
 
 fn lost_evidence(page_count: Int, matches: [Match]) -> Int {
-  places = place_by_offsets_alone(page_count, matches)
-  matches.sum(pair => if fits(places, pair) { 0 } else { pair.evidence })
+  placed = place_by_offsets_alone(page_count, matches)
+  matches.sum(pair => if placed.fits(pair) { 0 } else { pair.evidence })
 }
 
 // A page that lost a line in the printer matches well both above and below, and would shift all the
@@ -257,16 +119,16 @@ pub fn Layout.new(pages: [Page], matches: [Match]) -> Layout {
   suspects = find_suspects(pages.size, matches)
   draft = place(pages, by_trust(matches, suspects))
   other_draft = place(pages, by_trust(matches.reversed(), suspects))
-  undisputed = matches.filter(pair => fits(draft, pair) and fits(other_draft, pair))
-  places = place(pages, by_trust(undisputed, suspects))
+  undisputed = matches.filter(pair => draft.fits(pair) and other_draft.fits(pair))
+  placed = place(pages, by_trust(undisputed, suspects))
 
   // A loop is reported even if one of its pages ended up separate.
   by_offsets = place_by_offsets_alone(pages.size, by_trust(matches, suspects))
   loops = open_loops(by_offsets, matches)
-  rejections = matches.filter(pair => not fits(places, pair)).map(pair => {
+  rejections = matches.filter(pair => not placed.fits(pair)).map(pair => {
     reason: Reason = if loops.get(pair) is some(around) {
-      :open_loop(around, gap_of(by_offsets, pair))
-    } else if fits(draft, pair) != fits(other_draft, pair) {
+      :open_loop(around, by_offsets.gap_of(pair))
+    } else if draft.fits(pair) != other_draft.fits(pair) {
       :tie
     } else {
       :clash
@@ -275,12 +137,8 @@ pub fn Layout.new(pages: [Page], matches: [Match]) -> Layout {
     Rejection { pair, reason }
   })
 
-  joins = matches.filter(pair => fits(places, pair))
-  prove every pair in by_trust(undisputed, suspects) {
-    if is_kept(places, pair) { joins.has(pair) }
-  }
-
-  Layout { places, joins, rejections }
+  joins = matches.filter(pair => placed.fits(pair))
+  Layout { places: placed.places, joins, rejections }
 }
 
 // A page that has no join shares its piece with no other.

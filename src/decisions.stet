@@ -1,0 +1,125 @@
+// The user's decisions, checked against the pages and against each other.
+import ./decision { Decision, Spot }
+import ./matching { Match }
+import ./placement { Place, Placement, is_kept }
+import ./printout { Page }
+
+pub type Refusal =
+  | no_form
+  | unknown_name(Text)
+  | ambiguous_name(Text)
+  | named_twice(Text)
+  | off_page(Text)
+  | open_loop
+  | not_separate
+
+pub fn Refusal.message(self) -> Text {
+  match self {
+    :no_form => "expected join A LINE COLUMN B LINE COLUMN, apart A B or alone A"
+    :unknown_name(name) => "no page is named {name}"
+    :ambiguous_name(name) => "several pages are named {name}"
+    :named_twice(name) => "it names {name} twice"
+    :off_page(name) => "the spot is too far off {name}"
+    :open_loop => "with the joins above it, this makes a loop that doesn't close"
+    :not_separate => "with the decisions above it, this links pages that are to stay separate"
+  }
+}
+
+pub data BadLine { number: Int, refusal: Refusal }
+
+// Decisions that can all be kept. Apart from `written`, they refer to pages by their positions in
+// one list. `joins` are sorted and each is there once, so the order of the lines decides nothing.
+pub type Decisions {
+  pub readonly written: List<Decision> = [],
+  pub readonly joins: List<Match> = [],
+  pub readonly apart: List<(Int, Int)> = [],
+  pub readonly alone: Set<Int> = Set(),
+  pub readonly joined: Placement,  // This is where the joins alone put the pages.
+}
+
+pub fn Decisions.new(page_count: Size) -> Decisions { Decisions { joined: Placement(page_count) } }
+
+// Says whether linking the match's two pieces would break an `apart` or an `alone`.
+pub fn Decisions.separate(self, placed: Placement, pair: Match) -> Bool {
+  Match { first, second, .. } = pair
+  @alone.has(first) or @alone.has(second) or @apart.any(((one, other)) => {
+    (placed.are_linked(one, first) and placed.are_linked(other, second))
+      or (placed.are_linked(one, second) and placed.are_linked(other, first))
+  })
+}
+
+fn Decisions.add_join(edit self, pair: Match) {
+  if @joined.are_linked(pair.first, pair.second) {
+    if not @joined.fits(pair) { fail Refusal.open_loop }
+  } else if @separate(@joined, pair) {
+    fail Refusal.not_separate
+  }
+
+  @joined.link(pair)
+  at = @joins.partition_point(join => (join.first, join.second) < (pair.first, pair.second))
+  if @joins.get(at) != pair { @joins.insert(at, pair) }
+}
+
+fn Decisions.add_apart(edit self, one: Int, other: Int) {
+  if @joined.are_linked(one, other) { fail Refusal.not_separate }
+  @apart.push_unique((one, other))
+}
+
+fn Decisions.add_alone(edit self, page: Int) {
+  if @joins.any(join => join.first == page or join.second == page) { fail Refusal.not_separate }
+  @alone.add(page)
+}
+
+fn page_named(pages: [Page], name: Str) -> Int {
+  found = pages.find_where(page => page.name == name) else fail Refusal.unknown_name(name)
+  if pages[found + 1..].any(page => page.name == name) { fail Refusal.ambiguous_name(name) }
+  found
+}
+
+fn two_pages(pages: [Page], one: Str, other: Str) -> (Int, Int) {
+  found = (page_named(pages, one), page_named(pages, other))
+  if one == other { fail Refusal.named_twice(one) }
+  found
+}
+
+// A spot may be just past the page's end, for pages that only touch.
+fn check_spot(page: Page, spot: Spot) {
+  width = page.rows.map(row => row.size).max() else 0
+  if not (0 <= spot.at.x <= width and 0 <= spot.at.y <= page.rows.size) {
+    fail Refusal.off_page(page.name)
+  }
+}
+
+// A decision that's refused changes nothing.
+pub fn Decisions.add(edit self, pages: [Page], decision: Decision) {
+  match decision {
+    :join(one, other) => {
+      (first, second) = two_pages(pages, one.page, other.page)
+      check_spot(pages[first], one)
+      check_spot(pages[second], other)
+      pair = Match { first, second, offset: one.at.minus(other.at), evidence: 0 }
+      @add_join(if first < second { pair } else { pair.reversed() })
+    }
+    :apart(one, other) => {
+      (first, second) = two_pages(pages, one, other)
+      @add_apart(first, second)
+    }
+    :alone(name) => @add_alone(page_named(pages, name))
+  }
+
+  @written.push(decision)
+}
+
+fn is_skipped(line: Str) -> Bool { line.is_blank() or line.trim_start().starts_with("#") }
+
+// Fails at the first line that's wrong, or that can't be kept together with those above it.
+pub fn Decisions.parse(text: Str, pages: [Page]) -> Decisions {
+  var decisions = Decisions(pages.size)
+  for index, line in text.lines() {
+    if is_skipped(line) { continue }
+    decision = Decision.parse(line) else fail BadLine { number: index + 1, refusal: :no_form }
+    decisions.add(pages, decision) catch refusal { fail BadLine { number: index + 1, refusal } }
+  }
+
+  decisions
+}

@@ -1,5 +1,7 @@
 // Joins pages into pieces of map.
 import ./canvas { Sheet }
+import ./decision { Decision }
+import ./decisions { Decisions }
 import ./landmarks
 import ./layout { Layout }
 import ./matching
@@ -123,7 +125,12 @@ proof fn featureless_is_alone(piece: Piece, pages: [Page], placed: Layout) {
   }
 }
 
-pub fn join(take pages: List<Page>, min_evidence: Int = matching.default_min_evidence) -> Atlas {
+// The decisions have to be ones that were accepted for these pages.
+pub fn join(
+  take pages: List<Page>,
+  min_evidence: Int = matching.default_min_evidence,
+  written: [Decision] = [],
+) -> Atlas {
   claim every used in result.layout.joins { used.evidence >= min_evidence }
   claim every used in result.layout.joins { used.is_convincing(result.pages) }
   claim is_permutation(result.pages, old pages)
@@ -134,7 +141,12 @@ pub fn join(take pages: List<Page>, min_evidence: Int = matching.default_min_evi
   // Sorting by content keeps the files' names and order, and any stray empty lines, from deciding
   // anything.
   pages.sort_by(page => (page.rows[page.skipped..], page.name[..]))
-  layout = Layout(pages, matching.find(pages, min_evidence))
+  decided = Decisions.of(written, pages)
+  matches = matching.find(pages, min_evidence).filter(pair => {
+    not decided.alone.has(pair.first) and not decided.alone.has(pair.second)
+  })
+
+  layout = Layout(pages, matches, decided)
 
   groups = members_by_piece(layout.places)
   var pieces = groups.map(members => Piece.of(members, pages, layout.places))

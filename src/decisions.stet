@@ -48,10 +48,18 @@ pub fn Decisions.separate(self, placed: Placement, pair: Match) -> Bool {
   })
 }
 
-fn Decisions.add_join(edit self, pair: Match) {
+// The decisions alone say that the match is wrong.
+pub fn Decisions.contradict(self, pair: Match) -> Bool {
   if @joined.are_linked(pair.first, pair.second) {
-    if not @joined.fits(pair) { fail Refusal.open_loop }
-  } else if @separate(@joined, pair) {
+    not @joined.fits(pair)
+  } else {
+    @separate(@joined, pair)
+  }
+}
+
+fn Decisions.add_join(edit self, pair: Match) {
+  if @contradict(pair) {
+    if @joined.are_linked(pair.first, pair.second) { fail Refusal.open_loop }
     fail Refusal.not_separate
   }
 
@@ -65,8 +73,10 @@ fn Decisions.add_apart(edit self, one: Int, other: Int) {
   @apart.push_unique((one, other))
 }
 
+pub fn Decisions.has_joined(self, page: Int) -> Bool { @joins.any(join => join.involves(page)) }
+
 fn Decisions.add_alone(edit self, page: Int) {
-  if @joins.any(join => join.first == page or join.second == page) { fail Refusal.not_separate }
+  if @has_joined(page) { fail Refusal.not_separate }
   @alone.add(page)
 }
 
@@ -108,6 +118,16 @@ pub fn Decisions.add(edit self, pages: [Page], decision: Decision) {
   }
 
   @written.push(decision)
+}
+
+// Returns decisions that were accepted before, for the same pages in another order.
+pub fn Decisions.of(written: [Decision], pages: [Page]) -> Decisions {
+  var decisions = Decisions(pages.size)
+  for each in written {
+    decisions.add(pages, each) catch _ { panic("the pages' order has no say in what's refused") }
+  }
+
+  decisions
 }
 
 fn is_skipped(line: Str) -> Bool { line.is_blank() or line.trim_start().starts_with("#") }

@@ -1,5 +1,7 @@
-// Places the pages by their matches, and checks that the offsets agree around every loop.
+// Places the pages by the user's decisions and then by their matches, and checks that the offsets
+// agree around every loop.
 import graph
+import ./decisions { Decisions }
 import ./geometry { Point }
 import ./matching { Match }
 import ./placement { Place, Placement, is_held_together, is_kept }
@@ -12,49 +14,51 @@ pub type Reason =
   | clash
   // An equally strong match contradicts it, so using either would be a guess.
   | tie
+  // It would link pages that the user keeps apart.
+  | apart
 
 pub data Rejection { pair: Match, reason: Reason }
 
+// `decided` are the user's joins, and `joins` are the matches that were used.
 pub type Layout {
   pub readonly places: List<Place>,
+  pub readonly decided: List<Match>,
   pub readonly joins: List<Match>,
   pub readonly rejections: List<Rejection>,
 }
-  claim every join in @joins { is_kept(@places, join) }
-  // Only joins put pages in one piece.
-  claim is_held_together(@places, @joins)
+  claim every join in @decided + @joins { is_kept(@places, join) }
 
-// Each match in turn may link two pieces.
+  // Only joins put pages in one piece.
+  claim is_held_together(@places, @decided + @joins)
+
+// The user's joins come first, and then each match in turn may link two pieces.
 fn assemble(
-  page_count: Int,
+  decisions: Decisions,
   matches: [Match],
   is_refused: fn(Placement, Match) -> Bool,
 ) -> Placement {
-  claim result.places.size == page_count and every link in result.links { matches.has(link) }
-
-  var placed = Placement(page_count)
+  var placed = decisions.joined
   for pair in matches {
-    if placed.are_linked(pair.first, pair.second) or is_refused(placed, pair) { continue }
-    placed.link(pair)
+    if placed.are_linked(pair.first, pair.second) { continue }
+    if not decisions.separate(placed, pair) and not is_refused(placed, pair) { placed.link(pair) }
   }
 
   placed
 }
 
-fn place(pages: [Page], matches: [Match]) -> Placement {
-  claim result.places.size == pages.size and every link in result.links { matches.has(link) }
-
-  assemble(pages.size, matches, (placed, pair) => placed.would_clash(pages, pair))
+fn place(pages: [Page], decisions: Decisions, matches: [Match]) -> Placement {
+  assemble(decisions, matches, (placed, pair) => placed.would_clash(pages, pair))
 }
 
-fn place_by_offsets_alone(page_count: Int, matches: [Match]) -> Placement {
-  assemble(page_count, matches, (_, _) => false)
+fn place_by_offsets_alone(decisions: Decisions, matches: [Match]) -> Placement {
+  assemble(decisions, matches, (_, _) => false)
 }
 
 // A match that doesn't fit, though its pages are in one piece, is part of a loop that doesn't
 // close. Returns the pages of the shortest such loop for each.
-fn open_loops(placed: Placement, matches: [Match]) -> Map<Match, List<Int>> {
-  edges = matches.filter(pair => placed.fits(pair)).map(pair => (pair.first, pair.second))
+fn open_loops(placed: Placement, decided: [Match], matches: [Match]) -> Map<Match, List<Int>> {
+  joins = decided + matches.filter(pair => placed.fits(pair))
+  edges = joins.map(pair => (pair.first, pair.second))
   neighbors =
     graph.Network.undirected(placed.places.size, edges) else panic("matches are between pages")
   lengths = List.filled(edges.size, u32(1))
@@ -69,31 +73,33 @@ fn open_loops(placed: Placement, matches: [Match]) -> Map<Match, List<Int>> {
   loops
 }
 
-fn involves(pair: Match, page: Int) -> Bool { pair.first == page or pair.second == page }
-
-fn lost_evidence(page_count: Int, matches: [Match]) -> Int {
-  placed = place_by_offsets_alone(page_count, matches)
+fn lost_evidence(decisions: Decisions, matches: [Match]) -> Int {
+  placed = place_by_offsets_alone(decisions, matches)
   matches.sum(pair => if placed.fits(pair) { 0 } else { pair.evidence })
 }
 
 // A page that lost a line in the printer matches well both above and below, and would shift all the
-// pages that are placed through it. Returns a few pages without which every loop closes.
-fn find_suspects(page_count: Int, matches: [Match]) -> Set<Int> {
-  var suspects = Set<Int>(), rest = matches.sorted_by(pair => -pair.evidence)
+// pages that are placed through it. Returns a few pages without whose matches every loop closes.
+fn find_suspects(decisions: Decisions, matches: [Match]) -> Set<Int> {
+  var suspects = Set<Int>()
+  var rest =
+    matches.filter(pair => not decisions.contradict(pair)).sorted_by(pair => -pair.evidence)
   loop {
-    loops = open_loops(place_by_offsets_alone(page_count, rest), rest).values()
+    loops = open_loops(place_by_offsets_alone(decisions, rest), decisions.joins, rest).values()
     shortest = loops.min_by(around => around.size) else return suspects
 
-    // Choose the page whose removal helps most, or else the one that costs least to place last.
-    costs = shortest.map(page => {
-      others = rest.filter(pair => not involves(pair, page))
-      own = rest.filter(pair => involves(pair, page))
-      (lost_evidence(page_count, others), lost_evidence(page_count, others + own), page)
+    // Choose the page whose removal helps most, or else the one that costs least to place last, or
+    // else one that the user hasn't placed.
+    costs = shortest.filter(page => rest.any(pair => pair.involves(page))).map(page => {
+      others = rest.filter(pair => not pair.involves(page))
+      own = rest.filter(pair => pair.involves(page))
+      lost = (lost_evidence(decisions, others), lost_evidence(decisions, others + own))
+      (lost, decisions.has_joined(page), page)
     })
 
-    (_, _, suspect) = costs.min() else panic("a loop has pages")
+    (_, _, suspect) = costs.min() else panic("a loop that doesn't close has a match")
     suspects.add(suspect)
-    rest.retain(pair => not involves(pair, suspect))
+    rest.retain(pair => not pair.involves(suspect))
   }
 }
 
@@ -104,7 +110,7 @@ fn by_trust(matches: [Match], suspects: Set<Int>) -> List<Match> {
   matches.sorted_by(pair => (suspects.has(pair.first) or suspects.has(pair.second), -pair.evidence))
 }
 
-pub fn Layout.new(pages: [Page], matches: [Match]) -> Layout {
+pub fn Layout.new(pages: [Page], matches: [Match], decisions: Decisions) -> Layout {
   claim every join in result.joins { matches.has(join) }
   claim result.joins.size + result.rejections.size == matches.size
   claim result.places.size == pages.size
@@ -116,18 +122,20 @@ pub fn Layout.new(pages: [Page], matches: [Match]) -> Layout {
 
   // The sort is stable, so these two drafts break every tie in opposite ways. A match is used only
   // if it fits both.
-  suspects = find_suspects(pages.size, matches)
-  draft = place(pages, by_trust(matches, suspects))
-  other_draft = place(pages, by_trust(matches.reversed(), suspects))
+  suspects = find_suspects(decisions, matches)
+  draft = place(pages, decisions, by_trust(matches, suspects))
+  other_draft = place(pages, decisions, by_trust(matches.reversed(), suspects))
   undisputed = matches.filter(pair => draft.fits(pair) and other_draft.fits(pair))
-  placed = place(pages, by_trust(undisputed, suspects))
+  placed = place(pages, decisions, by_trust(undisputed, suspects))
 
   // A loop is reported even if one of its pages ended up separate.
-  by_offsets = place_by_offsets_alone(pages.size, by_trust(matches, suspects))
-  loops = open_loops(by_offsets, matches)
+  by_offsets = place_by_offsets_alone(decisions, by_trust(matches, suspects))
+  loops = open_loops(by_offsets, decisions.joins, matches)
   rejections = matches.filter(pair => not placed.fits(pair)).map(pair => {
     reason: Reason = if loops.get(pair) is some(around) {
       :open_loop(around, by_offsets.gap_of(pair))
+    } else if decisions.separate(placed, pair) {
+      :apart
     } else if draft.fits(pair) != other_draft.fits(pair) {
       :tie
     } else {
@@ -138,13 +146,13 @@ pub fn Layout.new(pages: [Page], matches: [Match]) -> Layout {
   })
 
   joins = matches.filter(pair => placed.fits(pair))
-  Layout { places: placed.places, joins, rejections }
+  Layout { places: placed.places, decided: decisions.joins, joins, rejections }
 }
 
 // A page that has no join shares its piece with no other.
 pub proof fn unjoined_page_is_alone(layout: Layout, page: Int) {
   require 0 <= page < layout.places.size
-  require every join in layout.joins { join.first != page and join.second != page }
+  require every join in layout.decided + layout.joins { join.first != page and join.second != page }
   claim every other, place in layout.places {
     other == page or place.piece != layout.places[page].piece
   }
@@ -155,7 +163,7 @@ pub proof fn unjoined_page_is_alone(layout: Layout, page: Int) {
 
 // One step of a walk from page to page, along a join in either direction.
 spec fn Layout.has_step(self, step: Match) -> Bool {
-  any join in @joins {
+  any join in @decided + @joins {
     (join.first == step.first and join.second == step.second and join.offset == step.offset)
       or (join.first == step.second
         and join.second == step.first

@@ -1,10 +1,16 @@
 import ./survey { cut, page_of, parcel_map }
 
-// Empty pages never clash, so the matches alone decide where they go.
-fn empty_pages(count: Int) -> List<Page> { List.filled(count, page_of("p", [])) }
+// Blank pages never clash, so the matches alone decide where they go.
+fn empty_pages(count: Int) -> List<Page> {
+  List.filled_by(count, i => page_of("{i}", [" ".repeat(40)]))
+}
 
 fn beside(first: Int, second: Int, x: Int, evidence: Int) -> Match {
   Match { first, second, offset: Point { x, y: 0 }, evidence }
+}
+
+fn layout_of(pages: [Page], matches: [Match], decided: Str = "") -> Layout {
+  Layout(pages, matches, Decisions.parse(decided, pages))
 }
 
 fn Layout.offset(self, first: Int, second: Int) -> Point? {
@@ -14,7 +20,7 @@ fn Layout.offset(self, first: Int, second: Int) -> Point? {
 
 test "a loop that closes keeps all its matches, and a page with none stays separate" {
   matches = [beside(0, 1, 10, 9), beside(1, 2, 10, 8), beside(0, 2, 20, 7)]
-  layout = Layout(empty_pages(4), matches)
+  layout = layout_of(empty_pages(4), matches)
   expect layout.joins == matches and layout.rejections.is_empty()
   expect layout.offset(0, 2) == Point { x: 20, y: 0 }
   expect layout.offset(0, 3) is none
@@ -22,8 +28,12 @@ test "a loop that closes keeps all its matches, and a page with none stays separ
 
 test "a loop that doesn't close loses its weakest match, and is reported" {
   weakest = beside(0, 3, 31, 6)
-  layout =
-    Layout(empty_pages(4), [weakest, beside(0, 1, 10, 9), beside(1, 2, 10, 8), beside(2, 3, 10, 7)])
+  layout = layout_of(empty_pages(4), [
+    weakest,
+    beside(0, 1, 10, 9),
+    beside(1, 2, 10, 8),
+    beside(2, 3, 10, 7),
+  ])
   expect layout.offset(0, 3) == Point { x: 30, y: 0 }
   expect layout.rejections
     == [Rejection { pair: weakest, reason: :open_loop([3, 2, 1, 0], Point { x: 1, y: 0 }) }]
@@ -32,23 +42,27 @@ test "a loop that doesn't close loses its weakest match, and is reported" {
 // Pages 0 and 1 overlap, and page 2 is from another map.
 fn pages_with_stranger() -> List<Page> {
   map = parcel_map(1, 70, 20)
-  [cut(map, 0, 0, 40, 20), cut(map, 30, 0, 40, 20), parcel_map(2, 40, 20)]
+  [
+    cut(map, 0, 0, 40, 20),
+    cut(map, 30, 0, 40, 20),
+    Page { ..parcel_map(2, 40, 20), name: "stranger" },
+  ]
 }
 
 test "a page isn't laid on top of one that shows something else" {
-  layout = Layout(pages_with_stranger(), [beside(0, 1, 30, 9), beside(0, 2, 40, 6)])
+  layout = layout_of(pages_with_stranger(), [beside(0, 1, 30, 9), beside(0, 2, 40, 6)])
   expect layout.offset(0, 1) == Point { x: 30, y: 0 } and layout.offset(0, 2) is none
   expect layout.rejections == [Rejection { pair: beside(0, 2, 40, 6), reason: :clash }]
 }
 
 test "two pages that fit one spot equally well both stay separate" {
-  layout = Layout(pages_with_stranger(), [beside(0, 1, 30, 9), beside(0, 2, 40, 9)])
+  layout = layout_of(pages_with_stranger(), [beside(0, 1, 30, 9), beside(0, 2, 40, 9)])
   expect layout.offset(0, 1) is none and layout.offset(0, 2) is none
   expect layout.rejections.map(rejection => rejection.reason) == [:tie, :tie]
 }
 
 test "a page that fits two spots equally well stays separate" {
-  layout = Layout(empty_pages(2), [beside(0, 1, 30, 9), beside(0, 1, -30, 9)])
+  layout = layout_of(empty_pages(2), [beside(0, 1, 30, 9), beside(0, 1, -30, 9)])
   expect layout.offset(0, 1) is none and layout.rejections.size == 2
 }
 
@@ -60,7 +74,7 @@ test "a page that lost a line doesn't shift the other pages" (seed: u16) {
   _ = pages[damaged].rows.remove(10)
   pages[damaged].body.bottom -= 1
 
-  layout = Layout(pages, matching.find(pages))
+  layout = layout_of(pages, matching.find(pages))
   for page, corner in corners {
     if page != damaged { expect layout.offset(0, page) == corner }
   }
@@ -73,13 +87,17 @@ test "a page that lost a line doesn't shift the other pages" (seed: u16) {
 
 type Small = Int where 0 <= it < 5
 
+fn matches_of(drawn: [(Small, Small, Small, Small)]) -> List<Match> {
+  drawn
+    .map(((first, second, x, evidence)) => beside(first, second, x, evidence))
+    .filter(pair => pair.first != pair.second)
+}
+
 test "each match is used or reported, and only joins put pages in one piece" (
   drawn: List<(Small, Small, Small, Small)>,
 ) {
-  matches = drawn
-    .map(((first, second, x, evidence)) => beside(first, second, x, evidence))
-    .filter(pair => pair.first != pair.second)
-  layout = Layout(empty_pages(5), matches)
+  matches = matches_of(drawn)
+  layout = layout_of(empty_pages(5), matches)
   for pair in matches {
     expect layout.joins.has(pair) != layout.rejections.any(rejection => rejection.pair == pair)
   }
@@ -91,4 +109,74 @@ test "each match is used or reported, and only joins put pages in one piece" (
       expect (layout.offset(one, other) is not none) == (joined.find(one) == joined.find(other))
     }
   }
+}
+
+test "a join outranks every match, and one that agrees with it is used" {
+  agreeing = beside(0, 1, 11, 6)
+  layout = layout_of(empty_pages(3), [beside(0, 1, 10, 99), agreeing], "join 0 1 12 1 1 1")
+  expect layout.offset(0, 1) == Point { x: 11, y: 0 } and layout.offset(0, 2) is none
+  expect layout.joins == [agreeing] and layout.rejections.size == 1
+}
+
+test "a loop through joins that doesn't close loses its weakest match, or both if they tie" {
+  evidence = each(7, 9)
+  matches = [beside(0, 3, 30, 9), beside(2, 3, 11, evidence)]
+  layout = layout_of(empty_pages(4), matches, "join 0 1 11 1 1 1\njoin 1 1 11 2 1 1")
+  expect layout.offset(0, 2) == Point { x: 20, y: 0 }
+  expect layout.joins == matches[..if evidence == 9 { 0 } else { 1 }]
+  expect layout.rejections.any(rejection => rejection.reason is :open_loop(_, _))
+}
+
+test "pages that are to be apart lose the weakest match between them" {
+  weakest = beside(1, 2, 10, 7)
+  layout =
+    layout_of(empty_pages(4), [beside(0, 1, 10, 9), weakest, beside(2, 3, 10, 8)], "apart 3 0")
+  expect layout.rejections.map(rejection => (rejection.pair, rejection.reason))
+    == [(weakest, :apart)]
+}
+
+test "a page that's kept apart leaves its spot to a weaker match" {
+  layout = layout_of(
+    pages_with_stranger(),
+    [beside(0, 1, 30, 6), beside(0, 2, 40, 9)],
+    "apart 0,0 stranger",
+  )
+  expect layout.joins == [beside(0, 1, 30, 6)]
+}
+
+type Wish = join(Small, Small, Small) | apart(Small, Small) | alone(Small)
+
+fn Wish.line(self) -> Text {
+  match self {
+    :join(one, other, x) => "join {one} 1 {x + 1} {other} 1 1"
+    :apart(one, other) => "apart {one} {other}"
+    :alone(page) => "alone {page}"
+  }
+}
+
+fn Layout.offsets(self) -> List<Point?> { List.filled_by(25, i => @offset(i / 5, i % 5)) }
+
+test "every decision is kept, whatever the matches, and their order changes nothing" (
+  drawn: List<(Small, Small, Small, Small)>,
+  wishes: List<Wish>,
+) {
+  matches = matches_of(drawn)
+  var accepted = List<Wish>(), lines = List<Text>()
+  for wish in wishes {
+    _ = Decisions.parse((lines + [wish.line()]).join("\n"), empty_pages(5)) catch _ { continue }
+    accepted.push(wish)
+    lines.push(wish.line())
+  }
+
+  layout = layout_of(empty_pages(5), matches, lines.join("\n"))
+  for wish in accepted {
+    expect match wish {
+      :join(one, other, x) => layout.offset(one, other) == Point { x, y: 0 }
+      :apart(one, other) => layout.offset(one, other) is none
+      :alone(page) => layout.places.count(place => place.piece == layout.places[page].piece) == 1
+    }
+  }
+
+  again = layout_of(empty_pages(5), matches, (lines.reversed() + lines).join("\n"))
+  expect again.offsets() == layout.offsets() and again.rejections == layout.rejections
 }

@@ -22,6 +22,8 @@ pub fn Match.reversed(self) -> Match {
   Match { ..self, first: @second, second: @first, offset: origin.minus(@offset) }
 }
 
+pub fn Match.involves(self, page: Int) -> Bool { @first == page or @second == page }
+
 // Counts the places where two pages have the same ink, and those where they differ.
 pub data Agreement { same: Int = 0, different: Int = 0 }
 

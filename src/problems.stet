@@ -118,6 +118,7 @@ fn describe_rejection(pages: [Page], rejection: Rejection) -> Text {
     }
     :clash => "it conflicts with the pages around them"
     :tie => "an equally strong match contradicts it"
+    :apart => "it would link pages that are to be apart"
   }
 
   "{pages[rejection.pair.first].name} and {pages[rejection.pair.second].name}: {why}"

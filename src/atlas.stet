@@ -108,6 +108,13 @@ fn Piece.of(members: [Int], pages: [Page], places: [Place]) -> Piece {
   Piece { sheets, width: bounds.width(), height: bounds.height(), members }
 }
 
+// Prints of one page may be in different pieces, and their names mustn't decide which comes first.
+fn Piece.contents(self) -> List<([List<Char>], Int, Int)> {
+  @sheets
+    .map(sheet => (sheet.page.rows[sheet.page.skipped..], sheet.area().top, sheet.area().left))
+    .sorted()
+}
+
 spec fn is_alone_if_featureless(piece: Piece) -> Bool {
   every sheet in piece.sheets {
     if landmarks.is_featureless(sheet.page) { piece.sheets.size == 1 }
@@ -152,7 +159,7 @@ pub fn join(
   var pieces = groups.map(members => Piece.of(members, pages, layout.places))
   spec unsorted = pieces
   prove unsorted.map(piece => piece.members) == groups
-  pieces.sort_by(piece => (-piece.sheets.size, -piece.width * piece.height))
+  pieces.sort_by(piece => (-piece.sheets.size, -piece.width * piece.height, piece.contents()))
   prove is_permutation(pieces, unsorted)
   prove every piece in pieces { is_alone_if_featureless(piece) } by {
     featureless_is_alone(piece, pages, layout)

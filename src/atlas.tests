@@ -35,3 +35,10 @@ test "names and order don't matter, even if pages contradict each other" (seed: 
   for index, edit page in shuffled { page.name = "{index}" }
   expect join(shuffled).without_names() == join(pages).without_names()
 }
+
+test "names don't settle the order of two pieces that each have a print of one page" {
+  (one, other) = each(("1", "2"), ("2", "1"))
+  pages = [page_of(one, [" "]), page_of(other, [" "]), page_of("a", ["a"]), page_of("b", ["b"])]
+  decided = Decisions.parse("join a 1 2 {one} 1 1\njoin b 1 2 {other} 1 1", pages)
+  expect join(pages, written: decided.written).pieces[0].sheets.any(sheet => sheet.page.name == "a")
+}

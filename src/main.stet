@@ -8,6 +8,7 @@ import io
 import printf
 import system
 import ./atlas
+import ./decisions { Decisions }
 import ./landmarks
 import ./margin_search
 import ./margins { Margins }
@@ -27,7 +28,7 @@ claim before file_trees.save_tree_with(_, options, _) { not options.replace_targ
 
 // What's saved is the report on the joined pages.
 claim before save(_, saved) { last Report.of(_) returned made and saved == made.files }
-claim before Report.of(joined) { last atlas.join(_, _) returned made and joined == made }
+claim before Report.of(joined) { last atlas.join(_, _, _) returned made and joined == made }
 
 type Sources = List<cli.File> where it.size > 0
 
@@ -46,6 +47,9 @@ data Options {
 
   // what a join needs: a parcel number counts 4, and a corner 1
   min_evidence: Evidence = matching.default_min_evidence,
+
+  // a file of lines such as "join A LINE COLUMN B LINE COLUMN", "apart A B" and "alone A"
+  decisions: cli.File?,
 }
 
 Options is cli.Cli {
@@ -148,6 +152,16 @@ fn read_pages(sources: Sources) -> List<Page> {
   pages
 }
 
+fn read_decisions(source: cli.File?, pages: [Page]) -> Decisions {
+  file = source else return Decisions(pages.size)
+  Decisions.parse(io.read_text(file.path()), pages) catch e {
+    fail Failure.bad_input(match e {
+      io.Error(failure) => failure.unquoted()
+      decisions.BadLine(bad) => "{file.text()}: line {bad.number}: {bad.refusal.message()}"
+    })
+  }
+}
+
 // The folder appears whole or not at all, and never takes the place of anything but an empty one.
 fn save(folder: Path, files: [report.File]) {
   options = system.TreeOptions {
@@ -162,14 +176,15 @@ fn save(folder: Path, files: [report.File]) {
 }
 
 fn run(options: Options) -> Report {
-  claim before atlas.join(_, min_evidence) { min_evidence == options.min_evidence }
+  claim before atlas.join(_, min_evidence, _) { min_evidence == options.min_evidence }
 
   // Each page that was read is joined, and stripping has moved none of its characters.
-  claim before atlas.join(stripped, _) {
+  claim before atlas.join(stripped, _, _) {
     last read_pages(_) returned read and printout.are_cut_from(stripped, read)
   }
 
   var pages = read_pages(options.sources)
+  decided = read_decisions(options.decisions, pages)
   if options.margins is some(text) {
     sizes = Margins.parse(text) else panic("the option's type has checked it")
     for edit page in pages { margins.strip(edit page, sizes) }
@@ -177,7 +192,7 @@ fn run(options: Options) -> Report {
     margin_search.strip_repeated(edit pages, options.min_evidence)
   }
 
-  results = Report.of(atlas.join(pages, options.min_evidence))
+  results = Report.of(atlas.join(pages, options.min_evidence, decided.written))
   save(options.out.path(), results.files) catch e {
     fail Failure.not_saved("can't save the results: {e.operator_message()}")
   }

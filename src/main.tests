@@ -491,3 +491,167 @@ test "a single row of pages keeps its last row of lots, and loses a footer" with
     expect_joined(pages, sizes, map, 1, "3 pages in 1 piece: 1 disagreement")
   })
 }
+
+fn run_decided(decided: Str, options: Str = "--margins 0") -> CommandResult {
+  write_file("decisions", decided)
+  run_command("pages --out joined --decisions decisions {options}".trim())
+}
+
+const row_a: List<Text> = [
+  "+------------+--------------+-----------",
+  "|    118     |     115      |      112  ",
+  "|            |              +-----------",
+  "+------------+--------------+           ",
+  "|    117     |     114      |      111  ",
+  "|            +--------------+           ",
+  "+------------+              +-----------",
+  "|    116     |     113      |      110  ",
+  "|            |              |           ",
+  "+------------+--------------+-----------",
+]
+
+const row_b: List<Text> = [
+  "----------+---------------+-------------",
+  " 115      |      112      |             ",
+  "          +---------------+     109     ",
+  "----------+               |             ",
+  " 114      |      111      +-------------",
+  "----------+               |     108     ",
+  "          +---------------+-------------",
+  " 113      |      110      |     107     ",
+  "          |               |             ",
+  "----------+---------------+-------------",
+]
+
+const row_c: List<Text> = [
+  "+-------------+------------+-----------+",
+  "|             |    106     |    104    |",
+  "+     109     |            |           |",
+  "|             +------------+-----------+",
+  "+-------------+    105     |    103    |",
+  "|     108     +--------+---+-----------+",
+  "+-------------+        |               |",
+  "|     107     |  102   |      101      |",
+  "|             |        |               |",
+  "+-------------+--------+---------------+",
+]
+
+// Each page is 40 columns wide. b begins 18 columns after a, and c begins 26 after b.
+fn write_row() {
+  write_file("pages/a", file_text(row_a))
+  write_file("pages/b", file_text(row_b))
+  write_file("pages/c", file_text(row_c))
+}
+
+const left_half: List<Text> = [
+  "+------------+----------+-----",
+  "|    115     |   113    |   10",
+  "+------------+----------+-----",
+  "|    114     |   112    |     ",
+  "|            |          |   10",
+  "+----------+-+----------+     ",
+  "|          |            +-----",
+  "|   111    |    110     |     ",
+  "|          |            |     ",
+  "+----------+------------+-----",
+]
+
+const right_half: List<Text> = [
+  "----+---------------+--------+",
+  "9   |               |  103   |",
+  "----+      107      |        |",
+  "    |               +--------+",
+  "8   +---------------+  102   |",
+  "    |      106      |        |",
+  "----+-----+---------+--------+",
+  " 105      |   104   |  101   |",
+  "          |         |        |",
+  "----------+---------+--------+",
+]
+
+test "pages that only touch can be joined, and so can a blank one" with scenarios {
+  with_tool(() => {
+    lake = List.filled(4, " ".repeat(60))
+    write_file("pages/spool", "{file_text(left_half)}\u{c}{file_text(right_half)}")
+    write_file("pages/the lake", file_text(lake))
+    decided = """
+      join pages/spool#1 1 31 pages/spool#2 1 1
+      join "pages/the lake" 1 1 pages/spool#1 11 1
+      join pages/spool#2 11 1 "pages/the lake" 1 31
+      """
+    expect run_decided(decided) == CommandResult {
+      stdout: "3 pages in 1 piece: 0 disagreements, 0 holes, 0 unused matches\n",
+    }
+
+    expect result_file("map.txt")
+      == file_text(List.filled_by(10, y => left_half[y] + right_half[y]) + lake)
+    expect result_file("index.txt").contains("""
+      from           to              down  right  evidence
+      pages/spool#1  pages/spool#2      0     30   decided
+      pages/spool#1  pages/the lake    10      0   decided
+      pages/spool#2  pages/the lake    10    -30   decided
+
+      """)
+  })
+}
+
+test "a join that a match agrees with is no problem, and is listed once" with scenarios {
+  with_tool(() => {
+    write_row()
+    expect run_decided("join pages/a 1 19 pages/b 1 1\njoin pages/b 2 2 pages/a 2 20\n")
+      == CommandResult {
+        stdout: "3 pages in 1 piece: 0 disagreements, 0 holes, 0 unused matches\n",
+      }
+
+    expect result_file("index.txt").contains("""
+      from     to       down  right  evidence
+      pages/a  pages/b     0     18   decided
+      pages/b  pages/c     0     26        12
+
+      """)
+  })
+}
+
+test "an old edition that's to be alone is matched with nothing" with scenarios {
+  with_tool(() => {
+    write_row()
+    old_edition = file_text(row_b).replace("111", "777")
+    write_file("pages/b-old", old_edition)
+    expect run_decided("alone pages/b-old\n") == CommandResult {
+      exit_code: 1,
+      stdout: "4 pages in 2 pieces: 0 disagreements, 0 holes, 0 unused matches\n",
+    }
+
+    expect result_file("separate-1.txt") == old_edition
+  })
+}
+
+test "decisions that can't be read or kept are refused, and nothing is written" with scenarios {
+  with_tool(() => {
+    write_row()
+    open_loop = """
+      # from the surveyor's notes
+      join pages/a 1 19 pages/b 1 1
+      join pages/b 1 27 pages/c 1 1
+      join pages/a 1 41 pages/c 1 1
+      join pages/a 2 19 pages/b 2 1
+      """
+    expect run_decided(open_loop) == CommandResult {
+      exit_code: 2,
+      stderr: "mapjoin: decisions: line 4: with the joins above it, this makes a loop that doesn't close\n",
+    }
+
+    write_file("latin", [0xe9])
+    write_file("unknown", "alone a")
+    for (file, message) in [
+      ("missing", "no such file or folder"),
+      ("latin", "it isn't UTF-8 text"),
+      ("unknown", "line 1: no page is named a"),
+    ] {
+      expect run_command("pages --out joined --decisions {file}")
+        == CommandResult { exit_code: 2, stderr: "mapjoin: {file}: {message}\n" }
+    }
+
+    expect scenarios.read_file("joined/index.txt") is none
+  })
+}

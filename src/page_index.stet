@@ -3,6 +3,8 @@ import unicode
 import ./atlas { Atlas }
 import ./geometry { Side }
 import ./margins
+import ./matching { Match }
+import ./printout { Page }
 
 pub spec fn file_name(piece: Int) -> [u8] {
   if piece == 0 { "map.txt" } else { "separate-" + signed_decimal(piece) + ".txt" }
@@ -48,19 +50,24 @@ fn pages_section(joined: Atlas) -> Text {
   )
 }
 
+fn join_row(pages: [Page], join: Match, evidence: Text) -> List<Text> {
+  first = pages[join.first]
+  second = pages[join.second]
+  offset = second.body.top_left().plus(join.offset).minus(first.body.top_left())
+  if (offset.y, offset.x) >= (0, 0) {
+    [first.name, second.name, "{offset.y}", "{offset.x}", evidence]
+  } else {
+    [second.name, first.name, "{-offset.y}", "{-offset.x}", evidence]
+  }
+}
+
+// If the user joined two pages that also match, they're listed once.
 fn joins_section(joined: Atlas) -> Text {
-  var rows = List<List<Text>>()
+  decided = Set.of(joined.layout.decided.map(join => (join.first, join.second)))
+  var rows = joined.layout.decided.map(join => join_row(joined.pages, join, "decided"))
   for join in joined.layout.joins {
-    first = joined.pages[join.first]
-    second = joined.pages[join.second]
-    offset = second.body.top_left().plus(join.offset).minus(first.body.top_left())
-    rows.push(
-      if (offset.y, offset.x) >= (0, 0) {
-        [first.name, second.name, "{offset.y}", "{offset.x}", "{join.evidence}"]
-      } else {
-        [second.name, first.name, "{-offset.y}", "{-offset.x}", "{join.evidence}"]
-      }
-    )
+    if decided.has((join.first, join.second)) { continue }
+    rows.push(join_row(joined.pages, join, "{join.evidence}"))
   }
 
   section("Joins", ["from", "to", "down", "right", "evidence"], rows.sorted())

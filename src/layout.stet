@@ -17,7 +17,8 @@ pub type Reason =
   // It would link pages that the user keeps apart.
   | apart
 
-pub data Rejection { pair: Match, reason: Reason }
+// A match is overruled if it's the user's decisions that rule it out.
+pub data Rejection { pair: Match, reason: Reason, is_overruled: Bool = false }
 
 // `decided` are the user's joins, and `joins` are the matches that were used.
 pub type Layout {
@@ -110,6 +111,42 @@ fn by_trust(matches: [Match], suspects: Set<Int>) -> List<Match> {
   matches.sorted_by(pair => (suspects.has(pair.first) or suspects.has(pair.second), -pair.evidence))
 }
 
+// The sort is stable, so these two drafts break every tie in opposite ways.
+fn drafts_of(
+  pages: [Page],
+  decisions: Decisions,
+  matches: [Match],
+  suspects: Set<Int>,
+) -> List<Placement> {
+  [
+    place(pages, decisions, by_trust(matches, suspects)),
+    place(pages, decisions, by_trust(matches.reversed(), suspects)),
+  ]
+}
+
+fn count_fits(drafts: [Placement], pair: Match) -> Int { drafts.count(draft => draft.fits(pair)) }
+
+// Returns the matches that conflict with the decisions, or that would fare better without them.
+fn overruled_by(
+  decisions: Decisions,
+  pages: [Page],
+  matches: [Match],
+  drafts: [Placement],
+) -> Set<Match> {
+  if decisions.joins.is_empty() and decisions.apart.is_empty() { return Set() }
+
+  undecided = Decisions(pages.size)
+  plain_drafts = drafts_of(pages, undecided, matches, find_suspects(undecided, matches))
+  Set.of(matches.filter(pair => {
+    fits = count_fits(drafts, pair)
+    fits < drafts.size
+      and (fits < count_fits(plain_drafts, pair)
+        or decisions.contradict(pair)
+        or (decisions.joined.would_clash(pages, pair)
+          and not undecided.joined.would_clash(pages, pair)))
+  }))
+}
+
 pub fn Layout.new(pages: [Page], matches: [Match], decisions: Decisions) -> Layout {
   claim every join in result.joins { matches.has(join) }
   claim result.joins.size + result.rejections.size == matches.size
@@ -120,29 +157,32 @@ pub fn Layout.new(pages: [Page], matches: [Match], decisions: Decisions) -> Layo
     result.joins.has(pair) != result.rejections.any(rejection => rejection.pair == pair)
   }
 
-  // The sort is stable, so these two drafts break every tie in opposite ways. A match is used only
-  // if it fits both.
+  // A match is used only if it fits both drafts.
   suspects = find_suspects(decisions, matches)
-  draft = place(pages, decisions, by_trust(matches, suspects))
-  other_draft = place(pages, decisions, by_trust(matches.reversed(), suspects))
-  undisputed = matches.filter(pair => draft.fits(pair) and other_draft.fits(pair))
+  drafts = drafts_of(pages, decisions, matches, suspects)
+  undisputed = matches.filter(pair => count_fits(drafts, pair) == drafts.size)
   placed = place(pages, decisions, by_trust(undisputed, suspects))
 
   // A loop is reported even if one of its pages ended up separate.
   by_offsets = place_by_offsets_alone(decisions, by_trust(matches, suspects))
   loops = open_loops(by_offsets, decisions.joins, matches)
+  overruled = overruled_by(decisions, pages, matches, drafts)
   rejections = matches.filter(pair => not placed.fits(pair)).map(pair => {
     reason: Reason = if loops.get(pair) is some(around) {
       :open_loop(around, by_offsets.gap_of(pair))
     } else if decisions.separate(placed, pair) {
       :apart
-    } else if draft.fits(pair) != other_draft.fits(pair) {
+    } else if count_fits(drafts, pair) == 1 {
       :tie
     } else {
       :clash
     }
 
-    Rejection { pair, reason }
+    Rejection {
+      pair,
+      reason,
+      is_overruled: overruled.has(pair) or decisions.separate(placed, pair),
+    }
   })
 
   joins = matches.filter(pair => placed.fits(pair))

@@ -115,7 +115,7 @@ test "a join outranks every match, and one that agrees with it is used" {
   agreeing = beside(0, 1, 11, 6)
   layout = layout_of(empty_pages(3), [beside(0, 1, 10, 99), agreeing], "join 0 1 12 1 1 1")
   expect layout.offset(0, 1) == Point { x: 11, y: 0 } and layout.offset(0, 2) is none
-  expect layout.joins == [agreeing] and layout.rejections.size == 1
+  expect layout.joins == [agreeing] and layout.rejections.map(each => each.is_overruled) == [true]
 }
 
 test "a loop through joins that doesn't close loses its weakest match, or both if they tie" {
@@ -125,14 +125,14 @@ test "a loop through joins that doesn't close loses its weakest match, or both i
   expect layout.offset(0, 2) == Point { x: 20, y: 0 }
   expect layout.joins == matches[..if evidence == 9 { 0 } else { 1 }]
   expect layout.rejections.any(rejection => rejection.reason is :open_loop(_, _))
+  expect layout.rejections.all(rejection => rejection.is_overruled)
 }
 
 test "pages that are to be apart lose the weakest match between them" {
   weakest = beside(1, 2, 10, 7)
   layout =
     layout_of(empty_pages(4), [beside(0, 1, 10, 9), weakest, beside(2, 3, 10, 8)], "apart 3 0")
-  expect layout.rejections.map(rejection => (rejection.pair, rejection.reason))
-    == [(weakest, :apart)]
+  expect layout.rejections == [Rejection { pair: weakest, reason: :apart, is_overruled: true }]
 }
 
 test "a page that's kept apart leaves its spot to a weaker match" {
@@ -142,6 +142,23 @@ test "a page that's kept apart leaves its spot to a weaker match" {
     "apart 0,0 stranger",
   )
   expect layout.joins == [beside(0, 1, 30, 6)]
+}
+
+test "a match for a spot that a join has filled is overruled, however strong it is" {
+  rival = beside(0, 2, 40, each(6, 9, 12))
+  layout = layout_of(pages_with_stranger(), [beside(0, 1, 30, 9), rival], "join 0,0 1 31 30,0 1 1")
+  expect layout.rejections == [Rejection { pair: rival, reason: :clash, is_overruled: true }]
+}
+
+test "decisions aren't blamed for a tie, a clash or a loop that they have no part in" {
+  pages = pages_with_stranger() + empty_pages(2)
+  matches = [
+    beside(0, 1, 30, 9),
+    each(beside(0, 2, 40, 9), beside(0, 2, 40, 6), beside(0, 1, 31, 6)),
+  ]
+  layout = layout_of(pages, matches, each("join 0 1 1 1 1 1", "apart 0 0,0", "join 0,0 21 1 0 1 1"))
+  expect layout.rejections == layout_of(pages, matches).rejections
+  expect layout.rejections.size > 0 and not layout.rejections.any(each => each.is_overruled)
 }
 
 type Wish = join(Small, Small, Small) | apart(Small, Small) | alone(Small)

@@ -612,6 +612,63 @@ test "a join that a match agrees with is no problem, and is listed once" with sc
   })
 }
 
+const west_sheet: List<Text> = [
+  "+-----------+------------+----------+---",
+  "|    117    |    116     |   109    |  1",
+  "+-----------+-+----------+----------+---",
+  "|     115     |   112    |   108    |  1",
+  "+-------------+----------+          |   ",
+  "|     114     |   111    +--------+-+---",
+  "|             |          |        |     ",
+  "+-------------+----------+  105   |   10",
+  "|     113     |   110    |        |     ",
+  "+-------------+----------+--------+-----",
+]
+
+const east_sheet: List<Text> = [
+  "---------+----------+--------+---------+",
+  " 116     |   109    |  107   |         |",
+  "---------+----------+--------+   103   |",
+  "  112    |   108    |  106   |         |",
+  "---------+          |        +---------+",
+  "  111    +--------+-+--------+   102   |",
+  "         |        |          +---------+",
+  "---------+  105   |   104    |   101   |",
+  "  110    |        |          |         |",
+  "---------+--------+----------+---------+",
+]
+
+test "a join outranks a match, and the ink that then differs is listed" with scenarios {
+  with_tool(() => {
+    write_file("pages/west", file_text(west_sheet))
+    write_file("pages/east", file_text(east_sheet))
+    expect run_decided("join pages/west 1 18 pages/east 1 1\n") == CommandResult {
+      exit_code: 1,
+      stdout: "2 pages in 1 piece: 34 disagreements, 0 holes, 1 unused match\n",
+    }
+
+    expect result_file("problems.txt").contains(
+      "pages/west and pages/east: your decisions rule it out (the loop pages/east -> pages/west "
+        + "-> pages/east is off by 0 lines and 1 column)\n"
+    )
+  })
+}
+
+test "pages that are to be apart aren't joined through another" with scenarios {
+  with_tool(() => {
+    write_row()
+    expect run_decided("apart pages/a pages/c\n") == CommandResult {
+      exit_code: 1,
+      stdout: "3 pages in 2 pieces: 0 disagreements, 0 holes, 1 unused match\n",
+    }
+
+    expect result_file("separate-1.txt") == file_text(row_c)
+    expect result_file("problems.txt").contains(
+      "pages/c and pages/b: your decisions rule it out (it would link pages that are to be apart)\n"
+    )
+  })
+}
+
 test "an old edition that's to be alone is matched with nothing" with scenarios {
   with_tool(() => {
     write_row()

@@ -111,7 +111,7 @@ pub spec fn names_of(pages: [Page], pair: Match) -> [u8] {
 fn describe_rejection(pages: [Page], rejection: Rejection) -> Text {
   claim quotes(result, names_of(pages, rejection.pair))
 
-  why: Text = match rejection.reason {
+  var why: Text = match rejection.reason {
     :open_loop(around, gap) => {
       names = (around + [around[0]]).map(page => pages[page].name).join(" -> ")
       "the loop {names} is off by {distance(gap)}"
@@ -121,6 +121,7 @@ fn describe_rejection(pages: [Page], rejection: Rejection) -> Text {
     :apart => "it would link pages that are to be apart"
   }
 
+  if rejection.is_overruled { why = "your decisions rule it out ({why})" }
   "{pages[rejection.pair.first].name} and {pages[rejection.pair.second].name}: {why}"
 }
 

@@ -48,6 +48,13 @@ pub fn Decisions.separate(self, placed: Placement, pair: Match) -> Bool {
   })
 }
 
+// The match is between two pieces, which may be linked and wouldn't clash.
+pub fn Decisions.allow_link(self, pages: [Page], placed: Placement, pair: Match) -> Bool {
+  not placed.are_linked(pair.first, pair.second)
+    and not @separate(placed, pair)
+    and not placed.would_clash(pages, pair)
+}
+
 // The decisions alone say that the match is wrong.
 pub fn Decisions.contradict(self, pair: Match) -> Bool {
   if @joined.are_linked(pair.first, pair.second) {

@@ -6,6 +6,7 @@ import ./geometry { Point }
 import ./matching { Match }
 import ./placement { Place, Placement, is_held_together, is_kept }
 import ./printout { Page }
+import ./rivals
 
 pub type Reason =
   // Going through these pages and back to the first ends `gap` away from where it began.
@@ -104,11 +105,15 @@ fn find_suspects(decisions: Decisions, matches: [Match]) -> Set<Int> {
   }
 }
 
-// Sorts the strongest matches first, and those of suspect pages last.
+// The strongest matches rank first, and those of suspect pages last.
+fn rank_of(pair: Match, suspects: Set<Int>) -> (Bool, Int) {
+  (suspects.has(pair.first) or suspects.has(pair.second), -pair.evidence)
+}
+
 fn by_trust(matches: [Match], suspects: Set<Int>) -> List<Match> {
   claim every pair in result { matches.has(pair) }
 
-  matches.sorted_by(pair => (suspects.has(pair.first) or suspects.has(pair.second), -pair.evidence))
+  matches.sorted_by(pair => rank_of(pair, suspects))
 }
 
 // The sort is stable, so these two drafts break every tie in opposite ways.
@@ -157,22 +162,26 @@ pub fn Layout.new(pages: [Page], matches: [Match], decisions: Decisions) -> Layo
     result.joins.has(pair) != result.rejections.any(rejection => rejection.pair == pair)
   }
 
-  // A match is used only if it fits both drafts.
+  // A match is used only if it fits both drafts, and has no rival.
   suspects = find_suspects(decisions, matches)
   drafts = drafts_of(pages, decisions, matches, suspects)
-  undisputed = matches.filter(pair => count_fits(drafts, pair) == drafts.size)
+  tiers =
+    by_trust(matches, suspects).chunks_by(pair => rank_of(pair, suspects)).map(tier => copy tier)
+  contested = rivals.find(pages, decisions, tiers)
+  undisputed =
+    matches.filter(pair => count_fits(drafts, pair) == drafts.size and not contested.has(pair))
   placed = place(pages, decisions, by_trust(undisputed, suspects))
 
   // A loop is reported even if one of its pages ended up separate.
   by_offsets = place_by_offsets_alone(decisions, by_trust(matches, suspects))
   loops = open_loops(by_offsets, decisions.joins, matches)
-  overruled = overruled_by(decisions, pages, matches, drafts)
+  overruled = overruled_by(decisions, pages, matches, drafts).union(contested)
   rejections = matches.filter(pair => not placed.fits(pair)).map(pair => {
     reason: Reason = if loops.get(pair) is some(around) {
       :open_loop(around, by_offsets.gap_of(pair))
     } else if decisions.separate(placed, pair) {
       :apart
-    } else if count_fits(drafts, pair) == 1 {
+    } else if count_fits(drafts, pair) == 1 or contested.has(pair) {
       :tie
     } else {
       :clash

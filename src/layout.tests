@@ -1,3 +1,4 @@
+import random
 import ./survey { cut, page_of, parcel_map }
 
 // Blank pages never clash, so the matches alone decide where they go.
@@ -133,6 +134,60 @@ test "pages that are to be apart lose the weakest match between them" {
   layout =
     layout_of(empty_pages(4), [beside(0, 1, 10, 9), weakest, beside(2, 3, 10, 8)], "apart 3 0")
   expect layout.rejections == [Rejection { pair: weakest, reason: :apart, is_overruled: true }]
+}
+
+// Pages 0 to 5 lie in a row, and each match is between two pages and has its evidence.
+fn used_in_row(links: [(Int, Int, Int)], decided: Str, seed: Int) -> List<(Int, Int)> {
+  var matches =
+    links.map(((first, second, evidence)) => beside(first, second, second - first, evidence))
+  var rng = random.new(seed)
+  rng.shuffle(edit matches)
+  layout = layout_of(empty_pages(6), matches, decided)
+  expect layout.rejections.all(rejection => rejection.is_overruled)
+  layout.joins.map(join => (join.first, join.second)).sorted()
+}
+
+test "if equally strong matches compete, none of them is used" (seed: u16) {
+  row = List.filled_by(5, i => (i, i + 1, 9))
+  expect used_in_row(row, "apart 0 2", seed) == [(2, 3), (3, 4), (4, 5)]
+  expect used_in_row(row, "apart 1 4", seed) == [(0, 1), (4, 5)]
+  expect used_in_row(row, "apart 0 5\napart 1 3", seed) == [(0, 1), (3, 4), (4, 5)]
+  expect used_in_row(row, "apart 0 5\napart 2 3", seed) == [(0, 1), (1, 2), (3, 4), (4, 5)]
+
+  square = [(0, 1, 9), (0, 2, 9), (1, 3, 9), (2, 3, 9), (2, 4, 9)]
+  expect used_in_row(square, "apart 0 3", seed) == [(2, 4)]
+
+  // If the first match had been used, the last two would have competed.
+  expect used_in_row([(0, 1, 9), (1, 2, 9), (1, 3, 7), (2, 3, 7)], "apart 0 2", seed).is_empty()
+}
+
+type Strength = Int where 6 <= it <= 8
+
+// Takes the strongest first, and leaves out each that would link pages 0 and 1.
+fn used_in_turn(links: [(Int, Int, Int)]) -> List<(Int, Int)> {
+  var groups = List.filled_by(6, page => page)
+  for (first, second, _) in links.sorted_by(link => -link.2) {
+    merged = groups.map(group => if group == groups[second] { groups[first] } else { group })
+    if merged[0] != merged[1] { groups = merged }
+  }
+
+  links.filter(link => groups[link.0] == groups[link.1]).map(link => (link.0, link.1))
+}
+
+test "a match is only used if it would be whichever way the ties were broken" (
+  drawn: List<(Small, Small, Strength)>,
+  seed: u16,
+) {
+  var links =
+    drawn.map(link => (Int(link.0), link.1 + 1, Int(link.2))).filter(link => link.0 < link.1)
+  used = used_in_row(links, "apart 0 1", seed)
+  expect used == used_in_row(links, "apart 0 1", Int(seed) + 1)
+
+  var rng = random.new(seed)
+  for _ in 0..20 {
+    rng.shuffle(edit links)
+    expect used.all(join => used_in_turn(links).has(join))
+  }
 }
 
 test "a page that's kept apart leaves its spot to a weaker match" {

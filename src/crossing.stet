@@ -4,6 +4,7 @@ import ./geometry { Point, Rect, Side, origin }
 import ./landmarks { Landmark }
 import ./matching { Match }
 import ./printout { Page }
+import ./reprints { middle_of }
 
 // A few specks are expected where a page has many. This many times as dense isn't chance.
 const above_noise = 4
@@ -142,6 +143,41 @@ pub fn known_map(
   }
 
   List.filled_by(cores.size, i => known[i] else cores[i])
+}
+
+// Returns part of a line that runs along the seam between two pages, and that both show. Its ends
+// are left out, since the margins on the other sides are there.
+fn seam_of(pages: [Page], inks: [Rect], pair: Match) -> Rect? {
+  ink = inks[pair.first]
+  overlap = ink.intersection(inks[pair.second].moved(pair.offset))
+  if overlap.is_empty() { return none }
+
+  middle = middle_of(overlap)
+  (strip, side, count) = if overlap.height() * ink.width() < overlap.width() * ink.height() {
+    (Rect { ..overlap, left: middle.left, right: middle.right }, Side.top, overlap.height())
+  } else {
+    (Rect { ..overlap, top: middle.top, bottom: middle.bottom }, Side.left, overlap.width())
+  }
+
+  shown = List.filled_by(count, depth => strip.line(side, depth)).filter(line => {
+    agreement = matching.compare(pages[pair.first], pages[pair.second], pair.offset, line)
+    agreement.same > 0 and agreement.different == 0
+  })
+
+  // A line of margin that agrees by chance would be the first or the last.
+  shown.get(shown.size / 2)
+}
+
+// Pages that the user joined may share no landmark. Each is then known to be map from its middle as
+// far as a line that both show. `inks` are the bounds of each page's ink.
+pub fn extend_to_seams(edit known: [Rect], pages: [Page], inks: [Rect], joins: [Match]) {
+  for join in joins {
+    seam = seam_of(pages, inks, join) else continue
+    for (page, line) in [(join.first, seam), (join.second, seam.moved(origin.minus(join.offset)))] {
+      area = middle_of(inks[page]).hull(line)
+      known[page] = if known[page].is_empty() { area } else { known[page].hull(area) }
+    }
+  }
 }
 
 fn common_part(known: [Rect], pair: Match) -> Rect {

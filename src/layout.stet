@@ -66,7 +66,7 @@ fn open_loops(placed: Placement, decided: [Match], matches: [Match]) -> Map<Matc
   lengths = List.filled(edges.size, u32(1))
   var loops = Map<Match, List<Int>>()
   for pair in matches {
-    if placed.fits(pair) or not placed.are_linked(pair.first, pair.second) { continue }
+    if not placed.contradicts(pair) { continue }
     path =
       neighbors.shortest_path(pair.second, pair.first, lengths) else panic("a piece is connected")
     loops[pair] = path.nodes.map(page => Int(page))

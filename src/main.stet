@@ -189,7 +189,7 @@ fn run(options: Options) -> Report {
     sizes = Margins.parse(text) else panic("the option's type has checked it")
     for edit page in pages { margins.strip(edit page, sizes) }
   } else {
-    margin_search.strip_repeated(edit pages, options.min_evidence)
+    margin_search.strip_repeated(edit pages, options.min_evidence, decided.joins)
   }
 
   results = Report.of(atlas.join(pages, options.min_evidence, decided.written))

@@ -712,3 +712,66 @@ test "decisions that can't be read or kept are refused, and nothing is written" 
     expect scenarios.read_file("joined/index.txt") is none
   })
 }
+
+const north: List<Text> = [
+  "LAND REGISTRY  printed 1987-01-02",
+  "----+----1----+----2----+----3----+----4",
+  "+-----------+--------+--------+--------+",
+  "|    125    |  121   |  120   |  119   |",
+  "|           |        |        |        |",
+  "+-----------+--------++-------+--------+",
+  "|           |         |                |",
+  "|    124    |   118   |      116       |",
+  "|           |         |                |",
+  "+-----------+---------+----------------+",
+  "|    123    |   117   |      115       |",
+  "+-----------+---------+--+-------------+",
+  "|    122    |    114     |     113     |",
+  "|           |            |             |",
+  "+----------++------------+--+----------+",
+  "|          |                |          |",
+]
+
+const south: List<Text> = [
+  "LAND REGISTRY  printed 1987-09-03",
+  "----+----1----+----2----+----3----+----4",
+  "|           |            |             |",
+  "+----------++------------+--+----------+",
+  "|          |                |          |",
+  "|   112    |      111       |   110    |",
+  "|          |                |          |",
+  "+----------+-----+--------+-+----------+",
+  "|      109       |  106   |    103     |",
+  "|                +--------+            |",
+  "+----------------+        +------------+",
+  "|      108       |  105   |    102     |",
+  "|                |        +------------+",
+  "+----------------+--------+    101     |",
+  "|      107       |  104   |            |",
+  "+----------------+--------+------------+",
+]
+
+test "pages that are joined by hand lose the ruler that they'd keep otherwise" with scenarios {
+  with_tool(() => {
+    write_file("pages/north", file_text(north))
+    write_file("pages/south", file_text(south))
+    decided = "# the corner that both sheets show\n\njoin pages/north 15 12 pages/south 4 12\n"
+    expect run_decided(decided, options: "") == CommandResult {
+      stdout: "2 pages in 1 piece: 0 disagreements, 0 holes, 0 unused matches\n",
+    }
+
+    expect result_file("map.txt") == file_text(north[2..] + south[5..])
+  })
+}
+
+test "apart and alone don't affect the margins" with scenarios {
+  with_tool(() => {
+    pages = quarters(parcels)
+    write_file("pages/a", file_text(framed(pages[1], ruler)))
+    write_file("pages/b", file_text(framed(pages[0], ruler)))
+    expect run_command("pages --out plain").stdout.starts_with("2 pages in 1 piece")
+    expect run_decided(each("apart pages/a pages/b", "alone pages/a"), options: "").exit_code == 1
+    expect [result_file("map.txt"), result_file("separate-1.txt")][..].sorted()
+      == [file_text(pages[0]), file_text(pages[1])][..].sorted()
+  })
+}

@@ -12,6 +12,7 @@ import ./geometry { Point, Rect, Side }
 import ./landmarks
 import ./margins
 import ./matching { Agreement, Match }
+import ./placement { Placement }
 import ./printout { Page, are_cut_from, blank }
 import ./reprints { Grounds }
 
@@ -248,15 +249,17 @@ fn ink_bounds(page: Page) -> Rect {
   bounds
 }
 
+fn are_corner_on_corner(inks: [Rect], pair: Match) -> Bool {
+  inks[pair.first].shares_a_corner(inks[pair.second].moved(pair.offset))
+}
+
 // Returns the pairs of pages that seem to overlap, each in both directions. Two headers also share
 // landmarks, but at an offset that puts a corner of one page on the same corner of the other.
 fn likely_neighbors(pages: [Page], cores: [Rect], candidates: [Match]) -> List<Match> {
   claim if have_evidence(candidates) { have_evidence(result) }
 
   bounds = pages.map(page => ink_bounds(page))
-  apart = candidates.filter(pair => {
-    not bounds[pair.first].shares_a_corner(bounds[pair.second].moved(pair.offset))
-  })
+  apart = candidates.filter(pair => not are_corner_on_corner(bounds, pair))
 
   offsets = Set.of(apart.map(pair => (pair.first, pair.second, pair.offset)))
   var neighbors = List<Match>()
@@ -271,6 +274,30 @@ fn likely_neighbors(pages: [Page], cores: [Rect], candidates: [Match]) -> List<M
     if agreement.is_mostly_different() { continue }
     neighbors.push(pair)
     neighbors.push(pair.reversed())
+  }
+
+  neighbors
+}
+
+// Leaves out the matches that the user's joins overrule.
+fn not_overruled(page_count: Size, candidates: [Match], joins: [Match]) -> List<Match> {
+  claim every pair in result { candidates.has(pair) }
+
+  var joined = Placement(page_count)
+  for join in joins { joined.link(join) }
+  candidates.filter(pair => not joined.contradicts(pair))
+}
+
+// Adds the user's joins in both directions. One that isn't there yet counts as much as a match that
+// is just convincing.
+fn with_joins(take neighbors: List<Match>, joins: [Match]) -> List<Match> {
+  claim if have_evidence(old neighbors) { have_evidence(result) }
+
+  listed = Set.of(neighbors.map(pair => (pair.first, pair.second)))
+  for join in joins {
+    if listed.has((join.first, join.second)) { continue }
+    pair = Match { ..join, evidence: matching.default_min_evidence }
+    neighbors.extend([pair, pair.reversed()])
   }
 
   neighbors
@@ -1020,7 +1047,12 @@ fn strip_printed(edit pages: [Page], found: Findings, side: Side, repeats: [Repe
   depth
 }
 
-pub fn strip_repeated(edit pages: List<Page>, min_evidence: Int = matching.default_min_evidence) {
+// The pages of each join that the user has `decided` are neighbors, whatever they show.
+pub fn strip_repeated(
+  edit pages: List<Page>,
+  min_evidence: Int = matching.default_min_evidence,
+  decided: [Match] = [],
+) {
   require min_evidence > 0
   claim are_cut_from(pages, old pages)
 
@@ -1041,20 +1073,28 @@ pub fn strip_repeated(edit pages: List<Page>, min_evidence: Int = matching.defau
   for edit page in pages { margins.strip_empty_lines(edit page) }
 
   landmarks_by_page = pages.map(page => landmarks.find(page))
-  candidates = matching.candidates(landmarks_by_page, min_evidence)
+  candidates =
+    not_overruled(pages.size, matching.candidates(landmarks_by_page, min_evidence), decided)
   inks = pages.map(page => ink_bounds(page))
-  grounds = Grounds(pages, inks, landmarks_by_page, candidates)
+
+  // A blank page has no say, and two pages that lie corner on corner agree on their margins too.
+  joins = decided.filter(join => pages[join.first].has_ink() and pages[join.second].has_ink())
+  shifted_joins = joins.filter(join => not are_corner_on_corner(inks, join))
+
+  grounds = Grounds(pages, inks, landmarks_by_page, candidates + joins)
   unrepeated = unrepeated_parts(pages, grounds)
   neighbors = likely_neighbors(pages, unrepeated, candidates)
-  known = crossing.known_map(unrepeated, landmarks_by_page, neighbors)
-  trusted = neighbors.filter(pair => crossing.can_be_trusted(pages, known, pair))
+  var known =
+    crossing.known_map(unrepeated, landmarks_by_page, with_joins(neighbors, shifted_joins))
+  crossing.extend_to_seams(edit known, pages, inks, shifted_joins)
+  trusted = with_joins(neighbors.filter(pair => crossing.can_be_trusted(pages, known, pair)), joins)
 
   cores = first_guess(pages, grounds)
-  guessed_neighbors = likely_neighbors(pages, cores, candidates)
+  guessed_neighbors = with_joins(likely_neighbors(pages, cores, candidates), shifted_joins)
   found = Findings {
     known,
     trusted,
-    alongside: Alongside(inks, candidates),
+    alongside: Alongside(inks, candidates + joins),
     cores,
     guessed_neighbors,
   }
@@ -1065,7 +1105,12 @@ pub fn strip_repeated(edit pages: List<Page>, min_evidence: Int = matching.defau
     if depth > 0 { printed_sides.add(side) }
   }
 
+  // Pages that only touch don't reach across each other's padding.
+  overlapping = with_joins(neighbors, joins.filter(join => {
+    not matching.overlap(pages[join.first], pages[join.second], join.offset).is_empty()
+  }))
+
   for side in Side.all {
-    strip_padding(edit pages, neighbors, side, printed_sides.has(side))
+    strip_padding(edit pages, overlapping, side, printed_sides.has(side))
   }
 }

@@ -2,8 +2,8 @@ import ./atlas
 import ./drawing
 import ./survey { body_lines, cut, overprint, page_of, parcel_map, printed_map }
 
-fn stripped(take pages: List<Page>) -> List<Page> {
-  strip_repeated(edit pages)
+fn stripped(take pages: List<Page>, decided: [Match] = []) -> List<Page> {
+  strip_repeated(edit pages, decided: decided)
   pages
 }
 
@@ -675,4 +675,74 @@ test "a short number that a page alongside shows isn't taken for specks in the p
   var padded = pages.map(page => with_padding(page, :top, 1, " "))
   padded[0] = pages[0]
   expect bodies(stripped(padded)) == bodies(pages)
+}
+
+fn join_at(first: Int, second: Int, x: Int, y: Int) -> Match {
+  Match { first, second, offset: Point { x, y }, evidence: 0 }
+}
+
+// Cuts four pages that are `step` apart and overlap by a few lines, and says how they join.
+fn joined_by_hand(map: Page, step: Point, overlap: Int) -> (List<Page>, List<Match>) {
+  pages = List.filled_by(4, i => {
+    cut(map, i % 2 * step.x, i / 2 * step.y, step.x + overlap, step.y + overlap)
+  })
+
+  (
+    pages,
+    [
+      join_at(0, 1, step.x, 0),
+      join_at(0, 2, 0, step.y),
+      join_at(1, 3, 0, step.y),
+      join_at(2, 3, step.x, 0),
+    ],
+  )
+}
+
+type Thin = Int where 0 <= it <= 3
+
+test "pages that the user joins show each other's margins, even if they only touch" (
+  seed: u16,
+  overlap: Thin,
+) {
+  (pages, joins) = joined_by_hand(parcel_map(seed, 90, 36), Point { x: 42, y: 16 }, overlap)
+  expect bodies(stripped(pages.map(page => with_ruler_frame(page)), joins)) == bodies(pages)
+}
+
+test "pages of an estate that the user joins on a line or two keep their map and lose their margins" (
+  estate: Estate,
+  overlap: Thin,
+) {
+  step = Point { x: 4 * estate.lot_width, y: 4 * estate.lot_height }
+  map = cut(estate.map("Lot "), estate.left, estate.top, 120, 40)
+  (pages, joins) = joined_by_hand(map, step, overlap + 1)
+  expect bodies(stripped(pages, joins)) == bodies(pages)
+  expect bodies(stripped(pages.map(page => with_ruler_frame(page)), joins)) == bodies(pages)
+}
+
+test "a join that a match agrees with changes no margin" (seed: u16, style: Style) {
+  printed = printed_map(seed, 2, 2).1.map(page => with_margins(page, style))
+  expect stripped(printed, [join_at(0, 1, 40, 0), join_at(1, 3, 0, 12)]) == stripped(printed)
+}
+
+test "two prints of a page that the user joins lose the header that both have" {
+  pages = printed_map(1, 2, 1).1
+  reprinted = pages + [pages[0]]
+  printed = reprinted.map(page => with_margins(page))
+  expect bodies(stripped(printed, [join_at(0, 2, 0, 0)])) == bodies(reprinted)
+}
+
+test "blank pages that the user joins have no say in the margins" {
+  pages = printed_map(1, 2, 1).1
+  printed = pages.map(page => page_of(page.name, ["LAND REGISTRY", " "] + body_lines(page)))
+  lake = page_of("lake", List.filled(6, " ".repeat(56)))
+  joins = [join_at(0, 2, 0, 22), join_at(1, 3, 0, 22)]
+  expect bodies(stripped(printed + [lake, lake], joins))[..2] == bodies(pages)
+}
+
+test "a page that's joined below the others doesn't keep the padding above them" {
+  map = parcel_map(1, 96, 40)
+  pages: List<Page> = [cut(map, 0, 0, 56, 20), cut(map, 40, 0, 56, 20)]
+  printed = pages.map(page => page_of(page.name, ["LAND REGISTRY", " "] + body_lines(page)))
+  inset = page_of("inset", ["LAND REGISTRY", " "] + body_lines(cut(map, 0, 22, 56, 18)))
+  expect bodies(stripped(printed + [inset], [join_at(0, 2, 0, 22)]))[..2] == bodies(pages)
 }

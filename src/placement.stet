@@ -87,6 +87,11 @@ pub fn Placement.fits(self, pair: Match) -> Bool {
   @are_linked(pair.first, pair.second) and @gap_of(pair) == origin
 }
 
+// The match's pages are in one piece, but not where it puts them.
+pub fn Placement.contradicts(self, pair: Match) -> Bool {
+  @are_linked(pair.first, pair.second) and not @fits(pair)
+}
+
 // Compares the match's two pieces wherever they would overlap if it linked them.
 pub fn Placement.would_clash(self, pages: [Page], pair: Match) -> Bool {
   shift = @gap_of(pair)

@@ -7,16 +7,18 @@ import ./layout { Layout }
 import ./matching
 import ./placement { Place }
 import ./printout { Page }
+import ./suggestions { Suggestion }
 
 // Pages that are joined to each other, or one that's joined to none. Its top left corner is 0, 0.
 // `members` has the position of each sheet's page in the atlas.
 pub data Piece { sheets: List<Sheet>, width: Size, height: Size, members: List<Int> = [] }
 
-// The layout refers to pages by their positions in `pages`.
+// The layout and the suggestions refer to pages by their positions in `pages`.
 pub type Atlas {
   pub readonly pages: List<Page>,
   pub readonly layout: Layout,
   pub readonly pieces: List<Piece>,
+  pub readonly suggestions: List<Suggestion>,
 }
   claim @layout.places.size == @pages.size
   claim every piece in @pieces { piece.follows(@pages, @layout.places) and piece.is_uncut() }
@@ -149,11 +151,13 @@ pub fn join(
   // anything.
   pages.sort_by(page => (page.rows[page.skipped..], page.name[..]))
   decided = Decisions.of(written, pages)
-  matches = matching.find(pages, min_evidence).filter(pair => {
+  found = matching.find(pages, min_evidence)
+  matches = found.matches.filter(pair => {
     not decided.alone.has(pair.first) and not decided.alone.has(pair.second)
   })
 
   layout = Layout(pages, matches, decided)
+  suggested = suggestions.find(pages, found, layout.joins, decided)
 
   groups = members_by_piece(layout.places)
   var pieces = groups.map(members => Piece.of(members, pages, layout.places))
@@ -165,5 +169,5 @@ pub fn join(
     featureless_is_alone(piece, pages, layout)
   }
 
-  Atlas { pages, layout, pieces }
+  Atlas { pages, layout, pieces, suggestions: suggested }
 }

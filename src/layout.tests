@@ -75,7 +75,7 @@ test "a page that lost a line doesn't shift the other pages" (seed: u16) {
   _ = pages[damaged].rows.remove(10)
   pages[damaged].body.bottom -= 1
 
-  layout = layout_of(pages, matching.find(pages))
+  layout = layout_of(pages, matching.find(pages).matches)
   for page, corner in corners {
     if page != damaged { expect layout.offset(0, page) == corner }
   }

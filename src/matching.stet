@@ -6,6 +6,9 @@ import ./printout { Page, blank }
 // Two parcel numbers are enough, or one and two corners, or six corners.
 pub const default_min_evidence = 6
 
+// A match with less evidence than this isn't worth suggesting.
+const min_weak_evidence = 2
+
 // A landmark that's on more pages than this is commonplace.
 const max_pages_per_landmark = 32
 
@@ -252,12 +255,29 @@ pub fn compare_numbers(
   numbers
 }
 
+// `matches` are convincing. `weak` ones lack evidence, and their overlaps haven't been compared.
+pub type Findings {
+  landmarks_by_page: List<List<Landmark>>,
+  pub readonly matches: List<Match>,
+  pub readonly weak: List<Match>,
+}
+
 // The overlap has to agree as a whole. So do most of its numbers, because in a regular grid the
 // lines agree anywhere.
-fn overlap_agrees(first: Page, second: Page, offset: Point, first_landmarks: [Landmark]) -> Bool {
-  area = overlap(first, second, offset)
-  not compare_numbers(first, second, offset, area, first_landmarks).is_mostly_different()
-    and compare(first, second, offset, area).is_close()
+pub fn Findings.overlap_agrees(self, pages: [Page], pair: Match) -> Bool {
+  first = pages[pair.first]
+  second = pages[pair.second]
+  area = overlap(first, second, pair.offset)
+  not compare_numbers(first, second, pair.offset, area, @landmarks_by_page[pair.first])
+      .is_mostly_different()
+    and compare(first, second, pair.offset, area).is_close()
+}
+
+// Returns where the first page has the most telling landmark that both pages show.
+pub fn Findings.shared_spot(self, pair: Match) -> Point? {
+  others = @landmarks_by_page[pair.second]
+  shared = @landmarks_by_page[pair.first].filter(each => each.is_on(others, pair.offset))
+  shared.min_by(each => -each.kind.evidence)?.at
 }
 
 // Neither page is featureless, and four fifths of the ink agrees where they overlap.
@@ -271,13 +291,16 @@ pub spec fn Match.is_convincing(self, pages: [Page]) -> Bool {
     }
 }
 
-// Returns the convincing matches.
-pub fn find(pages: [Page], min_evidence: Int = default_min_evidence) -> List<Match> {
-  claim every found in result { found.evidence >= min_evidence }
-  claim every found in result { found.is_convincing(pages) }
+pub fn find(pages: [Page], min_evidence: Int = default_min_evidence) -> Findings {
+  claim every pair in result.matches { pair.evidence >= min_evidence }
+  claim every pair in result.matches { pair.is_convincing(pages) }
 
-  by_page = pages.map(page => landmarks.find(page))
-  candidates(by_page, min_evidence).filter(pair => {
-    overlap_agrees(pages[pair.first], pages[pair.second], pair.offset, by_page[pair.first])
-  })
+  landmarks_by_page = pages.map(page => landmarks.find(page))
+  var weak = candidates(landmarks_by_page, min_weak_evidence)
+  strong = weak.filter(pair => pair.evidence >= min_evidence)
+  weak.retain(pair => pair.evidence < min_evidence)
+
+  var found = Findings { landmarks_by_page, matches: [], weak }
+  found.matches = strong.filter(pair => found.overlap_agrees(pages, pair))
+  found
 }

@@ -1,6 +1,10 @@
 import ./survey { cut, overprint, page_of, parcel_map }
 
-fn offsets(pages: [Page]) -> List<Point> { find(pages).map(found => found.offset) }
+fn matches_of(pages: [Page], min_evidence: Int = default_min_evidence) -> List<Match> {
+  find(pages, min_evidence).matches
+}
+
+fn offsets(pages: [Page]) -> List<Point> { matches_of(pages).map(found => found.offset) }
 
 test "overlapping pages match at their true offset, and at no other" (seed: u16) {
   map = parcel_map(seed, 100, 40)
@@ -45,7 +49,7 @@ fn joins_on_a_line(direction: Point, thickness: Int, ink: Str, shift: Point) -> 
 
   // This is the least evidence that the command accepts.
   pages = [cut(map, 0, 0, 38, 18), cut(map, shift.x, shift.y, 38, 18)]
-  not find(pages, min_evidence: 4).is_empty()
+  not matches_of(pages, min_evidence: 4).is_empty()
 }
 
 test "blank space or a straight line never joins pages" (
@@ -85,7 +89,7 @@ test "a dashed or dotted straight line never joins pages" (
     Point { x: across, y: down },
     each("-- ", "--- ", "-.", "-.-. ", "==+", "--.--  ").char_list(),
   )
-  expect find([cut(map, 0, 0, 38, 18), cut(map, x, y, 38, 18)], min_evidence: 4).is_empty()
+  expect matches_of([cut(map, 0, 0, 38, 18), cut(map, x, y, 38, 18)], min_evidence: 4).is_empty()
 }
 
 table Mark | char: Char {
@@ -110,12 +114,12 @@ test "a straight line that's drawn with a digit, in any pattern, never joins pag
     marks.map(mark => mark.char) + [Mark.digit.char],
   )
   page = cut(map, 0, 0, 38, 18)
-  expect find([page, each(page, cut(map, x, y, 38, 18))], min_evidence: 4).is_empty()
+  expect matches_of([page, each(page, cut(map, x, y, 38, 18))], min_evidence: 4).is_empty()
 }
 
 test "the bends in a slanted, patterned line don't join pages" {
   page = cut(patterned_line(Point { x: -11, y: 1 }, "==+".char_list()), 0, 0, 38, 18)
-  expect find([page, page], min_evidence: 4).is_empty()
+  expect matches_of([page, page], min_evidence: 4).is_empty()
 }
 
 test "bends that aren't in line join pages, and so do junctions that are" {
@@ -126,7 +130,7 @@ test "bends that aren't in line join pages, and so do junctions that are" {
   }
 
   pages = [page_of("a", lines), page_of("b", lines.map(line => "   {line}"))]
-  expect find(pages, min_evidence: 4).map(found => found.offset) == [Point { x: -3, y: 0 }]
+  expect matches_of(pages, min_evidence: 4).map(found => found.offset) == [Point { x: -3, y: 0 }]
 }
 
 test "the uneven steps of a thick, slanted line don't join pages" {
@@ -170,13 +174,13 @@ test "numbers that are on every page count only where their spacing is rare" {
   pages =
     List.filled_by(40, i => page_of("p", [" 101{" ".repeat(i + 1)}102{" ".repeat(i + 1)}103 "]))
   expect offsets(pages).is_empty()
-  expect find(pages + [pages[7]]).map(pair => (pair.first, pair.second, pair.evidence))
+  expect matches_of(pages + [pages[7]]).map(pair => (pair.first, pair.second, pair.evidence))
     == [(7, 40, 8)]
 }
 
 test "the steps of a slanted line of digits and dashes don't join pages" {
   page = page_of("p", [" 1-1", "    -1-", "       1-", "         1-"])
-  expect find([page, page], min_evidence: 4).is_empty()
+  expect matches_of([page, page], min_evidence: 4).is_empty()
 }
 
 test "numbers in a row join pages, even if each repeats one digit" {

@@ -50,3 +50,14 @@ pub fn Decision.parse(text: Str) -> Decision? {
 
   if line.is_at_end() { decision } else { none }
 }
+
+fn name_text(name: Str) -> Text {
+  if name.find_in(gap) is none and not name.has('"') { return name }
+  "\"{name.replace("\"", "\"\"")}\""
+}
+
+// Returns the line that joins two spots.
+pub fn join_text(one: Spot, other: Spot) -> Text {
+  spots = [one, other].map(spot => "{name_text(spot.page)} {spot.at.y + 1} {spot.at.x + 1}")
+  "join {spots.join(" ")}"
+}

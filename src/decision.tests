@@ -35,3 +35,10 @@ test "anything else isn't a decision" {
     expect Decision.parse(line) is none
   }
 }
+
+type Name = Text where it.size > 0
+
+test "a join reads back as it was written" (one: Name, other: Name, x: u16, y: u16) {
+  spots = (spot(each(one, "\"{one}", "{one}\"", " {one} "), x, y), spot(other, y, x))
+  expect Decision.parse(join_text(spots.0, spots.1)) == :join(spots.0, spots.1)
+}

@@ -775,3 +775,104 @@ test "apart and alone don't affect the margins" with scenarios {
       == [file_text(pages[0]), file_text(pages[1])][..].sorted()
   })
 }
+
+const sheet_0: List<Text> = [
+  "LAND REGISTRY  printed 1987-04-06",
+  "+----------------------------------------+",
+  "|-----+------------+--------------------+|",
+  "|     |            |                    ||",
+  "|     |            |                    ||",
+  "|     |    111     |        110         ||",
+  "|     |            |                    ||",
+  "|     |            |                    ||",
+  "|-----+------------+-----+--------------+|",
+  "|     |                  |              ||",
+  "|     |                  |     103      ||",
+  "|     |       108        |              ||",
+  "|     |                  |              ||",
+  "|     |                  +--------------+|",
+  "|-----++-----------------+              ||",
+  "+----------------------------------------+",
+]
+
+const sheet_1: List<Text> = [
+  "LAND REGISTRY  printed 1987-04-07",
+  "+----------------------------------------+",
+  "|     |       108        |              ||",
+  "|     |                  |              ||",
+  "|     |                  +--------------+|",
+  "|-----++-----------------+              ||",
+  "|      |                 |     102      ||",
+  "|      |                 |              ||",
+  "|      |       105       |              ||",
+  "|      |                 +--------------+|",
+  "|      |                 |              ||",
+  "|------+-----------------+     101      ||",
+  "|      |       104       |              ||",
+  "|      |                 |              ||",
+  "|------+-----------------+--------------+|",
+  "+----------------------------------------+",
+]
+
+const sheet_2: List<Text> = [
+  "LAND REGISTRY  printed 1987-12-12",
+  "+----------------------------------------+",
+  "||         115          |     109     |  |",
+  "||                      |             |  |",
+  "|+----------------------+             |  |",
+  "||                      +-------------++-|",
+  "||                      |              | |",
+  "||         114          |              | |",
+  "||                      |     107      | |",
+  "||                      |              | |",
+  "|+----------------------+              | |",
+  "||                      +--------------+-|",
+  "||         113          |     106      | |",
+  "||                      |              | |",
+  "|+----------------------+--------------+-|",
+  "+----------------------------------------+",
+]
+
+const sheet_3: List<Text> = [
+  "LAND REGISTRY  printed 1987-10-17",
+  "+----------------------------------------+",
+  "|+----------------------+-------------+--|",
+  "||                      |             |  |",
+  "||         117          |             |  |",
+  "||                      |     112     |  |",
+  "|+----------------------+             |  |",
+  "||         116          |             |  |",
+  "||                      +-------------+--|",
+  "|+----------------------+             |  |",
+  "||                      |             |  |",
+  "||         115          |     109     |  |",
+  "||                      |             |  |",
+  "|+----------------------+             |  |",
+  "||                      +-------------++-|",
+  "+----------------------------------------+",
+]
+
+test "likely joins are suggested, and accepting them gives one map" with scenarios {
+  with_tool(() => {
+    for i, lines in [sheet_0, sheet_1, sheet_2, sheet_3] {
+      write_file("pages/s{i}", file_text(lines))
+    }
+
+    expect run_command("pages --out joined") == CommandResult {
+      exit_code: 1,
+      stdout: "4 pages in 3 pieces: 0 disagreements, 0 holes, 0 unused matches\n",
+    }
+
+    expect result_file("suggestions.txt") == """
+      # evidence 5: separate-1.txt and separate-2.txt
+      join pages/s0 12 15 pages/s1 3 15
+      # evidence 2: separate-2.txt and map.txt
+      join pages/s1 6 7 pages/s2 6 39
+
+      """
+    expect run_command("pages --out again --decisions joined/suggestions.txt") == joined_whole
+    expect scenarios.read_file("again/suggestions.txt") is none
+    map = scenarios.read_file("again/map.txt") else ""
+    expect map.lines().map(line => line.size) == List.filled(22, 72)
+  })
+}

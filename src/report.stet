@@ -1,6 +1,7 @@
 // The files that a run writes.
 import ./atlas { Atlas, Piece }
 import ./canvas { is_disputed, is_uncovered }
+import ./decision
 import ./drawing { Dispute, Drawing, Marks, picture }
 import ./page_index { file_name }
 import ./problems { Problems, dispute_entry, names_of, quotes }
@@ -51,8 +52,23 @@ proof fn flawless_if_sound(drawn: Drawing, piece: Piece, marks: Marks) {
   }
 }
 
+// Each is a line to copy into the decisions, below a comment.
+fn suggestions_text(joined: Atlas) -> Text {
+  var files: List<Text> = List.filled(joined.pages.size, "")
+  for number, piece in joined.pieces {
+    for page in piece.members { files[page] = page_index.file_of(number) }
+  }
+
+  joined.suggestions
+    .map(each => {
+      "# evidence {each.pair.evidence}: {files[each.pair.first]} and {files[each.pair.second]}\n"
+        + "{decision.join_text(each.one, each.other)}\n"
+    })
+    .join("")
+}
+
 pub fn Report.of(joined: Atlas) -> Report {
-  claim result.files.size == joined.pieces.size + 2
+  claim result.files.size == joined.pieces.size + if joined.suggestions.is_empty() { 2 } else { 3 }
 
   // Each piece has a file that shows it, with marks that none of its pages has.
   claim every number, piece in joined.pieces {
@@ -96,6 +112,9 @@ pub fn Report.of(joined: Atlas) -> Report {
   }
 
   files.push(File { name: "problems.txt", text: listing })
+  if not joined.suggestions.is_empty() {
+    files.push(File { name: "suggestions.txt", text: suggestions_text(joined) })
+  }
 
   pages = joined.pages.size.with_noun("page", "pages")
   pieces = joined.pieces.size.with_noun("piece", "pieces")

@@ -1,6 +1,8 @@
 import random
+import ./decisions { Decisions }
 import ./geometry { Point }
 import ./margin_search
+import ./matching { Match }
 import ./printout { Page }
 import ./survey { body_lines, overprint, page_of, printed_map }
 
@@ -22,7 +24,7 @@ test "any pages give a report that has each page once" (drawn: List<List<Line>>)
   joined = atlas.join(pages)
   names = joined.pieces.flat_map(piece => piece.sheets.map(sheet => sheet.page.name))
   expect names.sorted() == pages.map(page => page.name).sorted()
-  expect Report.of(joined).files.size == joined.pieces.size + 2
+  expect Report.of(joined).files.size == joined.pieces.size + 2 + min(joined.suggestions.size, 1)
 }
 
 type Small = Int where 0 <= it <= 5
@@ -51,8 +53,9 @@ fn damaged(take pages: List<Page>, damages: [Damage]) -> List<Page> {
 // Returns the texts of map.txt and the separate pieces, and the summary.
 fn maps_of(take pages: List<Page>) -> (List<Text>, Text) {
   margin_search.strip_repeated(edit pages)
-  made = Report.of(atlas.join(pages))
-  (made.files[..made.files.size - 2].map(file => file.text), made.summary)
+  joined = atlas.join(pages)
+  made = Report.of(joined)
+  (made.files[..joined.pieces.size].map(file => file.text), made.summary)
 }
 
 test "names and order change no map, from detecting the margins to drawing it" (
@@ -95,4 +98,45 @@ test "form feeds and empty lines before or after a page change no map" (
   }
 
   expect maps_of(fed) == maps_of(plain)
+}
+
+type Wish = apart(Small, Small) | alone(Small) | touch(Small, Small)
+type Wishes = List<Wish> where it.size <= 4
+
+const odd_names: List<Text> = ["a", "the lake", "\"b", "c\" d", "#1", "a"]
+
+fn Wish.decision(self) -> decision.Decision {
+  match self {
+    :apart(one, other) => :apart(odd_names[one], odd_names[other])
+    :alone(page) => :alone(odd_names[page])
+    :touch(one, other) => :join(
+      decision.Spot { page: odd_names[one], at: Point { x: 0, y: 20 } },
+      decision.Spot { page: odd_names[other], at: Point { x: 0, y: 0 } },
+    )
+  }
+}
+
+test "suggestions join nothing until they're accepted, and are never refused" (
+  seed: u16,
+  wishes: Wishes,
+  min_evidence: u8,
+) {
+  var pages = printed_map(seed, 3, 2).1, decided = Decisions(6)
+  for i, edit page in pages { page.name = odd_names[i] }
+  for wish in wishes {
+    decided.add(pages, wish.decision()) catch _ {}
+  }
+
+  joined = atlas.join(pages, 4 + Int(min_evidence), decided.written)
+  file = Report.of(joined).files.first_where(each => each.name == "suggestions.txt") else return
+  accepted = Decisions.parse(file.text, pages).written
+  expect accepted == joined.suggestions.map(each => each.decision())
+  for each in accepted { decided.add(pages, each) }
+
+  for each in joined.suggestions {
+    Match { first, second, .. } = each.pair
+    expect joined.layout.places[first].piece != joined.layout.places[second].piece
+    expect joined.pages[first].at(each.one.at) == joined.pages[second].at(each.other.at)
+    expect joined.pages[first].at(each.one.at) != ' '
+  }
 }

@@ -268,9 +268,9 @@ pub fn Findings.overlap_agrees(self, pages: [Page], pair: Match) -> Bool {
   first = pages[pair.first]
   second = pages[pair.second]
   area = overlap(first, second, pair.offset)
-  not compare_numbers(first, second, pair.offset, area, @landmarks_by_page[pair.first])
+  compare(first, second, pair.offset, area).is_close()
+    and not compare_numbers(first, second, pair.offset, area, @landmarks_by_page[pair.first])
       .is_mostly_different()
-    and compare(first, second, pair.offset, area).is_close()
 }
 
 // Returns where the first page has the most telling landmark that both pages show.

@@ -4,7 +4,7 @@ import ./decision { Decision }
 import ./decisions { Decisions }
 import ./landmarks
 import ./layout { Layout }
-import ./matching
+import ./matching { Match }
 import ./placement { Place }
 import ./printout { Page }
 import ./suggestions { Suggestion }
@@ -110,25 +110,37 @@ fn Piece.of(members: [Int], pages: [Page], places: [Place]) -> Piece {
   Piece { sheets, width: bounds.width(), height: bounds.height(), members }
 }
 
-// Prints of one page may be in different pieces, and their names mustn't decide which comes first.
 fn Piece.contents(self) -> List<([List<Char>], Int, Int)> {
   @sheets
     .map(sheet => (sheet.page.rows[sheet.page.skipped..], sheet.area().top, sheet.area().left))
     .sorted()
 }
 
-spec fn is_alone_if_featureless(piece: Piece) -> Bool {
-  every sheet in piece.sheets {
-    if landmarks.is_featureless(sheet.page) { piece.sheets.size == 1 }
+// Prints of one page may be in different pieces, and their names mustn't decide which comes first.
+fn Piece.reads_before(self, other: Piece) -> Bool {
+  if @sheets.size != other.sheets.size { return @sheets.size > other.sheets.size }
+  @contents() < other.contents()
+}
+
+spec fn is_alone_if_featureless(piece: Piece, decided: [Match]) -> Bool {
+  every i, sheet in piece.sheets {
+    if landmarks.is_featureless(sheet.page) {
+      piece.sheets.size == 1
+        or (piece.members.get(i) is some(page) and any join in decided { join.involves(page) })
+    }
   }
 }
 
-proof fn featureless_is_alone(piece: Piece, pages: [Page], placed: Layout) {
+proof fn featureless_is_alone(piece: Piece, pages: [Page], placed: Layout, i: Int) {
   require piece.follows(pages, placed.places),
     every used in placed.joins { used.is_convincing(pages) }
-  claim is_alone_if_featureless(piece)
+  require 0 <= i < piece.sheets.size
+  claim if landmarks.is_featureless(piece.sheets[i].page) {
+    piece.sheets.size == 1 or any join in placed.decided { join.involves(piece.members[i]) }
+  }
 
-  if piece.sheets.find_where(sheet => landmarks.is_featureless(sheet.page)) is some(i) {
+  if landmarks.is_featureless(piece.sheets[i].page)
+      and not any join in placed.decided { join.involves(piece.members[i]) } {
     layout.unjoined_page_is_alone(placed, piece.members[i])
     prove piece.members.size == 1 or piece.members[if i == 0 { 1 } else { 0 }] == piece.members[i]
   }
@@ -144,8 +156,25 @@ pub fn join(
   claim every used in result.layout.joins { used.is_convincing(result.pages) }
   claim is_permutation(result.pages, old pages)
 
-  // A page with only blanks and straight lines stays separate.
-  claim every piece in result.pieces { is_alone_if_featureless(piece) }
+  // A page with only blanks and straight lines stays separate, unless the user joins it.
+  claim every piece in result.pieces { is_alone_if_featureless(piece, result.layout.decided) }
+
+  // Every decision is kept exactly, and nothing else passes for one.
+  claim every each in written {
+    decisions.is_honored(each, result.pages, result.layout.places)
+  }
+
+  claim every used in result.layout.decided {
+    written.any(each => decisions.asks_for(each, result.pages, used))
+  }
+
+  // There's a way for the pages to lie that keeps the decisions and all the suggestions too.
+  claim any places: List<Place> {
+    (every each in written { decisions.is_honored(each, result.pages, places) })
+      and every each in result.suggestions {
+        decisions.is_honored(:join(each.one, each.other), result.pages, places)
+      }
+  }
 
   // Sorting by content keeps the files' names and order, and any stray empty lines, from deciding
   // anything.
@@ -163,10 +192,19 @@ pub fn join(
   var pieces = groups.map(members => Piece.of(members, pages, layout.places))
   spec unsorted = pieces
   prove unsorted.map(piece => piece.members) == groups
-  pieces.sort_by(piece => (-piece.sheets.size, -piece.width * piece.height, piece.contents()))
+  prove every page in 0..pages.size { unsorted.count(piece => piece.members.has(page)) == 1 }
+  pieces.sort_with((one, other) => one.reads_before(other))
+  prove every page in 0..pages.size { pieces.count(piece => piece.members.has(page)) == 1 }
+  pieces.sort_by(piece => (-piece.sheets.size, -piece.width * piece.height))
   prove is_permutation(pieces, unsorted)
-  prove every piece in pieces { is_alone_if_featureless(piece) } by {
-    featureless_is_alone(piece, pages, layout)
+  prove every piece in pieces { is_alone_if_featureless(piece, layout.decided) } by {
+    prove every i in 0..piece.sheets.size {
+      if landmarks.is_featureless(piece.sheets[i].page) {
+        piece.sheets.size == 1 or any join in layout.decided { join.involves(piece.members[i]) }
+      }
+    } by {
+      featureless_is_alone(piece, pages, layout, i)
+    }
   }
 
   Atlas { pages, layout, pieces, suggestions: suggested }

@@ -33,14 +33,25 @@ pub type Layout {
   // Only joins put pages in one piece.
   claim is_held_together(@places, @decided + @joins)
 
+// The pages lie as the user decided, and nothing but that and these matches links them.
+spec fn follows(placed: Placement, decisions: Decisions, matches: [Match]) -> Bool {
+  placed.places.size == decisions.joined.places.size
+    and decisions.are_kept_by(placed.places)
+    and every link in placed.links { decisions.joins.has(link) or matches.has(link) }
+}
+
 // The user's joins come first, and then each match in turn may link two pieces.
 fn assemble(
   decisions: Decisions,
   matches: [Match],
   is_refused: fn(Placement, Match) -> Bool,
 ) -> Placement {
+  claim follows(result, decisions, matches)
+
   var placed = decisions.joined
   for pair in matches {
+    invariant follows(placed, decisions, matches)
+
     if placed.are_linked(pair.first, pair.second) { continue }
     if not decisions.separate(placed, pair) and not is_refused(placed, pair) { placed.link(pair) }
   }
@@ -49,6 +60,8 @@ fn assemble(
 }
 
 fn place(pages: [Page], decisions: Decisions, matches: [Match]) -> Placement {
+  claim follows(result, decisions, matches)
+
   assemble(decisions, matches, (placed, pair) => placed.would_clash(pages, pair))
 }
 
@@ -153,6 +166,8 @@ fn overruled_by(
 }
 
 pub fn Layout.new(pages: [Page], matches: [Match], decisions: Decisions) -> Layout {
+  proved require decisions.joined.places.size == pages.size
+  claim decisions.are_kept_by(result.places) and result.decided == decisions.joins
   claim every join in result.joins { matches.has(join) }
   claim result.joins.size + result.rejections.size == matches.size
   claim result.places.size == pages.size

@@ -178,6 +178,11 @@ fn save(folder: Path, files: [report.File]) {
 fn run(options: Options) -> Report {
   claim before atlas.join(_, min_evidence, _) { min_evidence == options.min_evidence }
 
+  // The pages are joined by the decisions that were read, and by no others.
+  claim before atlas.join(_, _, written) {
+    last read_decisions(_, _) returned read and written == read.written
+  }
+
   // Each page that was read is joined, and stripping has moved none of its characters.
   claim before atlas.join(stripped, _, _) {
     last read_pages(_) returned read and printout.are_cut_from(stripped, read)

@@ -16,6 +16,11 @@ pub type Placement {
   claim every link in @links { is_kept(@places, link) }
   claim is_held_together(@places, @links)
 
+  // There's no other way to keep the links.
+  claim every others: List<Place> {
+    if every link in @links { is_kept(others, link) } { has_the_pieces(others, @places) }
+  }
+
 // The two pages lie exactly as far apart as their match says.
 pub spec fn is_kept(places: [Place], pair: Match) -> Bool {
   0 <= pair.first < places.size
@@ -42,6 +47,21 @@ pub spec fn divides_no_piece(places: [Place], group: [Int]) -> Bool {
 pub spec fn is_held_together(places: [Place], links: [Match]) -> Bool {
   every group: List<Int> {
     if every link in links { not crosses(link, group) } { divides_no_piece(places, group) }
+  }
+}
+
+// Any two pages that share a piece in `places` do so in `others` too, and lie just as far apart.
+pub spec fn has_the_pieces(others: [Place], places: [Place]) -> Bool {
+  every one in 0..places.size {
+    every other in 0..places.size {
+      if one != other and places[one].piece == places[other].piece {
+        one < others.size
+          and other < others.size
+          and others[one].piece == others[other].piece
+          and others[other].at.x - others[one].at.x == places[other].at.x - places[one].at.x
+          and others[other].at.y - others[one].at.y == places[other].at.y - places[one].at.y
+      }
+    }
   }
 }
 
@@ -152,6 +172,19 @@ spec fn is_moved(was: Place, now: Place, piece: Int, shift: Point) -> Bool {
 pub fn Placement.link(edit self, pair: Match) {
   claim @places.size == old @places.size
   claim every link in @links { link == pair or (old @links).has(link) }
+
+  claim (old self).contradicts(pair) or is_kept(@places, pair)
+
+  // No other pieces are linked.
+  claim every one, was in old @places {
+    every other, also in old @places {
+      if @places[one].piece == @places[other].piece and was.piece != also.piece {
+        every piece in [was.piece, also.piece] {
+          piece == (old @places)[pair.first].piece or piece == (old @places)[pair.second].piece
+        }
+      }
+    }
+  }
 
   // A match that's kept stays so, as a piece moves whole.
   claim every each: Match {

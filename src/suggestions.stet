@@ -1,8 +1,9 @@
 // Joins that lack evidence, for the user to check by eye. They join nothing here.
 import ./decision { Decision, Spot }
-import ./decisions { Decisions }
+import ./decisions { Decisions, is_honored }
 import ./geometry { Point }
 import ./matching { Findings, Match }
+import ./placement { Place }
 import ./printout { Page }
 
 // The two spots show the same number, word or corner.
@@ -25,6 +26,16 @@ fn Suggestion.new(pages: [Page], pair: Match, at: Point) -> Suggestion {
   }
 }
 
+pub spec fn keeps_all(
+  places: [Place],
+  pages: [Page],
+  decided: Decisions,
+  suggestions: [Suggestion],
+) -> Bool {
+  decided.are_kept_by(places)
+    and every each in suggestions { is_honored(:join(each.one, each.other), pages, places) }
+}
+
 // `joins` are the matches that were used. Returns the strongest suggestions first.
 pub fn find(
   pages: [Page],
@@ -32,6 +43,8 @@ pub fn find(
   joins: [Match],
   decisions: Decisions,
 ) -> List<Suggestion> {
+  claim any places: List<Place> { keeps_all(places, pages, decisions, result) }
+
   var pieces = decisions.joined
   for join in joins { pieces.link(join) }
 
@@ -43,6 +56,10 @@ pub fn find(
 
   var suggestions = List<Suggestion>(), linked = copy pieces, accepted = copy decisions
   for pair in possible {
+    invariant every places: List<Place> {
+      if accepted.are_kept_by(places) { keeps_all(places, pages, decisions, suggestions) }
+    }
+
     if linked.are_linked(pair.first, pair.second) or decisions.separate(linked, pair) { continue }
     if not found.overlap_agrees(pages, pair) or pieces.would_clash(pages, pair) { continue }
     suggestion = Suggestion(pages, pair, found.shared_spot(pair) else continue)
@@ -53,5 +70,6 @@ pub fn find(
     suggestions.push(suggestion)
   }
 
+  prove accepted.are_kept_by(accepted.joined.places)
   suggestions
 }

@@ -1,7 +1,8 @@
 #!/usr/bin/env python3
 # Joins 2,500 shuffled, framed pages with the built program, $PROGRAM. One page is missing, and some
 # have a misprint. The whole map and every listed disagreement are compared with what was printed.
-# The pages are 80 by 40, unless the arguments give WIDTH HEIGHT STEP_X STEP_Y.
+# The pages are 80 by 40, unless the arguments give WIDTH HEIGHT STEP_X STEP_Y. Without those, they're
+# then joined again by nothing but accepted suggestions.
 import os
 import random
 import re
@@ -70,3 +71,13 @@ with open("out/problems.txt") as file:
 assert len(readings) == 2 * misprints
 for char, name, line, column in readings:
     assert printed[name][int(line) - 1][int(column) - 1] == char, (name, line, column)
+
+if len(sys.argv) == 1:
+    command = [os.environ["PROGRAM"], "pages", "--min-evidence", "1000000"]
+    run = subprocess.run(command + ["-o", "apart"], capture_output=True, text=True)
+    assert run.stdout.startswith("2,499 pages in 2,499 pieces"), run
+    accept = ["-o", "accepted", "--decisions", "apart/suggestions.txt"]
+    run = subprocess.run(command + accept, capture_output=True, text=True)
+    assert (run.returncode, run.stdout, run.stderr) == (1, summary, ""), run
+    with open("out/map.txt") as matched, open("accepted/map.txt") as decided:
+        assert matched.read() == decided.read(), "the suggestions give another map"

@@ -31,13 +31,57 @@ page, and gets no number. A file with no ink at all is one empty page, which sta
 | separate-N.txt | Each other group or single page. |
 | index.txt | Where each page lies, and the line and column of the page that its map is taken from. Then the joins that were used, and all the text that was stripped as margin. |
 | problems.txt | Each disagreement, with what every page has there. Then the holes, the matches that weren't used (as in a loop that doesn't close) and the pages that stay separate. |
+| suggestions.txt | Likely joins that lack evidence, if there are any. None of them has been used. |
 
 It exits with 0 if there's nothing in problems.txt to look at, 1 if there is, 2 for bad options or
 input, and 3 if it can't save.
 
 The time grows with the size of the pages. On one core, 2,500 framed pages of 80 by 40 took about 5
 seconds and 220 MB, and as many of 132 by 60 took about 12 seconds and 600 MB. They took up to twice
-as long on a busy machine, and about half as long with `--margins`.
+as long on a busy machine, and about half as long with `--margins`. Looking for suggestions can double the
+time if numbers are reused very often and large pieces stay separate.
+
+## From several pieces to one map
+
+    tmp/main demo/thin --out tmp/first
+
+These pages overlap too little, so that prints `4 pages in 3 pieces`, and tmp/first/suggestions.txt
+has the likely joins, strongest first:
+
+    # evidence 5: separate-1.txt and separate-2.txt
+    join demo/thin/s0 12 15 demo/thin/s1 3 15
+    # evidence 2: separate-2.txt and map.txt
+    join demo/thin/s1 6 7 demo/thin/s2 6 39
+
+Check each by eye, since a reused number or a common corner can mislead. Line 12, column 15 of s0
+and line 3, column 15 of s1 both begin the number 108, and the second join is at a corner. Copy the
+lines that you accept to a file of your own, outside the pages' folder, and run again:
+
+    cat tmp/first/suggestions.txt >> tmp/decisions
+    tmp/main demo/thin --out tmp/second --decisions tmp/decisions
+
+That prints `4 pages in 1 piece: 0 disagreements, 0 holes, 0 unused matches`. If pieces are left,
+add any new suggestions, or joins that you see yourself, and repeat. A wrong join usually shows up
+as disagreements in problems.txt.
+
+## Decisions
+
+`--decisions FILE` has one decision on each line, in any order. Blank lines, and lines that begin
+with `#`, are skipped. Pages are named as in index.txt. Put a name that has blanks in double quotes,
+and double any quote in it, as in `"pages/the ""old"" mill"`.
+
+| Decision | What it says |
+|-|-|
+| `join A LINE COLUMN B LINE COLUMN` | These two spots are the same ground. Lines and columns count from 1, margins included, and may be one past the page's end if the pages only touch. It needs no evidence and outranks every match. index.txt lists it as `decided`. |
+| `apart A B` | These pages are never in one piece, even through others. Stronger matches are used first, and equally strong ones that compete aren't used. |
+| `alone A` | This page is matched with nothing, and stays separate. |
+
+problems.txt lists each match that a `join` or an `apart` rules out. If a line is wrong, or can't be
+kept together with those above it, the run gives its number, writes nothing and exits with 2.
+
+A match is suggested if it's between two pieces, has evidence of at least 2 and fails only for being
+under the minimum. It's skipped if the suggestions above it already link those pieces, or if with
+them it would break a decision.
 
 ## Options
 
@@ -70,6 +114,9 @@ alongside, and nor is a narrower one that begins at the same place. A footer wit
 still stripped, though one that's centered or flush right can stay if the last page is much
 narrower.
 
+Pages that you join are neighbors here too, even if their ink differs, so a wrong join can get
+repeated lines of the map stripped. `apart` and `alone` don't affect margins.
+
 Where the pages can't settle it, detection is a guess. That isn't listed as a problem, so look at
 the end of index.txt, and give `--margins` if it's wrong:
 
@@ -83,6 +130,8 @@ the end of index.txt, and give `--margins` if it's wrong:
   in a single column, and even to a row whose numbers the pages share.
 - A page that lies wholly inside another, and shares a corner with it, doesn't count as reaching
   across its sides. Columns that the pages repeat there can be stripped, even if they hold digits.
+- Pages that you join may only touch. If the lines along that edge are alike on most pages, as in a
+  regular estate, nothing shows which of them are margin.
 - On a very open map, blank padding stays unless the neighbors have three or more characters on one
   line of it. What they do have there is marked as a disagreement.
 - A frame that falls on a boundary on every page stays if it differs from it by no more than a few
@@ -94,12 +143,12 @@ The numbers are those of the rules in NOTES.md. The proofs are about runs that f
 start from the pages as they were read. Reading the files into pages, lines and columns is only
 tested, and so is refusing a link that leads out of its folder.
 
-**Joins (1).** Only joins put pages in one group. Every join scored at least the minimum evidence,
-and four fifths of the ink agrees where its pages overlap. A page stays separate if its map has
-nothing but blanks and level, upright or diagonal lines that run right across it, and no letters or
-digits. Only tested: finding labels and corners, adding up the score, that pages which overlap do
-get joined, and that a line joins nothing if it's dashed, of another slope or drawn in one letter or
-digit.
+**Joins (1).** Only joins put pages in one group. Every join that you didn't decide scored at least
+the minimum evidence, and four fifths of the ink agrees where its pages overlap. Unless you join it,
+a page stays separate if its map has nothing but blanks and level, upright or diagonal lines that
+run right across it, and no letters or digits. Only tested: finding labels and corners, adding up
+the score, that pages which overlap do get joined, and that a line joins nothing if it's dashed, of
+another slope or drawn in one letter or digit.
 
 **Positions (2).** Stripping moves no character. Each page is in exactly one group, and joined pages
 lie exactly as far apart as their match says. The text for map.txt and each separate-N.txt has every
@@ -149,4 +198,17 @@ stripped, and that `--margins` strips what it's told to.
 empty lines at its very top or bottom, and taking those off loses no ink. That they and spare form
 feeds don't change the map is only tested.
 
-**Names and order (6).** That they don't change the map is only tested.
+**Decisions (12).** The pages lie as each decision says: a join's two spots coincide, pages that are
+to be apart are in different groups, and one that's to be alone has a group to itself. A decision is
+only refused for a conflict if there's no way to keep it with those above it. Only tested: reading a
+line's words and numbers, the other refusals, the line number that's given, which matches give way,
+what problems.txt says of them, and what a join does to the margins.
+
+**Suggestions (13).** A suggestion joins nothing, since every join either has the minimum evidence
+or is one of your lines. There's a way for the pages to lie that keeps your decisions and all the
+suggestions too. That's checked on every run, by giving each suggestion the check that your own
+lines get. Only tested: which joins are suggested, their order and their spots, and that the text of
+suggestions.txt reads back as the same joins.
+
+**Names and order (6 and 14).** That the files' names and order don't change the map is only tested,
+and so is that the order of the decisions doesn't, or repeating one.

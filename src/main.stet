@@ -53,7 +53,10 @@ data Options {
 }
 
 Options is cli.Cli {
-  sources as "PAGES", out as "-o --out FOLDER", margins as "--margins T,R,B,L"
+  sources as "PAGES",
+  out as "-o --out FOLDER",
+  margins as "--margins T,R,B,L",
+  decisions as "--decisions FILE"
 }
 
 // The ways that a run can fail. Each one holds the message for the user.

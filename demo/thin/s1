@@ -1,0 +1,16 @@
+LAND REGISTRY  printed 1987-04-07
++----------------------------------------+
+|     |       108        |              ||
+|     |                  |              ||
+|     |                  +--------------+|
+|-----++-----------------+              ||
+|      |                 |     102      ||
+|      |                 |              ||
+|      |       105       |              ||
+|      |                 +--------------+|
+|      |                 |              ||
+|------+-----------------+     101      ||
+|      |       104       |              ||
+|      |                 |              ||
+|------+-----------------+--------------+|
++----------------------------------------+

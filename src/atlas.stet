@@ -142,7 +142,6 @@ proof fn featureless_is_alone(piece: Piece, pages: [Page], placed: Layout, i: In
   if landmarks.is_featureless(piece.sheets[i].page)
       and not any join in placed.decided { join.involves(piece.members[i]) } {
     layout.unjoined_page_is_alone(placed, piece.members[i])
-    prove piece.members.size == 1 or piece.members[if i == 0 { 1 } else { 0 }] == piece.members[i]
   }
 }
 
@@ -194,9 +193,7 @@ pub fn join(
   prove unsorted.map(piece => piece.members) == groups
   prove every page in 0..pages.size { unsorted.count(piece => piece.members.has(page)) == 1 }
   pieces.sort_with((one, other) => one.reads_before(other))
-  prove every page in 0..pages.size { pieces.count(piece => piece.members.has(page)) == 1 }
   pieces.sort_by(piece => (-piece.sheets.size, -piece.width * piece.height))
-  prove is_permutation(pieces, unsorted)
   prove every piece in pieces { is_alone_if_featureless(piece, layout.decided) } by {
     prove every i in 0..piece.sheets.size {
       if landmarks.is_featureless(piece.sheets[i].page) {

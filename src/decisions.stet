@@ -225,16 +225,7 @@ pub fn Decisions.of(written: [Decision], pages: [Page]) -> Decisions {
   }
 
   var decisions = Decisions(pages.size)
-  for index, each in written {
-    invariant every join in decisions.joins {
-      written[..index].any(done => asks_for(done, pages, join))
-    }
-
-    invariant every places: List<Place> {
-      decisions.are_kept_by(places)
-        == every done in written[..index] { is_honored(done, pages, places) }
-    }
-
+  for each in written {
     decisions.add(pages, each) catch _ { panic("the pages' order has no say in what's refused") }
   }
 

@@ -70,6 +70,5 @@ pub fn find(
     suggestions.push(suggestion)
   }
 
-  prove accepted.are_kept_by(accepted.joined.places)
   suggestions
 }

@@ -187,13 +187,17 @@ pub fn Layout.new(pages: [Page], matches: [Match], decisions: Decisions) -> Layo
     matches.filter(pair => count_fits(drafts, pair) == drafts.size and not contested.has(pair))
   placed = place(pages, decisions, by_trust(undisputed, suspects))
 
-  // A loop is reported even if one of its pages ended up separate.
+  // A loop is reported even if one of its pages ended up separate, or a clash moved its open end to
+  // another match.
   by_offsets = place_by_offsets_alone(decisions, by_trust(matches, suspects))
   loops = open_loops(by_offsets, decisions.joins, matches)
+  final_loops = open_loops(placed, decisions.joins, matches)
   overruled = overruled_by(decisions, pages, matches, drafts).union(contested)
   rejections = matches.filter(pair => not placed.fits(pair)).map(pair => {
     reason: Reason = if loops.get(pair) is some(around) {
       :open_loop(around, by_offsets.gap_of(pair))
+    } else if final_loops.get(pair) is some(around) {
+      :open_loop(around, placed.gap_of(pair))
     } else if decisions.separate(placed, pair) {
       :apart
     } else if count_fits(drafts, pair) == 1 or contested.has(pair) {

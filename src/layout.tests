@@ -67,7 +67,7 @@ test "a page that fits two spots equally well stays separate" {
   expect layout.offset(0, 1) is none and layout.rejections.size == 2
 }
 
-test "a page that lost a line doesn't shift the other pages" (seed: u16) {
+fn expect_only_the_torn_page_is_off(seed: Int) {
   map = parcel_map(seed, 176, 56)
   corners = List.filled_by(16, i => Point { x: i % 4 * 40, y: i / 4 * 12 })
   var pages = corners.map(at => cut(map, at.x, at.y, 56, 20))
@@ -84,6 +84,14 @@ test "a page that lost a line doesn't shift the other pages" (seed: u16) {
   expect layout.rejections.all(
     rejection => [rejection.pair.first, rejection.pair.second].has(damaged)
   )
+}
+
+test "a page that lost a line doesn't shift the other pages" (seed: u16) {
+  expect_only_the_torn_page_is_off(seed)
+}
+
+test "a loop that doesn't close is reported, though a clash refused its strongest match" {
+  expect_only_the_torn_page_is_off(3542)
 }
 
 type Small = Int where 0 <= it < 5

@@ -1,7 +1,8 @@
 # Notes
 
 ## Open questions
-None.
+- Should `--replace` work around other files in the results' folder, such as my notes or a viewer's hidden file? The ticket doesn't say. The folder is swapped whole, so that I never get half a result, and that would lose them. So under rule 7 the run is refused for now.
+- Should `--replace` spare a result that I've edited by hand? Earlier runs left nothing to tell that by, so for now an edited map is replaced like any other.
 
 ## Rules that must always hold
 1. Blank space or a plain straight line never joins two pages, and a page without a convincing match stays separate, unless I join it myself. A line that mixes different letters or digits isn't a plain straight line.
@@ -18,6 +19,7 @@ None.
 12. Every decision of mine is kept exactly, or the run is refused.
 13. A suggestion joins nothing until I accept it, and adding them all to my decisions is never refused.
 14. Repeating a decision is fine, and the order of my decisions doesn't change the map.
+15. After a run with `--replace` saves, every result in the folder is from that run, and is what a new folder would have got.
 
 ## Other rules
 - Pages are UTF-8 text, with one code point to a column, so wide and combining characters aren't treated specially.
@@ -49,6 +51,9 @@ None.
 - Holes are the uncovered parts of the rectangle around a group, and are listed as enclosed or at the edge.
 - If any page has a `?` or a `!`, that mark becomes a character that no page has, such as `░`. problems.txt names the marks.
 - The folder that holds `--out` has to exist.
+- A folder is an earlier run's if its index.txt begins with that run's table of pages. Its results are index.txt, problems.txt, the files that the table names, and a suggestions.txt that has nothing but suggestions, each below its comment. The others may be missing. A link or a subfolder is never a result.
+- `--replace` exits with 3, and changes nothing, if the folder holds anything but results, or if the run names it or a file in it as pages or decisions. Bad input comes first, with 2.
+- `--out` can't be a link, with or without `--replace`.
 - In the decisions, blanks or tabs separate the words, and a line may be indented. A spot may be past both the last line and the last column. A page's end is its last line, even an empty one, and the end of its longest line.
 - `alone` can't be kept together with a `join` of that page. That page's matches aren't listed as unused.
 - My join makes its pages neighbors for the margins even if their ink differs, and a match that contradicts my joins then has no say. Two pages that I join corner on corner are prints of one page, so a header that both have isn't taken for map.

@@ -17,6 +17,10 @@ pub fn file_of(piece: Int) -> Text {
   if piece == 0 { "map.txt" } else { "separate-{piece}.txt" }
 }
 
+fn is_piece_file(name: Str) -> Bool {
+  name == file_of(name.trim_prefix("separate-").trim_suffix(".txt").to_int() else 0)
+}
+
 // Lays out a table whose first two columns are words, and whose others are numbers.
 fn section(title: Str, headings: List<Text>, rows: List<List<Text>>) -> Text {
   if rows.is_empty() { return "{title}: none\n" }
@@ -24,6 +28,10 @@ fn section(title: Str, headings: List<Text>, rows: List<List<Text>>) -> Text {
     List.filled_by(headings.size, i => if i < 2 { :left } else { :right })
   "{title}\n" + unicode.format_table([headings] + rows, alignments)
 }
+
+const page_headings: List<Text> = [
+  "page", "file", "line", "column", "height", "width", "from line", "from column",
+]
 
 fn pages_section(joined: Atlas) -> Text {
   var rows = List<List<Text>>()
@@ -43,11 +51,24 @@ fn pages_section(joined: Atlas) -> Text {
     }
   }
 
-  section(
-    "Pages",
-    ["page", "file", "line", "column", "height", "width", "from line", "from column"],
-    rows,
-  )
+  section("Pages", page_headings, rows)
+}
+
+// Reads back the file of each page in an index, or returns none if `index` isn't one.
+pub fn files_in(index: Str) -> List<Text>? {
+  lines = index.cut_text("\n\n").0.lines()
+  ["Pages", headings, _, ..] = lines else return none
+  if headings.words().list().join(" ") != page_headings.join(" ") { return none }
+
+  var files = List<Text>()
+  for row in lines[2..] {
+    // A page's name may have blanks in it, so the file is found from the end of the row.
+    [file, _, _, _, _, _, _] = row.words().list().last_items(7) else return none
+    if not is_piece_file(file) { return none }
+    files.push(file)
+  }
+
+  files
 }
 
 fn join_row(pages: [Page], join: Match, evidence: Text) -> List<Text> {

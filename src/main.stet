@@ -2,6 +2,7 @@
 //
 // This is the only module that reads or writes anything.
 import cli
+import error
 import file_details
 import file_trees
 import io
@@ -9,6 +10,7 @@ import printf
 import system
 import ./atlas
 import ./decisions { Decisions }
+import ./earlier_run { EarlierRun }
 import ./landmarks
 import ./margin_search
 import ./margins { Margins }
@@ -16,15 +18,12 @@ import ./matching
 import ./printout { Page }
 import ./report { Report }
 
-// Nothing is written but one folder, which never replaces a file or a folder that has anything in
-// it.
+// Nothing is written but one folder.
 claim never uses files except [
   files.read,
   file_trees.save_tree_with,
   file_trees.TreeWriter.add_file,
 ]
-
-claim before file_trees.save_tree_with(_, options, _) { not options.replace_target }
 
 // What's saved is the report on the joined pages.
 claim before save(_, saved) { last Report.of(_) returned made and saved == made.files }
@@ -41,6 +40,7 @@ type MarginsText = Text
 data Options {
   sources: Sources,  // text files, or folders of them
   out: cli.File,     // a new or empty folder for the results
+  replace: Bool,     // let --out be an earlier run's folder, and replace its results
 
   // the top, right, bottom and left margins, if they shouldn't be detected
   margins: MarginsText?,
@@ -165,16 +165,64 @@ fn read_decisions(source: cli.File?, pages: [Page]) -> Decisions {
   }
 }
 
-// The folder appears whole or not at all, and never takes the place of anything but an empty one.
-fn save(folder: Path, files: [report.File]) {
-  options = system.TreeOptions {
+// Says why the results' folder has to stay as it is.
+data InTheWay { message: Text }
+
+fn is_plain_file(path: Path) -> Bool { io.stat_no_follow(path)?.kind == :file }
+
+fn earlier_run_in(folder: Path) -> EarlierRun? {
+  index: Path = "{folder}/index.txt"
+  if io.stat_no_follow(folder)?.kind != :folder or not is_plain_file(index) { return none }
+  EarlierRun.of(io.read(index).utf8_lossy())
+}
+
+fn is_result(folder: Path, name: Str, earlier: EarlierRun) -> Bool {
+  path: Path = "{folder}/{name}"
+  is_plain_file(path) and earlier.wrote(name, () => io.read(path).utf8_lossy())
+}
+
+// All that's in the folder goes when it's replaced, so none of it may be the user's.
+fn check_replaceable(options: Options) {
+  folder = options.out.path()
+  var inputs: List<cli.File> = options.sources
+  if options.decisions is some(file) { inputs.push(file) }
+  for input in inputs {
+    // A pipe, as from <(command), has no real path that this program may look at.
+    is_inside = io.is_within(input.path(), folder) catch io.Error { reason: :denied, .. } { false }
+    if is_inside {
+      fail InTheWay { message: "{input.text()} is an input, so copy it out of the folder first" }
+    }
+  }
+
+  earlier = earlier_run_in(folder)
+  for name in io.list_names(folder) {
+    if earlier is some(known) and is_result(folder, name, known) { continue }
+    shown = printf.replace_control_chars("{options.out.text().trim_suffix("/")}/{name}")
+    fail InTheWay { message: "{shown} isn't an earlier result, so move it out of the folder first" }
+  }
+}
+
+// The folder appears whole or not at all. It takes the place of nothing but an empty one or, with
+// --replace, one that only has an earlier run's results.
+fn save(options: Options, files: [report.File]) {
+  claim before file_trees.save_tree_with(_, saving, _) {
+    options.replace or not saving.replace_target
+  }
+
+  folder = options.out.path()
+  is_replacing = options.replace and earlier_run_in(folder) is not none
+  saving = system.TreeOptions {
     max_total_bytes: system.no_limit,
     mode: 0o666,
     allow_empty_target: true,
+    replace_target: is_replacing,
   }
 
-  file_trees.save_tree_with(folder, options, (edit tree) => {
+  file_trees.save_tree_with(folder, saving, (edit tree) => {
     for file in files { tree.add_file(file.name, fill: add => add(file.text)) }
+
+    // Other runs are locked out here, and it's the last chance before the folders are swapped.
+    if is_replacing { check_replaceable(options) }
   })
 }
 
@@ -201,8 +249,14 @@ fn run(options: Options) -> Report {
   }
 
   results = Report.of(atlas.join(pages, options.min_evidence, decided.written))
-  save(options.out.path(), results.files) catch e {
-    fail Failure.not_saved("can't save the results: {e.operator_message()}")
+  save(options, results.files) catch e {
+    why = match e {
+      error.Error(failure) => failure.operator_message()
+      io.Error(failure) => failure.unquoted()
+      InTheWay(found) => found.message
+    }
+
+    fail Failure.not_saved("can't save the results: {why}")
   }
 
   results

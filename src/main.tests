@@ -1,4 +1,5 @@
 // These tests run the real main on a simulated machine.
+import sim
 import server/scenarios {
   CommandResult, check_all_or_nothing, check_concurrent, run_command, write_file,
 }
@@ -852,17 +853,21 @@ const sheet_3: List<Text> = [
   "+----------------------------------------+",
 ]
 
+fn write_sheets() {
+  for i, lines in [sheet_0, sheet_1, sheet_2, sheet_3] {
+    write_file("pages/s{i}", file_text(lines))
+  }
+}
+
+const three_pieces = CommandResult {
+  exit_code: 1,
+  stdout: "4 pages in 3 pieces: 0 disagreements, 0 holes, 0 unused matches\n",
+}
+
 test "likely joins are suggested, and accepting them gives one map" with scenarios {
   with_tool(() => {
-    for i, lines in [sheet_0, sheet_1, sheet_2, sheet_3] {
-      write_file("pages/s{i}", file_text(lines))
-    }
-
-    expect run_command("pages --out joined") == CommandResult {
-      exit_code: 1,
-      stdout: "4 pages in 3 pieces: 0 disagreements, 0 holes, 0 unused matches\n",
-    }
-
+    write_sheets()
+    expect run_command("pages --out joined") == three_pieces
     expect result_file("suggestions.txt") == """
       # evidence 5: separate-1.txt and separate-2.txt
       join pages/s0 12 15 pages/s1 3 15
@@ -874,5 +879,152 @@ test "likely joins are suggested, and accepting them gives one map" with scenari
     expect scenarios.read_file("again/suggestions.txt") is none
     map = scenarios.read_file("again/map.txt") else ""
     expect map.lines().map(line => line.size) == List.filled(22, 72)
+  })
+}
+
+// Returns the name and the bytes of every file below a folder.
+fn contents_of(folder: Str) -> Map<Text, List<u8>> {
+  scenarios.main_host().edit_disk(disk => {
+    var found = Map<Text, List<u8>>()
+    for path, bytes in disk.files {
+      if path.strip_prefix("{folder}/") is some(name) { found[name] = bytes }
+    }
+
+    found
+  })
+}
+
+fn not_saved(why: Str) -> CommandResult {
+  CommandResult { exit_code: 3, stderr: "mapjoin: can't save the results: {why}\n" }
+}
+
+const first_join = "join pages/s0 12 15 pages/s1 3 15\n"
+
+test "--replace goes from three pieces to one map and back, in one folder" with scenarios {
+  with_tool(() => {
+    write_sheets()
+    write_file("decisions", "{first_join}join pages/s1 6 7 pages/s2 6 39\n")
+    write_file("mistyped", "{first_join}alone pages/s9\n")
+    expect run_command("pages --out joined --replace") == three_pieces
+    first = contents_of("joined")
+    expect first.size == 6
+
+    expect run_command("pages --out joined --decisions decisions").exit_code == 3
+    mistyped = run_command("pages --out joined --replace --decisions mistyped")
+    expect mistyped.exit_code == 2 and mistyped.stdout == "" and mistyped.stderr.contains("line 2")
+    for bad in ["missing", "--margins 1,0", "--replace=yes"] {
+      expect run_command("pages --out joined --replace {bad}").exit_code == 2
+    }
+
+    expect contents_of("joined") == first
+    expect run_command("joined/separate-2.txt --out still-there")
+      == CommandResult { stdout: "1 page in 1 piece: 0 disagreements, 0 holes, 0 unused matches\n" }
+
+    expect run_command("pages --out joined --replace --decisions decisions") == joined_whole
+    expect contents_of("joined").keys().sorted() == ["index.txt", "map.txt", "problems.txt"]
+    expect result_file("map.txt").lines().map(line => line.size) == List.filled(22, 72)
+    expect run_command("joined/separate-1.txt --out gone") == CommandResult {
+      exit_code: 2,
+      stderr: "mapjoin: joined/separate-1.txt: no such file or folder\n",
+    }
+
+    expect run_command("pages --out joined --replace") == three_pieces
+    expect contents_of("joined") == first
+    expect run_command("pages --out missing/joined --replace")
+      == not_saved("missing/joined: no such file or folder")
+  })
+}
+
+const jobs: List<Text> = ["in", "odd", "pages", "pages --decisions one", "pages --min-evidence 99"]
+
+test "after any earlier run, --replace gives what a new folder gets" with scenarios {
+  with_tool(() => {
+    write_sheets()
+    write_file("one", first_join)
+    write_file("odd/a\n\nb", west)
+    write_file("odd/the \"old\"  mill", east.replace("102", "902"))
+    write_file("odd/void", "")
+    _ = run_command("{jobs[each(0..5)]} -o joined")
+    job = jobs[each(0..5)]
+    expect run_command("{job} -o joined --replace") == run_command("{job} -o new")
+    expect contents_of("joined") == contents_of("new") and contents_of("new").has("map.txt")
+  })
+}
+
+test "--replace doesn't need the results that I've taken away" with scenarios {
+  with_tool(() => {
+    write_sheets()
+    expect run_command("pages -o joined") == three_pieces
+    first = contents_of("joined")
+    scenarios.remove_file("joined/{each("map.txt", "separate-1.txt", "problems.txt")}")
+    expect run_command("pages -o joined --replace") == three_pieces
+    expect contents_of("joined") == first
+  })
+}
+
+test "--replace leaves a folder alone if it has a file of mine too" with scenarios {
+  with_tool(() => {
+    expect run_command("in -o joined").exit_code == 0
+    mine = each("notes", ".hidden", "separate-1.txt", "suggestions.txt", "old/map.txt")
+    write_file("joined/{mine}", "mine")
+    before = contents_of("joined")
+    expect run_command("in/west -o joined --replace") == not_saved(
+      "joined/{mine.cut('/').0} isn't an earlier result, so move it out of the folder first"
+    )
+
+    expect contents_of("joined") == before
+  })
+}
+
+test "--replace leaves my own folder alone, even if its files are named like results"
+    with scenarios {
+  with_tool(() => {
+    for name in ["map.txt", "index.txt", "problems.txt"] { write_file("mine/{name}", west) }
+    before = (contents_of("in"), contents_of("mine"))
+    (out, name) = each(("mine", "mine"), ("in", "in"), ("in/west", "west"))
+    expect run_command("in -o {out} --replace") == not_saved("{name}: it already exists")
+    expect (contents_of("in"), contents_of("mine")) == before
+  })
+}
+
+test "--replace doesn't take away the run's own pages or decisions" with scenarios {
+  with_tool(() => {
+    write_sheets()
+    expect run_command("pages -o joined") == three_pieces
+    before = contents_of("joined")
+    for (start, input) in [
+      ("pages --decisions", "joined/suggestions.txt"),
+      ("pages", "pages/../joined/separate-1.txt"),
+      ("--margins 0", "joined"),
+    ] {
+      expect run_command("{start} {input} -o joined --replace")
+        == not_saved("{input} is an input, so copy it out of the folder first")
+    }
+
+    expect contents_of("joined") == before
+  })
+}
+
+test "--replace works on a subfolder of the pages' folder" with scenarios {
+  with_tool(() => {
+    for _ in 0..2 {
+      expect run_command("in -o in/joined --replace").exit_code == 0
+    }
+
+    expect scenarios.read_file("in/joined/map.txt") == whole
+  })
+}
+
+test "whatever fails, the folder has all the old results or all the new" with scenarios {
+  with_tool(() => {
+    expect run_command("in -o o --min-evidence 10").exit_code == 1
+    check_all_or_nothing("in -o o --replace")
+  })
+}
+
+test "two runs that replace one folder don't mix their results" with scenarios {
+  with_tool(() => {
+    expect run_command("in -o o --min-evidence 10").exit_code == 1
+    check_concurrent("in -o o --replace", "in/west -o o --replace", busy: ["it's busy"])
   })
 }

@@ -32,6 +32,7 @@ expect_text err 'no such file or folder'
 
 expect_exit 0 "$PROGRAM" --help
 expect_text out usage
+expect_text out --replace
 
 # Only the real runtime adds advice of its own when it refuses a link.
 mkdir -p pages/old
@@ -72,3 +73,25 @@ expect_text err 'pages/link: no such file or folder'
 ln -sfn link pages/link
 expect_exit 2 "$PROGRAM" pages --out refused
 expect_text err 'pages/link: the path or the operation is invalid'
+
+# --replace takes an empty folder, and then its own results, even with pages from a pipe.
+mkdir again
+expect_exit 1 "$PROGRAM" east west -o again --replace --min-evidence 99
+test -e again/separate-1.txt
+cat west | expect_exit 0 "$PROGRAM" east /dev/fd/3 -o again/ --replace 3<&0 < /dev/null
+expect_exit 0 "$PROGRAM" east west -o again --replace
+diff -r joined again
+
+# A link is never a result, and is no way to hide that an input is one.
+ln -s again/map.txt latest
+expect_exit 3 "$PROGRAM" latest -o again --replace
+expect_text err 'latest is an input'
+ln -s again current
+expect_exit 3 "$PROGRAM" east -o current --replace
+expect_exit 3 "$PROGRAM" east -o current/ --replace
+test -L current
+diff -r joined again
+ln -sf ../expected again/map.txt
+expect_exit 3 "$PROGRAM" east -o again --replace
+expect_text err "again/map.txt isn't an earlier result"
+test -L again/map.txt

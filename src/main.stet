@@ -226,6 +226,16 @@ fn save(options: Options, files: [report.File]) {
   })
 }
 
+// Returns what to add to the message that --out already exists.
+fn advice(options: Options) -> Text {
+  earlier = earlier_run_in(options.out.path()) catch _ { return "" }
+  match (options.replace, earlier is not none) {
+    (false, true) => ", and has earlier results. To replace them, add --replace"
+    (true, false) => ", and isn't a folder with the index.txt of an earlier run"
+    else => ""
+  }
+}
+
 fn run(options: Options) -> Report {
   claim before atlas.join(_, min_evidence, _) { min_evidence == options.min_evidence }
 
@@ -252,6 +262,7 @@ fn run(options: Options) -> Report {
   save(options, results.files) catch e {
     why = match e {
       error.Error(failure) => failure.operator_message()
+        + if failure.code == "exists" { advice(options) } else { "" }
       io.Error(failure) => failure.unquoted()
       InTheWay(found) => found.message
     }

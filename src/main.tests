@@ -909,7 +909,10 @@ test "--replace goes from three pieces to one map and back, in one folder" with 
     first = contents_of("joined")
     expect first.size == 6
 
-    expect run_command("pages --out joined --decisions decisions").exit_code == 3
+    expect run_command("pages --out joined --decisions decisions") == not_saved(
+      "joined: it already exists, and has earlier results. To replace them, add --replace"
+    )
+
     mistyped = run_command("pages --out joined --replace --decisions mistyped")
     expect mistyped.exit_code == 2 and mistyped.stdout == "" and mistyped.stderr.contains("line 2")
     for bad in ["missing", "--margins 1,0", "--replace=yes"] {
@@ -982,7 +985,11 @@ test "--replace leaves my own folder alone, even if its files are named like res
     for name in ["map.txt", "index.txt", "problems.txt"] { write_file("mine/{name}", west) }
     before = (contents_of("in"), contents_of("mine"))
     (out, name) = each(("mine", "mine"), ("in", "in"), ("in/west", "west"))
-    expect run_command("in -o {out} --replace") == not_saved("{name}: it already exists")
+    expect run_command("in -o {out}") == not_saved("{name}: it already exists")
+    expect run_command("in -o {out} --replace") == not_saved(
+      "{name}: it already exists, and isn't a folder with the index.txt of an earlier run"
+    )
+
     expect (contents_of("in"), contents_of("mine")) == before
   })
 }

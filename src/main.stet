@@ -177,12 +177,21 @@ fn earlier_run_in(folder: Path) -> EarlierRun? {
 }
 
 fn is_result(folder: Path, name: Str, earlier: EarlierRun) -> Bool {
+  claim if succeeds and result {
+    earlier_run.is_result_name(name) and is_plain_file returned true
+  }
+
   path: Path = "{folder}/{name}"
   is_plain_file(path) and earlier.wrote(name, () => io.read(path).utf8_lossy())
 }
 
 // All that's in the folder goes when it's replaced, so none of it may be the user's.
 fn check_replaceable(options: Options) {
+  claim if succeeds {
+    last io.list_names(options.out.path()) returned names
+      and every name in names { is_result(_, name, _) returned true }
+  }
+
   folder = options.out.path()
   var inputs: List<cli.File> = options.sources
   if options.decisions is some(file) { inputs.push(file) }
@@ -206,8 +215,11 @@ fn check_replaceable(options: Options) {
 // --replace, one that only has an earlier run's results.
 fn save(options: Options, files: [report.File]) {
   claim before file_trees.save_tree_with(_, saving, _) {
-    options.replace or not saving.replace_target
+    if saving.replace_target { options.replace and last earlier_run_in(_) returned some(_) }
   }
+
+  claim not (any file_trees.save_tree_with(_, saving, _) returned _ { saving.replace_target })
+    or check_replaceable returned _
 
   folder = options.out.path()
   is_replacing = options.replace and earlier_run_in(folder) is not none
@@ -238,6 +250,7 @@ fn advice(options: Options) -> Text {
 
 fn run(options: Options) -> Report {
   claim before atlas.join(_, min_evidence, _) { min_evidence == options.min_evidence }
+  claim before save(given, _) { given.replace == options.replace }
 
   // The pages are joined by the decisions that were read, and by no others.
   claim before atlas.join(_, _, written) {

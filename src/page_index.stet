@@ -18,6 +18,10 @@ pub fn file_of(piece: Int) -> Text {
 }
 
 fn is_piece_file(name: Str) -> Bool {
+  claim if result {
+    any piece: Int { name.bytes == file_name(piece) }
+  }
+
   name == file_of(name.trim_prefix("separate-").trim_suffix(".txt").to_int() else 0)
 }
 
@@ -56,6 +60,12 @@ fn pages_section(joined: Atlas) -> Text {
 
 // Reads back the file of each page in an index, or returns none if `index` isn't one.
 pub fn files_in(index: Str) -> List<Text>? {
+  claim if result is some(files) {
+    every file in files {
+      any piece: Int { file.bytes == file_name(piece) }
+    }
+  }
+
   lines = index.cut_text("\n\n").0.lines()
   ["Pages", headings, _, ..] = lines else return none
   if headings.words().list().join(" ") != page_headings.join(" ") { return none }

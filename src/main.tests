@@ -1035,3 +1035,45 @@ test "two runs that replace one folder don't mix their results" with scenarios {
     check_concurrent("in -o o --replace", "in/west -o o --replace", busy: ["it's busy"])
   })
 }
+
+test "two runs with --replace into a new folder don't mix their results" with scenarios {
+  with_tool(() => {
+    // The later one found no results to replace, so it gives way, and works the next time.
+    gives_way: List<Text> = ["it's busy", "it already exists\n"]
+    check_concurrent("in -o o --replace", "in/west -o o --replace", busy: gives_way)
+  })
+}
+
+// Returns true once a run has begun its last file, beside the folder that it's replacing.
+fn is_nearly_saved() -> Bool {
+  contents_of(".partial-tree-of-o").any((path, _) => path.ends_with("/problems.txt"))
+    or scenarios.read_file("o/separate-1.txt") is none
+}
+
+test "a file that I save in the folder while the new results are being made is kept"
+    with scenarios {
+  with_tool(() => {
+    expect run_command("in -o o --min-evidence 10").exit_code == 1
+    var before = contents_of("o")
+    operation = each(1..=70)
+    (ran, wrote) = sim.pause_at_file_operation(
+      operation,
+      1m,
+      () => run_command("in -o o --replace"),
+      _ => {
+        if is_nearly_saved() { return false }
+        write_file("o/notes", "mine")
+        true
+      },
+    )
+
+    if operation == 1 { expect wrote == true }
+    if operation == 70 { expect wrote == false }  // So no operation was left out.
+    if wrote == true {
+      before["notes"] = copy "mine".bytes
+      expect ran.exit_code == 3 and contents_of("o") == before
+    } else {
+      expect ran.exit_code == 0 and scenarios.read_file("o/map.txt") == whole
+    }
+  })
+}

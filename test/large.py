@@ -2,10 +2,11 @@
 # Joins 2,500 shuffled, framed pages with the built program, $PROGRAM. One page is missing, and some
 # have a misprint. The whole map and every listed disagreement are compared with what was printed.
 # The pages are 80 by 40, unless the arguments give WIDTH HEIGHT STEP_X STEP_Y. Without those, they're
-# then joined again by nothing but accepted suggestions.
+# then joined again by nothing but accepted suggestions, which replace the 2,499 pieces.
 import os
 import random
 import re
+import shutil
 import subprocess
 import sys
 
@@ -76,8 +77,10 @@ if len(sys.argv) == 1:
     command = [os.environ["PROGRAM"], "pages", "--min-evidence", "1000000"]
     run = subprocess.run(command + ["-o", "apart"], capture_output=True, text=True)
     assert run.stdout.startswith("2,499 pages in 2,499 pieces"), run
-    accept = ["-o", "accepted", "--decisions", "apart/suggestions.txt"]
+    shutil.copy("apart/suggestions.txt", "decisions")
+    accept = ["-o", "apart", "--replace", "--decisions", "decisions"]
     run = subprocess.run(command + accept, capture_output=True, text=True)
     assert (run.returncode, run.stdout, run.stderr) == (1, summary, ""), run
-    with open("out/map.txt") as matched, open("accepted/map.txt") as decided:
+    assert sorted(os.listdir("apart")) == ["index.txt", "map.txt", "problems.txt"]
+    with open("out/map.txt") as matched, open("apart/map.txt") as decided:
         assert matched.read() == decided.read(), "the suggestions give another map"

@@ -51,8 +51,10 @@
 - Holes are the uncovered parts of the rectangle around a group, and are listed as enclosed or at the edge.
 - If any page has a `?` or a `!`, that mark becomes a character that no page has, such as `░`. problems.txt names the marks.
 - The folder that holds `--out` has to exist.
-- A folder is an earlier run's if its index.txt begins with that run's table of pages. Its results are index.txt, problems.txt, the files that the table names, and a suggestions.txt that has nothing but suggestions, each below its comment. The others may be missing. A link or a subfolder is never a result.
-- `--replace` exits with 3, and changes nothing, if the folder holds anything but results, or if the run names it or a file in it as pages or decisions. Bad input comes first, with 2.
+- A folder is an earlier run's if its index.txt begins with that run's table of pages. Its results are index.txt, problems.txt, the files that the table names, and a suggestions.txt that has nothing but suggestions, each below its comment. Any but index.txt may be missing. A link or a subfolder is never a result.
+- Bad input, with exit code 2, comes before a folder that can't be replaced, with 3.
+- A result only counts as an input if the command line names it or its folder, directly or through a link. A link to it in a folder of pages doesn't keep it from being replaced.
+- If two runs with `--replace` save to one folder at once, one of them may exit with 3.
 - `--out` can't be a link, with or without `--replace`.
 - In the decisions, blanks or tabs separate the words, and a line may be indented. A spot may be past both the last line and the last column. A page's end is its last line, even an empty one, and the end of its longest line.
 - `alone` can't be kept together with a `join` of that page. That page's matches aren't listed as unused.

@@ -23,7 +23,7 @@ Give it text files, or folders of them. Each file is a page, or several with for
 them, which are named FILE#1, FILE#2 and so on. A part with nothing but blanks and line ends isn't a
 page, and gets no number. A file with no ink at all is one empty page, which stays separate.
 
-`--out` names a new or empty folder, which gets these files:
+`--out` names a new or empty folder, or with `--replace` an earlier run's. It gets these files:
 
 | File | What's in it |
 |-|-|
@@ -43,9 +43,9 @@ time if numbers are reused very often and large pieces stay separate.
 
 ## From several pieces to one map
 
-    tmp/main demo/thin --out tmp/first
+    tmp/main demo/thin --out tmp/thin --replace
 
-These pages overlap too little, so that prints `4 pages in 3 pieces`, and tmp/first/suggestions.txt
+These pages overlap too little, so that prints `4 pages in 3 pieces`, and tmp/thin/suggestions.txt
 has the likely joins, strongest first:
 
     # evidence 5: separate-1.txt and separate-2.txt
@@ -55,14 +55,16 @@ has the likely joins, strongest first:
 
 Check each by eye, since a reused number or a common corner can mislead. Line 12, column 15 of s0
 and line 3, column 15 of s1 both begin the number 108, and the second join is at a corner. Copy the
-lines that you accept to a file of your own, outside the pages' folder, and run again:
+lines that you accept to a file of your own, outside the folders of the pages and the results, and
+run again:
 
-    cat tmp/first/suggestions.txt >> tmp/decisions
-    tmp/main demo/thin --out tmp/second --decisions tmp/decisions
+    cat tmp/thin/suggestions.txt >> tmp/decisions
+    tmp/main demo/thin --out tmp/thin --replace --decisions tmp/decisions
 
-That prints `4 pages in 1 piece: 0 disagreements, 0 holes, 0 unused matches`. If pieces are left,
-add any new suggestions, or joins that you see yourself, and repeat. A wrong join usually shows up
-as disagreements in problems.txt.
+That prints `4 pages in 1 piece: 0 disagreements, 0 holes, 0 unused matches`. tmp/thin/map.txt is
+now the whole map, and the separate pieces and suggestions.txt are gone. If pieces are left, add any
+new suggestions, or joins that you see yourself, and repeat. A wrong join usually shows up as
+disagreements in problems.txt.
 
 ## Decisions
 
@@ -94,6 +96,19 @@ numbers, and can join pages.
 `--margins TOP,RIGHT,BOTTOM,LEFT` strips that many lines and columns from every page, in place of
 detecting them. Empty lines count like any others, and those that are left are empty land.
 `--margins 0` strips nothing.
+
+`--replace` lets `--out` be the folder of an earlier run, which is known by its index.txt. The
+folder then has just what a new one would have got. If it's new or empty, the option makes no
+difference. Bad options or input leave the earlier results as they were.
+
+- Keep your own files elsewhere. If the folder has anything but results, even a hidden file, the run
+  names it, changes nothing and exits with 3. So it does if you give it a file in there as pages or
+  decisions, as in `--decisions tmp/thin/suggestions.txt`.
+- A result that you've edited is replaced like any other, so copy it out first. Only a
+  suggestions.txt that's no longer just suggestions counts as yours.
+- The whole folder is swapped for a new one, so run from outside it, and have your viewer open the
+  map again. The folder is checked just before the swap, and a file that another program puts there
+  in that last moment is lost.
 
 ## How margins are detected
 
@@ -167,10 +182,13 @@ loop's pages and how far it's off, is only tested.
 or a character that's on any of the pages. Grouping those spots into holes, and listing the holes in
 problems.txt, are only tested.
 
-**Saving (7).** The program writes only by one call that saves a new folder, and never asks it to
-replace one. That a folder with anything in it is then refused, that saving is all or nothing, and
-that each text reaches its file are only tested. After a save, the exit code is 1 if there's a
-disagreement, a hole, an unused match or a second group, and otherwise 0.
+**Saving (7 and 15).** The program writes only by one call that saves a whole folder, and only asks
+it to replace one under `--replace`. If that succeeds, the folder was listed, and each name in it
+was a result's: map.txt, separate-N.txt, index.txt, problems.txt or suggestions.txt. After a save,
+the exit code is 1 if there's a disagreement, a hole, an unused match or a second group, and
+otherwise 0. Only tested: telling a result from your own file of such a name, sparing the run's
+inputs, that a refused folder stays as it was, that saving is all or nothing, that each text reaches
+its file, and that an earlier run's folder does get replaced and ends up as a new one would.
 
 **Margins (8, 9 and 10).** These are proved for each side, of the pages as they are at that side's
 turn:

@@ -158,59 +158,64 @@ The numbers are those of the rules in NOTES.md. The proofs are about runs that f
 start from the pages as they were read. Reading the files into pages, lines and columns is only
 tested, and so is refusing a link that leads out of its folder.
 
+**It isn't proved that only margin is stripped.** The rules on joins, positions, disagreements and
+holes are about what's left of each page after stripping. Detection can strip map, even whole pages,
+and problems.txt won't say so (see REVIEWS.md). Check the end of index.txt, or give `--margins`.
+
 **Joins (1).** Only joins put pages in one group. Every join that you didn't decide scored at least
 the minimum evidence, and four fifths of the ink agrees where its pages overlap. Unless you join it,
-a page stays separate if its map has nothing but blanks and level, upright or diagonal lines that
-run right across it, and no letters or digits. Only tested: finding labels and corners, adding up
-the score, that pages which overlap do get joined, and that a line joins nothing if it's dashed, of
-another slope or drawn in one letter or digit.
+a page stays separate if it has no letters or digits, and nothing but blanks and level, upright or
+diagonal lines that run right across it. A header that wasn't stripped counts as map, and can join
+two blank pages. Only tested: finding labels and corners, adding up the score, that pages which
+overlap do get joined, and that a line joins nothing if it's dashed, of another slope or drawn in
+one letter or digit.
 
 **Positions (2).** Stripping moves no character. Each page is in exactly one group, and joined pages
 lie exactly as far apart as their match says. The text for map.txt and each separate-N.txt has every
 character of the group's stripped pages at that position, unless a disagreement is marked there.
 map.txt has the group with the most pages. All of index.txt is only tested.
 
-**Disagreements (3).** A spot is marked exactly when two pages differ there. problems.txt has an
-entry for it, with its place on the map and a line for every page that covers it: what the page has,
-its name, and the line and column on that page.
+**Disagreements (3).** A spot is marked exactly when two pages of its group differ there.
+problems.txt has an entry for it, with its place on the map and a line for every page that covers
+it: what the page has, its name, and the line and column on that page.
 
-**Loops (4).** The offsets of the joins add up to nothing around every loop. Each match that the
-layout is given is either a join or named in problems.txt. The reason that's given there, with the
-loop's pages and how far it's off, is only tested.
+**Loops (4).** The offsets of the joins add up to nothing around every loop. Each match that's tried
+is either used or named in problems.txt. Only tested: that every match is found and tried, and the
+reason that problems.txt gives, with the loop's pages and how far it's off.
 
 **Holes (5).** A spot is marked as a hole exactly when no page covers it. Neither mark is a blank,
 or a character that's on any of the pages. Grouping those spots into holes, and listing the holes in
 problems.txt, are only tested.
 
-**Saving (7 and 15).** The program writes only by one call that saves a whole folder, and only asks
-it to replace one under `--replace`. If that succeeds, the folder was listed, and each name in it
-was a result's: map.txt, separate-N.txt, index.txt, problems.txt or suggestions.txt. After a save,
-the exit code is 1 if there's a disagreement, a hole, an unused match or a second group, and
-otherwise 0. Only tested: telling a result from your own file of such a name, sparing the run's
-inputs, that a refused folder stays as it was, that saving is all or nothing, that each text reaches
-its file, and that an earlier run's folder does get replaced and ends up as a new one would.
+**Saving (7 and 15).** The program writes nothing but one folder. It only replaces a folder under
+`--replace`, and only if everything that it found there was named like a result: map.txt,
+separate-N.txt, index.txt, problems.txt or suggestions.txt. After a save, the exit code is 1 if
+there's a disagreement, a hole, an unused match or a second group, and otherwise 0. Only tested:
+telling a result from your own file of such a name, sparing the run's inputs, that a refused folder
+stays as it was, that saving is all or nothing, that each text reaches its file, and that an earlier
+run's folder does get replaced and ends up as a new one would.
 
-**Margins (8, 9 and 10).** These are proved for each side, of the pages as they are at that side's
-turn:
+**Margins (8, 9 and 10).** These rules are only proved in part. The program first works out which
+lines are repeated, which pages are neighbors or alongside, which cells they reach across and which
+numbers they share. That's only tested, and it can miss a neighbor that plainly shows a line. It then
+strips printed margins a side at a time, and blank padding last. Each point below is proved of one
+such step, given what was worked out. A later step may still take what an earlier one kept.
 
-- A repeated line keeps its ink on every page if no neighbor differs from it where it reaches
-  across, and one shows more than four cells of it that aren't all blank. A page that has another
-  line there keeps it if its own neighbors show it in that way.
+- A repeated line is kept on every page if no neighbor that reaches across it differs from it, and
+  one shows at least five of its cells, not all blank. A page that has another line there keeps it if
+  its own neighbors show it in that way.
 - A repeated line is stripped, with the lines outside it, if neighbors reach across it and they all
   show other map there and on those lines. Each has to differ in at least three cells, and either in
-  most of the cells or in all the ink. It's stripped from every page that has the margin's lines.
-- A line on which a page alongside was found to show a parcel number isn't stripped as printed
-  margin, if no neighbor reaches across it or a repeated line further in. If it's the repeated line,
-  every page keeps its line at that depth.
-- No padding is stripped if neighbors reach across the pages' outermost lines, and all agree with
-  those and with the lines behind them that are blank on every page. A line of it isn't taken from a
-  page while a neighbor shows the same line with ink in it.
+  most of the cells or in all the ink. This only covers the pages that have all the margin's lines.
+- A line is kept if a page alongside shows one of its parcel numbers, and no neighbor reaches across
+  it or a repeated line further in. If it's the repeated line, it's kept on every page.
+- No padding is stripped if the neighbors that reach across agree with the pages' outermost lines,
+  and with any lines behind those that are blank on every page. At least one has to reach across. A
+  line with ink isn't taken for padding while a neighbor shows the same line.
 
-These proofs take as given which lines are repeated, which pages are neighbors or alongside, which
-cells they reach across and which numbers they share. Finding those is only tested, and a mistake
-there can strip a line of the map. Also only tested: all that lies between these cases, such as
-misprints and neighbors that disagree with each other, as well as the guess, that padding does get
-stripped, and that `--margins` strips what it's told to.
+Also only tested: all the cases in between, such as misprints and neighbors that disagree with each
+other, as well as the guess, that padding does get stripped, and that `--margins` strips what it's
+told to.
 
 **Form feeds and empty lines (11).** When margins are detected, no page covers any ground with the
 empty lines at its very top or bottom, and taking those off loses no ink. That they and spare form

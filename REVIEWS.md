@@ -91,3 +91,89 @@ README.md or NOTES.md names each of these gaps. I saw each one, and it could hur
 - **Should a header be able to join pages?** Two blank pages headed `DISTRICT SURVEY 1962 scale
   1:2500`, among four pages with another header, were joined to each other.
 - **Should `--replace` spare an edited map?** A line that I added to map.txt was lost without a word.
+
+## 2027-01-09, second review, at db0dc33
+
+I looked where the first review didn't, and found four more bugs.
+
+I tried about 14,000 generated jobs against the maps that they were cut from: pages that differ from
+the rest by a line or a speck, blocks whose numbers start again, box drawing, winding boundaries,
+legends, tabs, trimmed blanks, and thin overlaps joined by suggestions or by hand. No slanted road
+joined two pages, and no suggestion that I accepted was refused. With `--replace`, over 200 runs
+that were killed at a random moment, and 100 rounds of four runs at once, always left one run's whole
+results. A write that failed part way exited with 3. Nothing panicked.
+
+This Python follows on from the first review's. Run each as `tmp/main FOLDER --out FOLDER.out`.
+
+```python
+def four_pages(whole, x, w, h):
+    return [framed(page) for page in cut(whole, (0, x), (0, 14), w, h)]
+
+pages = four_pages([row[:100] for row in estate(11, 12)[:35]], 41, 59, 21)
+pages[1] += ["", "END OF JOB"]
+save("trailer", pages)
+pages = four_pages(estate(10, 11), 40, 61, 20)
+pages[0] += ["END OF JOB"]
+save("border", pages)
+
+blocks = [west + "   " + east for west, east in zip(estate(8, 11), estate(7, 11))]
+save("blocks", cut(blocks, (0, 40, 80, 120), (0, 14), 60, 20))
+
+pages = four_pages(estate(10, 11), 40, 61, 20)
+pages[0][10] += "  ."
+save("speck", pages)
+
+xs, ys = range(0, 2100, 60), range(0, 1120, 32)
+save("districts", cut(estate(212, 388), xs, ys, 80, 40) + cut(estate(213, 388), xs, ys, 80, 40))
+```
+
+### Bug 4. A line outside one page's frame gets map stripped from other pages, with exit code 0
+- **Input:** `trailer`, four framed pages, two above two. One of the upper pages ends in an empty line
+  and `END OF JOB`.
+- **Right:** all 35 lines of the map, as without those two lines. At worst, that page keeps its own
+  margin and a problem is listed. The lower pages have nothing but their frames to lose, and they both
+  show lots 226 and 227 at the same spots of their last line (rule 10).
+- **Got:** `4 pages in 1 piece: 0 disagreements, 0 holes`, and exit code 0. map.txt has 33 lines, and
+  lots 222 to 231 are gone. index.txt lists them as the lower pages' bottom margin.
+
+`border` loses the estate's south boundary in the same way, and a title above a lower page costs the
+north one. Of 2,000 random jobs with a title or trailer on one framed page, 115 gave a wrong map with
+exit code 0, and five of those lost lots. The rest gave a wrong map with exit code 1. In those that I
+looked at, that page's frame stayed, though its neighbor shows map there (rule 8).
+
+### Bug 5. If numbers start again in each block, weak matches beat strong ones and scramble the map
+- **Input:** `blocks`, eight faultless pages of one map, with no margins. It has two blocks side by
+  side, each numbered from 101.
+- **Right:** that map, with no disagreement, as with `--min-evidence 9`. Four true matches link the
+  blocks, with evidence of 12 to 36, and placed by them the pages agree in every cell. NOTES.md says
+  that a wrong join is worse than a missed one.
+- **Got:** the east block is drawn to the west of the other, and the two overlap, with 20 false
+  disagreements and exit code 1. All that holds them so is two matches of evidence 8. The true matches
+  are listed as loops that don't close. `--margins 0` changes nothing.
+
+Of 200 random maps with two to four such blocks, 80 came out wrong.
+
+### Bug 6. One speck to the right of a frame keeps the frame on the map
+- **Input:** `speck`, four framed pages. One line of one page has a `.` three columns past the frame.
+- **Right:** the estate, with at most that one spot marked. Every page has the frame, and the next
+  page reaches across it and shows map there (rule 8).
+- **Got:** that page's right frame stays, and the blank paper out to the speck counts as empty land.
+  There are 20 false disagreements, and marks cover the numbers of seven lots, 107 to 167.
+  `--margins 1` gives 20 too. On a page at the map's east edge, it makes a false hole.
+
+### Bug 7. Two regular districts that use the same numbers take a minute and a half
+- **Input:** `districts`, 2,450 faultless pages of 80 by 40, from two estates numbered from 101.
+- **Right:** two pieces, in about 5 seconds, which is README.md's time for as many pages. Two irregular
+  districts of that size, with the same numbers, do take that long and come out right.
+- **Got:** 82 to 95 seconds, where 800 such pages take 3. As in bug 5, the estates are then laid over each
+  other, with 45,209 disagreements.
+
+### For the owner to decide
+README.md or NOTES.md names each of these gaps. I saw each one, and it could hurt.
+- **Should a file that was cut short be noticed?** When the last of four framed pages ended in the middle
+  of its last line of map, the rest of the boundary was drawn as empty land, with exit code 0.
+- **Should a legend beside the frame be able to cost rows of lots?** Its words make those rows alike on
+  every page. Four such pages that matched nothing lost 24 of their 151 parcel numbers to the guess.
+- **Should one stray trailing blank widen a whole page?** Without a frame, it made an empty column that
+  gave seven false disagreements. A combining accent, as in a decomposed `ü`, also shifts its line and
+  widens its page.

@@ -3,7 +3,8 @@ import sim
 import server/scenarios {
   CommandResult, check_all_or_nothing, check_concurrent, run_command, write_file,
 }
-import ./survey { body_lines, cut, page_of }
+import ./printout { Page }
+import ./survey { block, body_lines, cut, cut_all, page_of }
 
 const west = """
   +-------+---------+--
@@ -1075,5 +1076,40 @@ test "a file that I save in the folder while the new results are being made is k
     } else {
       expect ran.exit_code == 0 and scenarios.read_file("o/map.txt") == whole
     }
+  })
+}
+
+fn boxed(page: Page) -> List<Text> {
+  rule = "+{"-".repeat(page.body.width())}+"
+  [rule] + body_lines(page).map(line => "|{line}|") + [rule]
+}
+
+// Joins pages 1, 2, 3 and so on.
+fn run_on(pages: [List<Text>], options: Str = "") -> CommandResult {
+  for i, lines in pages { write_file("pages/{i + 1}", file_text(lines)) }
+  run_command("pages --out joined {options}")
+}
+
+fn expect_map(map: Page) { expect result_file("map.txt") == file_text(body_lines(map)) }
+
+test "a trailer below one page's frame costs the others no lots, and is listed" with scenarios {
+  with_tool(() => {
+    map = cut(block(11, 12), 0, 0, 100, 35)
+    var pages = cut_all(map, [0, 41], [0, 14], 59, 21).map(page => boxed(page))
+    pages[1] += ["", "END OF JOB"]
+    expect run_on(pages) == joined_whole
+    expect_map(map)
+    expect result_file("index.txt").contains("bottom  pages/2  END OF JOB\n")
+  })
+}
+
+test "a title on one page and a trailer on another go with their frames" with scenarios {
+  with_tool(() => {
+    var pages = cut_all(block(10, 11), [0, 40], [0, 14], 61, 20).map(page => boxed(page))
+    pages[0] = ["PARISH OF NORTH MOOR", ""] + pages[0]
+    pages[3].push("END OF JOB")
+    expect run_on(pages) == joined_whole
+    expect_map(block(10, 11))
+    expect result_file("index.txt").contains("top     pages/1  PARISH OF NORTH MOOR\n")
   })
 }

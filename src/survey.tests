@@ -80,3 +80,35 @@ pub fn printed_map(
   pages = List.filled_by(across * down, i => cut(map, i % across * 40, i / across * 12, 56, 20))
   (map, pages)
 }
+
+// Returns empty land with these lots on it, which are numbered from 101.
+pub fn land(width: Int, height: Int, lots: [Rect] = []) -> Page {
+  var map = page_of("map", List.filled(height, " ".repeat(width)))
+  for i, lot in lots {
+    for y in lot.top..lot.bottom {
+      (end, fill) = if y == lot.top or y == lot.bottom - 1 { ("+", "-") } else { ("|", " ") }
+      overprint(edit map, Point { x: lot.left, y }, "{end}{fill.repeat(lot.width() - 2)}{end}")
+    }
+
+    overprint(edit map, Point { x: lot.left + 2, y: lot.top + 1 }, "{101 + i}")
+  }
+
+  map
+}
+
+pub fn lot_at(x: Int, y: Int, width: Int = 11, height: Int = 4) -> Rect {
+  Rect { left: x, top: y, right: x + width, bottom: y + height }
+}
+
+// Returns a block of equal lots, with a boundary all around it.
+pub fn block(across: Int, down: Int) -> Page {
+  lots = List.filled_by(across * down, i => lot_at(i % across * 10, i / across * 3))
+  land(10 * across + 1, 3 * down + 1, lots)
+}
+
+// Cuts a page at each of these columns and lines, a row at a time. The map's edge makes some smaller.
+pub fn cut_all(map: Page, lefts: [Int], tops: [Int], width: Int, height: Int) -> List<Page> {
+  tops.flat_map(y => {
+    lefts.map(x => cut(map, x, y, min(width, map.body.right - x), min(height, map.body.bottom - y)))
+  })
+}

@@ -746,3 +746,58 @@ test "a page that's joined below the others doesn't keep the padding above them"
   inset = page_of("inset", ["LAND REGISTRY", " "] + body_lines(cut(map, 0, 22, 56, 18)))
   expect bodies(stripped(printed + [inset], [join_at(0, 2, 0, 22)]))[..2] == bodies(pages)
 }
+
+// A line that a printer or a clerk adds to one page.
+type Extra = nothing | blanks | words | long_words | dashes | banner | second_rule
+
+type Extras = List<Extra> where it.size <= 12
+
+fn Extra.line(self, rule: Text) -> Text {
+  match self {
+    :nothing => ""
+    :blanks => " ".repeat(rule.size)
+    :words => "END OF JOB 4471"
+    :long_words => "PARISH OF NORTH MOOR  ".repeat(5)
+    :dashes => "-----"
+    :banner => "*".repeat(rule.size)
+    :second_rule => rule
+  }
+}
+
+// The extra lines go outside all the margins, or else right next to the frame.
+data Oddity { page: Offset, above: Extras, below: Extras, is_innermost: Bool }
+
+fn Oddity.print(self, pages: [Page], style: Style) -> List<Page> {
+  var printed = pages.map(page => with_margins(page, Style { ..style, has_frame: true }))
+  odd = @page % pages.size
+  lines = body_lines(printed[odd])
+  top = if style.has_header { 3 } else { 0 }
+  bottom = top + pages[odd].body.height() + 2
+  (start, end) = if @is_innermost { (top, bottom) } else { (0, lines.size) }
+  above = @above.map(extra => extra.line(lines[top]))
+  below = @below.map(extra => extra.line(lines[bottom - 1]))
+  printed[odd] = page_of("odd", lines[..start] + above + lines[start..end] + below + lines[end..])
+  printed
+}
+
+test "whatever is outside one page's frame goes with it, and no page loses map" (
+  seed: u16,
+  across: Count,
+  down: Count,
+  style: Style,
+  oddity: Oddity,
+) {
+  pages = printed_map(seed, if down == 1 { across + 1 } else { across }, down).1
+  expect bodies(stripped(oddity.print(pages, style))) == bodies(pages)
+}
+
+test "lines outside one page's frame cost a regular estate none of its map" (
+  estate: Estate,
+  across: Several,
+  down: Several,
+  style: Style,
+  oddity: Oddity,
+) {
+  pages = estate.pages(each("Lot ", ""), across, down)
+  expect bodies(stripped(oddity.print(pages, style))) == bodies(pages)
+}

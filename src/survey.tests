@@ -106,7 +106,8 @@ pub fn block(across: Int, down: Int) -> Page {
   land(10 * across + 1, 3 * down + 1, lots)
 }
 
-// Cuts a page at each of these columns and lines, a row at a time. The map's edge makes some smaller.
+// Cuts a page at each of these columns and lines, a row at a time. The map's edge makes some
+// smaller.
 pub fn cut_all(map: Page, lefts: [Int], tops: [Int], width: Int, height: Int) -> List<Page> {
   tops.flat_map(y => {
     lefts.map(x => cut(map, x, y, min(width, map.body.right - x), min(height, map.body.bottom - y)))

@@ -1,8 +1,7 @@
 # Notes
 
 ## Open questions
-- Should `--replace` work around other files in the results' folder, such as my notes or a viewer's hidden file? The ticket doesn't say. The folder is swapped whole, so that I never get half a result, and that would lose them. So under rule 7 the run is refused for now.
-- Should `--replace` spare a result that I've edited by hand? Earlier runs left nothing to tell that by, so for now an edited map is replaced like any other.
+There are none.
 
 ## Rules that must always hold
 1. Blank space or a plain straight line never joins two pages, and a page without a convincing match stays separate, unless I join it myself. A line that mixes different letters or digits isn't a plain straight line.
@@ -20,6 +19,7 @@
 13. A suggestion joins nothing until I accept it, and adding them all to my decisions is never refused.
 14. Repeating a decision is fine, and the order of my decisions doesn't change the map.
 15. After a run with `--replace` saves, every result in the folder is from that run, and is what a new folder would have got.
+16. Extra lines outside one page's frame never cost another page any of its map.
 
 ## Other rules
 - Pages are UTF-8 text, with one code point to a column, so wide and combining characters aren't treated specially.
@@ -39,6 +39,8 @@
 - A neighbor that has only blanks where it reaches across a line doesn't outvote another that shows the line's ink.
 - One or two misprints of up to four characters, on a line that the neighbors otherwise show, don't make it margin. A straight rule is the exception, and is left to the guess.
 - Up to three lines in a row that differ from page to page, such as the time of printing, are stripped along with a repeated margin further in.
+- Extra lines above or below a page's frame go with that frame however many there are, though the owner only asks for three. They stay if nothing else is stripped on that side.
+- For that, a frame is a closed box with a straight side and at least five lines inside, which most pages have. It isn't one if they all have the same inside it, since it may be a large lot.
 - Lines at an edge that are blank on every page are padding if the neighbors have three or more characters on one of them. They're stripped as far as the last one that meets any ink.
 - Empty lines at a page's top or bottom don't count as blank lines there, so they don't help to show that another page's line of blanks is padding.
 - A blank on one page and ink on another is a disagreement.

@@ -8,6 +8,7 @@ import graph
 import unicode
 import ./alongside { Alongside }
 import ./crossing { Band, Crossing, Testimony, Verdict, have_evidence, is_more_than_a_misprint }
+import ./extra_lines
 import ./geometry { Point, Rect, Side }
 import ./landmarks
 import ./margins
@@ -1064,6 +1065,8 @@ pub fn strip_repeated(
   claim every side: Side { strip_printed(side: side) called }
   claim never uses margins.strip_side except [
     margins.strip_empty_lines,
+    extra_lines.set_aside_rows,
+    extra_lines.put_back,
     strip_printed,
     strip_padding,
     first_guess,
@@ -1071,6 +1074,10 @@ pub fn strip_repeated(
   ]
 
   for edit page in pages { margins.strip_empty_lines(edit page) }
+
+  wholes = pages.map(page => page.body)
+  for side in [Side.top, :bottom] { extra_lines.set_aside_rows(edit pages, side) }
+  rests = pages.map(page => page.body)
 
   landmarks_by_page = pages.map(page => landmarks.find(page))
   candidates =
@@ -1104,6 +1111,8 @@ pub fn strip_repeated(
     depth = strip_printed(edit pages, found, side, repeats_on(pages, grounds, side, max_varying))
     if depth > 0 { printed_sides.add(side) }
   }
+
+  for index, edit page in pages { extra_lines.put_back(edit page, wholes[index], rests[index]) }
 
   // Pages that only touch don't reach across each other's padding.
   overlapping = with_joins(neighbors, joins.filter(join => {

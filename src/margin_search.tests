@@ -801,3 +801,33 @@ test "lines outside one page's frame cost a regular estate none of its map" (
   pages = estate.pages(each("Lot ", ""), across, down)
   expect bodies(stripped(oddity.print(pages, style))) == bodies(pages)
 }
+
+test "a trailer goes with a frame of any kind" {
+  pages = printed_map(1, 2, 2).1
+  (rule, side) = each(
+    ("*".repeat(58), "*"),
+    ("-".repeat(58), "I"),
+    ("+{"-".repeat(22)} PLAN 4471 {"-".repeat(23)}+", "|"),
+  )
+
+  var printed = pages.map(page => {
+    page_of(page.name, [rule] + body_lines(page).map(line => "{side}{line}{side}") + [rule])
+  })
+
+  printed[0] = with_lines(printed[0], [], ["*** END OF JOB ***"])
+  expect bodies(stripped(printed)) == bodies(pages)
+}
+
+test "the lines outside a large lot that both pages show aren't taken for a title" {
+  map = survey.land(41, 19, [survey.lot_at(0, 1, 41, 12), survey.lot_at(0, 12, 41, 7)])
+  var pages: List<Page> = [cut(map, 0, 0, 41, 14), cut(map, 0, 1, 41, 18)]
+  overprint(edit pages[0], Point { x: 9, y: 0 }, "MILL LANE")
+  expect bodies(stripped(pages, [join_at(0, 1, 0, 1)])) == bodies(pages)
+}
+
+test "a title stays if the frame inside it does" {
+  // In a single row of pages, nothing shows that a ruler is margin.
+  var printed = printed_map(1, 3, 1).1.map(page => with_ruler_frame(page))
+  printed[1] = with_lines(printed[1], [title], [])
+  expect stripped(printed).all(page => page.body.top == 0)
+}

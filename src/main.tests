@@ -1113,3 +1113,26 @@ test "a title on one page and a trailer on another go with their frames" with sc
     expect result_file("index.txt").contains("top     pages/1  PARISH OF NORTH MOOR\n")
   })
 }
+
+test "if most framed pages show empty land, only their frames go" with scenarios {
+  with_tool(() => {
+    map = survey.land(140, 48, List.filled_by(4, i => survey.lot_at(44 + 10 * i, 22)))
+    expect run_on(cut_all(map, [0, 40, 80], [0, 14, 28], 60, 20).map(page => boxed(page)))
+      == CommandResult {
+        exit_code: 1,
+        stdout: "9 pages in 8 pieces: 0 disagreements, 0 holes, 0 unused matches\n",
+      }
+
+    expect_map(cut(map, 0, 14, 100, 20))
+    expect result_file("separate-7.txt") == file_text(body_lines(survey.land(60, 20)))
+  })
+}
+
+test "an estate keeps its sides among more pages of empty land" with scenarios {
+  with_tool(() => {
+    pages = cut_all(block(10, 11), [0, 40], [0, 14], 61, 20) + List.filled(5, survey.land(61, 20))
+    expect run_on(pages.map(page => boxed(page))).stdout
+      == "9 pages in 6 pieces: 0 disagreements, 0 holes, 0 unused matches\n"
+    expect_map(block(10, 11))
+  })
+}

@@ -831,3 +831,41 @@ test "a title stays if the frame inside it does" {
   printed[1] = with_lines(printed[1], [title], [])
   expect stripped(printed).all(page => page.body.top == 0)
 }
+
+// A block of lots somewhere on a map of empty land, which nine pages cover.
+data Island { across: Count, down: Count, left: u8, top: u8 }
+
+fn Island.pages(self) -> List<Page> {
+  var map = survey.land(136, 44)
+  for y, line in body_lines(survey.block(@across, @down)) {
+    overprint(edit map, Point { x: @left % 100, y: @top % 34 + y }, line)
+  }
+
+  survey.cut_all(map, [0, 40, 80], [0, 12, 24], 56, 20)
+}
+
+test "wherever the lots lie in empty land, only the frames go" (island: Island, style: Style) {
+  pages = island.pages()
+  framed = Style { ..style, has_frame: true, has_ruler: false }
+  expect bodies(stripped(pages.map(page => with_margins(page, framed)))) == bodies(pages)
+}
+
+type EmptyPages = Int where 1 <= it <= 12
+
+test "pages of empty land cost the others no map, however many they are and however printed" (
+  estate: Estate,
+  across: Several,
+  down: Count,
+  style: Style,
+  empty_style: Style?,
+  count: EmptyPages,
+) {
+  pages = estate.pages("", across, down)
+  printed = pages.map(page => with_margins(page, style))
+  empty =
+    with_margins(survey.land(pages[0].body.right, pages[0].body.bottom), empty_style else style)
+  alone = stripped(printed)
+  for i, page in stripped(printed + List.filled(count, empty))[..pages.size] {
+    expect page.body.intersection(alone[i].body) == alone[i].body
+  }
+}

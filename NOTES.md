@@ -20,6 +20,7 @@ There are none.
 14. Repeating a decision is fine, and the order of my decisions doesn't change the map.
 15. After a run with `--replace` saves, every result in the folder is from that run, and is what a new folder would have got.
 16. Extra lines outside one page's frame never cost another page any of its map.
+17. Pages of empty land never cost another page any of its map.
 
 ## Other rules
 - Pages are UTF-8 text, with one code point to a column, so wide and combining characters aren't treated specially.
@@ -30,6 +31,8 @@ There are none.
 - A page is as wide as its longest line, and shorter lines end in blanks. If trailing blanks were trimmed from all its lines, that ground may show as a hole.
 - Between form feeds, any Unicode white space counts as blanks.
 - A page with nothing on it has no say in what the margins are.
+- A line isn't a repeated margin unless half of the pages with ink in their middle have it too. So empty pages in a style of their own keep their margin.
+- If a page has nothing but its margin, blank lines that no neighbor reaches across are kept as empty land on every page.
 - A line that's only on several prints of one page isn't a repeated margin if a page that matches them lacks it.
 - Lines and columns count from 1. On a page they include its margins.
 - The pages that reach across a repeated line decide together whether it's margin, so it's also stripped or kept on the pages at the map's edge. A page that has something else there, which its neighbor shows as map, keeps it.

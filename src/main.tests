@@ -1124,7 +1124,7 @@ test "if most framed pages show empty land, only their frames go" with scenarios
       }
 
     expect_map(cut(map, 0, 14, 100, 20))
-    expect result_file("separate-7.txt") == file_text(body_lines(survey.land(60, 20)))
+    expect result_file("separate-1.txt") == file_text(body_lines(survey.land(60, 20)))
   })
 }
 

@@ -140,7 +140,36 @@ fn consensus(unsorted: [List<Char>]) -> List<Char> {
   })
 }
 
-fn repeat_at(pages: [Page], inked: [Int], grounds: Grounds, side: Side, depth: Int) -> Repeat {
+// If the middle of a line is blank, returns where those blanks begin and end. The margins of two
+// other sides may be at the line's ends.
+fn open_land_in(line: [Char]) -> (Int, Int)? {
+  start = line.size / 4
+  end = line.size - start
+  if line[start..end].any(char => char != blank) { return none }
+  (
+    line[..start].find_last_where(char => char != blank).map(last => last + 1) else 0,
+    line[end..].find_where(char => char != blank).map(first => end + first) else line.size,
+  )
+}
+
+fn has_map(page: Page) -> Bool {
+  middle = reprints.middle_of(page.body)
+  for y in middle.top..middle.bottom {
+    if not is_blank(page, Rect { ..middle, top: y, bottom: y + 1 }) { return true }
+  }
+
+  false
+}
+
+// Pages of empty land may be in another style, so they can't outvote the `mapped` ones.
+fn repeat_at(
+  pages: [Page],
+  inked: [Int],
+  mapped: Set<Int>,
+  grounds: Grounds,
+  side: Side,
+  depth: Int,
+) -> Repeat {
   lines = pages.map(page => page.chars_in(line_at(page, side, depth)))
   chars = consensus(inked.map(page => lines[page]))
   alike = inked.filter(page => are_alike(lines[page], chars))
@@ -148,20 +177,51 @@ fn repeat_at(pages: [Page], inked: [Int], grounds: Grounds, side: Side, depth: I
     return Repeat { chars, look: :varying }
   }
 
-  // If it's only on prints of one page, a short, straight line is more likely a parcel's edge.
   look = usual_look(alike.map(page => lines[page]), side)
+  if mapped.size < inked.size and open_land_in(chars) is none {
+    backers = alike.count(
+      page => mapped.has(page) and (look is :drawing or look_of(lines[page], side) == look)
+    )
+    if 2 * backers < mapped.size { return Repeat { chars, look: :varying } }
+  }
+
+  // If it's only on prints of one page, a short, straight line is more likely a parcel's edge.
   is_short = not is_most(chars.count(char => char != blank), chars.size)
   is_edge = look is :rule | :frame and is_short and grounds.are_one(alike)
   Repeat { chars, look: if is_edge { :drawing } else { look } }
 }
 
+// Returns how many lines the usual page has, from its first ink on a side.
+fn usual_size(pages: [Page], side: Side) -> Int {
+  sizes = with_ink(pages).map(index => {
+    rest = pages[index].body.without(side, blank_depth(pages[index], side))
+    if side.has_rows() { rest.height() } else { rest.width() }
+  })
+
+  sizes.sorted().get(sizes.size / 2) else 0
+}
+
 // Returns the repeated lines of one side, from the outside in. It goes on past one run of up to
 // `max_gap` lines that vary.
 fn repeats_on(pages: [Page], grounds: Grounds, side: Side, max_gap: Int) -> List<Repeat> {
+  size = usual_size(pages, side)
   inked = with_ink(pages)
+  mapped = Set.of(inked.filter(page => has_map(pages[page])))
   var repeats = List<Repeat>(), end = 0, allowed_gap = max_gap
   while repeats.size - end <= allowed_gap {
-    repeat = repeat_at(pages, inked, grounds, side, repeats.size)
+    repeat = repeat_at(pages, inked, mapped, grounds, side, repeats.size)
+
+    // Open land repeats too. If it goes on past the middle, the margin ended where that land began,
+    // and what lies beyond is the margin of the opposite side.
+    is_past_middle = repeat.look is not :varying and size / 2 <= repeats.size <= 3 * size / 4
+    if is_past_middle and open_land_in(repeat.chars) is some((from, to)) {
+      last = repeats.find_last_where(line => {
+        line.look is not :varying and line.chars.slice(from, to) != repeat.chars[from..to]
+      })
+
+      return repeats[..last.map(depth => depth + 1) else 0]
+    }
+
     repeats.push(repeat)
     if repeat.look is :varying { continue }
     if repeats.size - end > 1 { allowed_gap = 0 }
@@ -802,11 +862,14 @@ spec fn has_map_at_edge(pages: [Page], neighbors: [Match], side: Side, page: Int
 }
 
 // A blank line at the edge is padding, and not empty land, if the neighbors have ink there. If no
-// neighbor reaches across it, it's padding if it lies along a printed margin on every page.
+// neighbor reaches across it, it's padding if it lies along a printed margin on every page, unless
+// one of them shows that the land itself may be empty.
 fn has_padding(pages: [Page], neighbors: [Match], side: Side, is_printed: Bool) -> Bool {
   claim if agree_at_edge(pages, neighbors, side) { not result }
 
-  blanks = with_ink(pages).map(page => {
+  inked = with_ink(pages)
+  shown = inked.filter(page => not ink_bounds(pages[page]).is_empty())
+  blanks = shown.map(page => {
     line = pages[page].body.line(side, 0)
     not line.is_empty() and is_blank(pages[page], line)
   })
@@ -821,7 +884,10 @@ fn has_padding(pages: [Page], neighbors: [Match], side: Side, is_printed: Bool) 
     agreement.add(matching.compare(pages[pair.first], pages[pair.second], pair.offset, area))
   }
 
-  if not is_crossed { return is_printed and not blanks.has(false) }
+  if not is_crossed {
+    return is_printed and not blanks.has(false) and shown.size == inked.size
+  }
+
   is_more_than_a_misprint(agreement.different) and agreement.is_mostly_different()
 }
 
@@ -969,6 +1035,13 @@ fn unrepeated_parts(take pages: List<Page>, grounds: Grounds) -> List<Rect> {
   pages.map(page => ink_bounds(page))
 }
 
+// On a page of open land, the ink that doesn't repeat is only a small part of what's surely map.
+fn with_middles(cores: [Rect], inks: [Rect]) -> List<Rect> {
+  List.filled_by(cores.size, i => {
+    if cores[i].is_empty() { cores[i] } else { cores[i].hull(reprints.middle_of(inks[i])) }
+  })
+}
+
 // Strips the lines that are printed in one side's margin, and returns how many that margin has.
 fn strip_printed(edit pages: [Page], found: Findings, side: Side, repeats: [Repeat]) -> Int {
   claim 0 <= result <= repeats.size
@@ -1091,8 +1164,11 @@ pub fn strip_repeated(
   grounds = Grounds(pages, inks, landmarks_by_page, candidates + joins)
   unrepeated = unrepeated_parts(pages, grounds)
   neighbors = likely_neighbors(pages, unrepeated, candidates)
-  var known =
-    crossing.known_map(unrepeated, landmarks_by_page, with_joins(neighbors, shifted_joins))
+  var known = crossing.known_map(
+    with_middles(unrepeated, inks),
+    landmarks_by_page,
+    with_joins(neighbors, shifted_joins),
+  )
   crossing.extend_to_seams(edit known, pages, inks, shifted_joins)
   trusted = with_joins(neighbors.filter(pair => crossing.can_be_trusted(pages, known, pair)), joins)
 

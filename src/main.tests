@@ -1136,3 +1136,17 @@ test "an estate keeps its sides among more pages of empty land" with scenarios {
     expect_map(block(10, 11))
   })
 }
+
+test "two blocks that are each numbered from 101 stay side by side" with scenarios {
+  with_tool(() => {
+    map = survey.side_by_side([block(8, 11), block(7, 11)])
+    pages = cut_all(map, [0, 40, 80, 120], [0, 14], 60, 20).map(page => body_lines(page))
+    write_file("decisions", each("", "join pages/2 1 41 pages/3 1 1"))
+    expect run_on(pages, "--decisions decisions") == CommandResult {
+      exit_code: 1,
+      stdout: "8 pages in 1 piece: 0 disagreements, 0 holes, 4 unused matches\n",
+    }
+
+    expect_map(map)
+  })
+}

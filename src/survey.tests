@@ -113,3 +113,9 @@ pub fn cut_all(map: Page, lefts: [Int], tops: [Int], width: Int, height: Int) ->
     lefts.map(x => cut(map, x, y, min(width, map.body.right - x), min(height, map.body.bottom - y)))
   })
 }
+
+// The blocks have to be equally tall. A lane runs between each two.
+pub fn side_by_side(blocks: [Page]) -> Page {
+  lines = blocks.map(each => body_lines(each))
+  page_of("map", List.filled_by(lines[0].size, y => lines.map(each => each[y]).join("   ")))
+}

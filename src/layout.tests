@@ -260,3 +260,49 @@ test "every decision is kept, whatever the matches, and their order changes noth
   again = layout_of(empty_pages(5), matches, (lines.reversed() + lines).join("\n"))
   expect again.offsets() == layout.offsets() and again.rejections == layout.rejections
 }
+
+type Lots = Int where 4 <= it <= 10
+type Blocks = List<Lots> where 2 <= it.size <= 3
+
+// A page is named after where it was cut from.
+fn corner_of(page: Page) -> Point {
+  [x, y] = page.name.split(',').filter_map(number => number.to_int()) else panic("it was cut")
+  Point { x, y }
+}
+
+test "blocks whose numbers start again lie as they were cut, if their strongest matches are true" (
+  blocks: Blocks,
+) {
+  map = survey.side_by_side(blocks.map(width => survey.block(width, 11)))
+  lefts = List.filled_by((map.body.right - 20).ceil_div(40), i => 40 * i)
+  pages = survey.cut_all(map, lefts, [0, 14], 60, 20)
+  corners = pages.map(page => corner_of(page))
+  matches = matching.find(pages).matches
+  wrong = matches.filter(pair => pair.offset != corners[pair.second].minus(corners[pair.first]))
+  strong = matches.filter(pair => wrong.all(other => other.evidence < pair.evidence))
+  if layout_of(pages, strong).places.chunks_by(place => place.piece).size > 1 { return }
+
+  layout = layout_of(pages, matches)
+  for page, corner in corners { expect layout.offset(0, page) == corner }
+  expect layout.rejections.map(rejection => rejection.pair) == wrong
+}
+
+type Eighth = Int where 0 <= it < 8
+
+// Each is between two pages, which it puts at any offset.
+type Strays = List<(Eighth, Eighth, i8, i8)> where it.size <= 12
+
+test "weak matches, however many, don't overrule stronger ones that fit without a disagreement" (
+  seed: u16,
+  strays: Strays,
+) {
+  down = each(1, 2)
+  pages = survey.printed_map(seed, 8 / down, down).1
+  strong = matching.find(pages).matches
+  weak = strays.filter(stray => stray.0 < stray.1).map(((first, second, x, y)) => {
+    Match { first, second, offset: Point { x, y }, evidence: matching.default_min_evidence - 1 }
+  })
+
+  layout = layout_of(pages, weak + strong)
+  expect strong.all(pair => layout.joins.has(pair))
+}

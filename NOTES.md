@@ -21,6 +21,7 @@ There are none.
 15. After a run with `--replace` saves, every result in the folder is from that run, and is what a new folder would have got.
 16. Extra lines outside one page's frame never cost another page any of its map.
 17. Pages of empty land never cost another page any of its map.
+18. Weak matches never overrule stronger ones that fit together without a disagreement.
 
 ## Other rules
 - Pages are UTF-8 text, with one code point to a column, so wide and combining characters aren't treated specially.
@@ -52,6 +53,7 @@ There are none.
 - Pages aren't joined if all that they share is bends within 2 cells of one straight line, as a slanted, dashed line has. Numbers that are all made of the same digit, such as 11 and 1-1, are treated as such bends. Junctions along a line do count.
 - A match also needs four fifths of the ink in the overlap to agree, and half of its numbers.
 - Stronger matches are used first, and those of a page that keeps loops from closing last. If equally strong matches contradict each other, neither is used.
+- Under rule 18, a match is false if stronger ones contradict it around a loop whose pages don't disagree. It then counts against no page, and comes after all others. That's dropped if the pages would differ less without it, as when one of the stronger matches is false too.
 - Two groups aren't joined if most of the ink where they'd overlap differs.
 - Holes are the uncovered parts of the rectangle around a group, and are listed as enclosed or at the edge.
 - If any page has a `?` or a `!`, that mark becomes a character that no page has, such as `░`. problems.txt names the marks.

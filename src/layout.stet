@@ -118,15 +118,59 @@ fn find_suspects(decisions: Decisions, matches: [Match]) -> Set<Int> {
   }
 }
 
-// The strongest matches rank first, and those of suspect pages last.
-fn rank_of(pair: Match, suspects: Set<Int>) -> (Bool, Int) {
-  (suspects.has(pair.first) or suspects.has(pair.second), -pair.evidence)
+// Counts the characters that differ where any two of a group's pages overlap.
+fn differences_in(pages: [Page], placed: Placement, group: [Int]) -> Int {
+  var count = 0
+  for index, one in group {
+    for other in group[..index] {
+      if not placed.are_linked(one, other) { continue }
+      offset = placed.places[other].at.minus(placed.places[one].at)
+      area = matching.overlap(pages[one], pages[other], offset)
+      if area.is_empty() { continue }
+      count += matching.compare(pages[one], pages[other], offset, area).different
+    }
+  }
+
+  count
 }
 
-fn by_trust(matches: [Match], suspects: Set<Int>) -> List<Match> {
+// Returns the matches that stronger ones contradict, around a loop whose pages fit together without
+// a disagreement. A lost line would show as one, so these are false, as when numbers are reused.
+fn find_refuted(pages: [Page], decisions: Decisions, matches: [Match]) -> Set<Match> {
+  var placed = decisions.joined, outranked = Set<Match>()
+  for tier in matches.sorted_by(pair => -pair.evidence).chunks_by(pair => pair.evidence) {
+    outranked.extend(tier.filter(pair => placed.contradicts(pair)))
+    for pair in tier {
+      if not decisions.separate(placed, pair) { placed.link(pair) }
+    }
+  }
+
+  if outranked.is_empty() { return outranked }
+  for pair, around in open_loops(placed, decisions.joins, matches) {
+    if differences_in(pages, placed, around) > 0 { _ = outranked.swap_remove(pair) }
+  }
+
+  outranked
+}
+
+// The matches and the pages that loops which don't close are blamed on.
+data Doubts { refuted: Set<Match>, suspects: Set<Int> }
+
+fn Doubts.new(decisions: Decisions, matches: [Match], take refuted: Set<Match>) -> Doubts {
+  suspects = find_suspects(decisions, matches.filter(pair => not refuted.has(pair)))
+  Doubts { refuted, suspects }
+}
+
+// The strongest matches rank first, then those of suspect pages, and refuted ones last.
+fn rank_of(pair: Match, doubts: Doubts) -> (Bool, Bool, Int) {
+  is_suspect = doubts.suspects.has(pair.first) or doubts.suspects.has(pair.second)
+  (doubts.refuted.has(pair), is_suspect, -pair.evidence)
+}
+
+fn by_trust(matches: [Match], doubts: Doubts) -> List<Match> {
   claim every pair in result { matches.has(pair) }
 
-  matches.sorted_by(pair => rank_of(pair, suspects))
+  matches.sorted_by(pair => rank_of(pair, doubts))
 }
 
 // The sort is stable, so these two drafts break every tie in opposite ways.
@@ -134,15 +178,35 @@ fn drafts_of(
   pages: [Page],
   decisions: Decisions,
   matches: [Match],
-  suspects: Set<Int>,
+  doubts: Doubts,
 ) -> List<Placement> {
   [
-    place(pages, decisions, by_trust(matches, suspects)),
-    place(pages, decisions, by_trust(matches.reversed(), suspects)),
+    place(pages, decisions, by_trust(matches, doubts)),
+    place(pages, decisions, by_trust(matches.reversed(), doubts)),
   ]
 }
 
 fn count_fits(drafts: [Placement], pair: Match) -> Int { drafts.count(draft => draft.fits(pair)) }
+
+// Counts the differences if the pages are placed by the matches that fit both drafts.
+fn differences_with(pages: [Page], decisions: Decisions, matches: [Match], doubts: Doubts) -> Int {
+  drafts = drafts_of(pages, decisions, matches, doubts)
+  undisputed = matches.filter(pair => count_fits(drafts, pair) == drafts.size)
+  placed = place(pages, decisions, by_trust(undisputed, doubts))
+  differences_in(pages, placed, List.filled_by(pages.size, page => page))
+}
+
+// One of the stronger matches may itself be false, and make pages disagree outside its loop. So
+// nothing is refuted if that leaves fewer differences.
+fn find_doubts(pages: [Page], decisions: Decisions, matches: [Match]) -> Doubts {
+  doubts = Doubts(decisions, matches, find_refuted(pages, decisions, matches))
+  if doubts.refuted.is_empty() { return doubts }
+  differences = differences_with(pages, decisions, matches, doubts)
+  if differences == 0 { return doubts }
+
+  other = Doubts(decisions, matches, Set())
+  if differences_with(pages, decisions, matches, other) < differences { other } else { doubts }
+}
 
 // Returns the matches that conflict with the decisions, or that would fare better without them.
 fn overruled_by(
@@ -154,7 +218,7 @@ fn overruled_by(
   if decisions.joins.is_empty() and decisions.apart.is_empty() { return Set() }
 
   undecided = Decisions(pages.size)
-  plain_drafts = drafts_of(pages, undecided, matches, find_suspects(undecided, matches))
+  plain_drafts = drafts_of(pages, undecided, matches, find_doubts(pages, undecided, matches))
   Set.of(matches.filter(pair => {
     fits = count_fits(drafts, pair)
     fits < drafts.size
@@ -178,18 +242,17 @@ pub fn Layout.new(pages: [Page], matches: [Match], decisions: Decisions) -> Layo
   }
 
   // A match is used only if it fits both drafts, and has no rival.
-  suspects = find_suspects(decisions, matches)
-  drafts = drafts_of(pages, decisions, matches, suspects)
-  tiers =
-    by_trust(matches, suspects).chunks_by(pair => rank_of(pair, suspects)).map(tier => copy tier)
+  doubts = find_doubts(pages, decisions, matches)
+  drafts = drafts_of(pages, decisions, matches, doubts)
+  tiers = by_trust(matches, doubts).chunks_by(pair => rank_of(pair, doubts)).map(tier => copy tier)
   contested = rivals.find(pages, decisions, tiers)
   undisputed =
     matches.filter(pair => count_fits(drafts, pair) == drafts.size and not contested.has(pair))
-  placed = place(pages, decisions, by_trust(undisputed, suspects))
+  placed = place(pages, decisions, by_trust(undisputed, doubts))
 
   // A loop is reported even if one of its pages ended up separate, or a clash moved its open end to
   // another match.
-  by_offsets = place_by_offsets_alone(decisions, by_trust(matches, suspects))
+  by_offsets = place_by_offsets_alone(decisions, by_trust(matches, doubts))
   loops = open_loops(by_offsets, decisions.joins, matches)
   final_loops = open_loops(placed, decisions.joins, matches)
   overruled = overruled_by(decisions, pages, matches, drafts).union(contested)

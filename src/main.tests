@@ -1150,3 +1150,13 @@ test "two blocks that are each numbered from 101 stay side by side" with scenari
     expect_map(map)
   })
 }
+
+test "a boundary that both pages show isn't stripped" with scenarios {
+  with_tool(() => {
+    lots = [survey.lot_at(5, 2, 14, 5), survey.lot_at(4, 9, 9, 3), survey.lot_at(12, 9, 9, 3)]
+    map = survey.land(40, 20, lots)
+    pages = cut_all(map, [0], [0, 6], 40, 14).map(page => body_lines(page))
+    expect_joined(pages, "0", body_lines(map), 0, "2 pages in 1 piece: 0 disagreements")
+    expect result_file("index.txt").ends_with("Stripped margins: none\n")
+  })
+}

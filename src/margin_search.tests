@@ -869,3 +869,24 @@ test "pages of empty land cost the others no map, however many they are and howe
     expect page.body.intersection(alone[i].body) == alone[i].body
   }
 }
+
+type LotSize = Int where 3 <= it <= 5
+
+// Two pages of open land, one below the other, both show a row of two lots. Above those is a
+// stack of lots, which the lower page begins in or below.
+test "in open land, no line is stripped that the page above or below reaches across and shows" (
+  left: Offset,
+  top: Gap,
+  width: Step,
+  heights: [LotSize; 2],
+  shift: Gap,
+) {
+  stack = [
+    survey.lot_at(left, top, width, heights[0]),
+    survey.lot_at(left, top + heights[0] - 1, width, heights[1]),
+  ]
+
+  lots = stack[..] + [survey.lot_at(shift + 1, 19, 9, 3), survey.lot_at(shift + 9, 19, 9, 3)]
+  pages = survey.cut_all(survey.land(44, 40, lots), [0], [0, top + each(1..8)], 44, 24)
+  expect bodies(stripped(pages)) == bodies(pages)
+}

@@ -40,6 +40,7 @@ There are none.
 - Two pages that match at two offsets a line apart, as when one has lost a line, have no say on each other's margins, except under rule 10 or if I join them.
 - Rule 10 keeps a repeated line on every page, and any other line on the pages that it runs through. It also applies if neighbors reach across too little of the line to settle it. Rule 8 comes first if they show that the line, or one further in, is margin, even if they only seem to because a page lost a line.
 - Under rule 10, a page is alongside if it matches and begins further along the line, so another print of the same page isn't. A narrower page that ends where its neighbor does has no say on a line whose text is as long on both. A number doesn't count if a page has it twice on the line, just as far apart as the pages are.
+- The guess never takes a line that a matching page reaches across and shows, if at most two characters differ in their whole overlap. A page that spans all of the other doesn't count, since it may only have a title or an indent, unless it has the repeated line somewhere else.
 - A neighbor that has only blanks where it reaches across a line doesn't outvote another that shows the line's ink.
 - One or two misprints of up to four characters, on a line that the neighbors otherwise show, don't make it margin. A straight rule is the exception, and is left to the guess.
 - Up to three lines in a row that differ from page to page, such as the time of printing, are stripped along with a repeated margin further in.

@@ -83,6 +83,11 @@ pub type Side = top | bottom | left | right
 // The top and the bottom are made of rows, and the other sides of columns. A line is either.
 pub fn Side.has_rows(self) -> Bool { self is :top | :bottom }
 
+// Counts the lines from a side to the opposite one.
+pub fn Rect.count_lines(self, side: Side) -> Int {
+  if side.has_rows() { @height() } else { @width() }
+}
+
 pub fn Rect.edge(self, side: Side) -> Int {
   match side {
     :top => @top

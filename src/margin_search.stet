@@ -194,8 +194,7 @@ fn repeat_at(
 // Returns how many lines the usual page has, from its first ink on a side.
 fn usual_size(pages: [Page], side: Side) -> Int {
   sizes = with_ink(pages).map(index => {
-    rest = pages[index].body.without(side, blank_depth(pages[index], side))
-    if side.has_rows() { rest.height() } else { rest.width() }
+    pages[index].body.count_lines(side) - blank_depth(pages[index], side)
   })
 
   sizes.sorted().get(sizes.size / 2) else 0
@@ -796,6 +795,28 @@ fn ask_neighbors(
   if for_map > 0 { :map } else { :unknown }
 }
 
+// Open land hides neighbors from the other checks: their ink may end at one corner, as that of two
+// prints does, and little of them is known to be map. But they agree wherever they overlap. Says
+// whether such a second page reaches across the first one's line, and shows it.
+fn shows_across(pages: [Page], pair: Match, side: Side, depth: Int, repeat: Repeat) -> Bool {
+  Match { first, second, offset, .. } = pair
+  overlap = matching.overlap(pages[first], pages[second], offset)
+  is_across = overlap.edge(side) != pages[second].body.moved(offset).edge(side)
+  if not is_across or not has_line(pages[first], side, depth, repeat) { return false }
+
+  // If it spans all of the first, it may only have a title or an indent before the same margin.
+  line = line_at(pages[first], side, depth)
+  is_level = line_at(pages[second], side, depth).moved(offset).edge(side) == line.edge(side)
+  spans = overlap.count_lines(side) == pages[first].body.count_lines(side)
+  if spans and (is_level or not has_line(pages[second], side, depth, repeat)) { return false }
+
+  shown = matching.compare(pages[first], pages[second], offset, line.intersection(overlap))
+  if shown.same == 0 or shown.different > 0 { return false }
+  not is_more_than_a_misprint(
+    matching.compare(pages[first], pages[second], offset, overlap).different
+  )
+}
+
 // What a line is taken for if the neighbors can't tell. A frame may hold a title, but a straight
 // line inside it is probably a road.
 table looks_like_margin(look: Look, previous: Look) -> Bool {
@@ -1100,6 +1121,8 @@ fn strip_printed(edit pages: [Page], found: Findings, side: Side, repeats: [Repe
   guess = margin_depth(repeats[..limits.most], at => {
     if at < limits.least {
       :margin
+    } else if found.alongside.any_match(pair => shows_across(pages, pair, side, at, repeats[at])) {
+      :map
     } else {
       ask_neighbors(pages, found.cores, found.guessed_neighbors, side, at, repeats[at])
     }

@@ -1044,7 +1044,7 @@ fn first_guess(take pages: List<Page>, grounds: Grounds) -> List<Rect> {
 
 // Returns each page's ink without any line that could be margin. That's often less than the first
 // guess leaves.
-fn unrepeated_parts(take pages: List<Page>, grounds: Grounds) -> List<Rect> {
+fn unrepeated_parts(take pages: List<Page>, inks: [Rect], grounds: Grounds) -> List<Rect> {
   for side in Side.all {
     last = repeats_on(pages, grounds, side, max_varying).find_last_where(line => line.has_ink())
       else continue
@@ -1053,13 +1053,11 @@ fn unrepeated_parts(take pages: List<Page>, grounds: Grounds) -> List<Rect> {
     }
   }
 
-  pages.map(page => ink_bounds(page))
-}
-
-// On a page of open land, the ink that doesn't repeat is only a small part of what's surely map.
-fn with_middles(cores: [Rect], inks: [Rect]) -> List<Rect> {
-  List.filled_by(cores.size, i => {
-    if cores[i].is_empty() { cores[i] } else { cores[i].hull(reprints.middle_of(inks[i])) }
+  // In open land, the ink is only a small part of what's left.
+  List.filled_by(pages.size, i => {
+    ink = ink_bounds(pages[i])
+    middle = reprints.middle_of(inks[i]).intersection(pages[i].body)
+    if ink.is_empty() or middle.is_empty() { ink } else { ink.hull(middle) }
   })
 }
 
@@ -1185,13 +1183,10 @@ pub fn strip_repeated(
   shifted_joins = joins.filter(join => not are_corner_on_corner(inks, join))
 
   grounds = Grounds(pages, inks, landmarks_by_page, candidates + joins)
-  unrepeated = unrepeated_parts(pages, grounds)
+  unrepeated = unrepeated_parts(pages, inks, grounds)
   neighbors = likely_neighbors(pages, unrepeated, candidates)
-  var known = crossing.known_map(
-    with_middles(unrepeated, inks),
-    landmarks_by_page,
-    with_joins(neighbors, shifted_joins),
-  )
+  var known =
+    crossing.known_map(unrepeated, landmarks_by_page, with_joins(neighbors, shifted_joins))
   crossing.extend_to_seams(edit known, pages, inks, shifted_joins)
   trusted = with_joins(neighbors.filter(pair => crossing.can_be_trusted(pages, known, pair)), joins)
 

@@ -1160,3 +1160,33 @@ test "a boundary that both pages show isn't stripped" with scenarios {
     expect result_file("index.txt").ends_with("Stripped margins: none\n")
   })
 }
+
+test "narrower pages lose their centered title" with scenarios {
+  with_tool(() => {
+    pages = cut_all(block(10, 13), [0, 30, 60], [0, 12, 24], 50, 16).map(page => {
+      indent = (page.body.width() - 21) / 2
+      [" ".repeat(indent) + "LAND REGISTRY OF NORTH"] + body_lines(page)
+    })
+
+    expect run_on(pages).stdout
+      == "9 pages in 1 piece: 0 disagreements, 0 holes, 0 unused matches\n"
+    expect_map(block(10, 13))
+  })
+}
+
+test "shorter pages lose their line numbers" with scenarios {
+  with_tool(() => {
+    pages = cut_all(block(8, 11), [0, 31], [0, 13, 26], 50, 20).map(page => {
+      lines = body_lines(page)
+      List.filled_by(lines.size, y => "{y + 1} ".pad_start(3) + lines[y])
+    })
+
+    expect_joined(
+      pages,
+      "0,0,0,3",
+      body_lines(block(8, 11)),
+      0,
+      "6 pages in 1 piece: 0 disagreements",
+    )
+  })
+}

@@ -890,3 +890,50 @@ test "in open land, no line is stripped that the page above or below reaches acr
   pages = survey.cut_all(survey.land(44, 40, lots), [0], [0, top + each(1..8)], 44, 24)
   expect bodies(stripped(pages)) == bodies(pages)
 }
+
+type Alignment = flush_left | centered | flush_right
+
+fn Alignment.apply(self, text: Text, width: Int) -> Text {
+  match self {
+    :flush_left => text
+    :centered => text.pad_start((width + text.size) / 2)
+    :flush_right => text.pad_start(width)
+  }
+}
+
+type Numbering = on_the_left | on_the_right
+
+fn Numbering.apply(self, lines: [Text]) -> List<Text> {
+  List.filled_by(lines.size, y => match self {
+    :on_the_left => "{y + 1} ".pad_start(4) + lines[y]
+    :on_the_right => "{lines[y]} {y + 1}"
+  })
+}
+
+test "the smaller pages at the map's edge lose the same margins as the others" (
+  seed: u16,
+  across: Several,
+  down: Several,
+  narrower_by: Offset,
+  shorter_by: Offset,
+  header: Alignment?,
+  footer: Alignment?,
+  numbering: Numbering?,
+) {
+  map = parcel_map(seed, 40 * across + 16 - 2 * narrower_by, 12 * down + 8 - shorter_by)
+  lefts = List.filled_by(across, i => 40 * i)
+  pages = survey.cut_all(map, lefts, List.filled_by(down, i => 12 * i), 56, 20)
+  printed = pages.map(page => {
+    var lines = body_lines(page)
+    if numbering is some(style) { lines = style.apply(lines) }
+    width = page.body.width()
+    if header is some(style) {
+      lines.insert(0, style.apply("LAND REGISTRY {page.name}".pad_end(20, '.'), width))
+    }
+
+    if footer is some(style) { lines.push(style.apply("Not a legal document", width)) }
+    page_of(page.name, lines)
+  })
+
+  expect bodies(stripped(printed)) == bodies(pages)
+}

@@ -1,8 +1,9 @@
 // Margins are found by comparing the pages' lines at each depth from a side. A title outside one
-// page's frame would put all its lines out of step, so such lines are set aside first. They stay
-// off if the margin inside them is stripped, and are put back if it isn't.
+// page's frame would put its lines out of step, and so would the tens of line numbers that a
+// shorter page lacks. So such lines are set aside first. They stay off if the margin inside them is
+// stripped, and are put back if it isn't.
 import ./geometry { Rect, Side }
-import ./margins
+import ./margins { blank_depth }
 import ./printout { Page, are_cut_from, blank }
 
 // A box with fewer lines inside it may well be a lot.
@@ -111,7 +112,7 @@ fn have_one_line(pages: [Page], side: Side, frames: [(Int, Edge)], step: Int) ->
 
 // If the pages have different numbers of lines outside their frame, only those that are the same on
 // all of them are left.
-pub fn set_aside_rows(edit pages: [Page], side: Side) {
+fn strip_to_frames(edit pages: [Page], side: Side) {
   claim are_cut_from(pages, old pages)
 
   frames = frames_on(pages, side)
@@ -131,15 +132,87 @@ pub fn set_aside_rows(edit pages: [Page], side: Side) {
   }
 }
 
-// `whole` was the page's body, and `rest` was left of it when lines had been set aside. They're put
-// back on each side that has lost nothing since.
-pub fn put_back(edit page: Page, whole: Rect, rest: Rect) {
-  if whole == rest { return }
-  for side in Side.all {
-    if page.body.edge(side) == rest.edge(side) {
-      page.body = page.body.with_edge(side, whole.edge(side))
+fn column_at(page: Page, side: Side, depth: Int) -> List<Char> {
+  page.chars_in(page.body.line(side, depth))
+}
+
+fn are_digits(column: [Char]) -> Bool {
+  column.any(char => char.is_digit()) and column.all(char => char.is_digit() or char == blank)
+}
+
+// Returns how many of a page's columns lie outside the one that begins with `first`, if they only
+// have digits, further down.
+fn columns_outside(page: Page, side: Side, first: [Char]) -> Size {
+  indent = blank_depth(page, side)
+  var depth = indent
+  loop {
+    column = column_at(page, side, depth)
+    if not are_digits(column) { return 0 }
+    if column.first_items(first.size) == first {
+      return if depth > indent { depth } else { 0 }
+    }
+
+    if column.first_items(first.size).any(char => char != blank) { return 0 }
+    depth += 1
+  }
+}
+
+// The bodies of the pages as they were, and with some lines set aside.
+pub type SetAside { pub readonly wholes: List<Rect>, rests: List<Rect> }
+
+pub spec fn SetAside.is_from(self, pages: [Page]) -> Bool {
+  @wholes.size == pages.size and every index, page in pages { @wholes[index] == page.body }
+}
+
+// Sets aside the lines above and below the frame that only some pages have.
+pub fn set_aside_rows(edit pages: [Page]) -> SetAside {
+  claim are_cut_from(pages, old pages) and result.is_from(old pages)
+
+  wholes = pages.map(page => page.body)
+  strip_to_frames(edit pages, :top)
+  strip_to_frames(edit pages, :bottom)
+  SetAside { wholes, rests: pages.map(page => page.body) }
+}
+
+// Sets aside the digits of line numbers that the shortest page doesn't get to.
+pub fn set_aside_digits(edit pages: [Page], side: Side) -> SetAside {
+  claim are_cut_from(pages, old pages) and result.is_from(old pages)
+
+  wholes = pages.map(page => page.body)
+  if not side.has_rows() {
+    numbers = pages.map(page => column_at(page, side, blank_depth(page, side))).filter(are_digits)
+    if numbers.min_by(column => (column.size, column[..])) is some(shortest) {
+      for edit page in pages {
+        count = columns_outside(page, side, shortest)
+        if count > 0 { margins.strip_side(edit page, side, count) }
+      }
     }
   }
 
-  margins.strip_side(edit page, :top, 0)
+  SetAside { wholes, rests: pages.map(page => page.body) }
+}
+
+// Returns the body with the lines put back on each side that has lost nothing since.
+fn restored(body: Rect, whole: Rect, rest: Rect) -> Rect {
+  var area = body
+  for side in Side.all {
+    if body.edge(side) == rest.edge(side) { area = area.with_edge(side, whole.edge(side)) }
+  }
+
+  area
+}
+
+pub fn SetAside.put_back(self, edit pages: [Page]) {
+  claim every index, was in old pages {
+    pages[index] == was or pages[index].is_cut_from(Page { ..was, body: @wholes[index] })
+  }
+
+  for index, edit page in pages {
+    whole = @wholes[index]
+    if whole == @rests[index] { continue }
+    page.body = restored(page.body, whole, @rests[index]).intersection(whole)
+
+    // A title that stays off may have been wider than the map.
+    margins.strip_side(edit page, :top, 0)
+  }
 }

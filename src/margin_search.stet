@@ -11,7 +11,7 @@ import ./crossing { Band, Crossing, Testimony, Verdict, have_evidence, is_more_t
 import ./extra_lines
 import ./geometry { Point, Rect, Side }
 import ./landmarks
-import ./margins
+import ./margins { blank_depth, is_blank }
 import ./matching { Agreement, Match }
 import ./placement { Placement }
 import ./printout { Page, are_cut_from, blank }
@@ -42,37 +42,6 @@ fn with_ink(pages: [Page]) -> List<Int> {
   List.filled_by(pages.size, page => page).filter(page => pages[page].has_ink())
 }
 
-fn is_blank(page: Page, area: Rect) -> Bool {
-  claim every y in area.top..area.bottom {
-    every x in area.left..area.right {
-      if result { page.printed(x, y) == ' ' }
-    }
-  }
-
-  proof printout.reading_has_each_cell(page, area, area.bottom)
-  page.chars_in(area).all(char => char == blank)
-}
-
-spec fn is_blank_to(page: Page, side: Side, depth: Int) -> Bool {
-  every y in page.body.top..page.body.bottom {
-    every x in page.body.left..page.body.right {
-      if page.body.depth_of(side, x, y) < depth { page.printed(x, y) == ' ' }
-    }
-  }
-}
-
-// Depths are counted from the first ink, because the paper may have been fed in further.
-fn blank_depth(page: Page, side: Side) -> Size {
-  claim is_blank_to(page, side, result)
-
-  var depth = 0
-  while not page.body.line(side, depth).is_empty() and is_blank(page, page.body.line(side, depth)) {
-    depth += 1
-  }
-
-  depth
-}
-
 fn line_at(page: Page, side: Side, depth: Int) -> Rect {
   page.body.line(side, blank_depth(page, side) + depth)
 }
@@ -87,6 +56,25 @@ fn share_a_word(one: [Char], other: [Char]) -> Bool {
   false
 }
 
+fn indent_of(line: [Char]) -> Int { line.find_where(char => char != blank) else 0 }
+
+// A title that's centered or flush right begins further left on a narrower page.
+fn is_moved_title(wide: [Char], narrow: [Char]) -> Bool {
+  room = wide.size - narrow.size
+  centered = [room / 2, room - room / 2]
+  if (centered[..] + [room]).any(shift => share_a_word(wide[shift..], narrow)) { return true }
+
+  // If trailing blanks were trimmed, the page isn't as wide as the title was laid out for.
+  shift = indent_of(wide) - indent_of(narrow)
+  if not (0 < shift <= room) { return false }
+  if share_a_word(wide[shift..], narrow) { return true }
+
+  // Without words, it has to be exactly the same, and not the top of a lot.
+  centered.has(shift)
+    and wide[shift..].first_items(narrow.size) == narrow
+    and look_of(narrow, :top) is :rule | :drawing
+}
+
 // Headers may differ in their dates, and the last page of a row may be narrower than the others.
 fn are_alike(one: [Char], other: [Char]) -> Bool {
   claim if one.size > 0 and one.is_prefix_of(other) { result }
@@ -94,7 +82,10 @@ fn are_alike(one: [Char], other: [Char]) -> Bool {
   if one.is_empty() or other.is_empty() { return false }
   var agreement = Agreement {}
   for i in 0..min(one.size, other.size) { agreement.count(one[i], other[i]) }
-  agreement.is_close() or share_a_word(one, other)
+  agreement.is_close()
+    or share_a_word(one, other)
+    or (one.size > other.size and is_moved_title(one, other))
+    or (other.size > one.size and is_moved_title(other, one))
 }
 
 fn look_of(line: [Char], side: Side) -> Look {
@@ -1034,6 +1025,7 @@ fn strip_padding(edit pages: [Page], neighbors: [Match], side: Side, is_printed:
 // Returns each page's ink after a first guess, which strips all that repeats and may be too much.
 fn first_guess(take pages: List<Page>, grounds: Grounds) -> List<Rect> {
   for side in Side.all {
+    _ = extra_lines.set_aside_digits(edit pages, side)
     repeats = repeats_on(pages, grounds, side, max_gap: 0)
     last = repeats.find_last_where(line => line.look != :empty) else continue
     strip_margin(edit pages, side, repeats[..last + 1])
@@ -1046,6 +1038,7 @@ fn first_guess(take pages: List<Page>, grounds: Grounds) -> List<Rect> {
 // guess leaves.
 fn unrepeated_parts(take pages: List<Page>, inks: [Rect], grounds: Grounds) -> List<Rect> {
   for side in Side.all {
+    _ = extra_lines.set_aside_digits(edit pages, side)
     last = repeats_on(pages, grounds, side, max_varying).find_last_where(line => line.has_ink())
       else continue
     for edit page in pages {
@@ -1160,7 +1153,8 @@ pub fn strip_repeated(
   claim never uses margins.strip_side except [
     margins.strip_empty_lines,
     extra_lines.set_aside_rows,
-    extra_lines.put_back,
+    extra_lines.set_aside_digits,
+    extra_lines.SetAside.put_back,
     strip_printed,
     strip_padding,
     first_guess,
@@ -1169,9 +1163,7 @@ pub fn strip_repeated(
 
   for edit page in pages { margins.strip_empty_lines(edit page) }
 
-  wholes = pages.map(page => page.body)
-  for side in [Side.top, :bottom] { extra_lines.set_aside_rows(edit pages, side) }
-  rests = pages.map(page => page.body)
+  extra_rows = extra_lines.set_aside_rows(edit pages)
 
   landmarks_by_page = pages.map(page => landmarks.find(page))
   candidates =
@@ -1202,11 +1194,13 @@ pub fn strip_repeated(
 
   var printed_sides = Set<Side>()
   for side in Side.all {
+    extra_digits = extra_lines.set_aside_digits(edit pages, side)
     depth = strip_printed(edit pages, found, side, repeats_on(pages, grounds, side, max_varying))
+    extra_digits.put_back(edit pages)
     if depth > 0 { printed_sides.add(side) }
   }
 
-  for index, edit page in pages { extra_lines.put_back(edit page, wholes[index], rests[index]) }
+  extra_rows.put_back(edit pages)
 
   // Pages that only touch don't reach across each other's padding.
   overlapping = with_joins(neighbors, joins.filter(join => {

@@ -15,6 +15,37 @@ pub fn Margins.parse(text: Str) -> Margins? {
   }
 }
 
+pub fn is_blank(page: Page, area: Rect) -> Bool {
+  claim every y in area.top..area.bottom {
+    every x in area.left..area.right {
+      if result { page.printed(x, y) == ' ' }
+    }
+  }
+
+  proof printout.reading_has_each_cell(page, area, area.bottom)
+  page.chars_in(area).all(char => char == blank)
+}
+
+pub spec fn is_blank_to(page: Page, side: Side, depth: Int) -> Bool {
+  every y in page.body.top..page.body.bottom {
+    every x in page.body.left..page.body.right {
+      if page.body.depth_of(side, x, y) < depth { page.printed(x, y) == ' ' }
+    }
+  }
+}
+
+// Depths are counted from the first ink, because the paper may have been fed in further.
+pub fn blank_depth(page: Page, side: Side) -> Size {
+  claim is_blank_to(page, side, result)
+
+  var depth = 0
+  while not page.body.line(side, depth).is_empty() and is_blank(page, page.body.line(side, depth)) {
+    depth += 1
+  }
+
+  depth
+}
+
 // The page has lost the first `count` lines of a side, and no ink but theirs.
 pub spec fn has_lost(page: Page, was: Page, side: Side, count: Int) -> Bool {
   page.is_cut_from(was) and every y in was.body.top..was.body.bottom {

@@ -1190,3 +1190,23 @@ test "shorter pages lose their line numbers" with scenarios {
     )
   })
 }
+
+test "a header doesn't join two blank pages, but I can" with scenarios {
+  with_tool(() => {
+    headed: List<Text> = ["DRAINAGE BOARD  scale 1:2500  survey 1987  plan 4471"]
+    pages = cut_all(block(10, 11), [0, 40], [0, 14], 61, 20)
+        .map(page => ["LAND REGISTRY"] + boxed(page))
+      + List.filled(2, headed + body_lines(survey.land(61, 20)))
+    expect run_on(pages, each("", "--min-evidence 20")) == CommandResult {
+      exit_code: 1,
+      stdout: "6 pages in 3 pieces: 0 disagreements, 0 holes, 0 unused matches\n",
+    }
+
+    expect_map(block(10, 11))
+    expect scenarios.read_file("joined/suggestions.txt") is none
+
+    write_file("decisions", "join pages/5 1 1 pages/6 1 1")
+    expect run_on(pages, "--replace --decisions decisions").stdout
+      .starts_with("6 pages in 2 pieces")
+  })
+}

@@ -1,5 +1,6 @@
 import random
 import ./geometry { Point }
+import ./margins
 import ./survey { overprint, page_of, printed_map }
 
 type Count = Int where 1 <= it <= 3
@@ -41,4 +42,34 @@ test "names don't settle the order of two pieces that each have a print of one p
   pages = [page_of(one, [" "]), page_of(other, [" "]), page_of("a", ["a"]), page_of("b", ["b"])]
   decided = Decisions.parse("join a 1 2 {one} 1 1\njoin b 1 2 {other} 1 1", pages)
   expect join(pages, written: decided.written).pieces[0].sheets.any(sheet => sheet.page.name == "a")
+}
+
+type Label = Int where 0 <= it <= 9999
+type Labels = List<Label> where it.size <= 8
+type Few = Int where 0 <= it <= 3
+
+test "pages that only share one line, at the same spot of each, are neither joined nor suggested" (
+  labels: Labels,
+  line: Few,
+  empty_lines: [Few; 2],
+) {
+  var lines = List.filled(6, " ".repeat(70))
+  lines[line] = " PLAN {labels.map(label => "{label}").join("  ")} OF THE MOOR"
+
+  // Empty lines before a page change nothing.
+  pages = empty_lines[..].map(count => {
+    var page = page_of("after {count}", List.filled(count, "") + lines)
+    margins.strip_empty_lines(edit page)
+    page
+  })
+
+  joined = join(pages + [page_of("plain", lines)], each(4, 6, 99))
+  expect joined.pieces.size == 3 and joined.suggestions.is_empty()
+}
+
+test "one shared line joins pages if it's elsewhere on one, and two lines do in any case" {
+  one: List<Text> = [" 101 102 "]
+  expect join([page_of("a", one), page_of("b", [" "] + one)]).pieces.size == 1
+  expect join([page_of("a", one), page_of("b", ["  101 102 "])]).pieces.size == 1
+  expect join(List.filled(2, page_of("a", [" 101 ", " 102 "]))).pieces.size == 1
 }

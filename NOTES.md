@@ -53,6 +53,7 @@ There are none.
 - A number, word or corner isn't evidence if it's on its page twice or on more than 32 pages, unless the spacing of the next few sets it apart. A number or word that's on its page twice never counts, and nor does one that touches the page's side.
 - Corners less than 3 cells apart count once.
 - Pages aren't joined if all that they share is bends within 2 cells of one straight line, as a slanted, dashed line has. Numbers that are all made of the same digit, such as 11 and 1-1, are treated as such bends. Junctions along a line do count.
+- Pages are neither joined nor suggested if all their evidence is on one line, at the same line and columns of both. When margins are detected, the empty lines before a page aren't counted for that, because of rule 11.
 - A match also needs four fifths of the ink in the overlap to agree, and half of its numbers.
 - Stronger matches are used first, and those of a page that keeps loops from closing last. If equally strong matches contradict each other, neither is used.
 - Under rule 18, a match is false if stronger ones contradict it around a loop whose pages don't disagree. It then counts against no page, and comes after all others. That's dropped if the pages would differ less without it, as when one of the stronger matches is false too.

@@ -1166,8 +1166,10 @@ pub fn strip_repeated(
   extra_rows = extra_lines.set_aside_rows(edit pages)
 
   landmarks_by_page = pages.map(page => landmarks.find(page))
-  candidates =
-    not_overruled(pages.size, matching.candidates(landmarks_by_page, min_evidence), decided)
+
+  // These matches join nothing. One between headers tells `Grounds` that neither page is a stray.
+  matches = matching.candidates(landmarks_by_page, min_evidence, _ => false)
+  candidates = not_overruled(pages.size, matches, decided)
   inks = pages.map(page => ink_bounds(page))
 
   // A blank page has no say, and two pages that lie corner on corner agree on their margins too.

@@ -171,8 +171,13 @@ spec fn has_landmarks(landmarks_by_page: [List<Landmark>], page: Int) -> Bool {
   0 <= page < landmarks_by_page.size and landmarks_by_page[page].size > 0
 }
 
-// Returns each offset at which two pages share enough landmarks, whatever lies between those.
-pub fn candidates(landmarks_by_page: [List<Landmark>], min_evidence: Int) -> List<Match> {
+// Returns each offset at which two pages share enough landmarks, whatever lies between those. If
+// they're all on one line, they don't count at an offset where that line `may_be_header`.
+pub fn candidates(
+  landmarks_by_page: [List<Landmark>],
+  min_evidence: Int,
+  may_be_header: fn(Match) -> Bool,
+) -> List<Match> {
   claim every found in result { found.evidence >= min_evidence }
   claim every found in result {
     has_landmarks(landmarks_by_page, found.first) and has_landmarks(landmarks_by_page, found.second)
@@ -214,9 +219,10 @@ pub fn candidates(landmarks_by_page: [List<Landmark>], min_evidence: Int) -> Lis
 
     for group in votes.chunks_by(vote => (vote.page, vote.offset)) {
       evidence = evidence_of(group)
-      if evidence >= min_evidence and not is_one_straight_line(group) {
-        matches.push(Match { first, second: group[0].page, offset: group[0].offset, evidence })
-      }
+      if evidence < min_evidence or is_one_straight_line(group) { continue }
+      pair = Match { first, second: group[0].page, offset: group[0].offset, evidence }
+      is_one_line = group.all(vote => vote.landmark.at.y == group[0].landmark.at.y)
+      if not (is_one_line and may_be_header(pair)) { matches.push(pair) }
     }
   }
 
@@ -291,12 +297,18 @@ pub spec fn Match.is_convincing(self, pages: [Page]) -> Bool {
     }
 }
 
+// The match puts each spot of one page on the same line and column of the other, as a header does.
+// The empty lines before a page aren't counted, since they mustn't change the map.
+fn is_in_place(pages: [Page], pair: Match) -> Bool {
+  pair.offset == Point { x: 0, y: pages[pair.first].skipped - pages[pair.second].skipped }
+}
+
 pub fn find(pages: [Page], min_evidence: Int = default_min_evidence) -> Findings {
   claim every pair in result.matches { pair.evidence >= min_evidence }
   claim every pair in result.matches { pair.is_convincing(pages) }
 
   landmarks_by_page = pages.map(page => landmarks.find(page))
-  var weak = candidates(landmarks_by_page, min_weak_evidence)
+  var weak = candidates(landmarks_by_page, min_weak_evidence, pair => is_in_place(pages, pair))
   strong = weak.filter(pair => pair.evidence >= min_evidence)
   weak.retain(pair => pair.evidence < min_evidence)
 

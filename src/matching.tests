@@ -159,14 +159,14 @@ test "one number, a street's name or a small symbol isn't convincing" {
 
 test "a few misprints don't prevent a match, but a different drawing does" {
   one = page_of("a", [" 101 | 102 | 103 ", "-----+-----+-----"])
-  expect offsets([one, page_of("b", [" 101 | 102 | 108 ", "--#--+-----+-----"])]).size == 1
-  expect offsets([one, page_of("b", [" 101 | 102 | 103 ", "     |     |     "])]).is_empty()
+  expect offsets([one, page_of("b", [" ", " 101 | 102 | 108 ", "--#--+-----+-----"])]).size == 1
+  expect offsets([one, page_of("b", [" ", " 101 | 102 | 103 ", "     |     |     "])]).is_empty()
 }
 
 test "two reused numbers don't join grids whose other numbers differ" {
   rule = "+-----".repeat(5)
   one = page_of("a", [rule, "| 101 | 102 | 103 | 104 | 105 ", rule])
-  other = page_of("b", [rule, "| 101 | 102 | 113 | 114 | 115 ", rule])
+  other = page_of("b", [" ", rule, "| 101 | 102 | 113 | 114 | 115 ", rule])
   expect offsets([one, other]).is_empty()
 }
 
@@ -174,7 +174,8 @@ test "numbers that are on every page count only where their spacing is rare" {
   pages =
     List.filled_by(40, i => page_of("p", [" 101{" ".repeat(i + 1)}102{" ".repeat(i + 1)}103 "]))
   expect offsets(pages).is_empty()
-  expect matches_of(pages + [pages[7]]).map(pair => (pair.first, pair.second, pair.evidence))
+  lower = page_of("p", [" "] + survey.body_lines(pages[7]))
+  expect matches_of(pages + [lower]).map(pair => (pair.first, pair.second, pair.evidence))
     == [(7, 40, 8)]
 }
 

@@ -22,7 +22,7 @@ test "a match is suggested if it has at least 2, and less than the minimum" {
 }
 
 test "a match that would fail with more evidence too isn't suggested" {
-  expect suggested(["a: 104 ----", "b: 104 ===="]).is_empty()
+  expect suggested(["a: 104 ----", "b:  104 ===="]).is_empty()
 
   // c fits the end of a, but b is there already.
   first = "a:  101 102 103 "

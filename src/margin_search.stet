@@ -1163,6 +1163,7 @@ pub fn strip_repeated(
 
   for edit page in pages { margins.strip_empty_lines(edit page) }
 
+  spec printed = pages
   extra_rows = extra_lines.set_aside_rows(edit pages)
 
   landmarks_by_page = pages.map(page => landmarks.find(page))
@@ -1196,6 +1197,8 @@ pub fn strip_repeated(
 
   var printed_sides = Set<Side>()
   for side in Side.all {
+    invariant are_cut_from(pages, printed)
+
     extra_digits = extra_lines.set_aside_digits(edit pages, side)
     depth = strip_printed(edit pages, found, side, repeats_on(pages, grounds, side, max_varying))
     extra_digits.put_back(edit pages)
@@ -1203,6 +1206,7 @@ pub fn strip_repeated(
   }
 
   extra_rows.put_back(edit pages)
+  prove are_cut_from(pages, printed)
 
   // Pages that only touch don't reach across each other's padding.
   overlapping = with_joins(neighbors, joins.filter(join => {
@@ -1210,6 +1214,8 @@ pub fn strip_repeated(
   }))
 
   for side in Side.all {
+    invariant are_cut_from(pages, printed)
+
     strip_padding(edit pages, overlapping, side, printed_sides.has(side))
   }
 }

@@ -143,14 +143,7 @@ fn open_land_in(line: [Char]) -> (Int, Int)? {
   )
 }
 
-fn has_map(page: Page) -> Bool {
-  middle = reprints.middle_of(page.body)
-  for y in middle.top..middle.bottom {
-    if not is_blank(page, Rect { ..middle, top: y, bottom: y + 1 }) { return true }
-  }
-
-  false
-}
+fn has_map(page: Page) -> Bool { not is_blank(page, reprints.middle_of(page.body)) }
 
 // Pages of empty land may be in another style, so they can't outvote the `mapped` ones.
 fn repeat_at(

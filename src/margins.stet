@@ -1,5 +1,5 @@
 // Strips margins of a known size, and lists what was printed in them.
-import ./geometry { Rect, Side }
+import ./geometry { Point, Rect, Side }
 import ./printout { Page, blank, text_of }
 
 pub data Margins { top: Size, right: Size, bottom: Size, left: Size }
@@ -22,8 +22,13 @@ pub fn is_blank(page: Page, area: Rect) -> Bool {
     }
   }
 
-  proof printout.reading_has_each_cell(page, area, area.bottom)
-  page.chars_in(area).all(char => char == blank)
+  for y in area.top..area.bottom {
+    for x in area.left..area.right {
+      if page.at(Point { x, y }) != blank { return false }
+    }
+  }
+
+  true
 }
 
 pub spec fn is_blank_to(page: Page, side: Side, depth: Int) -> Bool {
@@ -62,7 +67,7 @@ pub spec fn has_lost(page: Page, was: Page, side: Side, count: Int) -> Bool {
 // All stripping goes through here. It never moves a character, or adds to the body.
 pub fn strip_side(edit page: Page, side: Side, count: Size) {
   claim page.rows == old page.rows
-  claim every point: geometry.Point {
+  claim every point: Point {
     if page.body.has(point) { (old page.body).has(point) }
   }
 

@@ -36,22 +36,6 @@ pub spec fn Page.reading_of(self, area: Rect) -> [Char] {
   range_list(area.top, area.bottom).flat_map(y => @row_in(area, y))
 }
 
-pub proof fn reading_has_each_cell(page: Page, area: Rect, bottom: Int) {
-  decreases bottom - area.top
-  claim every y in area.top..bottom {
-    every x in area.left..area.right {
-      range_list(area.top, bottom).flat_map(row => page.row_in(area, row)).has(page.printed(x, y))
-    }
-  }
-
-  if bottom > area.top {
-    reading_has_each_cell(page, area, bottom - 1)
-    prove every x in area.left..area.right {
-      page.row_in(area, bottom - 1)[x - area.left] == page.printed(x, bottom - 1)
-    }
-  }
-}
-
 // This is the page `was`, with perhaps less of it left as map.
 pub spec fn Page.is_cut_from(self, was: Page) -> Bool {
   @name == was.name and @rows == was.rows and every y in @body.top..@body.bottom {

@@ -44,7 +44,7 @@ There are none.
 - A neighbor that has only blanks where it reaches across a line doesn't outvote another that shows the line's ink.
 - One or two misprints of up to four characters, on a line that the neighbors otherwise show, don't make it margin. A straight rule is the exception, and is left to the guess.
 - Up to three lines in a row that differ from page to page, such as the time of printing, are stripped along with a repeated margin further in.
-- Extra lines above or below a page's frame go with that frame however many there are, though the owner only asks for three. They stay if nothing else is stripped on that side.
+- Extra lines above or below a page's frame go with that frame however many there are. They stay if nothing else is stripped on that side.
 - For that, a frame is a closed box with a straight side and at least five lines inside, which most pages have. It isn't one if they all have the same inside it, since it may be a large lot.
 - A title on a narrower page is the same title if it's centered or flush right, or has a word the same at a smaller indent. One without words has to be centered.
 - Lines at an edge that are blank on every page are padding if the neighbors have three or more characters on one of them. They're stripped as far as the last one that meets any ink.

@@ -123,6 +123,11 @@ there instead, whatever it's printed in. It's kept if they show that same line. 
 count, and printing a page again doesn't make its map a margin. This finds the one style of margin
 that most pages have, so run pages of different styles separately.
 
+Extra lines above or below one page's frame, such as a title or `END OF JOB`, are stripped with that
+frame and listed. The smaller pages at the map's edge lose the same margin as the others, even if it
+has a centered title or line numbers. Framed pages of empty land lose just their frames, however
+many there are.
+
 A line that no neighbor reaches across is map, and stays on every page, if a page alongside shows
 one of its parcel numbers at the same spot of the map. Another print of the same page isn't
 alongside, and nor is a narrower one that begins at the same place. A footer with a year in it is
@@ -152,6 +157,30 @@ the end of index.txt, and give `--margins` if it's wrong:
 - A frame that falls on a boundary on every page stays if it differs from it by no more than a few
   misprints would. On heavily specked pages, a line of a regular grid can be taken for such a frame.
 
+## Limits
+
+- **A speck or a trailing blank widens its page,** and can keep the right side of its frame on the
+  map. That gives false disagreements or a false hole. `--margins` doesn't help, so delete it from a
+  copy of the page.
+- **A file that was cut short ends in empty land,** as far as the end of its last line, and that
+  isn't noticed unless a neighbor has ink there. Print the page again, or delete the partial line.
+- **The margin guess can take lots,** as it can beside a legend, whose words make those rows alike
+  on every page. That isn't listed as a problem. Look at the end of index.txt, and give `--margins`.
+- **Extra lines are only recognized outside a closed frame** with a straight side. If the pages only
+  have a header or a rule, or are all prints of one page, a title or trailer on one can keep its
+  margin on, or cost the others a few lines. Delete those lines.
+- **A page that lost a line can shift a neighbor,** which leaves an open loop in problems.txt. Put a
+  line back in that page, `join` the neighbor to a sound page, or say that the torn one is `alone`.
+- **Large regular districts that use the same numbers are slow,** and can be laid over each other.
+  Two with 2,450 pages in all took over a minute. Run each separately.
+- **Reused numbers can still misplace a block** if a false match is as strong as the true ones that
+  link it, or the pages between also disagree. `join` a page of each block, or raise
+  `--min-evidence`.
+- **A header of two or more lines can join pages** if it isn't stripped, as when most pages lack it.
+  Pages are only kept from being joined or suggested if all their evidence is on one line, at the
+  same line and columns of both. Use `alone` or `apart` for a longer header, and `join` if that one
+  line is really the same ground.
+
 ## What's proved
 
 The numbers are those of the rules in NOTES.md. The proofs are about runs that finish, and they
@@ -160,15 +189,15 @@ tested, and so is refusing a link that leads out of its folder.
 
 **It isn't proved that only margin is stripped.** The rules on joins, positions, disagreements and
 holes are about what's left of each page after stripping. Detection can strip map, even whole pages,
-and problems.txt won't say so (see REVIEWS.md). Check the end of index.txt, or give `--margins`.
+and problems.txt won't say so (see Limits). Check the end of index.txt, or give `--margins`.
 
 **Joins (1).** Only joins put pages in one group. Every join that you didn't decide scored at least
 the minimum evidence, and four fifths of the ink agrees where its pages overlap. Unless you join it,
 a page stays separate if it has no letters or digits, and nothing but blanks and level, upright or
-diagonal lines that run right across it. A header that wasn't stripped counts as map, and can join
-two blank pages. Only tested: finding labels and corners, adding up the score, that pages which
-overlap do get joined, and that a line joins nothing if it's dashed, of another slope or drawn in
-one letter or digit.
+diagonal lines that run right across it. A header that wasn't stripped counts as map. Only tested:
+that a header of one line joins nothing, finding labels and corners, adding up the score, that pages
+which overlap do get joined, and that a line joins nothing if it's dashed, of another slope or drawn
+in one letter or digit.
 
 **Positions (2).** Stripping moves no character. Each page is in exactly one group, and joined pages
 lie exactly as far apart as their match says. The text for map.txt and each separate-N.txt has every
@@ -182,6 +211,8 @@ it: what the page has, its name, and the line and column on that page.
 **Loops (4).** The offsets of the joins add up to nothing around every loop. Each match that's tried
 is either used or named in problems.txt. Only tested: that every match is found and tried, and the
 reason that problems.txt gives, with the loop's pages and how far it's off.
+
+**Weak matches (18).** That they don't overrule stronger ones which fit together is only tested.
 
 **Holes (5).** A spot is marked as a hole exactly when no page covers it. Neither mark is a blank,
 or a character that's on any of the pages. Grouping those spots into holes, and listing the holes in
@@ -197,9 +228,11 @@ run's folder does get replaced and ends up as a new one would.
 
 **Margins (8, 9 and 10).** These rules are only proved in part. The program first works out which
 lines are repeated, which pages are neighbors or alongside, which cells they reach across and which
-numbers they share. That's only tested, and it can miss a neighbor that plainly shows a line. It then
-strips printed margins a side at a time, and blank padding last. Each point below is proved of one
-such step, given what was worked out. A later step may still take what an earlier one kept.
+numbers they share. That's only tested, and it can miss a neighbor that plainly shows a line. It
+then strips printed margins a side at a time, and blank padding last. Each point below is proved of
+one such step, given what was worked out. A later step may still take what an earlier one kept.
+Lines outside a frame and the outer digits of line numbers may be set aside before a step, and the
+points don't cover those.
 
 - A repeated line is kept on every page if no neighbor that reaches across it differs from it, and
   one shows at least five of its cells, not all blank. A page that has another line there keeps it if
@@ -216,6 +249,8 @@ such step, given what was worked out. A later step may still take what an earlie
 Also only tested: all the cases in between, such as misprints and neighbors that disagree with each
 other, as well as the guess, that padding does get stripped, and that `--margins` strips what it's
 told to.
+
+**Extra lines and empty land (16 and 17).** That they cost no other page any map is only tested.
 
 **Form feeds and empty lines (11).** When margins are detected, no page covers any ground with the
 empty lines at its very top or bottom, and taking those off loses no ink. That they and spare form

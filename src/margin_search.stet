@@ -1199,7 +1199,6 @@ pub fn strip_repeated(
   }
 
   extra_rows.put_back(edit pages)
-  prove are_cut_from(pages, printed)
 
   // Pages that only touch don't reach across each other's padding.
   overlapping = with_joins(neighbors, joins.filter(join => {

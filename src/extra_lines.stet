@@ -97,7 +97,12 @@ fn frames_on(pages: [Page], side: Side) -> List<(Int, Edge)> {
 
   var frames = List<(Int, Edge)>()
   for index, found in edges {
-    own = found.filter(edge => edge.corners == usual?.corners)
+    // A small box past the middle is the frame's other end, with a trailer.
+    own = found.filter(edge => {
+      edge.corners == usual?.corners
+        and (edge.height >= min_frame_height or 2 * edge.depth < pages[index].body.height())
+    })
+
     if own.max_by(edge => edge.height) is some(edge) { frames.push((index, edge)) }
   }
 

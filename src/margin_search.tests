@@ -937,3 +937,12 @@ test "the smaller pages at the map's edge lose the same margins as the others" (
 
   expect bodies(stripped(printed)) == bodies(pages)
 }
+
+test "a frame's bottom isn't taken for its top, though more of its sides follow" {
+  pages = printed_map(1, 2, 2).1
+  var printed = pages.map(page => with_margins(page, Style { has_header: false }))
+  sides: Text = "|{" ".repeat(56)}|"
+  printed[0] = with_lines(printed[0], [sides], [sides, "*".repeat(58)])
+  body = stripped(printed)[0].body
+  expect body.top <= 2 and body.bottom >= 22
+}

@@ -190,6 +190,14 @@ pub fn can_be_trusted(pages: [Page], known: [Rect], pair: Match) -> Bool {
     .is_close()
 }
 
+// Says whether two pages have the same ink on the first one's line, as far as it runs along what
+// both know to be map.
+pub fn agree_beside_map(pages: [Page], known: [Rect], side: Side, pair: Match, line: Rect) -> Bool {
+  area = line.intersection(common_part(known, pair).with_edge(side, line.edge(side)))
+  agreement = matching.compare(pages[pair.first], pages[pair.second], pair.offset, area)
+  agreement.same > 0 and agreement.different == 0
+}
+
 // Returns the part of the first page's line that the second page's map reaches across. It's
 // limited to the known map, or the margins on the other sides would count against every line.
 fn crossed_part(known: [Rect], side: Side, line: Rect, innermost: [Rect], pair: Match) -> Rect {

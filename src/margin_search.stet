@@ -145,7 +145,8 @@ fn open_land_in(line: [Char]) -> (Int, Int)? {
 
 fn has_map(page: Page) -> Bool { not is_blank(page, reprints.middle_of(page.body)) }
 
-// Pages of empty land may be in another style, so they can't outvote the `mapped` ones.
+// Pages of empty land may be in another style, so their line has to be on the `mapped` ones too,
+// and look the same there. A boundary is much like a frame.
 fn repeat_at(
   pages: [Page],
   inked: [Int],
@@ -161,15 +162,15 @@ fn repeat_at(
     return Repeat { chars, look: :varying }
   }
 
-  look = usual_look(alike.map(page => lines[page]), side)
-  if mapped.size < inked.size and open_land_in(chars) is none {
-    backers = alike.count(
-      page => mapped.has(page) and (look is :drawing or look_of(lines[page], side) == look)
-    )
+  empty = alike.filter(page => not mapped.has(page))
+  if not empty.is_empty() and open_land_in(chars) is none {
+    looks = Set.of(empty.map(page => look_of(lines[page], side)))
+    backers = alike.count(page => mapped.has(page) and looks.has(look_of(lines[page], side)))
     if 2 * backers < mapped.size { return Repeat { chars, look: :varying } }
   }
 
   // If it's only on prints of one page, a short, straight line is more likely a parcel's edge.
+  look = usual_look(alike.map(page => lines[page]), side)
   is_short = not is_most(chars.count(char => char != blank), chars.size)
   is_edge = look is :rule | :frame and is_short and grounds.are_one(alike)
   Repeat { chars, look: if is_edge { :drawing } else { look } }
@@ -739,12 +740,11 @@ fn contradicts(agreement: Agreement, look: Look) -> Bool {
   }
 }
 
-// This is part of the guess. `cores` are the pages' ink after the first one. Rows are compared only
-// within their columns, or the sides of a frame would count against every row.
+// This is part of the guess. The cores are the pages' ink after the first one. Rows are compared
+// only within their columns, or the sides of a frame would count against every row.
 fn ask_neighbors(
   pages: [Page],
-  cores: [Rect],
-  neighbors: [Match],
+  found: Findings,
   side: Side,
   depth: Int,
   repeat: Repeat,
@@ -753,12 +753,12 @@ fn ask_neighbors(
   spans = List.filled_by(pages.size, i => {
     ink = ink_bounds(pages[i])
     if not side.has_rows() { return ink }
-    ink.intersection(Rect { ..ink, left: cores[i].left, right: cores[i].right })
+    ink.intersection(Rect { ..ink, left: found.cores[i].left, right: found.cores[i].right })
   })
 
   // A few of the neighbors may be false ones, so each pair counts as much as its evidence.
   var for_map = 0, for_margin = 0, agreement = Agreement {}
-  for pair in neighbors {
+  for pair in found.guessed_neighbors {
     line = lines[pair.first]
     if not are_alike(pages[pair.first].chars_in(line), repeat.chars) { continue }
     area = line.intersection(spans[pair.first]).intersection(spans[pair.second].moved(pair.offset))
@@ -769,6 +769,11 @@ fn ask_neighbors(
     is_side_by_side = line.edge(side) == lines[pair.second].moved(pair.offset).edge(side)
     has_writing = pages[pair.first].chars_in(area).any(char => landmarks.is_alphanumeric(char))
     if contradicts(here, look_of(repeat.chars, side)) {
+      // The first guess may have left the margins at the line's ends, which always differ.
+      if is_side_by_side and crossing.agree_beside_map(pages, found.known, side, pair, line) {
+        continue
+      }
+
       for_margin += pair.evidence
     } else if here.same > 0 and (has_writing or not is_side_by_side) {
       for_map += pair.evidence
@@ -1108,7 +1113,7 @@ fn strip_printed(edit pages: [Page], found: Findings, side: Side, repeats: [Repe
     } else if found.alongside.any_match(pair => shows_across(pages, pair, side, at, repeats[at])) {
       :map
     } else {
-      ask_neighbors(pages, found.cores, found.guessed_neighbors, side, at, repeats[at])
+      ask_neighbors(pages, found, side, at, repeats[at])
     }
   })
 

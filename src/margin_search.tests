@@ -938,6 +938,19 @@ test "the smaller pages at the map's edge lose the same margins as the others" (
   expect bodies(stripped(printed)) == bodies(pages)
 }
 
+test "empty frames don't get a boundary taken for a frame, however few they are" {
+  pages = Estate { lot_width: 10, lot_height: 2, left: 0, top: 0 }.pages("", 2, 1)
+  numbered = pages.map(page => with_margins(page, Style {
+    has_header: false,
+    has_frame: false,
+    has_ruler: true,
+  }))
+
+  empty =
+    with_margins(survey.land(50, 12), Style { has_header: false, has_footer: each(false, true) })
+  expect stripped(numbered + List.filled(each(1..5), empty))[..2].all(page => page.body.top == 0)
+}
+
 test "a frame's bottom isn't taken for its top, though more of its sides follow" {
   pages = printed_map(1, 2, 2).1
   var printed = pages.map(page => with_margins(page, Style { has_header: false }))
@@ -945,4 +958,12 @@ test "a frame's bottom isn't taken for its top, though more of its sides follow"
   printed[0] = with_lines(printed[0], [sides], [sides, "*".repeat(58)])
   body = stripped(printed)[0].body
   expect body.top <= 2 and body.bottom >= 22
+}
+
+test "an empty page with line numbers doesn't cost a row of pages its last boundary" {
+  pages = Estate { lot_width: 10, lot_height: 3, left: 1, top: 0 }.pages("", 3, 1)
+  printed = pages.map(page => with_margins(page, Style { has_footer: true }))
+  empty = with_margins(survey.land(50, 15), Style { has_ruler: true })
+  expect stripped(printed + [empty])[..3].all(page => page.body.top == 4 and page.body.bottom == 19)
+  expect bodies(stripped(printed)) == bodies(pages)
 }

@@ -1048,7 +1048,7 @@ fn unrepeated_parts(take pages: List<Page>, inks: [Rect], grounds: Grounds) -> L
   List.filled_by(pages.size, i => {
     ink = ink_bounds(pages[i])
     middle = reprints.middle_of(inks[i]).intersection(pages[i].body)
-    if ink.is_empty() or middle.is_empty() { ink } else { ink.hull(middle) }
+    if middle.is_empty() { ink } else if ink.is_empty() { middle } else { ink.hull(middle) }
   })
 }
 

@@ -967,3 +967,8 @@ test "an empty page with line numbers doesn't cost a row of pages its last bound
   expect stripped(printed + [empty])[..3].all(page => page.body.top == 4 and page.body.bottom == 19)
   expect bodies(stripped(printed)) == bodies(pages)
 }
+
+test "a frame goes though it falls on the boundary of the only lots, at the page's side" {
+  pages = Island { across: 1, down: 3, left: 0, top: 14 }.pages()
+  expect bodies(stripped(pages.map(page => with_margins(page)))) == bodies(pages)
+}

@@ -145,8 +145,8 @@ fn open_land_in(line: [Char]) -> (Int, Int)? {
 
 fn has_map(page: Page) -> Bool { not is_blank(page, reprints.middle_of(page.body)) }
 
-// Pages of empty land may be in another style, so their line has to be on the `mapped` ones too,
-// and look the same there. A boundary is much like a frame.
+// Pages of empty land may be in another style, so their line has to be on the `mapped` ones too. A
+// boundary there doesn't pass for their frame, though it's much like one.
 fn repeat_at(
   pages: [Page],
   inked: [Int],
@@ -164,8 +164,10 @@ fn repeat_at(
 
   empty = alike.filter(page => not mapped.has(page))
   if not empty.is_empty() and open_land_in(chars) is none {
-    looks = Set.of(empty.map(page => look_of(lines[page], side)))
-    backers = alike.count(page => mapped.has(page) and looks.has(look_of(lines[page], side)))
+    is_plain = empty.all(page => look_of(lines[page], side) is not :drawing)
+    backers = alike.count(
+      page => mapped.has(page) and not (is_plain and look_of(lines[page], side) is :drawing)
+    )
     if 2 * backers < mapped.size { return Repeat { chars, look: :varying } }
   }
 
@@ -1021,7 +1023,15 @@ fn strip_padding(edit pages: [Page], neighbors: [Match], side: Side, is_printed:
 }
 
 // Returns each page's ink after a first guess, which strips all that repeats and may be too much.
-fn first_guess(take pages: List<Page>, grounds: Grounds) -> List<Rect> {
+fn first_guess(take pages: List<Page>, grounds: Grounds, neighbors: [Match]) -> List<Rect> {
+  // It's only for comparing neighbors, so empty land that has none is left out. Such a page would
+  // lose less than the others, and be out of step on the next side.
+  matched = Set.of(neighbors.map(pair => pair.first))
+  for index, edit page in pages {
+    if matched.has(index) or has_map(page) { continue }
+    page = Page { name: page.name, rows: [], body: Rect { left: 0, top: 0, right: 0, bottom: 0 } }
+  }
+
   for side in Side.all {
     _ = extra_lines.set_aside_digits(edit pages, side)
     repeats = repeats_on(pages, grounds, side, max_gap: 0)
@@ -1183,7 +1193,7 @@ pub fn strip_repeated(
   crossing.extend_to_seams(edit known, pages, inks, shifted_joins)
   trusted = with_joins(neighbors.filter(pair => crossing.can_be_trusted(pages, known, pair)), joins)
 
-  cores = first_guess(pages, grounds)
+  cores = first_guess(pages, grounds, with_joins(neighbors, joins))
   guessed_neighbors = with_joins(likely_neighbors(pages, cores, candidates), shifted_joins)
   found = Findings {
     known,

@@ -972,3 +972,17 @@ test "a frame goes though it falls on the boundary of the only lots, at the page
   pages = Island { across: 1, down: 3, left: 0, top: 14 }.pages()
   expect bodies(stripped(pages.map(page => with_margins(page)))) == bodies(pages)
 }
+
+test "one empty frame doesn't cost a row of framed pages their first or last lines" {
+  (estate, style) = each(
+    (Estate { lot_width: 10, lot_height: 3, left: 3, top: 1 }, Style { has_header: false }),
+    (
+      Estate { lot_width: 10, lot_height: 4, left: 3, top: 3 },
+      Style { has_ruler: true, has_footer: true },
+    ),
+  )
+
+  row = estate.pages("", 2, 1)
+  pages = row + [survey.land(50, row[0].body.bottom)]
+  expect bodies(stripped(pages.map(page => with_margins(page, style)))) == bodies(pages)
+}

@@ -49,6 +49,7 @@ fn Stroke.box_height(self, outside: [Char], inside: [[Char]]) -> Int? {
     })
     .max()
 
+  if height < min_frame_height { return none }
   gaps = inside[..height].count(row => columns.any(column => char_at(row, column) == blank))
 
   // If the corners look like the sides, the other stroke is the last of those rows.
@@ -86,8 +87,7 @@ fn frames_on(pages: [Page], side: Side) -> List<(Int, Edge)> {
   var counts = Map<Corners, Int>(), tall = List<Edge>()
   for index, found in edges {
     for corners in Set.of(found.map(edge => edge.corners)) { counts.increment(corners) }
-    least = max(min_frame_height, pages[index].body.height() / 2 + 1)
-    tall.append(found.filter(edge => edge.height >= least))
+    tall.append(found.filter(edge => 2 * edge.height > pages[index].body.height()))
   }
 
   inked = pages.count(page => page.has_ink())
@@ -97,12 +97,7 @@ fn frames_on(pages: [Page], side: Side) -> List<(Int, Edge)> {
 
   var frames = List<(Int, Edge)>()
   for index, found in edges {
-    // A small box past the middle is the frame's other end, with a trailer.
-    own = found.filter(edge => {
-      edge.corners == usual?.corners
-        and (edge.height >= min_frame_height or 2 * edge.depth < pages[index].body.height())
-    })
-
+    own = found.filter(edge => edge.corners == usual?.corners)
     if own.max_by(edge => edge.height) is some(edge) { frames.push((index, edge)) }
   }
 

@@ -986,3 +986,11 @@ test "one empty frame doesn't cost a row of framed pages their first or last lin
   pages = row + [survey.land(50, row[0].body.bottom)]
   expect bodies(stripped(pages.map(page => with_margins(page, style)))) == bodies(pages)
 }
+
+test "a boundary between patterned sides isn't taken for a frame" {
+  solid = Stripe { first: 0, rest: [], gap: 0 }
+  left = Stripe { ..solid, rest: [0, 1] }
+  border = Border { top: [], right: [solid], bottom: [solid], left: [left], has_tall_sides: false }
+  pages = pages_drawn_with("I", 0, 2, 2)
+  expect bodies(stripped(pages.map(page => border.around(page)))) == bodies(pages)
+}

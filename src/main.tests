@@ -3,8 +3,11 @@ import sim
 import server/scenarios {
   CommandResult, check_all_or_nothing, check_concurrent, run_command, write_file,
 }
+import ./geometry { Point }
 import ./printout { Page }
-import ./survey { block, body_lines, cut, cut_all, page_of }
+import ./survey {
+  block, body_lines, cut, cut_all, file_text, map_lines, page_of, replaced, without_line,
+}
 
 const west = """
   +-------+---------+--
@@ -34,6 +37,19 @@ const whole = """
 fn with_tool(scene: fn()) {
   scenarios.run(main, autostart: false, files: [("in/west", west), ("in/east", east)], scene)
 }
+
+// Writes the pages to pages/a, pages/b and so on.
+fn write_pages(pages: [Page]) {
+  for i, page in pages { write_file("pages/{"abcdefghi"[i..i + 1]}", file_text(page)) }
+}
+
+fn join_pages(options: Str = "") -> CommandResult {
+  run_command("pages --out joined {options}".trim())
+}
+
+fn result_file(name: Str) -> Text { scenarios.read_file("joined/{name}") else "" }
+
+fn expect_map(map: Page) { expect result_file("map.txt") == file_text(map) }
 
 test "two pages become a map and an index" with scenarios {
   with_tool(() => {
@@ -94,15 +110,11 @@ test "a loop that doesn't close is listed, and the exit code says so" with scena
   with_tool(() => {
     // The last page has lost a line, between the parts that it shares with its two neighbors.
     map = survey.parcel_map(1, 96, 32)
-    var torn = body_lines(cut(map, 40, 0, 56, 32))
-    _ = torn.remove(16)
-    write_file("loop/a", file_text(body_lines(cut(map, 0, 0, 56, 16))))
-    write_file("loop/b", file_text(body_lines(cut(map, 0, 10, 36, 12))))
-    write_file("loop/c", file_text(body_lines(cut(map, 0, 17, 56, 15))))
-    write_file("loop/d", file_text(torn))
-    expect run_command("loop -o o").exit_code == 1
-    expect (scenarios.read_file("o/problems.txt") else "").contains(
-      "the loop loop/b -> loop/a -> loop/d -> loop/c -> loop/b is off by 1 line and 0 columns\n"
+    torn = without_line(cut(map, 40, 0, 56, 32), 16)
+    write_pages([cut(map, 0, 0, 56, 16), cut(map, 0, 10, 36, 12), cut(map, 0, 17, 56, 15), torn])
+    expect join_pages().exit_code == 1
+    expect result_file("problems.txt").contains(
+      "the loop pages/b -> pages/a -> pages/d -> pages/c -> pages/b is off by 1 line and 0 columns\n"
     )
   })
 }
@@ -162,7 +174,7 @@ test "two runs into one folder don't mix their results" with scenarios {
   with_tool(() => check_concurrent("in -o o", "in/west -o o", busy: ["it's busy"]))
 }
 
-const parcels: List<Text> = [
+const parcels: Page = page_of("parcels", [
   "248    +------+-----+ 241 |   196   | 188  | 186  | 184 | 183 +-------+ 166 ",
   "-------+ 244  | 243 +-----+---------+------+------+-----+-----+  171  +-----",
   "247    |      |     | 240 |   195   | 187  | 185  | 182 | 181 +-------+ 163 ",
@@ -185,34 +197,28 @@ const parcels: List<Text> = [
   "-+------+-----+--+--+-----+-----+-+-----+       |     |     |     |     |   ",
   "  205   |  204   |  203   |  123  | 122 +-----+-+-----+-----+-----+-----+---",
   "-----+--+----+---+--+-----+-----+-+-----+ 117 |  115  | 111 | 110 |   104   ",
-]
+])
 
 const header: Text = "LAND REGISTRY  printed 1987-01-01"
 const ruler: Text = "+----+----1----+----2----+----3----+----4----+-+"
 
 // Cuts a map of 76 by 22 into its bottom right, top left, bottom left and top right pages.
-fn quarters(map: [Text]) -> List<List<Text>> {
-  [(30, 8), (0, 0), (0, 8), (30, 0)][..].map(((x, y)) => {
-    body_lines(cut(page_of("map", map), x, y, 46, 14))
-  })
+fn quarters(map: Page) -> List<Page> {
+  [(30, 8), (0, 0), (0, 8), (30, 0)][..].map(((x, y)) => cut(map, x, y, 46, 14))
 }
 
-fn framed(lines: [Text], rule: Text) -> List<Text> {
-  [header, rule] + lines.map(line => "I{line}I") + [rule]
+fn with_lines(page: Page, above: [Text], below: [Text]) -> Page {
+  page_of(page.name, above + body_lines(page) + below)
 }
 
-fn file_text(lines: [Text]) -> Text { lines.map(line => "{line}\n").join("") }
+fn framed(page: Page, rule: Text) -> Page {
+  with_lines(map_lines(page, (_, line) => "I{line}I"), [header, rule], [rule])
+}
 
-fn result_file(name: Str) -> Text { scenarios.read_file("joined/{name}") else "" }
-
-// Joins pages a, b, c and so on without options. Every file has to be the same as when the margins
-// are given.
-fn expect_joined(pages: [List<Text>], sizes: Str, map: [Text], exit_code: u8, summary: Str) {
-  for i, lines in pages { write_file("pages/{"abcdefg"[i..i + 1]}", file_text(lines)) }
+// Joins the pages without options. Every file has to be the same as when the margins are given.
+fn expect_margins(sizes: Str, exit_code: u8, summary: Str) {
   expected = CommandResult { exit_code, stdout: "{summary}, 0 holes, 0 unused matches\n" }
-  expect run_command("pages --out joined") == expected
-  expect result_file("map.txt") == file_text(map)
-
+  expect join_pages() == expected
   expect run_command("pages --out counted --margins {sizes}") == expected
   for name in ["index.txt", "problems.txt"] {
     expect scenarios.read_file("counted/{name}") == result_file(name)
@@ -222,55 +228,67 @@ fn expect_joined(pages: [List<Text>], sizes: Str, map: [Text], exit_code: u8, su
 test "a frame with sides of I is stripped, even if the boundaries are I too" with scenarios {
   with_tool(() => {
     boundary = each("|", "I")
-    map = parcels.map(line => line.replace("|", boundary))
-    pages = quarters(map).map(lines => framed(lines, "-".repeat(48)))
-    expect_joined(pages, "2,1,1,1", map, 0, "4 pages in 1 piece: 0 disagreements")
+    map = replaced(parcels, "|", boundary)
+    pages = quarters(map).map(page => framed(page, "-".repeat(48)))
+    write_pages(pages)
+    expect_margins("2,1,1,1", 0, "4 pages in 1 piece: 0 disagreements")
+    expect_map(map)
     expect result_file("index.txt").contains("left    4 pages  IIIIIIIIIIIIII\n")
   })
 }
 
 test "a column ruler and line numbers are stripped" with scenarios {
   with_tool(() => {
-    pages = quarters(parcels).map(lines => {
-      ["    {"0123456789".repeat(5)[..46]}"]
-        + List.filled_by(14, y => "{y + 1} |".pad_start(4) + lines[y])
+    pages = quarters(parcels).map(page => {
+      numbered = map_lines(page, (y, line) => "{y + 1} |".pad_start(4) + line)
+      with_lines(numbered, ["    {"0123456789".repeat(5)[..46]}"], [])
     })
 
-    expect_joined(pages, "1,0,0,4", parcels, 0, "4 pages in 1 piece: 0 disagreements")
+    write_pages(pages)
+    expect_margins("1,0,0,4", 0, "4 pages in 1 piece: 0 disagreements")
+    expect_map(parcels)
   })
 }
 
 test "feed holes are stripped" with scenarios {
   with_tool(() => {
-    pages =
-      quarters(parcels).map(lines => ([header.pad_end(46)] + lines).map(line => "o  {line}  o"))
-    expect_joined(pages, "1,3,0,3", parcels, 0, "4 pages in 1 piece: 0 disagreements")
+    pages = quarters(parcels).map(page => {
+      map_lines(with_lines(page, [header], []), (_, line) => "o  {line}  o")
+    })
+
+    write_pages(pages)
+    expect_margins("1,3,0,3", 0, "4 pages in 1 piece: 0 disagreements")
+    expect_map(parcels)
   })
 }
 
 test "a misprint inside a ruler frame is the only disagreement" with scenarios {
   with_tool(() => {
-    var pages = quarters(parcels).map(lines => framed(lines, ruler))
-    pages[1] = pages[1].map(line => line.replace("187", "137"))
-    map = parcels.map(line => line.replace("187", "1!7"))
-    expect_joined(pages, "2,1,1,1", map, 1, "4 pages in 1 piece: 1 disagreement")
+    var pages = quarters(parcels).map(page => framed(page, ruler))
+    pages[1] = replaced(pages[1], "187", "137")
+    map = replaced(parcels, "187", "1!7")
+    write_pages(pages)
+    expect_margins("2,1,1,1", 1, "4 pages in 1 piece: 1 disagreement")
+    expect_map(map)
     expect result_file("problems.txt").contains("map.txt line 3, column 40\n")
   })
 }
 
 test "a ruler frame doesn't join blank pages, or one with a straight line" with scenarios {
   with_tool(() => {
-    empty = List.filled(14, " ".repeat(46))
+    empty = survey.land(46, 14)
     var road = empty
-    road[6] = "-".repeat(46)
-    pages = (quarters(parcels) + [empty, empty, road]).map(lines => framed(lines, ruler))
-    expect_joined(pages, "2,1,1,1", parcels, 1, "7 pages in 4 pieces: 0 disagreements")
+    survey.overprint(edit road, Point { x: 0, y: 6 }, "-".repeat(46))
+    pages = (quarters(parcels) + [empty, empty, road]).map(page => framed(page, ruler))
+    write_pages(pages)
+    expect_margins("2,1,1,1", 1, "7 pages in 4 pieces: 0 disagreements")
+    expect_map(parcels)
   })
 }
 
 // A regular estate, with lots 101 to 107 in its first row and 201 to 207 in its last.
-fn estate() -> List<Text> {
-  List.filled_by(22, y => {
+fn estate() -> Page {
+  page_of("map", List.filled_by(22, y => {
     lots = List.filled_by(8, x => if y % 2 == 0 {
       "+---------"
     } else {
@@ -278,12 +296,14 @@ fn estate() -> List<Text> {
     })
 
     lots.join("").first_bytes(76)
-  })
+  }))
 }
 
 test "a regular estate keeps its last row of lots" with scenarios {
   with_tool(() => {
-    expect_joined(quarters(estate()), "0", estate(), 0, "4 pages in 1 piece: 0 disagreements")
+    write_pages(quarters(estate()))
+    expect_margins("0", 0, "4 pages in 1 piece: 0 disagreements")
+    expect_map(estate())
     expect result_file("index.txt").ends_with("Stripped margins: none\n")
   })
 }
@@ -291,9 +311,11 @@ test "a regular estate keeps its last row of lots" with scenarios {
 test "a misprint in an estate's last row of lots is a disagreement" with scenarios {
   with_tool(() => {
     var pages = quarters(estate())
-    pages[0] = pages[0].map(line => line.replace("204", "284"))
-    map = estate().map(line => line.replace("204", "2!4"))
-    expect_joined(pages, "0", map, 1, "4 pages in 1 piece: 1 disagreement")
+    pages[0] = replaced(pages[0], "204", "284")
+    map = replaced(estate(), "204", "2!4")
+    write_pages(pages)
+    expect_margins("0", 1, "4 pages in 1 piece: 1 disagreement")
+    expect_map(map)
     expect result_file("problems.txt").contains("map.txt line 22, column 38\n")
   })
 }
@@ -303,17 +325,17 @@ const joined_whole = CommandResult {
 }
 
 fn titled_quarters() -> List<Text> {
-  quarters(parcels).map(lines => "LAND REGISTRY\n" + file_text(lines))
+  quarters(parcels).map(page => "LAND REGISTRY\n" + file_text(page))
 }
 
 test "a form feed before each page makes no page, and hides no margin" with scenarios {
   with_tool(() => {
-    for i, lines in quarters(parcels) {
-      write_file("pages/{i}", "\u{c}" + file_text(framed(lines, "-".repeat(48))))
+    for i, page in quarters(parcels) {
+      write_file("pages/{i}", "\u{c}" + file_text(framed(page, "-".repeat(48))))
     }
 
-    expect run_command("pages --out joined") == joined_whole
-    expect result_file("map.txt") == file_text(parcels)
+    expect join_pages() == joined_whole
+    expect_map(parcels)
   })
 }
 
@@ -323,12 +345,12 @@ test "a spool's pages are numbered without gaps, and a file without ink is one p
     [a, b, c, d] = titled_quarters() else panic("there are four")
     write_file("pages/spool", "\u{c}{a}\u{c}\u{c}{b}\u{c}  \n\u{c}{c}\u{c}{d}\u{c}\u{c}")
     write_file("pages/void", "\u{c}\n\u{c}\u{c}")
-    expect run_command("pages --out joined") == CommandResult {
+    expect join_pages() == CommandResult {
       exit_code: 1,
       stdout: "5 pages in 2 pieces: 0 disagreements, 0 holes, 0 unused matches\n",
     }
 
-    expect result_file("map.txt") == file_text(parcels)
+    expect_map(parcels)
     expect result_file("index.txt").lines()[2..7].map(line => "{line.cut(' ').0}")
       == ["pages/spool#2", "pages/spool#4", "pages/spool#3", "pages/spool#1", "pages/void"]
   })
@@ -338,8 +360,8 @@ test "empty lines at the end of a file cover no ground" with scenarios {
   with_tool(() => {
     endings = ["\n\n", "\n", "", ""]
     for i, text in titled_quarters() { write_file("pages/{i}", text + endings[i]) }
-    expect run_command("pages --out joined") == joined_whole
-    expect result_file("map.txt") == file_text(parcels)
+    expect join_pages() == joined_whole
+    expect_map(parcels)
   })
 }
 
@@ -351,7 +373,7 @@ test "the empty line after a form feed covers no ground, but is counted" with sc
       stdout: "2 pages in 1 piece: 0 disagreements, 0 holes, 0 unused matches\n",
     }
 
-    expect result_file("map.txt") == file_text(parcels.map(line => "{line[..46]}"))
+    expect_map(cut(parcels, 0, 0, 46, 22))
     expect result_file("index.txt")
       .contains("spool#2  map.txt     9       1      14     46          2")
   })
@@ -362,7 +384,7 @@ test "a line of blanks at the end of a file is empty land" with scenarios {
     [_, upper, lower, _] = quarters(parcels) else panic("there are four")
     write_file("pages/upper", file_text(upper) + each(" ".repeat(46), " ", "\t") + "\n")
     write_file("pages/lower", file_text(lower))
-    expect run_command("pages --out joined").exit_code == 1
+    expect join_pages().exit_code == 1
     expect result_file("map.txt").lines()[14] == " ! !!!  !   !!!   !  !!!  ! !!!  !       !    "
   })
 }
@@ -372,7 +394,7 @@ test "--margins counts empty lines, and leaves the others as empty land" with sc
     [_, upper, lower, _] = quarters(parcels) else panic("there are four")
     write_file("pages/upper", "\nLAND REGISTRY\n{file_text(upper)}")
     write_file("pages/lower", "\nLAND REGISTRY\n{file_text(lower).replace("157", "1*7")}\n")
-    expect run_command("pages --out joined --margins 2,0,0,0") == CommandResult {
+    expect join_pages("--margins 2,0,0,0") == CommandResult {
       exit_code: 1,
       stdout: "2 pages in 1 piece: 1 disagreement, 0 holes, 0 unused matches\n",
     }
@@ -384,26 +406,27 @@ test "--margins counts empty lines, and leaves the others as empty land" with sc
 
 test "a page that was printed twice keeps the part that its neighbor lacks" with scenarios {
   with_tool(() => {
-    map = body_lines(survey.parcel_map(3, 96, 20))
-    pages = [0, 0, 40][..].map(x => {
-      framed(body_lines(cut(page_of("map", map), x, 0, 56, 20)), "-".repeat(58))
-    })
-
-    expect_joined(pages, "2,1,1,1", map, 0, "3 pages in 1 piece: 0 disagreements")
+    map = survey.parcel_map(3, 96, 20)
+    pages = cut_all(map, [0, 0, 40], [0], 56, 20).map(page => framed(page, "-".repeat(58)))
+    write_pages(pages)
+    expect_margins("2,1,1,1", 0, "3 pages in 1 piece: 0 disagreements")
+    expect_map(map)
   })
 }
 
 test "four prints of one page among seven aren't taken for margin" with scenarios {
   with_tool(() => {
-    pages = quarters(parcels).map(lines => framed(lines, "-".repeat(48)))
+    pages = quarters(parcels).map(page => framed(page, "-".repeat(48)))
     reprinted = pages + List.filled(3, pages[1])
-    expect_joined(reprinted, "2,1,1,1", parcels, 0, "7 pages in 1 piece: 0 disagreements")
+    write_pages(reprinted)
+    expect_margins("2,1,1,1", 0, "7 pages in 1 piece: 0 disagreements")
+    expect_map(parcels)
   })
 }
 
 test "two prints of a page keep the edges of a parcel in open land" with scenarios {
   with_tool(() => {
-    map: List<Text> = [
+    map = page_of("map", [
       "     +-------+                      ",
       "     |  101  |                      ",
       "     +-------+                      ",
@@ -412,59 +435,56 @@ test "two prints of a page keep the edges of a parcel in open land" with scenari
       "                      +-------+     ",
       "                      |  102  |     ",
       "                      +-------+     ",
-    ]
+    ])
 
-    expect_joined([map, map], "0", map, 0, "2 pages in 1 piece: 0 disagreements")
+    write_pages([map, map])
+    expect_margins("0", 0, "2 pages in 1 piece: 0 disagreements")
+    expect_map(map)
   })
 }
 
 test "an indent is stripped, though its first column falls on empty land" with scenarios {
   with_tool(() => {
-    map: List<Text> = [
+    map = page_of("map", [
       "+----+        +-----------------------+     ",
       "| 99 |        |  101  102  103  104   |     ",
       "+----+        |  105  106  107  108   |     ",
       "              |  109  110  111  112   |     ",
       "              +-----------------------+     ",
       "                                      +----+",
-    ]
+    ])
 
     pages = [(0, 39), (15, 29)][..].map(((x, width)) => {
-      body_lines(cut(page_of("map", map), x, 0, width, 6)).map(line => "    {line}")
+      map_lines(cut(map, x, 0, width, 6), (_, line) => "    {line}")
     })
 
-    expect_joined(pages, "0,0,0,4", map, 0, "2 pages in 1 piece: 0 disagreements")
+    write_pages(pages)
+    expect_margins("0,0,0,4", 0, "2 pages in 1 piece: 0 disagreements")
+    expect_map(map)
   })
 }
 
 test "a page that lost a line doesn't get a line of the map stripped" with scenarios {
   with_tool(() => {
-    map = page_of("map", estate().map(line => line.replace("Lot", "   ")))
-    var torn = body_lines(cut(map, 30, 0, 46, 22))
-    _ = torn.remove(6)
-    write_file("pages/a", file_text(body_lines(cut(map, 0, 0, 60, 22))))
-    write_file("pages/b", file_text(torn))
-    expect run_command("pages --out joined").exit_code == 1
+    map = replaced(estate(), "Lot", "   ")
+    write_pages([cut(map, 0, 0, 60, 22), without_line(cut(map, 30, 0, 46, 22), 6)])
+    expect join_pages().exit_code == 1
     expect result_file("index.txt").ends_with("Stripped margins: none\n")
   })
 }
 
 test "a single column of an estate keeps the ends of its boundaries" with scenarios {
   with_tool(() => {
-    map = body_lines(cut(page_of("map", estate()), 0, 0, 40, 22))
-    expect_joined(
-      [copy map[..14], copy map[8..]],
-      "0",
-      map,
-      0,
-      "2 pages in 1 piece: 0 disagreements",
-    )
+    map = cut(estate(), 0, 0, 40, 22)
+    write_pages([cut(map, 0, 0, 40, 14), cut(map, 0, 8, 40, 14)])
+    expect_margins("0", 0, "2 pages in 1 piece: 0 disagreements")
+    expect_map(map)
   })
 }
 
 // Lots 101 to 135, whose numbers are on the last of their three lines.
-fn long_estate() -> List<Text> {
-  List.filled_by(12, y => {
+fn long_estate() -> Page {
+  page_of("map", List.filled_by(12, y => {
     lots = List.filled_by(8, x => match y % 3 {
       0 => "+".pad_end(12, '-')
       1 => "|".pad_end(12)
@@ -472,80 +492,74 @@ fn long_estate() -> List<Text> {
     })
 
     lots.join("")
-  })
+  }))
 }
 
 test "a single row of pages keeps its last row of lots, and loses a footer" with scenarios {
   with_tool(() => {
-    var pages =
-      [24, 48, 0][..].map(x => body_lines(cut(page_of("map", long_estate()), x, 0, 48, 12)))
-    pages[0] = pages[0].map(line => line.replace("130", "1*0"))
+    var pages = cut_all(long_estate(), [24, 48, 0], [0], 48, 12)
+    pages[0] = replaced(pages[0], "130", "1*0")
     has_margins = each(false, true)
     if has_margins {
-      for edit lines in pages {
-        lines.insert(0, "LAND REGISTRY  plan 4471")
-        lines.push("Crown copyright 1987")
-      }
+      pages = pages.map(page => {
+        with_lines(page, ["LAND REGISTRY  plan 4471"], ["Crown copyright 1987"])
+      })
     }
 
-    map = long_estate().map(line => line.replace("130", "1!0"))
+    map = replaced(long_estate(), "130", "1!0")
     sizes = if has_margins { "1,0,1,0" } else { "0" }
-    expect_joined(pages, sizes, map, 1, "3 pages in 1 piece: 1 disagreement")
+    write_pages(pages)
+    expect_margins(sizes, 1, "3 pages in 1 piece: 1 disagreement")
+    expect_map(map)
   })
 }
 
 fn run_decided(decided: Str, options: Str = "--margins 0") -> CommandResult {
   write_file("decisions", decided)
-  run_command("pages --out joined --decisions decisions {options}".trim())
+  join_pages("--decisions decisions {options}")
 }
-
-const row_a: List<Text> = [
-  "+------------+--------------+-----------",
-  "|    118     |     115      |      112  ",
-  "|            |              +-----------",
-  "+------------+--------------+           ",
-  "|    117     |     114      |      111  ",
-  "|            +--------------+           ",
-  "+------------+              +-----------",
-  "|    116     |     113      |      110  ",
-  "|            |              |           ",
-  "+------------+--------------+-----------",
-]
-
-const row_b: List<Text> = [
-  "----------+---------------+-------------",
-  " 115      |      112      |             ",
-  "          +---------------+     109     ",
-  "----------+               |             ",
-  " 114      |      111      +-------------",
-  "----------+               |     108     ",
-  "          +---------------+-------------",
-  " 113      |      110      |     107     ",
-  "          |               |             ",
-  "----------+---------------+-------------",
-]
-
-const row_c: List<Text> = [
-  "+-------------+------------+-----------+",
-  "|             |    106     |    104    |",
-  "+     109     |            |           |",
-  "|             +------------+-----------+",
-  "+-------------+    105     |    103    |",
-  "|     108     +--------+---+-----------+",
-  "+-------------+        |               |",
-  "|     107     |  102   |      101      |",
-  "|             |        |               |",
-  "+-------------+--------+---------------+",
-]
 
 // Each page is 40 columns wide. b begins 18 columns after a, and c begins 26 after b.
-fn write_row() {
-  write_file("pages/a", file_text(row_a))
-  write_file("pages/b", file_text(row_b))
-  write_file("pages/c", file_text(row_c))
-}
+const row_of_three: List<Page> = [
+  page_of("a", [
+    "+------------+--------------+-----------",
+    "|    118     |     115      |      112  ",
+    "|            |              +-----------",
+    "+------------+--------------+           ",
+    "|    117     |     114      |      111  ",
+    "|            +--------------+           ",
+    "+------------+              +-----------",
+    "|    116     |     113      |      110  ",
+    "|            |              |           ",
+    "+------------+--------------+-----------",
+  ]),
+  page_of("b", [
+    "----------+---------------+-------------",
+    " 115      |      112      |             ",
+    "          +---------------+     109     ",
+    "----------+               |             ",
+    " 114      |      111      +-------------",
+    "----------+               |     108     ",
+    "          +---------------+-------------",
+    " 113      |      110      |     107     ",
+    "          |               |             ",
+    "----------+---------------+-------------",
+  ]),
+  page_of("c", [
+    "+-------------+------------+-----------+",
+    "|             |    106     |    104    |",
+    "+     109     |            |           |",
+    "|             +------------+-----------+",
+    "+-------------+    105     |    103    |",
+    "|     108     +--------+---+-----------+",
+    "+-------------+        |               |",
+    "|     107     |  102   |      101      |",
+    "|             |        |               |",
+    "+-------------+--------+---------------+",
+  ]),
+]
 
-const left_half: List<Text> = [
+const left_half: Page = page_of("left_half", [
   "+------------+----------+-----",
   "|    115     |   113    |   10",
   "+------------+----------+-----",
@@ -556,9 +570,9 @@ const left_half: List<Text> = [
   "|   111    |    110     |     ",
   "|          |            |     ",
   "+----------+------------+-----",
-]
+])
 
-const right_half: List<Text> = [
+const right_half: Page = page_of("right_half", [
   "----+---------------+--------+",
   "9   |               |  103   |",
   "----+      107      |        |",
@@ -569,11 +583,11 @@ const right_half: List<Text> = [
   " 105      |   104   |  101   |",
   "          |         |        |",
   "----------+---------+--------+",
-]
+])
 
 test "pages that only touch can be joined, and so can a blank one" with scenarios {
   with_tool(() => {
-    lake = List.filled(4, " ".repeat(60))
+    lake = survey.land(60, 4)
     write_file("pages/spool", "{file_text(left_half)}\u{c}{file_text(right_half)}")
     write_file("pages/the lake", file_text(lake))
     decided = """
@@ -585,8 +599,8 @@ test "pages that only touch can be joined, and so can a blank one" with scenario
       stdout: "3 pages in 1 piece: 0 disagreements, 0 holes, 0 unused matches\n",
     }
 
-    expect result_file("map.txt")
-      == file_text(List.filled_by(10, y => left_half[y] + right_half[y]) + lake)
+    both_halves = map_lines(left_half, (y, line) => line + body_lines(right_half)[y])
+    expect_map(with_lines(both_halves, [], body_lines(lake)))
     expect result_file("index.txt").contains("""
       from           to              down  right  evidence
       pages/spool#1  pages/spool#2      0     30   decided
@@ -599,7 +613,7 @@ test "pages that only touch can be joined, and so can a blank one" with scenario
 
 test "a join that a match agrees with is no problem, and is listed once" with scenarios {
   with_tool(() => {
-    write_row()
+    write_pages(row_of_three)
     expect run_decided("join pages/a 1 19 pages/b 1 1\njoin pages/b 2 2 pages/a 2 20\n")
       == CommandResult {
         stdout: "3 pages in 1 piece: 0 disagreements, 0 holes, 0 unused matches\n",
@@ -614,7 +628,7 @@ test "a join that a match agrees with is no problem, and is listed once" with sc
   })
 }
 
-const west_sheet: List<Text> = [
+const west_sheet: Page = page_of("west_sheet", [
   "+-----------+------------+----------+---",
   "|    117    |    116     |   109    |  1",
   "+-----------+-+----------+----------+---",
@@ -625,9 +639,9 @@ const west_sheet: List<Text> = [
   "+-------------+----------+  105   |   10",
   "|     113     |   110    |        |     ",
   "+-------------+----------+--------+-----",
-]
+])
 
-const east_sheet: List<Text> = [
+const east_sheet: Page = page_of("east_sheet", [
   "---------+----------+--------+---------+",
   " 116     |   109    |  107   |         |",
   "---------+----------+--------+   103   |",
@@ -638,7 +652,7 @@ const east_sheet: List<Text> = [
   "---------+  105   |   104    |   101   |",
   "  110    |        |          |         |",
   "---------+--------+----------+---------+",
-]
+])
 
 test "a join outranks a match, and the ink that then differs is listed" with scenarios {
   with_tool(() => {
@@ -658,13 +672,13 @@ test "a join outranks a match, and the ink that then differs is listed" with sce
 
 test "pages that are to be apart aren't joined through another" with scenarios {
   with_tool(() => {
-    write_row()
+    write_pages(row_of_three)
     expect run_decided("apart pages/a pages/c\n") == CommandResult {
       exit_code: 1,
       stdout: "3 pages in 2 pieces: 0 disagreements, 0 holes, 1 unused match\n",
     }
 
-    expect result_file("separate-1.txt") == file_text(row_c)
+    expect result_file("separate-1.txt") == file_text(row_of_three[2])
     expect result_file("problems.txt").contains(
       "pages/c and pages/b: your decisions rule it out (it would link pages that are to be apart)\n"
     )
@@ -673,8 +687,8 @@ test "pages that are to be apart aren't joined through another" with scenarios {
 
 test "an old edition that's to be alone is matched with nothing" with scenarios {
   with_tool(() => {
-    write_row()
-    old_edition = file_text(row_b).replace("111", "777")
+    write_pages(row_of_three)
+    old_edition = file_text(row_of_three[1]).replace("111", "777")
     write_file("pages/b-old", old_edition)
     expect run_decided("alone pages/b-old\n") == CommandResult {
       exit_code: 1,
@@ -687,7 +701,7 @@ test "an old edition that's to be alone is matched with nothing" with scenarios 
 
 test "decisions that can't be read or kept are refused, and nothing is written" with scenarios {
   with_tool(() => {
-    write_row()
+    write_pages(row_of_three)
     open_loop = """
       # from the surveyor's notes
       join pages/a 1 19 pages/b 1 1
@@ -707,7 +721,7 @@ test "decisions that can't be read or kept are refused, and nothing is written" 
       ("latin", "it isn't UTF-8 text"),
       ("unknown", "line 1: no page is named a"),
     ] {
-      expect run_command("pages --out joined --decisions {file}")
+      expect join_pages("--decisions {file}")
         == CommandResult { exit_code: 2, stderr: "mapjoin: {file}: {message}\n" }
     }
 
@@ -715,7 +729,7 @@ test "decisions that can't be read or kept are refused, and nothing is written" 
   })
 }
 
-const north: List<Text> = [
+const north: Page = page_of("north", [
   "LAND REGISTRY  printed 1987-01-02",
   "----+----1----+----2----+----3----+----4",
   "+-----------+--------+--------+--------+",
@@ -732,9 +746,9 @@ const north: List<Text> = [
   "|           |            |             |",
   "+----------++------------+--+----------+",
   "|          |                |          |",
-]
+])
 
-const south: List<Text> = [
+const south: Page = page_of("south", [
   "LAND REGISTRY  printed 1987-09-03",
   "----+----1----+----2----+----3----+----4",
   "|           |            |             |",
@@ -751,7 +765,7 @@ const south: List<Text> = [
   "+----------------+--------+    101     |",
   "|      107       |  104   |            |",
   "+----------------+--------+------------+",
-]
+])
 
 test "pages that are joined by hand lose the ruler that they'd keep otherwise" with scenarios {
   with_tool(() => {
@@ -762,15 +776,14 @@ test "pages that are joined by hand lose the ruler that they'd keep otherwise" w
       stdout: "2 pages in 1 piece: 0 disagreements, 0 holes, 0 unused matches\n",
     }
 
-    expect result_file("map.txt") == file_text(north[2..] + south[5..])
+    expect_map(page_of("map", body_lines(north)[2..] + body_lines(south)[5..]))
   })
 }
 
 test "apart and alone don't affect the margins" with scenarios {
   with_tool(() => {
     pages = quarters(parcels)
-    write_file("pages/a", file_text(framed(pages[1], ruler)))
-    write_file("pages/b", file_text(framed(pages[0], ruler)))
+    write_pages([framed(pages[1], ruler), framed(pages[0], ruler)])
     expect run_command("pages --out plain").stdout.starts_with("2 pages in 1 piece")
     expect run_decided(each("apart pages/a pages/b", "alone pages/a"), options: "").exit_code == 1
     expect [result_file("map.txt"), result_file("separate-1.txt")][..].sorted()
@@ -778,87 +791,81 @@ test "apart and alone don't affect the margins" with scenarios {
   })
 }
 
-const sheet_0: List<Text> = [
-  "LAND REGISTRY  printed 1987-04-06",
-  "+----------------------------------------+",
-  "|-----+------------+--------------------+|",
-  "|     |            |                    ||",
-  "|     |            |                    ||",
-  "|     |    111     |        110         ||",
-  "|     |            |                    ||",
-  "|     |            |                    ||",
-  "|-----+------------+-----+--------------+|",
-  "|     |                  |              ||",
-  "|     |                  |     103      ||",
-  "|     |       108        |              ||",
-  "|     |                  |              ||",
-  "|     |                  +--------------+|",
-  "|-----++-----------------+              ||",
-  "+----------------------------------------+",
+// Only c and d overlap enough to be joined.
+const thinly_overlapping: List<Page> = [
+  page_of("a", [
+    "LAND REGISTRY  printed 1987-04-06",
+    "+----------------------------------------+",
+    "|-----+------------+--------------------+|",
+    "|     |            |                    ||",
+    "|     |            |                    ||",
+    "|     |    111     |        110         ||",
+    "|     |            |                    ||",
+    "|     |            |                    ||",
+    "|-----+------------+-----+--------------+|",
+    "|     |                  |              ||",
+    "|     |                  |     103      ||",
+    "|     |       108        |              ||",
+    "|     |                  |              ||",
+    "|     |                  +--------------+|",
+    "|-----++-----------------+              ||",
+    "+----------------------------------------+",
+  ]),
+  page_of("b", [
+    "LAND REGISTRY  printed 1987-04-07",
+    "+----------------------------------------+",
+    "|     |       108        |              ||",
+    "|     |                  |              ||",
+    "|     |                  +--------------+|",
+    "|-----++-----------------+              ||",
+    "|      |                 |     102      ||",
+    "|      |                 |              ||",
+    "|      |       105       |              ||",
+    "|      |                 +--------------+|",
+    "|      |                 |              ||",
+    "|------+-----------------+     101      ||",
+    "|      |       104       |              ||",
+    "|      |                 |              ||",
+    "|------+-----------------+--------------+|",
+    "+----------------------------------------+",
+  ]),
+  page_of("c", [
+    "LAND REGISTRY  printed 1987-12-12",
+    "+----------------------------------------+",
+    "||         115          |     109     |  |",
+    "||                      |             |  |",
+    "|+----------------------+             |  |",
+    "||                      +-------------++-|",
+    "||                      |              | |",
+    "||         114          |              | |",
+    "||                      |     107      | |",
+    "||                      |              | |",
+    "|+----------------------+              | |",
+    "||                      +--------------+-|",
+    "||         113          |     106      | |",
+    "||                      |              | |",
+    "|+----------------------+--------------+-|",
+    "+----------------------------------------+",
+  ]),
+  page_of("d", [
+    "LAND REGISTRY  printed 1987-10-17",
+    "+----------------------------------------+",
+    "|+----------------------+-------------+--|",
+    "||                      |             |  |",
+    "||         117          |             |  |",
+    "||                      |     112     |  |",
+    "|+----------------------+             |  |",
+    "||         116          |             |  |",
+    "||                      +-------------+--|",
+    "|+----------------------+             |  |",
+    "||                      |             |  |",
+    "||         115          |     109     |  |",
+    "||                      |             |  |",
+    "|+----------------------+             |  |",
+    "||                      +-------------++-|",
+    "+----------------------------------------+",
+  ]),
 ]
-
-const sheet_1: List<Text> = [
-  "LAND REGISTRY  printed 1987-04-07",
-  "+----------------------------------------+",
-  "|     |       108        |              ||",
-  "|     |                  |              ||",
-  "|     |                  +--------------+|",
-  "|-----++-----------------+              ||",
-  "|      |                 |     102      ||",
-  "|      |                 |              ||",
-  "|      |       105       |              ||",
-  "|      |                 +--------------+|",
-  "|      |                 |              ||",
-  "|------+-----------------+     101      ||",
-  "|      |       104       |              ||",
-  "|      |                 |              ||",
-  "|------+-----------------+--------------+|",
-  "+----------------------------------------+",
-]
-
-const sheet_2: List<Text> = [
-  "LAND REGISTRY  printed 1987-12-12",
-  "+----------------------------------------+",
-  "||         115          |     109     |  |",
-  "||                      |             |  |",
-  "|+----------------------+             |  |",
-  "||                      +-------------++-|",
-  "||                      |              | |",
-  "||         114          |              | |",
-  "||                      |     107      | |",
-  "||                      |              | |",
-  "|+----------------------+              | |",
-  "||                      +--------------+-|",
-  "||         113          |     106      | |",
-  "||                      |              | |",
-  "|+----------------------+--------------+-|",
-  "+----------------------------------------+",
-]
-
-const sheet_3: List<Text> = [
-  "LAND REGISTRY  printed 1987-10-17",
-  "+----------------------------------------+",
-  "|+----------------------+-------------+--|",
-  "||                      |             |  |",
-  "||         117          |             |  |",
-  "||                      |     112     |  |",
-  "|+----------------------+             |  |",
-  "||         116          |             |  |",
-  "||                      +-------------+--|",
-  "|+----------------------+             |  |",
-  "||                      |             |  |",
-  "||         115          |     109     |  |",
-  "||                      |             |  |",
-  "|+----------------------+             |  |",
-  "||                      +-------------++-|",
-  "+----------------------------------------+",
-]
-
-fn write_sheets() {
-  for i, lines in [sheet_0, sheet_1, sheet_2, sheet_3] {
-    write_file("pages/s{i}", file_text(lines))
-  }
-}
 
 const three_pieces = CommandResult {
   exit_code: 1,
@@ -867,13 +874,13 @@ const three_pieces = CommandResult {
 
 test "likely joins are suggested, and accepting them gives one map" with scenarios {
   with_tool(() => {
-    write_sheets()
-    expect run_command("pages --out joined") == three_pieces
+    write_pages(thinly_overlapping)
+    expect join_pages() == three_pieces
     expect result_file("suggestions.txt") == """
       # evidence 5: separate-1.txt and separate-2.txt
-      join pages/s0 12 15 pages/s1 3 15
+      join pages/a 12 15 pages/b 3 15
       # evidence 2: separate-2.txt and map.txt
-      join pages/s1 6 7 pages/s2 6 39
+      join pages/b 6 7 pages/c 6 39
 
       """
     expect run_command("pages --out again --decisions joined/suggestions.txt") == joined_whole
@@ -899,32 +906,32 @@ fn not_saved(why: Str) -> CommandResult {
   CommandResult { exit_code: 3, stderr: "mapjoin: can't save the results: {why}\n" }
 }
 
-const first_join = "join pages/s0 12 15 pages/s1 3 15\n"
+const first_join = "join pages/a 12 15 pages/b 3 15\n"
 
 test "--replace goes from three pieces to one map and back, in one folder" with scenarios {
   with_tool(() => {
-    write_sheets()
-    write_file("decisions", "{first_join}join pages/s1 6 7 pages/s2 6 39\n")
-    write_file("mistyped", "{first_join}alone pages/s9\n")
-    expect run_command("pages --out joined --replace") == three_pieces
+    write_pages(thinly_overlapping)
+    write_file("decisions", "{first_join}join pages/b 6 7 pages/c 6 39\n")
+    write_file("mistyped", "{first_join}alone pages/z\n")
+    expect join_pages("--replace") == three_pieces
     first = contents_of("joined")
     expect first.size == 6
 
-    expect run_command("pages --out joined --decisions decisions") == not_saved(
+    expect join_pages("--decisions decisions") == not_saved(
       "joined: it already exists, and has earlier results. To replace them, add --replace"
     )
 
-    mistyped = run_command("pages --out joined --replace --decisions mistyped")
+    mistyped = join_pages("--replace --decisions mistyped")
     expect mistyped.exit_code == 2 and mistyped.stdout == "" and mistyped.stderr.contains("line 2")
     for bad in ["missing", "--margins 1,0", "--replace=yes"] {
-      expect run_command("pages --out joined --replace {bad}").exit_code == 2
+      expect join_pages("--replace {bad}").exit_code == 2
     }
 
     expect contents_of("joined") == first
     expect run_command("joined/separate-2.txt --out still-there")
       == CommandResult { stdout: "1 page in 1 piece: 0 disagreements, 0 holes, 0 unused matches\n" }
 
-    expect run_command("pages --out joined --replace --decisions decisions") == joined_whole
+    expect join_pages("--replace --decisions decisions") == joined_whole
     expect contents_of("joined").keys().sorted() == ["index.txt", "map.txt", "problems.txt"]
     expect result_file("map.txt").lines().map(line => line.size) == List.filled(22, 72)
     expect run_command("joined/separate-1.txt --out gone") == CommandResult {
@@ -932,7 +939,7 @@ test "--replace goes from three pieces to one map and back, in one folder" with 
       stderr: "mapjoin: joined/separate-1.txt: no such file or folder\n",
     }
 
-    expect run_command("pages --out joined --replace") == three_pieces
+    expect join_pages("--replace") == three_pieces
     expect contents_of("joined") == first
     expect run_command("pages --out missing/joined --replace")
       == not_saved("missing/joined: no such file or folder")
@@ -943,7 +950,7 @@ const jobs: List<Text> = ["in", "odd", "pages", "pages --decisions one", "pages 
 
 test "after any earlier run, --replace gives what a new folder gets" with scenarios {
   with_tool(() => {
-    write_sheets()
+    write_pages(thinly_overlapping)
     write_file("one", first_join)
     write_file("odd/a\n\nb", west)
     write_file("odd/the \"old\"  mill", east.replace("102", "902"))
@@ -957,11 +964,11 @@ test "after any earlier run, --replace gives what a new folder gets" with scenar
 
 test "--replace doesn't need the results that I've taken away" with scenarios {
   with_tool(() => {
-    write_sheets()
-    expect run_command("pages -o joined") == three_pieces
+    write_pages(thinly_overlapping)
+    expect join_pages() == three_pieces
     first = contents_of("joined")
     scenarios.remove_file("joined/{each("map.txt", "separate-1.txt", "problems.txt")}")
-    expect run_command("pages -o joined --replace") == three_pieces
+    expect join_pages("--replace") == three_pieces
     expect contents_of("joined") == first
   })
 }
@@ -997,8 +1004,8 @@ test "--replace leaves my own folder alone, even if its files are named like res
 
 test "--replace doesn't take away the run's own pages or decisions" with scenarios {
   with_tool(() => {
-    write_sheets()
-    expect run_command("pages -o joined") == three_pieces
+    write_pages(thinly_overlapping)
+    expect join_pages() == three_pieces
     before = contents_of("joined")
     for (start, input) in [
       ("pages --decisions", "joined/suggestions.txt"),
@@ -1079,59 +1086,54 @@ test "a file that I save in the folder while the new results are being made is k
   })
 }
 
-fn boxed(page: Page) -> List<Text> {
-  rule = "+{"-".repeat(page.body.width())}+"
-  [rule] + body_lines(page).map(line => "|{line}|") + [rule]
+fn boxed(page: Page) -> Page {
+  rule: Text = "+{"-".repeat(page.body.width())}+"
+  with_lines(map_lines(page, (_, line) => "|{line}|"), [rule], [rule])
 }
-
-// Joins pages 1, 2, 3 and so on.
-fn run_on(pages: [List<Text>], options: Str = "") -> CommandResult {
-  for i, lines in pages { write_file("pages/{i + 1}", file_text(lines)) }
-  run_command("pages --out joined {options}")
-}
-
-fn expect_map(map: Page) { expect result_file("map.txt") == file_text(body_lines(map)) }
 
 test "a trailer below one page's frame costs the others no lots, and is listed" with scenarios {
   with_tool(() => {
     map = cut(block(11, 12), 0, 0, 100, 35)
     var pages = cut_all(map, [0, 41], [0, 14], 59, 21).map(page => boxed(page))
-    pages[1] += ["", "END OF JOB"]
-    expect run_on(pages) == joined_whole
+    pages[1] = with_lines(pages[1], [], ["", "END OF JOB"])
+    write_pages(pages)
+    expect join_pages() == joined_whole
     expect_map(map)
-    expect result_file("index.txt").contains("bottom  pages/2  END OF JOB\n")
+    expect result_file("index.txt").contains("bottom  pages/b  END OF JOB\n")
   })
 }
 
 test "a title on one page and a trailer on another go with their frames" with scenarios {
   with_tool(() => {
     var pages = cut_all(block(10, 11), [0, 40], [0, 14], 61, 20).map(page => boxed(page))
-    pages[0] = ["PARISH OF NORTH MOOR", ""] + pages[0]
-    pages[3].push("END OF JOB")
-    expect run_on(pages) == joined_whole
+    pages[0] = with_lines(pages[0], ["PARISH OF NORTH MOOR", ""], [])
+    pages[3] = with_lines(pages[3], [], ["END OF JOB"])
+    write_pages(pages)
+    expect join_pages() == joined_whole
     expect_map(block(10, 11))
-    expect result_file("index.txt").contains("top     pages/1  PARISH OF NORTH MOOR\n")
+    expect result_file("index.txt").contains("top     pages/a  PARISH OF NORTH MOOR\n")
   })
 }
 
 test "if most framed pages show empty land, only their frames go" with scenarios {
   with_tool(() => {
     map = survey.land(140, 48, List.filled_by(4, i => survey.lot_at(44 + 10 * i, 22)))
-    expect run_on(cut_all(map, [0, 40, 80], [0, 14, 28], 60, 20).map(page => boxed(page)))
-      == CommandResult {
-        exit_code: 1,
-        stdout: "9 pages in 8 pieces: 0 disagreements, 0 holes, 0 unused matches\n",
-      }
+    write_pages(cut_all(map, [0, 40, 80], [0, 14, 28], 60, 20).map(page => boxed(page)))
+    expect join_pages() == CommandResult {
+      exit_code: 1,
+      stdout: "9 pages in 8 pieces: 0 disagreements, 0 holes, 0 unused matches\n",
+    }
 
     expect_map(cut(map, 0, 14, 100, 20))
-    expect result_file("separate-1.txt") == file_text(body_lines(survey.land(60, 20)))
+    expect result_file("separate-1.txt") == file_text(survey.land(60, 20))
   })
 }
 
 test "an estate keeps its sides among more pages of empty land" with scenarios {
   with_tool(() => {
     pages = cut_all(block(10, 11), [0, 40], [0, 14], 61, 20) + List.filled(5, survey.land(61, 20))
-    expect run_on(pages.map(page => boxed(page))).stdout
+    write_pages(pages.map(page => boxed(page)))
+    expect join_pages().stdout
       == "9 pages in 6 pieces: 0 disagreements, 0 holes, 0 unused matches\n"
     expect_map(block(10, 11))
   })
@@ -1140,9 +1142,9 @@ test "an estate keeps its sides among more pages of empty land" with scenarios {
 test "two blocks that are each numbered from 101 stay side by side" with scenarios {
   with_tool(() => {
     map = survey.side_by_side([block(8, 11), block(7, 11)])
-    pages = cut_all(map, [0, 40, 80, 120], [0, 14], 60, 20).map(page => body_lines(page))
-    write_file("decisions", each("", "join pages/2 1 41 pages/3 1 1"))
-    expect run_on(pages, "--decisions decisions") == CommandResult {
+    write_pages(cut_all(map, [0, 40, 80, 120], [0, 14], 60, 20))
+    write_file("decisions", each("", "join pages/b 1 41 pages/c 1 1"))
+    expect join_pages("--decisions decisions") == CommandResult {
       exit_code: 1,
       stdout: "8 pages in 1 piece: 0 disagreements, 0 holes, 4 unused matches\n",
     }
@@ -1155,8 +1157,10 @@ test "a boundary that both pages show isn't stripped" with scenarios {
   with_tool(() => {
     lots = [survey.lot_at(5, 2, 14, 5), survey.lot_at(4, 9, 9, 3), survey.lot_at(12, 9, 9, 3)]
     map = survey.land(40, 20, lots)
-    pages = cut_all(map, [0], [0, 6], 40, 14).map(page => body_lines(page))
-    expect_joined(pages, "0", body_lines(map), 0, "2 pages in 1 piece: 0 disagreements")
+    pages = cut_all(map, [0], [0, 6], 40, 14)
+    write_pages(pages)
+    expect_margins("0", 0, "2 pages in 1 piece: 0 disagreements")
+    expect_map(map)
     expect result_file("index.txt").ends_with("Stripped margins: none\n")
   })
 }
@@ -1165,29 +1169,23 @@ test "narrower pages lose their centered title" with scenarios {
   with_tool(() => {
     pages = cut_all(block(10, 13), [0, 30, 60], [0, 12, 24], 50, 16).map(page => {
       indent = (page.body.width() - 21) / 2
-      [" ".repeat(indent) + "LAND REGISTRY OF NORTH"] + body_lines(page)
+      with_lines(page, [" ".repeat(indent) + "LAND REGISTRY OF NORTH"], [])
     })
 
-    expect run_on(pages).stdout
-      == "9 pages in 1 piece: 0 disagreements, 0 holes, 0 unused matches\n"
+    write_pages(pages)
+    expect join_pages().stdout == "9 pages in 1 piece: 0 disagreements, 0 holes, 0 unused matches\n"
     expect_map(block(10, 13))
   })
 }
 
 test "shorter pages lose their line numbers" with scenarios {
   with_tool(() => {
-    pages = cut_all(block(8, 11), [0, 31], [0, 13, 26], 50, 20).map(page => {
-      lines = body_lines(page)
-      List.filled_by(lines.size, y => "{y + 1} ".pad_start(3) + lines[y])
-    })
+    pages = cut_all(block(8, 11), [0, 31], [0, 13, 26], 50, 20)
+      .map(page => { map_lines(page, (y, line) => "{y + 1} ".pad_start(3) + line) })
 
-    expect_joined(
-      pages,
-      "0,0,0,3",
-      body_lines(block(8, 11)),
-      0,
-      "6 pages in 1 piece: 0 disagreements",
-    )
+    write_pages(pages)
+    expect_margins("0,0,0,3", 0, "6 pages in 1 piece: 0 disagreements")
+    expect_map(block(8, 11))
   })
 }
 
@@ -1195,9 +1193,10 @@ test "a header doesn't join two blank pages, but I can" with scenarios {
   with_tool(() => {
     headed: List<Text> = ["DRAINAGE BOARD  scale 1:2500  survey 1987  plan 4471"]
     pages = cut_all(block(10, 11), [0, 40], [0, 14], 61, 20)
-        .map(page => ["LAND REGISTRY"] + boxed(page))
-      + List.filled(2, headed + body_lines(survey.land(61, 20)))
-    expect run_on(pages, each("", "--min-evidence 20")) == CommandResult {
+        .map(page => with_lines(boxed(page), ["LAND REGISTRY"], []))
+      + List.filled(2, with_lines(survey.land(61, 20), headed, []))
+    write_pages(pages)
+    expect join_pages(each("", "--min-evidence 20")) == CommandResult {
       exit_code: 1,
       stdout: "6 pages in 3 pieces: 0 disagreements, 0 holes, 0 unused matches\n",
     }
@@ -1205,8 +1204,7 @@ test "a header doesn't join two blank pages, but I can" with scenarios {
     expect_map(block(10, 11))
     expect scenarios.read_file("joined/suggestions.txt") is none
 
-    write_file("decisions", "join pages/5 1 1 pages/6 1 1")
-    expect run_on(pages, "--replace --decisions decisions").stdout
-      .starts_with("6 pages in 2 pieces")
+    write_file("decisions", "join pages/e 1 1 pages/f 1 1")
+    expect join_pages("--replace --decisions decisions").stdout.starts_with("6 pages in 2 pieces")
   })
 }

@@ -59,6 +59,25 @@ pub fn body_lines(page: Page) -> List<Text> {
   })
 }
 
+// Returns all that's printed on the page, as its file has it.
+pub fn file_text(page: Page) -> Text { page.rows.map(row => "{text_of(row)}\n").join("") }
+
+pub fn replaced(page: Page, from: Str, to: Str) -> Page {
+  page_of(page.name, page.rows.map(row => text_of(row).replace(from, to)))
+}
+
+// Each line is as wide as the page when `change` gets it.
+pub fn map_lines(page: Page, change: fn(Int, Text) -> Text) -> Page {
+  lines = body_lines(page)
+  page_of(page.name, List.filled_by(lines.size, y => change(y, lines[y])))
+}
+
+// Returns the page as it comes from a printer that loses a line.
+pub fn without_line(page: Page, y: Int) -> Page {
+  lines = body_lines(page)
+  page_of(page.name, lines[..y] + lines[y + 1..])
+}
+
 // The page is named after where it was cut from.
 pub fn cut(map: Page, x: Int, y: Int, width: Int, height: Int) -> Page {
   body = Rect { left: x, top: y, right: x + width, bottom: y + height }

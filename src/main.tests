@@ -4,6 +4,7 @@ import server/scenarios {
   CommandResult, check_all_or_nothing, check_concurrent, run_command, write_file,
 }
 import ./geometry { Point }
+import ./margin_styles { Frame, framed, indented, ruler, with_lines }
 import ./printout { Page }
 import ./survey {
   block, body_lines, cut, cut_all, file_text, map_lines, page_of, replaced, without_line,
@@ -199,20 +200,14 @@ const parcels: Page = page_of("parcels", [
   "-----+--+----+---+--+-----+-----+-+-----+ 117 |  115  | 111 | 110 |   104   ",
 ])
 
-const header: Text = "LAND REGISTRY  printed 1987-01-01"
-const ruler: Text = "+----+----1----+----2----+----3----+----4----+-+"
+const dashes = Frame { corner: "-", side: "I" }
+const ruled = Frame { rule: ruler, side: "I" }
+
+fn headed(page: Page) -> Page { with_lines(page, ["LAND REGISTRY  printed 1987-01-01"], []) }
 
 // Cuts a map of 76 by 22 into its bottom right, top left, bottom left and top right pages.
 fn quarters(map: Page) -> List<Page> {
   [(30, 8), (0, 0), (0, 8), (30, 0)][..].map(((x, y)) => cut(map, x, y, 46, 14))
-}
-
-fn with_lines(page: Page, above: [Text], below: [Text]) -> Page {
-  page_of(page.name, above + body_lines(page) + below)
-}
-
-fn framed(page: Page, rule: Text) -> Page {
-  with_lines(map_lines(page, (_, line) => "I{line}I"), [header, rule], [rule])
 }
 
 // Joins the pages without options. Every file has to be the same as when the margins are given.
@@ -229,7 +224,7 @@ test "a frame with sides of I is stripped, even if the boundaries are I too" wit
   with_tool(() => {
     boundary = each("|", "I")
     map = replaced(parcels, "|", boundary)
-    pages = quarters(map).map(page => framed(page, "-".repeat(48)))
+    pages = quarters(map).map(page => headed(framed(page, dashes)))
     write_pages(pages)
     expect_margins("2,1,1,1", 0, "4 pages in 1 piece: 0 disagreements")
     expect_map(map)
@@ -252,9 +247,7 @@ test "a column ruler and line numbers are stripped" with scenarios {
 
 test "feed holes are stripped" with scenarios {
   with_tool(() => {
-    pages = quarters(parcels).map(page => {
-      map_lines(with_lines(page, [header], []), (_, line) => "o  {line}  o")
-    })
+    pages = quarters(parcels).map(page => { map_lines(headed(page), (_, line) => "o  {line}  o") })
 
     write_pages(pages)
     expect_margins("1,3,0,3", 0, "4 pages in 1 piece: 0 disagreements")
@@ -264,7 +257,7 @@ test "feed holes are stripped" with scenarios {
 
 test "a misprint inside a ruler frame is the only disagreement" with scenarios {
   with_tool(() => {
-    var pages = quarters(parcels).map(page => framed(page, ruler))
+    var pages = quarters(parcels).map(page => headed(framed(page, ruled)))
     pages[1] = replaced(pages[1], "187", "137")
     map = replaced(parcels, "187", "1!7")
     write_pages(pages)
@@ -279,7 +272,7 @@ test "a ruler frame doesn't join blank pages, or one with a straight line" with 
     empty = survey.land(46, 14)
     var road = empty
     survey.overprint(edit road, Point { x: 0, y: 6 }, "-".repeat(46))
-    pages = (quarters(parcels) + [empty, empty, road]).map(page => framed(page, ruler))
+    pages = (quarters(parcels) + [empty, empty, road]).map(page => headed(framed(page, ruled)))
     write_pages(pages)
     expect_margins("2,1,1,1", 1, "7 pages in 4 pieces: 0 disagreements")
     expect_map(parcels)
@@ -331,7 +324,7 @@ fn titled_quarters() -> List<Text> {
 test "a form feed before each page makes no page, and hides no margin" with scenarios {
   with_tool(() => {
     for i, page in quarters(parcels) {
-      write_file("pages/{i}", "\u{c}" + file_text(framed(page, "-".repeat(48))))
+      write_file("pages/{i}", "\u{c}" + file_text(headed(framed(page, dashes))))
     }
 
     expect join_pages() == joined_whole
@@ -407,7 +400,7 @@ test "--margins counts empty lines, and leaves the others as empty land" with sc
 test "a page that was printed twice keeps the part that its neighbor lacks" with scenarios {
   with_tool(() => {
     map = survey.parcel_map(3, 96, 20)
-    pages = cut_all(map, [0, 0, 40], [0], 56, 20).map(page => framed(page, "-".repeat(58)))
+    pages = cut_all(map, [0, 0, 40], [0], 56, 20).map(page => headed(framed(page, dashes)))
     write_pages(pages)
     expect_margins("2,1,1,1", 0, "3 pages in 1 piece: 0 disagreements")
     expect_map(map)
@@ -416,7 +409,7 @@ test "a page that was printed twice keeps the part that its neighbor lacks" with
 
 test "four prints of one page among seven aren't taken for margin" with scenarios {
   with_tool(() => {
-    pages = quarters(parcels).map(page => framed(page, "-".repeat(48)))
+    pages = quarters(parcels).map(page => headed(framed(page, dashes)))
     reprinted = pages + List.filled(3, pages[1])
     write_pages(reprinted)
     expect_margins("2,1,1,1", 0, "7 pages in 1 piece: 0 disagreements")
@@ -454,9 +447,7 @@ test "an indent is stripped, though its first column falls on empty land" with s
       "                                      +----+",
     ])
 
-    pages = [(0, 39), (15, 29)][..].map(((x, width)) => {
-      map_lines(cut(map, x, 0, width, 6), (_, line) => "    {line}")
-    })
+    pages = [(0, 39), (15, 29)][..].map(((x, width)) => { indented(cut(map, x, 0, width, 6), 4) })
 
     write_pages(pages)
     expect_margins("0,0,0,4", 0, "2 pages in 1 piece: 0 disagreements")
@@ -783,7 +774,7 @@ test "pages that are joined by hand lose the ruler that they'd keep otherwise" w
 test "apart and alone don't affect the margins" with scenarios {
   with_tool(() => {
     pages = quarters(parcels)
-    write_pages([framed(pages[1], ruler), framed(pages[0], ruler)])
+    write_pages([headed(framed(pages[1], ruled)), headed(framed(pages[0], ruled))])
     expect run_command("pages --out plain").stdout.starts_with("2 pages in 1 piece")
     expect run_decided(each("apart pages/a pages/b", "alone pages/a"), options: "").exit_code == 1
     expect [result_file("map.txt"), result_file("separate-1.txt")][..].sorted()
@@ -1086,15 +1077,10 @@ test "a file that I save in the folder while the new results are being made is k
   })
 }
 
-fn boxed(page: Page) -> Page {
-  rule: Text = "+{"-".repeat(page.body.width())}+"
-  with_lines(map_lines(page, (_, line) => "|{line}|"), [rule], [rule])
-}
-
 test "a trailer below one page's frame costs the others no lots, and is listed" with scenarios {
   with_tool(() => {
     map = cut(block(11, 12), 0, 0, 100, 35)
-    var pages = cut_all(map, [0, 41], [0, 14], 59, 21).map(page => boxed(page))
+    var pages = cut_all(map, [0, 41], [0, 14], 59, 21).map(page => framed(page))
     pages[1] = with_lines(pages[1], [], ["", "END OF JOB"])
     write_pages(pages)
     expect join_pages() == joined_whole
@@ -1105,7 +1091,7 @@ test "a trailer below one page's frame costs the others no lots, and is listed" 
 
 test "a title on one page and a trailer on another go with their frames" with scenarios {
   with_tool(() => {
-    var pages = cut_all(block(10, 11), [0, 40], [0, 14], 61, 20).map(page => boxed(page))
+    var pages = cut_all(block(10, 11), [0, 40], [0, 14], 61, 20).map(page => framed(page))
     pages[0] = with_lines(pages[0], ["PARISH OF NORTH MOOR", ""], [])
     pages[3] = with_lines(pages[3], [], ["END OF JOB"])
     write_pages(pages)
@@ -1118,7 +1104,7 @@ test "a title on one page and a trailer on another go with their frames" with sc
 test "if most framed pages show empty land, only their frames go" with scenarios {
   with_tool(() => {
     map = survey.land(140, 48, List.filled_by(4, i => survey.lot_at(44 + 10 * i, 22)))
-    write_pages(cut_all(map, [0, 40, 80], [0, 14, 28], 60, 20).map(page => boxed(page)))
+    write_pages(cut_all(map, [0, 40, 80], [0, 14, 28], 60, 20).map(page => framed(page)))
     expect join_pages() == CommandResult {
       exit_code: 1,
       stdout: "9 pages in 8 pieces: 0 disagreements, 0 holes, 0 unused matches\n",
@@ -1132,7 +1118,7 @@ test "if most framed pages show empty land, only their frames go" with scenarios
 test "an estate keeps its sides among more pages of empty land" with scenarios {
   with_tool(() => {
     pages = cut_all(block(10, 11), [0, 40], [0, 14], 61, 20) + List.filled(5, survey.land(61, 20))
-    write_pages(pages.map(page => boxed(page)))
+    write_pages(pages.map(page => framed(page)))
     expect join_pages().stdout
       == "9 pages in 6 pieces: 0 disagreements, 0 holes, 0 unused matches\n"
     expect_map(block(10, 11))
@@ -1191,10 +1177,10 @@ test "shorter pages lose their line numbers" with scenarios {
 
 test "a header doesn't join two blank pages, but I can" with scenarios {
   with_tool(() => {
-    headed: List<Text> = ["DRAINAGE BOARD  scale 1:2500  survey 1987  plan 4471"]
+    header: List<Text> = ["DRAINAGE BOARD  scale 1:2500  survey 1987  plan 4471"]
     pages = cut_all(block(10, 11), [0, 40], [0, 14], 61, 20)
-        .map(page => with_lines(boxed(page), ["LAND REGISTRY"], []))
-      + List.filled(2, with_lines(survey.land(61, 20), headed, []))
+        .map(page => with_lines(framed(page), ["LAND REGISTRY"], []))
+      + List.filled(2, with_lines(survey.land(61, 20), header, []))
     write_pages(pages)
     expect join_pages(each("", "--min-evidence 20")) == CommandResult {
       exit_code: 1,

@@ -1,6 +1,12 @@
 import ./atlas
 import ./drawing
-import ./survey { body_lines, cut, overprint, page_of, parcel_map, printed_map }
+import ./margin_styles {
+  Border, Frame, Gap, Glyph, Ink, Stripe, Style, framed, glyphs, indented, ruler_frame, with_lines,
+  with_margins, with_padding,
+}
+import ./survey {
+  body_lines, cut, map_lines, overprint, page_of, parcel_map, printed_map, replaced, without_line,
+}
 
 fn stripped(take pages: List<Page>, decided: [Match] = []) -> List<Page> {
   strip_repeated(edit pages, decided: decided)
@@ -8,32 +14,6 @@ fn stripped(take pages: List<Page>, decided: [Match] = []) -> List<Page> {
 }
 
 fn bodies(pages: [Page]) -> List<List<Text>> { pages.map(page => body_lines(page)) }
-
-data Style {
-  has_header: Bool = true,
-  has_frame: Bool = true,
-  has_ruler: Bool = false,
-  has_footer: Bool = false,
-}
-
-fn with_margins(page: Page, style: Style = Style {}) -> Page {
-  var lines = body_lines(page)
-  if style.has_frame {
-    rule = "+{"-".repeat(page.body.width())}+"
-    lines = [rule] + lines.map(line => "|{line}|") + [rule]
-  }
-
-  if style.has_ruler {
-    lines = List.filled_by(lines.size, i => "{i.zero_pad(2)}{lines[i]}")
-  }
-
-  if style.has_header {
-    lines = ["LAND REGISTRY  Scale 1:2500  Form 117", "", "Job {page.name}"] + lines
-  }
-
-  if style.has_footer { lines.push("Not a legal document") }
-  page_of(page.name, lines)
-}
 
 type Count = Int where 1 <= it <= 3
 
@@ -50,52 +30,8 @@ test "the margins are stripped, and none of the map" (
   expect bodies(stripped(printed)) == bodies(if pages.size == 1 { printed } else { pages })
 }
 
-const glyphs: List<Text> = ["I", "o", "X", "ж", "0", "1", "7", "-", "+", "|", "#", ".", " "]
-
-type Glyph = Int where 0 <= it < 13
-type Ink = Glyph where it < 12
-type Gap = Int where 0 <= it <= 9
-
-// A line of margin, along which some characters and then some blanks repeat.
-data Stripe { first: Glyph, rest: Glyphs, gap: Gap }
-
-type Glyphs = List<Glyph> where it.size <= 4
-type Stripes = List<Stripe> where it.size <= 3
-
-// With `has_tall_sides`, the sides run past the top and the bottom, as feed holes do.
-data Border { top: Stripes, right: Stripes, bottom: Stripes, left: Stripes, has_tall_sides: Bool }
-
-fn Stripe.at(self, position: Int) -> Text {
-  pattern = [@first] + @rest
-  if pattern.get(position % (pattern.size + @gap)) is some(glyph) { glyphs[glyph] } else { " " }
-}
-
-fn Border.add_rows(self, lines: [Text]) -> List<Text> {
-  width = lines[0].char_count()
-  rows = (@top + @bottom).map(stripe => List.filled_by(width, x => stripe.at(x)).join(""))
-  rows[..@top.size] + lines + rows[@top.size..]
-}
-
-fn Border.add_columns(self, lines: [Text]) -> List<Text> {
-  List.filled_by(lines.size, y => {
-    @left.map(stripe => stripe.at(y)).join("")
-      + lines[y]
-      + @right.map(stripe => stripe.at(y)).join("")
-  })
-}
-
-fn Border.around(self, page: Page) -> Page {
-  lines = body_lines(page)
-  page_of(
-    page.name,
-    if @has_tall_sides { @add_columns(@add_rows(lines)) } else { @add_rows(@add_columns(lines)) },
-  )
-}
-
 fn pages_drawn_with(boundary: Str, seed: Int, across: Int, down: Int) -> List<Page> {
-  printed_map(seed, across, down).1.map(page => {
-    page_of(page.name, body_lines(page).map(line => line.replace("|", boundary)))
-  })
+  printed_map(seed, across, down).1.map(page => replaced(page, "|", boundary))
 }
 
 type Several = Int where 2 <= it <= 3
@@ -133,8 +69,7 @@ test "a frame is stripped from under a line that differs on every page" (
 ) {
   pages = printed_map(seed, across, down).1
   printed = List.filled_by(pages.size, i => {
-    framed = body_lines(with_margins(pages[i], Style { has_header: false }))
-    page_of(pages[i].name, ["{10 + i}:{59 - 7 * i % 50}"] + framed)
+    with_lines(framed(pages[i]), ["{10 + i}:{59 - 7 * i % 50}"], [])
   })
 
   expect bodies(stripped(printed)) == bodies(pages)
@@ -142,7 +77,7 @@ test "a frame is stripped from under a line that differs on every page" (
 
 test "a frame is stripped where it falls on a boundary with a long gap" {
   pages = printed_map(11391, 1, 2).1
-  printed = pages.map(page => with_margins(page, Style { has_header: false }))
+  printed = pages.map(page => framed(page))
   expect bodies(stripped(printed)) == bodies(pages)
 }
 
@@ -154,20 +89,20 @@ test "a frame is stripped where it falls on a boundary with a single junction" {
   }))
 
   pages = [cut(map, 0, 1, 41, 13), cut(map, 0, 7, 41, 13)]
-  printed = pages[..].map(page => with_margins(page, Style { has_header: false }))
+  printed = pages[..].map(page => framed(page))
   expect bodies(stripped(printed)) == bodies(pages)
 }
 
 test "a ruler and sides of I are stripped from nine pages of 132 by 60" {
   map = parcel_map(1, 352, 160)
   pages = List.filled_by(9, i => cut(map, i % 3 * 110, i / 3 * 50, 132, 60))
-  expect bodies(stripped(pages.map(page => with_ruler_frame(page)))) == bodies(pages)
+  expect bodies(stripped(pages.map(page => framed(page, ruler_frame)))) == bodies(pages)
 }
 
 test "a thick frame is stripped from pages that are slightly out of line" (seed: u16) {
   map = parcel_map(seed, 100, 32)
   pages = [(0, 0), (40, 0), (1, 6), (41, 6)][..].map(((x, y)) => cut(map, x, y, 56, 14))
-  printed = pages.map(page => page_of(page.name, body_lines(page).map(line => "III{line}III")))
+  printed = pages.map(page => map_lines(page, (_, line) => "III{line}III"))
   expect bodies(stripped(printed)) == bodies(pages)
 }
 
@@ -228,12 +163,6 @@ fn Estate.pages(self, caption: Str, across: Int, down: Int) -> List<Page> {
   })
 }
 
-fn with_ruler_frame(page: Page) -> Page {
-  ruler: Text =
-    List.filled_by(14, i => "----+----{(i + 1) % 10}").join("").first_bytes(page.body.width())
-  page_of(page.name, ([ruler] + body_lines(page) + [ruler]).map(line => "I{line}I"))
-}
-
 test "a line that the neighbors show is never stripped, however regular the map" (
   estate: Estate,
   across: Several,
@@ -243,7 +172,7 @@ test "a line that the neighbors show is never stripped, however regular the map"
   pages = estate.pages(each("Lot ", "No.", ""), across, down)
   expect bodies(stripped(pages)) == bodies(pages)
   expect bodies(stripped(pages.map(page => with_margins(page, style)))) == bodies(pages)
-  expect bodies(stripped(pages.map(page => with_ruler_frame(page)))) == bodies(pages)
+  expect bodies(stripped(pages.map(page => framed(page, ruler_frame)))) == bodies(pages)
 }
 
 test "a misprint doesn't get a line of the map stripped" (
@@ -295,7 +224,7 @@ test "a page that lacks the others' padding keeps a column with little ink" {
   }))
 
   pages = List.filled_by(4, i => cut(map, i * 12 + 3, 0, 32, 2))
-  var padded = pages.map(page => page_of(page.name, body_lines(page).map(line => " {line}")))
+  var padded = pages.map(page => indented(page, 1))
   padded[3] = pages[3]
   expect bodies(stripped(padded)) == bodies(pages)
 }
@@ -366,7 +295,7 @@ test "blank padding is stripped, with or without a frame around it" (seed: u16, 
   pages = printed_map(seed, 2, 2).1
   row: Text = each("", " ")
   padded = pages.map(page => {
-    page_of(page.name, [row] + body_lines(page).map(line => "   {line}  ") + [row, row])
+    with_lines(map_lines(page, (_, line) => "   {line}  "), [row], [row, row])
   })
 
   expect bodies(stripped(padded.map(page => with_margins(page, style)))) == bodies(pages)
@@ -390,7 +319,7 @@ test "specks in the padding neither stay on the map nor get a regular grid strip
   }))
 
   pages = List.filled_by(6, i => cut(map, i % 3 * 12, i / 3 * 4, 18, 7))
-  var padded = pages.map(page => page_of(page.name, body_lines(page).map(line => "   {line}")))
+  var padded = pages.map(page => indented(page, 3))
   overprint(edit padded[1], Point { x: 1, y: 3 }, "*")
   expect bodies(stripped(padded)) == bodies(pages)
 }
@@ -410,8 +339,7 @@ test "an indented grid keeps its lines, though some fall on a neighbor's indent"
   }))
 
   pages = List.filled_by(4, i => cut(map, i % 2 * 40, i / 2 * 18, 60, 24))
-  indented = pages.map(page => page_of(page.name, body_lines(page).map(line => "    {line}")))
-  expect bodies(stripped(indented)) == bodies(pages)
+  expect bodies(stripped(pages.map(page => indented(page, 4)))) == bodies(pages)
 }
 
 // The last page lacks the others' rule. Its first line is blank where the first page reaches across
@@ -427,7 +355,7 @@ test "a neighbor with only blanks on a line doesn't outvote one that shows it" {
   pages: List<Page> = [west, cut(map, 40, 0, 40, 9), cut(map, 20, 4, 40, 8)]
   printed = List.filled_by(3, i => {
     rule: List<Text> = if i < 2 { ["=".repeat(40)] } else { [] }
-    page_of(pages[i].name, ["LAND REGISTRY"] + rule + body_lines(pages[i]))
+    with_lines(pages[i], ["LAND REGISTRY"] + rule, [])
   })
 
   expect bodies(stripped(printed)) == bodies(pages)
@@ -444,10 +372,8 @@ test "pages with nothing on them don't change what's stripped from the others" (
   indent: Gap,
   blanks: Blanks,
 ) {
-  printed = printed_map(seed, across, down).1.map(page => {
-    indented = page_of(page.name, body_lines(page).map(line => " ".repeat(indent) + line))
-    with_margins(indented, style)
-  })
+  printed =
+    printed_map(seed, across, down).1.map(page => { with_margins(indented(page, indent), style) })
 
   unprinted = blanks.map(((width, height)) => page_of("b", List.filled(height, " ".repeat(width))))
   expect bodies(stripped(printed + unprinted)[..printed.size]) == bodies(stripped(printed))
@@ -498,24 +424,13 @@ test "a page's only parcel keeps its edges, wherever it lies and however often i
 test "a header over empty land doesn't make all the pages that have it prints of one" {
   pages = printed_map(1, 2, 2).1
   header: List<Text> = ["LAND REGISTRY  Scale 1:2500  Form 117"]
-  var printed = pages.map(page => page_of(page.name, header + body_lines(page)))
+  var printed = pages.map(page => with_lines(page, header, []))
   printed[3] = pages[3]
   empty_land = page_of("empty", header + List.filled(20, " ".repeat(56)))
   expect bodies(stripped(printed + [empty_land])[..4]) == bodies(pages)
 }
 
 type Thickness = Int where 1 <= it <= 5
-
-fn with_padding(page: Page, side: Side, thickness: Int, row: Text = "") -> Page {
-  lines = body_lines(page)
-  rows: List<Text> = List.filled(thickness, row)
-  page_of(page.name, match side {
-    :top => rows + lines
-    :bottom => lines + rows
-    :left => lines.map(line => " ".repeat(thickness) + line)
-    :right => lines.map(line => line + " ".repeat(thickness))
-  })
-}
 
 // The inner page's padding falls on the outer page, which has a fence along one line of it and a
 // tree on another.
@@ -570,10 +485,7 @@ test "a single column of an estate keeps both its sides, wherever they cut it" (
   down: Several,
 ) {
   stroke = each("-", "─", "=", "═", "_")
-  pages = estate.pages("", 1, down).map(page => {
-    page_of(page.name, body_lines(page).map(line => line.replace("-", stroke)))
-  })
-
+  pages = estate.pages("", 1, down).map(page => replaced(page, "-", stroke))
   expect bodies(stripped(pages)) == bodies(pages)
 }
 
@@ -588,10 +500,6 @@ fn Row.pages(self, map: Page, left: Int, top: Int) -> List<Page> {
   List.filled_by(@length, i => {
     cut(map, left + i * @step, top, if i == @length - 1 { 60 - @shortfall } else { 60 }, @height)
   })
-}
-
-fn with_lines(page: Page, above: [Text], below: [Text]) -> Page {
-  page_of(page.name, above + body_lines(page) + below)
 }
 
 const title: Text = "LAND REGISTRY  plan 4471"
@@ -632,7 +540,7 @@ test "a row of lots stays on every page, whichever two pages share its numbers" 
 
 test "another print of a page doesn't make its footer map" {
   page = with_lines(parcel_map(1, 56, 20), [], [copyright])
-  again = each(page, with_padding(page, :left, 3), with_lines(page, ["COPY"], []))
+  again = each(page, indented(page, 3), with_lines(page, ["COPY"], []))
   expect stripped([page, page, again])[..2].all(each => each.body.bottom == 20)
 }
 
@@ -705,7 +613,7 @@ test "pages that the user joins show each other's margins, even if they only tou
   overlap: Thin,
 ) {
   (pages, joins) = joined_by_hand(parcel_map(seed, 90, 36), Point { x: 42, y: 16 }, overlap)
-  expect bodies(stripped(pages.map(page => with_ruler_frame(page)), joins)) == bodies(pages)
+  expect bodies(stripped(pages.map(page => framed(page, ruler_frame)), joins)) == bodies(pages)
 }
 
 test "pages of an estate that the user joins on a line or two keep their map and lose their margins" (
@@ -716,7 +624,7 @@ test "pages of an estate that the user joins on a line or two keep their map and
   map = cut(estate.map("Lot "), estate.left, estate.top, 120, 40)
   (pages, joins) = joined_by_hand(map, step, overlap + 1)
   expect bodies(stripped(pages, joins)) == bodies(pages)
-  expect bodies(stripped(pages.map(page => with_ruler_frame(page)), joins)) == bodies(pages)
+  expect bodies(stripped(pages.map(page => framed(page, ruler_frame)), joins)) == bodies(pages)
 }
 
 test "a join that a match agrees with changes no margin" (seed: u16, style: Style) {
@@ -733,7 +641,7 @@ test "two prints of a page that the user joins lose the header that both have" {
 
 test "blank pages that the user joins have no say in the margins" {
   pages = printed_map(1, 2, 1).1
-  printed = pages.map(page => page_of(page.name, ["LAND REGISTRY", " "] + body_lines(page)))
+  printed = pages.map(page => with_lines(page, ["LAND REGISTRY", " "], []))
   lake = page_of("lake", List.filled(6, " ".repeat(56)))
   joins = [join_at(0, 2, 0, 22), join_at(1, 3, 0, 22)]
   expect bodies(stripped(printed + [lake, lake], joins))[..2] == bodies(pages)
@@ -742,7 +650,7 @@ test "blank pages that the user joins have no say in the margins" {
 test "a page that's joined below the others doesn't keep the padding above them" {
   map = parcel_map(1, 96, 40)
   pages: List<Page> = [cut(map, 0, 0, 56, 20), cut(map, 40, 0, 56, 20)]
-  printed = pages.map(page => page_of(page.name, ["LAND REGISTRY", " "] + body_lines(page)))
+  printed = pages.map(page => with_lines(page, ["LAND REGISTRY", " "], []))
   inset = page_of("inset", ["LAND REGISTRY", " "] + body_lines(cut(map, 0, 22, 56, 18)))
   expect bodies(stripped(printed + [inset], [join_at(0, 2, 0, 22)]))[..2] == bodies(pages)
 }
@@ -804,16 +712,13 @@ test "lines outside one page's frame cost a regular estate none of its map" (
 
 test "a trailer goes with a frame of any kind" {
   pages = printed_map(1, 2, 2).1
-  (rule, side) = each(
-    ("*".repeat(58), "*"),
-    ("-".repeat(58), "I"),
-    ("+{"-".repeat(22)} PLAN 4471 {"-".repeat(23)}+", "|"),
+  frame = each(
+    Frame { corner: "*", rule: "*", side: "*" },
+    Frame { corner: "-", side: "I" },
+    Frame { rule: "{"-".repeat(22)} PLAN 4471 {"-".repeat(23)}" },
   )
 
-  var printed = pages.map(page => {
-    page_of(page.name, [rule] + body_lines(page).map(line => "{side}{line}{side}") + [rule])
-  })
-
+  var printed = pages.map(page => framed(page, frame))
   printed[0] = with_lines(printed[0], [], ["*** END OF JOB ***"])
   expect bodies(stripped(printed)) == bodies(pages)
 }
@@ -827,7 +732,7 @@ test "the lines outside a large lot that both pages show aren't taken for a titl
 
 test "a title stays if the frame inside it does" {
   // In a single row of pages, nothing shows that a ruler is margin.
-  var printed = printed_map(1, 3, 1).1.map(page => with_ruler_frame(page))
+  var printed = printed_map(1, 3, 1).1.map(page => framed(page, ruler_frame))
   printed[1] = with_lines(printed[1], [title], [])
   expect stripped(printed).all(page => page.body.top == 0)
 }
@@ -846,8 +751,8 @@ fn Island.pages(self) -> List<Page> {
 
 test "wherever the lots lie in empty land, only the frames go" (island: Island, style: Style) {
   pages = island.pages()
-  framed = Style { ..style, has_frame: true, has_ruler: false }
-  expect bodies(stripped(pages.map(page => with_margins(page, framed)))) == bodies(pages)
+  with_frame = Style { ..style, has_frame: true, has_line_numbers: false }
+  expect bodies(stripped(pages.map(page => with_margins(page, with_frame)))) == bodies(pages)
 }
 
 type EmptyPages = Int where 1 <= it <= 12
@@ -943,7 +848,7 @@ test "empty frames don't get a boundary taken for a frame, however few they are"
   numbered = pages.map(page => with_margins(page, Style {
     has_header: false,
     has_frame: false,
-    has_ruler: true,
+    has_line_numbers: true,
   }))
 
   empty =
@@ -953,7 +858,7 @@ test "empty frames don't get a boundary taken for a frame, however few they are"
 
 test "a frame's bottom isn't taken for its top, though more of its sides follow" {
   pages = printed_map(1, 2, 2).1
-  var printed = pages.map(page => with_margins(page, Style { has_header: false }))
+  var printed = pages.map(page => framed(page))
   sides: Text = "|{" ".repeat(56)}|"
   printed[0] = with_lines(printed[0], [sides], [sides, "*".repeat(58)])
   body = stripped(printed)[0].body
@@ -963,7 +868,7 @@ test "a frame's bottom isn't taken for its top, though more of its sides follow"
 test "an empty page with line numbers doesn't cost a row of pages its last boundary" {
   pages = Estate { lot_width: 10, lot_height: 3, left: 1, top: 0 }.pages("", 3, 1)
   printed = pages.map(page => with_margins(page, Style { has_footer: true }))
-  empty = with_margins(survey.land(50, 15), Style { has_ruler: true })
+  empty = with_margins(survey.land(50, 15), Style { has_line_numbers: true })
   expect stripped(printed + [empty])[..3].all(page => page.body.top == 4 and page.body.bottom == 19)
   expect bodies(stripped(printed)) == bodies(pages)
 }
@@ -978,7 +883,7 @@ test "one empty frame doesn't cost a row of framed pages their first or last lin
     (Estate { lot_width: 10, lot_height: 3, left: 3, top: 1 }, Style { has_header: false }),
     (
       Estate { lot_width: 10, lot_height: 4, left: 3, top: 3 },
-      Style { has_ruler: true, has_footer: true },
+      Style { has_line_numbers: true, has_footer: true },
     ),
   )
 

@@ -7,7 +7,7 @@ import ./geometry { Point }
 import ./margin_styles { Frame, framed, indented, ruler, with_lines }
 import ./printout { Page }
 import ./survey {
-  block, body_lines, cut, cut_all, file_text, map_lines, page_of, replaced, without_line,
+  Grid, block, body_lines, cut, cut_all, file_text, map_lines, page_of, replaced, without_line,
 }
 
 const west = """
@@ -280,32 +280,22 @@ test "a ruler frame doesn't join blank pages, or one with a straight line" with 
 }
 
 // A regular estate, with lots 101 to 107 in its first row and 201 to 207 in its last.
-fn estate() -> Page {
-  page_of("map", List.filled_by(22, y => {
-    lots = List.filled_by(8, x => if y % 2 == 0 {
-      "+---------"
-    } else {
-      "| Lot {101 + y / 2 * 10 + x} "
-    })
-
-    lots.join("").first_bytes(76)
-  }))
-}
+const estate: Page = Grid { lot_height: 2 }.numbered(76, 22, row_step: 10, caption: "Lot ")
 
 test "a regular estate keeps its last row of lots" with scenarios {
   with_tool(() => {
-    write_pages(quarters(estate()))
+    write_pages(quarters(estate))
     expect_margins("0", 0, "4 pages in 1 piece: 0 disagreements")
-    expect_map(estate())
+    expect_map(estate)
     expect result_file("index.txt").ends_with("Stripped margins: none\n")
   })
 }
 
 test "a misprint in an estate's last row of lots is a disagreement" with scenarios {
   with_tool(() => {
-    var pages = quarters(estate())
+    var pages = quarters(estate)
     pages[0] = replaced(pages[0], "204", "284")
-    map = replaced(estate(), "204", "2!4")
+    map = replaced(estate, "204", "2!4")
     write_pages(pages)
     expect_margins("0", 1, "4 pages in 1 piece: 1 disagreement")
     expect_map(map)
@@ -457,7 +447,7 @@ test "an indent is stripped, though its first column falls on empty land" with s
 
 test "a page that lost a line doesn't get a line of the map stripped" with scenarios {
   with_tool(() => {
-    map = replaced(estate(), "Lot", "   ")
+    map = replaced(estate, "Lot", "   ")
     write_pages([cut(map, 0, 0, 60, 22), without_line(cut(map, 30, 0, 46, 22), 6)])
     expect join_pages().exit_code == 1
     expect result_file("index.txt").ends_with("Stripped margins: none\n")
@@ -466,29 +456,18 @@ test "a page that lost a line doesn't get a line of the map stripped" with scena
 
 test "a single column of an estate keeps the ends of its boundaries" with scenarios {
   with_tool(() => {
-    map = cut(estate(), 0, 0, 40, 22)
+    map = cut(estate, 0, 0, 40, 22)
     write_pages([cut(map, 0, 0, 40, 14), cut(map, 0, 8, 40, 14)])
     expect_margins("0", 0, "2 pages in 1 piece: 0 disagreements")
     expect_map(map)
   })
 }
 
-// Lots 101 to 135, whose numbers are on the last of their three lines.
-fn long_estate() -> Page {
-  page_of("map", List.filled_by(12, y => {
-    lots = List.filled_by(8, x => match y % 3 {
-      0 => "+".pad_end(12, '-')
-      1 => "|".pad_end(12)
-      else => "| Lot {101 + y / 3 * 9 + x}".pad_end(12)
-    })
-
-    lots.join("")
-  }))
-}
-
 test "a single row of pages keeps its last row of lots, and loses a footer" with scenarios {
   with_tool(() => {
-    var pages = cut_all(long_estate(), [24, 48, 0], [0], 48, 12)
+    // The numbers are on the last of each lot's three lines.
+    map = Grid { lot_width: 12, label_line: 2 }.numbered(96, 12, row_step: 9, caption: "Lot ")
+    var pages = cut_all(map, [24, 48, 0], [0], 48, 12)
     pages[0] = replaced(pages[0], "130", "1*0")
     has_margins = each(false, true)
     if has_margins {
@@ -497,11 +476,10 @@ test "a single row of pages keeps its last row of lots, and loses a footer" with
       })
     }
 
-    map = replaced(long_estate(), "130", "1!0")
     sizes = if has_margins { "1,0,1,0" } else { "0" }
     write_pages(pages)
     expect_margins(sizes, 1, "3 pages in 1 piece: 1 disagreement")
-    expect_map(map)
+    expect_map(replaced(map, "130", "1!0"))
   })
 }
 

@@ -5,7 +5,8 @@ import ./margin_styles {
   with_margins, with_padding,
 }
 import ./survey {
-  body_lines, cut, map_lines, overprint, page_of, parcel_map, printed_map, replaced, without_line,
+  Grid, body_lines, cut, map_lines, overprint, page_of, parcel_map, printed_map, replaced,
+  without_line,
 }
 
 fn stripped(take pages: List<Page>, decided: [Match] = []) -> List<Page> {
@@ -82,13 +83,9 @@ test "a frame is stripped where it falls on a boundary with a long gap" {
 }
 
 test "a frame is stripped where it falls on a boundary with a single junction" {
-  map = page_of("map", List.filled_by(22, y => if y % 2 == 0 {
-    "{"-".repeat(20)}+{"-".repeat(20)}"
-  } else {
-    "  Lot {100 + y}".pad_end(20) + "|  Lot {200 + y}".pad_end(21)
-  }))
-
-  pages = [cut(map, 0, 1, 41, 13), cut(map, 0, 7, 41, 13)]
+  grid = Grid { lot_width: 21, lot_height: 2 }
+  map = grid.draw(42, 22, (column, row) => "  Lot {101 + 100 * column + 2 * row}")
+  pages = [cut(map, 1, 1, 41, 13), cut(map, 1, 7, 41, 13)]
   printed = pages[..].map(page => framed(page))
   expect bodies(stripped(printed)) == bodies(pages)
 }
@@ -117,14 +114,7 @@ test "a smudge, extra paper feed, a smaller page and a stray page don't hide the
 }
 
 test "a regular grid repeats on every page, but isn't margin" {
-  rule = "+---------".repeat(3) + "+"
-  map = page_of("map", [
-    rule,
-    "| Lot 101 | Lot 102 | Lot 103 |",
-    rule,
-    "| Lot 201 | Lot 202 | Lot 203 |",
-    rule,
-  ])
+  map = Grid { lot_height: 2 }.numbered(31, 5, row_step: 100, caption: "Lot ")
   pages: List<Page> = [cut(map, 0, 0, 21, 5), cut(map, 10, 0, 21, 5)]
   expect bodies(stripped(pages)) == bodies(pages)
   expect bodies(stripped(pages.map(page => with_margins(page)))) == bodies(pages)
@@ -138,19 +128,8 @@ type Offset = Int where 0 <= it <= 11
 data Estate { lot_width: LotWidth, lot_height: LotHeight, left: Offset, top: Offset }
 
 fn Estate.map(self, caption: Str) -> Page {
-  page_of(
-    "map",
-    List.filled_by(
-      60,
-      y => List
-        .filled_by(20, x => match y % @lot_height {
-          0 => "+".pad_end(@lot_width, '-')
-          1 => "| {caption}{101 + y / @lot_height * 20 + x}".pad_end(@lot_width)
-          else => "|".pad_end(@lot_width)
-        })
-        .join(""),
-    ),
-  )
+  grid = Grid { lot_width: @lot_width, lot_height: @lot_height }
+  grid.numbered(20 * @lot_width, 60, row_step: 20, caption: caption)
 }
 
 // The pages are whole lots apart, so all their lines are alike. Each overlap has whole numbers in
@@ -187,20 +166,7 @@ test "a misprint doesn't get a line of the map stripped" (
 }
 
 test "numbers that a frame cuts short don't get an estate's lines stripped" {
-  map = page_of(
-    "map",
-    List.filled_by(
-      60,
-      y => List
-        .filled_by(36, x => match y % 3 {
-          0 => "+---------"
-          1 => "| Lot {101 + y / 3 * 100 + x}".pad_end(10)
-          else => "|".pad_end(10)
-        })
-        .join(""),
-    ),
-  )
-
+  map = Grid {}.numbered(360, 60, row_step: 100, caption: "Lot ")
   pages = List.filled_by(3, i => cut(map, 7 + 110 * i, 0, 132, 60))
   expect bodies(stripped(pages.map(page => with_margins(page)))) == bodies(pages)
 }
@@ -302,7 +268,7 @@ test "blank padding is stripped, with or without a frame around it" (seed: u16, 
 }
 
 test "empty land at the edges of the pages isn't padding" {
-  var map = page_of("map", List.filled(14, " ".repeat(50)))
+  var map = survey.land(50, 14)
   overprint(edit map, Point { x: 18, y: 6 }, "101 | 102")
   overprint(edit map, Point { x: 18, y: 7 }, "----+--")
   pages: List<Page> = [cut(map, 0, 0, 36, 10), cut(map, 14, 4, 36, 10)]
@@ -310,14 +276,8 @@ test "empty land at the edges of the pages isn't padding" {
 }
 
 test "specks in the padding neither stay on the map nor get a regular grid stripped" {
-  map = page_of("map", List.filled_by(11, y => {
-    if y % 2 == 0 {
-      "+-----".repeat(7)
-    } else {
-      List.filled_by(7, x => "|{x}{y.zero_pad(2)}  ").join("")
-    }
-  }))
-
+  grid = Grid { lot_width: 6, lot_height: 2 }
+  map = grid.draw(42, 11, (column, row) => "{column}{(2 * row + 1).zero_pad(2)}")
   pages = List.filled_by(6, i => cut(map, i % 3 * 12, i / 3 * 4, 18, 7))
   var padded = pages.map(page => indented(page, 3))
   overprint(edit padded[1], Point { x: 1, y: 3 }, "*")
@@ -332,12 +292,7 @@ test "boundaries along the edges of several pages aren't taken for a rule" {
 }
 
 test "an indented grid keeps its lines, though some fall on a neighbor's indent" {
-  map = page_of("map", List.filled_by(42, y => match y % 3 {
-    0 => "+---------".repeat(10)
-    1 => List.filled_by(10, x => "|  {100 + y / 3 * 10 + x}    ").join("")
-    else => "|         ".repeat(10)
-  }))
-
+  map = Grid {}.draw(100, 42, (column, row) => "  {100 + 10 * row + column}")
   pages = List.filled_by(4, i => cut(map, i % 2 * 40, i / 2 * 18, 60, 24))
   expect bodies(stripped(pages.map(page => indented(page, 4)))) == bodies(pages)
 }
@@ -345,7 +300,7 @@ test "an indented grid keeps its lines, though some fall on a neighbor's indent"
 // The last page lacks the others' rule. Its first line is blank where the first page reaches across
 // it, and has a road where the second does. At 40 columns, they reach across as much as each other.
 test "a neighbor with only blanks on a line doesn't outvote one that shows it" {
-  var map = page_of("map", List.filled(12, " ".repeat(80)))
+  var map = survey.land(80, 12)
   hedge = "abcdefghijklmnopqrstuvwxyz".repeat(3) + "ab"
   for y in [0, 8, 11] { overprint(edit map, Point { x: 0, y }, hedge) }
   overprint(edit map, Point { x: 44, y: 4 }, "------------")
@@ -440,7 +395,7 @@ test "no padding is left on a neighbor's map, whichever line of it has a boundar
   fence: Gap,
   tree: Gap,
 ) {
-  var map = page_of("map", List.filled(30, " ".repeat(40)))
+  var map = survey.land(40, 30)
   inner = Rect { left: 8, top: 8, right: 32, bottom: 22 }
   around = inner.with_edge(side, map.body.edge(side))
   overprint(edit map, around.line(side, 7 - tree % thickness).top_left(), "*")

@@ -37,7 +37,7 @@ type Shift = Int where 0 <= it <= 12
 
 // Cuts two pages, `shift` apart, from a map that has one straight line.
 fn joins_on_a_line(direction: Point, thickness: Int, ink: Str, shift: Point) -> Bool {
-  var map = page_of("map", List.filled(30, " ".repeat(50)))
+  var map = survey.land(50, 30)
   for y in 0..30 {
     for x in 0..50 {
       distance = (x - 25) * direction.y - (y - 15) * direction.x
@@ -65,7 +65,7 @@ test "blank space or a straight line never joins pages" (
 
 // Draws a thin line along which a pattern repeats.
 fn patterned_line(direction: Point, pattern: [Char]) -> Page {
-  var map = page_of("map", List.filled(30, " ".repeat(50)))
+  var map = survey.land(50, 30)
   steps = max(max(direction.x.abs(), direction.y.abs()), 1)
   for i in -25..25 {
     at = Point {
@@ -138,12 +138,7 @@ test "the uneven steps of a thick, slanted line don't join pages" {
 }
 
 test "a regular grid without numbers doesn't join pages" {
-  map = page_of("map", List.filled_by(30, y => if y % 3 == 0 {
-    "+----".repeat(12)
-  } else {
-    "|    ".repeat(12)
-  }))
-
+  map = survey.Grid { lot_width: 5 }.draw(60, 30, (_, _) => "")
   expect offsets([cut(map, 0, 0, 40, 20), cut(map, 12, 7, 40, 20)]).is_empty()
 }
 

@@ -119,10 +119,30 @@ pub fn lot_at(x: Int, y: Int, width: Int = 11, height: Int = 4) -> Rect {
   Rect { left: x, top: y, right: x + width, bottom: y + height }
 }
 
+// Equal lots, whose boundaries are this far apart. Each has its label `label_line` lines down.
+pub data Grid { lot_width: Int = 10, lot_height: Int = 3, label_line: Int = 1 }
+
+// Draws a map that begins at a lot's corner. `label` gets each lot's column and row.
+pub fn Grid.draw(self, width: Int, height: Int, label: fn(Int, Int) -> Text) -> Page {
+  page_of("map", List.filled_by(height, y => {
+    lots = List.filled_by(width.ceil_div(@lot_width), column => {
+      if y % @lot_height == 0 { return "+".pad_end(@lot_width, '-') }
+      text: Text = if y % @lot_height == @label_line { label(column, y / @lot_height) } else { "" }
+      "|{text}".pad_end(@lot_width)
+    })
+
+    lots.join("").first_bytes(width)
+  }))
+}
+
+// The lots are numbered from 101, and each row begins `row_step` after the one above it.
+pub fn Grid.numbered(self, width: Int, height: Int, row_step: Int, caption: Str = "") -> Page {
+  @draw(width, height, (column, row) => " {caption}{101 + row * row_step + column}")
+}
+
 // Returns a block of equal lots, with a boundary all around it.
 pub fn block(across: Int, down: Int) -> Page {
-  lots = List.filled_by(across * down, i => lot_at(i % across * 10, i / across * 3))
-  land(10 * across + 1, 3 * down + 1, lots)
+  Grid {}.numbered(10 * across + 1, 3 * down + 1, row_step: across)
 }
 
 // Cuts a page at each of these columns and lines, a row at a time. The map's edge makes some

@@ -1,0 +1,90 @@
+// How files are read into pages.
+import server/scenarios { CommandResult, run_command, write_file }
+import /src/main { expect_map, join_pages, result_file, with_tool }
+import /src/margin_styles { framed }
+import /src/survey { cut, file_text }
+import ./samples { dashes, headed, joined_whole, parcels, quarters }
+
+test "input that can't be used is refused, and nothing is written" with scenarios {
+  with_tool(() => {
+    write_file("bell", "ok\n\u{7}")
+    write_file("latin", [0xe9])
+    write_file("empty/.keep", "")
+    for (sources, message) in [
+      ("in missing", "missing: no such file or folder"),
+      ("in bell", "bell: line 2 has a control character"),
+      ("in latin", "latin: it isn't UTF-8 text"),
+      ("empty", "there are no pages to join"),
+    ] {
+      expect run_command("{sources} -o o")
+        == CommandResult { exit_code: 2, stderr: "mapjoin: {message}\n" }
+    }
+
+    expect scenarios.read_file("o/map.txt") is none
+  })
+}
+
+fn titled_quarters() -> List<Text> {
+  quarters(parcels).map(page => "LAND REGISTRY\n" + file_text(page))
+}
+
+test "a form feed before each page makes no page, and hides no margin" with scenarios {
+  with_tool(() => {
+    for i, page in quarters(parcels) {
+      write_file("pages/{i}", "\u{c}" + file_text(headed(framed(page, dashes))))
+    }
+
+    expect join_pages() == joined_whole
+    expect_map(parcels)
+  })
+}
+
+test "a spool's pages are numbered without gaps, and a file without ink is one page"
+    with scenarios {
+  with_tool(() => {
+    [a, b, c, d] = titled_quarters() else panic("there are four")
+    write_file("pages/spool", "\u{c}{a}\u{c}\u{c}{b}\u{c}  \n\u{c}{c}\u{c}{d}\u{c}\u{c}")
+    write_file("pages/void", "\u{c}\n\u{c}\u{c}")
+    expect join_pages() == CommandResult {
+      exit_code: 1,
+      stdout: "5 pages in 2 pieces: 0 disagreements, 0 holes, 0 unused matches\n",
+    }
+
+    expect_map(parcels)
+    expect result_file("index.txt").lines()[2..7].map(line => "{line.cut(' ').0}")
+      == ["pages/spool#2", "pages/spool#4", "pages/spool#3", "pages/spool#1", "pages/void"]
+  })
+}
+
+test "empty lines at the end of a file cover no ground" with scenarios {
+  with_tool(() => {
+    endings = ["\n\n", "\n", "", ""]
+    for i, text in titled_quarters() { write_file("pages/{i}", text + endings[i]) }
+    expect join_pages() == joined_whole
+    expect_map(parcels)
+  })
+}
+
+test "the empty line after a form feed covers no ground, but is counted" with scenarios {
+  with_tool(() => {
+    [_, upper, lower, _] = quarters(parcels) else panic("there are four")
+    write_file("spool", "{file_text(upper)}\u{c}\n{file_text(lower)}")
+    expect run_command("spool --out joined") == CommandResult {
+      stdout: "2 pages in 1 piece: 0 disagreements, 0 holes, 0 unused matches\n",
+    }
+
+    expect_map(cut(parcels, 0, 0, 46, 22))
+    expect result_file("index.txt")
+      .contains("spool#2  map.txt     9       1      14     46          2")
+  })
+}
+
+test "a line of blanks at the end of a file is empty land" with scenarios {
+  with_tool(() => {
+    [_, upper, lower, _] = quarters(parcels) else panic("there are four")
+    write_file("pages/upper", file_text(upper) + each(" ".repeat(46), " ", "\t") + "\n")
+    write_file("pages/lower", file_text(lower))
+    expect join_pages().exit_code == 1
+    expect result_file("map.txt").lines()[14] == " ! !!!  !   !!!   !  !!!  ! !!!  !       !    "
+  })
+}

@@ -4,6 +4,7 @@ import server/scenarios {
   CommandResult, check_all_or_nothing, check_concurrent, run_command, write_file,
 }
 import /src/main { east, join_pages, result_file, west, whole, with_tool, write_pages }
+import /src/survey { page_of }
 import ./samples { joined_whole, thinly_overlapping, three_pieces }
 
 // Returns the name and the bytes of every file below a folder.
@@ -61,6 +62,46 @@ test "--replace goes from three pieces to one map and back, in one folder" with 
     expect contents_of("joined") == first
     expect run_command("pages --out missing/joined --replace")
       == not_saved("missing/joined: no such file or folder")
+  })
+}
+
+test "a refused --replace leaves the results for the next one to replace" with scenarios {
+  with_tool(() => {
+    halves = [
+      page_of("west", [
+        "+---------+----------------",
+        "|  101    |         102    ",
+        "|         |                ",
+        "+---------+----------------",
+      ]),
+      page_of("east", [
+        "----------------+---------+",
+        "    102         |   103   |",
+        "                |         |",
+        "----------------+---------+",
+      ]),
+    ]
+
+    write_pages(halves)
+    expect join_pages("--margins 0") == CommandResult {
+      exit_code: 1,
+      stdout: "2 pages in 2 pieces: 0 disagreements, 0 holes, 0 unused matches\n",
+    }
+
+    expect result_file("suggestions.txt")
+      == "# evidence 4: map.txt and separate-1.txt\njoin pages/a 2 21 pages/b 2 5\n"
+
+    before = contents_of("joined")
+    expect join_pages("--margins 0 --replace --decisions joined/suggestions.txt")
+      == not_saved("joined/suggestions.txt is an input, so copy it out of the folder first")
+    expect contents_of("joined") == before
+
+    expect join_pages("--margins 0 --replace --min-evidence 4") == CommandResult {
+      stdout: "2 pages in 1 piece: 0 disagreements, 0 holes, 0 unused matches\n",
+    }
+
+    expect result_file("map.txt").lines().map(line => line.size) == List.filled(4, 43)
+    expect contents_of("joined").keys().sorted() == ["index.txt", "map.txt", "problems.txt"]
   })
 }
 

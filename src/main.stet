@@ -12,7 +12,7 @@ import ./atlas
 import ./decisions { Decisions }
 import ./earlier_run { EarlierRun }
 import ./landmarks
-import ./margin_search
+import ./detection/margin_search
 import ./margins { Margins }
 import ./matching
 import ./printout { Page }

@@ -1,7 +1,7 @@
 import random
 import ./decisions { Decisions }
 import ./geometry { Point }
-import ./margin_search
+import ./detection/margin_search
 import ./matching { Match }
 import ./printout { Page }
 import ./survey { body_lines, overprint, page_of, printed_map }

@@ -1,9 +1,9 @@
 // The user's decisions, and the suggestions that can be added to them.
 import server/scenarios { CommandResult, run_command, write_file }
-import /src/main { expect_map, join_pages, result_file, with_tool, write_pages }
-import /src/margin_styles { framed, with_lines }
-import /src/printout { Page }
-import /src/survey { body_lines, file_text, map_lines, page_of }
+import ../main { expect_map, join_pages, result_file, with_tool, write_pages }
+import ../margin_styles { framed, with_lines }
+import ../printout { Page }
+import ../survey { body_lines, file_text, map_lines, page_of }
 import ./samples {
   headed, joined_whole, parcels, quarters, ruled, thinly_overlapping, three_pieces,
 }

@@ -1,9 +1,9 @@
 // Which pages are joined, and what the results say of them.
 import server/scenarios { CommandResult, run_command, write_file }
-import /src/main { east, expect_map, join_pages, result_file, whole, with_tool, write_pages }
-import /src/margin_styles { framed, with_lines }
-import /src/printout { Page }
-import /src/survey { block, cut, cut_all, file_text, page_of, without_line }
+import ../main { east, expect_map, join_pages, result_file, whole, with_tool, write_pages }
+import ../margin_styles { framed, with_lines }
+import ../printout { Page }
+import ../survey { block, cut, cut_all, file_text, page_of, without_line }
 
 test "two pages become a map and an index" with scenarios {
   with_tool(() => {

@@ -1,10 +1,10 @@
 // What's stripped as margin, and what's kept as map.
 import server/scenarios { CommandResult, run_command, write_file }
-import /src/geometry { Point }
-import /src/main { east, expect_map, join_pages, result_file, west, whole, with_tool, write_pages }
-import /src/margin_styles { framed, indented, with_lines }
-import /src/printout { Page }
-import /src/survey {
+import ../geometry { Point }
+import ../main { east, expect_map, join_pages, result_file, west, whole, with_tool, write_pages }
+import ../margin_styles { framed, indented, with_lines }
+import ../printout { Page }
+import ../survey {
   Grid, block, cut, cut_all, file_text, map_lines, page_of, replaced, without_line,
 }
 import ./samples { dashes, headed, joined_whole, parcels, quarters, ruled }

@@ -1,9 +1,9 @@
 // How files are read into pages.
 import server/scenarios { CommandResult, run_command, write_file }
-import /src/main { expect_map, join_pages, result_file, with_tool }
-import /src/margin_styles { framed }
-import /src/printout { Page }
-import /src/survey { cut, file_text, page_of }
+import ../main { expect_map, join_pages, result_file, with_tool }
+import ../margin_styles { framed }
+import ../printout { Page }
+import ../survey { cut, file_text, page_of }
 import ./samples { dashes, headed, joined_whole, parcels, quarters }
 
 fn titled_quarters(map: Page) -> List<Text> {

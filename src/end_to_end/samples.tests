@@ -1,8 +1,8 @@
 // Maps, pages and answers that several of the end-to-end tests use.
 import server/scenarios { CommandResult }
-import /src/margin_styles { Frame, ruler, with_lines }
-import /src/printout { Page }
-import /src/survey { cut, page_of }
+import ../margin_styles { Frame, ruler, with_lines }
+import ../printout { Page }
+import ../survey { cut, page_of }
 
 pub const parcels: Page = page_of("parcels", [
   "248    +------+-----+ 241 |   196   | 188  | 186  | 184 | 183 +-------+ 166 ",

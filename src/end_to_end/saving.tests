@@ -3,8 +3,8 @@ import sim
 import server/scenarios {
   CommandResult, check_all_or_nothing, check_concurrent, run_command, write_file,
 }
-import /src/main { east, join_pages, result_file, west, whole, with_tool, write_pages }
-import /src/survey { page_of }
+import ../main { east, join_pages, result_file, west, whole, with_tool, write_pages }
+import ../survey { page_of }
 import ./samples { joined_whole, thinly_overlapping, three_pieces }
 
 // Returns the name and the bytes of every file below a folder.

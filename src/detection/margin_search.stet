@@ -9,12 +9,12 @@ import unicode
 import ./alongside { Alongside }
 import ./crossing { Band, Crossing, Testimony, Verdict, have_evidence, is_more_than_a_misprint }
 import ./extra_lines
-import ./geometry { Point, Rect, Side }
-import ./landmarks
-import ./margins { blank_depth, is_blank }
-import ./matching { Agreement, Match }
-import ./placement { Placement }
-import ./printout { Page, are_cut_from, blank }
+import ../geometry { Point, Rect, Side }
+import ../landmarks
+import ../margins { blank_depth, is_blank }
+import ../matching { Agreement, Match }
+import ../placement { Placement }
+import ../printout { Page, are_cut_from, blank }
 import ./reprints { Grounds }
 
 const min_word = 3

@@ -1,9 +1,9 @@
 // Tells map from margin by the pages that lie alongside a line. They show a parcel number at the
 // same spot of the map. A number in a margin is at the same spot of each page, which is elsewhere.
-import ./geometry { Point, Rect, Side, origin }
-import ./landmarks
-import ./matching { Match }
-import ./printout { Page, text_of }
+import ../geometry { Point, Rect, Side, origin }
+import ../landmarks
+import ../matching { Match }
+import ../printout { Page, text_of }
 import ./reprints
 
 // `inks` are the bounds of each page's ink, and `by_page` has its candidate matches. Even a page

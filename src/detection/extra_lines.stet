@@ -2,9 +2,9 @@
 // page's frame would put its lines out of step, and so would the tens of line numbers that a
 // shorter page lacks. So such lines are set aside first. They stay off if the margin inside them is
 // stripped, and are put back if it isn't.
-import ./geometry { Rect, Side }
-import ./margins { blank_depth }
-import ./printout { Page, are_cut_from, blank }
+import ../geometry { Rect, Side }
+import ../margins { blank_depth }
+import ../printout { Page, are_cut_from, blank }
 
 // A box with fewer lines inside it may well be a lot.
 const min_frame_height = 5

@@ -1,10 +1,10 @@
 // Tells which pages are prints of the same ground. Such pages repeat their map as well as their
 // margins, so a line has to be on other ground too before it counts as repeated.
 import graph
-import ./geometry { Rect }
-import ./landmarks { Landmark }
-import ./matching { Match }
-import ./printout { Page }
+import ../geometry { Rect }
+import ../landmarks { Landmark }
+import ../matching { Match }
+import ../printout { Page }
 
 // Prints of the same ground have the same number in `by_page`. `related` are the grounds that share
 // landmarks with another, as a stray page's doesn't.

@@ -1,10 +1,10 @@
-import ./atlas
-import ./drawing
-import ./margin_styles {
+import ../atlas
+import ../drawing
+import ../margin_styles {
   Border, Frame, Gap, Glyph, Ink, Stripe, Style, framed, glyphs, indented, ruler_frame, with_lines,
   with_margins, with_padding,
 }
-import ./survey {
+import ../survey {
   Grid, body_lines, cut, map_lines, overprint, page_of, parcel_map, printed_map, replaced,
   without_line,
 }

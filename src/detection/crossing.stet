@@ -1,9 +1,9 @@
 // Tells map from margin by the pages that reach across a line, whatever it's printed in. They show
 // a line of the map again, and they show something else where a page has its margin.
-import ./geometry { Point, Rect, Side, origin }
-import ./landmarks { Landmark }
-import ./matching { Match }
-import ./printout { Page }
+import ../geometry { Point, Rect, Side, origin }
+import ../landmarks { Landmark }
+import ../matching { Match }
+import ../printout { Page }
 import ./reprints { middle_of }
 
 // A few specks are expected where a page has many. This many times as dense isn't chance.

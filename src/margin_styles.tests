@@ -58,16 +58,13 @@ pub fn with_margins(take page: Page, style: Style = Style {}) -> Page {
 pub const glyphs: List<Text> = ["I", "o", "X", "ж", "0", "1", "7", "-", "+", "|", "#", ".", " "]
 
 pub type Glyph = Int where 0 <= it < 13
-
 pub type Ink = Glyph where it < 12
-
 pub type Gap = Int where 0 <= it <= 9
 
 // A line of margin, along which some characters and then some blanks repeat.
 pub data Stripe { first: Glyph, rest: Glyphs, gap: Gap }
 
 pub type Glyphs = List<Glyph> where it.size <= 4
-
 pub type Stripes = List<Stripe> where it.size <= 3
 
 // A margin of any pattern. With `has_tall_sides`, the sides run past the top and the bottom, as

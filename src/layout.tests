@@ -1,5 +1,5 @@
 import random
-import ./survey { cut, page_of, parcel_map }
+import ./survey { corner_of, cut, page_of, parcel_map }
 
 // Blank pages never clash, so the matches alone decide where they go.
 fn empty_pages(count: Int) -> List<Page> {
@@ -263,12 +263,6 @@ test "every decision is kept, whatever the matches, and their order changes noth
 
 type Lots = Int where 4 <= it <= 10
 type Blocks = List<Lots> where 2 <= it.size <= 3
-
-// A page is named after where it was cut from.
-fn corner_of(page: Page) -> Point {
-  [x, y] = page.name.split(',').filter_map(number => number.to_int()) else panic("it was cut")
-  Point { x, y }
-}
 
 test "blocks whose numbers start again lie as they were cut, if their strongest matches are true" (
   blocks: Blocks,

@@ -84,6 +84,12 @@ pub fn cut(map: Page, x: Int, y: Int, width: Int, height: Int) -> Page {
   page_of("{x},{y}", body_lines(Page { ..map, body }))
 }
 
+// Returns where a page was cut from.
+pub fn corner_of(page: Page) -> Point {
+  [x, y] = page.name.split(',').filter_map(number => number.to_int()) else panic("it was cut")
+  Point { x, y }
+}
+
 pub fn overprint(edit page: Page, at: Point, text: Str) {
   for i, char in text.char_list() { page.rows[at.y][at.x + i] = char }
 }

@@ -4,18 +4,53 @@ import ../margin_styles {
   Border, Ink, Stripe, Style, framed, glyphs, ruler_frame, with_lines, with_margins,
 }
 import ../printout { Page }
-import ../survey { Grid, body_lines, cut, map_lines, overprint, parcel_map, printed_map }
+import ../survey {
+  Grid, body_lines, corner_of, cut, map_lines, overprint, parcel_map, printed_map, replaced,
+}
 import ./jobs { Estate, Offset, Several, bodies, pages_drawn_with, stripped }
 
-test "whatever a margin is printed in, it's stripped if the neighbors show map there" (
+// Returns the line that's `distance` lines outside a side of the area.
+fn line_outside(area: Rect, side: Side, distance: Int) -> Rect {
+  edge = area.edge(side) + if side is :top | :left { -distance } else { distance }
+  area.with_edge(side, edge).line(side, 0)
+}
+
+// Says whether some page has a line of margin there that has ink, and is just what the map has from
+// end to end. Each page has its own map in `inner`.
+fn lies_on_a_boundary(map: Page, printed: [Page], inner: Rect, side: Side, distance: Int) -> Bool {
+  line = line_outside(inner, side, distance)
+  printed.any(page => {
+    chars = page.chars_in(line)
+    there = line.moved(corner_of(page).minus(inner.top_left()))
+    chars == map.chars_in(there) and chars.any(char => char != ' ')
+  })
+}
+
+// README.md gives the exception as a limit. The lines between that one and the map stay with it.
+test "whatever a margin is printed in, it's stripped unless it lies exactly on a boundary" (
   seed: u16,
   across: Several,
   down: Several,
   boundary: Ink,
   border: Border,
 ) {
+  map = replaced(printed_map(seed, across, down).0, "|", glyphs[boundary])
   pages = pages_drawn_with(glyphs[boundary], seed, across, down)
-  expect bodies(stripped(pages.map(page => border.around(page)))) == bodies(pages)
+  printed = pages.map(page => border.around(page))
+  inner = pages[0].body.moved(Point { x: border.left.size, y: border.top.size })
+  for page in stripped(printed) {
+    expect page.body.intersection(inner) == inner
+    for side in Side.all {
+      kept = (page.body.edge(side) - inner.edge(side)).abs()
+      expect kept == 0 or lies_on_a_boundary(map, printed, inner, side, kept)
+    }
+  }
+}
+
+// The boundary runs down all the right side of the first page, and most of that of the page below.
+test "a frame that lies exactly on a boundary stays" {
+  printed = pages_drawn_with("+", 8, 2, 2).map(page => map_lines(page, (_, line) => "{line}+"))
+  expect bodies(stripped(printed)) == bodies(printed)
 }
 
 test "a sparse margin is stripped, though a few of its marks fall on the map's own" {

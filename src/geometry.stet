@@ -126,6 +126,13 @@ pub fn Rect.without(self, side: Side, count: Int) -> Rect {
   }
 }
 
+// Removes a quarter from each side. No margin reaches that far in.
+pub fn Rect.middle(self) -> Rect {
+  across = @width() / 4
+  down = @height() / 4
+  @without(:top, down).without(:bottom, down).without(:left, across).without(:right, across)
+}
+
 // Returns the line that's `depth` lines in from a side. It's empty if there's no such line.
 pub fn Rect.line(self, side: Side, depth: Int) -> Rect {
   claim every x: Int {

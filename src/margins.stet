@@ -1,6 +1,6 @@
 // Strips margins of a known size, and lists what was printed in them.
 import ./geometry { Point, Rect, Side }
-import ./printout { Page, blank, text_of }
+import ./printout { Page, text_of }
 
 pub data Margins { top: Size, right: Size, bottom: Size, left: Size }
 
@@ -13,42 +13,6 @@ pub fn Margins.parse(text: Str) -> Margins? {
     [top, right, bottom, left] => Margins { top, right, bottom, left }
     else => none
   }
-}
-
-pub fn is_blank(page: Page, area: Rect) -> Bool {
-  claim every y in area.top..area.bottom {
-    every x in area.left..area.right {
-      if result { page.printed(x, y) == ' ' }
-    }
-  }
-
-  for y in area.top..area.bottom {
-    for x in area.left..area.right {
-      if page.at(Point { x, y }) != blank { return false }
-    }
-  }
-
-  true
-}
-
-pub spec fn is_blank_to(page: Page, side: Side, depth: Int) -> Bool {
-  every y in page.body.top..page.body.bottom {
-    every x in page.body.left..page.body.right {
-      if page.body.depth_of(side, x, y) < depth { page.printed(x, y) == ' ' }
-    }
-  }
-}
-
-// Depths are counted from the first ink, because the paper may have been fed in further.
-pub fn blank_depth(page: Page, side: Side) -> Size {
-  claim is_blank_to(page, side, result)
-
-  var depth = 0
-  while not page.body.line(side, depth).is_empty() and is_blank(page, page.body.line(side, depth)) {
-    depth += 1
-  }
-
-  depth
 }
 
 // The page has lost the first `count` lines of a side, and no ink but theirs.

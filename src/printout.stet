@@ -21,9 +21,6 @@ pub fn Page.at(self, point: Point) -> Char {
   }
 }
 
-// Ink in a margin counts too.
-pub fn Page.has_ink(self) -> Bool { @rows.any(row => row.any(char => char != blank)) }
-
 pub spec fn Page.printed(self, x: Int, y: Int) -> Char {
   if 0 <= y < @rows.size and 0 <= x < @rows[y].size { @rows[y][x] } else { ' ' }
 }

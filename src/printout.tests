@@ -67,7 +67,8 @@ test "a file's pages are its parts with ink, or else one empty page" (parts: Lis
   pages = parse_file("p", texts.join("\u{c}"))
   printed = texts.filter(text => text.chars.any(char => char.is_digit()))
   if printed.is_empty() {
-    expect pages.map(page => (page.name, page.has_ink())) == [("p", false)]
+    expect pages.map(page => page.name) == ["p"]
+    expect pages[0].rows.all(row => row.all(char => char == blank))
   } else if printed.size == 1 {
     expect pages == [Page.parse("p", printed[0])]
   } else {

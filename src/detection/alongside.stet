@@ -4,7 +4,6 @@ import ../geometry { Point, Rect, Side, origin }
 import ../landmarks
 import ../matching { Match }
 import ../printout { Page, text_of }
-import ./reprints
 
 // `inks` are the bounds of each page's ink, and `by_page` has its candidate matches. Even a page
 // that has lost a line is heard here, since it can only keep a line from being stripped.
@@ -82,7 +81,7 @@ fn maps_differ(pages: [Page], pair: Match) -> Bool {
   first = pages[pair.first]
   second = pages[pair.second]
   overlap = matching.overlap(first, second, pair.offset)
-  middle = reprints.middle_of(overlap)
+  middle = overlap.middle()
   found = landmarks.numbers_in(first, middle)
   numbers = matching.compare_numbers(first, second, pair.offset, overlap, found)
   (numbers.is_mostly_different() and numbers.different > 1)

@@ -4,7 +4,6 @@ import ../geometry { Point, Rect, Side, origin }
 import ../landmarks { Landmark }
 import ../matching { Match }
 import ../printout { Page }
-import ./reprints { middle_of }
 
 // A few specks are expected where a page has many. This many times as dense isn't chance.
 const above_noise = 4
@@ -152,7 +151,7 @@ fn seam_of(pages: [Page], inks: [Rect], pair: Match) -> Rect? {
   overlap = ink.intersection(inks[pair.second].moved(pair.offset))
   if overlap.is_empty() { return none }
 
-  middle = middle_of(overlap)
+  middle = overlap.middle()
   (strip, side, count) = if overlap.height() * ink.width() < overlap.width() * ink.height() {
     (Rect { ..overlap, left: middle.left, right: middle.right }, Side.top, overlap.height())
   } else {
@@ -174,7 +173,7 @@ pub fn extend_to_seams(edit known: [Rect], pages: [Page], inks: [Rect], joins: [
   for join in joins {
     seam = seam_of(pages, inks, join) else continue
     for (page, line) in [(join.first, seam), (join.second, seam.moved(origin.minus(join.offset)))] {
-      area = middle_of(inks[page]).hull(line)
+      area = inks[page].middle().hull(line)
       known[page] = if known[page].is_empty() { area } else { known[page].hull(area) }
     }
   }

@@ -3,8 +3,9 @@
 // shorter page lacks. So such lines are set aside first. They stay off if the margin inside them is
 // stripped, and are put back if it isn't.
 import ../geometry { Rect, Side }
-import ../margins { blank_depth }
+import ../margins
 import ../printout { Page, are_cut_from, blank }
+import ./blanks { blank_depth, with_ink }
 
 // A box with fewer lines inside it may well be a lot.
 const min_frame_height = 5
@@ -90,7 +91,7 @@ fn frames_on(pages: [Page], side: Side) -> List<(Int, Edge)> {
     tall.append(found.filter(edge => 2 * edge.height > pages[index].body.height()))
   }
 
-  inked = pages.count(page => page.has_ink())
+  inked = with_ink(pages, :paper).size
   tall.retain(edge => 2 * (counts.get(edge.corners) else 0) > inked)
   usual =
     tall.min_by(edge => (edge.depth, edge.corners.column, edge.corners.left, edge.corners.right))

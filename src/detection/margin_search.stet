@@ -11,7 +11,8 @@ import ./crossing { Band, Crossing, Testimony, Verdict, have_evidence, is_more_t
 import ./extra_lines
 import ../geometry { Point, Rect, Side }
 import ../landmarks
-import ../margins { blank_depth, is_blank }
+import ../margins
+import ./blanks { blank_depth, has_ink, ink_bounds, is_blank, with_ink }
 import ../matching { Agreement, Match }
 import ../placement { Placement }
 import ../printout { Page, are_cut_from, blank }
@@ -36,11 +37,6 @@ data Repeat { chars: List<Char>, look: Look }
 fn Repeat.has_ink(self) -> Bool { @look != :varying and @chars.any(char => char != blank) }
 
 fn is_most(count: Int, total: Int) -> Bool { count >= 2 and 2 * count > total }
-
-// Only these pages have a say in what most pages have.
-fn with_ink(pages: [Page]) -> List<Int> {
-  List.filled_by(pages.size, page => page).filter(page => pages[page].has_ink())
-}
 
 fn line_at(page: Page, side: Side, depth: Int) -> Rect {
   page.body.line(side, blank_depth(page, side) + depth)
@@ -143,8 +139,6 @@ fn open_land_in(line: [Char]) -> (Int, Int)? {
   )
 }
 
-fn has_map(page: Page) -> Bool { not is_blank(page, reprints.middle_of(page.body)) }
-
 // Pages of empty land may be in another style, so their line has to be on the `mapped` ones too. A
 // boundary there doesn't pass for their frame, though it's much like one.
 fn repeat_at(
@@ -180,7 +174,7 @@ fn repeat_at(
 
 // Returns how many lines the usual page has, from its first ink on a side.
 fn usual_size(pages: [Page], side: Side) -> Int {
-  sizes = with_ink(pages).map(index => {
+  sizes = with_ink(pages, :paper).map(index => {
     pages[index].body.count_lines(side) - blank_depth(pages[index], side)
   })
 
@@ -191,8 +185,8 @@ fn usual_size(pages: [Page], side: Side) -> Int {
 // `max_gap` lines that vary.
 fn repeats_on(pages: [Page], grounds: Grounds, side: Side, max_gap: Int) -> List<Repeat> {
   size = usual_size(pages, side)
-  inked = with_ink(pages)
-  mapped = Set.of(inked.filter(page => has_map(pages[page])))
+  inked = with_ink(pages, :paper)
+  mapped = Set.of(with_ink(pages, :middle))
   var repeats = List<Repeat>(), end = 0, allowed_gap = max_gap
   while repeats.size - end <= allowed_gap {
     repeat = repeat_at(pages, inked, mapped, grounds, side, repeats.size)
@@ -288,12 +282,6 @@ fn strip_margin(edit pages: [Page], side: Side, margin: [Repeat], limits: Map<In
   for index, edit page in pages {
     strip_page(edit page, side, margin, min(margin.size, limits.get(index) else margin.size))
   }
-}
-
-fn ink_bounds(page: Page) -> Rect {
-  var bounds = page.body
-  for side in Side.all { bounds = bounds.without(side, blank_depth(page, side)) }
-  bounds
 }
 
 fn are_corner_on_corner(inks: [Rect], pair: Match) -> Bool {
@@ -879,14 +867,13 @@ spec fn has_map_at_edge(pages: [Page], neighbors: [Match], side: Side, page: Int
 fn has_padding(pages: [Page], neighbors: [Match], side: Side, is_printed: Bool) -> Bool {
   claim if agree_at_edge(pages, neighbors, side) { not result }
 
-  inked = with_ink(pages)
-  shown = inked.filter(page => not ink_bounds(pages[page]).is_empty())
-  blanks = shown.map(page => {
+  shown = with_ink(pages, :body)
+  are_blank = shown.map(page => {
     line = pages[page].body.line(side, 0)
     not line.is_empty() and is_blank(pages[page], line)
   })
 
-  if not is_most(blanks.count(each => each), blanks.size) { return false }
+  if not is_most(are_blank.count(each => each), are_blank.size) { return false }
 
   var agreement = Agreement {}, is_crossed = false
   for pair in neighbors {
@@ -897,7 +884,7 @@ fn has_padding(pages: [Page], neighbors: [Match], side: Side, is_printed: Bool) 
   }
 
   if not is_crossed {
-    return is_printed and not blanks.has(false) and shown.size == inked.size
+    return is_printed and not are_blank.has(false) and shown == with_ink(pages, :paper)
   }
 
   is_more_than_a_misprint(agreement.different) and agreement.is_mostly_different()
@@ -949,7 +936,7 @@ fn strip_specks(edit pages: [Page], neighbors: [Match], side: Side) {
 
 // Returns how many of a side's lines are blank on every page.
 fn shared_blank_depth(pages: [Page], side: Side) -> Size {
-  with_ink(pages).map(page => blank_depth(pages[page], side)).min() else 0
+  with_ink(pages, :paper).map(page => blank_depth(pages[page], side)).min() else 0
 }
 
 spec fn agree_at(pages: [Page], neighbors: [Match], side: Side, depth: Int) -> Bool {
@@ -1028,7 +1015,7 @@ fn first_guess(take pages: List<Page>, grounds: Grounds, neighbors: [Match]) -> 
   // lose less than the others, and be out of step on the next side.
   matched = Set.of(neighbors.map(pair => pair.first))
   for index, edit page in pages {
-    if matched.has(index) or has_map(page) { continue }
+    if matched.has(index) or has_ink(page, :middle) { continue }
     page = Page { name: page.name, rows: [], body: Rect { left: 0, top: 0, right: 0, bottom: 0 } }
   }
 
@@ -1057,7 +1044,7 @@ fn unrepeated_parts(take pages: List<Page>, inks: [Rect], grounds: Grounds) -> L
   // In open land, the ink is only a small part of what's left.
   List.filled_by(pages.size, i => {
     ink = ink_bounds(pages[i])
-    middle = reprints.middle_of(inks[i]).intersection(pages[i].body)
+    middle = inks[i].middle().intersection(pages[i].body)
     if middle.is_empty() { ink } else if ink.is_empty() { middle } else { ink.hull(middle) }
   })
 }
@@ -1182,7 +1169,9 @@ pub fn strip_repeated(
   inks = pages.map(page => ink_bounds(page))
 
   // A blank page has no say, and two pages that lie corner on corner agree on their margins too.
-  joins = decided.filter(join => pages[join.first].has_ink() and pages[join.second].has_ink())
+  joins = decided.filter(
+    join => has_ink(pages[join.first], :paper) and has_ink(pages[join.second], :paper)
+  )
   shifted_joins = joins.filter(join => not are_corner_on_corner(inks, join))
 
   grounds = Grounds(pages, inks, landmarks_by_page, candidates + joins)

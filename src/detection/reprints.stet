@@ -10,13 +10,6 @@ import ../printout { Page }
 // landmarks with another, as a stray page's doesn't.
 pub type Grounds { by_page: List<Size>, related: Set<Size> }
 
-// No margin reaches this far in.
-pub fn middle_of(area: Rect) -> Rect {
-  across = area.width() / 4
-  down = area.height() / 4
-  area.without(:top, down).without(:bottom, down).without(:left, across).without(:right, across)
-}
-
 // Any two pages of one style match corner on corner, by their margins. Two prints of one page also
 // agree in the middle. One number there is enough, since a print may be damaged or out of date.
 fn are_prints_of_one_page(
@@ -30,7 +23,7 @@ fn are_prints_of_one_page(
   if not inks[first].shares_a_corner(other) { return false }
 
   both = inks[first].hull(other)
-  middle = middle_of(both)
+  middle = both.middle()
   share_a_number = landmarks_by_page[first].any(each => {
     each.is_number() and middle.has(each.at) and each.is_on(landmarks_by_page[second], offset)
   })

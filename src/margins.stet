@@ -28,6 +28,15 @@ pub spec fn has_lost(page: Page, was: Page, side: Side, count: Int) -> Bool {
   }
 }
 
+// Narrows the body to its longest line, since a stripped header may have been wider than the map.
+pub fn fit_width(edit page: Page) {
+  claim page.is_cut_from(old page) and page.keeps(old page.body)
+  claim page.body == Rect { ..old page.body, right: page.body.right }
+
+  widest = page.rows[page.body.top..page.body.bottom].map(row => row.size).max() else 0
+  page.body = page.body.without(:right, max(page.body.right - widest, 0))
+}
+
 // All stripping goes through here. It never moves a character, or adds to the body.
 pub fn strip_side(edit page: Page, side: Side, count: Size) {
   claim page.rows == old page.rows
@@ -38,10 +47,7 @@ pub fn strip_side(edit page: Page, side: Side, count: Size) {
   claim has_lost(page, old page, side, count)
 
   page.body = page.body.without(side, count)
-
-  // A header may have been wider than the map.
-  widest = page.rows[page.body.top..page.body.bottom].map(row => row.size).max() else 0
-  page.body = page.body.without(:right, max(page.body.right - widest, 0))
+  fit_width(edit page)
 }
 
 pub fn strip(edit page: Page, sizes: Margins) {

@@ -8,6 +8,9 @@ import ../printout { Page }
 // A few specks are expected where a page has many. This many times as dense isn't chance.
 const above_noise = 4
 
+// Several faults aren't specks on any page if there's more than one in this many cells.
+const cells_per_speck = 20
+
 const max_misprint = 4  // One misprint may change this many characters in a row.
 
 pub type Verdict =
@@ -254,7 +257,7 @@ fn count_faults(pages: [Page], band: Band, pair: Match, area: Rect) -> Int {
 // its share.
 fn stands_out(pages: [Page], pair: Match, middle: Rect, area: Rect, faults: Int) -> Bool {
   noise = matching.compare(pages[pair.first], pages[pair.second], pair.offset, middle).different
-  (faults > 1 and 20 * faults > area.cell_count())
+  (faults > 1 and cells_per_speck * faults > area.cell_count())
     or faults * middle.cell_count() >= above_noise * noise * area.cell_count()
 }
 

@@ -10,6 +10,9 @@ import ./blanks { blank_depth, with_ink }
 // A box with fewer lines inside it may well be a lot.
 const min_frame_height = 5
 
+// A frame's sides may be smudged on one row in this many.
+const rows_per_gap = 5
+
 // These tell one style of frame from another, however wide the page is.
 data Corners { column: Int, left: Char, right: Char }
 
@@ -55,7 +58,7 @@ fn Stroke.box_height(self, outside: [Char], inside: [[Char]]) -> Int? {
 
   // If the corners look like the sides, the other stroke is the last of those rows.
   is_closed = inside[height - 1..].first_items(2).any(row => Stroke.of(row)?.right == @right)
-  if is_closed and 5 * gaps <= height { height } else { none }
+  if is_closed and rows_per_gap * gaps <= height { height } else { none }
 }
 
 fn row_at(page: Page, side: Side, depth: Int) -> [Char] {
@@ -212,8 +215,6 @@ pub fn SetAside.put_back(self, edit pages: [Page]) {
     whole = @wholes[index]
     if whole == @rests[index] { continue }
     page.body = restored(page.body, whole, @rests[index]).intersection(whole)
-
-    // A title that stays off may have been wider than the map.
-    margins.strip_side(edit page, :top, 0)
+    margins.fit_width(edit page)
   }
 }

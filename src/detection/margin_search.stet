@@ -720,11 +720,13 @@ fn limit_pages(edit by_page: Map<Int, Size>, pages: [Int], depth: Size) {
   for page in pages { by_page[page] = min(depth, by_page.get(page) else depth) }
 }
 
-// A frame that falls on a boundary differs from it only at the junctions, so it has to agree
-// closely.
+// A frame that falls on a boundary differs from it only at the junctions. So a straight line has to
+// agree in this many characters for each one that differs.
+const agreements_per_junction = 20
+
 fn contradicts(agreement: Agreement, look: Look) -> Bool {
   if look is :rule | :frame {
-    20 * agreement.different > agreement.same
+    agreements_per_junction * agreement.different > agreement.same
   } else {
     not agreement.is_close()
   }
@@ -1149,12 +1151,13 @@ pub fn strip_repeated(
     margins.strip_empty_lines,
     extra_lines.set_aside_rows,
     extra_lines.set_aside_digits,
-    extra_lines.SetAside.put_back,
     strip_printed,
     strip_padding,
     first_guess,
     unrepeated_parts,
   ]
+
+  claim never uses margins.fit_width except [margins.strip_side, extra_lines.SetAside.put_back]
 
   for edit page in pages { margins.strip_empty_lines(edit page) }
 

@@ -171,17 +171,17 @@ spec fn has_landmarks(landmarks_by_page: [List<Landmark>], page: Int) -> Bool {
   0 <= page < landmarks_by_page.size and landmarks_by_page[page].size > 0
 }
 
-// Returns each offset at which two pages share enough landmarks, whatever lies between those. If
-// they're all on one line, they don't count at an offset where that line `may_be_header`.
-pub fn candidates(
-  landmarks_by_page: [List<Landmark>],
-  min_evidence: Int,
-  may_be_header: fn(Match) -> Bool,
-) -> List<Match> {
-  claim every found in result { found.evidence >= min_evidence }
-  claim every found in result {
-    has_landmarks(landmarks_by_page, found.first) and has_landmarks(landmarks_by_page, found.second)
-  }
+spec fn both_have_landmarks(landmarks_by_page: [List<Landmark>], pair: Match) -> Bool {
+  has_landmarks(landmarks_by_page, pair.first) and has_landmarks(landmarks_by_page, pair.second)
+}
+
+// A match by landmarks alone, and whether those are all on one line.
+pub data Candidate { pair: Match, is_one_line: Bool }
+
+// Returns each offset at which two pages share enough landmarks, whatever lies between those.
+pub fn candidates(landmarks_by_page: [List<Landmark>], min_evidence: Int) -> List<Candidate> {
+  claim every found in result { found.pair.evidence >= min_evidence }
+  claim every found in result { both_have_landmarks(landmarks_by_page, found.pair) }
 
   var sightings = List<Sighting>()
   for page, found in landmarks_by_page {
@@ -193,11 +193,9 @@ pub fn candidates(
   sightings.sort_by(sighting => sighting.key)
   prove every sighting in sightings { has_landmarks(landmarks_by_page, sighting.page) }
 
-  var matches = List<Match>()
+  var matches = List<Candidate>()
   for first, found in landmarks_by_page {
-    invariant every pair in matches {
-      has_landmarks(landmarks_by_page, pair.first) and has_landmarks(landmarks_by_page, pair.second)
-    }
+    invariant every each in matches { both_have_landmarks(landmarks_by_page, each.pair) }
 
     var votes = List<Vote>()
     for landmark in found {
@@ -222,7 +220,7 @@ pub fn candidates(
       if evidence < min_evidence or is_one_straight_line(group) { continue }
       pair = Match { first, second: group[0].page, offset: group[0].offset, evidence }
       is_one_line = group.all(vote => vote.landmark.at.y == group[0].landmark.at.y)
-      if not (is_one_line and may_be_header(pair)) { matches.push(pair) }
+      matches.push(Candidate { pair, is_one_line })
     }
   }
 
@@ -297,10 +295,11 @@ pub spec fn Match.is_convincing(self, pages: [Page]) -> Bool {
     }
 }
 
-// The match puts each spot of one page on the same line and column of the other, as a header does.
-// The empty lines before a page aren't counted, since they mustn't change the map.
-fn is_in_place(pages: [Page], pair: Match) -> Bool {
-  pair.offset == Point { x: 0, y: pages[pair.first].skipped - pages[pair.second].skipped }
+// All that the pages share is one line, which is at the same line and columns of both. The empty
+// lines before a page aren't counted, since they mustn't change the map.
+fn Candidate.may_be_header(self, pages: [Page]) -> Bool {
+  Match { first, second, offset, .. } = @pair
+  @is_one_line and offset == Point { x: 0, y: pages[first].skipped - pages[second].skipped }
 }
 
 pub fn find(pages: [Page], min_evidence: Int = default_min_evidence) -> Findings {
@@ -308,7 +307,9 @@ pub fn find(pages: [Page], min_evidence: Int = default_min_evidence) -> Findings
   claim every pair in result.matches { pair.is_convincing(pages) }
 
   landmarks_by_page = pages.map(page => landmarks.find(page))
-  var weak = candidates(landmarks_by_page, min_weak_evidence, pair => is_in_place(pages, pair))
+  var weak = candidates(landmarks_by_page, min_weak_evidence)
+    .filter(each => not each.may_be_header(pages))
+    .map(each => each.pair)
   strong = weak.filter(pair => pair.evidence >= min_evidence)
   weak.retain(pair => pair.evidence < min_evidence)
 

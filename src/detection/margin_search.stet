@@ -1167,7 +1167,7 @@ pub fn strip_repeated(
   landmarks_by_page = pages.map(page => landmarks.find(page))
 
   // These matches join nothing. One between headers tells `Grounds` that neither page is a stray.
-  matches = matching.candidates(landmarks_by_page, min_evidence, _ => false)
+  matches = matching.candidates(landmarks_by_page, min_evidence).map(each => each.pair)
   candidates = not_overruled(pages.size, matches, decided)
   inks = pages.map(page => ink_bounds(page))
 

@@ -5,238 +5,23 @@
 // reach across a line don't settle it, a parcel number that a page alongside shows makes it map.
 // The rest is guessed, from the line's look and from the pages alongside it.
 import graph
-import unicode
-import ./alongside { Alongside }
-import ./crossing { Band, Crossing, Testimony, Verdict, have_evidence, is_more_than_a_misprint }
-import ./extra_lines
 import ../geometry { Point, Rect, Side }
 import ../landmarks
 import ../margins
-import ./blanks { blank_depth, has_ink, ink_bounds, is_blank, with_ink }
 import ../matching { Agreement, Match }
 import ../placement { Placement }
 import ../printout { Page, are_cut_from, blank }
+import ./alongside { Alongside }
+import ./blanks { blank_depth, has_ink, ink_bounds, is_blank, with_ink }
+import ./crossing { Band, Crossing, Testimony, Verdict, have_evidence, is_more_than_a_misprint }
+import ./extra_lines
+import ./looks { Look, are_alike, is_most, look_of }
+import ./repetition {
+  Repeat, has_all_lines, has_line, has_margin, line_at, max_varying, repeats_on,
+}
 import ./reprints { Grounds }
 
-const min_word = 3
-const min_rule = 3
-const max_specks = 2   // A line of padding may have this many stray characters.
-const max_varying = 3  // A margin may have this many lines in a row that the pages don't repeat.
-
-type Look =
-  | empty  // It has nothing, apart from perhaps the two sides of a frame.
-  | words
-  | rule   // It's a row such as =====.
-  | frame  // It's a row such as +---+, or a straight column.
-  | drawing
-  | varying  // It isn't repeated, as the time of printing isn't, but a line further in is.
-
-// A line that most pages have at the same depth from one side.
-data Repeat { chars: List<Char>, look: Look }
-
-fn Repeat.has_ink(self) -> Bool { @look != :varying and @chars.any(char => char != blank) }
-
-fn is_most(count: Int, total: Int) -> Bool { count >= 2 and 2 * count > total }
-
-fn line_at(page: Page, side: Side, depth: Int) -> Rect {
-  page.body.line(side, blank_depth(page, side) + depth)
-}
-
-fn share_a_word(one: [Char], other: [Char]) -> Bool {
-  var letters = 0
-  for i in 0..min(one.size, other.size) {
-    letters = if one[i] == other[i] and unicode.is_letter(one[i]) { letters + 1 } else { 0 }
-    if letters == min_word { return true }
-  }
-
-  false
-}
-
-fn indent_of(line: [Char]) -> Int { line.find_where(char => char != blank) else 0 }
-
-// A title that's centered or flush right begins further left on a narrower page.
-fn is_moved_title(wide: [Char], narrow: [Char]) -> Bool {
-  room = wide.size - narrow.size
-  centered = [room / 2, room - room / 2]
-  if (centered[..] + [room]).any(shift => share_a_word(wide[shift..], narrow)) { return true }
-
-  // If trailing blanks were trimmed, the page isn't as wide as the title was laid out for.
-  shift = indent_of(wide) - indent_of(narrow)
-  if not (0 < shift <= room) { return false }
-  if share_a_word(wide[shift..], narrow) { return true }
-
-  // Without words, it has to be exactly the same, and not the top of a lot.
-  centered.has(shift)
-    and wide[shift..].first_items(narrow.size) == narrow
-    and look_of(narrow, :top) is :rule | :drawing
-}
-
-// Headers may differ in their dates, and the last page of a row may be narrower than the others.
-fn are_alike(one: [Char], other: [Char]) -> Bool {
-  claim if one.size > 0 and one.is_prefix_of(other) { result }
-
-  if one.is_empty() or other.is_empty() { return false }
-  var agreement = Agreement {}
-  for i in 0..min(one.size, other.size) { agreement.count(one[i], other[i]) }
-  agreement.is_close()
-    or share_a_word(one, other)
-    or (one.size > other.size and is_moved_title(one, other))
-    or (other.size > one.size and is_moved_title(other, one))
-}
-
-fn look_of(line: [Char], side: Side) -> Look {
-  if share_a_word(line, line) { return :words }
-  ink = line.filter(char => char != blank)
-  if ink.size < min_rule { return :empty }
-
-  runs = ink.chunks_by(char => char)
-  stroke = runs.find_max_by(run => run.size) else panic("the line has ink")
-  is_unbroken = ink.size == printout.text_of(line).trim().char_count()
-  is_straight = 2 * runs[stroke].size >= if is_unbroken { ink.size } else { line.size }
-  has_junction = runs.count(run => run[0] == runs[stroke][0]) > 1
-  if not is_straight or has_junction { return :drawing }
-
-  // Level strokes with gaps between them are boundaries that run off the side of the page.
-  is_level = runs[stroke][0] is '-' | '─' | '=' | '═' | '_'
-  if is_level and not is_unbroken and not side.has_rows() { return :drawing }
-  if runs.size == 1 {
-    return if side.has_rows() { :rule } else { :frame }
-  }
-
-  if 0 < stroke < runs.size - 1 { :frame } else { :drawing }
-}
-
-// Each page's line is judged alone, since the consensus of several boundaries has no junctions.
-fn usual_look(lines: [List<Char>], side: Side) -> Look {
-  looks = lines.map(line => look_of(line, side))
-  Look.all.first_where(look => is_most(looks.count(each => each == look), looks.size)) else :drawing
-}
-
-// Returns the commonest character at each position. The lines are sorted so that the files' order
-// can't settle a tie.
-fn consensus(unsorted: [List<Char>]) -> List<Char> {
-  lines = unsorted.sorted()
-  List.filled_by(lines.map(line => line.size).max() else 0, i => {
-    var counts = Map<Char, Int>()
-    for line in lines {
-      if line.get(i) is some(char) { counts.increment(char) }
-    }
-
-    (counts.entry_list().max_by(entry => entry.value)
-      else panic("the longest line reaches here")).key
-  })
-}
-
-// If the middle of a line is blank, returns where those blanks begin and end. The margins of two
-// other sides may be at the line's ends.
-fn open_land_in(line: [Char]) -> (Int, Int)? {
-  start = line.size / 4
-  end = line.size - start
-  if line[start..end].any(char => char != blank) { return none }
-  (
-    line[..start].find_last_where(char => char != blank).map(last => last + 1) else 0,
-    line[end..].find_where(char => char != blank).map(first => end + first) else line.size,
-  )
-}
-
-// Pages of empty land may be in another style, so their line has to be on the `mapped` ones too. A
-// boundary there doesn't pass for their frame, though it's much like one.
-fn repeat_at(
-  pages: [Page],
-  inked: [Int],
-  mapped: Set<Int>,
-  grounds: Grounds,
-  side: Side,
-  depth: Int,
-) -> Repeat {
-  lines = pages.map(page => page.chars_in(line_at(page, side, depth)))
-  chars = consensus(inked.map(page => lines[page]))
-  alike = inked.filter(page => are_alike(lines[page], chars))
-  if not is_most(alike.size, inked.size) or not grounds.are_most(alike) {
-    return Repeat { chars, look: :varying }
-  }
-
-  empty = alike.filter(page => not mapped.has(page))
-  if not empty.is_empty() and open_land_in(chars) is none {
-    is_plain = empty.all(page => look_of(lines[page], side) is not :drawing)
-    backers = alike.count(
-      page => mapped.has(page) and not (is_plain and look_of(lines[page], side) is :drawing)
-    )
-    if 2 * backers < mapped.size { return Repeat { chars, look: :varying } }
-  }
-
-  // If it's only on prints of one page, a short, straight line is more likely a parcel's edge.
-  look = usual_look(alike.map(page => lines[page]), side)
-  is_short = not is_most(chars.count(char => char != blank), chars.size)
-  is_edge = look is :rule | :frame and is_short and grounds.are_one(alike)
-  Repeat { chars, look: if is_edge { :drawing } else { look } }
-}
-
-// Returns how many lines the usual page has, from its first ink on a side.
-fn usual_size(pages: [Page], side: Side) -> Int {
-  sizes = with_ink(pages, :paper).map(index => {
-    pages[index].body.count_lines(side) - blank_depth(pages[index], side)
-  })
-
-  sizes.sorted().get(sizes.size / 2) else 0
-}
-
-// Returns the repeated lines of one side, from the outside in. It goes on past one run of up to
-// `max_gap` lines that vary.
-fn repeats_on(pages: [Page], grounds: Grounds, side: Side, max_gap: Int) -> List<Repeat> {
-  size = usual_size(pages, side)
-  inked = with_ink(pages, :paper)
-  mapped = Set.of(with_ink(pages, :middle))
-  var repeats = List<Repeat>(), end = 0, allowed_gap = max_gap
-  while repeats.size - end <= allowed_gap {
-    repeat = repeat_at(pages, inked, mapped, grounds, side, repeats.size)
-
-    // Open land repeats too. If it goes on past the middle, the margin ended where that land began,
-    // and what lies beyond is the margin of the opposite side.
-    is_past_middle = repeat.look is not :varying and size / 2 <= repeats.size <= 3 * size / 4
-    if is_past_middle and open_land_in(repeat.chars) is some((from, to)) {
-      last = repeats.find_last_where(line => {
-        line.look is not :varying and line.chars.slice(from, to) != repeat.chars[from..to]
-      })
-
-      return repeats[..last.map(depth => depth + 1) else 0]
-    }
-
-    repeats.push(repeat)
-    if repeat.look is :varying { continue }
-    if repeats.size - end > 1 { allowed_gap = 0 }
-    end = repeats.size
-  }
-
-  repeats.truncate(end)
-  repeats
-}
-
-fn has_line(page: Page, side: Side, depth: Int, line: Repeat) -> Bool {
-  are_alike(page.chars_in(line_at(page, side, depth)), line.chars)
-}
-
-spec fn has_all_lines(page: Page, side: Side, margin: [Repeat]) -> Bool {
-  every depth, line in margin {
-    if line.has_ink() {
-      if has_line(page, side, depth, line) returns found { found }
-    }
-  }
-}
-
-// Says whether the page has at least half of the margin's lines.
-fn has_margin(page: Page, side: Side, margin: [Repeat]) -> Bool {
-  claim if has_all_lines(page, side, margin) { result }
-
-  is_faint = margin.all(line => line.look is :empty | :varying)
-  var lines = Agreement {}
-  for depth, line in margin {
-    if not line.has_ink() or (line.look == :empty and not is_faint) { continue }
-    if has_line(page, side, depth, line) { lines.same += 1 } else { lines.different += 1 }
-  }
-
-  not lines.is_mostly_different()
-}
+const max_specks = 2  // A line of padding may have this many stray characters.
 
 // The page still has all the ink of the line that `was` had at this depth.
 spec fn keeps_line(page: Page, was: Page, side: Side, depth: Int) -> Bool {

@@ -45,36 +45,48 @@ fn open_land_in(line: [Char]) -> (Int, Int)? {
   )
 }
 
-// Pages of empty land may be in another style, so their line has to be on the `mapped` ones too. A
-// boundary there doesn't pass for their frame, though it's much like one.
-fn repeat_at(
-  pages: [Page],
-  inked: [Int],
-  mapped: Set<Int>,
-  grounds: Grounds,
+// The pages that have a say in what's repeated. The `mapped` ones aren't just empty land.
+data Voters { inked: List<Int>, mapped: Set<Int> }
+
+// Pages of empty land may be in another style, so their line has to be on half of the mapped ones
+// too. A boundary there doesn't pass for their frame, though it's much like one. `alike` are the
+// pages whose line is like the `usual` one.
+fn Voters.is_style_of_empty_land(
+  self,
+  lines: [List<Char>],
+  usual: [Char],
+  alike: [Int],
   side: Side,
-  depth: Int,
-) -> Repeat {
+) -> Bool {
+  empty = alike.filter(page => not @mapped.has(page))
+  if empty.is_empty() or open_land_in(usual) is not none { return false }
+
+  is_plain = empty.all(page => look_of(lines[page], side) is not :drawing)
+  backers = alike.count(page => {
+    @mapped.has(page) and not (is_plain and look_of(lines[page], side) is :drawing)
+  })
+
+  2 * backers < @mapped.size
+}
+
+// If it's only on prints of one page, a short, straight line is more likely a parcel's edge.
+fn is_edge_of_a_parcel(usual: [Char], look: Look, alike: [Int], grounds: Grounds) -> Bool {
+  is_short = not is_most(usual.count(char => char != blank), usual.size)
+  look is :rule | :frame and is_short and grounds.are_one(alike)
+}
+
+// A line is repeated if most pages have one like it, with or without counting their reprints.
+fn repeat_at(pages: [Page], voters: Voters, grounds: Grounds, side: Side, depth: Int) -> Repeat {
   lines = pages.map(page => page.chars_in(line_at(page, side, depth)))
-  chars = consensus(inked.map(page => lines[page]))
-  alike = inked.filter(page => are_alike(lines[page], chars))
-  if not is_most(alike.size, inked.size) or not grounds.are_most(alike) {
+  chars = consensus(voters.inked.map(page => lines[page]))
+  alike = voters.inked.filter(page => are_alike(lines[page], chars))
+  is_repeated = is_most(alike.size, voters.inked.size) and grounds.are_most(alike)
+  if not is_repeated or voters.is_style_of_empty_land(lines, chars, alike, side) {
     return Repeat { chars, look: :varying }
   }
 
-  empty = alike.filter(page => not mapped.has(page))
-  if not empty.is_empty() and open_land_in(chars) is none {
-    is_plain = empty.all(page => look_of(lines[page], side) is not :drawing)
-    backers = alike.count(
-      page => mapped.has(page) and not (is_plain and look_of(lines[page], side) is :drawing)
-    )
-    if 2 * backers < mapped.size { return Repeat { chars, look: :varying } }
-  }
-
-  // If it's only on prints of one page, a short, straight line is more likely a parcel's edge.
   look = usual_look(alike.map(page => lines[page]), side)
-  is_short = not is_most(chars.count(char => char != blank), chars.size)
-  is_edge = look is :rule | :frame and is_short and grounds.are_one(alike)
+  is_edge = is_edge_of_a_parcel(chars, look, alike, grounds)
   Repeat { chars, look: if is_edge { :drawing } else { look } }
 }
 
@@ -87,26 +99,29 @@ fn usual_size(pages: [Page], side: Side) -> Int {
   sizes.sorted().get(sizes.size / 2) else 0
 }
 
+// Open land repeats too. If the `next` line shows that it goes on past the middle of a page of this
+// `size`, returns the depth where it began. What lies beyond is the margin of the opposite side.
+fn start_of_open_land(repeats: [Repeat], next: Repeat, size: Int) -> Int? {
+  is_past_middle = size / 2 <= repeats.size <= 3 * size / 4
+  if next.look is :varying or not is_past_middle { return none }
+
+  (from, to) = try open_land_in(next.chars)
+  last = repeats.find_last_where(line => {
+    line.look is not :varying and line.chars.slice(from, to) != next.chars[from..to]
+  })
+
+  last.map(depth => depth + 1) else 0
+}
+
 // Returns the repeated lines of one side, from the outside in. It goes on past one run of up to
 // `max_gap` lines that vary.
 pub fn repeats_on(pages: [Page], grounds: Grounds, side: Side, max_gap: Int) -> List<Repeat> {
   size = usual_size(pages, side)
-  inked = with_ink(pages, :paper)
-  mapped = Set.of(with_ink(pages, :middle))
+  voters = Voters { inked: with_ink(pages, :paper), mapped: Set.of(with_ink(pages, :middle)) }
   var repeats = List<Repeat>(), end = 0, allowed_gap = max_gap
   while repeats.size - end <= allowed_gap {
-    repeat = repeat_at(pages, inked, mapped, grounds, side, repeats.size)
-
-    // Open land repeats too. If it goes on past the middle, the margin ended where that land began,
-    // and what lies beyond is the margin of the opposite side.
-    is_past_middle = repeat.look is not :varying and size / 2 <= repeats.size <= 3 * size / 4
-    if is_past_middle and open_land_in(repeat.chars) is some((from, to)) {
-      last = repeats.find_last_where(line => {
-        line.look is not :varying and line.chars.slice(from, to) != repeat.chars[from..to]
-      })
-
-      return repeats[..last.map(depth => depth + 1) else 0]
-    }
+    repeat = repeat_at(pages, voters, grounds, side, repeats.size)
+    if start_of_open_land(repeats, repeat, size) is some(start) { return repeats[..start] }
 
     repeats.push(repeat)
     if repeat.look is :varying { continue }

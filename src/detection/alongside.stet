@@ -19,11 +19,6 @@ pub fn Alongside.new(take inks: List<Rect>, candidates: [Match]) -> Alongside {
   Alongside { inks, by_page }
 }
 
-// Tries each match in both directions.
-pub fn Alongside.any_match(self, is_wanted: fn(Match) -> Bool) -> Bool {
-  @by_page.any(pairs => pairs.any(pair => is_wanted(pair)))
-}
-
 // Returns how much further along a side the second page begins. It's none for another print of the
 // same page, even if that has another indent, or a line more or less.
 fn Alongside.step(self, side: Side, pair: Match) -> Point? {

@@ -7,15 +7,26 @@ import ../printout { Page }
 import ./blanks { ink_bounds }
 import ./crossing { Verdict, is_more_than_a_misprint }
 import ./looks { Look, are_alike, look_of }
+import ./neighbors { Pairs }
 import ./repetition { Repeat, has_line, line_at }
 
-// `rough_maps` are the pages' ink after a first guess, and `neighbors` agree there. `known` are the
-// parts that are known to be map. `matches` has every pair, in both directions.
-pub data Guess {
+// `rough_maps` are the pages' ink after a first guess, and the `neighbors` agree there. `known` are
+// the parts that are known to be map. `pairs` are all that may overlap, in both directions.
+pub type Guess {
   rough_maps: List<Rect>,
   neighbors: List<Match>,
   known: List<Rect>,
-  matches: List<Match>,
+  pairs: List<Match>,
+}
+
+pub fn Guess.new(pages: [Page], pairs: Pairs, take rough_maps: List<Rect>, known: [Rect]) -> Guess {
+  neighbors = pairs.neighbors(pages, rough_maps).shifted()
+  Guess {
+    rough_maps,
+    neighbors,
+    known,
+    pairs: pairs.all().flat_map(pair => [pair, pair.reversed()]),
+  }
 }
 
 // A frame that falls on a boundary differs from it only at the junctions. So a straight line has to
@@ -98,7 +109,7 @@ table looks_like_margin(look: Look, previous: Look) -> Bool {
 }
 
 fn Guess.verdict_on(self, pages: [Page], side: Side, depth: Int, repeat: Repeat) -> Verdict {
-  is_shown = @matches.any(pair => shows_across(pages, pair, side, depth, repeat))
+  is_shown = @pairs.any(pair => shows_across(pages, pair, side, depth, repeat))
   if is_shown { :map } else { @ask_neighbors(pages, side, depth, repeat) }
 }
 

@@ -2,24 +2,30 @@
 // be stripped. The pages that reach across a line come first, and then those alongside it.
 import graph
 import ../geometry { Rect, Side }
+import ../landmarks { Landmark }
 import ../matching { Match }
 import ../printout { Page }
 import ./alongside { Alongside }
 import ./crossing { Band, Testimony, Verdict, have_evidence }
+import ./neighbors { Neighbors, Pairs }
 import ./repetition { Repeat, has_line, line_at }
 
 // The pages that are heard. The `trusted` neighbors agree on the parts that are `known` to be map.
-pub type Witnesses { known: List<Rect>, trusted: List<Match>, alongside: Alongside }
+pub type Witnesses { pub readonly known: List<Rect>, trusted: List<Match>, alongside: Alongside }
   claim have_evidence(@trusted)
 
+// The `unrepeated` parts of the pages are surely map.
 pub fn Witnesses.new(
-  take known: List<Rect>,
-  take trusted: List<Match>,
-  take alongside: Alongside,
+  pages: [Page],
+  landmarks_by_page: [List<Landmark>],
+  pairs: Pairs,
+  neighbors: Neighbors,
+  unrepeated: [Rect],
 ) -> Witnesses {
-  proved require have_evidence(trusted)
-
-  Witnesses { known, trusted, alongside }
+  var known = crossing.known_map(unrepeated, landmarks_by_page, neighbors.shifted())
+  crossing.extend_to_seams(edit known, pages, pairs.inks, neighbors.shifted_joins)
+  trusted = neighbors.trusted(pages, known)
+  Witnesses { known, trusted, alongside: Alongside(pairs.inks, pairs.all()) }
 }
 
 pub fn band_at(

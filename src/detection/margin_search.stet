@@ -4,21 +4,19 @@
 // up again on the page that overlaps it, and a line of the margin doesn't. If the pages that
 // reach across a line don't settle it, a parcel number that a page alongside shows makes it map.
 // The rest is guessed, from the line's look and from the pages alongside it.
-import ../geometry { Point, Rect, Side }
+import ../geometry { Rect, Side }
 import ../landmarks
 import ../margins
 import ../matching { Match }
-import ../placement { Placement }
 import ../printout { Page, are_cut_from }
-import ./alongside { Alongside }
 import ./blanks { blank_depth, has_ink, ink_bounds }
-import ./crossing { have_evidence }
 import ./extra_lines
 import ./guess { Guess }
 import ./limits {
   Witnesses, band_at, depth_limits, has_repeat, is_crossed, is_numbered, is_own_map,
   is_shown_as_map, is_shown_as_margin, keep_numbered_lines,
 }
+import ./neighbors { Neighbors, Pairs }
 import ./padding { strip_padding }
 import ./repetition { Repeat, has_all_lines, has_margin, line_at, max_varying, repeats_on }
 import ./reprints { Grounds }
@@ -69,65 +67,11 @@ fn strip_margin(edit pages: [Page], side: Side, margin: [Repeat], limits: Map<In
   }
 }
 
-fn are_corner_on_corner(inks: [Rect], pair: Match) -> Bool {
-  inks[pair.first].shares_a_corner(inks[pair.second].moved(pair.offset))
-}
-
-// Returns the pairs of pages that seem to overlap, each in both directions. Two headers also share
-// landmarks, but at an offset that puts a corner of one page on the same corner of the other.
-fn likely_neighbors(pages: [Page], cores: [Rect], candidates: [Match]) -> List<Match> {
-  claim if have_evidence(candidates) { have_evidence(result) }
-
-  bounds = pages.map(page => ink_bounds(page))
-  apart = candidates.filter(pair => not are_corner_on_corner(bounds, pair))
-
-  offsets = Set.of(apart.map(pair => (pair.first, pair.second, pair.offset)))
-  var neighbors = List<Match>()
-  for pair in apart {
-    // If they also match a line higher or lower, one has lost or doubled a line, and neither offset
-    // holds for the whole page.
-    nearby = [Point { x: 0, y: -1 }, Point { x: 0, y: 1 }].map(step => pair.offset.plus(step))
-    if nearby.any(offset => offsets.has((pair.first, pair.second, offset))) { continue }
-
-    middle = cores[pair.first].intersection(cores[pair.second].moved(pair.offset))
-    agreement = matching.compare(pages[pair.first], pages[pair.second], pair.offset, middle)
-    if agreement.is_mostly_different() { continue }
-    neighbors.push(pair)
-    neighbors.push(pair.reversed())
-  }
-
-  neighbors
-}
-
-// Leaves out the matches that the user's joins overrule.
-fn not_overruled(page_count: Size, candidates: [Match], joins: [Match]) -> List<Match> {
-  claim every pair in result { candidates.has(pair) }
-
-  var joined = Placement(page_count)
-  for join in joins { joined.link(join) }
-  candidates.filter(pair => not joined.contradicts(pair))
-}
-
-// Adds the user's joins in both directions. One that isn't there yet counts as much as a match that
-// is just convincing.
-fn with_joins(take neighbors: List<Match>, joins: [Match]) -> List<Match> {
-  claim if have_evidence(old neighbors) { have_evidence(result) }
-
-  listed = Set.of(neighbors.map(pair => (pair.first, pair.second)))
-  for join in joins {
-    if listed.has((join.first, join.second)) { continue }
-    pair = Match { ..join, evidence: matching.default_min_evidence }
-    neighbors.extend([pair, pair.reversed()])
-  }
-
-  neighbors
-}
-
 // Returns each page's ink after a first guess, which strips all that repeats and may be too much.
-fn first_guess(take pages: List<Page>, grounds: Grounds, neighbors: [Match]) -> List<Rect> {
+fn first_guess(take pages: List<Page>, grounds: Grounds, neighbors: Neighbors) -> List<Rect> {
   // It's only for comparing neighbors, so empty land that has none is left out. Such a page would
   // lose less than the others, and be out of step on the next side.
-  matched = Set.of(neighbors.map(pair => pair.first))
+  matched = neighbors.pages_that_have_one()
   for index, edit page in pages {
     if matched.has(index) or has_ink(page, :middle) { continue }
     page = Page { name: page.name, rows: [], body: Rect { left: 0, top: 0, right: 0, bottom: 0 } }
@@ -271,35 +215,14 @@ pub fn strip_repeated(
   spec printed = pages
   extra_rows = extra_lines.set_aside_rows(edit pages)
 
+  // All this is found out before any margin is stripped.
   landmarks_by_page = pages.map(page => landmarks.find(page))
-
-  // These matches join nothing. One between headers tells `Grounds` that neither page is a stray.
-  matches = matching.candidates(landmarks_by_page, min_evidence).map(each => each.pair)
-  candidates = not_overruled(pages.size, matches, decided)
-  inks = pages.map(page => ink_bounds(page))
-
-  // A blank page has no say, and two pages that lie corner on corner agree on their margins too.
-  joins = decided.filter(
-    join => has_ink(pages[join.first], :paper) and has_ink(pages[join.second], :paper)
-  )
-  shifted_joins = joins.filter(join => not are_corner_on_corner(inks, join))
-
-  grounds = Grounds(pages, inks, landmarks_by_page, candidates + joins)
-  unrepeated = unrepeated_parts(pages, inks, grounds)
-  neighbors = likely_neighbors(pages, unrepeated, candidates)
-  var known =
-    crossing.known_map(unrepeated, landmarks_by_page, with_joins(neighbors, shifted_joins))
-  crossing.extend_to_seams(edit known, pages, inks, shifted_joins)
-  trusted = with_joins(neighbors.filter(pair => crossing.can_be_trusted(pages, known, pair)), joins)
-  witnesses = Witnesses(known, trusted, Alongside(inks, candidates + joins))
-
-  rough_maps = first_guess(pages, grounds, with_joins(neighbors, joins))
-  guess = Guess {
-    rough_maps,
-    neighbors: with_joins(likely_neighbors(pages, rough_maps, candidates), shifted_joins),
-    known,
-    matches: (candidates + joins).flat_map(pair => [pair, pair.reversed()]),
-  }
+  pairs = Pairs(pages, landmarks_by_page, min_evidence, decided)
+  grounds = Grounds(pages, pairs.inks, landmarks_by_page, pairs.all())
+  unrepeated = unrepeated_parts(pages, pairs.inks, grounds)
+  neighbors = pairs.neighbors(pages, unrepeated)
+  witnesses = Witnesses(pages, landmarks_by_page, pairs, neighbors, unrepeated)
+  guess = Guess(pages, pairs, first_guess(pages, grounds, neighbors), witnesses.known)
 
   var printed_sides = Set<Side>()
   for side in Side.all {
@@ -319,11 +242,7 @@ pub fn strip_repeated(
 
   extra_rows.put_back(edit pages)
 
-  // Pages that only touch don't reach across each other's padding.
-  overlapping = with_joins(neighbors, joins.filter(join => {
-    not matching.overlap(pages[join.first], pages[join.second], join.offset).is_empty()
-  }))
-
+  overlapping = neighbors.overlapping(pages)
   for side in Side.all {
     invariant are_cut_from(pages, printed)
 

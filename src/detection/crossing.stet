@@ -127,14 +127,14 @@ fn inner_area(landmark: Landmark) -> Rect {
   Rect { left: middle, top: y, right: middle + 1, bottom: y + 1 }
 }
 
-// Returns the part of each page that's known to be map. `cores` are the pages without any repeated
-// line, which in a regular estate is nothing. So the landmarks that neighbors share are taken in.
+// Returns the part of each page that's known to be map. In a regular estate nothing is
+// `unrepeated`, so the landmarks that neighbors share are taken in too.
 pub fn known_map(
-  cores: [Rect],
+  unrepeated: [Rect],
   landmarks_by_page: [List<Landmark>],
   neighbors: [Match],
 ) -> List<Rect> {
-  var known = cores.map(core => if core.is_empty() { none } else { some(core) })
+  var known = unrepeated.map(part => if part.is_empty() { none } else { some(part) })
   for pair in neighbors {
     for landmark in landmarks_by_page[pair.first] {
       area = inner_area(landmark)
@@ -144,7 +144,7 @@ pub fn known_map(
     }
   }
 
-  List.filled_by(cores.size, i => known[i] else cores[i])
+  List.filled_by(unrepeated.size, i => known[i] else unrepeated[i])
 }
 
 // Returns part of a line that runs along the seam between two pages, and that both show. Its ends

@@ -4,11 +4,12 @@ import ../geometry { Rect, Side }
 import ../landmarks
 import ../matching { Agreement, Match }
 import ../printout { Page }
-import ./blanks { ink_bounds }
+import ./blanks { has_ink, ink_bounds }
 import ./crossing { Verdict, is_more_than_a_misprint }
 import ./looks { Look, are_alike, look_of }
-import ./neighbors { Pairs }
-import ./repetition { Repeat, has_line, line_at }
+import ./neighbors { Neighbors, Pairs }
+import ./repetition { Repeat, has_line, line_at, trimmed }
+import ./reprints { Grounds }
 
 // `rough_maps` are the pages' ink after a first guess, and the `neighbors` agree there. `known` are
 // the parts that are known to be map. `pairs` are all that may overlap, in both directions.
@@ -19,11 +20,30 @@ pub type Guess {
   pairs: List<Match>,
 }
 
-pub fn Guess.new(pages: [Page], pairs: Pairs, take rough_maps: List<Rect>, known: [Rect]) -> Guess {
-  neighbors = pairs.neighbors(pages, rough_maps).shifted()
+// Returns each page's ink without its likely margin.
+fn first_guess(take pages: List<Page>, grounds: Grounds, neighbors: Neighbors) -> List<Rect> {
+  // It's only for comparing neighbors, so empty land that has none is left out. Such a page would
+  // lose less than the others, and be out of step on the next side.
+  matched = neighbors.pages_that_have_one()
+  for index, edit page in pages {
+    if matched.has(index) or has_ink(page, :middle) { continue }
+    page = Page { name: page.name, rows: [], body: Rect { left: 0, top: 0, right: 0, bottom: 0 } }
+  }
+
+  trimmed(pages, grounds, :likely_margin).map(page => ink_bounds(page))
+}
+
+pub fn Guess.new(
+  pages: [Page],
+  pairs: Pairs,
+  grounds: Grounds,
+  neighbors: Neighbors,
+  known: [Rect],
+) -> Guess {
+  rough_maps = first_guess(pages, grounds, neighbors)
   Guess {
     rough_maps,
-    neighbors,
+    neighbors: pairs.neighbors(pages, rough_maps).shifted(),
     known,
     pairs: pairs.all().flat_map(pair => [pair, pair.reversed()]),
   }

@@ -4,21 +4,23 @@
 // up again on the page that overlaps it, and a line of the margin doesn't. If the pages that
 // reach across a line don't settle it, a parcel number that a page alongside shows makes it map.
 // The rest is guessed, from the line's look and from the pages alongside it.
-import ../geometry { Rect, Side }
+import ../geometry { Side }
 import ../landmarks
 import ../margins
 import ../matching { Match }
 import ../printout { Page, are_cut_from }
-import ./blanks { blank_depth, has_ink, ink_bounds }
+import ./blanks { blank_depth }
 import ./extra_lines
 import ./guess { Guess }
 import ./limits {
   Witnesses, band_at, depth_limits, has_repeat, is_crossed, is_numbered, is_own_map,
   is_shown_as_map, is_shown_as_margin, keep_numbered_lines,
 }
-import ./neighbors { Neighbors, Pairs }
+import ./neighbors { Pairs }
 import ./padding { strip_padding }
-import ./repetition { Repeat, has_all_lines, has_margin, line_at, max_varying, repeats_on }
+import ./repetition {
+  Repeat, has_all_lines, has_margin, line_at, max_varying, repeats_on, unrepeated_parts,
+}
 import ./reprints { Grounds }
 
 // The page still has all the ink of the line that `was` had at this depth.
@@ -65,46 +67,6 @@ fn strip_margin(edit pages: [Page], side: Side, margin: [Repeat], limits: Map<In
   for index, edit page in pages {
     strip_page(edit page, side, margin, min(margin.size, limits.get(index) else margin.size))
   }
-}
-
-// Returns each page's ink after a first guess, which strips all that repeats and may be too much.
-fn first_guess(take pages: List<Page>, grounds: Grounds, neighbors: Neighbors) -> List<Rect> {
-  // It's only for comparing neighbors, so empty land that has none is left out. Such a page would
-  // lose less than the others, and be out of step on the next side.
-  matched = neighbors.pages_that_have_one()
-  for index, edit page in pages {
-    if matched.has(index) or has_ink(page, :middle) { continue }
-    page = Page { name: page.name, rows: [], body: Rect { left: 0, top: 0, right: 0, bottom: 0 } }
-  }
-
-  for side in Side.all {
-    _ = extra_lines.set_aside_digits(edit pages, side)
-    repeats = repeats_on(pages, grounds, side, max_gap: 0)
-    last = repeats.find_last_where(line => line.look != :empty) else continue
-    strip_margin(edit pages, side, repeats[..last + 1])
-  }
-
-  pages.map(page => ink_bounds(page))
-}
-
-// Returns each page's ink without any line that could be margin. That's often less than the first
-// guess leaves.
-fn unrepeated_parts(take pages: List<Page>, inks: [Rect], grounds: Grounds) -> List<Rect> {
-  for side in Side.all {
-    _ = extra_lines.set_aside_digits(edit pages, side)
-    last = repeats_on(pages, grounds, side, max_varying).find_last_where(line => line.has_ink())
-      else continue
-    for edit page in pages {
-      margins.strip_side(edit page, side, blank_depth(page, side) + last + 1)
-    }
-  }
-
-  // In open land, the ink is only a small part of what's left.
-  List.filled_by(pages.size, i => {
-    ink = ink_bounds(pages[i])
-    middle = inks[i].middle().intersection(pages[i].body)
-    if middle.is_empty() { ink } else if ink.is_empty() { middle } else { ink.hull(middle) }
-  })
 }
 
 // Strips the lines that are printed in one side's margin, and returns how many that margin has.
@@ -195,7 +157,7 @@ pub fn strip_repeated(
   // Empty lines at a page's top and bottom cover no ground.
   claim every index, was in old pages { margins.covers_no_empty_end(pages[index], was) }
 
-  // The claims on strip_printed apply to each side, once. The two guesses only strip copies.
+  // The claims on strip_printed apply to each side, once. The last two here only strip copies.
   claim strip_printed.calls.size == 4
   claim every side: Side { strip_printed(side: side) called }
   claim never uses margins.strip_side except [
@@ -204,7 +166,7 @@ pub fn strip_repeated(
     extra_lines.set_aside_digits,
     strip_printed,
     strip_padding,
-    first_guess,
+    Guess.new,
     unrepeated_parts,
   ]
 
@@ -222,7 +184,7 @@ pub fn strip_repeated(
   unrepeated = unrepeated_parts(pages, pairs.inks, grounds)
   neighbors = pairs.neighbors(pages, unrepeated)
   witnesses = Witnesses(pages, landmarks_by_page, pairs, neighbors, unrepeated)
-  guess = Guess(pages, pairs, first_guess(pages, grounds, neighbors), witnesses.known)
+  guess = Guess(pages, pairs, grounds, neighbors, witnesses.known)
 
   var printed_sides = Set<Side>()
   for side in Side.all {

@@ -1,8 +1,10 @@
 // Finds the lines that most pages repeat at the same depth from a side. They may be margin or map.
 import ../geometry { Rect, Side }
+import ../margins
 import ../matching { Agreement }
 import ../printout { Page, blank }
-import ./blanks { blank_depth, with_ink }
+import ./blanks { blank_depth, ink_bounds, with_ink }
+import ./extra_lines
 import ./looks { Look, are_alike, is_most, look_of, usual_look }
 import ./reprints { Grounds }
 
@@ -157,4 +159,47 @@ pub fn has_margin(page: Page, side: Side, margin: [Repeat]) -> Bool {
   }
 
   not lines.is_mostly_different()
+}
+
+// How much of what the pages repeat is taken off for a rough look at their maps. A likely margin
+// goes from the pages that have it. A possible one is often more, and goes from every page.
+pub table Trim    | max_gap: Int {
+  likely_margin   | 0
+  possible_margin | max_varying
+}
+
+fn Trim.may_end_with(self, line: Repeat) -> Bool {
+  match self {
+    :likely_margin => line.look != :empty
+    :possible_margin => line.has_ink()
+  }
+}
+
+// No neighbor is asked, so this may take map too. It's only for copies of the pages.
+pub fn trimmed(take pages: List<Page>, grounds: Grounds, trim: Trim) -> List<Page> {
+  for side in Side.all {
+    _ = extra_lines.set_aside_digits(edit pages, side)
+    repeats = repeats_on(pages, grounds, side, trim.max_gap)
+    last = repeats.find_last_where(line => trim.may_end_with(line)) else continue
+    for edit page in pages {
+      if trim is :possible_margin or has_margin(page, side, repeats[..=last]) {
+        margins.strip_side(edit page, side, blank_depth(page, side) + last + 1)
+      }
+    }
+  }
+
+  pages
+}
+
+// Returns each page's ink without any line that could be margin. `inks` are the bounds of all of
+// it.
+pub fn unrepeated_parts(pages: [Page], inks: [Rect], grounds: Grounds) -> List<Rect> {
+  rests = trimmed(pages, grounds, :possible_margin)
+
+  // In open land, the ink is only a small part of what's left.
+  List.filled_by(rests.size, i => {
+    ink = ink_bounds(rests[i])
+    middle = inks[i].middle().intersection(rests[i].body)
+    if middle.is_empty() { ink } else if ink.is_empty() { middle } else { ink.hull(middle) }
+  })
 }

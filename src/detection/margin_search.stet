@@ -1,149 +1,27 @@
-// Finds the headers, footers, frames and rulers that pages repeat.
+// Finds and strips the headers, footers, frames and rulers that pages repeat.
 //
 // Repetition isn't enough to go by, since a regular grid repeats too. But a line of the map shows
-// up again on the page that overlaps it, and a line of the margin doesn't. If the pages that
-// reach across a line don't settle it, a parcel number that a page alongside shows makes it map.
-// The rest is guessed, from the line's look and from the pages alongside it.
+// up again on the page that overlaps it, and a line of the margin doesn't. So on each side:
+//
+// 1. repetition.stet finds the lines that most pages repeat.
+// 2. limits.stet hears the neighbors on them: first those that reach across a line, and then those
+//    alongside it, which may show one of its parcel numbers.
+// 3. guess.stet judges the lines that this leaves open, and printed_margin.stet strips the margin.
+//
+// Once that's done on all four sides, padding.stet strips the blank lines that were inside them.
 import ../geometry { Side }
 import ../landmarks
 import ../margins
 import ../matching { Match }
 import ../printout { Page, are_cut_from }
-import ./blanks { blank_depth }
 import ./extra_lines
 import ./guess { Guess }
-import ./limits {
-  Witnesses, band_at, depth_limits, has_repeat, is_crossed, is_numbered, is_own_map,
-  is_shown_as_map, is_shown_as_margin, keep_numbered_lines,
-}
+import ./limits { Witnesses }
 import ./neighbors { Pairs }
 import ./padding { strip_padding }
-import ./repetition {
-  Repeat, has_all_lines, has_margin, line_at, max_varying, repeats_on, unrepeated_parts,
-}
+import ./printed_margin { strip_printed }
+import ./repetition { max_varying, repeats_on, unrepeated_parts }
 import ./reprints { Grounds }
-
-// The page still has all the ink of the line that `was` had at this depth.
-spec fn keeps_line(page: Page, was: Page, side: Side, depth: Int) -> Bool {
-  if line_at(was, side, depth) returns line { page.keeps(line) }
-}
-
-spec fn is_rid_of_line(page: Page, was: Page, side: Side, depth: Int) -> Bool {
-  if line_at(was, side, depth) returns line { page.is_rid_of(line) }
-}
-
-// The page has lost no more than `count` lines, and all of those if it has the margin.
-spec fn is_stripped(page: Page, was: Page, side: Side, margin: [Repeat], count: Int) -> Bool {
-  page.is_cut_from(was)
-    and (every depth: Size {
-      if depth >= count { keeps_line(page, was, side, depth) }
-    })
-    and every depth in 0..count {
-      if has_all_lines(was, side, margin) { is_rid_of_line(page, was, side, depth) }
-    }
-}
-
-fn strip_page(edit page: Page, side: Side, margin: [Repeat], count: Size) {
-  claim is_stripped(page, old page, side, margin, count)
-
-  if count > 0 and has_margin(page, side, margin) {
-    margins.strip_side(edit page, side, blank_depth(page, side) + count)
-  }
-}
-
-// Strips the pages that have the margin, which leaves a stray page whole. A page that's in `limits`
-// loses no more than that many lines.
-fn strip_margin(edit pages: [Page], side: Side, margin: [Repeat], limits: Map<Int, Size> = Map()) {
-  claim every index, was in old pages {
-    is_stripped(
-      pages[index],
-      was,
-      side,
-      margin,
-      min(margin.size, limits.get(index) else margin.size),
-    )
-  }
-
-  for index, edit page in pages {
-    strip_page(edit page, side, margin, min(margin.size, limits.get(index) else margin.size))
-  }
-}
-
-// Strips the lines that are printed in one side's margin, and returns how many that margin has.
-fn strip_printed(
-  edit pages: [Page],
-  witnesses: Witnesses,
-  guess: Guess,
-  side: Side,
-  repeats: [Repeat],
-) -> Int {
-  claim 0 <= result <= repeats.size
-  claim every index, was in old pages { pages[index].is_cut_from(was) }
-
-  // A line that the pages don't repeat stays, unless one further in is repeated.
-  claim every index, was in old pages {
-    every depth: Size {
-      if depth >= repeats.size { keeps_line(pages[index], was, side, depth) }
-    }
-  }
-
-  // A line that the neighbors show as map stays.
-  claim every depth, repeat in repeats {
-    if band_at(old pages, witnesses, side, repeats, depth) returns band {
-      every index, was in old pages {
-        if is_shown_as_map(old pages, band, side, depth, repeat)
-            or is_own_map(old pages, band, index) {
-          keeps_line(pages[index], was, side, depth)
-        }
-      }
-    }
-  }
-
-  // So does one with a number that a page alongside shows, if no neighbor reaches across it or a
-  // line further in. If it's the repeated line, it stays on every page.
-  claim every depth, repeat in repeats {
-    if every inner in depth..repeats.size {
-      not is_crossed(old pages, witnesses, side, repeats, inner)
-    } {
-      every numbered in 0..pages.size {
-        if is_numbered(old pages, witnesses, side, depth, numbered) {
-          every index, was in old pages {
-            if index == numbered or has_repeat(old pages, side, depth, repeat, numbered) {
-              keeps_line(pages[index], was, side, depth)
-            }
-          }
-        }
-      }
-    }
-  }
-
-  // A line goes if the neighbors show map there instead, and so do the lines outside it.
-  claim every depth in 0..repeats.size {
-    if is_shown_as_margin(old pages, witnesses, side, repeats, depth) {
-      depth < result and every index, was in old pages {
-        if has_all_lines(was, side, repeats[..result]) {
-          every outer in 0..depth + 1 { is_rid_of_line(pages[index], was, side, outer) }
-        }
-      }
-    }
-  }
-
-  var limits = depth_limits(pages, witnesses, side, repeats)
-  keep_numbered_lines(edit limits, pages, witnesses, side, repeats)
-  depth = guess.margin_depth(pages, side, repeats[..limits.most], settled: limits.least)
-  prove every inner in 0..repeats.size {
-    if is_shown_as_margin(pages, witnesses, side, repeats, inner) {
-      inner < limits.least and every index, page in pages {
-        if has_all_lines(page, side, repeats[..depth]) {
-          inner < (limits.by_page.get(index) else depth)
-        }
-      }
-    }
-  }
-
-  strip_margin(edit pages, side, repeats[..depth], limits.by_page)
-  depth
-}
 
 // The pages of each join that the user has `decided` are neighbors, whatever they show.
 pub fn strip_repeated(
@@ -157,9 +35,11 @@ pub fn strip_repeated(
   // Empty lines at a page's top and bottom cover no ground.
   claim every index, was in old pages { margins.covers_no_empty_end(pages[index], was) }
 
-  // The claims on strip_printed apply to each side, once. The last two here only strip copies.
+  // The claims on strip_printed apply to each side, once.
   claim strip_printed.calls.size == 4
   claim every side: Side { strip_printed(side: side) called }
+
+  // The last two of these only strip copies.
   claim never uses margins.strip_side except [
     margins.strip_empty_lines,
     extra_lines.set_aside_rows,
@@ -191,13 +71,8 @@ pub fn strip_repeated(
     invariant are_cut_from(pages, printed)
 
     extra_digits = extra_lines.set_aside_digits(edit pages, side)
-    depth = strip_printed(
-      edit pages,
-      witnesses,
-      guess,
-      side,
-      repeats_on(pages, grounds, side, max_varying),
-    )
+    repeats = repeats_on(pages, grounds, side, max_varying)
+    depth = strip_printed(edit pages, witnesses, guess, side, repeats)
     extra_digits.put_back(edit pages)
     if depth > 0 { printed_sides.add(side) }
   }

@@ -1,6 +1,6 @@
 // Joins pages into pieces of map.
 import ./canvas { Sheet }
-import ./decision { Decision }
+import ./decision_line { Decision }
 import ./decisions { Decisions }
 import ./landmarks
 import ./layout { Layout }

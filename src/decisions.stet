@@ -1,5 +1,5 @@
 // The user's decisions, checked against the pages and against each other.
-import ./decision { Decision, Spot }
+import ./decision_line { Decision, Spot }
 import ./matching { Match }
 import ./placement { Place, Placement, is_kept }
 import ./printout { Page }
@@ -94,7 +94,7 @@ pub fn Decisions.new(page_count: Size) -> Decisions {
 }
 
 // Says whether linking the match's two pieces would break an `apart` or an `alone`.
-pub fn Decisions.separate(self, placed: Placement, pair: Match) -> Bool {
+pub fn Decisions.are_broken_by_link(self, placed: Placement, pair: Match) -> Bool {
   Match { first, second, .. } = pair
   @alone.has(first) or @alone.has(second) or @apart.any(((one, other)) => {
     (placed.are_linked(one, first) and placed.are_linked(other, second))
@@ -103,18 +103,18 @@ pub fn Decisions.separate(self, placed: Placement, pair: Match) -> Bool {
 }
 
 // The match is between two pieces, which may be linked and wouldn't clash.
-pub fn Decisions.allow_link(self, pages: [Page], placed: Placement, pair: Match) -> Bool {
+pub fn Decisions.is_link_allowed(self, pages: [Page], placed: Placement, pair: Match) -> Bool {
   not placed.are_linked(pair.first, pair.second)
-    and not @separate(placed, pair)
+    and not @are_broken_by_link(placed, pair)
     and not placed.would_clash(pages, pair)
 }
 
 // The decisions alone say that the match is wrong.
-pub fn Decisions.contradict(self, pair: Match) -> Bool {
+pub fn Decisions.are_at_odds_with(self, pair: Match) -> Bool {
   if @joined.are_linked(pair.first, pair.second) {
     not @joined.fits(pair)
   } else {
-    @separate(@joined, pair)
+    @are_broken_by_link(@joined, pair)
   }
 }
 
@@ -128,7 +128,7 @@ fn Decisions.add_join(edit self, pair: Match) {
       == (succeeds and @are_kept_by(places))
   }
 
-  if @contradict(pair) {
+  if @are_at_odds_with(pair) {
     if @joined.are_linked(pair.first, pair.second) { fail Refusal.open_loop }
     fail Refusal.not_separate
   }

@@ -53,7 +53,9 @@ fn assemble(
     invariant follows(placed, decisions, matches)
 
     if placed.are_linked(pair.first, pair.second) { continue }
-    if not decisions.separate(placed, pair) and not is_refused(placed, pair) { placed.link(pair) }
+    if not decisions.are_broken_by_link(placed, pair) and not is_refused(placed, pair) {
+      placed.link(pair)
+    }
   }
 
   placed
@@ -98,7 +100,7 @@ fn lost_evidence(decisions: Decisions, matches: [Match]) -> Int {
 fn find_suspects(decisions: Decisions, matches: [Match]) -> Set<Int> {
   var suspects = Set<Int>()
   var rest =
-    matches.filter(pair => not decisions.contradict(pair)).sorted_by(pair => -pair.evidence)
+    matches.filter(pair => not decisions.are_at_odds_with(pair)).sorted_by(pair => -pair.evidence)
   loop {
     loops = open_loops(place_by_offsets_alone(decisions, rest), decisions.joins, rest).values()
     shortest = loops.min_by(around => around.size) else return suspects
@@ -141,7 +143,7 @@ fn find_refuted(pages: [Page], decisions: Decisions, matches: [Match]) -> Set<Ma
   for tier in matches.sorted_by(pair => -pair.evidence).chunks_by(pair => pair.evidence) {
     outranked.extend(tier.filter(pair => placed.contradicts(pair)))
     for pair in tier {
-      if not decisions.separate(placed, pair) { placed.link(pair) }
+      if not decisions.are_broken_by_link(placed, pair) { placed.link(pair) }
     }
   }
 
@@ -223,7 +225,7 @@ fn overruled_by(
     fits = count_fits(drafts, pair)
     fits < drafts.size
       and (fits < count_fits(plain_drafts, pair)
-        or decisions.contradict(pair)
+        or decisions.are_at_odds_with(pair)
         or (decisions.joined.would_clash(pages, pair)
           and not undecided.joined.would_clash(pages, pair)))
   }))
@@ -261,7 +263,7 @@ pub fn Layout.new(pages: [Page], matches: [Match], decisions: Decisions) -> Layo
       :open_loop(around, by_offsets.gap_of(pair))
     } else if final_loops.get(pair) is some(around) {
       :open_loop(around, placed.gap_of(pair))
-    } else if decisions.separate(placed, pair) {
+    } else if decisions.are_broken_by_link(placed, pair) {
       :apart
     } else if count_fits(drafts, pair) == 1 or contested.has(pair) {
       :tie
@@ -272,7 +274,7 @@ pub fn Layout.new(pages: [Page], matches: [Match], decisions: Decisions) -> Layo
     Rejection {
       pair,
       reason,
-      is_overruled: overruled.has(pair) or decisions.separate(placed, pair),
+      is_overruled: overruled.has(pair) or decisions.are_broken_by_link(placed, pair),
     }
   })
 

@@ -1,7 +1,7 @@
 // The files that a run writes.
 import ./atlas { Atlas, Piece }
 import ./canvas { is_disputed, is_uncovered }
-import ./decision
+import ./decision_line
 import ./drawing { Dispute, Drawing, Marks, picture }
 import ./page_index { file_name }
 import ./problems { Problems, dispute_entry, names_of, quotes }
@@ -62,7 +62,7 @@ fn suggestions_text(joined: Atlas) -> Text {
   joined.suggestions
     .map(each => {
       "# evidence {each.pair.evidence}: {files[each.pair.first]} and {files[each.pair.second]}\n"
-        + "{decision.join_text(each.one, each.other)}\n"
+        + "{decision_line.join_text(each.one, each.other)}\n"
     })
     .join("")
 }

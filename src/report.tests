@@ -105,13 +105,13 @@ type Wishes = List<Wish> where it.size <= 4
 
 const odd_names: List<Text> = ["a", "the lake", "\"b", "c\" d", "#1", "a"]
 
-fn Wish.decision(self) -> decision.Decision {
+fn Wish.decision(self) -> decision_line.Decision {
   match self {
     :apart(one, other) => :apart(odd_names[one], odd_names[other])
     :alone(page) => :alone(odd_names[page])
     :touch(one, other) => :join(
-      decision.Spot { page: odd_names[one], at: Point { x: 0, y: 20 } },
-      decision.Spot { page: odd_names[other], at: Point { x: 0, y: 0 } },
+      decision_line.Spot { page: odd_names[one], at: Point { x: 0, y: 20 } },
+      decision_line.Spot { page: odd_names[other], at: Point { x: 0, y: 0 } },
     )
   }
 }

@@ -49,10 +49,12 @@ pub fn find(pages: [Page], decisions: Decisions, tiers: [List<Match>]) -> Set<Ma
   if decisions.apart.is_empty() { return rivals }
   for tier in tiers {
     // Any of the earlier rivals might have been the right one, so routes lead through them too.
-    usable = (rivals.keys() + tier).filter(pair => decisions.allow_link(pages, placed, pair))
+    usable = (rivals.keys() + tier).filter(pair => decisions.is_link_allowed(pages, placed, pair))
     rivals.extend(competing(decisions, placed, usable))
     for pair in usable {
-      if not rivals.has(pair) and decisions.allow_link(pages, placed, pair) { placed.link(pair) }
+      if not rivals.has(pair) and decisions.is_link_allowed(pages, placed, pair) {
+        placed.link(pair)
+      }
     }
   }
 

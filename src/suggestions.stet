@@ -1,5 +1,5 @@
 // Joins that lack evidence, for the user to check by eye. They join nothing here.
-import ./decision { Decision, Spot }
+import ./decision_line { Decision, Spot }
 import ./decisions { Decisions, is_honored }
 import ./geometry { Point }
 import ./matching { Findings, Match }
@@ -60,7 +60,10 @@ pub fn find(
       if accepted.are_kept_by(places) { keeps_all(places, pages, decisions, suggestions) }
     }
 
-    if linked.are_linked(pair.first, pair.second) or decisions.separate(linked, pair) { continue }
+    if linked.are_linked(pair.first, pair.second) or decisions.are_broken_by_link(linked, pair) {
+      continue
+    }
+
     if not found.overlap_agrees(pages, pair) or pieces.would_clash(pages, pair) { continue }
     suggestion = Suggestion(pages, pair, found.shared_spot(pair) else continue)
 

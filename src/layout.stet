@@ -120,22 +120,6 @@ fn find_suspects(decisions: Decisions, matches: [Match]) -> Set<Int> {
   }
 }
 
-// Counts the characters that differ where any two of a group's pages overlap.
-fn differences_in(pages: [Page], placed: Placement, group: [Int]) -> Int {
-  var count = 0
-  for index, one in group {
-    for other in group[..index] {
-      if not placed.are_linked(one, other) { continue }
-      offset = placed.places[other].at.minus(placed.places[one].at)
-      area = matching.overlap(pages[one], pages[other], offset)
-      if area.is_empty() { continue }
-      count += matching.compare(pages[one], pages[other], offset, area).different
-    }
-  }
-
-  count
-}
-
 // Returns the matches that stronger ones contradict, around a loop whose pages fit together without
 // a disagreement. A lost line would show as one, so these are false, as when numbers are reused.
 fn find_refuted(pages: [Page], decisions: Decisions, matches: [Match]) -> Set<Match> {
@@ -149,7 +133,7 @@ fn find_refuted(pages: [Page], decisions: Decisions, matches: [Match]) -> Set<Ma
 
   if outranked.is_empty() { return outranked }
   for pair, around in open_loops(placed, decisions.joins, matches) {
-    if differences_in(pages, placed, around) > 0 { _ = outranked.swap_remove(pair) }
+    if placed.differences_in(pages, around) > 0 { _ = outranked.swap_remove(pair) }
   }
 
   outranked
@@ -195,7 +179,7 @@ fn differences_with(pages: [Page], decisions: Decisions, matches: [Match], doubt
   drafts = drafts_of(pages, decisions, matches, doubts)
   undisputed = matches.filter(pair => count_fits(drafts, pair) == drafts.size)
   placed = place(pages, decisions, by_trust(undisputed, doubts))
-  differences_in(pages, placed, List.filled_by(pages.size, page => page))
+  placed.differences_in(pages, List.filled_by(pages.size, page => page))
 }
 
 // One of the stronger matches may itself be false, and make pages disagree outside its loop. So

@@ -112,21 +112,37 @@ pub fn Placement.contradicts(self, pair: Match) -> Bool {
   @are_linked(pair.first, pair.second) and not @fits(pair)
 }
 
+// Compares two pages where they'd overlap if the other one moved by `shift`.
+fn Placement.compare(self, pages: [Page], one: Int, other: Int, shift: Point) -> Agreement {
+  offset = @places[other].at.plus(shift).minus(@places[one].at)
+  area = matching.overlap(pages[one], pages[other], offset)
+  if area.is_empty() { return Agreement {} }
+  matching.compare(pages[one], pages[other], offset, area)
+}
+
 // Compares the match's two pieces wherever they would overlap if it linked them.
 pub fn Placement.would_clash(self, pages: [Page], pair: Match) -> Bool {
   shift = @gap_of(pair)
   var agreement = Agreement {}
   for one in @members[@places[pair.first].piece] {
     for other in @members[@places[pair.second].piece] {
-      offset = @places[other].at.plus(shift).minus(@places[one].at)
-      area = matching.overlap(pages[one], pages[other], offset)
-      if not area.is_empty() {
-        agreement.add(matching.compare(pages[one], pages[other], offset, area))
-      }
+      agreement.add(@compare(pages, one, other, shift))
     }
   }
 
   agreement.is_mostly_different()
+}
+
+// Counts the characters that differ where any two of a group's pages overlap.
+pub fn Placement.differences_in(self, pages: [Page], group: [Int]) -> Int {
+  var count = 0
+  for index, one in group {
+    for other in group[..index] {
+      if @are_linked(one, other) { count += @compare(pages, one, other, origin).different }
+    }
+  }
+
+  count
 }
 
 // Moves all the pages of one piece into another.

@@ -1,3 +1,4 @@
+import graph
 import random
 import ./survey { corner_of, cut, page_of, parcel_map }
 

@@ -1,6 +1,7 @@
 // Finds the equally strong matches that compete, because together they would link pages that are to
 // be apart. Any one of them could give way, so choosing would be a guess.
 import graph { Graph }
+import ./assembly { Tiers }
 import ./decisions { Decisions }
 import ./matching { Match }
 import ./placement { Placement }
@@ -43,8 +44,7 @@ fn competing(decisions: Decisions, placed: Placement, matches: [Match]) -> List<
     .flat_map(route => route.keys())
 }
 
-// Each tier has matches that are equally strong, and the strongest come first.
-pub fn find(pages: [Page], decisions: Decisions, tiers: [List<Match>]) -> Set<Match> {
+pub fn find(pages: [Page], decisions: Decisions, tiers: Tiers) -> Set<Match> {
   var placed = decisions.joined, rivals = Set<Match>()
   if decisions.apart.is_empty() { return rivals }
   for tier in tiers {

@@ -56,8 +56,10 @@ fn name_text(name: Str) -> Text {
   "\"{name.replace("\"", "\"\"")}\""
 }
 
+pub const join_start = "join "
+
 // Returns the line that joins two spots.
 pub fn join_text(one: Spot, other: Spot) -> Text {
   spots = [one, other].map(spot => "{name_text(spot.page)} {spot.at.y + 1} {spot.at.x + 1}")
-  "join {spots.join(" ")}"
+  join_start + spots.join(" ")
 }

@@ -17,6 +17,7 @@ import ./margins { Margins }
 import ./matching
 import ./printout { Page }
 import ./report { Report }
+import ./result_names { index_file, is_result_name }
 
 // Nothing is written but one folder.
 claim never uses files except [
@@ -171,15 +172,13 @@ data InTheWay { message: Text }
 fn is_plain_file(path: Path) -> Bool { io.stat_no_follow(path)?.kind == :file }
 
 fn earlier_run_in(folder: Path) -> EarlierRun? {
-  index: Path = "{folder}/index.txt"
+  index: Path = "{folder}/{index_file}"
   if io.stat_no_follow(folder)?.kind != :folder or not is_plain_file(index) { return none }
   EarlierRun.of(io.read(index).utf8_lossy())
 }
 
 fn is_result(folder: Path, name: Str, earlier: EarlierRun) -> Bool {
-  claim if succeeds and result {
-    earlier_run.is_result_name(name) and is_plain_file returned true
-  }
+  claim if succeeds and result { is_result_name(name) and is_plain_file returned true }
 
   path: Path = "{folder}/{name}"
   is_plain_file(path) and earlier.wrote(name, () => io.read(path).utf8_lossy())
@@ -243,7 +242,7 @@ fn advice(options: Options) -> Text {
   earlier = earlier_run_in(options.out.path()) catch _ { return "" }
   match (options.replace, earlier is not none) {
     (false, true) => ", and has earlier results. To replace them, add --replace"
-    (true, false) => ", and isn't a folder with the index.txt of an earlier run"
+    (true, false) => ", and isn't a folder with the {index_file} of an earlier run"
     else => ""
   }
 }

@@ -5,25 +5,7 @@ import ./geometry { Side }
 import ./margins
 import ./matching { Match }
 import ./printout { Page }
-
-pub spec fn file_name(piece: Int) -> [u8] {
-  if piece == 0 { "map.txt" } else { "separate-" + signed_decimal(piece) + ".txt" }
-}
-
-// Returns the name of the file that a piece is drawn in.
-pub fn file_of(piece: Int) -> Text {
-  claim result.bytes == file_name(piece)
-
-  if piece == 0 { "map.txt" } else { "separate-{piece}.txt" }
-}
-
-fn is_piece_file(name: Str) -> Bool {
-  claim if result {
-    any piece: Int { name.bytes == file_name(piece) }
-  }
-
-  name == file_of(name.trim_prefix("separate-").trim_suffix(".txt").to_int() else 0)
-}
+import ./result_names { file_name, file_of, is_piece_file }
 
 // Lays out a table whose first two columns are words, and whose others are numbers.
 fn section(title: Str, headings: List<Text>, rows: List<List<Text>>) -> Text {
@@ -32,6 +14,10 @@ fn section(title: Str, headings: List<Text>, rows: List<List<Text>>) -> Text {
     List.filled_by(headings.size, i => if i < 2 { :left } else { :right })
   "{title}\n" + unicode.format_table([headings] + rows, alignments)
 }
+
+// The table of pages comes first, and an earlier run is known by it. If its form changes, files_in
+// has to go on reading the old one too.
+const pages_title = "Pages"
 
 const page_headings: List<Text> = [
   "page", "file", "line", "column", "height", "width", "from line", "from column",
@@ -55,7 +41,7 @@ fn pages_section(joined: Atlas) -> Text {
     }
   }
 
-  section("Pages", page_headings, rows)
+  section(pages_title, page_headings, rows)
 }
 
 // Reads back the file of each page in an index, or returns none if `index` isn't one.
@@ -67,13 +53,17 @@ pub fn files_in(index: Str) -> List<Text>? {
   }
 
   lines = index.cut_text("\n\n").0.lines()
-  ["Pages", headings, _, ..] = lines else return none
-  if headings.words().list().join(" ") != page_headings.join(" ") { return none }
+  [title, headings, _, ..] = lines else return none
+  if title != pages_title or headings.words().list().join(" ") != page_headings.join(" ") {
+    return none
+  }
 
+  // A page's name may have blanks in it, so the file's column is counted from the end of the row.
+  from_end = page_headings.size - (page_headings.find("file") else panic("it's a heading"))
   var files = List<Text>()
   for row in lines[2..] {
-    // A page's name may have blanks in it, so the file is found from the end of the row.
-    [file, _, _, _, _, _, _] = row.words().list().last_items(7) else return none
+    words = row.words().list()
+    file = try words.get(words.size - from_end)
     if not is_piece_file(file) { return none }
     files.push(file)
   }

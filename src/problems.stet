@@ -5,8 +5,8 @@ import ./drawing { Dispute, Drawing, Hole, Marks }
 import ./geometry { Point, Rect, origin }
 import ./layout { Rejection }
 import ./matching { Match }
-import ./page_index { file_name, file_of }
 import ./printout { Page, spelled, text_of }
+import ./result_names { file_name, file_of }
 
 // Each entry describes one problem.
 pub type Problems {

@@ -1,10 +1,11 @@
 // The files that a run writes.
 import ./atlas { Atlas, Piece }
 import ./canvas { is_disputed, is_uncovered }
-import ./decision_line
 import ./drawing { Dispute, Drawing, Marks, picture }
-import ./page_index { file_name }
+import ./page_index
 import ./problems { Problems, dispute_entry, names_of, quotes }
+import ./result_names { file_name, file_of, index_file, problems_file, suggestions_file }
+import ./suggestion_list
 
 pub data File { name: Text, text: Text }
 
@@ -52,21 +53,6 @@ proof fn flawless_if_sound(drawn: Drawing, piece: Piece, marks: Marks) {
   }
 }
 
-// Each is a line to copy into the decisions, below a comment.
-fn suggestions_text(joined: Atlas) -> Text {
-  var files: List<Text> = List.filled(joined.pages.size, "")
-  for number, piece in joined.pieces {
-    for page in piece.members { files[page] = page_index.file_of(number) }
-  }
-
-  joined.suggestions
-    .map(each => {
-      "# evidence {each.pair.evidence}: {files[each.pair.first]} and {files[each.pair.second]}\n"
-        + "{decision_line.join_text(each.one, each.other)}\n"
-    })
-    .join("")
-}
-
 pub fn Report.of(joined: Atlas) -> Report {
   claim result.files.size == joined.pieces.size + if joined.suggestions.is_empty() { 2 } else { 3 }
 
@@ -101,9 +87,8 @@ pub fn Report.of(joined: Atlas) -> Report {
     flawless_if_sound(drawings[number], piece, marks)
   }
 
-  var files =
-    List.filled_by(drawings.size, i => File { name: page_index.file_of(i), text: drawings[i].text })
-  files.push(File { name: "index.txt", text: page_index.text(joined) })
+  var files = List.filled_by(drawings.size, i => File { name: file_of(i), text: drawings[i].text })
+  files.push(File { name: index_file, text: page_index.text(joined) })
   listing = found.listing(marks)
   prove every number, piece in joined.pieces {
     lists_disagreements(listing, file_name(number), piece)
@@ -111,9 +96,9 @@ pub fn Report.of(joined: Atlas) -> Report {
     lists_if_quoted(listing, file_name(number), piece, drawings[number])
   }
 
-  files.push(File { name: "problems.txt", text: listing })
+  files.push(File { name: problems_file, text: listing })
   if not joined.suggestions.is_empty() {
-    files.push(File { name: "suggestions.txt", text: suggestions_text(joined) })
+    files.push(File { name: suggestions_file, text: suggestion_list.text(joined) })
   }
 
   pages = joined.pages.size.with_noun("page", "pages")

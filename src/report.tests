@@ -1,4 +1,5 @@
 import random
+import ./decision_line
 import ./decisions { Decisions }
 import ./geometry { Point }
 import ./detection/margin_search

@@ -13,6 +13,7 @@ import ./decisions { Decisions }
 import ./earlier_run { EarlierRun }
 import ./landmarks
 import ./detection/margin_search
+import ./links
 import ./margins { Margins }
 import ./matching
 import ./printout { Page }
@@ -69,50 +70,22 @@ fn read_file(path: Path, name: Str) -> List<Page> {
   printout.parse_file(printf.replace_control_chars(name), io.read_text(path))
 }
 
-const max_links = 40  // The system takes a longer chain for a loop.
-
-fn names_in(path: Str) -> List<Text> {
-  path.split('/').filter(name => name is not "" | ".").map(name => "{name}")
+fn entry_at(folder: Path, below: Str) -> links.Entry {
+  path = folder.inside(below) else panic("they're all plain names")
+  stat = (io.stat_no_follow(path) catch _ { none }) else return :unreadable
+  if stat.kind is not :link { return :plain }
+  :link(system.decode_file_name(file_details.link_target(path)))
 }
 
-type Destination = inside | outside | unknown
-
-// The runtime refuses a link that leads out of its folder, but it prints advice for programmers as
-// it does. So this only reads where each link on the way points, and follows none. A link that's
-// broken inside the folder is left to the read.
-fn destination_of(source: cli.File, link: Str) -> Destination {
+fn destination_of(source: cli.File, entry: io.Entry) -> links.Destination {
+  if entry.stat.kind is not :link { return :inside }
   folder = source.path()
-  var reached = List<Text>(), ahead = names_in(link), links = 0
-  while not ahead.is_empty() and links <= max_links {
-    name = ahead.remove(0)
-    if name == ".." {
-      if reached.pop() is none { return :outside }
-      continue
-    }
-
-    reached.push(name)
-    path = folder.inside(reached.join("/")) else panic("they're all plain names")
-    stat = (io.stat_no_follow(path) catch _ { none }) else break
-    if stat.kind is not :link { continue }
-
-    _ = reached.pop()
-    links += 1
-    target = system.decode_file_name(file_details.link_target(path))
-    ahead = names_in(target) + ahead
-    if target.starts_with("/") {
-      top = names_in(io.real_path(folder))
-      if ahead.first_items(top.size) != top {
-        // If the folder was named through a link, this may be its other path, which can't be read.
-        may_be_alias = names_in(source.text()).last() is some(last) and ahead.has(last)
-        return if may_be_alias { :unknown } else { :outside }
-      }
-
-      ahead.remove_range(0, top.size)
-      reached.clear()
-    }
-  }
-
-  :inside
+  links.destination_of(
+    entry.name,
+    source.text(),
+    () => io.real_path(folder),
+    below => entry_at(folder, below),
+  )
 }
 
 fn read_source(source: cli.File) -> List<Page> {
@@ -123,12 +96,7 @@ fn read_source(source: cli.File) -> List<Page> {
   for entry in io.list(path) {
     if entry.name.starts_with(".") or entry.stat.kind is :folder { continue }
     name = "{source.text().trim_suffix("/")}/{entry.name}"
-    place: Destination = if entry.stat.kind is :link {
-      destination_of(source, entry.name)
-    } else {
-      :inside
-    }
-
+    place = destination_of(source, entry)
     if place is :outside { fail OutsideLink { name } }
     found = read_file("{path}/{entry.name}", name) catch io.Error(failure) {
       if failure.reason is :denied and place is :unknown { fail OutsideLink { name } }

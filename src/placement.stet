@@ -112,11 +112,11 @@ pub fn Placement.contradicts(self, pair: Match) -> Bool {
   @are_linked(pair.first, pair.second) and not @fits(pair)
 }
 
-// Compares two pages where they'd overlap if the other one moved by `shift`.
-fn Placement.compare(self, pages: [Page], one: Int, other: Int, shift: Point) -> Agreement {
+// Compares two pages where they'd overlap if the other one moved by `shift`. Most don't at all.
+fn Placement.compare(self, pages: [Page], one: Int, other: Int, shift: Point) -> Agreement? {
   offset = @places[other].at.plus(shift).minus(@places[one].at)
   area = matching.overlap(pages[one], pages[other], offset)
-  if area.is_empty() { return Agreement {} }
+  if area.is_empty() { return none }
   matching.compare(pages[one], pages[other], offset, area)
 }
 
@@ -126,7 +126,7 @@ pub fn Placement.would_clash(self, pages: [Page], pair: Match) -> Bool {
   var agreement = Agreement {}
   for one in @members[@places[pair.first].piece] {
     for other in @members[@places[pair.second].piece] {
-      agreement.add(@compare(pages, one, other, shift))
+      if @compare(pages, one, other, shift) is some(here) { agreement.add(here) }
     }
   }
 
@@ -138,7 +138,8 @@ pub fn Placement.differences_in(self, pages: [Page], group: [Int]) -> Int {
   var count = 0
   for index, one in group {
     for other in group[..index] {
-      if @are_linked(one, other) { count += @compare(pages, one, other, origin).different }
+      if not @are_linked(one, other) { continue }
+      if @compare(pages, one, other, origin) is some(here) { count += here.different }
     }
   }
 

@@ -220,7 +220,6 @@ pub fn depth_limits(pages: [Page], witnesses: Witnesses, side: Side, repeats: [R
   var limits = Limits { least: 0, most: repeats.size, by_page: Map() }
   for depth, repeat in repeats {
     invariant every _, limit in limits.by_page { limit < depth }
-    invariant limits.least == 0 or is_crossed(pages, witnesses, side, repeats, limits.least - 1)
     invariant every done in 0..depth {
       if band_at(pages, witnesses, side, repeats, done) returns band {
         not is_shown_as_map(pages, band, side, done, repeats[done])

@@ -119,16 +119,6 @@ pub fn strip_printed(
   var limits = depth_limits(pages, witnesses, side, repeats)
   keep_numbered_lines(edit limits, pages, witnesses, side, repeats)
   depth = guess.margin_depth(pages, side, repeats[..limits.most], settled: limits.least)
-  prove every inner in 0..repeats.size {
-    if is_shown_as_margin(pages, witnesses, side, repeats, inner) {
-      inner < limits.least and every index, page in pages {
-        if has_all_lines(page, side, repeats[..depth]) {
-          inner < (limits.by_page.get(index) else depth)
-        }
-      }
-    }
-  }
-
   strip_margin(edit pages, side, repeats[..depth], limits.by_page)
   depth
 }

@@ -191,8 +191,7 @@ pub fn trimmed(take pages: List<Page>, grounds: Grounds, trim: Trim) -> List<Pag
   pages
 }
 
-// Returns each page's ink without any line that could be margin. `inks` are the bounds of all of
-// it.
+// Returns what's left of each page's ink, whose bounds are `inks`, without any possible margin.
 pub fn unrepeated_parts(pages: [Page], inks: [Rect], grounds: Grounds) -> List<Rect> {
   rests = trimmed(pages, grounds, :possible_margin)
 
